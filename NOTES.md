@@ -1,0 +1,39 @@
+# Notes
+
+## Open questions
+The brief leaves these open. Each says what the app does today.
+
+1. **What is a night worth if nobody minds it?** Every night has a base credit, which the coordinator sets, and each point on it adds one more. With no base, nobody would have a reason to take such a night.
+2. **Do big dealers' points count for more?** No. Everyone has the same number of points.
+3. **What if a dealer never scores?** The coordinator can close without them. They still owe their share.
+4. **May a dealer claim more than they owe?** Yes, after a warning. Nights can't be split, so few dealers will land on their figure exactly. Nothing is carried over to the next season.
+5. **Who sees the scores once they're closed?** Everyone in the season, with each dealer's name, so that anyone can check a credit. Dealers are told so before they score.
+6. **May dealers see each other's sales?** Yes, within a season. The obligations would give away the proportions anyway.
+
+## Rules that always hold
+- Nobody sees another dealer's scores until scoring is closed, not even a coordinator.
+- Only a dealer can set their own scores, only while scoring is open, and they spend exactly the season's points.
+- Once scoring has opened, a season's nights, points and base credit never change.
+- Once scoring has closed it never reopens, and no credit, obligation or count of machines ever changes.
+- A night's credit is the base credit plus every point that the season's dealers put on it.
+- The obligations add up exactly to the credit of all the nights. Each is less than one credit away from the dealer's exact share by machines sold.
+- If two dealers claim one night, only the first gets it. It passes to another dealer only if its holder has asked for cover.
+- Only a season's dealers hold its nights, and only after scoring has closed.
+- Only its holder or a coordinator can free a night, and only a coordinator can put one in someone else's name.
+- Only a coordinator can create or change a season.
+
+## Who may do what
+- **A visitor** can sign in, or reset a password. Accounts are by invitation, and there's one for each dealership.
+- **A dealer** sees the seasons that they're in, from when scoring opens. They score, claim nights, give them back and ask for cover. They see who has handed in scores, but not what.
+- **A coordinator** sees every season. They invite people, set seasons up, open and close scoring, assign open nights and free claimed ones.
+
+## Other rules
+- A season has from 1 to 366 nights in a row, and can't be set up or opened if its first night is over.
+- A night is named for the evening that it starts on. It's over at 6 the next morning, in the season's time zone.
+- A dealer can change their scores as often as they like until scoring closes.
+- Dealers and their sales can be corrected until scoring closes. The scores of a dealer who has been taken off a season don't count, and are never shown.
+- A season can be deleted until scoring closes, and its scores go with it.
+- Credits that are left over from rounding go to the dealers who were rounded down the most. In a tie, the one whose name came first when the sales were saved gets it.
+- A dealer can give a night back until 7 days before it. After that they can ask for cover, and the night stays theirs until another dealer takes it.
+- A dealer can't change a night that's over. A coordinator can, to record who really worked it.
+- Every change to who holds a night is listed for everyone in the season to see.
