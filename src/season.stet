@@ -1,0 +1,35 @@
+// A season as it's saved. A form shows the message that follows each `where`.
+import time { Date }
+import tzdata
+import ../share/limits { max_nights }
+
+pub type SeasonName = Text
+  where not it.is_blank() and it.char_count() <= 60, "Enter a name of up to 60 characters."
+
+pub type Note = Text where it.char_count() <= 500, "Keep the note to 500 characters."
+pub type Points = Int where 1 <= it <= 1_000, "Choose from 1 to 1,000 points."
+pub type BaseCredit = Int where 1 <= it <= 1_000, "Choose a base credit from 1 to 1,000."
+
+// What the dealers score against. `zone` is a name such as America/Chicago.
+pub data Terms {
+  first_night: Date,
+  last_night: Date,
+  zone: Text,
+  points: Points = 100,
+  base_credit: BaseCredit = 10,
+}
+  where first_night <= last_night, "The last night can't be before the first.",
+    time.days_between(first_night, last_night) < max_nights, "A season can have at most 366 nights."
+
+pub data Season { name: SeasonName, note: Note, terms: Terms }
+
+// A night is named for the evening that it starts on, and is over at this hour of the next morning.
+const end_of_night = 6
+
+// Returns the earliest night that isn't over yet, which may be outside the season.
+pub fn Terms.tonight(self, now: Moment) -> Date {
+  zone = tzdata.load(@zone) else panic("a season is only saved with a known zone")
+  local = zone.to_local(now)
+  if local.time.hour >= end_of_night { return local.date }
+  local.date.plus_days(-1) else panic("the clock is past the year 0")
+}
