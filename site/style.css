@@ -43,3 +43,18 @@ fieldset[name=code] { display: contents }
 .compact { max-width: 38rem }
 .pair { display: grid; grid-template-columns: repeat(auto-fit, minmax(13rem, 1fr)); gap: 1rem }
 .hint { display: block; margin-top: .25rem; color: var(--muted-foreground) }
+
+/* A season's frame */
+.season-card { position: relative }
+.season-card:hover { border-color: var(--primary) }
+.season-card h2 a { color: inherit; text-decoration: none }
+.season-card h2 a::after { content: ""; position: absolute; inset: 0 }
+.note { max-width: 46rem; white-space: pre-line; overflow-wrap: anywhere }
+.season-tabs { display: flex; gap: 1.5rem; overflow-x: auto; box-shadow: inset 0 -1px var(--border) }
+.season-tabs a { padding-block: .6rem; border-bottom: 2px solid transparent; color: var(--muted-foreground); font-weight: 500; text-decoration: none }
+.season-tabs a[aria-current] { border-color: var(--primary); color: var(--foreground) }
+
+/* Machines sold */
+.sales-line { display: grid; grid-template-columns: 1fr 7rem 4rem; align-items: center; gap: .25rem .75rem }
+.sales-line > :is(output, strong), .sales-line input { text-align: end; font-variant-numeric: tabular-nums }
+.sales-line > :not(input, output, strong, span) { grid-column: 1 / -1; order: 1 }

@@ -34,7 +34,8 @@ test "only a coordinator can tell what a dealer's email address is" with scenari
 // too.
 const only_for_coordinators: List<Text> = [
   "/_calls/people/*",
-  "/_calls/seasons/* except /_calls/seasons/list",
+  "/_calls/sales/*",
+  "/_calls/seasons/* except /_calls/seasons/list /_calls/seasons/one",
 ]
 
 // This is called for each of two users, on one server. If the test can't make an export work, it

@@ -10,6 +10,9 @@ pub type Note = Text where it.char_count() <= 500, "Keep the note to 500 charact
 pub type Points = Int where 1 <= it <= 1_000, "Choose from 1 to 1,000 points."
 pub type BaseCredit = Int where 1 <= it <= 1_000, "Choose a base credit from 1 to 1,000."
 
+pub type Machines = Int
+  where 1 <= it <= 1_000_000, "Enter from 1 to 1,000,000 machines, or leave this blank."
+
 // What the dealers score against. `zone` is a name such as America/Chicago.
 pub data Terms {
   first_night: Date,
@@ -21,7 +24,16 @@ pub data Terms {
   where first_night <= last_night, "The last night can't be before the first.",
     time.days_between(first_night, last_night) < max_nights, "A season can have at most 366 nights."
 
-pub data Season { name: SeasonName, note: Note, terms: Terms }
+pub data Entry { dealer_id: Text, machines: Machines }
+
+// The dealers who share a season's nights.
+pub type Roster = List<Entry> where Set.of(it.map(entry => entry.dealer_id)).size == it.size
+
+pub data Season { name: SeasonName, note: Note, terms: Terms, roster: Roster = [] }
+
+pub fn Season.has_dealer(self, dealer_id: Str) -> Bool {
+  @roster.any(entry => entry.dealer_id == dealer_id)
+}
 
 // A night is named for the evening that it starts on, and is over at this hour of the next morning.
 const end_of_night = 6

@@ -23,6 +23,10 @@ export query list(user: User, db: State) -> List<Summary> {
   summaries.sorted_by(summary => summary.details.terms.first_night).reversed()
 }
 
+export query one(user: User, db: State, id: Text) -> Summary {
+  Summary { id, details: details_of(access.season(db, user, id)) }
+}
+
 export query time_zones(_: Staff) -> List<Text> { tzdata.names() }
 
 export mutation create(_: Staff, now: Now, edit db: State, edit tx: Tx, details: Details) -> Text {

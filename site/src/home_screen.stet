@@ -33,7 +33,7 @@ view HomeScreen() at "/" in Shell {
 view SeasonCard(summary: Summary) {
   <article class="card season-card">
     <hgroup>
-      <h2>{summary.details.name}</h2>
+      <h2><a href="/seasons/{summary.id}/dealers">{summary.details.name}</a></h2>
       <p>{words.span(summary.details.terms)}</p>
     </hgroup>
   </article>

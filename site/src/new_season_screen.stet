@@ -20,8 +20,8 @@ view NewSeasonScreen() at "/new-season" in Shell {
     edits={edit @draft}
     key={1}
     on.submit={
-      _ = await Server.seasons.create(form)
-      router.push("/")
+      id = await Server.seasons.create(form)
+      router.push("/seasons/{id}/dealers")
     }
   >
     <SeasonFields draft={edit @draft} zones={@zones}/>

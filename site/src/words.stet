@@ -11,3 +11,8 @@ pub fn span(terms: Terms) -> Text {
 }
 
 pub fn nights(count: Int) -> Text { count.with_noun("night", "nights") }
+
+// As in "37.5%".
+pub fn share(part: Int, whole: Int) -> Text {
+  if whole == 0 { "" } else { locale.percent(F64(part) / F64(whole), decimals: 1) }
+}

@@ -1,0 +1,59 @@
+// Which dealers are in a season, and how many machines each has sold.
+import calls { Edit }
+import unicode
+import server/backend { Staff, Tx }
+import server/members { Member }
+import ./access
+import ./account
+import ./roles
+import ./season { Entry, Machines, Roster, Season }
+import ./state { database, State }
+
+// A dealer whose `machines` is none isn't in the season.
+pub data Line { key dealer_id: Text, name: Text, machines: Machines? }
+
+// The form has a line for everyone who is in the season, or could be put in it.
+fn lines_for(db: State, season: Season, accounts: [Member]) -> List<Line> {
+  dealers = accounts.filter(member => {
+    season.has_dealer(member.id)
+      or (roles.with_rank(member.role) is :dealer and not member.disabled)
+  })
+
+  lines = dealers.map(dealer => Line {
+    dealer_id: dealer.id,
+    name: account.name_of(db, dealer.id),
+    machines: season.roster.first_where(entry => entry.dealer_id == dealer.id)?.machines,
+  })
+
+  lines.sorted_by(line => unicode.lower(line.name))
+}
+
+export query lines(staff: Staff, season_id: Text) -> List<Line> {
+  db = database.state()
+  lines_for(db, access.season_to_manage(db, staff, season_id), database.members().list().items)
+}
+
+export mutation save(
+  staff: Staff,
+  edit db: State,
+  edit tx: Tx,
+  season_id: Text,
+  change: Edit<List<Line>>,
+) -> List<Line> {
+  var season = access.season_to_manage(db, staff, season_id)
+  accounts = tx.members.list().items
+  offered = lines_for(db, season, accounts)
+  season.roster = roster_from(offered, typed: change.over(offered))
+  db.seasons.put(season_id, season)
+  lines_for(db, season, accounts)
+}
+
+// Only the numbers are taken from what was typed, so a caller can't make up a dealer.
+fn roster_from(offered: [Line], typed: [Line]) -> Roster {
+  entries = offered.filter_map(line => {
+    machines = try typed.first_where(it => it.dealer_id == line.dealer_id)?.machines
+    Entry { dealer_id: line.dealer_id, machines }
+  })
+
+  Roster.of(entries) else panic("each account has one line")
+}

@@ -1,0 +1,81 @@
+import test_tabs { css }
+import server/scenarios { TestClient }
+import ./account { coordinator }
+import ./main { play }
+import ./people { invited }
+import ./seasons { wheat }
+
+with scenarios
+
+// Returns the edit that leaves just these dealers in the season, by name and machines sold.
+pub fn sales_edit(cora: TestClient, season_id: Str, sold: [(Str, Int)]) -> Edit<List<Line>> {
+  saved = cora.send(Server.sales.lines(season_id))
+  typed = saved.map(line => Line {
+    ..line,
+    machines: Machines.of(sold.first_where(it => it.0 == line.name)?.1 else 0),
+  })
+
+  Edit.of(saved, typed)
+}
+
+pub fn set_sales(cora: TestClient, season_id: Str, sold: [(Str, Int)]) {
+  _ = cora.send(Server.sales.save(season_id, sales_edit(cora, season_id, sold)))
+}
+
+test "a coordinator enters each dealer's sales, and sees their shares" with test_tabs {
+  play(() => {
+    (cora, _, _, _) = (coordinator(), invited("cy"), invited("ann"), invited("Bo"))
+    tab = cora.open_tab("/seasons/{cora.send(Server.seasons.create(wheat()))}/dealers")
+    expect tab.texts(css(".sales-line > span")) == ["ann", "Bo", "cy", "Total"]
+    tab.type("Machines sold by ann", "50")
+    tab.type("Machines sold by Bo", "0")
+    tab.type("Machines sold by cy", "30")
+    tab.click("Save sales")
+    expect tab.is_visible("Enter from 1 to 1,000,000 machines, or leave this blank.")
+    tab.type("Machines sold by Bo", "")
+    tab.click("Save sales")
+
+    tab.reload()
+    expect tab.texts(css(".sales-line output")) == ["62.5%", "–", "37.5%"]
+    expect tab.texts(css(".sales-line strong")) == ["80"]
+  })
+}
+
+test "sales from a screen that's out of date don't overwrite newer ones" {
+  play(() => {
+    (cora, _) = (coordinator(), invited("ann"))
+    id = cora.send(Server.seasons.create(wheat()))
+    late = sales_edit(cora, id, [("ann", 5)])
+    set_sales(cora, id, [("ann", 50)])
+    expect cora.send(Server.sales.save(id, late)) fails e and e.code == "changed_elsewhere"
+  })
+}
+
+test "a made-up dealer, a disabled one or a second line for one isn't put in a season" {
+  play(() => {
+    (cora, (_, ann_id), (_, bo_id)) = (coordinator(), invited("ann"), invited("bo"))
+    cora.send(Server.people.set_disabled(bo_id, true))
+    id = cora.send(Server.seasons.create(wheat()))
+    typed = [ann_id, copy ann_id, bo_id, "nobody"].map(dealer_id => Line {
+      dealer_id,
+      name: "Forged",
+      machines: 7,
+    })
+
+    saved = cora.send(Server.sales.save(id, Edit.of(cora.send(Server.sales.lines(id)), typed)))
+    expect saved.map(line => "{line.name} {line.machines else 0}") == ["ann 7"]
+  })
+}
+
+test "an invitation can't be withdrawn while its dealer is in a season" {
+  play(() => {
+    cora = coordinator()
+    cora.send(Server.people.invite("ann", "ann@example.com", :dealer))
+    id = cora.send(Server.seasons.create(wheat()))
+    set_sales(cora, id, [("ann", 5)])
+    withdrawing = Server.people.withdraw(cora.send(Server.sales.lines(id))[0].dealer_id)
+    expect cora.send(withdrawing) fails e and e.message.starts_with("They're a dealer in Wheat.")
+    set_sales(cora, id, [])
+    cora.send(withdrawing)
+  })
+}
