@@ -42,6 +42,7 @@ fieldset[name=code] { display: contents }
 /* Forms */
 .compact { max-width: 38rem }
 .pair { display: grid; grid-template-columns: repeat(auto-fit, minmax(13rem, 1fr)); gap: 1rem }
+.bare { min-width: 0; margin: 0; padding: 0; border: 0 }
 .hint { display: block; margin-top: .25rem; color: var(--muted-foreground) }
 
 /* A season's frame */
@@ -58,3 +59,22 @@ fieldset[name=code] { display: contents }
 .sales-line { display: grid; grid-template-columns: 1fr 7rem 4rem; align-items: center; gap: .25rem .75rem }
 .sales-line > :is(output, strong), .sales-line input { text-align: end; font-variant-numeric: tabular-nums }
 .sales-line > :not(input, output, strong, span) { grid-column: 1 / -1; order: 1 }
+
+/* The steps of a season */
+.phases { display: flex; flex-wrap: wrap; align-items: center; gap: .25rem; margin: 0; padding: 0; list-style: none; color: var(--muted-foreground); font-size: .875em }
+.phases li { margin: 0; padding: .2rem .7rem; border-radius: 1rem; background: var(--muted) }
+.phases [aria-current] { background: var(--primary); color: var(--primary-foreground); font-weight: 600 }
+
+/* A calendar, with a panel beside it */
+.with-panel { display: grid; grid-template-columns: minmax(0, 1fr) 19rem; align-items: start; gap: 1.5rem }
+@media (width < 62rem) { .with-panel { grid-template-columns: minmax(0, 1fr) } }
+.calendar { display: grid; grid-template-columns: repeat(7, minmax(0, 1fr)); gap: .375rem }
+.weekday { padding-inline: .5rem; color: var(--muted-foreground); font-size: .8em; font-weight: 600; text-transform: uppercase; letter-spacing: .04em }
+.night { display: flex; flex-direction: column; gap: .25rem; min-height: 4rem; padding: .5rem; border: 1px solid var(--border); border-radius: var(--radius); background: var(--card) }
+.night time { font-size: .875em; font-weight: 600; white-space: nowrap }
+@media (width < 40rem) {
+  .calendar { gap: .1875rem }
+  .weekday { padding: 0; text-align: center }
+  .night { padding: .25rem .125rem; text-align: center }
+  .night time { font-size: .75em }
+}

@@ -8,14 +8,18 @@ import ./state { State }
 
 pub fn is_coordinator(user: User) -> Bool { user.role >= Role.coordinator.rank() }
 
+fn may_see(user: User, season: Season) -> Bool {
+  is_coordinator(user) or (season.stage is not :draft and season.has_dealer(user.id))
+}
+
 // Returns each season that the user may see, with its id.
 pub fn seasons(db: State, user: User) -> List<(Text, Season)> {
-  if is_coordinator(user) { db.seasons.all().to_list() } else { [] }
+  db.seasons.all().to_list().filter(((_, season)) => may_see(user, season))
 }
 
 // A season that the user may not see is refused just as one that doesn't exist is.
 pub fn season(db: State, user: User, id: Str) -> Season {
-  if db.seasons.get(id) is some(season) and is_coordinator(user) { return season }
+  if db.seasons.get(id) is some(season) and may_see(user, season) { return season }
   fail no_such_season()
 }
 

@@ -1,15 +1,18 @@
 import server/access_test { Customer }
 import server/scenarios { anonymous }
 import server/two_worlds
-import ./account { coordinator, joined }
+import ./account { coordinator, joined, signed_in }
 import ./main { play }
 import ./people { invited }
+import ./sales { set_sales }
+import ./season { SeasonName }
+import ./seasons { Details, seen_season, wheat }
 
 // This fails if a dealer can see or change what's another's, or use what's only for coordinators.
 // It finds each export by itself.
 test "each route keeps users apart" with scenarios {
   set_time_limit(5m)
-  access_test.run(play, set_up_users, [
+  access_test.run(play_with_dealers, set_up_users, [
     :shared("/_calls/account/join"),
     :shared("/_calls/reset/*"),
   ])
@@ -38,11 +41,26 @@ const only_for_coordinators: List<Text> = [
   "/_calls/seasons/* except /_calls/seasons/list /_calls/seasons/one",
 ]
 
-// This is called for each of two users, on one server. If the test can't make an export work, it
-// prints a line to add here, and a release waits for that.
+// Both dealers are invited first, so that the sales form has the same lines for each one's season.
+fn play_with_dealers(scene: fn()) {
+  play(() => {
+    for name in access_test.names { _ = joined(name) }
+    scene()
+  })
+}
+
+// This is called for each of two users, on one server. Each gets a season of their own.
 fn set_up_users(name: Str) -> Customer {
-  (user, signed_out, admin) = (joined(name), joined("old-{name}"), coordinator())
+  (user, signed_out, admin) = (signed_in(name), signed_in(name), coordinator())
   expect signed_out.post("/_calls/sign_out", "").status() == 204
+  id = admin.send(Server.seasons.create(Details {
+    ..wheat(),
+    name: SeasonName.of(name) else never,
+  }))
+
+  set_sales(admin, id, [(name, 5)])
+  admin.send(Server.seasons.open_scoring(seen_season(admin, id)))
+  _ = user.send(Server.seasons.one(id))
   (leaver, leaver_id) = invited("left-{name}", :coordinator)
   Customer {
     people: [user],

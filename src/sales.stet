@@ -40,12 +40,17 @@ export mutation save(
   season_id: Text,
   change: Edit<List<Line>>,
 ) -> List<Line> {
-  var season = access.season_to_manage(db, staff, season_id)
+  season = access.season_to_manage(db, staff, season_id)
   accounts = tx.members.list().items
   offered = lines_for(db, season, accounts)
-  season.roster = roster_from(offered, typed: change.over(offered))
-  db.seasons.put(season_id, season)
-  lines_for(db, season, accounts)
+  roster = roster_from(offered, typed: change.over(offered))
+  if roster.is_empty() and season.stage is not :draft {
+    fail calls.invalid("Scoring has opened, so the season needs at least one dealer.")
+  }
+
+  changed = Season { ..season, roster }
+  db.seasons.put(season_id, changed)
+  lines_for(db, changed, accounts)
 }
 
 // Only the numbers are taken from what was typed, so a caller can't make up a dealer.

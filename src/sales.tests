@@ -3,7 +3,7 @@ import server/scenarios { TestClient }
 import ./account { coordinator }
 import ./main { play }
 import ./people { invited }
-import ./seasons { wheat }
+import ./seasons { Scene, scoring_scene, wheat }
 
 with scenarios
 
@@ -77,5 +77,14 @@ test "an invitation can't be withdrawn while its dealer is in a season" {
     expect cora.send(withdrawing) fails e and e.message.starts_with("They're a dealer in Wheat.")
     set_sales(cora, id, [])
     cora.send(withdrawing)
+  })
+}
+
+test "once scoring is open, a dealer can be taken off a season, but not the last one" {
+  play(() => {
+    Scene { cora, bo, id, .. } = scoring_scene()
+    set_sales(cora, id, [("ann", 50)])
+    expect bo.send(Server.seasons.one(id)) fails e and e.kind is :not_found
+    expect set_sales(cora, id, []) fails e and e.message.contains("at least one dealer")
   })
 }

@@ -29,7 +29,15 @@ pub data Entry { dealer_id: Text, machines: Machines }
 // The dealers who share a season's nights.
 pub type Roster = List<Entry> where Set.of(it.map(entry => entry.dealer_id)).size == it.size
 
-pub data Season { name: SeasonName, note: Note, terms: Terms, roster: Roster = [] }
+pub type Stage = draft | scoring
+
+pub data Season {
+  name: SeasonName,
+  note: Note,
+  terms: Terms,
+  roster: Roster = [],
+  stage: Stage = :draft,
+} where stage is :draft or not roster.is_empty()
 
 pub fn Season.has_dealer(self, dealer_id: Str) -> Bool {
   @roster.any(entry => entry.dealer_id == dealer_id)

@@ -1,5 +1,5 @@
 // Listing seasons, and setting one up.
-import calls
+import calls { Edit, Seen }
 import tzdata
 import server/backend { Now, Staff, Tx, User }
 import ./access
@@ -9,22 +9,45 @@ import ./state { State }
 // What a coordinator fills in.
 pub data Details { name: SeasonName, note: Note, terms: Terms }
 
-pub data Summary { key id: Text, details: Details }
+pub table Phase | label: Str {
+  setting_up    | "Setting up"
+  scoring       | "Scoring"
+}
+
+pub data Summary { key id: Text, details: Details, phase: Phase, dealer_count: Int }
+
+// A season, and the user's part in it.
+pub data Overview { season: Summary, may_manage: Bool, is_dealer: Bool }
 
 fn details_of(season: Season) -> Details {
   Details { name: season.name, note: season.note, terms: season.terms }
 }
 
-// The latest season comes first.
-export query list(user: User, db: State) -> List<Summary> {
-  summaries =
-    access.seasons(db, user).map(((id, season)) => Summary { id, details: details_of(season) })
+fn summary_of(id: Str, season: Season) -> Summary {
+  phase: Phase = match season.stage {
+    :draft => :setting_up
+    :scoring => :scoring
+  }
 
-  summaries.sorted_by(summary => summary.details.terms.first_night).reversed()
+  Summary { id, details: details_of(season), phase, dealer_count: season.roster.size }
 }
 
-export query one(user: User, db: State, id: Text) -> Summary {
-  Summary { id, details: details_of(access.season(db, user, id)) }
+fn overview_of(user: User, id: Str, season: Season) -> Overview {
+  Overview {
+    season: summary_of(id, season),
+    may_manage: access.is_coordinator(user),
+    is_dealer: season.has_dealer(user.id),
+  }
+}
+
+// The latest season comes first.
+export query list(user: User, db: State) -> List<Overview> {
+  overviews = access.seasons(db, user).map(((id, season)) => overview_of(user, id, season))
+  overviews.sorted_by(overview => overview.season.details.terms.first_night).reversed()
+}
+
+export query one(user: User, db: State, id: Text) -> Overview {
+  overview_of(user, id, access.season(db, user, id))
 }
 
 export query time_zones(_: Staff) -> List<Text> { tzdata.names() }
@@ -34,6 +57,52 @@ export mutation create(_: Staff, now: Now, edit db: State, edit tx: Tx, details:
   id = tx.new_id()
   db.seasons.insert(id, Season { name: details.name, note: details.note, terms: details.terms })
   id
+}
+
+export mutation update(
+  staff: Staff,
+  now: Now,
+  edit db: State,
+  id: Text,
+  change: Edit<Details>,
+) -> Details {
+  saved = access.season_to_manage(db, staff, id)
+  details = change.over(details_of(saved))
+  if details.terms != saved.terms {
+    if saved.stage is not :draft {
+      fail calls.invalid("Scoring has opened, so only the name and the note can change.")
+    }
+
+    check_terms(details.terms, now)
+  }
+
+  db.seasons.put(id, Season {
+    ..saved,
+    name: details.name,
+    note: details.note,
+    terms: details.terms,
+  })
+
+  details
+}
+
+export mutation open_scoring(staff: Staff, now: Now, edit db: State, seen: Seen<Summary>) {
+  id = seen.value.id
+  saved = access.season_to_manage(db, staff, id)
+  if saved.stage is not :draft { fail calls.invalid("Scoring has already been opened.") }
+  seen.check_unchanged(summary_of(id, saved))
+  if saved.roster.is_empty() { fail calls.invalid("Enter the dealers' sales first.") }
+  if saved.terms.first_night < saved.terms.tonight(now) {
+    fail calls.invalid("The first night has already passed. Change the dates under Settings.")
+  }
+
+  db.seasons.put(id, Season { ..saved, stage: :scoring })
+}
+
+export mutation delete(staff: Staff, edit db: State, seen: Seen<Summary>) {
+  id = seen.value.id
+  seen.check_unchanged(summary_of(id, access.season_to_manage(db, staff, id)))
+  db.seasons.remove(id)
 }
 
 fn check_terms(terms: Terms, now: Moment) {

@@ -1,8 +1,9 @@
 import test_tabs { css }
 import time { Date }
-import server/scenarios { anonymous }
+import server/scenarios { TestClient, anonymous, becomes_true, wait }
 import ./account { coordinator, joined }
 import ./main { play }
+import ./sales { set_sales }
 
 with scenarios
 
@@ -13,6 +14,27 @@ pub fn march(day: Int) -> Date { Date.of(2027, 3, day) else panic("March has no 
 pub fn wheat() -> Details {
   terms = Terms { first_night: march(18), last_night: march(22), zone: "UTC" }
   Details { name: "Wheat", note: "", terms }
+}
+
+// A coordinator, three dealers, and the id of their season.
+pub data Scene { cora: TestClient, ann: TestClient, bo: TestClient, cy: TestClient, id: Text }
+
+// Ann has sold 50 machines, Bo 30 and Cy 21.
+pub fn draft_scene(details: Details = wheat()) -> Scene {
+  (cora, ann, bo, cy) = (coordinator(), joined("ann"), joined("bo"), joined("cy"))
+  id = cora.send(Server.seasons.create(details))
+  set_sales(cora, id, [("ann", 50), ("bo", 30), ("cy", 21)])
+  Scene { cora, ann, bo, cy, id }
+}
+
+pub fn scoring_scene(details: Details = wheat()) -> Scene {
+  scene = draft_scene(details)
+  scene.cora.send(Server.seasons.open_scoring(seen_season(scene.cora, scene.id)))
+  scene
+}
+
+pub fn seen_season(cora: TestClient, id: Str) -> Seen<Summary> {
+  Seen.of(cora.send(Server.seasons.one(id)).season)
 }
 
 test "a coordinator sets up a season, and is told about each mistake" with test_tabs {
@@ -45,12 +67,74 @@ test "a coordinator sets up a season, and is told about each mistake" with test_
   })
 }
 
-test "only a coordinator can set up a season, or see it before it opens" {
+test "dealers see a season from when scoring opens, and only if they're in it" with test_tabs {
   play(() => {
-    ann = joined("ann")
-    expect ann.send(Server.seasons.create(wheat())) fails e and e.kind is :forbidden
-    _ = coordinator().send(Server.seasons.create(wheat()))
-    expect ann.send(Server.seasons.list()).is_empty()
+    (Scene { cora, ann, id, .. }, di) = (draft_scene(), joined("di"))
+    (office, shop) = (cora.open_tab("/seasons/{id}"), ann.open_tab("/"))
+    expect shop.is_visible("No seasons yet")
+    expect ann.send(Server.seasons.one(id)) fails e and e.kind is :not_found
+    expect office.texts(css(".night time")) == ["Mar 18", "19", "20", "21", "22"]
+    expect office.count(css(".calendar .blank")) == 3  // The 18th is a Thursday.
+
+    office.click("Open scoring")
+    office.click("Open it")
+    expect office.texts(css(".phases [aria-current]")) == ["Scoring"]
+    expect becomes_true(5s, () => shop.is_visible("Wheat"))
+    expect di.send(Server.seasons.list()).is_empty()
+    expect di.open_tab("/seasons/{id}")
+      .is_visible("That season doesn't exist, or you aren't in it.")
     expect anonymous().send(Server.seasons.list()) fails e and e.kind is :signed_out
+  })
+}
+
+test "a dealer can't create, change, open or delete a season" {
+  play(() => {
+    Scene { cora, ann, id, .. } = scoring_scene()
+    seen = seen_season(cora, id)
+    expect ann.send(Server.seasons.create(wheat())) fails e and e.kind is :forbidden
+    expect ann.send(Server.seasons.update(id, Edit.of(wheat(), wheat()))) fails e
+      and e.kind is :forbidden
+    expect ann.send(Server.seasons.open_scoring(seen)) fails e and e.kind is :forbidden
+    expect ann.send(Server.seasons.delete(seen)) fails e and e.kind is :forbidden
+  })
+}
+
+test "scoring doesn't open with no dealers, on terms that weren't seen, or too late" {
+  play(() => {
+    Scene { cora, id, .. } = draft_scene()
+    empty = seen_season(cora, cora.send(Server.seasons.create(wheat())))
+    expect cora.send(Server.seasons.open_scoring(empty)) fails e
+      and e.message == "Enter the dealers' sales first."
+
+    earlier = seen_season(cora, id)
+    sooner = Details { ..wheat(), terms: Terms { ..wheat().terms, first_night: march(1) } }
+    _ = cora.send(Server.seasons.update(id, Edit.of(wheat(), sooner)))
+    expect cora.send(Server.seasons.open_scoring(earlier)) fails e and e.code == "changed_elsewhere"
+
+    wait(24h)
+    expect cora.send(Server.seasons.open_scoring(seen_season(cora, id))) fails e
+      and e.message.starts_with("The first night has already passed.")
+  })
+}
+
+test "once scoring is open, a season can be renamed or deleted, but its terms are fixed"
+    with test_tabs {
+  play(() => {
+    Scene { cora, ann, id, .. } = scoring_scene()
+    richer = Details { ..wheat(), terms: Terms { ..wheat().terms, points: 200 } }
+    expect cora.send(Server.seasons.update(id, Edit.of(wheat(), richer))) fails e
+      and e.message == "Scoring has opened, so only the name and the note can change."
+
+    tab = cora.open_tab("/seasons/{id}/settings")
+    expect tab.is_disabled("Base credit")
+    tab.type("Name", "Barley")
+    tab.type("Note to dealers", "Scores by Friday, please.")
+    tab.click("Save")
+    expect ann.open_tab("/seasons/{id}").texts(css("h1, .note"))
+      == ["Barley", "Scores by Friday, please."]
+
+    tab.click("Delete season")
+    tab.click("Delete it")
+    expect tab.address() == "/" and tab.is_visible("No seasons yet")
   })
 }

@@ -47,5 +47,17 @@ pub State is saved_state.Stored {
       seasons.all_changes(before.seasons, (_, _, _) => is_coordinator),
     )
     proved require kept_coordinator
+
+    kept_terms = tx.keeps_rule(
+      "a season's terms are fixed once scoring has opened",
+      seasons.all_changes(before.seasons, (_, was, now) => keeps_terms(was, now)),
+    )
+    proved require kept_terms
   }
+}
+
+fn keeps_terms(old_season: Season?, new_season: Season?) -> Bool {
+  was = old_season else return true
+  now = new_season else return true
+  was.stage is :draft or (now.stage is not :draft and now.terms == was.terms)
 }

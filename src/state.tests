@@ -1,6 +1,6 @@
 // These tests break each rule in `State.rules` on purpose. The mutations never do, so nothing else
 // would notice if a rule were weakened or removed.
-import ./season { Terms }
+import ./season { Entry, Roster, Stage, Terms }
 import ./seasons { march }
 
 // Returns whether the rules let `user_id` make this edit. The coordinator's id is "cora".
@@ -12,9 +12,22 @@ fn is_allowed(before: State, user_id: Str, make_edit: fn(edit State)) -> Bool {
   tx.broken_rule is none
 }
 
-fn wheat() -> Season {
+// Ann and Bo share two nights.
+fn wheat(stage: Stage = :draft) -> Season {
   terms = Terms { first_night: march(20), last_night: march(21), zone: "UTC" }
-  Season { name: "Wheat", note: "", terms }
+  roster = [Entry { dealer_id: "ann", machines: 3 }, Entry { dealer_id: "bo", machines: 1 }].list()
+  Season { name: "Wheat", note: "", terms, roster: Roster.of(roster) else never, stage }
+}
+
+fn with_wheat(stage: Stage) -> State {
+  var db = State {}
+  db.seasons.put("wheat", wheat(stage))
+  db
+}
+
+// Returns whether the rules let the coordinator save this in place of the season.
+fn may_become(stage: Stage, season: Season) -> Bool {
+  is_allowed(with_wheat(stage), "cora", db => db.seasons.put("wheat", season))
 }
 
 test "only a coordinator can set someone else's name" {
@@ -25,4 +38,12 @@ test "only a coordinator can set someone else's name" {
 test "only a coordinator can create or change a season" {
   expect is_allowed(State {}, "cora", db => db.seasons.put("wheat", wheat()))
   expect not is_allowed(State {}, each("ann", ""), db => db.seasons.put("wheat", wheat()))
+}
+
+test "a season's terms are fixed once scoring has opened" {
+  richer = Terms { ..wheat().terms, points: 200 }
+  expect may_become(:draft, Season { ..wheat(), terms: richer })
+  expect may_become(:scoring, Season { ..wheat(:scoring), name: "Corn" })
+  expect not may_become(:scoring, Season { ..wheat(:scoring), terms: richer })
+  expect not may_become(:scoring, wheat(:draft))
 }

@@ -7,8 +7,10 @@ import ./account_screen
 import ./dealers_screen
 import ./home_screen
 import ./new_season_screen
+import ./nights_screen
 import ./people_screen
 import ./reset_screens
+import ./settings_screen
 import ./sign_in { SignInForm }
 
 // The page's settings, which an ordinary app leaves as they are.

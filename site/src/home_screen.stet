@@ -1,13 +1,13 @@
 // The seasons that someone is in, or all of them for a coordinator.
 import icons { Icon }
 import ../../src/account
-import ../../src/seasons { Summary }
+import ../../src/seasons { Overview }
 import ./layout { Shell }
 import ./words
 
 view HomeScreen() at "/" in Shell {
   live me = await Server.account.me()
-  live summaries = await Server.seasons.list()
+  live overviews = await Server.seasons.list()
 
   <title>"Seasons"</title>
   <header>
@@ -16,7 +16,7 @@ view HomeScreen() at "/" in Shell {
       <a class="button primary" href="/new-season"><Icon name={icons.plus}/>"New season"</a>
     }
   </header>
-  if @summaries.is_empty() {
+  if @overviews.is_empty() {
     <div class="empty">
       <Icon name={icons.wheat}/>
       <h2>"No seasons yet"</h2>
@@ -27,14 +27,19 @@ view HomeScreen() at "/" in Shell {
       }
     </div>
   }
-  for summary in @summaries { <SeasonCard summary={summary}/> }
+  for overview in @overviews key overview.season.id { <SeasonCard overview={overview}/> }
 }
 
-view SeasonCard(summary: Summary) {
+view SeasonCard(overview: Overview) {
+  live season = overview.season
+
   <article class="card season-card">
-    <hgroup>
-      <h2><a href="/seasons/{summary.id}/dealers">{summary.details.name}</a></h2>
-      <p>{words.span(summary.details.terms)}</p>
-    </hgroup>
+    <header class="row">
+      <hgroup>
+        <h2><a href="/seasons/{@season.id}">{@season.details.name}</a></h2>
+        <p>{words.span(@season.details.terms)}</p>
+      </hgroup>
+      <span class="badge end" class.warning={@season.phase is :scoring}>{@season.phase.label}</span>
+    </header>
   </article>
 }

@@ -6,7 +6,11 @@ import ../../src/season { Terms }
 import ../../src/seasons { Details }
 import ./layout { Field }
 
-pub view SeasonFields(edit draft: Draft<Details>, zones: List<Text>) {
+pub view SeasonFields(
+  edit draft: Draft<Details>,
+  zones: List<Text>,
+  are_terms_fixed: Bool = false,
+) {
   <Field label="Name" value={edit @draft.name} placeholder="Wheat harvest 2027" required/>
   <label>
     "Note to dealers"
@@ -15,7 +19,12 @@ pub view SeasonFields(edit draft: Draft<Details>, zones: List<Text>) {
       placeholder="The hotline's hours, and when you plan to close scoring"
     ></textarea>
   </label>
-  <TermsFields terms={edit @draft.terms} zones={zones}/>
+  if are_terms_fixed {
+    <p class="muted">"Scoring has opened, so the rest is fixed."</p>
+  }
+  <fieldset class="stack bare" disabled={are_terms_fixed}>
+    <TermsFields terms={edit @draft.terms} zones={zones}/>
+  </fieldset>
 }
 
 view TermsFields(edit terms: Draft<Terms>, zones: List<Text>) {
