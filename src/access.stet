@@ -2,8 +2,9 @@
 // test the user themselves.
 import calls
 import server/backend { Staff, User }
+import server/private_rows
 import ./roles { Role }
-import ./season { Season }
+import ./season { Ballot, Season }
 import ./state { State }
 
 pub fn is_coordinator(user: User) -> Bool { user.role >= Role.coordinator.rank() }
@@ -25,6 +26,25 @@ pub fn season(db: State, user: User, id: Str) -> Season {
 
 pub fn season_to_manage(db: State, _: Staff, id: Str) -> Season {
   db.seasons.get(id) else fail no_such_season()
+}
+
+// Returns the season if the user is one of its dealers.
+pub fn own_season(db: State, user: User, id: Str) -> Season {
+  found = season(db, user, id)
+  if not found.has_dealer(user.id) {
+    fail calls.forbidden("Only this season's dealers can do that.")
+  }
+
+  found
+}
+
+// Returns a dealer's ballot, if they've handed one in and the user may see it.
+pub fn ballot(db: State, user: User, season_id: Str, dealer_id: Str) -> Ballot? {
+  claim if result is not none { dealer_id == user.id }
+
+  if dealer_id != user.id { return none }
+  sealed = try db.ballots.get((season_id, dealer_id))
+  copy (try sealed.read(private_rows.read_as(dealer_id)))
 }
 
 fn no_such_season() -> calls.CallError {

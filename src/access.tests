@@ -5,8 +5,9 @@ import ./account { coordinator, joined, signed_in }
 import ./main { play }
 import ./people { invited }
 import ./sales { set_sales }
+import ./scoring { score, scoring_call }
 import ./season { SeasonName }
-import ./seasons { Details, seen_season, wheat }
+import ./seasons { Details, Scene, scoring_scene, seen_season, wheat }
 
 // This fails if a dealer can see or change what's another's, or use what's only for coordinators.
 // It finds each export by itself.
@@ -29,6 +30,20 @@ test "only a coordinator can tell what a dealer's email address is" with scenari
       outsiders: [bo, anonymous()],
       () => admin.post_call(Server.people.invite("Ann", "ann@example.com", :dealer)),
       () => admin.post_call(Server.people.invite("Ann", "amy@example.com", :dealer)),
+    )
+  })
+}
+
+test "while scoring is open, nobody else can tell where a dealer's points are" with scenarios {
+  set_time_limit(5m)
+  two_worlds.run(play, worlds => {
+    Scene { cora, ann, bo, id, .. } = scoring_scene()
+    score(bo, id, [0, 50, 50, 0, 0])
+    _ = worlds.secretly_either(
+      owner: ann,
+      outsiders: [cora, bo, anonymous()],
+      () => ann.post_call(scoring_call(ann, id, [100, 0, 0, 0, 0])),
+      () => ann.post_call(scoring_call(ann, id, [0, 10, 20, 30, 40])),
     )
   })
 }
@@ -61,6 +76,7 @@ fn set_up_users(name: Str) -> Customer {
   set_sales(admin, id, [(name, 5)])
   admin.send(Server.seasons.open_scoring(seen_season(admin, id)))
   _ = user.send(Server.seasons.one(id))
+  score(user, id, [100, 0, 0, 0, 0])
   (leaver, leaver_id) = invited("left-{name}", :coordinator)
   Customer {
     people: [user],

@@ -6,6 +6,7 @@ import ./account_mail
 import ./people
 import ./reset
 import ./sales
+import ./scoring
 import ./seasons
 import ./state { database }
 
@@ -22,6 +23,7 @@ pub fn add(edit router: backend.Router) {
   people.add_routes(edit router)
   reset.add_routes(edit router)
   sales.add_routes(edit router)
+  scoring.add_routes(edit router)
   seasons.add_routes(edit router)
   backend.add_sign_out(edit router, database)
   router.background(() => account_mail.send_codes(database))

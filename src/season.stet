@@ -24,6 +24,19 @@ pub data Terms {
   where first_night <= last_night, "The last night can't be before the first.",
     time.days_between(first_night, last_night) < max_nights, "A season can have at most 366 nights."
 
+pub fn Terms.nights(self) -> List<Date> { @first_night.through(@last_night) }
+
+pub fn Terms.night_count(self) -> Int { time.days_between(@first_night, @last_night) + 1 }
+
+pub type Score = Int where 0 <= it <= 1_000, "Enter from 0 to 1,000 points."
+
+// One dealer's points, with a score for each night in order.
+pub data Ballot { scores: List<Score> }
+
+pub fn Terms.accepts(self, ballot: Ballot) -> Bool {
+  ballot.scores.size == @night_count() and ballot.scores.sum(score => score) == @points
+}
+
 pub data Entry { dealer_id: Text, machines: Machines }
 
 // The dealers who share a season's nights.

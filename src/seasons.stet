@@ -103,6 +103,7 @@ export mutation delete(staff: Staff, edit db: State, seen: Seen<Summary>) {
   id = seen.value.id
   seen.check_unchanged(summary_of(id, access.season_to_manage(db, staff, id)))
   db.seasons.remove(id)
+  for (_, dealer_id) in db.ballots.all().under(id).keys() { db.ballots.remove((id, dealer_id)) }
 }
 
 fn check_terms(terms: Terms, now: Moment) {

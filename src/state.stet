@@ -1,10 +1,11 @@
 // What the server saves, and the rules that it follows. Rows are held in memory, and each change is
 // synced to a log on disk before the reply is sent.
 import server/members
+import server/private_rows { Private }
 import server/saved_state
 import server/store
 import ./roles { Role }
-import ./season { Season }
+import ./season { Ballot, Season }
 
 pub type UserName = Text
   where not it.is_blank() and it.char_count() <= 100, "Enter a name of up to 100 characters."
@@ -13,6 +14,9 @@ pub type State {
   // By account id. These are shown to others, and email addresses aren't.
   pub names: store.Table<Text, UserName> = store.Table(),
   pub seasons: store.Table<Text, Season> = store.Table(),  // by id
+
+  // By season and dealer. Anyone can tell that a ballot is there, but only access.stet can open it.
+  pub ballots: store.Table<(Text, Text), Private<Ballot>> = store.Table(),
 }
 
 pub State is store.Tables
@@ -36,7 +40,7 @@ pub State is saved_state.Stored {
   // This runs after every change, whichever mutation, job or sign-up made it. If a rule is broken,
   // nothing is saved. Each `proved require` also proves that no change in this program breaks it.
   fn rules(before: State, after: State, edit tx: saved_state.Tx) {
-    State { names, seasons } = after
+    State { names, seasons, ballots } = after
     is_coordinator = tx.role >= Role.coordinator.rank()
 
     only_own_name = names.all_changes(before.names, (member_id, _, _) => member_id == tx.user_id)
@@ -53,6 +57,31 @@ pub State is saved_state.Stored {
       seasons.all_changes(before.seasons, (_, was, now) => keeps_terms(was, now)),
     )
     proved require kept_terms
+
+    only_own_ballot = ballots.all_changes(before.ballots, ((season_id, dealer_id), _, ballot) => {
+      // A ballot is only removed along with its season.
+      season = seasons.get(season_id) else return ballot is none
+      dealer_id == tx.user_id
+        and season.stage is :scoring
+        and season.has_dealer(dealer_id)
+        and ballot is not none
+    })
+
+    kept_own_ballot = tx.keeps_rule(
+      "only a dealer sets their scores, and only while scoring is open",
+      only_own_ballot,
+    )
+    proved require kept_own_ballot
+
+    spends_all = ballots.all_changes(before.ballots, ((season_id, dealer_id), _, new_ballot) => {
+      sealed = new_ballot else return true
+      sealed.read(private_rows.read_as(dealer_id)) is some(ballot)
+        and seasons.get(season_id) is some(season)
+        and season.terms.accepts(ballot)
+    })
+
+    kept_spends_all = tx.keeps_rule("a dealer spends exactly the season's points", spends_all)
+    proved require kept_spends_all
   }
 }
 

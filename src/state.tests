@@ -1,6 +1,6 @@
 // These tests break each rule in `State.rules` on purpose. The mutations never do, so nothing else
 // would notice if a rule were weakened or removed.
-import ./season { Entry, Roster, Stage, Terms }
+import ./season { Entry, Score, Roster, Stage, Terms }
 import ./seasons { march }
 
 // Returns whether the rules let `user_id` make this edit. The coordinator's id is "cora".
@@ -46,4 +46,26 @@ test "a season's terms are fixed once scoring has opened" {
   expect may_become(:scoring, Season { ..wheat(:scoring), name: "Corn" })
   expect not may_become(:scoring, Season { ..wheat(:scoring), terms: richer })
   expect not may_become(:scoring, wheat(:draft))
+}
+
+fn hand_in(edit db: State, dealer_id: Str, scores: List<Score>) {
+  db.ballots.put(("wheat", dealer_id), Private(dealer_id, Ballot { scores }))
+}
+
+test "only a dealer sets their scores, and only while scoring is open" {
+  var open = with_wheat(:scoring)
+  expect is_allowed(open, "ann", db => hand_in(edit db, "ann", [60, 40]))
+  expect not is_allowed(open, each("bo", "cora"), db => hand_in(edit db, "ann", [60, 40]))
+  expect not is_allowed(open, "di", db => hand_in(edit db, "di", [60, 40]))
+  expect not is_allowed(with_wheat(:draft), "ann", db => hand_in(edit db, "ann", [60, 40]))
+
+  hand_in(edit open, "ann", [60, 40])
+  expect not is_allowed(open, "cora", db => db.ballots.remove(("wheat", "ann")))
+}
+
+test "a dealer spends exactly the season's points" {
+  wrong: List<List<Score>> = [[60, 39], [60, 41], [100], [60, 40, 0]]
+  for scores in wrong {
+    expect not is_allowed(with_wheat(:scoring), "ann", db => hand_in(edit db, "ann", scores))
+  }
 }

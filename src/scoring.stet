@@ -1,0 +1,42 @@
+// A dealer's own scores.
+import calls { Edit }
+import server/backend { User }
+import server/private_rows { Private }
+import ./access
+import ./season { Ballot, Score, Terms }
+import ./state { State }
+
+// A score for each night, as the form has them. A night with no points is left blank.
+pub type Sheet = List<Score?>
+
+export query mine(user: User, db: State, season_id: Text) -> Sheet {
+  saved_sheet(db, user, season_id, access.season(db, user, season_id).terms)
+}
+
+fn saved_sheet(db: State, user: User, season_id: Str, terms: Terms) -> Sheet {
+  ballot = access.ballot(db, user, season_id, user.id) else return terms.nights().map(_ => none)
+  sheet_of(ballot)
+}
+
+fn sheet_of(ballot: Ballot) -> Sheet {
+  ballot.scores.map(score => if score > 0 { some(score) } else { none })
+}
+
+// This replaces any scores that the dealer handed in before.
+export mutation hand_in(user: User, edit db: State, season_id: Text, change: Edit<Sheet>) -> Sheet {
+  season = access.own_season(db, user, season_id)
+  if season.stage is not :scoring {
+    fail calls.invalid("Scoring isn't open, so these scores weren't saved.")
+  }
+
+  typed = change.over(saved_sheet(db, user, season_id, season.terms))
+  ballot = Ballot { scores: typed.map(score => score else 0) }
+  if not season.terms.accepts(ballot) { fail calls.invalid(mistake_in(ballot, season.terms)) }
+  db.ballots.put((season_id, user.id), Private(user.id, ballot))
+  sheet_of(ballot)
+}
+
+fn mistake_in(ballot: Ballot, terms: Terms) -> Text {
+  if ballot.scores.size != terms.night_count() { return "Give one score for each night." }
+  "You've placed {ballot.scores.sum(score => score)} points. Place exactly {terms.points}."
+}
