@@ -78,3 +78,25 @@ fieldset[name=code] { display: contents }
   .night { padding: .25rem .125rem; text-align: center }
   .night time { font-size: .75em }
 }
+.night.scored { background: color-mix(in oklab, var(--card), light-dark(var(--gold), #8a5f08) calc(var(--heat) * .85)) }
+.figure { color: var(--muted-foreground) }
+.figure strong { color: var(--foreground); font: 600 2.25rem / 1.1 var(--font-heading) }
+.figure.danger, .figure.danger strong { color: var(--destructive) }
+progress { width: 100% }
+
+/* Scoring */
+.stepper { display: flex; flex-wrap: wrap; align-items: center }
+.stepper input { flex: 1; width: 0; min-width: 0; padding-inline: 0; border-color: transparent; background: none; box-shadow: none; font-size: 1.15rem; font-weight: 600; text-align: center }
+.stepper input:hover { border-color: var(--input) }
+.stepper input::placeholder { font-weight: 400; opacity: .6 }
+.shortcuts { --gap: .5rem }
+@media (width >= 62rem) { form.with-panel > aside { position: sticky; top: 4.5rem } }
+@media (width < 62rem) {
+  /* The points that are left stay in view while the calendar scrolls. */
+  form.with-panel { display: flex; flex-direction: column; align-items: stretch }
+  form.with-panel > aside { display: contents }
+  .purse { position: sticky; z-index: 1; top: 0; order: -1; display: grid; grid-template-columns: 1fr auto; align-items: center; gap: .25rem 1rem; padding: .75rem }
+  .purse > [role=status] { grid-column: 1 / -1 }
+  .purse .figure strong { font-size: 1.5rem }
+}
+@media (width < 48rem) { .stepper button { display: none } }

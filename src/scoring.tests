@@ -1,5 +1,6 @@
 import calls { ExportCall }
-import server/scenarios { TestClient, kill, start }
+import test_tabs { css }
+import server/scenarios { TestClient, kill, start, wait }
 import ./account { joined }
 import ./main { play }
 import ./seasons { Scene, draft_scene, scoring_scene, seen_season }
@@ -66,5 +67,63 @@ test "a season that has scores can still be deleted" {
     score(ann, id, [100, 0, 0, 0, 0])
     cora.send(Server.seasons.delete(seen_season(cora, id)))
     expect ann.send(Server.scoring.mine(id)) fails e and e.kind is :not_found
+  })
+}
+
+// ## Through the page
+
+test "a dealer can hand in their scores only when every point is placed" with test_tabs {
+  play(() => {
+    Scene { ann, id, .. } = scoring_scene()
+    tab = ann.open_tab("/seasons/{id}")
+    expect tab.is_visible("100 of 100 points left") and tab.is_disabled("Hand in scores")
+    tab.type("Points for Sat, Mar 20", "120")
+    expect tab.is_visible("20 too many") and tab.is_disabled("Hand in scores")
+    tab.type("Points for Sat, Mar 20", "92")
+    tab.click("More for Thu, Mar 18")
+    expect tab.is_visible("3 of 100 points left")
+    tab.click("More for Mon, Mar 22")
+    expect tab.is_disabled("More for Mon, Mar 22")
+    expect tab.is_visible("You haven't handed in your scores yet.")
+
+    tab.click("Hand in scores")
+    expect tab.is_visible("Handed in. You can change them until scoring closes.")
+    expect scores_of(ann, id) == [5, 0, 92, 0, 3]
+    tab.click("Fewer for Mon, Mar 22")
+    expect tab.is_visible("3 of 100 points left")
+    expect tab.is_visible("Your earlier scores count until you hand these in.")
+  })
+}
+
+test "the shortcuts spread what's left, and a lost reply does no harm" with test_tabs {
+  play(() => {
+    Scene { ann, id, .. } = scoring_scene()
+    tab = ann.open_tab("/seasons/{id}")
+    expect tab.is_disabled("The nights I've scored")
+    tab.click("Every night")
+    expect tab.value("Points for Fri, Mar 19") == "20"
+    tab.click("Start again")
+    tab.type("Points for Fri, Mar 19", "15")
+    tab.click("Saturdays and Sundays")
+    tab.set_network(:lost_reply(1))
+    tab.click("Hand in scores")
+    wait(45s)
+    expect tab.is_visible("Handed in. You can change them until scoring closes.")
+    expect scores_of(ann, id) == [0, 15, 43, 42, 0]
+  })
+}
+
+test "scores from one device don't silently replace newer ones from another" with test_tabs {
+  play(() => {
+    Scene { ann, id, .. } = scoring_scene()
+    tab = ann.open_tab("/seasons/{id}")
+    tab.click("Every night")
+    score(ann, id, [100, 0, 0, 0, 0])
+    wait(2s)
+    tab.click("Hand in scores")
+    expect scores_of(ann, id) == [100, 0, 0, 0, 0]
+    tab.click("Keep mine")
+    tab.click("Hand in scores")
+    expect scores_of(ann, id) == [20, 20, 20, 20, 20]
   })
 }

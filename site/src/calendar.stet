@@ -28,3 +28,8 @@ pub view BlankCalendar(terms: Terms) {
     }
   </Calendar>
 }
+
+// How strongly to tint a night, as a percentage, by where `amount` is between the two limits.
+pub fn heat(amount: Int, lowest: Int, highest: Int) -> Int {
+  if highest > lowest { (amount - lowest) * 100 / (highest - lowest) } else { 0 }
+}

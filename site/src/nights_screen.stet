@@ -1,15 +1,34 @@
 // A season's main screen, which shows whatever there is to do in its phase.
+import icons { Icon }
+import ../../src/scoring
 import ../../src/seasons
 import ./calendar { BlankCalendar }
 import ./opening { OpenScoring }
+import ./score_sheet { ScoreSheet }
 import ./season_layout { SeasonLayout }
 
 view NightsScreen(id: Text) at "/seasons/{id}" in SeasonLayout {
   live overview = await Server.seasons.one(id)
+  live sheet = await Server.scoring.mine(id)
   live season = @overview.season
+  live terms = @season.details.terms
 
-  <div class="with-panel">
-    <BlankCalendar terms={@season.details.terms}/>
-    if @season.phase is :setting_up { <OpenScoring season={@season}/> }
-  </div>
+  if @season.phase is :scoring and @overview.is_dealer {
+    <hgroup>
+      <h2>"Which nights would you least like to work?"</h2>
+      <p>
+        "Each point raises a night's credit by one, from a base of {@terms.base_credit}, so someone else has more reason to take it."
+      </p>
+      <p>
+        <Icon name={icons.lock}/>
+        " Nobody sees your scores until scoring closes, not even the coordinator. Then everyone in the season does."
+      </p>
+    </hgroup>
+    <ScoreSheet season_id={id} terms={@terms} saved={@sheet}/>
+  } else {
+    <div class="with-panel">
+      <BlankCalendar terms={@terms}/>
+      if @season.phase is :setting_up { <OpenScoring season={@season}/> }
+    </div>
+  }
 }

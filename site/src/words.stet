@@ -16,3 +16,8 @@ pub fn nights(count: Int) -> Text { count.with_noun("night", "nights") }
 pub fn share(part: Int, whole: Int) -> Text {
   if whole == 0 { "" } else { locale.percent(F64(part) / F64(whole), decimals: 1) }
 }
+
+// As in "Thu, Mar 18".
+pub fn night(date: time.Date) -> Text {
+  "{locale.date(date, :short_weekday)}, {locale.date(date, :month_and_day)}"
+}
