@@ -36,13 +36,12 @@
 .sign-in-again::backdrop { background: var(--background) }
 fieldset[name=code] { display: contents }
 
-/* The frame */
-.me { display: flex; align-items: center; gap: .5rem; color: inherit; text-decoration: none }
-
 /* Forms */
 .compact { max-width: 38rem }
 .pair { display: grid; grid-template-columns: repeat(auto-fit, minmax(13rem, 1fr)); gap: 1rem }
 .bare { min-width: 0; margin: 0; padding: 0; border: 0 }
+form > footer > a { align-self: center; margin-inline-end: auto }
+hgroup > p { max-width: none }
 .hint { display: block; margin-top: .25rem; color: var(--muted-foreground) }
 
 /* A season's frame */
@@ -66,7 +65,8 @@ fieldset[name=code] { display: contents }
 .phases [aria-current] { background: var(--primary); color: var(--primary-foreground); font-weight: 600 }
 
 /* A calendar, with a panel beside it */
-.with-panel { display: grid; grid-template-columns: minmax(0, 1fr) 19rem; align-items: start; gap: 1.5rem }
+.with-panel { display: grid; grid-template-columns: minmax(0, 1fr) 19rem; align-items: start; gap: 1.5rem; max-width: none }
+.with-panel aside .card > :is(button, .button), aside.card > :is(button, .button) { width: 100% }
 @media (width < 62rem) { .with-panel { grid-template-columns: minmax(0, 1fr) } }
 .calendar { display: grid; grid-template-columns: repeat(7, minmax(0, 1fr)); gap: .375rem }
 .weekday { padding-inline: .5rem; color: var(--muted-foreground); font-size: .8em; font-weight: 600; text-transform: uppercase; letter-spacing: .04em }
@@ -95,7 +95,8 @@ progress { width: 100% }
   /* The points that are left stay in view while the calendar scrolls. */
   form.with-panel { display: flex; flex-direction: column; align-items: stretch }
   form.with-panel > aside { display: contents }
-  .purse { position: sticky; z-index: 1; top: 0; order: -1; display: grid; grid-template-columns: 1fr auto; align-items: center; gap: .25rem 1rem; padding: .75rem }
+  .purse { position: sticky; z-index: 1; top: 3.5rem; order: -1; display: grid; grid-template-columns: 1fr auto; align-items: center; gap: .25rem 1rem; padding: .75rem }
+  .with-panel aside .purse > button { width: auto }
   .purse > [role=status] { grid-column: 1 / -1 }
   .purse .figure strong { font-size: 1.5rem }
 }

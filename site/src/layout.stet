@@ -42,12 +42,14 @@ pub view Shell(children: view()) in Layout {
             "People"
           </a>
         }
+        <a href="/account" aria-current={if @section == "account" { "page" }}>
+          <Icon name={icons.key_round}/>
+          "Account"
+        </a>
       </nav>
       <div class="row end">
-        <a class="me" href="/account" aria-label="Your account">
-          <Avatar name={@me.name}/>
-          <span class="wide-only">{@me.name}</span>
-        </a>
+        <Avatar name={@me.name}/>
+        <span class="wide-only">{@me.name}</span>
         <button class="ghost small" on.click={Server.sign_out("/")}>"Sign out"</button>
       </div>
     </header>
