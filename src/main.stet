@@ -13,12 +13,13 @@ import server/http
 import server/private_rows
 import server/saved_state
 import ./access
+import ./closing
 import ./people
 import ./routes
 import ./state { database }
 
-// Nothing else can look inside a saved ballot. The rules only say whether one is allowed.
-claim never uses private_rows.read_as except [access.ballot, state.State.rules]
+// Nothing else can look inside a saved ballot. Closing returns nothing, and nor do the rules.
+claim never uses private_rows.read_as except [access.ballot, closing.close, state.State.rules]
 
 fn main() {
   system.private_file_modes()  // so that this machine's other users can't read what it saves

@@ -41,6 +41,10 @@ export mutation save(
   change: Edit<List<Line>>,
 ) -> List<Line> {
   season = access.season_to_manage(db, staff, season_id)
+  if season.stage is :closed(_) {
+    fail calls.invalid("Scoring has closed, so the sales can't change.")
+  }
+
   accounts = tx.members.list().items
   offered = lines_for(db, season, accounts)
   roster = roster_from(offered, typed: change.over(offered))

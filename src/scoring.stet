@@ -25,8 +25,9 @@ fn sheet_of(ballot: Ballot) -> Sheet {
 // This replaces any scores that the dealer handed in before.
 export mutation hand_in(user: User, edit db: State, season_id: Text, change: Edit<Sheet>) -> Sheet {
   season = access.own_season(db, user, season_id)
-  if season.stage is not :scoring {
-    fail calls.invalid("Scoring isn't open, so these scores weren't saved.")
+  if season.stage is :draft { fail calls.invalid("Scoring hasn't been opened yet.") }
+  if season.stage is :closed(_) {
+    fail calls.invalid("Scoring has closed, so these scores weren't saved.")
   }
 
   typed = change.over(saved_sheet(db, user, season_id, season.terms))

@@ -2,6 +2,7 @@
 import time { Date }
 import tzdata
 import ../share/limits { max_nights }
+import ./settlement { Settlement }
 
 pub type SeasonName = Text
   where not it.is_blank() and it.char_count() <= 60, "Enter a name of up to 60 characters."
@@ -42,7 +43,7 @@ pub data Entry { dealer_id: Text, machines: Machines }
 // The dealers who share a season's nights.
 pub type Roster = List<Entry> where Set.of(it.map(entry => entry.dealer_id)).size == it.size
 
-pub type Stage = draft | scoring
+pub type Stage = draft | scoring | closed(Settlement)
 
 pub data Season {
   name: SeasonName,
@@ -50,7 +51,13 @@ pub data Season {
   terms: Terms,
   roster: Roster = [],
   stage: Stage = :draft,
-} where stage is :draft or not roster.is_empty()
+}
+  where match stage {
+    :draft => true
+    :scoring => not roster.is_empty()
+    :closed(settled) =>
+      settled.credits.size == terms.night_count() and settled.obligations.size == roster.size
+  }
 
 pub fn Season.has_dealer(self, dealer_id: Str) -> Bool {
   @roster.any(entry => entry.dealer_id == dealer_id)

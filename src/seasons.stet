@@ -1,5 +1,6 @@
 // Listing seasons, and setting one up.
 import calls { Edit, Seen }
+import time { Date }
 import tzdata
 import server/backend { Now, Staff, Tx, User }
 import ./access
@@ -12,42 +13,47 @@ pub data Details { name: SeasonName, note: Note, terms: Terms }
 pub table Phase | label: Str {
   setting_up    | "Setting up"
   scoring       | "Scoring"
+  claiming      | "Claiming"
+  over          | "Over"
 }
 
 pub data Summary { key id: Text, details: Details, phase: Phase, dealer_count: Int }
 
 // A season, and the user's part in it.
-pub data Overview { season: Summary, may_manage: Bool, is_dealer: Bool }
+pub data Overview { season: Summary, tonight: Date, may_manage: Bool, is_dealer: Bool }
 
 fn details_of(season: Season) -> Details {
   Details { name: season.name, note: season.note, terms: season.terms }
 }
 
-fn summary_of(id: Str, season: Season) -> Summary {
+fn summary_of(id: Str, season: Season, now: Moment) -> Summary {
   phase: Phase = match season.stage {
     :draft => :setting_up
     :scoring => :scoring
+    :closed(_) if season.terms.tonight(now) <= season.terms.last_night => :claiming
+    :closed(_) => :over
   }
 
   Summary { id, details: details_of(season), phase, dealer_count: season.roster.size }
 }
 
-fn overview_of(user: User, id: Str, season: Season) -> Overview {
+fn overview_of(user: User, id: Str, season: Season, now: Moment) -> Overview {
   Overview {
-    season: summary_of(id, season),
+    season: summary_of(id, season, now),
+    tonight: season.terms.tonight(now),
     may_manage: access.is_coordinator(user),
     is_dealer: season.has_dealer(user.id),
   }
 }
 
 // The latest season comes first.
-export query list(user: User, db: State) -> List<Overview> {
-  overviews = access.seasons(db, user).map(((id, season)) => overview_of(user, id, season))
+export query list(user: User, now: Now, db: State) -> List<Overview> {
+  overviews = access.seasons(db, user).map(((id, season)) => overview_of(user, id, season, now))
   overviews.sorted_by(overview => overview.season.details.terms.first_night).reversed()
 }
 
-export query one(user: User, db: State, id: Text) -> Overview {
-  overview_of(user, id, access.season(db, user, id))
+export query one(user: User, now: Now, db: State, id: Text) -> Overview {
+  overview_of(user, id, access.season(db, user, id), now)
 }
 
 export query time_zones(_: Staff) -> List<Text> { tzdata.names() }
@@ -90,7 +96,7 @@ export mutation open_scoring(staff: Staff, now: Now, edit db: State, seen: Seen<
   id = seen.value.id
   saved = access.season_to_manage(db, staff, id)
   if saved.stage is not :draft { fail calls.invalid("Scoring has already been opened.") }
-  seen.check_unchanged(summary_of(id, saved))
+  seen.check_unchanged(summary_of(id, saved, now))
   if saved.roster.is_empty() { fail calls.invalid("Enter the dealers' sales first.") }
   if saved.terms.first_night < saved.terms.tonight(now) {
     fail calls.invalid("The first night has already passed. Change the dates under Settings.")
@@ -99,9 +105,14 @@ export mutation open_scoring(staff: Staff, now: Now, edit db: State, seen: Seen<
   db.seasons.put(id, Season { ..saved, stage: :scoring })
 }
 
-export mutation delete(staff: Staff, edit db: State, seen: Seen<Summary>) {
+export mutation delete(staff: Staff, now: Now, edit db: State, seen: Seen<Summary>) {
   id = seen.value.id
-  seen.check_unchanged(summary_of(id, access.season_to_manage(db, staff, id)))
+  saved = access.season_to_manage(db, staff, id)
+  if saved.stage is :closed(_) {
+    fail calls.invalid("Scoring has closed, so this season can't be deleted.")
+  }
+
+  seen.check_unchanged(summary_of(id, saved, now))
   db.seasons.remove(id)
   for (_, dealer_id) in db.ballots.all().under(id).keys() { db.ballots.remove((id, dealer_id)) }
 }

@@ -58,6 +58,12 @@ pub State is saved_state.Stored {
     )
     proved require kept_terms
 
+    kept_credits = tx.keeps_rule(
+      "credits, obligations and sales never change once scoring has closed",
+      seasons.all_changes(before.seasons, (_, was, now) => keeps_settlement(was, now)),
+    )
+    proved require kept_credits
+
     only_own_ballot = ballots.all_changes(before.ballots, ((season_id, dealer_id), _, ballot) => {
       // A ballot is only removed along with its season.
       season = seasons.get(season_id) else return ballot is none
@@ -89,4 +95,10 @@ fn keeps_terms(old_season: Season?, new_season: Season?) -> Bool {
   was = old_season else return true
   now = new_season else return true
   was.stage is :draft or (now.stage is not :draft and now.terms == was.terms)
+}
+
+fn keeps_settlement(old_season: Season?, new_season: Season?) -> Bool {
+  was = old_season else return true
+  if was.stage is not :closed(_) { return true }
+  new_season is some(now) and now.stage == was.stage and now.roster == was.roster
 }

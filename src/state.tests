@@ -2,6 +2,7 @@
 // would notice if a rule were weakened or removed.
 import ./season { Entry, Score, Roster, Stage, Terms }
 import ./seasons { march }
+import ./settlement { Settlement }
 
 // Returns whether the rules let `user_id` make this edit. The coordinator's id is "cora".
 fn is_allowed(before: State, user_id: Str, make_edit: fn(edit State)) -> Bool {
@@ -17,6 +18,10 @@ fn wheat(stage: Stage = :draft) -> Season {
   terms = Terms { first_night: march(20), last_night: march(21), zone: "UTC" }
   roster = [Entry { dealer_id: "ann", machines: 3 }, Entry { dealer_id: "bo", machines: 1 }].list()
   Season { name: "Wheat", note: "", terms, roster: Roster.of(roster) else never, stage }
+}
+
+fn closed() -> Stage {
+  :closed(Settlement { credits: [10, 10], obligations: [15, 5] })
 }
 
 fn with_wheat(stage: Stage) -> State {
@@ -48,6 +53,22 @@ test "a season's terms are fixed once scoring has opened" {
   expect not may_become(:scoring, wheat(:draft))
 }
 
+test "credits, obligations and sales never change once scoring has closed" {
+  expect may_become(closed(), Season { ..wheat(closed()), name: "Corn" })
+  expect not may_become(closed(), wheat(:scoring))
+  expect not may_become(
+    closed(),
+    wheat(:closed(Settlement { credits: [11, 9], obligations: [15, 5] })),
+  )
+  expect not may_become(
+    closed(),
+    wheat(:closed(Settlement { credits: [10, 10], obligations: [14, 6] })),
+  )
+  swapped = Roster.of(wheat().roster.reversed()) else never
+  expect not may_become(closed(), Season { ..wheat(closed()), roster: swapped })
+  expect not is_allowed(with_wheat(closed()), "cora", db => db.seasons.remove("wheat"))
+}
+
 fn hand_in(edit db: State, dealer_id: Str, scores: List<Score>) {
   db.ballots.put(("wheat", dealer_id), Private(dealer_id, Ballot { scores }))
 }
@@ -57,7 +78,9 @@ test "only a dealer sets their scores, and only while scoring is open" {
   expect is_allowed(open, "ann", db => hand_in(edit db, "ann", [60, 40]))
   expect not is_allowed(open, each("bo", "cora"), db => hand_in(edit db, "ann", [60, 40]))
   expect not is_allowed(open, "di", db => hand_in(edit db, "di", [60, 40]))
-  expect not is_allowed(with_wheat(:draft), "ann", db => hand_in(edit db, "ann", [60, 40]))
+  expect not is_allowed(with_wheat(each(:draft, closed())), "ann", db => hand_in(edit db, "ann", [
+    60, 40,
+  ]))
 
   hand_in(edit open, "ann", [60, 40])
   expect not is_allowed(open, "cora", db => db.ballots.remove(("wheat", "ann")))

@@ -2,7 +2,9 @@
 import icons { Icon }
 import ../../src/scoring
 import ../../src/seasons
+import ../../src/standings
 import ./calendar { BlankCalendar }
+import ./close_scoring { CloseScoring }
 import ./opening { OpenScoring }
 import ./score_sheet { ScoreSheet }
 import ./season_layout { SeasonLayout }
@@ -10,6 +12,7 @@ import ./season_layout { SeasonLayout }
 view NightsScreen(id: Text) at "/seasons/{id}" in SeasonLayout {
   live overview = await Server.seasons.one(id)
   live sheet = await Server.scoring.mine(id)
+  live dealers = await Server.standings.list(id)
   live season = @overview.season
   live terms = @season.details.terms
 
@@ -25,10 +28,14 @@ view NightsScreen(id: Text) at "/seasons/{id}" in SeasonLayout {
       </p>
     </hgroup>
     <ScoreSheet season_id={id} terms={@terms} saved={@sheet}/>
+
+    // A dealer can be made a coordinator too.
+    if @overview.may_manage { <CloseScoring overview={@overview} dealers={@dealers}/> }
   } else {
     <div class="with-panel">
       <BlankCalendar terms={@terms}/>
       if @season.phase is :setting_up { <OpenScoring season={@season}/> }
+      if @season.phase is :scoring { <CloseScoring overview={@overview} dealers={@dealers}/> }
     </div>
   }
 }

@@ -1,0 +1,25 @@
+// Closing a season's scoring, which fixes its credits and obligations for good.
+import calls { Seen }
+import server/backend { Staff }
+import server/private_rows
+import ./access
+import ./season { Entry, Season }
+import ./settlement { settle }
+import ./state { State }
+
+// `sales` is the roster that the coordinator was shown, since it can't be corrected afterward.
+export mutation close(staff: Staff, edit db: State, season_id: Text, sales: Seen<List<Entry>>) {
+  season = access.season_to_manage(db, staff, season_id)
+  if season.stage is :draft { fail calls.invalid("Scoring hasn't been opened yet.") }
+  if season.stage is :closed(_) { fail calls.invalid("Scoring has already been closed.") }
+  sales.check_unchanged(season.roster)
+
+  // Going by the roster leaves out the ballot of anyone who has been taken off the season.
+  ballots = season.roster.filter_map(entry => {
+    sealed = try db.ballots.get((season_id, entry.dealer_id))
+    copy (try sealed.read(private_rows.read_as(entry.dealer_id)))
+  })
+
+  settled = settle(season.terms, season.roster, ballots)
+  db.seasons.put(season_id, Season { ..season, stage: :closed(settled) })
+}

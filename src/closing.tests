@@ -1,0 +1,110 @@
+import calls { ExportCall }
+import tasks
+import test_tabs { css }
+import server/scenarios { TestClient, becomes_true, wait }
+import ./main { play }
+import ./sales { set_sales }
+import ./scoring { score, scoring_call }
+import ./seasons { Details, Scene, draft_scene, scoring_scene, seen_season, wheat }
+import ./standings
+
+with scenarios
+
+pub fn closing_call(cora: TestClient, season_id: Str) -> ExportCall<()> {
+  dealers = cora.send(Server.standings.list(season_id))
+  sales = dealers.map(dealer => Entry { dealer_id: dealer.id, machines: dealer.machines })
+  Server.closing.close(season_id, Seen.of(sales))
+}
+
+// Cy doesn't score. The nights from March 18 are worth 10, 30, 120, 65 and 25, which makes 250.
+// The exact shares of that are 123.76, 74.26 and 51.98, so Ann owes 124, Bo 74 and Cy 52.
+pub fn closed_scene() -> Scene {
+  scene = scoring_scene()
+  score(scene.ann, scene.id, [0, 20, 50, 30, 0])
+  score(scene.bo, scene.id, [0, 0, 60, 25, 15])
+  scene.cora.send(closing_call(scene.cora, scene.id))
+  scene
+}
+
+fn obligations(viewer: TestClient, season_id: Str) -> List<Int> {
+  viewer.send(Server.standings.list(season_id)).map(dealer => dealer.obligation)
+}
+
+test "a coordinator sees who hasn't scored, and closes without them" with test_tabs {
+  play(() => {
+    Scene { cora, ann, bo, id, .. } = scoring_scene()
+    tab = cora.open_tab("/seasons/{id}")
+    score(bo, id, [0, 0, 60, 25, 15])
+    expect becomes_true(5s, () => tab.is_visible("1 of 3 have scored"))
+    expect tab.texts(css(".turnout li")) == ["ann Waiting", "bo Scored", "cy Waiting"]
+
+    wait(1s)
+    tab.click("Close scoring")
+    expect tab.has_text(css("dialog"), "ann and cy haven't scored")
+    tab.click("Close it")
+    expect tab.texts(css(".phases [aria-current]")) == ["Claiming"]
+
+    // The exact shares of 150 are 74.26, 44.55 and 31.19.
+    expect obligations(ann, id) == [74, 45, 31]
+  })
+}
+
+test "after the close, the scores, the sales and the season itself all stay as they are" {
+  play(() => {
+    Scene { cora, cy, id, .. } = closed_scene()
+    expect score(cy, id, [100, 0, 0, 0, 0]) fails e
+      and e.message == "Scoring has closed, so these scores weren't saved."
+    expect set_sales(cora, id, [("ann", 1)]) fails e
+      and e.message == "Scoring has closed, so the sales can't change."
+    expect cora.send(closing_call(cora, id)) fails e
+      and e.message == "Scoring has already been closed."
+    expect cora.send(Server.seasons.open_scoring(seen_season(cora, id))) fails e
+      and e.kind is :invalid
+    expect cora.send(Server.seasons.delete(seen_season(cora, id))) fails e
+      and e.message == "Scoring has closed, so this season can't be deleted."
+
+    _ = cora.send(Server.seasons.update(id, calls.Edit.of(wheat(), Details {
+      ..wheat(),
+      name: "Rye",
+    })))
+
+    expect obligations(cy, id) == [124, 74, 52]
+  })
+}
+
+test "only a coordinator closes, once scoring is open, and on the sales that they saw" {
+  play(() => {
+    Scene { cora, ann, id, .. } = draft_scene()
+    closing = closing_call(cora, id)
+    expect cora.send(closing) fails e and e.message == "Scoring hasn't been opened yet."
+    cora.send(Server.seasons.open_scoring(seen_season(cora, id)))
+    expect ann.send(closing) fails e and e.kind is :forbidden
+    set_sales(cora, id, [("ann", 500), ("bo", 30), ("cy", 21)])
+    expect cora.send(closing) fails e and e.code == "changed_elsewhere"
+  })
+}
+
+test "the scores of a dealer who was taken off the season don't count" {
+  play(() => {
+    Scene { cora, ann, bo, id, .. } = scoring_scene()
+    score(bo, id, [100, 0, 0, 0, 0])
+    set_sales(cora, id, [("ann", 50)])
+    cora.send(closing_call(cora, id))
+    expect obligations(ann, id) == [50]
+  })
+}
+
+test "scores that race with the close are either counted or refused" {
+  play(() => {
+    simulate(only: [], () => {
+      Scene { cora, ann, id, .. } = scoring_scene()
+      both = [
+        ann.new_call(scoring_call(ann, id, [100, 0, 0, 0, 0])),
+        cora.new_call(closing_call(cora, id)),
+      ]
+      statuses = tasks.map_index(2, i => both[i].send().status())
+      expect statuses[1] == 200
+      expect obligations(ann, id).sum() == if statuses[0] == 200 { 150 } else { 50 }
+    })
+  })
+}
