@@ -40,9 +40,17 @@ pub fn own_season(db: State, user: User, id: Str) -> Season {
 
 // Returns a dealer's ballot, if they've handed one in and the user may see it.
 pub fn ballot(db: State, user: User, season_id: Str, dealer_id: Str) -> Ballot? {
-  claim if result is not none { dealer_id == user.id }
+  // Another dealer's scores are only shown once scoring has closed, and only within their season.
+  claim if result is not none and dealer_id != user.id {
+    db.seasons.row(season_id) is some(found)
+      and found.stage is :closed(_)
+      and found.has_dealer(dealer_id)
+      and (user.role >= Role.coordinator.rank() or found.has_dealer(user.id))
+  }
 
-  if dealer_id != user.id { return none }
+  found = try db.seasons.get(season_id)
+  is_revealed = found.stage is :closed(_) and found.has_dealer(dealer_id) and may_see(user, found)
+  if dealer_id != user.id and not is_revealed { return none }
   sealed = try db.ballots.get((season_id, dealer_id))
   copy (try sealed.read(private_rows.read_as(dealer_id)))
 }

@@ -2,12 +2,15 @@ import server/access_test { Customer }
 import server/scenarios { anonymous }
 import server/two_worlds
 import ./account { coordinator, joined, signed_in }
+import ./claiming { claim_of }
+import ./closing { closing_call }
 import ./main { play }
 import ./people { invited }
 import ./sales { set_sales }
 import ./scoring { score, scoring_call }
 import ./season { SeasonName }
-import ./seasons { Details, Scene, scoring_scene, seen_season, wheat }
+import ./seasons { Details, Scene, march, scoring_scene, seen_season, wheat }
+import ./nights
 
 // This fails if a dealer can see or change what's another's, or use what's only for coordinators.
 // It finds each export by itself.
@@ -78,6 +81,9 @@ fn set_up_users(name: Str) -> Customer {
   admin.send(Server.seasons.open_scoring(seen_season(admin, id)))
   _ = user.send(Server.seasons.one(id))
   score(user, id, [100, 0, 0, 0, 0])
+  admin.send(closing_call(admin, id))
+  user.send(claim_of(id, 20))
+  _ = user.send(Server.nights.contributions(id, march(18)))
   (leaver, leaver_id) = invited("left-{name}", :coordinator)
   Customer {
     people: [user],

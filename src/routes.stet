@@ -3,7 +3,9 @@ import server/backend
 import server/http
 import ./account
 import ./account_mail
+import ./claiming
 import ./closing
+import ./nights
 import ./people
 import ./reset
 import ./sales
@@ -22,7 +24,9 @@ pub fn config() -> http.Config {
 // A file's add_routes serves its queries and mutations.
 pub fn add(edit router: backend.Router) {
   account.add_routes(edit router)
+  claiming.add_routes(edit router)
   closing.add_routes(edit router)
+  nights.add_routes(edit router)
   people.add_routes(edit router)
   reset.add_routes(edit router)
   sales.add_routes(edit router)

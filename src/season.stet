@@ -29,6 +29,8 @@ pub fn Terms.nights(self) -> List<Date> { @first_night.through(@last_night) }
 
 pub fn Terms.night_count(self) -> Int { time.days_between(@first_night, @last_night) + 1 }
 
+pub fn Terms.has_night(self, date: Date) -> Bool { @first_night <= date <= @last_night }
+
 pub type Score = Int where 0 <= it <= 1_000, "Enter from 0 to 1,000 points."
 
 // One dealer's points, with a score for each night in order.
@@ -62,6 +64,9 @@ pub data Season {
 pub fn Season.has_dealer(self, dealer_id: Str) -> Bool {
   @roster.any(entry => entry.dealer_id == dealer_id)
 }
+
+// A night that a dealer holds.
+pub data Duty { dealer_id: Text }
 
 // A night is named for the evening that it starts on, and is over at this hour of the next morning.
 const end_of_night = 6

@@ -1,11 +1,12 @@
 // What the server saves, and the rules that it follows. Rows are held in memory, and each change is
 // synced to a log on disk before the reply is sent.
+import time { Date }
 import server/members
 import server/private_rows { Private }
 import server/saved_state
 import server/store
 import ./roles { Role }
-import ./season { Ballot, Season }
+import ./season { Ballot, Duty, Season }
 
 pub type UserName = Text
   where not it.is_blank() and it.char_count() <= 100, "Enter a name of up to 100 characters."
@@ -17,6 +18,9 @@ pub type State {
 
   // By season and dealer. Anyone can tell that a ballot is there, but only access.stet can open it.
   pub ballots: store.Table<(Text, Text), Private<Ballot>> = store.Table(),
+
+  // By season and night, so a night can't have two holders. An open night has no row.
+  pub duties: store.Table<(Text, Date), Duty> = store.Table(),
 }
 
 pub State is store.Tables
@@ -40,7 +44,7 @@ pub State is saved_state.Stored {
   // This runs after every change, whichever mutation, job or sign-up made it. If a rule is broken,
   // nothing is saved. Each `proved require` also proves that no change in this program breaks it.
   fn rules(before: State, after: State, edit tx: saved_state.Tx) {
-    State { names, seasons, ballots } = after
+    State { names, seasons, ballots, duties } = after
     is_coordinator = tx.role >= Role.coordinator.rank()
 
     only_own_name = names.all_changes(before.names, (member_id, _, _) => member_id == tx.user_id)
@@ -88,6 +92,30 @@ pub State is saved_state.Stored {
 
     kept_spends_all = tx.keeps_rule("a dealer spends exactly the season's points", spends_all)
     proved require kept_spends_all
+
+    first_keeps_it = duties.all_changes(before.duties, (_, was, now) => {
+      was is none or now is none or was?.dealer_id == now?.dealer_id
+    })
+
+    kept_first = tx.keeps_rule("a night stays with the dealer who claimed it first", first_keeps_it)
+    proved require kept_first
+
+    only_own_duties = duties.all_old_rows(before.duties, duty => duty.dealer_id == tx.user_id)
+      and duties.all_new_values(before.duties, duty => duty.dealer_id, id => id == tx.user_id)
+    kept_own_duties =
+      tx.keeps_rule("a dealer only claims or frees their own nights", only_own_duties)
+    proved require kept_own_duties
+
+    in_season = duties.all_changes(before.duties, ((season_id, date), _, now) => {
+      duty = now else return true
+      seasons.get(season_id) is some(season)
+        and season.stage is :closed(_)
+        and season.terms.has_night(date)
+        and season.has_dealer(duty.dealer_id)
+    })
+
+    kept_in_season = tx.keeps_rule("only a closed season's dealers hold its nights", in_season)
+    proved require kept_in_season
   }
 }
 

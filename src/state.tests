@@ -92,3 +92,29 @@ test "a dealer spends exactly the season's points" {
     expect not is_allowed(with_wheat(:scoring), "ann", db => hand_in(edit db, "ann", scores))
   }
 }
+
+fn give(edit db: State, day: Int, dealer_id: Str) {
+  db.duties.put(("wheat", march(day)), Duty { dealer_id })
+}
+
+fn with_anns_night() -> State {
+  var db = with_wheat(closed())
+  give(edit db, 20, "ann")
+  db
+}
+
+test "a night stays with the dealer who claimed it first" {
+  expect is_allowed(with_anns_night(), "bo", db => give(edit db, 21, "bo"))
+  expect not is_allowed(with_anns_night(), each("ann", "bo", "cora"), db => give(edit db, 20, "bo"))
+}
+
+test "a dealer only claims or frees their own nights" {
+  expect not is_allowed(with_anns_night(), "ann", db => give(edit db, 21, "bo"))
+  expect not is_allowed(with_anns_night(), "bo", db => db.duties.remove(("wheat", march(20))))
+}
+
+test "only a closed season's dealers hold its nights" {
+  expect not is_allowed(with_wheat(:scoring), "ann", db => give(edit db, 20, "ann"))
+  expect not is_allowed(with_wheat(closed()), "ann", db => give(edit db, each(19, 22), "ann"))
+  expect not is_allowed(with_wheat(closed()), "di", db => give(edit db, 20, "di"))
+}

@@ -1,0 +1,59 @@
+// A closed season's nights: what each is worth, why, and who has it.
+import calls
+import time { Date }
+import server/backend { User }
+import ./access
+import ./account
+import ./season { Season }
+import ./state { State }
+
+pub data Holder { id: Text, name: Text }
+pub data Night { key date: Date, credit: Int, holder: Holder? }
+
+// One dealer's part in a night's credit.
+pub data Contribution { key dealer_id: Text, name: Text, points: Int }
+
+// There are none until scoring has closed.
+pub fn nights_of(db: State, season_id: Str, season: Season) -> List<Night> {
+  :closed(settled) = season.stage else return []
+  dates = season.terms.nights()
+  List.filled_by(dates.size, i => Night {
+    date: dates[i],
+    credit: settled.credits[i],
+    holder: holder_of(db, season_id, dates[i]),
+  })
+}
+
+pub fn holder_of(db: State, season_id: Str, date: Date) -> Holder? {
+  duty = try db.duties.get((season_id, date))
+  Holder { id: duty.dealer_id, name: account.name_of(db, duty.dealer_id) }
+}
+
+// Refuses a date that isn't a night which someone could hold.
+pub fn check_night(season: Season, date: Date) {
+  if season.stage is not :closed(_) { fail calls.invalid("Scoring hasn't closed yet.") }
+  if not season.terms.has_night(date) { fail calls.not_found("That night isn't in this season.") }
+}
+
+export query list(user: User, db: State, season_id: Text) -> List<Night> {
+  nights_of(db, season_id, access.season(db, user, season_id))
+}
+
+// Lists the dealers who put points on a night, with the most points first.
+export query contributions(
+  user: User,
+  db: State,
+  season_id: Text,
+  date: Date,
+) -> List<Contribution> {
+  season = access.season(db, user, season_id)
+  check_night(season, date)
+  position = time.days_between(season.terms.first_night, date)
+  everyone = season.roster.filter_map(entry => Contribution {
+    dealer_id: entry.dealer_id,
+    name: account.name_of(db, entry.dealer_id),
+    points: (try access.ballot(db, user, season_id, entry.dealer_id)).scores[position],
+  })
+
+  everyone.filter(it => it.points > 0).sorted_by(it => -it.points)
+}
