@@ -4,7 +4,7 @@
 @palette { color: #2f6b3c; gray: warm }
 
 :root {
-  --gold: #e9a820;
+  --hottest: light-dark(#f0b429, #855c06);
   --night: #101f2b;
   --moonlight: #f6ecc9;
   --font-heading: Charter, "Bitstream Charter", Cambria, Georgia, serif;
@@ -78,7 +78,7 @@ hgroup > p { max-width: none }
   .night { padding: .25rem .125rem; text-align: center }
   .night time { font-size: .75em }
 }
-.night.scored { background: color-mix(in oklab, var(--card), light-dark(var(--gold), #8a5f08) calc(var(--heat) * .85)) }
+.night.scored, .night.open { background: color-mix(in srgb, var(--card), var(--hottest) var(--heat)) }
 .figure { color: var(--muted-foreground) }
 .figure strong { color: var(--foreground); font: 600 2.25rem / 1.1 var(--font-heading) }
 .figure.danger, .figure.danger strong { color: var(--destructive) }
@@ -101,3 +101,30 @@ progress { width: 100% }
   .purse .figure strong { font-size: 1.5rem }
 }
 @media (width < 48rem) { .stepper button { display: none } }
+
+/* Claiming */
+.figures .name { font-size: 1.15rem; overflow-wrap: anywhere }
+button.night { align-items: stretch; gap: 0; min-width: 0; font: inherit; text-align: start; cursor: pointer }
+button.night:hover { border-color: var(--foreground) }
+.night strong { font: 600 1.4rem / 1.3 var(--font-heading) }
+.night small { overflow: hidden; color: inherit; font-size: .78em; text-overflow: ellipsis; white-space: nowrap }
+.night.taken, .night.missed { border-color: transparent; background: var(--muted); color: var(--muted-foreground) }
+.night.mine { border-color: transparent; background: var(--primary); color: var(--primary-foreground) }
+.night.missed small { color: var(--destructive) }
+.night.over { opacity: .65 }
+.night[aria-current] { box-shadow: 0 0 0 2px var(--background), 0 0 0 4px var(--foreground) }
+.legend { display: flex; flex-wrap: wrap; gap: .25rem 1.25rem; max-width: none; font-size: .875em }
+.legend span::before { content: ""; display: inline-block; width: .85em; height: .85em; margin-inline-end: .4em; border: 1px solid var(--border); border-radius: 3px; vertical-align: -.1em }
+.legend .open::before { width: 2.5em; background: linear-gradient(to right, var(--card), var(--hottest)) }
+.legend .mine::before { background: var(--primary) }
+.legend .taken::before { background: var(--muted) }
+.night-dialog { width: 26rem }
+.night-dialog .stack > button { width: 100% }
+.breakdown { margin: 0; padding: 0; list-style: none; font-variant-numeric: tabular-nums }
+.breakdown li { display: flex; justify-content: space-between; gap: 1rem; margin: 0; padding-block: .2rem }
+.breakdown li:last-child { margin-top: .3rem; padding-top: .5rem; border-top: 1px solid var(--border) }
+@media (width < 40rem) {
+  button.night { text-align: center }
+  .night strong { font-size: 1.1rem }
+  .night small { font-size: .65em }
+}

@@ -3,6 +3,9 @@ import icons { Icon }
 import ../../src/scoring
 import ../../src/seasons
 import ../../src/standings
+import ../../src/nights
+import ./board { Board }
+import ./claiming_board { ClaimingBoard }
 import ./calendar { BlankCalendar }
 import ./close_scoring { CloseScoring }
 import ./opening { OpenScoring }
@@ -13,10 +16,15 @@ view NightsScreen(id: Text) at "/seasons/{id}" in SeasonLayout {
   live overview = await Server.seasons.one(id)
   live sheet = await Server.scoring.mine(id)
   live dealers = await Server.standings.list(id)
+  live nights = await Server.nights.list(id)
   live season = @overview.season
   live terms = @season.details.terms
 
-  if @season.phase is :scoring and @overview.is_dealer {
+  if not @nights.is_empty() {
+    <ClaimingBoard
+      board={Board { overview: @overview, nights: @nights, dealers: @dealers, my_scores: @sheet }}
+    />
+  } else if @season.phase is :scoring and @overview.is_dealer {
     <hgroup>
       <h2>"Which nights would you least like to work?"</h2>
       <p>

@@ -21,3 +21,5 @@ pub fn share(part: Int, whole: Int) -> Text {
 pub fn night(date: time.Date) -> Text {
   "{locale.date(date, :short_weekday)}, {locale.date(date, :month_and_day)}"
 }
+
+pub fn credits(amount: Int) -> Text { amount.with_noun("credit", "credits") }

@@ -1,0 +1,50 @@
+// All that the screen knows about a season whose scoring has closed, and what follows from it.
+import ../../src/nights { Night }
+import ../../src/scoring { Sheet }
+import ../../src/seasons { Overview }
+import ../../src/standings { Standing }
+
+// `my_scores` has one for each of the `nights`.
+pub data Board {
+  overview: Overview,
+  nights: List<Night>,
+  dealers: List<Standing>,
+  my_scores: Sheet,
+}
+
+pub type Status = open | mine | taken | missed
+
+// This is none for a coordinator who isn't one of the dealers.
+pub fn Board.me(self) -> Standing? { @dealers.first_where(dealer => dealer.is_me) }
+
+pub fn Board.is_over(self, night: Night) -> Bool { night.date < @overview.tonight }
+
+pub fn Board.is_mine(self, night: Night) -> Bool {
+  night.holder is some(holder) and holder.id == @me()?.id
+}
+
+pub fn Board.status(self, night: Night) -> Status {
+  if @is_mine(night) { return :mine }
+  if night.holder is not none { return :taken }
+  if @is_over(night) { :missed } else { :open }
+}
+
+pub fn Board.open_nights(self) -> List<Night> { @nights.filter(night => @status(night) is :open) }
+
+pub fn Board.my_points(self, night: Night) -> Int {
+  position = @nights.find_where(it => it.date == night.date) else return 0
+  (@my_scores.get(position) else none) else 0
+}
+
+const suggestion_count = 4
+
+// Picks open nights that the dealer put no points on. Those that fit in what they still owe come
+// first, largest first, and then those that would go over it the least.
+pub fn Board.suggestions(self) -> List<Night> {
+  left = @me()?.left else 0
+  if left <= 0 { return [] }
+  var found = @open_nights().filter(night => @my_points(night) == 0)
+  found.sort_by(night => (night.credit > left, (left - night.credit).abs()))
+  found.truncate(suggestion_count)
+  found
+}

@@ -1,0 +1,64 @@
+// A closed season's calendar, with each night's credit and who has it.
+import locale
+import time { Date }
+import ../../src/nights { Night }
+import ./board { Board }
+import ./board_panels { Figures, NightLists }
+import ./calendar { Calendar, DayLabel, heat }
+import ./night_dialog { NightDialog }
+import ./words
+
+pub view ClaimingBoard(board: Board) {
+  var chosen: Date? = none
+  live terms = board.overview.season.details.terms
+  live top_credit = board.nights.map(night => night.credit).max() else 0
+
+  <Figures board={board}/>
+  <div class="with-panel">
+    <div class="stack">
+      <Calendar terms={@terms}>
+        view night(position, date) {
+          shown = board.nights.get(position) else return
+          <NightButton
+            board={board}
+            night={shown}
+            position={position}
+            style.--heat="{heat(shown.credit, @terms.base_credit, @top_credit)}%"
+            on.click={@chosen = date}
+          />
+        }
+      </Calendar>
+      <p class="legend muted">
+        <span class="open">"Open, and darker for more credit"</span>
+        if board.overview.is_dealer { <span class="mine">"Yours"</span> }
+        <span class="taken">"Claimed"</span>
+      </p>
+    </div>
+    <NightLists board={board} on.choose={@chosen = value}/>
+  </div>
+  if board.nights.first_where(night => night.date == @chosen) is some(night) {
+    <NightDialog board={board} night={night} on.close={@chosen = none}/>
+  }
+}
+
+view NightButton(board: Board, night: Night, position: Size, ...button) {
+  live status = board.status(night)
+  live caption: Text = match @status {
+    :open => "Open"
+    :mine => "You"
+    :taken => night.holder?.name else ""
+    :missed => "No cover"
+  }
+
+  <button
+    class="plain night {@status.name}"
+    class.over={board.is_over(night)}
+    aria-current={if night.date == board.overview.tonight { "date" }}
+    aria-label="{words.night(night.date)}, {words.credits(night.credit)}, {@caption}"
+    ...
+  >
+    <DayLabel position={position} date={night.date}/>
+    <strong>{locale.number(night.credit)}</strong>
+    <small>{@caption}</small>
+  </button>
+}
