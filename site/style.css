@@ -5,6 +5,7 @@
 
 :root {
   --hottest: light-dark(#f0b429, #855c06);
+  --cover: light-dark(#2563a8, #7db4f0);
   --night: #101f2b;
   --moonlight: #f6ecc9;
   --font-heading: Charter, "Bitstream Charter", Cambria, Georgia, serif;
@@ -103,13 +104,19 @@ progress { width: 100% }
 @media (width < 48rem) { .stepper button { display: none } }
 
 /* Claiming */
+.figures { margin-block: .25rem .5rem }
+.figures > div { padding-top: 0; border-top: 0 }
+.with-panel aside .card:has(.list) { --gap: .5rem }
 .figures .name { font-size: 1.15rem; overflow-wrap: anywhere }
 button.night { align-items: stretch; gap: 0; min-width: 0; font: inherit; text-align: start; cursor: pointer }
 button.night:hover { border-color: var(--foreground) }
 .night strong { font: 600 1.4rem / 1.3 var(--font-heading) }
+.night strong::after { content: " cr"; font: 400 .7rem var(--font-sans) }
 .night small { overflow: hidden; color: inherit; font-size: .78em; text-overflow: ellipsis; white-space: nowrap }
 .night.taken, .night.missed { border-color: transparent; background: var(--muted); color: var(--muted-foreground) }
 .night.mine { border-color: transparent; background: var(--primary); color: var(--primary-foreground) }
+.night.offered, .legend .offered::before { border: 1px dashed var(--cover); background: color-mix(in srgb, var(--card), var(--cover) 14%) }
+.cover-wanted { border-color: var(--cover) }
 .night.missed small { color: var(--destructive) }
 .night.over { opacity: .65 }
 .night[aria-current] { box-shadow: 0 0 0 2px var(--background), 0 0 0 4px var(--foreground) }
@@ -118,13 +125,16 @@ button.night:hover { border-color: var(--foreground) }
 .legend .open::before { width: 2.5em; background: linear-gradient(to right, var(--card), var(--hottest)) }
 .legend .mine::before { background: var(--primary) }
 .legend .taken::before { background: var(--muted) }
-.night-dialog { width: 26rem }
+.night-dialog { width: 26rem; margin-top: 12dvh; max-height: 84dvh }
+.night-dialog header { display: flex; justify-content: space-between; align-items: start; gap: 1rem }
 .night-dialog .stack > button { width: 100% }
-.breakdown { margin: 0; padding: 0; list-style: none; font-variant-numeric: tabular-nums }
+.breakdown { margin: 0; padding: .75rem 1rem; border-radius: var(--radius); background: var(--muted); list-style: none; font-variant-numeric: tabular-nums }
 .breakdown li { display: flex; justify-content: space-between; gap: 1rem; margin: 0; padding-block: .2rem }
 .breakdown li:last-child { margin-top: .3rem; padding-top: .5rem; border-top: 1px solid var(--border) }
 @media (width < 40rem) {
   button.night { text-align: center }
   .night strong { font-size: 1.1rem }
-  .night small { font-size: .65em }
+  .night strong::after { content: none }
+  .night strong::after { content: " cr"; font: 400 .7rem var(--font-sans) }
+.night small { font-size: .65em }
 }

@@ -2,6 +2,7 @@
 import calls
 import time { Date }
 import server/backend { Tx, User }
+import ../share/limits { days_of_notice, has_notice }
 import ./access
 import ./account
 import ./nights { check_night }
@@ -29,11 +30,50 @@ fn check_claim(
     == (season.stage is :closed(_)
       and season.terms.first_night <= date <= season.terms.last_night
       and date >= tonight
-      and db.duties.row((season_id, date)) is none)
+      and match db.duties.row((season_id, date)) {
+        some(duty) => duty.wants_cover and duty.dealer_id != dealer_id
+        none => true
+      })
 
   check_night(season, date)
   if date < tonight { fail calls.invalid("That night is over.") }
   held = db.duties.get((season_id, date)) else return
   if held.dealer_id == dealer_id { fail calls.invalid("That night is already yours.") }
-  fail calls.invalid("{account.name_of(db, held.dealer_id)} claimed that night first.")
+  if not held.wants_cover {
+    fail calls.invalid("{account.name_of(db, held.dealer_id)} claimed that night first.")
+  }
+}
+
+export mutation give_back(user: User, edit db: State, edit tx: Tx, season_id: Text, date: Date) {
+  season = access.own_season(db, user, season_id)
+  tonight = season.terms.tonight(tx.now)
+  check_held(db, season_id, date, tx.user_id, tonight: tonight)
+  if not has_notice(date, tonight) {
+    fail calls.invalid("That night is less than {days_of_notice} days away. Ask for cover instead.")
+  }
+
+  db.duties.remove((season_id, date))
+}
+
+export mutation set_wants_cover(
+  user: User,
+  edit db: State,
+  edit tx: Tx,
+  season_id: Text,
+  date: Date,
+  wants_cover: Bool,
+) {
+  season = access.own_season(db, user, season_id)
+  check_night(season, date)
+  check_held(db, season_id, date, tx.user_id, tonight: season.terms.tonight(tx.now))
+  db.duties.put((season_id, date), Duty { dealer_id: tx.user_id, wants_cover })
+}
+
+fn check_held(db: State, season_id: Str, date: Date, dealer_id: Str, tonight: Date) {
+  held = db.duties.get((season_id, date)) else fail calls.invalid("That night isn't yours.")
+  if held.dealer_id != dealer_id {
+    fail calls.invalid("That night belongs to {account.name_of(db, held.dealer_id)}.")
+  }
+
+  if date < tonight { fail calls.invalid("That night is over.") }
 }

@@ -1,10 +1,11 @@
 import calls { ExportCall }
 import tasks
-import server/scenarios { TestClient, anonymous, wait }
+import test_tabs { css }
+import server/scenarios { TestClient, anonymous, becomes_true, wait }
 import ./account { joined }
 import ./closing { closed_scene }
 import ./main { play }
-import ./nights
+import ./nights { open_night }
 import ./seasons { Scene, march, scoring_scene }
 import ./standings
 
@@ -87,5 +88,72 @@ test "tonight can still be claimed, but last night can't" {
     wait(24h * 18)  // It's now the morning of the 19th.
     expect ann.send(claim_of(id, 18)) fails e and e.message == "That night is over."
     ann.send(claim_of(id, 19))
+  })
+}
+
+// ## Changing one's mind
+
+test "a night can be given back 7 days before, but not 6" with test_tabs {
+  play(() => {
+    Scene { ann, bo, id, .. } = closed_scene()
+    for day in [19, 20] { ann.send(claim_of(id, day)) }
+    wait(24h * 12)  // It's now the 13th.
+    expect ann.send(Server.claiming.give_back(id, march(19))) fails e
+      and e.message == "That night is less than 7 days away. Ask for cover instead."
+
+    tab = ann.open_tab("/seasons/{id}")
+    open_night(tab, 20)
+    tab.click("Give it back")
+    expect holders(bo, id) == ["", "ann", "", "", ""] and left_to_cover(bo, id) == [94, 74, 52]
+    open_night(tab, 19)
+    expect tab.is_visible("Ask for cover") and not tab.is_visible("Give it back")
+  })
+}
+
+test "a dealer who asks for cover keeps the night until someone takes it" with test_tabs {
+  play(() => {
+    Scene { ann, bo, cy, id, .. } = closed_scene()
+    ann.send(claim_of(id, 21))
+    wait(24h * 18)
+    (asker, other) = (ann.open_tab("/seasons/{id}"), bo.open_tab("/seasons/{id}"))
+    open_night(asker, 21)
+    asker.click("Ask for cover")
+    wait(1s)
+    asker.click("Keep it after all")
+    expect bo.send(claim_of(id, 21)) fails e and e.message == "ann claimed that night first."
+    wait(1s)
+    asker.click("Ask for cover")
+    expect left_to_cover(cy, id) == [59, 74, 52]
+
+    expect becomes_true(
+      5s,
+      () => other.texts(css(".cover-wanted li")) == ["Sun, Mar 21 65 credits"],
+    )
+    wait(1s)
+    open_night(other, 21)
+    expect other.is_visible("ann has this night, and is asking for cover.")
+    other.click("Claim this night")
+    expect left_to_cover(cy, id) == [124, 9, 52]
+
+    // Bo hasn't asked for cover, so the offer is gone.
+    expect cy.send(claim_of(id, 21)) fails e and e.message == "bo claimed that night first."
+  })
+}
+
+test "only its holder can give a night back or offer it, and not once it's over" {
+  play(() => {
+    Scene { ann, bo, id, .. } = closed_scene()
+    ann.send(claim_of(id, 18))
+    offering = Server.claiming.set_wants_cover(id, march(18), true)
+    for call in [Server.claiming.give_back(id, march(18)), copy offering] {
+      expect bo.send(call) fails e and e.message == "That night belongs to ann."
+    }
+
+    expect bo.send(Server.claiming.give_back(id, march(19))) fails e
+      and e.message == "That night isn't yours."
+    ann.send(offering)
+    wait(24h * 18)
+    expect ann.send(offering) fails e and e.message == "That night is over."
+    expect bo.send(claim_of(id, 18)) fails e and e.message == "That night is over."
   })
 }

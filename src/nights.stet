@@ -7,7 +7,7 @@ import ./account
 import ./season { Season }
 import ./state { State }
 
-pub data Holder { id: Text, name: Text }
+pub data Holder { id: Text, name: Text, wants_cover: Bool }
 pub data Night { key date: Date, credit: Int, holder: Holder? }
 
 // One dealer's part in a night's credit.
@@ -26,7 +26,11 @@ pub fn nights_of(db: State, season_id: Str, season: Season) -> List<Night> {
 
 pub fn holder_of(db: State, season_id: Str, date: Date) -> Holder? {
   duty = try db.duties.get((season_id, date))
-  Holder { id: duty.dealer_id, name: account.name_of(db, duty.dealer_id) }
+  Holder {
+    id: duty.dealer_id,
+    name: account.name_of(db, duty.dealer_id),
+    wants_cover: duty.wants_cover,
+  }
 }
 
 // Refuses a date that isn't a night which someone could hold.

@@ -65,8 +65,8 @@ pub fn Season.has_dealer(self, dealer_id: Str) -> Bool {
   @roster.any(entry => entry.dealer_id == dealer_id)
 }
 
-// A night that a dealer holds.
-pub data Duty { dealer_id: Text }
+// A night that a dealer holds. While they want cover, any other dealer may take it from them.
+pub data Duty { dealer_id: Text, wants_cover: Bool = false }
 
 // A night is named for the evening that it starts on, and is over at this hour of the next morning.
 const end_of_night = 6

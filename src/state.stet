@@ -5,6 +5,7 @@ import server/members
 import server/private_rows { Private }
 import server/saved_state
 import server/store
+import ../share/limits { has_notice }
 import ./roles { Role }
 import ./season { Ballot, Duty, Season }
 
@@ -94,14 +95,17 @@ pub State is saved_state.Stored {
     proved require kept_spends_all
 
     first_keeps_it = duties.all_changes(before.duties, (_, was, now) => {
-      was is none or now is none or was?.dealer_id == now?.dealer_id
+      was is none or now is none or was?.dealer_id == now?.dealer_id or was?.wants_cover == true
     })
 
-    kept_first = tx.keeps_rule("a night stays with the dealer who claimed it first", first_keeps_it)
+    kept_first =
+      tx.keeps_rule("a night stays with its first claimer unless they want cover", first_keeps_it)
     proved require kept_first
 
-    only_own_duties = duties.all_old_rows(before.duties, duty => duty.dealer_id == tx.user_id)
-      and duties.all_new_values(before.duties, duty => duty.dealer_id, id => id == tx.user_id)
+    only_own_duties = duties.all_changes(before.duties, (_, was, now) => {
+      (if now is some(duty) { duty.dealer_id == tx.user_id } else { was?.dealer_id == tx.user_id })
+    })
+
     kept_own_duties =
       tx.keeps_rule("a dealer only claims or frees their own nights", only_own_duties)
     proved require kept_own_duties
@@ -116,6 +120,16 @@ pub State is saved_state.Stored {
 
     kept_in_season = tx.keeps_rule("only a closed season's dealers hold its nights", in_season)
     proved require kept_in_season
+
+    in_time = duties.all_changes(before.duties, ((season_id, date), _, now) => {
+      season = seasons.get(season_id) else return false
+      tonight = season.terms.tonight(tx.now)
+      date >= tonight and (now is not none or has_notice(date, tonight))
+    })
+
+    kept_in_time =
+      tx.keeps_rule("a dealer can't change a night that's over, or drop one that's near", in_time)
+    proved require kept_in_time
   }
 }
 

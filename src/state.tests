@@ -4,10 +4,12 @@ import ./season { Entry, Score, Roster, Stage, Terms }
 import ./seasons { march }
 import ./settlement { Settlement }
 
-// Returns whether the rules let `user_id` make this edit. The coordinator's id is "cora".
-fn is_allowed(before: State, user_id: Str, make_edit: fn(edit State)) -> Bool {
+// Returns whether the rules let `user_id` make this edit, at noon on a day in March. The
+// coordinator's id is "cora".
+fn is_allowed(before: State, user_id: Str, day: Int = 1, make_edit: fn(edit State)) -> Bool {
   role = if user_id == "cora" { Role.coordinator } else { Role.dealer }
-  var after = copy before, tx = saved_state.fake_tx(user_id, march(1).start_of_day(), role.rank())
+  var after = copy before
+  var tx = saved_state.fake_tx(user_id, march(day).start_of_day() + 12h, role.rank())
   make_edit(edit after)
   saved_state.run_rules(before, after, edit tx)
   tx.broken_rule is none
@@ -103,12 +105,17 @@ fn with_anns_night() -> State {
   db
 }
 
-test "a night stays with the dealer who claimed it first" {
+test "a night stays with its first claimer unless they want cover" {
+  var offered = with_anns_night()
+  offered.duties.put(("wheat", march(20)), Duty { dealer_id: "ann", wants_cover: true })
+  expect is_allowed(offered, "bo", db => give(edit db, 20, "bo"))
   expect is_allowed(with_anns_night(), "bo", db => give(edit db, 21, "bo"))
   expect not is_allowed(with_anns_night(), each("ann", "bo", "cora"), db => give(edit db, 20, "bo"))
 }
 
 test "a dealer only claims or frees their own nights" {
+  offer = Duty { dealer_id: "ann", wants_cover: true }
+  expect not is_allowed(with_anns_night(), "bo", db => db.duties.put(("wheat", march(20)), offer))
   expect not is_allowed(with_anns_night(), "ann", db => give(edit db, 21, "bo"))
   expect not is_allowed(with_anns_night(), "bo", db => db.duties.remove(("wheat", march(20))))
 }
@@ -117,4 +124,16 @@ test "only a closed season's dealers hold its nights" {
   expect not is_allowed(with_wheat(:scoring), "ann", db => give(edit db, 20, "ann"))
   expect not is_allowed(with_wheat(closed()), "ann", db => give(edit db, each(19, 22), "ann"))
   expect not is_allowed(with_wheat(closed()), "di", db => give(edit db, 20, "di"))
+}
+
+test "a dealer can't change a night that's over, or drop one that's near" {
+  expect is_allowed(with_anns_night(), "bo", day: 21, db => give(edit db, 21, "bo"))
+  expect not is_allowed(with_anns_night(), "bo", day: 22, db => give(edit db, 21, "bo"))
+  expect is_allowed(with_anns_night(), "ann", day: 13, db => db.duties.remove(("wheat", march(20))))
+  expect not is_allowed(
+    with_anns_night(),
+    "ann",
+    day: 14,
+    db => db.duties.remove(("wheat", march(20))),
+  )
 }

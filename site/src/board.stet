@@ -12,7 +12,8 @@ pub data Board {
   my_scores: Sheet,
 }
 
-pub type Status = open | mine | taken | missed
+// An offered night is another dealer's, who wants cover. A missed one is over, and nobody had it.
+pub type Status = open | mine | offered | taken | missed
 
 // This is none for a coordinator who isn't one of the dealers.
 pub fn Board.me(self) -> Standing? { @dealers.first_where(dealer => dealer.is_me) }
@@ -23,8 +24,13 @@ pub fn Board.is_mine(self, night: Night) -> Bool {
   night.holder is some(holder) and holder.id == @me()?.id
 }
 
+pub fn Board.wants_cover(self, night: Night) -> Bool {
+  night.holder?.wants_cover == true and not @is_over(night)
+}
+
 pub fn Board.status(self, night: Night) -> Status {
   if @is_mine(night) { return :mine }
+  if @wants_cover(night) { return :offered }
   if night.holder is not none { return :taken }
   if @is_over(night) { :missed } else { :open }
 }

@@ -10,7 +10,7 @@ pub view Figures(board: Board) {
   live open = board.open_nights()
   live covered = board.nights.count(night => night.holder is not none)
 
-  <dl class="stats figures">
+  <dl class="card stats figures">
     if board.me() is some(me) {
       <MyFigures me={me} all_sold={board.dealers.sum(dealer => dealer.machines)}/>
     } else {
@@ -73,8 +73,15 @@ const gap_count = 8
 pub view NightLists(board: Board, on.choose: Date) {
   live suggestions = board.suggestions()
   live open = board.open_nights()
+  live offered = board.nights.filter(night => board.status(night) is :offered)
 
   <aside class="stack">
+    if not @offered.is_empty() {
+      <div class="card stack cover-wanted">
+        <h2>"Cover wanted"</h2>
+        <NightList nights={@offered} on.choose={on.choose(value)}/>
+      </div>
+    }
     if board.overview.is_dealer {
       if not @suggestions.is_empty() {
         <div class="card stack suggestions">

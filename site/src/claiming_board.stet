@@ -29,9 +29,10 @@ pub view ClaimingBoard(board: Board) {
         }
       </Calendar>
       <p class="legend muted">
-        <span class="open">"Open, and darker for more credit"</span>
+        <span class="open">"Open, from least to most credit"</span>
         if board.overview.is_dealer { <span class="mine">"Yours"</span> }
         <span class="taken">"Claimed"</span>
+        <span class="offered">"Cover wanted"</span>
       </p>
     </div>
     <NightLists board={board} on.choose={@chosen = value}/>
@@ -45,7 +46,8 @@ view NightButton(board: Board, night: Night, position: Size, ...button) {
   live status = board.status(night)
   live caption: Text = match @status {
     :open => "Open"
-    :mine => "You"
+    :mine => if board.wants_cover(night) { "You, for now" } else { "You" }
+    :offered => "Cover wanted"
     :taken => night.holder?.name else ""
     :missed => "No cover"
   }
