@@ -127,7 +127,7 @@ button.night:hover { border-color: var(--foreground) }
 .legend .taken::before { background: var(--muted) }
 .night-dialog { width: 26rem; margin-top: 12dvh; max-height: 84dvh }
 .night-dialog header { display: flex; justify-content: space-between; align-items: start; gap: 1rem }
-.night-dialog .stack > button { width: 100% }
+.night-dialog :is(.stack, form) > button { width: 100% }
 .breakdown { margin: 0; padding: .75rem 1rem; border-radius: var(--radius); background: var(--muted); list-style: none; font-variant-numeric: tabular-nums }
 .breakdown li { display: flex; justify-content: space-between; gap: 1rem; margin: 0; padding-block: .2rem }
 .breakdown li:last-child { margin-top: .3rem; padding-top: .5rem; border-top: 1px solid var(--border) }

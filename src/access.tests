@@ -54,6 +54,7 @@ test "while scoring is open, nobody else can tell where a dealer's points are" w
 // What a dealer may use is listed after `except`, so that a route that's added later is refused
 // too.
 const only_for_coordinators: List<Text> = [
+  "/_calls/assigning/*",
   "/_calls/closing/*",
   "/_calls/people/*",
   "/_calls/sales/*",

@@ -3,6 +3,7 @@ import server/backend
 import server/http
 import ./account
 import ./account_mail
+import ./assigning
 import ./claiming
 import ./closing
 import ./nights
@@ -24,6 +25,7 @@ pub fn config() -> http.Config {
 // A file's add_routes serves its queries and mutations.
 pub fn add(edit router: backend.Router) {
   account.add_routes(edit router)
+  assigning.add_routes(edit router)
   claiming.add_routes(edit router)
   closing.add_routes(edit router)
   nights.add_routes(edit router)

@@ -106,8 +106,10 @@ pub State is saved_state.Stored {
       (if now is some(duty) { duty.dealer_id == tx.user_id } else { was?.dealer_id == tx.user_id })
     })
 
-    kept_own_duties =
-      tx.keeps_rule("a dealer only claims or frees their own nights", only_own_duties)
+    kept_own_duties = tx.keeps_rule(
+      "a dealer only claims or frees their own nights",
+      only_own_duties or is_coordinator,
+    )
     proved require kept_own_duties
 
     in_season = duties.all_changes(before.duties, ((season_id, date), _, now) => {
@@ -127,8 +129,10 @@ pub State is saved_state.Stored {
       date >= tonight and (now is not none or has_notice(date, tonight))
     })
 
-    kept_in_time =
-      tx.keeps_rule("a dealer can't change a night that's over, or drop one that's near", in_time)
+    kept_in_time = tx.keeps_rule(
+      "a dealer can't change a night that's over, or drop one that's near",
+      in_time or is_coordinator,
+    )
     proved require kept_in_time
   }
 }

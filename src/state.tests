@@ -114,6 +114,7 @@ test "a night stays with its first claimer unless they want cover" {
 }
 
 test "a dealer only claims or frees their own nights" {
+  expect is_allowed(with_anns_night(), "cora", db => give(edit db, 21, "bo"))
   offer = Duty { dealer_id: "ann", wants_cover: true }
   expect not is_allowed(with_anns_night(), "bo", db => db.duties.put(("wheat", march(20)), offer))
   expect not is_allowed(with_anns_night(), "ann", db => give(edit db, 21, "bo"))

@@ -3,6 +3,7 @@ import icons { Icon }
 import locale
 import widgets/dialog
 import ../../src/nights { Night }
+import ./assign_actions { CoordinatorActions }
 import ./board { Board }
 import ./night_actions { DealerActions }
 import ./words
@@ -24,6 +25,9 @@ pub view NightDialog(board: Board, night: Night, on.close) {
         if night.credit == 1 { " credit" } else { " credits" }
       </p>
       <DealerActions board={board} night={night} on.done={on.close()}/>
+      if board.overview.may_manage {
+        <CoordinatorActions board={board} night={night} on.done={on.close()}/>
+      }
 
       // This comes last, so that no button moves when it has loaded.
       <Breakdown board={board} night={night}/>

@@ -23,3 +23,9 @@ pub fn night(date: time.Date) -> Text {
 }
 
 pub fn credits(amount: Int) -> Text { amount.with_noun("credit", "credits") }
+
+// Says how much of an obligation is left, which may be less than nothing.
+pub fn balance(left: Int) -> Text {
+  if left > 0 { return "{locale.number(left)} left" }
+  if left == 0 { "covered" } else { "{locale.number(-left)} extra" }
+}

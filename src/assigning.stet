@@ -1,0 +1,37 @@
+// What a coordinator can do with a night. These also work on one that's over, so that the record
+// can say who really worked it.
+import calls { Seen }
+import time { Date }
+import server/backend { Staff }
+import ./access
+import ./account
+import ./nights { check_night, holder_of, Holder }
+import ./season { Duty }
+import ./state { State }
+
+export mutation assign(staff: Staff, edit db: State, season_id: Text, date: Date, dealer_id: Text) {
+  season = access.season_to_manage(db, staff, season_id)
+  check_night(season, date)
+  if not season.has_dealer(dealer_id) {
+    fail calls.invalid("Choose one of this season's dealers.", field: "dealer_id")
+  }
+
+  if db.duties.get((season_id, date)) is some(held) and not held.wants_cover {
+    fail calls.invalid("{account.name_of(db, held.dealer_id)} already has that night.")
+  }
+
+  db.duties.put((season_id, date), Duty { dealer_id })
+}
+
+export mutation free(
+  staff: Staff,
+  edit db: State,
+  season_id: Text,
+  date: Date,
+  seen: Seen<Holder>,
+) {
+  check_night(access.season_to_manage(db, staff, season_id), date)
+  holder = holder_of(db, season_id, date) else fail calls.invalid("That night is already open.")
+  seen.check_unchanged(holder)
+  db.duties.remove((season_id, date))
+}

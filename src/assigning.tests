@@ -1,0 +1,74 @@
+import test_tabs { css }
+import server/scenarios { TestClient, wait }
+import ./claiming { claim_of, holders, left_to_cover }
+import ./closing { closed_scene }
+import ./main { play }
+import ./nights { open_night }
+import ./people { id_of, invited }
+import ./seasons { Scene, march }
+
+with scenarios
+
+pub fn seen_holder(cora: TestClient, season_id: Str, day: Int) -> Seen<Holder> {
+  night = cora.send(Server.nights.list(season_id)).first_where(it => it.date == march(day))
+  Seen.of(night?.holder else panic("that night is open"))
+}
+
+test "a coordinator assigns an open night, and frees it again" with test_tabs {
+  play(() => {
+    Scene { cora, ann, cy, id, .. } = closed_scene()
+    ann.send(claim_of(id, 20))
+    cy.send(claim_of(id, 21))
+    tab = cora.open_tab("/seasons/{id}")
+    open_night(tab, 19)
+    expect tab.texts(css("option"))
+      == ["Choose a dealer", "bo (74 left)", "ann (4 left)", "cy (13 extra)"]
+    tab.type("Assign it to", "bo (74 left)")
+    tab.click("Assign")
+    expect left_to_cover(ann, id) == [4, 44, -13]
+
+    open_night(tab, 19)
+    tab.click("Free this night")
+    tab.click("Free it")
+    expect holders(ann, id) == ["", "", "ann", "cy", ""]
+  })
+}
+
+test "a coordinator records who really worked a night that's over" {
+  play(() => {
+    Scene { cora, ann, id, .. } = closed_scene()
+    ann.send(claim_of(id, 18))
+    wait(24h * 25)
+    cora.send(Server.assigning.free(id, march(18), seen_holder(cora, id, 18)))
+    cora.send(Server.assigning.assign(id, march(18), id_of(cora, "bo")))
+    expect left_to_cover(ann, id) == [124, 64, 52]
+  })
+}
+
+test "a coordinator whose screen is behind doesn't undo a dealer's claim" {
+  play(() => {
+    Scene { cora, ann, bo, id, .. } = closed_scene()
+    ann.send(claim_of(id, 20))
+    expect cora.send(Server.assigning.assign(id, march(20), id_of(cora, "cy"))) fails e
+      and e.message == "ann already has that night."
+
+    freeing = Server.assigning.free(id, march(20), seen_holder(cora, id, 20))
+    ann.send(Server.claiming.give_back(id, march(20)))
+    expect cora.send(freeing) fails e and e.message == "That night is already open."
+    bo.send(claim_of(id, 20))
+    expect cora.send(freeing) fails e and e.code == "changed_elsewhere"
+  })
+}
+
+test "a dealer can't assign or free a night, and nobody can assign one to an outsider" {
+  play(() => {
+    (Scene { cora, ann, bo, id, .. }, (_, di_id)) = (closed_scene(), invited("di"))
+    ann.send(claim_of(id, 20))
+    expect bo.send(Server.assigning.free(id, march(20), seen_holder(cora, id, 20))) fails e
+      and e.kind is :forbidden
+    expect bo.send(Server.assigning.assign(id, march(19), id_of(cora, "cy"))) fails e
+      and e.kind is :forbidden
+    expect cora.send(Server.assigning.assign(id, march(19), di_id)) fails e
+      and e.message == "Choose one of this season's dealers."
+  })
+}
