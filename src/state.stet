@@ -5,8 +5,8 @@ import server/members
 import server/private_rows { Private }
 import server/saved_state
 import server/store
-import ../share/limits { has_notice }
 import ./roles { Role }
+import ./rules
 import ./season { Ballot, Duty, Season }
 
 pub type UserName = Text
@@ -45,7 +45,7 @@ pub State is saved_state.Stored {
   // This runs after every change, whichever mutation, job or sign-up made it. If a rule is broken,
   // nothing is saved. Each `proved require` also proves that no change in this program breaks it.
   fn rules(before: State, after: State, edit tx: saved_state.Tx) {
-    State { names, seasons, ballots, duties } = after
+    State { names, seasons, ballots: _, duties: _ } = after
     is_coordinator = tx.role >= Role.coordinator.rank()
 
     only_own_name = names.all_changes(before.names, (member_id, _, _) => member_id == tx.user_id)
@@ -59,92 +59,50 @@ pub State is saved_state.Stored {
 
     kept_terms = tx.keeps_rule(
       "a season's terms are fixed once scoring has opened",
-      seasons.all_changes(before.seasons, (_, was, now) => keeps_terms(was, now)),
+      rules.terms_are_kept(before, after),
     )
     proved require kept_terms
 
     kept_credits = tx.keeps_rule(
       "credits, obligations and sales never change once scoring has closed",
-      seasons.all_changes(before.seasons, (_, was, now) => keeps_settlement(was, now)),
+      rules.settlements_are_kept(before, after),
     )
     proved require kept_credits
 
-    only_own_ballot = ballots.all_changes(before.ballots, ((season_id, dealer_id), _, ballot) => {
-      // A ballot is only removed along with its season.
-      season = seasons.get(season_id) else return ballot is none
-      dealer_id == tx.user_id
-        and season.stage is :scoring
-        and season.has_dealer(dealer_id)
-        and ballot is not none
-    })
-
     kept_own_ballot = tx.keeps_rule(
       "only a dealer sets their scores, and only while scoring is open",
-      only_own_ballot,
+      rules.ballots_are_own(before, after, tx.user_id),
     )
     proved require kept_own_ballot
 
-    spends_all = ballots.all_changes(before.ballots, ((season_id, dealer_id), _, new_ballot) => {
-      sealed = new_ballot else return true
-      sealed.read(private_rows.read_as(dealer_id)) is some(ballot)
-        and seasons.get(season_id) is some(season)
-        and season.terms.accepts(ballot)
-    })
+    kept_points = tx.keeps_rule(
+      "a dealer spends exactly the season's points",
+      rules.ballots_are_complete(before, after),
+    )
+    proved require kept_points
 
-    kept_spends_all = tx.keeps_rule("a dealer spends exactly the season's points", spends_all)
-    proved require kept_spends_all
-
-    first_keeps_it = duties.all_changes(before.duties, (_, was, now) => {
-      was is none or now is none or was?.dealer_id == now?.dealer_id or was?.wants_cover == true
-    })
-
-    kept_first =
-      tx.keeps_rule("a night stays with its first claimer unless they want cover", first_keeps_it)
+    kept_first = tx.keeps_rule(
+      "a night stays with its first claimer unless they want cover",
+      rules.first_claims_are_kept(before, after),
+    )
     proved require kept_first
-
-    only_own_duties = duties.all_changes(before.duties, (_, was, now) => {
-      (if now is some(duty) { duty.dealer_id == tx.user_id } else { was?.dealer_id == tx.user_id })
-    })
 
     kept_own_duties = tx.keeps_rule(
       "a dealer only claims or frees their own nights",
-      only_own_duties or is_coordinator,
+      rules.duties_are_own(before, after, tx.user_id) or is_coordinator,
     )
     proved require kept_own_duties
 
-    in_season = duties.all_changes(before.duties, ((season_id, date), _, now) => {
-      duty = now else return true
-      seasons.get(season_id) is some(season)
-        and season.stage is :closed(_)
-        and season.terms.has_night(date)
-        and season.has_dealer(duty.dealer_id)
-    })
-
-    kept_in_season = tx.keeps_rule("only a closed season's dealers hold its nights", in_season)
+    kept_in_season = tx.keeps_rule(
+      "only a closed season's dealers hold its nights",
+      rules.duties_are_in_season(before, after),
+    )
     proved require kept_in_season
-
-    in_time = duties.all_changes(before.duties, ((season_id, date), _, now) => {
-      season = seasons.get(season_id) else return false
-      tonight = season.terms.tonight(tx.now)
-      date >= tonight and (now is not none or has_notice(date, tonight))
-    })
 
     kept_in_time = tx.keeps_rule(
       "a dealer can't change a night that's over, or drop one that's near",
-      in_time or is_coordinator,
+      rules.duties_change_in_time(before, after, tx.now) or is_coordinator,
     )
     proved require kept_in_time
   }
-}
-
-fn keeps_terms(old_season: Season?, new_season: Season?) -> Bool {
-  was = old_season else return true
-  now = new_season else return true
-  was.stage is :draft or (now.stage is not :draft and now.terms == was.terms)
-}
-
-fn keeps_settlement(old_season: Season?, new_season: Season?) -> Bool {
-  was = old_season else return true
-  if was.stage is not :closed(_) { return true }
-  new_season is some(now) and now.stage == was.stage and now.roster == was.roster
 }

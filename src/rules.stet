@@ -1,0 +1,76 @@
+// The tests behind `State.rules`, which names each rule. Most take the State from before and after a
+// change, and look only at the rows that it touched.
+import server/private_rows
+import ../share/limits { has_notice }
+import ./state { State }
+
+// ## Seasons
+
+pub fn terms_are_kept(before: State, after: State) -> Bool {
+  after.seasons.all_changes(before.seasons, (_, old_season, new_season) => {
+    was = old_season else return true
+    now = new_season else return true
+    was.stage is :draft or (now.stage is not :draft and now.terms == was.terms)
+  })
+}
+
+pub fn settlements_are_kept(before: State, after: State) -> Bool {
+  after.seasons.all_changes(before.seasons, (_, old_season, new_season) => {
+    was = old_season else return true
+    if was.stage is not :closed(_) { return true }
+    new_season is some(now) and now.stage == was.stage and now.roster == was.roster
+  })
+}
+
+// ## Ballots
+
+pub fn ballots_are_own(before: State, after: State, user_id: Str) -> Bool {
+  after.ballots.all_changes(before.ballots, ((season_id, dealer_id), _, ballot) => {
+    // A ballot is only removed along with its season.
+    season = after.seasons.get(season_id) else return ballot is none
+    ballot is not none and dealer_id == user_id and season.stage is :scoring and season.has_dealer(dealer_id)
+  })
+}
+
+pub fn ballots_are_complete(before: State, after: State) -> Bool {
+  after.ballots.all_changes(before.ballots, ((season_id, dealer_id), _, new_ballot) => {
+    sealed = new_ballot else return true
+    sealed.read(private_rows.read_as(dealer_id)) is some(ballot)
+      and after.seasons.get(season_id) is some(season)
+      and season.terms.accepts(ballot)
+  })
+}
+
+// ## Nights
+
+pub fn first_claims_are_kept(before: State, after: State) -> Bool {
+  after.duties.all_changes(before.duties, (_, old_duty, new_duty) => {
+    was = old_duty else return true
+    now = new_duty else return true
+    now.dealer_id == was.dealer_id or was.wants_cover
+  })
+}
+
+pub fn duties_are_own(before: State, after: State, user_id: Str) -> Bool {
+  after.duties.all_changes(before.duties, (_, old_duty, new_duty) => {
+    if new_duty is some(duty) { duty.dealer_id == user_id } else { old_duty?.dealer_id == user_id }
+  })
+}
+
+pub fn duties_are_in_season(before: State, after: State) -> Bool {
+  after.duties.all_changes(before.duties, ((season_id, date), _, new_duty) => {
+    duty = new_duty else return true
+    after.seasons.get(season_id) is some(season)
+      and season.stage is :closed(_)
+      and season.terms.has_night(date)
+      and season.has_dealer(duty.dealer_id)
+  })
+}
+
+pub fn duties_change_in_time(before: State, after: State, now: Moment) -> Bool {
+  after.duties.all_changes(before.duties, ((season_id, date), _, new_duty) => {
+    season = after.seasons.get(season_id) else return false
+    tonight = season.terms.tonight(now)
+    date >= tonight and (new_duty is not none or has_notice(date, tonight))
+  })
+}
