@@ -22,6 +22,36 @@ pub fn settlements_are_kept(before: State, after: State) -> Bool {
   })
 }
 
+// This and the next rule work the figures out for themselves, so a slip in `settle` or in what's
+// passed to it isn't repeated here.
+pub fn credits_follow_scores(before: State, after: State) -> Bool {
+  after.seasons.all_changes(before.seasons, (season_id, _, new_season) => {
+    season = new_season else return true
+    :closed(settled) = season.stage else return true
+    every night, credit in settled.credits {
+      credit == season.terms.base_credit
+        + season.roster.sum(entry => points_on(after, season_id, entry.dealer_id, night))
+    }
+  })
+}
+
+fn points_on(db: State, season_id: Str, dealer_id: Str, night: Int) -> Int {
+  sealed = db.ballots.get((season_id, dealer_id)) else return 0
+  ballot = sealed.read(private_rows.read_as(dealer_id)) else return 0
+  ballot.scores[night]
+}
+
+pub fn obligations_follow_sales(before: State, after: State) -> Bool {
+  after.seasons.all_new_values(before.seasons, season => (season.stage, season.roster), ((stage, roster)) => {
+    :closed(settled) = stage else return true
+    (total, all_sold) = (settled.credits.sum(), roster.sum(entry => entry.machines))
+    settled.obligations.sum() == total
+      and every i, owed in settled.obligations {
+        (owed - 1) * all_sold < total * roster[i].machines < (owed + 1) * all_sold
+      }
+  })
+}
+
 // ## Ballots
 
 pub fn ballots_are_own(before: State, after: State, user_id: Str) -> Bool {

@@ -69,6 +69,17 @@ pub State is saved_state.Stored {
     )
     proved require kept_credits
 
+    tx.guard_rule(
+      "a night's credit is the base credit plus its dealers' points",
+      rules.credits_follow_scores(before, after),
+    )
+
+    kept_shares = tx.keeps_rule(
+      "obligations add up to the credits, in proportion to sales",
+      rules.obligations_follow_sales(before, after),
+    )
+    proved require kept_shares
+
     kept_own_ballot = tx.keeps_rule(
       "only a dealer sets their scores, and only while scoring is open",
       rules.ballots_are_own(before, after, tx.user_id),

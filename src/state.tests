@@ -95,6 +95,26 @@ test "a dealer spends exactly the season's points" {
   }
 }
 
+// Returns whether the rules let scoring close with these figures, after Ann alone has scored.
+fn may_close(credits: List<Int>, obligations: List<Int>) -> Bool {
+  var before = with_wheat(:scoring)
+  hand_in(edit before, "ann", [60, 40])
+  season = wheat(:closed(Settlement { credits, obligations }))
+  is_allowed(before, "cora", db => db.seasons.put("wheat", season))
+}
+
+test "a night's credit is the base credit plus its dealers' points" {
+  expect may_close([70, 50], [90, 30])
+  expect not may_close([50, 70], [90, 30])
+  expect not may_close([60, 40], [75, 25])
+  expect not may_close([10, 10], [15, 5])
+}
+
+test "obligations add up to the credits, in proportion to sales" {
+  expect not may_close([70, 50], [60, 60])
+  expect not may_close([70, 50], [89, 31])
+}
+
 fn give(edit db: State, day: Int, dealer_id: Str) {
   db.duties.put(("wheat", march(day)), Duty { dealer_id })
 }
