@@ -138,3 +138,8 @@ button.night:hover { border-color: var(--foreground) }
   .night strong::after { content: " cr"; font: 400 .7rem var(--font-sans) }
 .night small { font-size: .65em }
 }
+
+/* Activity */
+.activity { max-width: 46rem }
+.activity li { flex-wrap: nowrap; align-items: center }
+.activity time { flex: none; font-size: .875em }

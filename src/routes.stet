@@ -6,6 +6,7 @@ import ./account_mail
 import ./assigning
 import ./claiming
 import ./closing
+import ./history
 import ./nights
 import ./people
 import ./reset
@@ -28,6 +29,7 @@ pub fn add(edit router: backend.Router) {
   assigning.add_routes(edit router)
   claiming.add_routes(edit router)
   closing.add_routes(edit router)
+  history.add_routes(edit router)
   nights.add_routes(edit router)
   people.add_routes(edit router)
   reset.add_routes(edit router)

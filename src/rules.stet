@@ -1,5 +1,5 @@
-// The tests behind `State.rules`, which names each rule. Most take the State from before and after a
-// change, and look only at the rows that it touched.
+// The tests behind `State.rules`, which names each rule. Most take the State from before and after
+// a change, and look only at the rows that it touched.
 import server/private_rows
 import ../share/limits { has_notice }
 import ./state { State }
@@ -29,8 +29,9 @@ pub fn credits_follow_scores(before: State, after: State) -> Bool {
     season = new_season else return true
     :closed(settled) = season.stage else return true
     every night, credit in settled.credits {
-      credit == season.terms.base_credit
-        + season.roster.sum(entry => points_on(after, season_id, entry.dealer_id, night))
+      credit
+        == season.terms.base_credit
+          + season.roster.sum(entry => points_on(after, season_id, entry.dealer_id, night))
     }
   })
 }
@@ -42,14 +43,17 @@ fn points_on(db: State, season_id: Str, dealer_id: Str, night: Int) -> Int {
 }
 
 pub fn obligations_follow_sales(before: State, after: State) -> Bool {
-  after.seasons.all_new_values(before.seasons, season => (season.stage, season.roster), ((stage, roster)) => {
-    :closed(settled) = stage else return true
-    (total, all_sold) = (settled.credits.sum(), roster.sum(entry => entry.machines))
-    settled.obligations.sum() == total
-      and every i, owed in settled.obligations {
+  after.seasons.all_new_values(
+    before.seasons,
+    season => (season.stage, season.roster),
+    ((stage, roster)) => {
+      :closed(settled) = stage else return true
+      (total, all_sold) = (settled.credits.sum(), roster.sum(entry => entry.machines))
+      settled.obligations.sum() == total and every i, owed in settled.obligations {
         (owed - 1) * all_sold < total * roster[i].machines < (owed + 1) * all_sold
       }
-  })
+    },
+  )
 }
 
 // ## Ballots
@@ -58,7 +62,10 @@ pub fn ballots_are_own(before: State, after: State, user_id: Str) -> Bool {
   after.ballots.all_changes(before.ballots, ((season_id, dealer_id), _, ballot) => {
     // A ballot is only removed along with its season.
     season = after.seasons.get(season_id) else return ballot is none
-    ballot is not none and dealer_id == user_id and season.stage is :scoring and season.has_dealer(dealer_id)
+    ballot is not none
+      and dealer_id == user_id
+      and season.stage is :scoring
+      and season.has_dealer(dealer_id)
   })
 }
 

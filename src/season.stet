@@ -68,6 +68,9 @@ pub fn Season.has_dealer(self, dealer_id: Str) -> Bool {
 // A night that a dealer holds. While they want cover, any other dealer may take it from them.
 pub data Duty { dealer_id: Text, wants_cover: Bool = false }
 
+// A change to a night, and who made it. A night that's open has no Duty.
+pub data Event { at: Moment, user_id: Text, night: Date, was: Duty?, now: Duty? }
+
 // A night is named for the evening that it starts on, and is over at this hour of the next morning.
 const end_of_night = 6
 

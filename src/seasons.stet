@@ -10,11 +10,11 @@ import ./state { State }
 // What a coordinator fills in.
 pub data Details { name: SeasonName, note: Note, terms: Terms }
 
-pub table Phase | label: Str {
-  setting_up    | "Setting up"
-  scoring       | "Scoring"
-  claiming      | "Claiming"
-  over          | "Over"
+pub table Phase | label: Str   | is_closed: Bool {
+  setting_up    | "Setting up" | false
+  scoring       | "Scoring"    | false
+  claiming      | "Claiming"   | true
+  over          | "Over"       | true
 }
 
 pub data Summary { key id: Text, details: Details, phase: Phase, dealer_count: Int }

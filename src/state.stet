@@ -5,9 +5,10 @@ import server/members
 import server/private_rows { Private }
 import server/saved_state
 import server/store
+import ./history
 import ./roles { Role }
 import ./rules
-import ./season { Ballot, Duty, Season }
+import ./season { Ballot, Duty, Event, Season }
 
 pub type UserName = Text
   where not it.is_blank() and it.char_count() <= 100, "Enter a name of up to 100 characters."
@@ -22,6 +23,9 @@ pub type State {
 
   // By season and night, so a night can't have two holders. An open night has no row.
   pub duties: store.Table<(Text, Date), Duty> = store.Table(),
+
+  // By season, and then in the order that they happened.
+  pub history: store.Table<(Text, Text), Event> = store.Table(),
 }
 
 pub State is store.Tables
@@ -42,10 +46,14 @@ pub State is saved_state.Stored {
   keeps_jobs = true
   staff_role = Role.coordinator.rank()
 
+  fn add_to_change(before: State, edit after: State, edit tx: saved_state.Tx) {
+    history.record_changes(before, edit after, edit tx)
+  }
+
   // This runs after every change, whichever mutation, job or sign-up made it. If a rule is broken,
   // nothing is saved. Each `proved require` also proves that no change in this program breaks it.
   fn rules(before: State, after: State, edit tx: saved_state.Tx) {
-    State { names, seasons, ballots: _, duties: _ } = after
+    State { names, seasons, ballots: _, duties: _, history: events } = after
     is_coordinator = tx.role >= Role.coordinator.rank()
 
     only_own_name = names.all_changes(before.names, (member_id, _, _) => member_id == tx.user_id)
@@ -115,5 +123,7 @@ pub State is saved_state.Stored {
       rules.duties_change_in_time(before, after, tx.now) or is_coordinator,
     )
     proved require kept_in_time
+
+    tx.guard_rule("the history is only added to", events.all_old_rows(before.history, _ => false))
   }
 }

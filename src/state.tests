@@ -158,3 +158,17 @@ test "a dealer can't change a night that's over, or drop one that's near" {
     db => db.duties.remove(("wheat", march(20))),
   )
 }
+
+test "the history is only added to" {
+  var before = with_anns_night()
+  event = Event {
+    at: Moment.epoch(),
+    user_id: "ann",
+    night: march(20),
+    was: none,
+    now: Duty { dealer_id: "ann" },
+  }
+
+  before.history.put(("wheat", "1"), event)
+  expect not is_allowed(before, "cora", db => db.history.remove(("wheat", "1")))
+}

@@ -4,6 +4,7 @@ import calls { CallError }
 import site
 import ./layout { Doorway, Layout }
 import ./account_screen
+import ./activity_screen
 import ./dealers_screen
 import ./home_screen
 import ./new_season_screen

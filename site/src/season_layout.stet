@@ -27,17 +27,20 @@ pub view SeasonLayout(id: Text, children: view()) at "/seasons/{id}" in Shell {
     <p class="note">{@details.note}</p>
   }
   <nav class="season-tabs" aria-label="Season">
-    <a href="/seasons/{id}" aria-current={if @tab == "" { "page" }}>
-      "Nights"
-    </a>
-    <a href="/seasons/{id}/dealers" aria-current={if @tab == "dealers" { "page" }}>
-      "Dealers"
-    </a>
+    <Tab label="Nights" to="/seasons/{id}" is_current={@tab == ""}/>
+    <Tab label="Dealers" to="/seasons/{id}/dealers" is_current={@tab == "dealers"}/>
+    if @overview.season.phase.is_closed {
+      <Tab label="Activity" to="/seasons/{id}/activity" is_current={@tab == "activity"}/>
+    }
     if @overview.may_manage {
-      <a href="/seasons/{id}/settings" aria-current={if @tab == "settings" { "page" }}>
-        "Settings"
-      </a>
+      <Tab label="Settings" to="/seasons/{id}/settings" is_current={@tab == "settings"}/>
     }
   </nav>
   children()
+}
+
+view Tab(label: Str, to: Href, is_current: Bool) {
+  <a href={to} aria-current={if is_current { "page" }}>
+    {label}
+  </a>
 }

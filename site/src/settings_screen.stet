@@ -30,7 +30,7 @@ view SettingsScreen(id: Text) at "/seasons/{id}/settings" in SeasonLayout {
     />
     <footer><button class="primary">"Save"</button></footer>
   </form>
-  if @season.phase is :setting_up | :scoring { <DeleteSeason season={@season}/> }
+  if not @season.phase.is_closed { <DeleteSeason season={@season}/> }
 }
 
 view DeleteSeason(season: Summary) {

@@ -1,0 +1,62 @@
+// The record of every change to who holds a night.
+import time { Date }
+import server/backend { User }
+import server/saved_state
+import ./access
+import ./account
+import ./season { Duty, Event }
+import ./state { State }
+
+// The store calls this in every change, so no mutation can forget to.
+pub fn record_changes(before: State, edit after: State, edit tx: saved_state.Tx) {
+  var events = List<(Text, Event)>()
+  _ = after.duties.all_changes(before.duties, ((season_id, night), was, now) => {
+    events.push((season_id, Event { at: tx.now, user_id: tx.user_id, night, was, now }))
+    true
+  })
+
+  for (season_id, event) in events { after.history.put((season_id, tx.new_id()), event) }
+}
+
+// A page puts the night's date between `opening` and `ending`, as the reader writes dates.
+pub data Line { key id: Text, at: Moment, who: Text, opening: Text, night: Date, ending: Text }
+
+// `next` is what to pass as `cursor` for the following page, if there is one.
+pub data Page { lines: List<Line>, next: Text? }
+
+const page_size = 50
+
+// The latest change comes first.
+export query list(user: User, db: State, season_id: Text, cursor: Text) -> Page {
+  _ = access.season(db, user, season_id)
+  page = db.history.all().under(season_id).reversed().page(cursor, page_size, ((_, id), event) => {
+    (opening, ending) = describe(db, event)
+    Line {
+      id,
+      at: event.at,
+      who: account.name_of(db, event.user_id),
+      opening,
+      night: event.night,
+      ending,
+    }
+  })
+
+  Page { lines: page.items, next: page.next }
+}
+
+fn describe(db: State, event: Event) -> (Text, Text) {
+  match (event.was, event.now) {
+    (_, some(now)) if now.dealer_id != event.user_id => ("assigned", " to {name_on(db, now)}")
+    (none, _) => ("claimed", "")
+    (some(was), none) if was.dealer_id == event.user_id => ("gave back", "")
+    (some(was), none) => ("freed", ", which {name_on(db, was)} had")
+    (some(was), _) if was.dealer_id != event.user_id => ("took over", " from {name_on(db, was)}")
+    (_, some(now)) => if now.wants_cover {
+      ("asked for cover on", "")
+    } else {
+      ("kept", " after all")
+    }
+  }
+}
+
+fn name_on(db: State, duty: Duty) -> Text { account.name_of(db, duty.dealer_id) }

@@ -1,0 +1,57 @@
+import test_tabs { css }
+import server/scenarios { wait }
+import ./assigning { seen_holder }
+import ./claiming { claim_of }
+import ./closing { closed_scene }
+import ./main { play }
+import ./people { id_of }
+import ./seasons { Scene, march }
+
+with scenarios, test_tabs
+
+test "every kind of change is listed, latest first, and a refused one isn't" {
+  play(() => {
+    Scene { cora, ann, bo, cy, id } = closed_scene()
+    tab = cy.open_tab("/seasons/{id}")
+    tab.click("Activity")
+    expect tab.is_visible("Nobody has claimed a night yet.")
+
+    ann.send(claim_of(id, 20))
+    expect bo.send(claim_of(id, 20)) fails _
+    for wants_cover in [true, false, true] {
+      ann.send(Server.claiming.set_wants_cover(id, march(20), wants_cover))
+    }
+
+    bo.send(claim_of(id, 20))
+    bo.send(Server.claiming.give_back(id, march(20)))
+    cora.send(Server.assigning.assign(id, march(19), id_of(cora, "cy")))
+    cora.send(Server.assigning.free(id, march(19), seen_holder(cora, id, 19)))
+    wait(2s)
+    expect tab.texts(css(".activity p")) == [
+      "Coordinator freed Fri, Mar 19, which cy had",
+      "Coordinator assigned Fri, Mar 19 to cy",
+      "bo gave back Sat, Mar 20",
+      "bo took over Sat, Mar 20 from ann",
+      "ann asked for cover on Sat, Mar 20",
+      "ann kept Sat, Mar 20 after all",
+      "ann asked for cover on Sat, Mar 20",
+      "ann claimed Sat, Mar 20",
+    ]
+  })
+}
+
+test "the second page starts where the first one ends" {
+  play(() => {
+    Scene { ann, bo, id, .. } = closed_scene()
+    bo.send(claim_of(id, 18))
+    for _ in 0..25 {
+      ann.send(claim_of(id, 20))
+      ann.send(Server.claiming.give_back(id, march(20)))
+    }
+
+    tab = bo.open_tab("/seasons/{id}/activity")
+    expect tab.count(css(".activity p")) == 50
+    tab.click("Earlier")
+    expect tab.texts(css(".activity p")) == ["bo claimed Thu, Mar 18"]
+  })
+}
