@@ -46,7 +46,8 @@ hgroup > p { max-width: none }
 .hint { display: block; margin-top: .25rem; color: var(--muted-foreground) }
 
 /* A season's frame */
-.season-card { position: relative }
+.season-card { --gap: .6rem; position: relative; max-width: 46rem }
+.season-card > header { align-items: start }
 .season-card:hover { border-color: var(--primary) }
 .season-card h2 a { color: inherit; text-decoration: none }
 .season-card h2 a::after { content: ""; position: absolute; inset: 0 }
@@ -143,3 +144,7 @@ button.night:hover { border-color: var(--foreground) }
 .activity { max-width: 46rem }
 .activity li { flex-wrap: nowrap; align-items: center }
 .activity time { flex: none; font-size: .875em }
+
+/* Dealers */
+.dealers tr:has(.is-me) { --row-background: color-mix(in srgb, var(--card), var(--primary) 9%); font-weight: 600 }
+.balance { display: inline-grid; grid-template-columns: 7rem 5rem; align-items: center; gap: .5rem }

@@ -58,7 +58,7 @@ const only_for_coordinators: List<Text> = [
   "/_calls/closing/*",
   "/_calls/people/*",
   "/_calls/sales/*",
-  "/_calls/seasons/* except /_calls/seasons/list /_calls/seasons/one",
+  "/_calls/seasons/* except /_calls/seasons/one",
 ]
 
 // Both dealers are invited first, so that the sales form has the same lines for each one's season.

@@ -7,6 +7,7 @@ import ./assigning
 import ./claiming
 import ./closing
 import ./history
+import ./home
 import ./nights
 import ./people
 import ./reset
@@ -30,6 +31,7 @@ pub fn add(edit router: backend.Router) {
   claiming.add_routes(edit router)
   closing.add_routes(edit router)
   history.add_routes(edit router)
+  home.add_routes(edit router)
   nights.add_routes(edit router)
   people.add_routes(edit router)
   reset.add_routes(edit router)

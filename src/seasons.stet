@@ -1,4 +1,4 @@
-// Listing seasons, and setting one up.
+// Setting a season up, and opening it for scoring.
 import calls { Edit, Seen }
 import time { Date }
 import tzdata
@@ -37,19 +37,13 @@ fn summary_of(id: Str, season: Season, now: Moment) -> Summary {
   Summary { id, details: details_of(season), phase, dealer_count: season.roster.size }
 }
 
-fn overview_of(user: User, id: Str, season: Season, now: Moment) -> Overview {
+pub fn overview_of(user: User, id: Str, season: Season, now: Moment) -> Overview {
   Overview {
     season: summary_of(id, season, now),
     tonight: season.terms.tonight(now),
     may_manage: access.is_coordinator(user),
     is_dealer: season.has_dealer(user.id),
   }
-}
-
-// The latest season comes first.
-export query list(user: User, now: Now, db: State) -> List<Overview> {
-  overviews = access.seasons(db, user).map(((id, season)) => overview_of(user, id, season, now))
-  overviews.sorted_by(overview => overview.season.details.terms.first_night).reversed()
 }
 
 export query one(user: User, now: Now, db: State, id: Text) -> Overview {

@@ -2,6 +2,7 @@ import test_tabs { css }
 import time { Date }
 import server/scenarios { TestClient, anonymous, becomes_true, wait }
 import ./account { coordinator, joined }
+import ./home
 import ./main { play }
 import ./sales { set_sales }
 
@@ -38,6 +39,7 @@ pub fn seen_season(cora: TestClient, id: Str) -> Seen<Summary> {
 }
 
 test "a coordinator sets up a season, and is told about each mistake" with test_tabs {
+  set_time_limit(2m)  // The list of zones needs Chromium.
   play(() => {
     tab = coordinator().open_tab("/")
     expect tab.is_visible("No seasons yet")
@@ -80,10 +82,10 @@ test "dealers see a season from when scoring opens, and only if they're in it" w
     office.click("Open it")
     expect office.texts(css(".phases [aria-current]")) == ["Scoring"]
     expect becomes_true(5s, () => shop.is_visible("Wheat"))
-    expect di.send(Server.seasons.list()).is_empty()
+    expect di.send(Server.home.cards()).is_empty()
     expect di.open_tab("/seasons/{id}")
       .is_visible("That season doesn't exist, or you aren't in it.")
-    expect anonymous().send(Server.seasons.list()) fails e and e.kind is :signed_out
+    expect anonymous().send(Server.home.cards()) fails e and e.kind is :signed_out
   })
 }
 

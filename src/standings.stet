@@ -4,7 +4,7 @@ import server/backend { User }
 import ./access
 import ./account
 import ./nights
-import ./season { Machines }
+import ./season { Machines, Season }
 import ./state { State }
 
 // The figures from `obligation` on are 0 until scoring has closed. `left` is negative for a dealer
@@ -25,7 +25,10 @@ pub Standing is fields.Fields
 
 // These are in the roster's order.
 export query list(user: User, db: State, season_id: Text) -> List<Standing> {
-  season = access.season(db, user, season_id)
+  standings_of(db, user, season_id, access.season(db, user, season_id))
+}
+
+pub fn standings_of(db: State, user: User, season_id: Str, season: Season) -> List<Standing> {
   all_nights = nights.nights_of(db, season_id, season)
   List.filled_by(season.roster.size, i => {
     entry = season.roster[i]

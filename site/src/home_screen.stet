@@ -1,13 +1,14 @@
 // The seasons that someone is in, or all of them for a coordinator.
 import icons { Icon }
+import time
 import ../../src/account
-import ../../src/seasons { Overview }
+import ../../src/home { Card }
 import ./layout { Shell }
 import ./words
 
 view HomeScreen() at "/" in Shell {
   live me = await Server.account.me()
-  live overviews = await Server.seasons.list()
+  live cards = await Server.home.cards()
 
   <title>"Seasons"</title>
   <header>
@@ -16,7 +17,7 @@ view HomeScreen() at "/" in Shell {
       <a class="button primary" href="/new-season"><Icon name={icons.plus}/>"New season"</a>
     }
   </header>
-  if @overviews.is_empty() {
+  if @cards.is_empty() {
     <div class="empty">
       <Icon name={icons.wheat}/>
       <h2>"No seasons yet"</h2>
@@ -27,19 +28,75 @@ view HomeScreen() at "/" in Shell {
       }
     </div>
   }
-  for overview in @overviews key overview.season.id { <SeasonCard overview={overview}/> }
+  for card in @cards key card.overview.season.id { <SeasonCard card={card}/> }
 }
 
-view SeasonCard(overview: Overview) {
-  live season = overview.season
+view SeasonCard(card: Card) {
+  live season = card.overview.season
 
-  <article class="card season-card">
+  <article class="card stack season-card">
     <header class="row">
       <hgroup>
         <h2><a href="/seasons/{@season.id}">{@season.details.name}</a></h2>
         <p>{words.span(@season.details.terms)}</p>
       </hgroup>
-      <span class="badge end" class.warning={@season.phase is :scoring}>{@season.phase.label}</span>
+      <span
+        class="badge end"
+        class.warning={@season.phase is :scoring}
+        class.success={@season.phase is :claiming}
+      >
+        {@season.phase.label}
+      </span>
     </header>
+    if my_news(card) is some(news) { <p><strong>{news}</strong></p> }
+    match @season.phase {
+      :setting_up => <p class="muted">"Dealers can't see this yet."</p>
+      :scoring => <Tally
+        count={card.scored_count}
+        total={@season.dealer_count}
+        what="dealers have scored"
+      />
+      :claiming => <Tally
+        count={card.covered_count}
+        total={night_count(card)}
+        what="nights are covered"
+      />
+      :over => <Tally
+        count={card.covered_count}
+        total={night_count(card)}
+        what="nights were covered"
+      />
+    }
   </article>
+}
+
+view Tally(count: Int, total: Int, what: Str) {
+  <progress aria-hidden="true" max={total} value={count}></progress>
+  <p class="muted">"{count} of {total} {what}."</p>
+}
+
+fn night_count(card: Card) -> Int {
+  terms = card.overview.season.details.terms
+  time.days_between(terms.first_night, terms.last_night) + 1
+}
+
+fn my_news(card: Card) -> Text? {
+  me = try card.me
+  match card.overview.season.phase {
+    :setting_up => none
+    :scoring if me.has_scored => "Your scores are in."
+    :scoring => "You have {card.overview.season.details.terms.points} points to spread."
+    _ if me.left <= 0 => "Your share is covered.{next_night(card)}"
+    :claiming => "You have {words.credits(me.left)} left to cover.{next_night(card)}"
+    :over => "You ended {words.credits(me.left)} short."
+  }
+}
+
+fn next_night(card: Card) -> Text {
+  date = card.my_next_night else return ""
+  if date == card.overview.tonight {
+    " You're on tonight."
+  } else {
+    " Your next night is {words.night(date)}."
+  }
 }

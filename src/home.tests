@@ -1,0 +1,52 @@
+import test_tabs { css }
+import server/scenarios { TestClient, wait }
+import ./claiming { claim_of }
+import ./closing { closed_scene }
+import ./main { play }
+import ./scoring { score }
+import ./season { Terms }
+import ./seasons { Details, Scene, march, scoring_scene, wheat }
+
+with scenarios, test_tabs
+
+// The tab is closed afterward, or it would go on polling through the days that a test skips.
+fn first_screen(viewer: TestClient, selector: Str) -> List<Text> {
+  tab = viewer.open_tab("/")
+  texts = tab.texts(css(selector))
+  tab.close()
+  texts
+}
+
+fn news(viewer: TestClient) -> List<Text> { first_screen(viewer, ".season-card > p") }
+
+test "while scoring is open, the first screen says who has yet to score" {
+  play(() => {
+    Scene { cora, ann, bo, id, .. } = scoring_scene()
+    score(bo, id, [0, 0, 60, 25, 15])
+    terms = Terms { ..wheat().terms, first_night: march(19) }
+    _ = cora.send(Server.seasons.create(Details { ..wheat(), name: "Corn", terms }))
+    expect news(ann) == ["You have 100 points to spread.", "1 of 3 dealers have scored."]
+    expect news(bo) == ["Your scores are in.", "1 of 3 dealers have scored."]
+    expect news(cora) == ["Dealers can't see this yet.", "1 of 3 dealers have scored."]
+  })
+}
+
+test "during the season, the first screen has a dealer's next night, and what they have left" {
+  play(() => {
+    Scene { cora, ann, cy, id, .. } = closed_scene()
+    for day in [18, 21] { ann.send(claim_of(id, day)) }
+    cy.send(claim_of(id, 20))
+    wait(24h * 19)
+    expect news(ann) == [
+      "You have 49 credits left to cover. Your next night is Sun, Mar 21.",
+      "3 of 5 nights are covered.",
+    ]
+    expect news(cy)[0] == "Your share is covered. You're on tonight."
+
+    wait(24h * 2)
+    expect first_screen(cora, ".badge") == ["Claiming"]
+    wait(24h)
+    expect first_screen(cora, ".badge") == ["Over"]
+    expect news(ann) == ["You ended 49 credits short.", "3 of 5 nights were covered."]
+  })
+}
