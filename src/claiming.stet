@@ -2,7 +2,7 @@
 import calls
 import time { Date }
 import server/backend { Tx, User }
-import ../share/limits { days_of_notice, has_notice }
+import ../share/terms { days_of_notice, has_notice }
 import ./access
 import ./account
 import ./nights { check_night }
@@ -12,7 +12,7 @@ import ./state { State }
 // Changes take effect one at a time, so the second of two claims finds the first one saved.
 export mutation claim_night(user: User, edit db: State, edit tx: Tx, season_id: Text, date: Date) {
   season = access.own_season(db, user, season_id)
-  check_claim(db, season_id, season, date, tx.user_id, tonight: season.terms.tonight(tx.now))
+  check_claim(db, season_id, season, date, tx.user_id, tonight: season.tonight(tx.now))
   db.duties.put((season_id, date), Duty { dealer_id: tx.user_id })
 }
 
@@ -46,7 +46,7 @@ fn check_claim(
 
 export mutation give_back(user: User, edit db: State, edit tx: Tx, season_id: Text, date: Date) {
   season = access.own_season(db, user, season_id)
-  tonight = season.terms.tonight(tx.now)
+  tonight = season.tonight(tx.now)
   check_held(db, season_id, date, tx.user_id, tonight: tonight)
   if not has_notice(date, tonight) {
     fail calls.invalid("That night is less than {days_of_notice} days away. Ask for cover instead.")
@@ -65,7 +65,7 @@ export mutation set_wants_cover(
 ) {
   season = access.own_season(db, user, season_id)
   check_night(season, date)
-  check_held(db, season_id, date, tx.user_id, tonight: season.terms.tonight(tx.now))
+  check_held(db, season_id, date, tx.user_id, tonight: season.tonight(tx.now))
   db.duties.put((season_id, date), Duty { dealer_id: tx.user_id, wants_cover })
 }
 

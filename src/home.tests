@@ -4,7 +4,7 @@ import ./claiming { claim_of }
 import ./closing { closed_scene }
 import ./main { play }
 import ./scoring { score }
-import ./season { Terms }
+import ../share/terms { Terms }
 import ./seasons { Details, Scene, march, scoring_scene, wheat }
 
 with scenarios, test_tabs

@@ -1,7 +1,7 @@
 // The tests behind `State.rules`, which names each rule. Most take the State from before and after
 // a change, and look only at the rows that it touched.
 import server/private_rows
-import ../share/limits { has_notice }
+import ../share/terms { has_notice }
 import ./state { State }
 
 // ## Seasons
@@ -74,7 +74,7 @@ pub fn ballots_are_complete(before: State, after: State) -> Bool {
     sealed = new_ballot else return true
     sealed.read(private_rows.read_as(dealer_id)) is some(ballot)
       and after.seasons.get(season_id) is some(season)
-      and season.terms.accepts(ballot)
+      and ballot.fits(season.terms)
   })
 }
 
@@ -107,7 +107,7 @@ pub fn duties_are_in_season(before: State, after: State) -> Bool {
 pub fn duties_change_in_time(before: State, after: State, now: Moment) -> Bool {
   after.duties.all_changes(before.duties, ((season_id, date), _, new_duty) => {
     season = after.seasons.get(season_id) else return false
-    tonight = season.terms.tonight(now)
+    tonight = season.tonight(now)
     date >= tonight and (new_duty is not none or has_notice(date, tonight))
   })
 }

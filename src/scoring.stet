@@ -3,7 +3,8 @@ import calls { Edit }
 import server/backend { User }
 import server/private_rows { Private }
 import ./access
-import ./season { Ballot, Score, Terms }
+import ../share/terms { Terms }
+import ./season { Ballot, Score }
 import ./state { State }
 
 // A score for each night, as the form has them. A night with no points is left blank.
@@ -32,7 +33,7 @@ export mutation hand_in(user: User, edit db: State, season_id: Text, change: Edi
 
   typed = change.over(saved_sheet(db, user, season_id, season.terms))
   ballot = Ballot { scores: typed.map(score => score else 0) }
-  if not season.terms.accepts(ballot) { fail calls.invalid(mistake_in(ballot, season.terms)) }
+  if not ballot.fits(season.terms) { fail calls.invalid(mistake_in(ballot, season.terms)) }
   db.ballots.put((season_id, user.id), Private(user.id, ballot))
   sheet_of(ballot)
 }

@@ -1,8 +1,5 @@
-fn date(text: Str) -> Date { Date.parse(text) else panic("not a date") }
-
 fn tonight_at(zone: Str, timestamp: Str) -> Text {
-  terms = Terms { first_night: date("2027-03-01"), last_night: date("2027-03-31"), zone }
-  "{terms.tonight(time.parse(timestamp) else panic("not a time"))}"
+  "{night_at(time.parse(timestamp) else panic("not a time"), zone)}"
 }
 
 test "a night lasts until 6 the next morning, in the season's own zone" {

@@ -4,7 +4,8 @@ import time { Date }
 import tzdata
 import server/backend { Now, Staff, Tx, User }
 import ./access
-import ./season { Note, Season, SeasonName, Terms }
+import ../share/terms { Terms }
+import ./season { night_at, Note, Season, SeasonName }
 import ./state { State }
 
 // What a coordinator fills in.
@@ -30,7 +31,7 @@ fn summary_of(id: Str, season: Season, now: Moment) -> Summary {
   phase: Phase = match season.stage {
     :draft => :setting_up
     :scoring => :scoring
-    :closed(_) if season.terms.tonight(now) <= season.terms.last_night => :claiming
+    :closed(_) if season.tonight(now) <= season.terms.last_night => :claiming
     :closed(_) => :over
   }
 
@@ -40,7 +41,7 @@ fn summary_of(id: Str, season: Season, now: Moment) -> Summary {
 pub fn overview_of(user: User, id: Str, season: Season, now: Moment) -> Overview {
   Overview {
     season: summary_of(id, season, now),
-    tonight: season.terms.tonight(now),
+    tonight: season.tonight(now),
     may_manage: access.is_coordinator(user),
     is_dealer: season.has_dealer(user.id),
   }
@@ -92,7 +93,7 @@ export mutation open_scoring(staff: Staff, now: Now, edit db: State, seen: Seen<
   if saved.stage is not :draft { fail calls.invalid("Scoring has already been opened.") }
   seen.check_unchanged(summary_of(id, saved, now))
   if saved.roster.is_empty() { fail calls.invalid("Enter the dealers' sales first.") }
-  if saved.terms.first_night < saved.terms.tonight(now) {
+  if saved.terms.first_night < saved.tonight(now) {
     fail calls.invalid("The first night has already passed. Change the dates under Settings.")
   }
 
@@ -116,7 +117,7 @@ fn check_terms(terms: Terms, now: Moment) {
     fail calls.invalid("Choose a time zone from the list.", field: "terms.zone")
   }
 
-  if terms.first_night < terms.tonight(now) {
+  if terms.first_night < night_at(now, terms.zone) {
     fail calls.invalid("The first night has already passed.", field: "terms.first_night")
   }
 }

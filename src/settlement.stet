@@ -1,12 +1,13 @@
 // Turns the dealers' scores into a credit for each night, and an obligation for each dealer.
-import ./season { Ballot, Roster, Terms }
+import ../share/terms { Terms }
+import ./season { Ballot, Roster }
 
 // `credits` follows the order of the nights, and `obligations` that of the roster.
 pub data Settlement { credits: List<Int>, obligations: List<Int> }
   where obligations.sum() == credits.sum()
 
 pub fn settle(terms: Terms, roster: Roster, ballots: [Ballot]) -> Settlement {
-  require not roster.is_empty() and every ballot in ballots { terms.accepts(ballot) }
+  require not roster.is_empty() and every ballot in ballots { ballot.fits(terms) }
   spec total = result.credits.sum()
   spec all_sold = roster.sum(entry => entry.machines)
 

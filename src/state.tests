@@ -1,6 +1,7 @@
 // These tests break each rule in `State.rules` on purpose. The mutations never do, so nothing else
 // would notice if a rule were weakened or removed.
-import ./season { Entry, Score, Roster, Stage, Terms }
+import ../share/terms { Terms }
+import ./season { Entry, Score, Roster, Stage }
 import ./seasons { march }
 import ./settlement { Settlement }
 

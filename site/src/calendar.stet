@@ -1,7 +1,7 @@
 // A season's nights, laid out in weeks. They start on Monday, which keeps each weekend together.
 import locale
 import time { Date }
-import ../../src/season { Terms }
+import ../../share/terms { Terms }
 
 // `night` draws one night, given its position in the season and its date.
 pub view Calendar(terms: Terms, night: view(Size, Date)) {
@@ -10,7 +10,7 @@ pub view Calendar(terms: Terms, night: view(Size, Date)) {
       <span class="weekday" aria-hidden="true">{locale.weekday_name(weekday, short: true)}</span>
     }
     for _ in 1..terms.first_night.weekday() { <span class="blank"></span> }
-    for i, date in terms.first_night.through(terms.last_night) key i { night(i, date) }
+    for i, date in terms.nights() key i { night(i, date) }
   </div>
 }
 

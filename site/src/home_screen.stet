@@ -1,6 +1,5 @@
 // The seasons that someone is in, or all of them for a coordinator.
 import icons { Icon }
-import time
 import ../../src/account
 import ../../src/home { Card }
 import ./layout { Shell }
@@ -33,6 +32,7 @@ view HomeScreen() at "/" in Shell {
 
 view SeasonCard(card: Card) {
   live season = card.overview.season
+  live night_count = @season.details.terms.night_count()
 
   <article class="card stack season-card">
     <header class="row">
@@ -58,14 +58,10 @@ view SeasonCard(card: Card) {
       />
       :claiming => <Tally
         count={card.covered_count}
-        total={night_count(card)}
+        total={@night_count}
         what="nights are covered"
       />
-      :over => <Tally
-        count={card.covered_count}
-        total={night_count(card)}
-        what="nights were covered"
-      />
+      :over => <Tally count={card.covered_count} total={@night_count} what="nights were covered"/>
     }
   </article>
 }
@@ -73,11 +69,6 @@ view SeasonCard(card: Card) {
 view Tally(count: Int, total: Int, what: Str) {
   <progress aria-hidden="true" max={total} value={count}></progress>
   <p class="muted">"{count} of {total} {what}."</p>
-}
-
-fn night_count(card: Card) -> Int {
-  terms = card.overview.season.details.terms
-  time.days_between(terms.first_night, terms.last_night) + 1
 }
 
 fn my_news(card: Card) -> Text? {

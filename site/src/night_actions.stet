@@ -1,6 +1,6 @@
 // What a dealer can do with a night, in its dialog.
 import widgets/toasts
-import ../../share/limits { days_of_notice, has_notice }
+import ../../share/terms { days_of_notice, has_notice }
 import ../../src/claiming
 import ../../src/nights { Night }
 import ./board { Board }

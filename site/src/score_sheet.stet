@@ -4,7 +4,8 @@ import icons { Icon }
 import locale
 import time { Date }
 import ../../src/scoring { Sheet }
-import ../../src/season { Score, Terms }
+import ../../share/terms { Terms }
+import ../../src/season { Score }
 import ./calendar { Calendar, DayLabel, heat }
 import ./spreading { spread }
 import ./words
@@ -115,10 +116,7 @@ view PointsLeft(left: Int, points: Int) {
 view Shortcuts(terms: Terms, scores: List<Int>, left: Int, on.fill: List<Int>) {
   live targets: List<(Text, List<Bool>)> = [
     ("The nights I've scored", scores.map(score => score > 0)),
-    (
-      "Saturdays and Sundays",
-      terms.first_night.through(terms.last_night).map(night => night.weekday() >= 6),
-    ),
+    ("Saturdays and Sundays", terms.nights().map(night => night.weekday() >= 6)),
     ("Every night", scores.map(_ => true)),
   ]
 

@@ -2,7 +2,7 @@
 import editing { Draft }
 import text_search
 import widgets/combobox { Combobox }
-import ../../src/season { Terms }
+import ../../share/terms { Terms }
 import ../../src/seasons { Details }
 import ./layout { Field }
 

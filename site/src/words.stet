@@ -1,13 +1,12 @@
 // How dates and amounts are worded, so that every screen says them the same way.
 import locale
 import time
-import ../../src/season { Terms }
+import ../../share/terms { Terms }
 
 // As in "Mar 18 – Mar 22, 2027 · 5 nights".
 pub fn span(terms: Terms) -> Text {
   first = locale.date(terms.first_night, :month_and_day)
-  count = time.days_between(terms.first_night, terms.last_night) + 1
-  "{first} – {locale.date(terms.last_night)} · {nights(count)}"
+  "{first} – {locale.date(terms.last_night)} · {nights(terms.night_count())}"
 }
 
 pub fn nights(count: Int) -> Text { count.with_noun("night", "nights") }
