@@ -3,11 +3,12 @@
 //
 // Nothing here sets a password or an address, since whoever can do that can sign in as anyone, and
 // read what's private to them. People choose their own passwords, by a link that's mailed to them.
-import calls
+import calls { Edit }
+import fields
+import unicode
 import server/backend { After, Staff, Tx }
 import server/members
 import server/password_reset
-import ./account
 import ./account { UserName }
 import ./account_mail
 import ./roles
@@ -28,7 +29,7 @@ pub fn add_first_coordinator() {
 
 pub data Person {
   key id: Text,
-  name: Text,
+  name: UserName,
   email: Text,
   role: Role,
   is_invited: Bool,
@@ -36,10 +37,12 @@ pub data Person {
   may_change: Bool,
 }
 
+pub Person is fields.Fields
+
 export query list(staff: Staff) -> List<Person> {
   database.members().list().items.map(member => Person {
     id: member.id,
-    name: account.name_of(database.state(), member.id),
+    name: saved_name(database.state(), member.id),
     email: member.name,
     role: roles.with_rank(member.role),
     is_invited: member.invited,
@@ -62,8 +65,29 @@ Invitation is backend.Change {
   fn save(self, staff: Staff, edit db: State, edit tx: Tx) {
     member = password_reset.invite(edit tx, @email, members.as_staff(staff), database)
     members.set_role(edit tx, member.id, @role.rank(), members.as_staff(staff), database)
-    db.names.put(member.id, @name)
+    set_name(edit db, member.id, @name)
   }
+}
+
+export mutation rename(_: Staff, edit db: State, id: Text, change: Edit<UserName>) -> UserName {
+  name = change.over(saved_name(db, id))
+  set_name(edit db, id, name)
+  name
+}
+
+fn saved_name(db: State, id: Str) -> UserName {
+  db.names.get(id) else fail calls.not_found("That account no longer exists.")
+}
+
+// The calendar shows nothing of a dealer but their name, so no two may be alike.
+fn set_name(edit db: State, id: Str, name: UserName) {
+  for row in db.names.all() {
+    if row.key() != id and unicode.name_key(row.value()) == unicode.name_key(name) {
+      fail calls.invalid("Someone else already has that name.")
+    }
+  }
+
+  db.names.put(id, name)
 }
 
 // Removes someone who hasn't accepted, which ends their link and frees their address.

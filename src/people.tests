@@ -1,4 +1,4 @@
-import test_tabs { open_tab }
+import test_tabs { css }
 import server/scenarios { TestClient, anonymous, checkpoint }
 import ./account { address_of, coordinator, mailed_code, signed_in }
 import ./main { play }
@@ -20,20 +20,25 @@ pub fn id_of(staff: TestClient, name: Str) -> Text {
 }
 
 test "a coordinator invites another, demotes them, and disables them" with scenarios, test_tabs {
+  set_time_limit(2m)  // The table needs Chromium.
   play(() => {
     (office, since) = (coordinator().open_tab("/"), checkpoint())
     office.click("People")
     office.type("Their name", "ann")
     office.type("Their email", "ann@example.com")
-    office.type("Their role", "coordinator")
+    office.type("Their role", "Coordinator")
     office.click("Invite")
     anonymous().send(Server.reset.set_password(mailed_code("ann", since), "a-password"))
 
     ann = signed_in("ann")
     expect ann.send(Server.people.list()).size == 2
-    office.click("Make ann@example.com dealer")
+    office.click("Change ann")
+    office.click("Make dealer")
+    office.click("Change role")
     expect ann.send(Server.people.list()) fails e and e.kind is :forbidden
-    office.click("Disable ann@example.com")
+    office.click("Change ann")
+    office.click("Disable")
+    expect office.texts(css("tbody .status")) == ["Disabled", "Active"]
     expect ann.send(Server.people.list()) fails e and e.kind is :signed_out
   })
 }
@@ -57,5 +62,24 @@ test "a coordinator can disable another, even the first, but not themselves" wit
     ann.send(Server.people.set_disabled(id_of(ann, "admin"), true))
     expect first.send(Server.people.list()) fails e and e.kind is :signed_out
     expect ann.send(Server.people.set_disabled(ann_id, true)) fails e and e.kind is :forbidden
+  })
+}
+
+test "a coordinator corrects a name, but not to one that's taken" with scenarios, test_tabs {
+  set_time_limit(2m)  // The table needs Chromium.
+  play(() => {
+    ((ann, _), _, cora) = (invited("ann"), invited("bo"), coordinator())
+    expect cora.send(Server.people.invite("BO", "other@example.com", :dealer)) fails e
+      and e.message == "Someone else already has that name."
+
+    office = cora.open_tab("/people")
+    office.click("Change ann")
+    office.click("Rename")
+    office.type("Name for ann@example.com", "Bo")
+    office.click("Save")
+    expect office.is_visible("Someone else already has that name.")
+    office.type("Name for ann@example.com", "Ann's Tractors")
+    office.click("Save")
+    expect ann.send(Server.account.me()).name == "Ann's Tractors"
   })
 }

@@ -1,72 +1,92 @@
-// The coordinators' list of accounts. For anyone else the query is refused, and they get the error
+// The coordinators' list of accounts. For a dealer the query is refused, and they get the error
 // page.
+import icons { Icon }
+import extra/data_table { actions_column, column }
+import widgets/dialog
+import widgets/menus { Menu, MenuItem }
 import ../../src/people { Person }
 import ../../src/roles { Role }
-import ./layout { Field, Shell }
+import ./layout { Shell }
+import ./people_forms { InviteForm, RenameDialog, role_label, role_powers }
 
 view PeopleScreen() at "/people" in Shell {
   live everyone = await Server.people.list()
+  live columns = [
+    column("name", "Name", cell_class: "wrap"),
+    column("role", "Role"),
+    column("status", "Status", has_data: false),
+    actions_column("Actions"),
+  ]
+  live table = data_table.table(
+    @everyone,
+    person => person.id,
+    @columns,
+    default_sort: "name",
+    is_paged: false,
+  )
+  var renaming: Text? = none
 
   <title>"People"</title>
-  <h1>"People"</h1>
-  <ul class="list">
-    for person in @everyone { <PersonRow person={person}/> }
-  </ul>
-  <h2>"Invite someone"</h2>
-  <form
-    class="card"
-    on.submit={
-      await Server.people.invite(form)
-      form.reset()
-    }
-  >
-    <Field label="Their name" name="name" required autocomplete="off"/>
-    <Field label="Their email" name="email" type="email" required autocomplete="off"/>
-    <label>
-      "Their role"
-      <select name="role">
-        for role in Role.all key role {
-          <option value={role}>{role.name}</option>
+  <hgroup>
+    <h1>"People"</h1>
+    <p>
+      "Each dealership has one account. You choose who is in a season when you enter its sales."
+    </p>
+  </hgroup>
+  <div class="with-panel">
+    <data_table.Table table={@table} label="People">
+      view cell(person, field) {
+        match field {
+          "name" => <div>{person.name}<small class="hint">{person.email}</small></div>
+          "role" => "{role_label(person.role)}"
+          "status" => <Status person={person}/>
+          else => <Actions person={person} on.rename={@renaming = person.id}/>
         }
-      </select>
-    </label>
-    <button class="primary">"Invite"</button>
-  </form>
+      }
+    </data_table.Table>
+    <InviteForm/>
+  </div>
+  if @everyone.first_where(person => person.id == @renaming) is some(person) {
+    <RenameDialog person={person} on.close={@renaming = none}/>
+  }
 }
 
-view PersonRow(person: Person) {
-  <li tabindex="-1">
-    <div>
-      "{person.name} ({person.email})"
-      <small>
-        {person.role.name}
-        if person.is_invited { ", invited" }
-      </small>
-    </div>
+view Status(person: Person) {
+  if person.is_disabled {
+    <span class="status danger">"Disabled"</span>
+  } else if person.is_invited {
+    <span class="status warning">"Invited"</span>
+  } else {
+    <span class="status success">"Active"</span>
+  }
+}
+
+view Actions(person: Person, on.rename) {
+  fn set_role(role: Role) {
+    if await dialog.confirm(
+      "Make {person.name} a {role.name}?",
+      detail: role_powers(role),
+      accept: "Change role",
+    ) {
+      await Server.people.set_role(person.id, role)
+    }
+  }
+
+  <Menu class="ghost icon" aria-label="Change {person.name}">
+    view label() { <Icon name={icons.ellipsis}/> }
+    <MenuItem on.click={on.rename()}>"Rename"</MenuItem>
     if person.may_change {
-      for role in Role.all.filter(it => it != person.role) key role {
-        <button
-          aria-label="Make {person.email} {role.name}"
-          on.click={await Server.people.set_role(person.id, role)}
-        >
-          "Make {role.name}"
-        </button>
+      for role in Role.all if role != person.role key role {
+        <MenuItem on.click={await set_role(role)}>"Make {role.name}"</MenuItem>
       }
-      verb = if person.is_disabled { "Enable" } else { "Disable" }
-      <button
-        aria-label="{verb} {person.email}"
-        on.click={await Server.people.set_disabled(person.id, not person.is_disabled)}
-      >
-        {verb}
-      </button>
+      <MenuItem on.click={await Server.people.set_disabled(person.id, not person.is_disabled)}>
+        if person.is_disabled { "Enable" } else { "Disable" }
+      </MenuItem>
       if person.is_invited {
-        <button
-          aria-label="Delete {person.email}"
-          on.click={await Server.people.withdraw(person.id)}
-        >
-          "Delete"
-        </button>
+        <MenuItem on.click={await Server.people.withdraw(person.id)}>
+          "Withdraw invitation"
+        </MenuItem>
       }
     }
-  </li>
+  </Menu>
 }
