@@ -37,3 +37,5 @@ The brief leaves these open. Each says what the app does today.
 - A dealer can give a night back until 7 days before it. After that they can ask for cover, and the night stays theirs until another dealer takes it.
 - A dealer can't change a night that's over. A coordinator can, to record who really worked it.
 - Every change to who holds a night is listed for everyone in the season to see.
+- Dealers get an email when scoring opens to them, when it closes, when a coordinator gives them a night, and when one of theirs is freed or taken over. The first time that a dealer asks for cover on a night, the others get one too.
+- No two accounts have the same name. An invitation can't be withdrawn while its dealer is in a season.

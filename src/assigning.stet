@@ -2,30 +2,50 @@
 // can say who really worked it.
 import calls { Seen }
 import time { Date }
-import server/backend { Staff }
+import server/backend { Staff, Tx }
 import ./access
 import ./account
 import ./nights { check_night, holder_of, Holder }
+import ./notices
 import ./season { Duty }
 import ./state { State }
 
-export mutation assign(staff: Staff, edit db: State, season_id: Text, date: Date, dealer_id: Text) {
+export mutation assign(
+  staff: Staff,
+  edit db: State,
+  edit tx: Tx,
+  season_id: Text,
+  date: Date,
+  dealer_id: Text,
+) {
   season = access.season_to_manage(db, staff, season_id)
   check_night(season, date)
   if not season.has_dealer(dealer_id) {
     fail calls.invalid("Choose one of this season's dealers.", field: "dealer_id")
   }
 
-  if db.duties.get((season_id, date)) is some(held) and not held.wants_cover {
-    fail calls.invalid("{account.name_of(db, held.dealer_id)} already has that night.")
+  if db.duties.get((season_id, date)) is some(held) {
+    if not held.wants_cover or held.dealer_id == dealer_id {
+      fail calls.invalid("{account.name_of(db, held.dealer_id)} already has that night.")
+    }
+
+    notices.night_is_gone(
+      edit tx,
+      held.dealer_id,
+      season_id,
+      date,
+      "The coordinator has found cover.",
+    )
   }
 
   db.duties.put((season_id, date), Duty { dealer_id })
+  notices.night_is_assigned(edit tx, dealer_id, season_id, date)
 }
 
 export mutation free(
   staff: Staff,
   edit db: State,
+  edit tx: Tx,
   season_id: Text,
   date: Date,
   seen: Seen<Holder>,
@@ -34,4 +54,5 @@ export mutation free(
   holder = holder_of(db, season_id, date) else fail calls.invalid("That night is already open.")
   seen.check_unchanged(holder)
   db.duties.remove((season_id, date))
+  notices.night_is_gone(edit tx, holder.id, season_id, date, "The coordinator has freed it.")
 }

@@ -5,7 +5,9 @@ import server/backend { Tx, User }
 import ../share/terms { days_of_notice, has_notice }
 import ./access
 import ./account
+import ./history
 import ./nights { check_night }
+import ./notices
 import ./season { Duty, Season }
 import ./state { State }
 
@@ -13,6 +15,11 @@ import ./state { State }
 export mutation claim_night(user: User, edit db: State, edit tx: Tx, season_id: Text, date: Date) {
   season = access.own_season(db, user, season_id)
   check_claim(db, season_id, season, date, tx.user_id, tonight: season.tonight(tx.now))
+  if db.duties.get((season_id, date)) is some(offered) {
+    reason = "{account.name_of(db, user.id)} has taken it over."
+    notices.night_is_gone(edit tx, offered.dealer_id, season_id, date, reason)
+  }
+
   db.duties.put((season_id, date), Duty { dealer_id: tx.user_id })
 }
 
@@ -67,6 +74,15 @@ export mutation set_wants_cover(
   check_night(season, date)
   check_held(db, season_id, date, tx.user_id, tonight: season.tonight(tx.now))
   db.duties.put((season_id, date), Duty { dealer_id: tx.user_id, wants_cover })
+
+  // Only the first request is mailed, so a dealer who wavers doesn't flood the others.
+  if not wants_cover or history.has_asked_for_cover(db, season_id, date, user.id) { return }
+  asker = account.name_of(db, user.id)
+  for entry in season.roster {
+    if entry.dealer_id != user.id {
+      notices.cover_is_wanted(edit tx, entry.dealer_id, season_id, date, asker)
+    }
+  }
 }
 
 fn check_held(db: State, season_id: Str, date: Date, dealer_id: Str, tonight: Date) {

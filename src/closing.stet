@@ -1,14 +1,21 @@
 // Closing a season's scoring, which fixes its credits and obligations for good.
 import calls { Seen }
-import server/backend { Staff }
+import server/backend { Staff, Tx }
 import server/private_rows
 import ./access
+import ./notices
 import ./season { Entry, Season }
 import ./settlement { settle }
 import ./state { State }
 
 // `sales` is the roster that the coordinator was shown, since it can't be corrected afterward.
-export mutation close(staff: Staff, edit db: State, season_id: Text, sales: Seen<List<Entry>>) {
+export mutation close(
+  staff: Staff,
+  edit db: State,
+  edit tx: Tx,
+  season_id: Text,
+  sales: Seen<List<Entry>>,
+) {
   season = access.season_to_manage(db, staff, season_id)
   if season.stage is :draft { fail calls.invalid("Scoring hasn't been opened yet.") }
   if season.stage is :closed(_) { fail calls.invalid("Scoring has already been closed.") }
@@ -22,4 +29,7 @@ export mutation close(staff: Staff, edit db: State, season_id: Text, sales: Seen
 
   settled = settle(season.terms, season.roster, ballots)
   db.seasons.put(season_id, Season { ..season, stage: :closed(settled) })
+  for i, entry in season.roster {
+    notices.claiming_is_open(edit tx, entry.dealer_id, season_id, season, settled.obligations[i])
+  }
 }

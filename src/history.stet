@@ -18,6 +18,12 @@ pub fn record_changes(before: State, edit after: State, edit tx: saved_state.Tx)
   for (season_id, event) in events { after.history.put((season_id, tx.new_id()), event) }
 }
 
+pub fn has_asked_for_cover(db: State, season_id: Str, night: Date, dealer_id: Str) -> Bool {
+  db.history.all().under(season_id).values().any(event => {
+    event.night == night and event.now == Duty { dealer_id, wants_cover: true }
+  })
+}
+
 // A page puts the night's date between `opening` and `ending`, as the reader writes dates.
 pub data Line { key id: Text, at: Moment, who: Text, opening: Text, night: Date, ending: Text }
 

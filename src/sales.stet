@@ -5,6 +5,7 @@ import server/backend { Staff, Tx }
 import server/members { Member }
 import ./access
 import ./account
+import ./notices
 import ./roles
 import ./season { Entry, Machines, Roster, Season }
 import ./state { database, State }
@@ -54,6 +55,12 @@ export mutation save(
 
   changed = Season { ..season, roster }
   db.seasons.put(season_id, changed)
+  for entry in roster {
+    if season.stage is :scoring and not season.has_dealer(entry.dealer_id) {
+      notices.scoring_is_open(edit tx, entry.dealer_id, season_id, season)
+    }
+  }
+
   lines_for(db, changed, accounts)
 }
 

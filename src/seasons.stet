@@ -4,6 +4,7 @@ import time { Date }
 import tzdata
 import server/backend { Now, Staff, Tx, User }
 import ./access
+import ./notices
 import ../share/terms { Terms }
 import ./season { night_at, Note, Season, SeasonName }
 import ./state { State }
@@ -87,7 +88,13 @@ export mutation update(
   details
 }
 
-export mutation open_scoring(staff: Staff, now: Now, edit db: State, seen: Seen<Summary>) {
+export mutation open_scoring(
+  staff: Staff,
+  now: Now,
+  edit db: State,
+  edit tx: Tx,
+  seen: Seen<Summary>,
+) {
   id = seen.value.id
   saved = access.season_to_manage(db, staff, id)
   if saved.stage is not :draft { fail calls.invalid("Scoring has already been opened.") }
@@ -98,6 +105,7 @@ export mutation open_scoring(staff: Staff, now: Now, edit db: State, seen: Seen<
   }
 
   db.seasons.put(id, Season { ..saved, stage: :scoring })
+  for entry in saved.roster { notices.scoring_is_open(edit tx, entry.dealer_id, id, saved) }
 }
 
 export mutation delete(staff: Staff, now: Now, edit db: State, seen: Seen<Summary>) {

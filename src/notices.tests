@@ -1,0 +1,67 @@
+import server/scenarios { Checkpoint, checkpoint, wait }
+import ./account { address_of, joined }
+import ./assigning { seen_holder }
+import ./claiming { claim_of }
+import ./closing { closed_scene, closing_call }
+import ./main { play }
+import ./people { id_of }
+import ./sales { set_sales }
+import ./seasons { Scene, draft_scene, march, seen_season }
+
+with scenarios
+
+// Returns the first line of each mail that someone has been sent, which repeats its subject.
+fn subjects(name: Str, since: Checkpoint) -> List<Text> {
+  wait(5s)
+  since.outgoing_calls("MAIL {address_of(name)}").map(sent => Text(sent.body.lines()[0]))
+}
+
+test "dealers are told when scoring opens to them, and what they owe when it closes" {
+  play(() => {
+    (Scene { cora, id, .. }, _) = (draft_scene(), joined("di"))
+    since = checkpoint()
+    cora.send(Server.seasons.open_scoring(seen_season(cora, id)))
+    expect subjects("di", since).is_empty()
+    set_sales(cora, id, [("ann", 40), ("di", 10)])
+    expect subjects("di", since) == ["Scoring is open for Wheat"]
+    cora.send(closing_call(cora, id))
+    expect subjects("ann", since) == ["Scoring is open for Wheat", "Claim your nights for Wheat"]
+    expect subjects("bo", since) == ["Scoring is open for Wheat"]
+
+    last = copy since.outgoing_calls("MAIL di@example.com")[1].body
+    expect last.contains("You owe 10 credits.")
+      and last.contains("https://app.example/seasons/{id}")
+  })
+}
+
+test "the others are asked for cover once, and the holder hears when someone takes the night" {
+  play(() => {
+    Scene { cora, ann, bo, id, .. } = closed_scene()
+    ann.send(claim_of(id, 20))
+    cora.send(Server.people.set_disabled(id_of(cora, "cy"), true))
+    wait(5s)
+    since = checkpoint()
+    for wants_cover in [true, false, true] {
+      ann.send(Server.claiming.set_wants_cover(id, march(20), wants_cover))
+    }
+
+    bo.send(claim_of(id, 20))
+    expect subjects("bo", since) == ["Can you cover Sat, Mar 20?"]
+    expect subjects("ann", since) == ["Sat, Mar 20 is no longer yours"]
+    expect subjects("cy", since).is_empty()
+  })
+}
+
+test "a dealer is told when a coordinator gives them a night, or takes one" {
+  play(() => {
+    Scene { cora, ann, id, .. } = closed_scene()
+    ann.send(claim_of(id, 19))
+    ann.send(Server.claiming.set_wants_cover(id, march(19), true))
+    wait(5s)
+    since = checkpoint()
+    cora.send(Server.assigning.assign(id, march(19), id_of(cora, "bo")))
+    expect subjects("ann", since) == ["Fri, Mar 19 is no longer yours"]
+    cora.send(Server.assigning.free(id, march(19), seen_holder(cora, id, 19)))
+    expect subjects("bo", since) == ["Fri, Mar 19 is yours", "Fri, Mar 19 is no longer yours"]
+  })
+}
