@@ -6,6 +6,7 @@ import ./account_mail
 import ./assigning
 import ./claiming
 import ./closing
+import ./downloads
 import ./history
 import ./home
 import ./nights
@@ -40,6 +41,7 @@ pub fn add(edit router: backend.Router) {
   scoring.add_routes(edit router)
   seasons.add_routes(edit router)
   standings.add_routes(edit router)
+  downloads.add_downloads(edit router)
   backend.add_sign_out(edit router, database)
   router.background(() => account_mail.send_codes(database))
   router.background(() => account_mail.send_links(database))

@@ -1,4 +1,5 @@
 // The figures above a closed season's calendar, and the lists beside it.
+import icons { Icon }
 import locale
 import time { Date }
 import ../../src/nights { Night }
@@ -71,6 +72,8 @@ view MyFigures(me: Standing, all_sold: Int) {
 const gap_count = 8
 
 pub view NightLists(board: Board, on.choose: Date) {
+  live season_id = board.overview.season.id
+  live mine = board.nights.filter(night => board.is_mine(night))
   live suggestions = board.suggestions()
   live open = board.open_nights()
   live offered = board.nights.filter(night => board.status(night) is :offered)
@@ -95,10 +98,16 @@ pub view NightLists(board: Board, on.choose: Date) {
       <div class="card stack my-nights">
         <h2>"Your nights"</h2>
         <NightList
-          nights={board.nights.filter(night => board.is_mine(night))}
+          nights={@mine}
           empty="None yet. Pick an open night on the calendar."
           on.choose={on.choose(value)}
         />
+        if not @mine.is_empty() {
+          <a class="button" href="/downloads/{@season_id}/my-nights.ics" download="">
+            <Icon name={icons.calendar_plus}/>
+            "Add to my calendar"
+          </a>
+        }
       </div>
     } else {
       <div class="card stack gaps">
@@ -110,6 +119,10 @@ pub view NightLists(board: Board, on.choose: Date) {
         />
       </div>
     }
+    <a class="button ghost" href="/downloads/{@season_id}/nights.csv" download="">
+      <Icon name={icons.download}/>
+      "Download all nights (CSV)"
+    </a>
   </aside>
 }
 
