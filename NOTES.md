@@ -38,4 +38,4 @@ The brief leaves these open. Each says what the app does today.
 - A dealer can't change a night that's over. A coordinator can, to record who really worked it.
 - Every change to who holds a night is listed for everyone in the season to see.
 - Dealers get an email when scoring opens to them, when it closes, when a coordinator gives them a night, and when one of theirs is freed or taken over. The first time that a dealer asks for cover on a night, the others get one too.
-- No two accounts have the same name. An invitation can't be withdrawn while its dealer is in a season.
+- A coordinator can't give an account a name that another one has. An invitation can't be withdrawn while its dealer is in a season.

@@ -43,14 +43,36 @@ fieldset[name=code] { display: contents }
 .bare { min-width: 0; margin: 0; padding: 0; border: 0 }
 form > footer > a { align-self: center; margin-inline-end: auto }
 hgroup > p { max-width: none }
-.hint { display: block; margin-top: .25rem; color: var(--muted-foreground) }
+.hint { display: block; overflow-wrap: anywhere; margin-top: .25rem; color: var(--muted-foreground) }
 
-/* A season's frame */
-.season-card { --gap: .6rem; position: relative; max-width: 46rem }
-.season-card > header { align-items: start }
+/* The first screen */
+.season-card { --gap: .6rem; position: relative; min-height: 10rem; padding-inline-start: 19.5rem }
+.season-card::before {
+  content: "";
+  position: absolute;
+  inset-block: 0;
+  inset-inline-start: 0;
+  width: 18rem;
+  border-start-start-radius: inherit;
+  border-end-start-radius: inherit;
+  background: var(--night) url(./field.svg) bottom / cover no-repeat;
+}
+@media (width < 48rem) {
+  .season-card { padding: 7.5rem 1rem 1rem }
+  .season-card::before { width: 100%; height: 6.5rem; border-start-end-radius: inherit; border-end-start-radius: 0; background-position-y: 55% }
+}
+.season-card > header { flex-wrap: nowrap; align-items: start }
+.season-card .badge { flex: none }
+.season-card h2 { font: 600 1.35rem / 1.2 var(--font-heading) }
 .season-card:hover { border-color: var(--primary) }
 .season-card h2 a { color: inherit; text-decoration: none }
 .season-card h2 a::after { content: ""; position: absolute; inset: 0 }
+.steps { display: grid; grid-template-columns: repeat(auto-fit, minmax(15rem, 1fr)); gap: 1.5rem; max-width: none; padding: .5rem 0 0; list-style: none; color: var(--muted-foreground) }
+.steps li { position: relative; margin: 0; padding-inline-start: 2.75rem; counter-increment: step }
+.steps li::before { content: counter(step); position: absolute; inset-inline-start: 0; width: 2rem; border-radius: 50%; background: var(--hottest); color: var(--foreground); font: 600 1.1rem / 2rem var(--font-heading); text-align: center }
+.steps strong { display: block; color: var(--foreground) }
+
+/* A season's frame */
 .note { max-width: 46rem; white-space: pre-line; overflow-wrap: anywhere }
 .season-tabs { display: flex; gap: 1.5rem; overflow-x: auto; box-shadow: inset 0 -1px var(--border) }
 .season-tabs a { padding-block: .6rem; border-bottom: 2px solid transparent; color: var(--muted-foreground); font-weight: 500; text-decoration: none }
@@ -89,6 +111,7 @@ progress { width: 100% }
 /* Scoring */
 .stepper { display: flex; flex-wrap: wrap; align-items: center }
 .stepper input { flex: 1; width: 0; min-width: 0; padding-inline: 0; border-color: transparent; background: none; box-shadow: none; font-size: 1.15rem; font-weight: 600; text-align: center }
+.stepper > :not(input, button) { order: 1; width: 100%; font-size: .75em; overflow-wrap: anywhere }
 .stepper input:hover { border-color: var(--input) }
 .stepper input::placeholder { font-weight: 400; opacity: .6 }
 .shortcuts { --gap: .5rem }
@@ -97,7 +120,7 @@ progress { width: 100% }
   /* The points that are left stay in view while the calendar scrolls. */
   form.with-panel { display: flex; flex-direction: column; align-items: stretch }
   form.with-panel > aside { display: contents }
-  .purse { position: sticky; z-index: 1; top: 3.5rem; order: -1; display: grid; grid-template-columns: 1fr auto; align-items: center; gap: .25rem 1rem; padding: .75rem }
+  .purse { position: sticky; z-index: 1; top: 3.2rem; order: -1; display: grid; grid-template-columns: 1fr auto; align-items: center; gap: .25rem 1rem; padding: .75rem }
   .with-panel aside .purse > button { width: auto }
   .purse > [role=status] { grid-column: 1 / -1 }
   .purse .figure strong { font-size: 1.5rem }
@@ -105,7 +128,6 @@ progress { width: 100% }
 @media (width < 48rem) { .stepper button { display: none } }
 
 /* Claiming */
-.figures { margin-block: .25rem .5rem }
 .figures > div { padding-top: 0; border-top: 0 }
 .with-panel aside .card:has(.list) { --gap: .5rem }
 .figures .name { font-size: 1.15rem; overflow-wrap: anywhere }
@@ -113,12 +135,12 @@ button.night { align-items: stretch; gap: 0; min-width: 0; font: inherit; text-a
 button.night:hover { border-color: var(--foreground) }
 .night strong { font: 600 1.4rem / 1.3 var(--font-heading) }
 .night strong::after { content: " cr"; font: 400 .7rem var(--font-sans) }
-.night small { overflow: hidden; color: inherit; font-size: .78em; text-overflow: ellipsis; white-space: nowrap }
+button.night small { overflow: hidden; color: inherit; font-size: .78em; text-overflow: ellipsis; white-space: nowrap }
 .night.taken, .night.missed { border-color: transparent; background: var(--muted); color: var(--muted-foreground) }
 .night.mine { border-color: transparent; background: var(--primary); color: var(--primary-foreground) }
 .night.offered, .legend .offered::before { border: 1px dashed var(--cover); background: color-mix(in srgb, var(--card), var(--cover) 14%) }
 .cover-wanted { border-color: var(--cover) }
-.night.missed small { color: var(--destructive) }
+button.night.missed small { color: var(--destructive) }
 .night.over { opacity: .65 }
 .night[aria-current] { box-shadow: 0 0 0 2px var(--background), 0 0 0 4px var(--foreground) }
 .legend { display: flex; flex-wrap: wrap; gap: .25rem 1.25rem; max-width: none; font-size: .875em }
@@ -136,8 +158,7 @@ button.night:hover { border-color: var(--foreground) }
   button.night { text-align: center }
   .night strong { font-size: 1.1rem }
   .night strong::after { content: none }
-  .night strong::after { content: " cr"; font: 400 .7rem var(--font-sans) }
-.night small { font-size: .65em }
+button.night small { font-size: .65em }
 }
 
 /* Activity */
@@ -147,4 +168,4 @@ button.night:hover { border-color: var(--foreground) }
 
 /* Dealers */
 .dealers tr:has(.is-me) { --row-background: color-mix(in srgb, var(--card), var(--primary) 9%); font-weight: 600 }
-.balance { display: inline-grid; grid-template-columns: 7rem 5rem; align-items: center; gap: .5rem }
+.balance { display: inline-grid; vertical-align: top; grid-template-columns: 7rem 5rem; align-items: center; gap: .5rem }

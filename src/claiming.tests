@@ -132,6 +132,7 @@ test "a dealer who asks for cover keeps the night until someone takes it" with t
     wait(1s)
     open_night(other, 21)
     expect other.is_visible("ann has this night, and is asking for cover.")
+    expect other.is_visible("It's less than 7 days away, so you couldn't give it back.")
     other.click("Claim this night")
     expect left_to_cover(cy, id) == [124, 9, 52]
 

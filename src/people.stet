@@ -93,7 +93,9 @@ fn set_name(edit db: State, id: Str, name: UserName) {
 // Removes someone who hasn't accepted, which ends their link and frees their address.
 export mutation withdraw(staff: Staff, edit db: State, edit tx: Tx, id: Text) {
   if db.seasons.all().values().first_where(season => season.has_dealer(id)) is some(season) {
-    fail calls.invalid("They're a dealer in {season.name}. Disable their account instead.")
+    fail calls.invalid(
+      "They're a dealer in {season.name}. Take them off it, or disable their account."
+    )
   }
 
   members.withdraw_invitation(edit tx, id, members.as_staff(staff), database)

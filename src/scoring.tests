@@ -92,6 +92,9 @@ test "a dealer can hand in their scores only when every point is placed" with te
     tab.click("Fewer for Mon, Mar 22")
     expect tab.is_visible("3 of 100 points left")
     expect tab.is_visible("Your earlier scores count until you hand these in.")
+    tab.click("Dealers")
+    expect tab.browser_messages()
+      .any(message => message.contains("You haven't handed these scores in."))
   })
 }
 

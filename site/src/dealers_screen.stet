@@ -34,19 +34,21 @@ view SalesEditor(season_id: Text) {
 fn sales_columns() -> List<Column> {
   [
     column("name", "Dealer", cell_class: "wrap"),
-    column("machines", "Machines sold"),
-    column("share", "Share", numeric: true, has_data: false),
+    column("machines", "Machines sold", width: 140),
+    column("share", "Share", width: 90, numeric: true, has_data: false),
   ]
 }
 
-fn scoring_columns() -> List<Column> { sales_columns() + [column("has_scored", "Scores")] }
+fn scoring_columns() -> List<Column> {
+  sales_columns() + [column("has_scored", "Scores", width: 140)]
+}
 
 fn owing_columns() -> List<Column> {
   sales_columns() + [
-    column("obligation", "Obligation"),
-    column("night_count", "Nights"),
-    column("claimed", "Claimed"),
-    column("left", "Balance"),
+    column("obligation", "Obligation", width: 120),
+    column("night_count", "Nights", width: 90),
+    column("claimed", "Claimed", width: 100),
+    column("left", "Balance", width: 230),
   ]
 }
 

@@ -28,13 +28,34 @@ view HomeScreen() at "/" in Shell {
     </div>
   }
   for card in @cards key card.overview.season.id { <SeasonCard card={card}/> }
+  <HowItWorks/>
+}
+
+view HowItWorks() {
+  <section>
+    <h2>"How a season works"</h2>
+    <ol class="steps">
+      <li>
+        <strong>"Dealers score in secret"</strong>
+        "Each spreads the same number of points over the nights that they'd least like to work."
+      </li>
+      <li>
+        <strong>"Points become credits"</strong>
+        "When scoring closes, each night's credit is fixed. Dealers owe the total between them, by machines sold."
+      </li>
+      <li>
+        <strong>"First to claim gets it"</strong>
+        "Dealers claim nights until they've covered what they owe. A hard night pays off more than an easy one."
+      </li>
+    </ol>
+  </section>
 }
 
 view SeasonCard(card: Card) {
   live season = card.overview.season
   live night_count = @season.details.terms.night_count()
 
-  <article class="card stack season-card">
+  <div class="card stack season-card">
     <header class="row">
       <hgroup>
         <h2><a href="/seasons/{@season.id}">{@season.details.name}</a></h2>
@@ -63,7 +84,7 @@ view SeasonCard(card: Card) {
       />
       :over => <Tally count={card.covered_count} total={@night_count} what="nights were covered"/>
     }
-  </article>
+  </div>
 }
 
 view Tally(count: Int, total: Int, what: Str) {

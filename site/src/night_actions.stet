@@ -8,6 +8,7 @@ import ./words
 
 pub view DealerActions(board: Board, night: Night, on.done) {
   live season_id = board.overview.season.id
+  live is_near = not has_notice(night.date, board.overview.tonight)
 
   me = board.me() else return
 
@@ -17,20 +18,17 @@ pub view DealerActions(board: Board, night: Night, on.done) {
       season_id={@season_id}
       night={night}
       left={me.left}
+      is_near={@is_near}
       on.done={on.done()}
     />
     :mine if board.wants_cover(night) => <StopAsking season_id={@season_id} night={night}/>
-    :mine if has_notice(night.date, board.overview.tonight) => <GiveBack
-      season_id={@season_id}
-      night={night}
-      on.done={on.done()}
-    />
+    :mine if not @is_near => <GiveBack season_id={@season_id} night={night} on.done={on.done()}/>
     :mine => <AskForCover season_id={@season_id} night={night}/>
     :taken | :missed => {}
   }
 }
 
-view Claim(season_id: Text, night: Night, left: Int, on.done) {
+view Claim(season_id: Text, night: Night, left: Int, is_near: Bool, on.done) {
   live left_after = left - night.credit
 
   if @left_after > 0 {
@@ -41,6 +39,9 @@ view Claim(season_id: Text, night: Night, left: Int, on.done) {
     <p class="alert warning">
       "This would take you {words.credits(-@left_after)} past what you owe. Extra credit isn't carried over."
     </p>
+  }
+  if is_near {
+    <p class="muted">"It's less than {days_of_notice} days away, so you couldn't give it back."</p>
   }
   <button
     class="primary"

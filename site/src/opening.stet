@@ -8,7 +8,7 @@ pub view OpenScoring(season: Summary) {
   live decision = calls.deciding_on(season)
 
   fn open() {
-    detail = "The nights, the points and the base credit can't be changed afterward."
+    detail = "The dealers get an email. The nights, the points and the base credit can't be changed afterward."
     if await dialog.confirm("Open scoring?", detail: detail, accept: "Open it") {
       await Server.seasons.open_scoring(@decision.seen)
     }

@@ -13,8 +13,8 @@ view PeopleScreen() at "/people" in Shell {
   live everyone = await Server.people.list()
   live columns = [
     column("name", "Name", cell_class: "wrap"),
-    column("role", "Role"),
-    column("status", "Status", has_data: false),
+    column("role", "Role", width: 130),
+    column("status", "Status", width: 120, has_data: false),
     actions_column("Actions"),
   ]
   live table = data_table.table(

@@ -2,6 +2,7 @@
 import editing { Draft }
 import icons { Icon }
 import locale
+import router
 import time { Date }
 import ../../src/scoring { Sheet }
 import ../../share/terms { Terms }
@@ -16,6 +17,12 @@ pub view ScoreSheet(season_id: Text, terms: Terms, saved: Sheet) {
   live left = terms.points - @scores.sum()
   live is_saved = @scores == saved.map(score => Int(score else 0))
   live has_handed_in = saved.any(score => score is not none)
+
+  task guard_unsaved_scores {
+    run while not @is_saved
+
+    await router.ask_before_leaving("You haven't handed these scores in. Leave anyway?")
+  }
 
   fn set_score(position: Size, score: Int) {
     @draft[position].set(if score > 0 { Score.of(score) } else { none })
