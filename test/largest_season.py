@@ -1,0 +1,168 @@
+#!/usr/bin/env python3
+"""Runs the longest season there can be through the built server, with many dealers at once.
+
+Every dealer tries for every night of the first month, and the rest are dealt out. The server is then
+killed and started again, and its figures are compared with ones that are worked out here.
+"""
+import datetime
+import http.client
+import json
+import os
+import re
+import socket
+import subprocess
+import tempfile
+import time
+from concurrent.futures import ThreadPoolExecutor
+from pathlib import Path
+
+DEALERS, NIGHTS, CONTESTED, POINTS, BASE = 30, 366, 30, 1000, 1000
+PASSWORD = "a-long-password"
+FIRST_NIGHT = datetime.date.today() + datetime.timedelta(days=30)
+DATES = [str(FIRST_NIGHT + datetime.timedelta(days=n)) for n in range(NIGHTS)]
+
+
+def wait_for(look):
+    deadline = time.monotonic() + 60
+    while not (found := look()):
+        assert time.monotonic() < deadline, "the server took too long"
+        time.sleep(0.05)
+    return found
+
+
+class Server:
+    def __init__(self, folder):
+        self.folder, self.log = folder, folder / "log"
+        self.port = int(os.environ["PORT"])
+
+    def start(self):
+        settings = {
+            "PORT": str(self.port),
+            "DATA": str(self.folder / "data"),
+            "SMTP": "log",
+            "ADMIN_EMAIL": "cora@example.com",
+            "ADMIN_PASSWORD": PASSWORD,
+        }
+        with self.log.open("a") as log:
+            self.process = subprocess.Popen([os.environ["PROGRAM"]], env=settings, stdout=log, stderr=log)
+        wait_for(self.is_listening)
+
+    def is_listening(self):
+        with socket.socket() as probe:
+            return probe.connect_ex(("127.0.0.1", self.port)) == 0
+
+    def kill(self):
+        self.process.kill()
+        self.process.wait()
+
+    def invitation_codes(self):
+        """With SMTP set to log, the server prints each mail."""
+        return re.findall(r"/reset#([\w-]+)", self.log.read_text())
+
+
+class Client:
+    def __init__(self, server):
+        self.port, self.cookie = server.port, ""
+
+    def post(self, export, **arguments):
+        connection = http.client.HTTPConnection("127.0.0.1", self.port, timeout=60)
+        headers = {"content-type": "application/json", "cookie": self.cookie}
+        connection.request("POST", f"/_calls/{export}", json.dumps(arguments), headers)
+        reply = connection.getresponse()
+        self.cookie = (reply.getheader("set-cookie") or self.cookie).split(";")[0]
+        return reply.status, json.loads(reply.read())
+
+    def call(self, export, **arguments):
+        status, result = self.post(export, **arguments)
+        assert status == 200, (export, status, result)
+        return result
+
+
+def signed_in(server, name):
+    client = Client(server)
+    client.call("account/sign_in", email=f"{name}@example.com", password=PASSWORD)
+    return client
+
+
+def add_dealers(server, cora):
+    names = [f"dealer{n:02}" for n in range(DEALERS)]
+    for name in names:
+        cora.call("people/invite", name=name, email=f"{name}@example.com", role="dealer")
+    wait_for(lambda: len(server.invitation_codes()) == DEALERS)
+    for code in server.invitation_codes():
+        Client(server).call("reset/set_password", code=code, password=PASSWORD)
+    return [signed_in(server, name) for name in names]
+
+
+def open_season(cora, sold):
+    terms = {"first_night": DATES[0], "last_night": DATES[-1], "zone": "UTC", "points": POINTS, "base_credit": BASE}
+    season = cora.call("seasons/create", details={"name": "All year", "note": "", "terms": terms})
+    lines = cora.call("sales/lines", season_id=season)
+    typed = [{**line, "machines": machines} for line, machines in zip(lines, sold)]
+    cora.call("sales/save", season_id=season, change={"was": lines, "now": typed})
+    cora.call("seasons/open_scoring", seen=cora.call("seasons/one", id=season)["season"])
+    return season, [{"dealer_id": line["dealer_id"], "machines": line["machines"]} for line in typed]
+
+
+def scores_of(dealer):
+    scores = [0] * NIGHTS
+    for point in range(POINTS):
+        scores[(point * point + dealer * point) % NIGHTS] += 1
+    return scores
+
+
+def largest_remainders(total, sold):
+    shares = [total * machines // sum(sold) for machines in sold]
+    by_loss = sorted(range(len(sold)), key=lambda n: -(total * sold[n] % sum(sold)))
+    for n in by_loss[: total - sum(shares)]:
+        shares[n] += 1
+    return shares
+
+
+def claim_all(dealers, season):
+    """Returns the dealer who was told that they got each night."""
+    tries = [(night, n) for night in range(CONTESTED) for n in range(DEALERS)]
+    tries += [(night, night % DEALERS) for night in range(CONTESTED, NIGHTS)]
+
+    def claim(night, n):
+        return dealers[n].post("claiming/claim_night", season_id=season, date=DATES[night])
+
+    with ThreadPoolExecutor(8) as pool:
+        replies = list(pool.map(claim, *zip(*tries)))
+    assert all(status == 200 or "claimed that night first" in body["message"] for status, body in replies)
+    wins = [attempt for attempt, (status, _) in zip(tries, replies) if status == 200]
+    assert [night for night, _ in wins] == list(range(NIGHTS))
+    return [n for _, n in wins]
+
+
+def play(server):
+    cora = signed_in(server, "cora")
+    dealers = add_dealers(server, cora)
+    sold = [1_000_000 // (n * n + 1) for n in range(DEALERS)]
+    season, sales = open_season(cora, sold)
+    ballots = [scores_of(n) for n in range(DEALERS)]
+    for dealer, scores in zip(dealers, ballots):
+        dealer.call("scoring/hand_in", season_id=season, change={"was": [None] * NIGHTS, "now": scores})
+    cora.call("closing/close", season_id=season, sales=sales)
+    winners = claim_all(dealers, season)
+
+    server.kill()
+    server.start()
+    credits = [BASE + sum(points) for points in zip(*ballots)]
+    nights = cora.call("nights/list", season_id=season)
+    assert [night["credit"] for night in nights] == credits
+    assert [night["holder"]["name"] for night in nights] == [f"dealer{n:02}" for n in winners]
+    standings = cora.call("standings/list", season_id=season)
+    for n, (standing, owed) in enumerate(zip(standings, largest_remainders(sum(credits), sold))):
+        claimed = sum(credit for credit, winner in zip(credits, winners) if winner == n)
+        assert (standing["obligation"], standing["left"]) == (owed, owed - claimed)
+    assert len(standings) == DEALERS and sum(standing["left"] for standing in standings) == 0
+
+
+with tempfile.TemporaryDirectory() as folder:
+    server = Server(Path(folder))
+    try:
+        server.start()
+        play(server)
+    finally:
+        server.kill()
