@@ -42,12 +42,23 @@ test "while scoring is open, nobody else can tell where a dealer's points are" w
   two_worlds.run(play, worlds => {
     Scene { cora, ann, bo, id, .. } = scoring_scene()
     score(bo, id, [0, 50, 50, 0, 0])
+    outsiders = [copy cora, copy bo, anonymous()]
     _ = worlds.secretly_either(
       owner: ann,
-      outsiders: [cora, bo, anonymous()],
+      outsiders: outsiders,
       () => ann.post_call(scoring_call(ann, id, [100, 0, 0, 0, 0])),
       () => ann.post_call(scoring_call(ann, id, [0, 10, 20, 30, 40])),
     )
+
+    // The test can't make these calls up. A coordinator's close is left out, since it's meant to
+    // tell.
+    _ = bo.post_call(closing_call(cora, id))
+    for outsider in outsiders {
+      _ = outsider.post_call(Server.nights.contributions(id, march(18)))
+      _ = outsider.post_call(claim_of(id, 18))
+      _ = outsider.post_call(Server.claiming.give_back(id, march(18)))
+      _ = outsider.post_call(Server.claiming.set_wants_cover(id, march(18), true))
+    }
   })
 }
 
