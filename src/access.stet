@@ -20,6 +20,11 @@ pub fn seasons(db: State, user: User) -> List<(Text, Season)> {
 
 // A season that the user may not see is refused just as one that doesn't exist is.
 pub fn season(db: State, user: User, id: Str) -> Season {
+  claim succeeds
+    == (db.seasons.row(id) is some(found)
+      and (user.role >= Role.coordinator.rank()
+        or (found.stage is not :draft and found.has_dealer(user.id))))
+
   if db.seasons.get(id) is some(season) and may_see(user, season) { return season }
   fail no_such_season()
 }

@@ -18,6 +18,11 @@ pub type Score = Int where 0 <= it <= 1_000, "Enter from 0 to 1,000 points."
 pub data Ballot { scores: List<Score> }
 
 pub fn Ballot.fits(self, terms: Terms) -> Bool {
+  claim if result {
+    @scores.size == time.days_between(terms.first_night, terms.last_night) + 1
+      and @scores.sum(score => score) == terms.points
+  }
+
   @scores.size == terms.night_count() and @scores.sum(score => score) == terms.points
 }
 
@@ -43,6 +48,9 @@ pub data Season {
   }
 
 pub fn Season.has_dealer(self, dealer_id: Str) -> Bool {
+  // The rules and the code both call this, so only this claim would notice a mistake in it.
+  claim result == any entry in @roster { entry.dealer_id == dealer_id }
+
   @roster.any(entry => entry.dealer_id == dealer_id)
 }
 

@@ -99,7 +99,9 @@ pub view NightLists(board: Board, on.choose: Date) {
         <h2>"Your nights"</h2>
         <NightList
           nights={@mine}
-          empty="None yet. Pick an open night on the calendar."
+          empty={
+            if @open.is_empty() { "None." } else { "None yet. Pick an open night on the calendar." }
+          }
           on.choose={on.choose(value)}
         />
         if not @mine.is_empty() {

@@ -1,12 +1,12 @@
 // A season's main screen, which shows whatever there is to do in its phase.
 import icons { Icon }
+import ../../src/nights
 import ../../src/scoring
 import ../../src/seasons
 import ../../src/standings
-import ../../src/nights
 import ./board { Board }
-import ./claiming_board { ClaimingBoard }
 import ./calendar { BlankCalendar }
+import ./claiming_board { ClaimingBoard }
 import ./close_scoring { CloseScoring }
 import ./opening { OpenScoring }
 import ./score_sheet { ScoreSheet }
