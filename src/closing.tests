@@ -41,11 +41,25 @@ test "a coordinator sees who hasn't scored, and closes without them" with test_t
     wait(1s)
     tab.click("Close scoring")
     expect tab.has_text(css("dialog"), "ann and cy haven't scored")
+    expect not tab.has_text(css("dialog"), "The season has begun")
     tab.click("Close it")
     expect tab.texts(css(".phases [aria-current]")) == ["Claiming"]
 
     // The exact shares of 150 are 74.26, 44.55 and 31.19.
     expect obligations(ann, id) == [74, 45, 31]
+  })
+}
+
+test "a coordinator who closes late is told that nights have already passed" with test_tabs {
+  play(() => {
+    Scene { cora, id, .. } = scoring_scene()
+    wait(24h * 18)
+    tab = cora.open_tab("/seasons/{id}")
+    tab.click("Close scoring")
+    expect tab.has_text(
+      css("dialog"),
+      "The season has begun, and the nights that are over will count too.",
+    )
   })
 }
 

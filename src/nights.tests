@@ -1,11 +1,12 @@
 // These read back what the calendar and its panels show. closing.tests has the season's figures.
 import test_tabs { BrowserTab, css }
 import server/scenarios { becomes_true, wait }
+import ../share/terms { Terms }
 import ./claiming { claim_of, holders }
 import ./closing { closed_scene, closing_call }
 import ./main { play }
 import ./scoring { score }
-import ./seasons { Scene, march, scoring_scene }
+import ./seasons { Details, Scene, march, scoring_scene, wheat }
 
 with scenarios, test_tabs
 
@@ -29,6 +30,8 @@ test "a dealer sees how a credit adds up, claims the night, and sees what's left
     expect tab.count(css("dialog")) == 0
     expect tab.texts(css(".night"))
       == ["Mar 18 10 Open", "19 30 Open", "20 120 Open", "21 65 You", "22 25 cy"]
+    bar = css("[aria-label='Covered so far']")
+    expect tab.attribute(bar, "value") == "65" and tab.attribute(bar, "max") == "124"
     expect tab.texts(css(".my-nights li")) == ["Sun, Mar 21 65 credits"]
     expect figures(tab) == [
       "Left to cover 59",
@@ -109,5 +112,45 @@ test "during the season, a coordinator sees who is on tonight, and what's still 
       "Open nights 2 Worth 145 credits",
       "On duty tonight bo",
     ]
+  })
+}
+
+test "a night is tinted by its credit, from none at the base to full at the highest" {
+  play(() => {
+    Scene { ann, id, .. } = closed_scene()
+    tab = ann.open_tab("/seasons/{id}")
+    tints = [
+      "Thu, Mar 18, 10 credits, Open",
+      "Sat, Mar 20, 120 credits, Open",
+      "Sun, Mar 21, 65 credits, Open",
+    ].map(label => (tab.attribute(label, "style") else "").replace(" ", "").replace(";", ""))
+    expect tints == ["--heat:0%", "--heat:100%", "--heat:50%"]
+  })
+}
+
+test "the page lets a dealer claim tonight, but not answer a call for cover that's over" {
+  play(() => {
+    Scene { ann, bo, id, .. } = closed_scene()
+    bo.send(claim_of(id, 18))
+    bo.send(Server.claiming.set_wants_cover(id, march(18), true))
+    wait(24h * 18)
+    tab = ann.open_tab("/seasons/{id}")
+    expect tab.texts(css(".night small")) == ["bo", "Open", "Open", "Open", "Open"]
+    expect figures(tab)[4] == "On duty tonight Nobody yet"
+    open_night(tab, 18)
+    expect tab.is_visible("bo had this night.") and not tab.is_visible("Claim this night")
+    tab.click("Close")
+    open_night(tab, 19)
+    tab.click("Claim this night")
+    expect figures(tab)[4] == "On duty tonight ann"
+  })
+}
+
+test "the calendar names each month as it begins" {
+  play(() => {
+    last_night = march(31).plus_days(2) else never
+    terms = Terms { ..wheat().terms, first_night: march(30), last_night }
+    Scene { ann, id, .. } = scoring_scene(Details { ..wheat(), terms })
+    expect ann.open_tab("/seasons/{id}").texts(css(".night time")) == ["Mar 30", "31", "Apr 1", "2"]
   })
 }

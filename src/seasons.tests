@@ -78,6 +78,10 @@ test "dealers see a season from when scoring opens, and only if they're in it" w
     expect office.texts(css(".night time")) == ["Mar 18", "19", "20", "21", "22"]
     expect office.count(css(".calendar .blank")) == 3  // The 18th is a Thursday.
 
+    expect office.has_text(
+      css("aside"),
+      "3 dealers will get 100 points each. A night will be worth 10,",
+    )
     office.click("Open scoring")
     office.click("Open it")
     expect office.texts(css(".phases [aria-current]")) == ["Scoring"]
