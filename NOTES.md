@@ -17,7 +17,7 @@ The brief leaves these open. Each says what the app does today.
 - Once scoring has closed it never reopens, and no credit, obligation or count of machines ever changes.
 - A night's credit is the base credit plus every point that the season's dealers put on it.
 - The obligations add up exactly to the credit of all the nights. Each is less than one credit away from the dealer's exact share by machines sold.
-- If two dealers claim one night, only the first gets it. It passes to another dealer only if its holder has asked for cover.
+- If two dealers claim one night, only the first gets it. Another dealer can have it only if its holder asks for cover, or it's freed first.
 - Only a season's dealers hold its nights, and only after scoring has closed.
 - Only its holder or a coordinator can free a night, and only a coordinator can put one in someone else's name.
 - Only a coordinator can create or change a season.
@@ -25,7 +25,7 @@ The brief leaves these open. Each says what the app does today.
 ## Who may do what
 - **A visitor** can sign in, or reset a password. Accounts are by invitation, and there's one for each dealership.
 - **A dealer** sees the seasons that they're in, from when scoring opens. They score, claim nights, give them back and ask for cover. They see who has handed in scores, but not what.
-- **A coordinator** sees every season. They invite people, set seasons up, open and close scoring, assign open nights and free claimed ones.
+- **A coordinator** sees every season. They invite people, set seasons up, open and close scoring, assign nights that are open or offered, and free claimed ones.
 
 ## Other rules
 - A season has from 1 to 366 nights in a row, and can't be set up or opened if its first night is over.
