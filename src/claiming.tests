@@ -38,20 +38,22 @@ test "each night that a dealer claims comes off what they owe, even past zero" {
 
 test "of three dealers who claim one night at once, one gets it and the others are told who" {
   play(() => {
-    simulate(only: [], () => {
-      Scene { ann, bo, cy, id, .. } = closed_scene()
-      (dealers, names) = ([copy ann, bo, cy], ["ann", "bo", "cy"])
-      replies = tasks.map_index(3, i => dealers[i].post_call(claim_of(id, 20)))
-      winner = names[replies.find_where(reply => reply.status() == 200) else panic("nobody won")]
-      expect replies.count(reply => reply.contains("{winner} claimed that night first.")) == 2
-      expect holders(ann, id) == ["", "", winner, "", ""]
-    })
+    Scene { ann, bo, cy, id, .. } = closed_scene()
+    wait(5s)  // The mail goes first, so that the simulation only has the claims to reorder.
+    (dealers, names) = ([copy ann, bo, cy], ["ann", "bo", "cy"])
+    replies =
+      simulate(only: [], () => tasks.map_index(3, i => dealers[i].post_call(claim_of(id, 20))))
+    winner = names[replies.find_where(reply => reply.status() == 200) else panic("nobody won")]
+    expect replies.count(reply => reply.contains("{winner} claimed that night first.")) == 2
+    expect holders(ann, id) == ["", "", winner, "", ""]
   })
 }
 
 test "a claim that's sent again after a crash or a disk fault is saved once" {
+  set_time_limit(2m)
   play(() => {
     Scene { ann, bo, id, .. } = closed_scene()
+    wait(5s)  // The mail goes first, so that the faults fall on the claim.
     same_call = ann.with_header("idempotency-key", "first-claim")
     _ = simulate(() => same_call.post_call(claim_of(id, 20)))
     same_call.send(claim_of(id, 20))

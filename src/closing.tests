@@ -110,15 +110,14 @@ test "the scores of a dealer who was taken off the season don't count" {
 
 test "scores that race with the close are either counted or refused" {
   play(() => {
-    simulate(only: [], () => {
-      Scene { cora, ann, id, .. } = scoring_scene()
-      both = [
-        ann.new_call(scoring_call(ann, id, [100, 0, 0, 0, 0])),
-        cora.new_call(closing_call(cora, id)),
-      ]
-      statuses = tasks.map_index(2, i => both[i].send().status())
-      expect statuses[1] == 200
-      expect obligations(ann, id).sum() == if statuses[0] == 200 { 150 } else { 50 }
-    })
+    Scene { cora, ann, id, .. } = scoring_scene()
+    wait(5s)  // The mail goes first, so that the simulation only has these two calls to reorder.
+    both = [
+      ann.new_call(scoring_call(ann, id, [100, 0, 0, 0, 0])),
+      cora.new_call(closing_call(cora, id)),
+    ]
+    statuses = simulate(only: [], () => tasks.map_index(2, i => both[i].send().status()))
+    expect statuses[1] == 200
+    expect obligations(ann, id).sum() == if statuses[0] == 200 { 150 } else { 50 }
   })
 }
