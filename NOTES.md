@@ -18,6 +18,7 @@ The brief leaves these open. Each says what the app does today.
 - A night's credit is the base credit plus every point that the season's dealers put on it.
 - The obligations add up exactly to the credit of all the nights. Each is less than one credit away from the dealer's exact share by machines sold.
 - If two dealers claim one night, only the first gets it. Another dealer can have it only if its holder asks for cover, or it's freed first.
+- Only its holder can ask for cover on a night, or take the request back. A coordinator can't do either for them.
 - Only a season's dealers hold its nights, and only after scoring has closed.
 - Only its holder or a coordinator can free a night, and only a coordinator can put one in someone else's name.
 - Only a coordinator can create or change a season.

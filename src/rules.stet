@@ -88,6 +88,16 @@ pub fn first_claims_are_kept(before: State, after: State) -> Bool {
   })
 }
 
+// This holds for coordinators too. Otherwise one could mark a night as offered, and anyone could
+// then take it.
+pub fn cover_requests_are_own(before: State, after: State, user_id: Str) -> Bool {
+  after.duties.all_changes(before.duties, (_, old_duty, new_duty) => {
+    now = new_duty else return true
+    had_asked = old_duty is some(was) and was.dealer_id == now.dealer_id and was.wants_cover
+    now.wants_cover == had_asked or now.dealer_id == user_id
+  })
+}
+
 pub fn duties_are_own(before: State, after: State, user_id: Str) -> Bool {
   after.duties.all_changes(before.duties, (_, old_duty, new_duty) => {
     if new_duty is some(duty) { duty.dealer_id == user_id } else { old_duty?.dealer_id == user_id }

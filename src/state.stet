@@ -106,6 +106,12 @@ pub State is saved_state.Stored {
     )
     proved require kept_first
 
+    kept_own_requests = tx.keeps_rule(
+      "only its holder can ask for cover on a night, or take the request back",
+      rules.cover_requests_are_own(before, after, tx.user_id),
+    )
+    proved require kept_own_requests
+
     kept_own_duties = tx.keeps_rule(
       "a dealer only claims or frees their own nights",
       rules.duties_are_own(before, after, tx.user_id) or is_coordinator,

@@ -128,16 +128,33 @@ fn with_anns_night() -> State {
 
 test "a night stays with its first claimer unless they want cover" {
   var offered = with_anns_night()
-  offered.duties.put(("wheat", march(20)), Duty { dealer_id: "ann", wants_cover: true })
+  offer(edit offered, 20, "ann")
   expect is_allowed(offered, "bo", db => give(edit db, 20, "bo"))
   expect is_allowed(with_anns_night(), "bo", db => give(edit db, 21, "bo"))
   expect not is_allowed(with_anns_night(), each("ann", "bo", "cora"), db => give(edit db, 20, "bo"))
 }
 
+fn offer(edit db: State, day: Int, dealer_id: Str) {
+  db.duties.put(("wheat", march(day)), Duty { dealer_id, wants_cover: true })
+}
+
+test "only its holder can ask for cover on a night, or take the request back" {
+  var db = with_anns_night()
+  expect is_allowed(db, "ann", after => offer(edit after, 20, "ann"))
+  expect not is_allowed(db, "cora", after => offer(edit after, each(20, 21), "ann"))
+
+  offer(edit db, 20, "ann")
+  expect is_allowed(db, "ann", after => give(edit after, 20, "ann"))
+  expect not is_allowed(db, "cora", after => give(edit after, 20, "ann"))
+
+  // A coordinator can find cover, but the request doesn't pass to the new holder.
+  expect is_allowed(db, "cora", after => give(edit after, 20, "bo"))
+  expect not is_allowed(db, "cora", after => offer(edit after, 20, "bo"))
+}
+
 test "a dealer only claims or frees their own nights" {
   expect is_allowed(with_anns_night(), "cora", db => give(edit db, 21, "bo"))
-  offer = Duty { dealer_id: "ann", wants_cover: true }
-  expect not is_allowed(with_anns_night(), "bo", db => db.duties.put(("wheat", march(20)), offer))
+  expect not is_allowed(with_anns_night(), "bo", db => offer(edit db, 20, "ann"))
   expect not is_allowed(with_anns_night(), "ann", db => give(edit db, 21, "bo"))
   expect not is_allowed(with_anns_night(), "bo", db => db.duties.remove(("wheat", march(20))))
 }
