@@ -13,17 +13,23 @@ fn may_see(user: User, season: Season) -> Bool {
   is_coordinator(user) or (season.stage is not :draft and season.has_dealer(user.id))
 }
 
+// The claims use this in place of `may_see`, so that a slip there doesn't change them too.
+pub spec fn is_shown_to(user: User, season: Season) -> Bool {
+  user.role >= Role.coordinator.rank()
+    or (season.stage is not :draft and season.has_dealer(user.id))
+}
+
 // Returns each season that the user may see, with its id.
 pub fn seasons(db: State, user: User) -> List<(Text, Season)> {
+  claim result == db.seasons.entries().filter(((_, season)) => is_shown_to(user, season))
+
   db.seasons.all().to_list().filter(((_, season)) => may_see(user, season))
 }
 
 // A season that the user may not see is refused just as one that doesn't exist is.
 pub fn season(db: State, user: User, id: Str) -> Season {
-  claim succeeds
-    == (db.seasons.row(id) is some(found)
-      and (user.role >= Role.coordinator.rank()
-        or (found.stage is not :draft and found.has_dealer(user.id))))
+  claim succeeds == (db.seasons.row(id) is some(found) and is_shown_to(user, found))
+  claim if succeeds { db.seasons.row(id) == result }
 
   if db.seasons.get(id) is some(season) and may_see(user, season) { return season }
   fail no_such_season()
@@ -43,6 +49,12 @@ pub fn own_season(db: State, user: User, id: Str) -> Season {
   found
 }
 
+// The ballot that's saved in this dealer's name, for this season.
+pub spec fn saved_ballot(db: State, season_id: Str, dealer_id: Str) -> Ballot? {
+  sealed = try db.ballots.row((season_id, dealer_id))
+  copy (try sealed.read(private_rows.read_as(dealer_id)))
+}
+
 // Returns a dealer's ballot, if they've handed one in and the user may see it.
 pub fn ballot(db: State, user: User, season_id: Str, dealer_id: Str) -> Ballot? {
   // Another dealer's scores are only shown once scoring has closed, and only within their season.
@@ -51,6 +63,18 @@ pub fn ballot(db: State, user: User, season_id: Str, dealer_id: Str) -> Ballot? 
       and found.stage is :closed(_)
       and found.has_dealer(dealer_id)
       and (user.role >= Role.coordinator.rank() or found.has_dealer(user.id))
+  }
+
+  // What comes back is the ballot that was asked for, and never someone else's.
+  claim if result is not none { result == saved_ballot(db, season_id, dealer_id) }
+
+  // It isn't withheld from its own dealer, or after the close from those who may see the season.
+  claim if db.seasons.row(season_id) is some(found)
+      and (dealer_id == user.id
+        or (found.stage is :closed(_)
+          and found.has_dealer(dealer_id)
+          and is_shown_to(user, found))) {
+    result == saved_ballot(db, season_id, dealer_id)
   }
 
   found = try db.seasons.get(season_id)

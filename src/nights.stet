@@ -50,6 +50,27 @@ export query contributions(
   season_id: Text,
   date: Date,
 ) -> List<Contribution> {
+  // Each name is shown beside the points that this dealer put on this night.
+  claim if succeeds {
+    db.seasons.row(season_id) is some(season) and every line in result {
+      season.has_dealer(line.dealer_id)
+        and line.name == account.name_of(db, line.dealer_id)
+        and access.saved_ballot(db, season_id, line.dealer_id) is some(ballot)
+        and ballot.scores.get(time.days_between(season.terms.first_night, date)) == line.points
+    }
+  }
+
+  // Nobody who put points on it is left out.
+  claim if succeeds {
+    db.seasons.row(season_id) is some(season) and every entry in season.roster {
+      if access.saved_ballot(db, season_id, entry.dealer_id) is some(ballot)
+          and ballot.scores.get(time.days_between(season.terms.first_night, date)) is some(points)
+          and points > 0 {
+        any line in result { line.dealer_id == entry.dealer_id }
+      }
+    }
+  }
+
   season = access.season(db, user, season_id)
   check_night(season, date)
   position = time.days_between(season.terms.first_night, date)
