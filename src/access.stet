@@ -5,7 +5,7 @@ import server/backend { Staff, User }
 import server/private_rows
 import ./roles { Role }
 import ./season { Ballot, Season }
-import ./state { State }
+import ./state { Ballots, State }
 
 pub fn is_coordinator(user: User) -> Bool { user.role >= Role.coordinator.rank() }
 
@@ -50,9 +50,15 @@ pub fn own_season(db: State, user: User, id: Str) -> Season {
 }
 
 // The ballot that's saved in this dealer's name, for this season.
-pub spec fn saved_ballot(db: State, season_id: Str, dealer_id: Str) -> Ballot? {
-  sealed = try db.ballots.row((season_id, dealer_id))
+pub spec fn saved_ballot(ballots: Ballots, season_id: Str, dealer_id: Str) -> Ballot? {
+  sealed = try ballots.row((season_id, dealer_id))
   copy (try sealed.read(private_rows.read_as(dealer_id)))
+}
+
+// The points that this dealer put on the night at this position, or 0 if they haven't scored.
+pub spec fn saved_points(ballots: Ballots, season_id: Str, dealer_id: Str, night: Int) -> Int {
+  ballot = saved_ballot(ballots, season_id, dealer_id) else return 0
+  ballot.points_on(night)
 }
 
 // Returns a dealer's ballot, if they've handed one in and the user may see it.
@@ -66,7 +72,7 @@ pub fn ballot(db: State, user: User, season_id: Str, dealer_id: Str) -> Ballot? 
   }
 
   // What comes back is the ballot that was asked for, and never someone else's.
-  claim if result is not none { result == saved_ballot(db, season_id, dealer_id) }
+  claim if result is not none { result == saved_ballot(db.ballots, season_id, dealer_id) }
 
   // It isn't withheld from its own dealer, or after the close from those who may see the season.
   claim if db.seasons.row(season_id) is some(found)
@@ -74,7 +80,7 @@ pub fn ballot(db: State, user: User, season_id: Str, dealer_id: Str) -> Ballot? 
         or (found.stage is :closed(_)
           and found.has_dealer(dealer_id)
           and is_shown_to(user, found))) {
-    result == saved_ballot(db, season_id, dealer_id)
+    result == saved_ballot(db.ballots, season_id, dealer_id)
   }
 
   found = try db.seasons.get(season_id)

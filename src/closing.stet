@@ -4,7 +4,7 @@ import server/backend { Staff, Tx }
 import server/private_rows
 import ./access
 import ./notices
-import ./season { Entry, Season }
+import ./season { Ballot, Entry, Roster, Season }
 import ./settlement { settle }
 import ./state { State }
 
@@ -21,15 +21,30 @@ export mutation close(
   if season.stage is :closed(_) { fail calls.invalid("Scoring has already been closed.") }
   sales.check_unchanged(season.roster)
 
-  // Going by the roster leaves out the ballot of anyone who has been taken off the season.
-  ballots = season.roster.filter_map(entry => {
-    sealed = try db.ballots.get((season_id, entry.dealer_id))
-    copy (try sealed.read(private_rows.read_as(entry.dealer_id)))
-  })
-
-  settled = settle(season.terms, season.roster, ballots)
+  settled = settle(season.terms, season.roster, ballots_of(db, season_id, season.roster))
   db.seasons.put(season_id, Season { ..season, stage: :closed(settled) })
   for i, entry in season.roster {
     notices.claiming_is_open(edit tx, entry.dealer_id, season_id, season, settled.obligations[i])
   }
+}
+
+// Going by the roster leaves out the ballot of anyone who has been taken off the season.
+fn ballots_of(db: State, season_id: Str, roster: Roster) -> List<Ballot> {
+  claim every night: Int {
+    result.sum(ballot => ballot.points_on(night))
+      == roster.sum(entry => access.saved_points(db.ballots, season_id, entry.dealer_id, night))
+  }
+
+  var ballots = List<Ballot>()
+  for done, entry in roster {
+    invariant every night: Int {
+      ballots.sum(ballot => ballot.points_on(night))
+        == roster[..done].sum(it => access.saved_points(db.ballots, season_id, it.dealer_id, night))
+    }
+
+    sealed = db.ballots.get((season_id, entry.dealer_id)) else continue
+    ballots.push(sealed.read(private_rows.read_as(entry.dealer_id)) else continue)
+  }
+
+  ballots
 }

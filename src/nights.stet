@@ -55,7 +55,7 @@ export query contributions(
     db.seasons.row(season_id) is some(season) and every line in result {
       season.has_dealer(line.dealer_id)
         and line.name == account.name_of(db, line.dealer_id)
-        and access.saved_ballot(db, season_id, line.dealer_id) is some(ballot)
+        and access.saved_ballot(db.ballots, season_id, line.dealer_id) is some(ballot)
         and ballot.scores.get(time.days_between(season.terms.first_night, date)) == line.points
     }
   }
@@ -63,7 +63,7 @@ export query contributions(
   // Nobody who put points on it is left out.
   claim if succeeds {
     db.seasons.row(season_id) is some(season) and every entry in season.roster {
-      if access.saved_ballot(db, season_id, entry.dealer_id) is some(ballot)
+      if access.saved_ballot(db.ballots, season_id, entry.dealer_id) is some(ballot)
           and ballot.scores.get(time.days_between(season.terms.first_night, date)) is some(points)
           and points > 0 {
         any line in result { line.dealer_id == entry.dealer_id }

@@ -2,7 +2,9 @@
 // a change, and look only at the rows that it touched.
 import server/private_rows
 import ../share/terms { has_notice }
-import ./state { State }
+import ./access
+import ./season { Score, Season }
+import ./state { Ballots, State }
 
 // ## Seasons
 
@@ -25,19 +27,32 @@ pub fn settlements_are_kept(before: State, after: State) -> Bool {
 // This and the next rule work the figures out for themselves, so a slip in `settle` or in what's
 // passed to it isn't repeated here.
 pub fn credits_follow_scores(before: State, after: State) -> Bool {
-  after.seasons.all_changes(before.seasons, (season_id, _, new_season) => {
+  after.seasons.all_changes(before.seasons, (season_id, old_season, new_season) => {
+    // Once it's closed, the other rules fix its credits, terms, roster and ballots.
+    if old_season?.stage is some(:closed(_)) { return true }
     season = new_season else return true
     :closed(settled) = season.stage else return true
-    every night, credit in settled.credits {
-      credit
-        == season.terms.base_credit
-          + season.roster.sum(entry => points_on(after, season_id, entry.dealer_id, night))
-    }
+    is_sum_of_scores(settled.credits, after.ballots, season_id, season)
   })
 }
 
-fn points_on(db: State, season_id: Str, dealer_id: Str, night: Int) -> Int {
-  sealed = db.ballots.get((season_id, dealer_id)) else return 0
+fn is_sum_of_scores(credits: [Int], ballots: Ballots, season_id: Str, season: Season) -> Bool {
+  claim result == every night, credit in credits {
+    credit
+      == season.terms.base_credit + season.roster.sum(
+        entry => access.saved_points(ballots, season_id, entry.dealer_id, night)
+      )
+  }
+
+  every night, credit in credits {
+    credit
+      == season.terms.base_credit
+        + season.roster.sum(entry => points_on(ballots, season_id, entry.dealer_id, night))
+  }
+}
+
+fn points_on(ballots: Ballots, season_id: Str, dealer_id: Str, night: Int) -> Score {
+  sealed = ballots.get((season_id, dealer_id)) else return 0
   ballot = sealed.read(private_rows.read_as(dealer_id)) else return 0
   ballot.scores[night]
 }

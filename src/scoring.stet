@@ -13,7 +13,7 @@ pub type Sheet = List<Score?>
 export query mine(user: User, db: State, season_id: Text) -> Sheet {
   // These are the caller's own scores, or a blank for each night if they haven't handed any in.
   claim if succeeds {
-    match access.saved_ballot(db, season_id, user.id) {
+    match access.saved_ballot(db.ballots, season_id, user.id) {
       some(ballot) => result.map(score => score else 0) == ballot.scores
       none => every score in result { score is none }
     }

@@ -26,6 +26,8 @@ pub fn Ballot.fits(self, terms: Terms) -> Bool {
   @scores.size == terms.night_count() and @scores.sum(score => score) == terms.points
 }
 
+pub spec fn Ballot.points_on(self, night: Int) -> Int { @scores.get(night) else 0 }
+
 pub data Entry { dealer_id: Text, machines: Machines }
 
 // The dealers who share a season's nights.

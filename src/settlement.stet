@@ -14,7 +14,7 @@ pub fn settle(terms: Terms, roster: Roster, ballots: [Ballot]) -> Settlement {
   // A night's credit is the base credit, plus every point that was put on it.
   claim result.credits.size == terms.night_count()
   claim every night, credit in result.credits {
-    credit == terms.base_credit + ballots.sum(ballot => ballot.scores[night])
+    credit == terms.base_credit + ballots.sum(ballot => ballot.points_on(night))
   }
 
   // The obligations add up to the credits. Each is less than one credit from the dealer's exact

@@ -13,6 +13,8 @@ import ./season { Ballot, Duty, Event, Season }
 pub type UserName = Text
   where not it.is_blank() and it.char_count() <= 100, "Enter a name of up to 100 characters."
 
+pub type Ballots = store.Table<(Text, Text), Private<Ballot>>
+
 pub type State {
   // By account id. These are shown to others, and email addresses aren't.
   pub names: store.Table<Text, UserName> = store.Table(),
@@ -77,10 +79,11 @@ pub State is saved_state.Stored {
     )
     proved require kept_credits
 
-    tx.guard_rule(
+    kept_scores = tx.keeps_rule(
       "a night's credit is the base credit plus its dealers' points",
       rules.credits_follow_scores(before, after),
     )
+    proved require kept_scores
 
     kept_shares = tx.keeps_rule(
       "obligations add up to the credits, in proportion to sales",

@@ -111,6 +111,14 @@ test "a night's credit is the base credit plus its dealers' points" {
   expect not may_close([10, 10], [15, 5])
 }
 
+test "the ballot of a dealer who was taken off the season can't be counted" {
+  var before = with_wheat(:scoring)
+  hand_in(edit before, "di", [60, 40])
+  counted = Settlement { credits: [70, 50], obligations: [90, 30] }
+  expect is_allowed(before, "cora", db => db.seasons.put("wheat", wheat(closed())))
+  expect not is_allowed(before, "cora", db => db.seasons.put("wheat", wheat(:closed(counted))))
+}
+
 test "obligations add up to the credits, in proportion to sales" {
   expect not may_close([70, 50], [60, 60])
   expect not may_close([70, 50], [89, 31])
