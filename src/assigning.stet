@@ -18,6 +18,12 @@ export mutation assign(
   date: Date,
   dealer_id: Text,
 ) {
+  // The rules let a coordinator give any night to any of its dealers, so this says which.
+  claim if succeeds {
+    db.duties.row((season_id, date)) == Duty { dealer_id, wants_cover: false }
+      and db.duties.differs_only_at(old db.duties, (season_id, date))
+  }
+
   season = access.season_to_manage(db, staff, season_id)
   check_night(season, date)
   if not season.has_dealer(dealer_id) {
@@ -50,6 +56,12 @@ export mutation free(
   date: Date,
   seen: Seen<Holder>,
 ) {
+  claim if succeeds {
+    old db.duties.row((season_id, date))?.dealer_id == seen.value.id
+      and db.duties.row((season_id, date)) is none
+      and db.duties.differs_only_at(old db.duties, (season_id, date))
+  }
+
   check_night(access.season_to_manage(db, staff, season_id), date)
   holder = holder_of(db, season_id, date) else fail calls.invalid("That night is already open.")
   seen.check_unchanged(holder)

@@ -13,14 +13,33 @@ import ./state { State }
 
 // Changes take effect one at a time, so the second of two claims finds the first one saved.
 export mutation claim_night(user: User, edit db: State, edit tx: Tx, season_id: Text, date: Date) {
+  // The rules would all hold if every claim were refused, so this says exactly when one is
+  // accepted.
+  claim succeeds
+    == (old db.seasons.row(season_id) is some(found)
+      and found.has_dealer(user.id)
+      and found.stage is :closed(_)
+      and found.terms.first_night <= date <= found.terms.last_night
+      and date >= found.tonight(tx.now)
+      and match old db.duties.row((season_id, date)) {
+        some(duty) => duty.wants_cover and duty.dealer_id != user.id
+        none => true
+      })
+
+  // It's saved in the claimer's name, and no other night changes hands.
+  claim if succeeds {
+    db.duties.row((season_id, date)) == Duty { dealer_id: user.id, wants_cover: false }
+      and db.duties.differs_only_at(old db.duties, (season_id, date))
+  }
+
   season = access.own_season(db, user, season_id)
-  check_claim(db, season_id, season, date, tx.user_id, tonight: season.tonight(tx.now))
+  check_claim(db, season_id, season, date, user.id, tonight: season.tonight(tx.now))
   if db.duties.get((season_id, date)) is some(offered) {
     reason = "{account.name_of(db, user.id)} has taken it over."
     notices.night_is_gone(edit tx, offered.dealer_id, season_id, date, reason)
   }
 
-  db.duties.put((season_id, date), Duty { dealer_id: tx.user_id })
+  db.duties.put((season_id, date), Duty { dealer_id: user.id })
 }
 
 fn check_claim(
@@ -31,17 +50,6 @@ fn check_claim(
   dealer_id: Str,
   tonight: Date,
 ) {
-  // The rules would all hold if every claim were refused, so this says exactly when one is
-  // accepted.
-  claim succeeds
-    == (season.stage is :closed(_)
-      and season.terms.first_night <= date <= season.terms.last_night
-      and date >= tonight
-      and match db.duties.row((season_id, date)) {
-        some(duty) => duty.wants_cover and duty.dealer_id != dealer_id
-        none => true
-      })
-
   check_night(season, date)
   if date < tonight { fail calls.invalid("That night is over.") }
   held = db.duties.get((season_id, date)) else return
@@ -52,9 +60,21 @@ fn check_claim(
 }
 
 export mutation give_back(user: User, edit db: State, edit tx: Tx, season_id: Text, date: Date) {
+  claim succeeds
+    == (old db.seasons.row(season_id) is some(found)
+      and found.has_dealer(user.id)
+      and access.is_shown_to(user, found)
+      and old db.duties.row((season_id, date))?.dealer_id == user.id
+      and time.days_between(found.tonight(tx.now), date) >= 7)
+
+  claim if succeeds {
+    db.duties.row((season_id, date)) is none
+      and db.duties.differs_only_at(old db.duties, (season_id, date))
+  }
+
   season = access.own_season(db, user, season_id)
   tonight = season.tonight(tx.now)
-  check_held(db, season_id, date, tx.user_id, tonight: tonight)
+  check_held(db, season_id, date, user.id, tonight: tonight)
   if not has_notice(date, tonight) {
     fail calls.invalid("That night is less than {days_of_notice} days away. Ask for cover instead.")
   }
@@ -70,10 +90,23 @@ export mutation set_wants_cover(
   date: Date,
   wants_cover: Bool,
 ) {
+  claim succeeds
+    == (old db.seasons.row(season_id) is some(found)
+      and found.has_dealer(user.id)
+      and found.stage is :closed(_)
+      and found.terms.first_night <= date <= found.terms.last_night
+      and date >= found.tonight(tx.now)
+      and old db.duties.row((season_id, date))?.dealer_id == user.id)
+
+  claim if succeeds {
+    db.duties.row((season_id, date)) == Duty { dealer_id: user.id, wants_cover }
+      and db.duties.differs_only_at(old db.duties, (season_id, date))
+  }
+
   season = access.own_season(db, user, season_id)
   check_night(season, date)
-  check_held(db, season_id, date, tx.user_id, tonight: season.tonight(tx.now))
-  db.duties.put((season_id, date), Duty { dealer_id: tx.user_id, wants_cover })
+  check_held(db, season_id, date, user.id, tonight: season.tonight(tx.now))
+  db.duties.put((season_id, date), Duty { dealer_id: user.id, wants_cover })
 
   // Only the first request is mailed, so a dealer who wavers doesn't flood the others.
   if not wants_cover or history.has_asked_for_cover(db, season_id, date, user.id) { return }

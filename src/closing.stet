@@ -16,6 +16,21 @@ export mutation close(
   season_id: Text,
   sales: Seen<List<Entry>>,
 ) {
+  // Nothing else holds a close up, such as a dealer who hasn't scored.
+  claim succeeds
+    == (old db.seasons.row(season_id) is some(found)
+      and found.stage is :scoring
+      and sales.check_unchanged(found.roster) succeeds)
+
+  // The rules say what the credits and obligations then are.
+  claim if succeeds {
+    old db.seasons.row(season_id) is some(found)
+      and db.seasons.row(season_id) is some(closed)
+      and closed.stage is :closed(_)
+      and closed == Season { ..found, stage: closed.stage }
+      and db.seasons.differs_only_at(old db.seasons, season_id)
+  }
+
   season = access.season_to_manage(db, staff, season_id)
   if season.stage is :draft { fail calls.invalid("Scoring hasn't been opened yet.") }
   if season.stage is :closed(_) { fail calls.invalid("Scoring has already been closed.") }

@@ -1,5 +1,6 @@
 // A dealer's own scores.
 import calls { Edit }
+import time
 import server/backend { User }
 import server/private_rows { Private }
 import ./access
@@ -33,6 +34,23 @@ fn sheet_of(ballot: Ballot) -> Sheet {
 
 // This replaces any scores that the dealer handed in before.
 export mutation hand_in(user: User, edit db: State, season_id: Text, change: Edit<Sheet>) -> Sheet {
+  // `over` gives what was typed, unless the dealer has saved other scores since their form began.
+  claim succeeds
+    == (old db.seasons.row(season_id) is some(found)
+      and found.has_dealer(user.id)
+      and found.stage is :scoring
+      and change.over(mine(user, old db, season_id)) returns sheet
+      and sheet.size == time.days_between(found.terms.first_night, found.terms.last_night) + 1
+      and sheet.sum(score => score else 0) == found.terms.points)
+
+  // Those very scores are saved in the dealer's name, and no other ballot changes.
+  claim if succeeds {
+    change.over(mine(user, old db, season_id)) returns sheet
+      and access.saved_ballot(db.ballots, season_id, user.id)?.scores
+        == sheet.map(score => score else 0)
+      and db.ballots.differs_only_at(old db.ballots, (season_id, user.id))
+  }
+
   season = access.own_season(db, user, season_id)
   if season.stage is :draft { fail calls.invalid("Scoring hasn't been opened yet.") }
   if season.stage is :closed(_) {
