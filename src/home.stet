@@ -24,6 +24,13 @@ export query cards(user: User, now: Now, db: State) -> List<Card> {
 }
 
 fn card_of(db: State, user: User, id: Str, season: Season, now: Moment) -> Card {
+  // The first screen has the same figures for a dealer as their season's own screens do.
+  claim result.overview.season.id == id
+  claim match result.me {
+    some(me) => me.id == user.id and standings_of(db, user, id, season).has(me)
+    none => not season.has_dealer(user.id)
+  }
+
   (overview, dealers) = (overview_of(user, id, season, now), standings_of(db, user, id, season))
   next = nights_of(db, id, season).first_where(night => {
     night.date >= overview.tonight and night.holder?.id == user.id

@@ -15,6 +15,21 @@ pub data Contribution { key dealer_id: Text, name: Text, points: Int }
 
 // There are none until scoring has closed.
 pub fn nights_of(db: State, season_id: Str, season: Season) -> List<Night> {
+  // Each of the season's nights is listed once and in order, with its saved credit.
+  claim match season.stage {
+    :closed(settled) => result.map(night => night.credit) == settled.credits
+    else => result.is_empty()
+  }
+
+  claim every i, night in result { time.days_between(season.terms.first_night, night.date) == i }
+
+  // A night is shown as open unless it's held, and then with its holder.
+  claim every night in result {
+    night.holder?.id == db.duties.row((season_id, night.date))?.dealer_id
+      and night.holder?.wants_cover == db.duties.row((season_id, night.date))?.wants_cover
+      and if night.holder is some(holder) { holder.name == account.name_of(db, holder.id) }
+  }
+
   :closed(settled) = season.stage else return []
   dates = season.terms.nights()
   List.filled_by(dates.size, i => Night {
@@ -40,6 +55,10 @@ pub fn check_night(season: Season, date: Date) {
 }
 
 export query list(user: User, db: State, season_id: Text) -> List<Night> {
+  claim if succeeds {
+    db.seasons.row(season_id) is some(season) and result == nights_of(db, season_id, season)
+  }
+
   nights_of(db, season_id, access.season(db, user, season_id))
 }
 

@@ -3,8 +3,8 @@ import fields
 import server/backend { User }
 import ./access
 import ./account
-import ./nights
-import ./season { Machines, Season }
+import ./nights { Night }
+import ./season { Entry, Machines, Season }
 import ./state { State }
 
 // The figures from `obligation` on are 0 until scoring has closed. `left` is negative for a dealer
@@ -25,12 +25,42 @@ pub Standing is fields.Fields
 
 // These are in the roster's order.
 export query list(user: User, db: State, season_id: Text) -> List<Standing> {
+  claim if succeeds {
+    db.seasons.row(season_id) is some(season)
+      and result == standings_of(db, user, season_id, season)
+  }
+
   standings_of(db, user, season_id, access.season(db, user, season_id))
 }
 
 pub fn standings_of(db: State, user: User, season_id: Str, season: Season) -> List<Standing> {
+  spec listed = nights.nights_of(db, season_id, season)
+
+  // Each dealer is listed once, with the obligation that was saved for them.
+  claim result.size == season.roster.size
+  claim every i, dealer in result {
+    dealer.id == season.roster[i].dealer_id
+      and dealer.name == account.name_of(db, dealer.id)
+      and dealer.is_me == (dealer.id == user.id)
+      and dealer.machines == season.roster[i].machines
+      and dealer.obligation
+        == if season.stage is :closed(settled) { settled.obligations[i] } else { 0 }
+  }
+
+  // What they have left is that, less the credit of the nights that the calendar shows as theirs.
+  claim every dealer in result {
+    dealer.night_count == listed.count(night => night.holder?.id == dealer.id)
+      and dealer.claimed == listed.sum(night => credit_for(night, dealer.id))
+      and dealer.left == dealer.obligation - dealer.claimed
+  }
+
+  // No credit is lost or counted twice: all that's left adds up to the credit of the open nights.
+  claim if are_held_within(listed, season.roster) {
+    result.sum(dealer => dealer.left) == listed.sum(open_credit)
+  }
+
   all_nights = nights.nights_of(db, season_id, season)
-  List.filled_by(season.roster.size, i => {
+  standings = List.filled_by(season.roster.size, i => {
     entry = season.roster[i]
     held = all_nights.filter(night => night.holder?.id == entry.dealer_id)
     claimed = held.sum(night => night.credit)
@@ -47,4 +77,82 @@ pub fn standings_of(db: State, user: User, season_id: Str, season: Season) -> Li
       left: obligation - claimed,
     }
   })
+
+  prove if are_held_within(listed, season.roster) {
+    standings.sum(dealer => dealer.claimed)
+      == listed.sum(night => night.credit - open_credit(night))
+  } by {
+    each_night_counts_once(listed, standings)
+  }
+
+  prove if season.stage is :closed(settled) {
+    standings.map(dealer => dealer.obligation) == settled.obligations
+  }
+
+  prove if season.stage is :closed(settled) {
+    standings.sum(dealer => dealer.obligation) == settled.obligations.sum()
+  }
+
+  prove if season.stage is :closed(settled) {
+    listed.sum(night => night.credit) == settled.credits.sum()
+  }
+
+  prove standings.sum(dealer => dealer.obligation) == listed.sum(night => night.credit)
+  prove standings.sum(dealer => dealer.left)
+    == standings.sum(dealer => dealer.obligation) - standings.sum(dealer => dealer.claimed)
+  standings
+}
+
+spec fn credit_for(night: Night, dealer_id: Str) -> Int {
+  if night.holder?.id == dealer_id { night.credit } else { 0 }
+}
+
+spec fn open_credit(night: Night) -> Int {
+  if night.holder is none { night.credit } else { 0 }
+}
+
+spec fn are_held_within(listed: [Night], roster: [Entry]) -> Bool {
+  every night in listed {
+    if night.holder is some(holder) {
+      any entry in roster { entry.dealer_id == holder.id }
+    }
+  }
+}
+
+proof fn each_night_counts_once(listed: [Night], standings: [Standing]) {
+  require standings.all_distinct(dealer => dealer.id)
+  require every night in listed {
+    if night.holder is some(holder) {
+      any dealer in standings { dealer.id == holder.id }
+    }
+  }
+
+  require every dealer in standings {
+    dealer.claimed == listed.sum(night => credit_for(night, dealer.id))
+  }
+
+  claim standings.sum(dealer => dealer.claimed)
+    == listed.sum(night => night.credit - open_credit(night))
+
+  prove every night in listed {
+    standings.sum(dealer => credit_for(night, dealer.id)) == night.credit - open_credit(night)
+  } by {
+    counts_once(night, standings)
+  }
+
+  sum_by_rows_or_columns(
+    standings,
+    listed,
+    (dealer, night) => credit_for(night, dealer.id),
+    dealer => dealer.claimed,
+    night => night.credit - open_credit(night),
+  )
+}
+
+proof fn counts_once(night: Night, standings: [Standing]) {
+  require standings.all_distinct(dealer => dealer.id)
+  claim standings.sum(dealer => credit_for(night, dealer.id))
+    == if any dealer in standings { night.holder?.id == dealer.id } { night.credit } else { 0 }
+
+  if standings.size > 0 { counts_once(night, standings[..standings.size - 1]) }
 }
