@@ -30,6 +30,11 @@ export query list(user: User, db: State, season_id: Text) -> List<Standing> {
       and result == standings_of(db, user, season_id, season)
   }
 
+  // Every saved state is valid, so all that's left always adds up to the credit of the open nights.
+  claim if succeeds and db.is_valid() {
+    result.sum(dealer => dealer.left) == nights.list(user, db, season_id).sum(open_credit)
+  }
+
   standings_of(db, user, season_id, access.season(db, user, season_id))
 }
 

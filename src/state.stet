@@ -121,12 +121,6 @@ pub State is saved_state.Stored {
     )
     proved require kept_own_duties
 
-    kept_in_season = tx.keeps_rule(
-      "only a closed season's dealers hold its nights",
-      rules.duties_are_in_season(before, after),
-    )
-    proved require kept_in_season
-
     kept_in_time = tx.keeps_rule(
       "a dealer can't change a night that's over, or drop one that's near",
       rules.duties_change_in_time(before, after, tx.now) or is_coordinator,
@@ -135,4 +129,28 @@ pub State is saved_state.Stored {
 
     tx.guard_rule("the history is only added to", events.all_old_rows(before.history, _ => false))
   }
+
+  // This runs after every change too, and on all the rows when another build may have saved them.
+  fn invariants(before: State, after: State, edit checks: saved_state.Checks) {
+    kept_in_season = checks.keeps_rule(
+      "only a closed season's dealers hold its nights",
+      rules.duties_are_in_season(before, after),
+    )
+    proved require kept_in_season
+
+    proved require if before.is_valid() and checks.have_passed() { after.is_valid() }
+  }
 }
+
+// What's true of the saved rows at all times, so that a claim about a query can rest on it.
+pub spec fn State.is_valid(self) -> Bool {
+  every key: (Text, Date) {
+    if @duties.row(key) is some(duty) {
+      @seasons.row(key.0) is some(season)
+        and season.stage is :closed(_)
+        and season.has_dealer(duty.dealer_id)
+    }
+  }
+}
+
+pub proof fn new_state_is_valid() { claim State {}.is_valid() }
