@@ -84,6 +84,12 @@ pub fn ballots_are_own(before: State, after: State, user_id: Str) -> Bool {
   })
 }
 
+pub fn ballots_go_with_season(before: State, after: State) -> Bool {
+  after.seasons.all_changes(before.seasons, (season_id, _, new_season) => {
+    new_season is not none or after.ballots.count_under(season_id) == 0
+  })
+}
+
 pub fn ballots_are_complete(before: State, after: State) -> Bool {
   after.ballots.all_changes(before.ballots, ((season_id, dealer_id), _, new_ballot) => {
     sealed = new_ballot else return true

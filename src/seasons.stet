@@ -117,7 +117,7 @@ export mutation delete(staff: Staff, now: Now, edit db: State, seen: Seen<Summar
 
   seen.check_unchanged(summary_of(id, saved, now))
   db.seasons.remove(id)
-  for (_, dealer_id) in db.ballots.all().under(id).keys() { db.ballots.remove((id, dealer_id)) }
+  _ = db.ballots.remove_range(:under(id))
 }
 
 fn check_terms(terms: Terms, now: Moment) {

@@ -97,6 +97,12 @@ pub State is saved_state.Stored {
     )
     proved require kept_own_ballot
 
+    kept_no_strays = tx.keeps_rule(
+      "a deleted season's scores go with it",
+      rules.ballots_go_with_season(before, after),
+    )
+    proved require kept_no_strays
+
     kept_points = tx.keeps_rule(
       "a dealer spends exactly the season's points",
       rules.ballots_are_complete(before, after),

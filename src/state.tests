@@ -89,6 +89,16 @@ test "only a dealer sets their scores, and only while scoring is open" {
   expect not is_allowed(open, "cora", db => db.ballots.remove(("wheat", "ann")))
 }
 
+test "a deleted season's scores go with it" {
+  var open = with_wheat(:scoring)
+  hand_in(edit open, "ann", [60, 40])
+  expect not is_allowed(open, "cora", db => db.seasons.remove("wheat"))
+  expect is_allowed(open, "cora", db => {
+    db.seasons.remove("wheat")
+    db.ballots.remove(("wheat", "ann"))
+  })
+}
+
 test "a dealer spends exactly the season's points" {
   wrong: List<List<Score>> = [[60, 39], [60, 41], [100], [60, 40, 0]]
   for scores in wrong {
