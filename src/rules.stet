@@ -3,7 +3,8 @@
 import server/private_rows
 import ../share/terms { has_notice }
 import ./access
-import ./season { Score, Season }
+import ./season { Roster, Score, Season }
+import ./settlement
 import ./state { Ballots, State }
 
 // ## Seasons
@@ -24,8 +25,8 @@ pub fn settlements_are_kept(before: State, after: State) -> Bool {
   })
 }
 
-// This and the next rule work the figures out for themselves, so a slip in `settle` or in what's
-// passed to it isn't repeated here.
+// This and the next two rules work the figures out for themselves, so a slip in `settle` or in
+// what's passed to it isn't repeated here.
 pub fn credits_follow_scores(before: State, after: State) -> Bool {
   after.seasons.all_changes(before.seasons, (season_id, old_season, new_season) => {
     // Once it's closed, the other rules fix its credits, terms, roster and ballots.
@@ -69,6 +70,32 @@ pub fn obligations_follow_sales(before: State, after: State) -> Bool {
       }
     },
   )
+}
+
+pub fn leftovers_are_fair(before: State, after: State) -> Bool {
+  after.seasons.all_new_values(
+    before.seasons,
+    season => (season.stage, season.roster),
+    ((stage, roster)) => {
+      :closed(settled) = stage else return true
+      is_rounded_fairly(settled.obligations, settled.credits.sum(), roster)
+    },
+  )
+}
+
+fn is_rounded_fairly(obligations: [Int], total: Int, roster: Roster) -> Bool {
+  require obligations.size == roster.size
+  claim result
+    == settlement.is_best_rounding(obligations, total, roster.map(entry => Int(entry.machines)))
+
+  all_sold = roster.sum(entry => entry.machines)
+  shortfalls =
+    List.filled_by(roster.size, i => total * roster[i].machines - obligations[i] * all_sold)
+  every i, own in shortfalls {
+    every j, other in shortfalls {
+      own + all_sold > other or (own + all_sold == other and i < j)
+    }
+  }
 }
 
 // ## Ballots

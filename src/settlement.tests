@@ -1,3 +1,4 @@
+import decimal
 import ./season { Entry, Machines }
 import ./seasons { march }
 
@@ -34,4 +35,16 @@ test "selling more never means owing less" (total: u16, first: Machines, rest: L
   for i in 0..sold.size {
     for j in 0..sold.size { expect sold[i] <= sold[j] or owed[i] >= owed[j] }
   }
+}
+
+// With so few sizes of dealer, most inputs have a tie.
+type FewMachines = Int where 1 <= it <= 4
+
+test "shares match the standard library's, ties and all" (
+  total: u16,
+  small: List<FewMachines>,
+  last: Machines,
+) {
+  sold = small.map(machines => Int(machines)) + [Int(last)]
+  expect apportion(total, sold) == decimal.split_by_weights(total, sold)
 }

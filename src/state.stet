@@ -91,6 +91,12 @@ pub State is saved_state.Stored {
     )
     proved require kept_shares
 
+    kept_rounding = tx.keeps_rule(
+      "a leftover credit goes to whoever was rounded down the most, or the earlier of two",
+      rules.leftovers_are_fair(before, after),
+    )
+    proved require kept_rounding
+
     kept_own_ballot = tx.keeps_rule(
       "only a dealer sets their scores, and only while scoring is open",
       rules.ballots_are_own(before, after, tx.user_id),

@@ -1,7 +1,7 @@
 // These tests break each rule in `State.rules` on purpose. The mutations never do, so nothing else
 // would notice if a rule were weakened or removed.
 import ../share/terms { Terms }
-import ./season { Entry, Score, Roster, Stage }
+import ./season { Entry, Machines, Score, Roster, Stage }
 import ./seasons { march }
 import ./settlement { Settlement }
 
@@ -17,9 +17,12 @@ fn is_allowed(before: State, user_id: Str, day: Int = 1, make_edit: fn(edit Stat
 }
 
 // Ann and Bo share two nights.
-fn wheat(stage: Stage = :draft) -> Season {
+fn wheat(stage: Stage = :draft, sold: (Machines, Machines) = (3, 1)) -> Season {
   terms = Terms { first_night: march(20), last_night: march(21), zone: "UTC" }
-  roster = [Entry { dealer_id: "ann", machines: 3 }, Entry { dealer_id: "bo", machines: 1 }].list()
+  roster = [
+    Entry { dealer_id: "ann", machines: sold.0 },
+    Entry { dealer_id: "bo", machines: sold.1 },
+  ].list()
   Season { name: "Wheat", note: "", terms, roster: Roster.of(roster) else never, stage }
 }
 
@@ -107,10 +110,14 @@ test "a dealer spends exactly the season's points" {
 }
 
 // Returns whether the rules let scoring close with these figures, after Ann alone has scored.
-fn may_close(credits: List<Int>, obligations: List<Int>) -> Bool {
+fn may_close(
+  credits: List<Int>,
+  obligations: List<Int>,
+  sold: (Machines, Machines) = (3, 1),
+) -> Bool {
   var before = with_wheat(:scoring)
   hand_in(edit before, "ann", [60, 40])
-  season = wheat(:closed(Settlement { credits, obligations }))
+  season = wheat(:closed(Settlement { credits, obligations }), sold)
   is_allowed(before, "cora", db => db.seasons.put("wheat", season))
 }
 
@@ -132,6 +139,16 @@ test "the ballot of a dealer who was taken off the season can't be counted" {
 test "obligations add up to the credits, in proportion to sales" {
   expect not may_close([70, 50], [60, 60])
   expect not may_close([70, 50], [89, 31])
+}
+
+test "a leftover credit goes to whoever was rounded down the most, or the earlier of two" {
+  // The exact shares of 120 are 34.29 and 85.71.
+  expect may_close([70, 50], [34, 86], sold: (2, 5))
+  expect not may_close([70, 50], [35, 85], sold: (2, 5))
+
+  // Here they're 22.5 and 97.5.
+  expect may_close([70, 50], [23, 97], sold: (3, 13))
+  expect not may_close([70, 50], [22, 98], sold: (3, 13))
 }
 
 fn give(edit db: State, day: Int, dealer_id: Str) {
