@@ -2,8 +2,10 @@ import calls { ExportCall }
 import tasks
 import test_tabs { css }
 import server/scenarios { TestClient, becomes_true, wait }
+import ./account { UserName }
 import ./main { play }
-import ./sales { set_sales }
+import ./people { id_of }
+import ./sales { Line, set_sales }
 import ./scoring { score, scoring_call }
 import ./seasons { Details, Scene, draft_scene, scoring_scene, seen_season, wheat }
 import ./standings
@@ -106,6 +108,26 @@ test "the scores of a dealer who was taken off the season don't count" {
     cora.send(closing_call(cora, id))
     expect obligations(ann, id) == [50]
   })
+}
+
+test "a tie goes by the names when the sales were saved, however the lines were sent" {
+  play(() => {
+    Scene { cora, id, .. } = scoring_scene()
+    rename(cora, "ann", "Zed")
+    shown = cora.send(Server.sales.lines(id))
+    typed = shown.reversed().map(line => Line { ..line, machines: 7 })
+    _ = cora.send(Server.sales.save(id, calls.Edit.of(shown, typed)))
+    rename(cora, "bo", "Zoe")
+    cora.send(closing_call(cora, id))
+
+    // Each exact share of 50 is 16.67, so there are two credits left over.
+    expect cora.send(Server.standings.list(id)).map(dealer => "{dealer.name} {dealer.obligation}")
+      == ["Zoe 17", "cy 17", "Zed 16"]
+  })
+}
+
+fn rename(cora: TestClient, name: UserName, new_name: UserName) {
+  _ = cora.send(Server.people.rename(id_of(cora, name), calls.Edit.of(name, new_name)))
 }
 
 test "scores that race with the close are either counted or refused" {

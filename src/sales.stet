@@ -15,6 +15,12 @@ pub data Line { key dealer_id: Text, name: Text, machines: Machines? }
 
 // The form has a line for everyone who is in the season, or could be put in it.
 fn lines_for(db: State, season: Season, accounts: [Member]) -> List<Line> {
+  claim every j in 0..result.size {
+    every i in 0..j {
+      sort_name(db, result[i].dealer_id) <= sort_name(db, result[j].dealer_id)
+    }
+  }
+
   dealers = accounts.filter(member => {
     season.has_dealer(member.id)
       or (roles.with_rank(member.role) is :dealer and not member.disabled)
@@ -29,6 +35,10 @@ fn lines_for(db: State, season: Season, accounts: [Member]) -> List<Line> {
   lines.sorted_by(line => unicode.lower(line.name))
 }
 
+spec fn sort_name(db: State, dealer_id: Str) -> Text {
+  unicode.lower(account.name_of(db, dealer_id))
+}
+
 export query lines(staff: Staff, season_id: Text) -> List<Line> {
   db = database.state()
   lines_for(db, access.season_to_manage(db, staff, season_id), database.members().list().items)
@@ -41,6 +51,15 @@ export mutation save(
   season_id: Text,
   change: Edit<List<Line>>,
 ) -> List<Line> {
+  // The roster's order settles a tie in rounding, so it goes by name, whatever order was sent.
+  claim if succeeds {
+    db.seasons.row(season_id) is some(saved) and every j in 0..saved.roster.size {
+      every i in 0..j {
+        sort_name(old db, saved.roster[i].dealer_id) <= sort_name(old db, saved.roster[j].dealer_id)
+      }
+    }
+  }
+
   season = access.season_to_manage(db, staff, season_id)
   if season.stage is :closed(_) {
     fail calls.invalid("Scoring has closed, so the sales can't change.")
@@ -66,6 +85,22 @@ export mutation save(
 
 // Only the numbers are taken from what was typed, so a caller can't make up a dealer.
 fn roster_from(offered: [Line], typed: [Line]) -> Roster {
+  // Each dealer gets the number that was typed for them.
+  claim every entry in result {
+    any line in typed {
+      line.dealer_id == entry.dealer_id and line.machines == entry.machines
+    }
+  }
+
+  // They stay in the order that they were offered in.
+  claim every j in 0..result.size {
+    any later in 0..offered.size {
+      offered[later].dealer_id == result[j].dealer_id and every i in 0..j {
+        any earlier in 0..later { offered[earlier].dealer_id == result[i].dealer_id }
+      }
+    }
+  }
+
   entries = offered.filter_map(line => {
     machines = try typed.first_where(it => it.dealer_id == line.dealer_id)?.machines
     Entry { dealer_id: line.dealer_id, machines }
