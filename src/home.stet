@@ -23,7 +23,7 @@ export query cards(user: User, now: Now, db: State) -> List<Card> {
   seasons.reversed().map(((id, season)) => card_of(db, user, id, season, now))
 }
 
-fn card_of(db: State, user: User, id: Str, season: Season, now: Moment) -> Card {
+pub fn card_of(db: State, user: User, id: Str, season: Season, now: Moment) -> Card {
   // The first screen has the same figures for a dealer as their season's own screens do.
   claim result.overview.season.id == id
   claim match result.me {

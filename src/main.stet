@@ -14,12 +14,18 @@ import server/private_rows
 import server/saved_state
 import ./access
 import ./closing
+import ./nights
 import ./people
+import ./privacy
 import ./routes
+import ./scoring
 import ./state { database }
 
-// Nothing else can look inside a saved ballot. Closing returns nothing, and nor do the rules.
-claim never uses private_rows.read_as except [access.ballot, closing.close, state.State.rules]
+// Only these four exports can look inside a saved ballot, and privacy.stet proves that none of them
+// gives a hidden one away. The rules can too, but they return nothing.
+claim never uses private_rows.read_as except [access.ballot, closing.ballots_of, state.State.rules]
+claim never uses access.ballot except [nights.contributions, scoring.hand_in, scoring.mine]
+claim never uses closing.ballots_of except [closing.close]
 
 fn main() {
   system.private_file_modes()  // so that this machine's other users can't read what it saves

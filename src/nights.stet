@@ -93,10 +93,10 @@ export query contributions(
   season = access.season(db, user, season_id)
   check_night(season, date)
   position = time.days_between(season.terms.first_night, date)
-  everyone = season.roster.filter_map(entry => Contribution {
+  everyone = season.roster.map(entry => Contribution {
     dealer_id: entry.dealer_id,
     name: account.name_of(db, entry.dealer_id),
-    points: (try access.ballot(db, user, season_id, entry.dealer_id)).scores[position],
+    points: access.ballot(db, user, season_id, entry.dealer_id)?.scores[position] else 0,
   })
 
   everyone.filter(it => it.points > 0).sorted_by(it => -it.points)

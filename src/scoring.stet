@@ -51,6 +51,9 @@ export mutation hand_in(user: User, edit db: State, season_id: Text, change: Edi
       and db.ballots.differs_only_at(old db.ballots, (season_id, user.id))
   }
 
+  // They're saved nowhere else, where they wouldn't be private.
+  claim identical(db, State { ..old db, ballots: db.ballots })
+
   season = access.own_season(db, user, season_id)
   if season.stage is :draft { fail calls.invalid("Scoring hasn't been opened yet.") }
   if season.stage is :closed(_) {

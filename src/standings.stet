@@ -47,6 +47,7 @@ pub fn standings_of(db: State, user: User, season_id: Str, season: Season) -> Li
     dealer.id == season.roster[i].dealer_id
       and dealer.name == account.name_of(db, dealer.id)
       and dealer.is_me == (dealer.id == user.id)
+      and dealer.has_scored == (db.ballots.row((season_id, dealer.id)) is not none)
       and dealer.machines == season.roster[i].machines
       and dealer.obligation
         == if season.stage is :closed(settled) { settled.obligations[i] } else { 0 }

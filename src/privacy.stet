@@ -1,0 +1,156 @@
+// Proves that no reply or refusal depends on scores that its caller may not see. Each proof makes a
+// call, swaps a hidden ballot for another, and makes the call again. Nothing runs this code.
+//
+// Add a proof here for each export that the claims in main.stet let open a ballot.
+import calls { Edit, Seen }
+import time { Date }
+import server/backend { Now, Staff, Tx, User }
+import server/private_rows { Private }
+import ./closing
+import ./history
+import ./home
+import ./nights
+import ./roles { Role }
+import ./scoring { Sheet }
+import ./season { Ballot, Entry, Season }
+import ./seasons
+import ./standings
+import ./state { State }
+
+// Other scores, to put in place of those that a dealer has handed in.
+pub data Swap { season_id: Text, dealer_id: Text, ballot: Ballot }
+
+// This doesn't call access.stet, or a slip there would change the rule along with the code.
+fn Swap.is_hidden_from(self, user: User, db: State) -> Bool {
+  // It's no secret who has scored, so there has to be a ballot to replace.
+  if user.id == @dealer_id or not db.ballots.has((@season_id, @dealer_id)) { return false }
+  season = db.seasons.get(@season_id) else return true
+  is_outsider = user.role < Role.coordinator.rank() and not season.has_dealer(user.id)
+  season.stage is not :closed(_) or not season.has_dealer(@dealer_id) or is_outsider
+}
+
+fn Swap.apply(self, edit db: State) {
+  db.ballots.put((@season_id, @dealer_id), Private(@dealer_id, @ballot))
+}
+
+type Outcome<T, E> = replied(T) | refused(E)
+
+fn outcome<T: Owned, E: Owned>(call: fn() -> T fails E) -> Outcome<T, E> {
+  :replied(call() catch failure { return :refused(failure) })
+}
+
+// ## Queries
+
+fn is_unmoved<T: Owned, E: Owned>(
+  edit db: State,
+  user: User,
+  swap: Swap,
+  ask: fn(State) -> T fails E,
+) -> ProofOnly<Bool> {
+  if not swap.is_hidden_from(user, db) { return proof_only(true) }
+  before = outcome(() => ask(db))
+  swap.apply(edit db)
+  after = outcome(() => ask(db))
+  proof_only(identical(before, after))
+}
+
+pub fn own_scores(edit db: State, user: User, swap: Swap, id: Text) -> ProofOnly<Bool>
+    fails nothing {
+  claim result
+
+  is_unmoved(edit db, user, swap, it => scoring.mine(user, it, id))
+}
+
+pub fn contributions(
+  edit db: State,
+  user: User,
+  swap: Swap,
+  id: Text,
+  date: Date,
+) -> ProofOnly<Bool> fails nothing {
+  claim result by { cases id == swap.season_id }
+
+  is_unmoved(edit db, user, swap, it => nights.contributions(user, it, id, date))
+}
+
+pub fn calendar(edit db: State, user: User, swap: Swap, id: Text) -> ProofOnly<Bool> fails nothing {
+  claim result
+
+  is_unmoved(edit db, user, swap, it => nights.list(user, it, id))
+}
+
+pub fn dealers(edit db: State, user: User, swap: Swap, id: Text) -> ProofOnly<Bool> fails nothing {
+  claim result
+
+  is_unmoved(edit db, user, swap, it => standings.list(user, it, id))
+}
+
+pub fn overview(edit db: State, user: User, swap: Swap, now: Now, id: Text) -> ProofOnly<Bool>
+    fails nothing {
+  claim result
+
+  is_unmoved(edit db, user, swap, it => seasons.one(user, now, it, id))
+}
+
+pub fn activity(edit db: State, user: User, swap: Swap, id: Text, cursor: Text) -> ProofOnly<Bool>
+    fails nothing {
+  claim result
+
+  is_unmoved(edit db, user, swap, it => history.list(user, it, id, cursor))
+}
+
+// The prover can't follow `home.cards` through its list of seasons, so this is about each card.
+pub fn card(
+  edit db: State,
+  user: User,
+  swap: Swap,
+  now: Moment,
+  id: Text,
+  season: Season,
+) -> ProofOnly<Bool> fails nothing {
+  claim result
+
+  is_unmoved(edit db, user, swap, it => home.card_of(it, user, id, season, now))
+}
+
+// ## Mutations
+
+pub fn handing_in(
+  edit db: State,
+  user: User,
+  swap: Swap,
+  id: Text,
+  change: Edit<Sheet>,
+) -> ProofOnly<Bool> fails nothing {
+  claim result
+
+  if not swap.is_hidden_from(user, db) { return proof_only(true) }
+  var other = copy db
+
+  // allow(lost-edit): only the outcomes are compared
+  swap.apply(edit other)
+  one = outcome(() => scoring.hand_in(user, edit db, id, change))
+  two = outcome(() => scoring.hand_in(user, edit other, id, change))
+  proof_only(identical(one, two))
+}
+
+// A close that's refused tells the coordinator nothing about anyone's scores. The store's rules say
+// which ballots show in the credits of one that's accepted.
+pub fn closing_scoring(
+  edit db: State,
+  edit tx: Tx,
+  staff: Staff,
+  swap: Swap,
+  id: Text,
+  sales: Seen<List<Entry>>,
+) -> ProofOnly<Bool> fails nothing {
+  claim result
+
+  var other = copy db
+
+  // allow(lost-edit): only the outcomes are compared
+  swap.apply(edit other)
+  one = outcome(() => closing.close(staff, edit db, edit tx, id, sales))
+  two = outcome(() => closing.close(staff, edit other, edit tx, id, sales))
+  proof_only(identical(one, two))
+}
