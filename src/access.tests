@@ -9,7 +9,7 @@ import ./people { invited }
 import ./sales { set_sales }
 import ./scoring { score, scoring_call }
 import ./season { SeasonName }
-import ./seasons { Details, Scene, march, scoring_scene, seen_season, wheat }
+import ./seasons { Details, Scene, draft_scene, march, scoring_scene, seen_season, wheat }
 import ./nights
 
 // This fails if a dealer can see or change what's another's, or use what's only for coordinators.
@@ -20,6 +20,29 @@ test "each route keeps users apart" with scenarios {
     :shared("/_calls/account/join"),
     :shared("/_calls/reset/*"),
   ])
+}
+
+// The test above can't have a dealer try these two, since its set-up has to go on past them.
+test "only someone who is still a coordinator can open or close scoring" with scenarios {
+  play(() => {
+    (Scene { cora, ann, id, .. }, di) = (draft_scene(), joined("di"))
+    ((demoted, demoted_id), (gone, gone_id)) =
+      (invited("ed", :coordinator), invited("flo", :coordinator))
+    cora.send(Server.people.set_role(demoted_id, :dealer))
+    cora.send(Server.people.set_disabled(gone_id, true))
+    for call in [Server.seasons.open_scoring(seen_season(cora, id)), closing_call(cora, id)] {
+      for dealer in [copy ann, copy di, copy demoted] {
+        expect dealer.send(call) fails e and e.kind is :forbidden
+      }
+
+      for visitor in [copy gone, anonymous()] {
+        expect visitor.send(call) fails e and e.kind is :signed_out
+      }
+
+      // It only works once, so this also shows that none of those did.
+      cora.send(call)
+    }
+  })
 }
 
 // This plays a scene twice, changing only a secret, and fails if any route then sends an outsider
@@ -84,6 +107,9 @@ fn play_with_dealers(scene: fn()) {
 fn set_up_users(name: Str) -> Customer {
   (user, signed_out, admin) = (signed_in(name), signed_in(name), coordinator())
   expect signed_out.post("/_calls/sign_out", "").status() == 204
+
+  // The leaver comes first, so that they're there to try the calls below that only work once.
+  (leaver, leaver_id) = invited("left-{name}", :coordinator)
   id = admin.send(Server.seasons.create(Details {
     ..wheat(),
     name: SeasonName.of(name) else never,
@@ -96,7 +122,6 @@ fn set_up_users(name: Str) -> Customer {
   admin.send(closing_call(admin, id))
   user.send(claim_of(id, 20))
   _ = user.send(Server.nights.contributions(id, march(18)))
-  (leaver, leaver_id) = invited("left-{name}", :coordinator)
   Customer {
     people: [user],
     staff: [copy admin],
