@@ -1,15 +1,16 @@
 import server/access_test { Customer }
-import server/scenarios { anonymous }
+import server/scenarios { TestClient, anonymous }
 import server/two_worlds
 import ./account { coordinator, joined, signed_in }
 import ./claiming { claim_of }
 import ./closing { closing_call }
 import ./main { play }
 import ./people { invited }
+import ./privacy { try_a_night, try_coordinating }
 import ./sales { set_sales }
-import ./scoring { score, scoring_call }
+import ./scoring { score }
 import ./season { SeasonName }
-import ./seasons { Details, Scene, draft_scene, march, scoring_scene, seen_season, wheat }
+import ./seasons { Details, Scene, draft_scene, march, seen_season, wheat }
 import ./nights
 
 // This fails if a dealer can see or change what's another's, or use what's only for coordinators.
@@ -51,37 +52,20 @@ test "only a coordinator can tell what a dealer's email address is" with scenari
   set_time_limit(5m)
   two_worlds.run(play, worlds => {
     (admin, (bo, _)) = (coordinator(), invited("bo"))
+
+    // With a season to use, the calls on nights have something to answer.
+    id = open_season(admin, "bo")
+    score(bo, id, [100, 0, 0, 0, 0])
+    admin.send(closing_call(admin, id))
+    try_coordinating(admin, id)
     _ = worlds.secretly_either(
       owner: admin,
       outsiders: [bo, anonymous()],
       () => admin.post_call(Server.people.invite("Ann", "ann@example.com", :dealer)),
       () => admin.post_call(Server.people.invite("Ann", "amy@example.com", :dealer)),
     )
-  })
-}
 
-test "while scoring is open, nobody else can tell where a dealer's points are" with scenarios {
-  set_time_limit(5m)
-  two_worlds.run(play, worlds => {
-    Scene { cora, ann, bo, id, .. } = scoring_scene()
-    score(bo, id, [0, 50, 50, 0, 0])
-    outsiders = [copy cora, copy bo, anonymous()]
-    _ = worlds.secretly_either(
-      owner: ann,
-      outsiders: outsiders,
-      () => ann.post_call(scoring_call(ann, id, [100, 0, 0, 0, 0])),
-      () => ann.post_call(scoring_call(ann, id, [0, 10, 20, 30, 40])),
-    )
-
-    // The test can't make these calls up. A coordinator's close is left out, since it's meant to
-    // tell.
-    _ = bo.post_call(closing_call(cora, id))
-    for outsider in outsiders {
-      _ = outsider.post_call(Server.nights.contributions(id, march(18)))
-      _ = outsider.post_call(claim_of(id, 18))
-      _ = outsider.post_call(Server.claiming.give_back(id, march(18)))
-      _ = outsider.post_call(Server.claiming.set_wants_cover(id, march(18), true))
-    }
+    try_a_night(bo, id)
   })
 }
 
@@ -110,13 +94,7 @@ fn set_up_users(name: Str) -> Customer {
 
   // The leaver comes first, so that they're there to try the calls below that only work once.
   (leaver, leaver_id) = invited("left-{name}", :coordinator)
-  id = admin.send(Server.seasons.create(Details {
-    ..wheat(),
-    name: SeasonName.of(name) else never,
-  }))
-
-  set_sales(admin, id, [(name, 5)])
-  admin.send(Server.seasons.open_scoring(seen_season(admin, id)))
+  id = open_season(admin, name)
   _ = user.send(Server.seasons.one(id))
   score(user, id, [100, 0, 0, 0, 0])
   admin.send(closing_call(admin, id))
@@ -129,4 +107,16 @@ fn set_up_users(name: Str) -> Customer {
     refused: [(signed_out, "/_calls/account/me")],
     leavers: [(leaver, admin.new_call(Server.people.set_disabled(leaver_id, true)))],
   }
+}
+
+// Returns the id of a new season, whose only dealer has this name.
+fn open_season(admin: TestClient, name: Str) -> Text {
+  id = admin.send(Server.seasons.create(Details {
+    ..wheat(),
+    name: SeasonName.of(name) else never,
+  }))
+
+  set_sales(admin, id, [(name, 5)])
+  admin.send(Server.seasons.open_scoring(seen_season(admin, id)))
+  id
 }
