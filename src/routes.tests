@@ -1,0 +1,179 @@
+// Plays generated seasons through the real routes and on a plain model, which is written from
+// NOTES.md and shares no code with the server. This covers what lies between the proofs, such as
+// the clock and restarts.
+import calls { Seen }
+import server/scenarios { TestClient, kill, start, wait }
+import ./claiming { claim_of }
+import ./closing { closing_call }
+import ./main { play }
+import ./nights { Holder }
+import ./people { id_of }
+import ./sales { set_sales }
+import ./scoring { score }
+import ./season { Score }
+import ./seasons { Scene, march, scoring_scene }
+
+type Dealer = ann | bo | cy
+type Points = Int where 0 <= it <= 100
+type Sold = Int where 1 <= it <= 4  // so that there are often ties
+
+// A dealer who scores puts `points` on the 19th, and the rest on the 20th.
+data Start { points: Points?, sold: Sold }
+
+// With only two of the five nights in play, steps often meet on one.
+type Day = Int where 19 <= it <= 20
+
+// Days in March. The notice for those nights runs out after the 12th and the 13th.
+type Today = Int where 12 <= it <= 21
+
+type Step =
+  | claim_night(Dealer, Day)
+  | give_back(Dealer, Day)
+  | want_cover(Dealer, Day, Bool)
+  | assign(Dealer, Day)
+  | free(Day)
+  | skip_to(Today)
+  | restart
+
+type Steps = List<Step> where it.size <= 30
+
+data Held { by: Dealer, wants_cover: Bool = false }
+
+data Model {
+  dealers: List<Dealer>,
+  today: Int = 1,
+  held: Map<Int, Held> = Map(),  // by day
+  change_count: Int = 0,
+}
+
+fn Model.accepts(self, step: Step) -> Bool {
+  match step {
+    :claim_night(dealer, day) => @may_have(dealer, day) and day >= @today
+    :give_back(dealer, day) => @held.get(day)?.by == dealer and day - @today >= 7
+    :want_cover(dealer, day, _) => @held.get(day)?.by == dealer and day >= @today
+    :assign(dealer, day) => @may_have(dealer, day)
+    :free(day) => @held.has(day)
+    :skip_to(_) | :restart => true
+  }
+}
+
+fn Model.may_have(self, dealer: Dealer, day: Int) -> Bool {
+  if not @dealers.has(dealer) { return false }
+  held = @held.get(day) else return true
+  held.wants_cover and held.by != dealer
+}
+
+fn Model.apply(edit self, step: Step) {
+  before = copy @held
+  match step {
+    :claim_night(by, day) | :assign(by, day) => @held[day] = Held { by }
+    :want_cover(by, day, wants_cover) => @held[day] = Held { by, wants_cover }
+    :give_back(_, day) | :free(day) => _ = @held.swap_remove(day)
+    :skip_to(day) => @today = max(@today, day)
+    :restart => {}
+  }
+
+  if @held != before { @change_count += 1 }
+}
+
+// Hands the credits out one at a time, each to whoever is furthest below their exact share.
+fn shares_of(total: Int, sold: [Int]) -> List<Int> {
+  var owed = List.filled(sold.size, 0)
+  for _ in 0..total {
+    behind = List.filled_by(sold.size, i => total * sold[i] - owed[i] * sold.sum())
+    owed[behind.find(behind.max() else never) else never] += 1
+  }
+
+  owed
+}
+
+fn client_of(scene: Scene, dealer: Dealer) -> TestClient {
+  match dealer {
+    :ann => scene.ann
+    :bo => scene.bo
+    :cy => scene.cy
+  }
+}
+
+fn take_step(scene: Scene, step: Step, today: Int) {
+  Scene { cora, id, .. } = scene
+  match step {
+    :claim_night(dealer, day) => client_of(scene, dealer).send(claim_of(id, day))
+    :give_back(dealer, day) =>
+      client_of(scene, dealer).send(Server.claiming.give_back(id, march(day)))
+    :want_cover(dealer, day, is_wanted) =>
+      client_of(scene, dealer).send(Server.claiming.set_wants_cover(id, march(day), is_wanted))
+    :assign(dealer, day) =>
+      cora.send(Server.assigning.assign(id, march(day), id_of(cora, dealer.name)))
+    :free(day) => {
+      shown = cora.send(Server.nights.list(id))[day - 18].holder
+      seen = Seen.of(shown else Holder { id: "", name: "", wants_cover: false })
+      cora.send(Server.assigning.free(id, march(day), seen))
+    }
+    :skip_to(day) => wait(24h * max(0, day - today))
+    :restart => {
+      kill()
+      start([])
+    }
+  }
+}
+
+fn expect_to_match(scene: Scene, model: Model, credits: [Int], obligations: [Int]) {
+  Scene { cora, id, .. } = scene
+  listed = cora.send(Server.nights.list(id))
+  expect listed.map(night => night.credit) == credits
+  for i, night in listed {
+    held = model.held.get(18 + i)
+    expect night.date == march(18 + i) and night.holder?.name == held?.by.name
+    expect night.holder?.wants_cover == held?.wants_cover
+  }
+
+  dealers = cora.send(Server.standings.list(id))
+  expect dealers.map(dealer => dealer.obligation) == obligations
+  for i, dealer in model.dealers {
+    claimed = model.held.map((day, held) => if held.by == dealer { credits[day - 18] } else { 0 })
+    expect dealers[i].name == dealer.name and dealers[i].left == obligations[i] - claimed.sum()
+  }
+
+  open_nights = listed.filter(night => night.holder is none)
+  expect dealers.sum(dealer => dealer.left) == open_nights.sum(night => night.credit)
+  expect cora.send(Server.history.list(id, "")).lines.size == model.change_count
+}
+
+test "a whole season agrees with a plain model" (
+  starts: [Start; 3],
+  is_cy_taken_off: Bool,
+  first_day: Today,
+  steps: Steps,
+) with scenarios {
+  set_time_limit(2m)
+  play(() => {
+    scene = scoring_scene()
+    var model = Model { dealers: if is_cy_taken_off { [:ann, :bo] } else { [:ann, :bo, :cy] } }
+    var credits: List<Int> = [10, 10, 10, 10, 10]
+    for dealer in Dealer.all {
+      points = starts[Int(dealer)].points else continue
+      score(client_of(scene, dealer), scene.id, [0, points, 100 - points, 0, 0])
+      if model.dealers.has(dealer) {
+        credits[1] += points
+        credits[2] += 100 - points
+      }
+    }
+
+    sold = model.dealers.map(dealer => (dealer.name, Int(starts[Int(dealer)].sold)))
+    set_sales(scene.cora, scene.id, sold)
+    scene.cora.send(closing_call(scene.cora, scene.id))
+    obligations = shares_of(credits.sum(), sold.map(it => it.1))
+    expect_to_match(scene, model, credits, obligations)
+    for step in [Step.skip_to(first_day)] + steps {
+      if model.accepts(step) {
+        take_step(scene, step, model.today)
+        model.apply(step)
+      } else {
+        expect take_step(scene, step, model.today) fails e and e.kind is :invalid | :not_found
+      }
+
+      expect_to_match(scene, model, credits, obligations)
+    }
+  })
+}
