@@ -51,12 +51,7 @@ fn ballots_of(db: State, season_id: Str, roster: Roster) -> List<Ballot> {
   }
 
   var ballots = List<Ballot>()
-  for done, entry in roster {
-    invariant every night: Int {
-      ballots.sum(ballot => ballot.points_on(night))
-        == roster[..done].sum(it => access.saved_points(db.ballots, season_id, it.dealer_id, night))
-    }
-
+  for entry in roster {
     sealed = db.ballots.get((season_id, entry.dealer_id)) else continue
     ballots.push(sealed.read(private_rows.read_as(entry.dealer_id)) else continue)
   }

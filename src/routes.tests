@@ -10,7 +10,6 @@ import ./nights { Holder }
 import ./people { id_of }
 import ./sales { set_sales }
 import ./scoring { score }
-import ./season { Score }
 import ./seasons { Scene, march, scoring_scene }
 
 type Dealer = ann | bo | cy

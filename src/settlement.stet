@@ -92,6 +92,7 @@ fn apportion(total: Int, weights: [Int]) -> List<Int> {
       }
     }
 
+    // A credit is still to be given out, so someone is short, and nobody is rounded up twice.
     prove most > 0
     next = losses.find(most) else never
     shares[next] += 1

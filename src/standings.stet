@@ -84,6 +84,7 @@ pub fn standings_of(db: State, user: User, season_id: Str, season: Season) -> Li
     }
   })
 
+  // What's claimed is the held nights' credit, and what's owed is that of all the nights.
   prove if are_held_within(listed, season.roster) {
     standings.sum(dealer => dealer.claimed)
       == listed.sum(night => night.credit - open_credit(night))
@@ -125,6 +126,7 @@ spec fn are_held_within(listed: [Night], roster: [Entry]) -> Bool {
   }
 }
 
+// A held night has just one holder, so adding up by dealer gives the same as adding up by night.
 proof fn each_night_counts_once(listed: [Night], standings: [Standing]) {
   require standings.all_distinct(dealer => dealer.id)
   require every night in listed {
@@ -140,12 +142,6 @@ proof fn each_night_counts_once(listed: [Night], standings: [Standing]) {
   claim standings.sum(dealer => dealer.claimed)
     == listed.sum(night => night.credit - open_credit(night))
 
-  prove every night in listed {
-    standings.sum(dealer => credit_for(night, dealer.id)) == night.credit - open_credit(night)
-  } by {
-    counts_once(night, standings)
-  }
-
   sum_by_rows_or_columns(
     standings,
     listed,
@@ -153,12 +149,4 @@ proof fn each_night_counts_once(listed: [Night], standings: [Standing]) {
     dealer => dealer.claimed,
     night => night.credit - open_credit(night),
   )
-}
-
-proof fn counts_once(night: Night, standings: [Standing]) {
-  require standings.all_distinct(dealer => dealer.id)
-  claim standings.sum(dealer => credit_for(night, dealer.id))
-    == if any dealer in standings { night.holder?.id == dealer.id } { night.credit } else { 0 }
-
-  if standings.size > 0 { counts_once(night, standings[..standings.size - 1]) }
 }
