@@ -110,6 +110,17 @@ test "the scores of a dealer who was taken off the season don't count" {
   })
 }
 
+test "a dealer who is taken off and put back before the close keeps their scores" {
+  play(() => {
+    Scene { cora, bo, id, .. } = scoring_scene()
+    score(bo, id, [100, 0, 0, 0, 0])
+    set_sales(cora, id, [("ann", 50)])
+    set_sales(cora, id, [("ann", 50), ("bo", 25)])
+    cora.send(closing_call(cora, id))
+    expect obligations(bo, id) == [100, 50]
+  })
+}
+
 test "a tie goes by the names when the sales were saved, however the lines were sent" {
   play(() => {
     Scene { cora, id, .. } = scoring_scene()
