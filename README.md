@@ -14,30 +14,54 @@ Open http://127.0.0.1:8081 and sign in as that coordinator. Invite dealers under
     stet test --scripts    # runs the tests, some of which need Chromium or Python 3
 
 ## What's proved
-These are proved for every change that the server can make:
+**Of every change that the server can make.** These are also checked as each one is saved.
+- A night's credit is the base plus the points of exactly the dealers who are in the season when it closes.
+- The obligations add up exactly to the credit of all the nights, and each is less than one credit from the dealer's exact share. A leftover credit goes to whoever was rounded down the most, or to the earlier of two in the season's list.
 - Once scoring has closed, a season's credits, obligations and sales never change, and it's never reopened or deleted.
-- The obligations add up exactly to the credit of all the nights, and each is less than one credit from the dealer's exact share.
-- A claimed night never passes straight to another dealer unless its holder has asked for cover. Only its holder or a coordinator can free it, and only a closed season's dealers hold its nights.
-- Only a dealer sets their own scores, only while scoring is open, and they spend exactly the season's points.
+- A claimed night never passes straight to another dealer unless its holder has asked for cover, and nobody else can ask for them. Only its holder or a coordinator can free it, and it's then open to anyone.
+- Only a closed season's dealers hold its nights, and only a coordinator puts one in someone else's name. A dealer can't change a night that's over, or give one back inside the notice.
+- Only a dealer sets their own scores, only while scoring is open, and they spend exactly the season's points. A deleted season's scores go with it.
 - Only a coordinator changes a season, and its nights, points and base credit are fixed once scoring opens.
 
-These are proved of one function each:
-- `access.ballot` gives another dealer's scores only after the close, and only to that season's dealers and to coordinators. The compiler checks that nothing else opens a saved ballot, apart from closing and the store's rules.
-- `access.season` opens a season to coordinators, to its own dealers once scoring has opened, and to nobody else.
-- `settle` makes each credit the base plus the points on the ballots that it's given. That those were the right ballots is checked on every close, and isn't proved.
-- `check_claim` accepts a claim exactly when scoring has closed, and the night is in the season, isn't over, and is open or offered by another dealer. That the claim is then saved is only tested.
+**That scores stay hidden.** A ballot is hidden from everyone but its dealer until the close, and that includes a dealer who is also a coordinator. Afterward it's still hidden from dealers outside the season, and from everyone else too if its dealer was taken off.
+- Only four calls can open a ballot: a dealer's own sheet, handing in, a night's breakdown and closing. No reply or refusal of theirs changes when a hidden ballot does. An accepted close shows the season's ballots, as it's meant to.
+- The same goes for the calendar, the standings, a season's overview, the activity list and each card on the first screen. Other routes can't open a ballot, but they could compare a sealed one with a guess. That they don't is only tested.
 
-The proofs take Stet's store and its other libraries at their word.
+**That a valid request is accepted, and saved as it was sent.**
+- A claim is accepted exactly when it's from one of the season's dealers, scoring has closed, and the night is in the season, isn't over, and is open or offered by another dealer. It's saved in the claimer's name, and no other night changes.
+- Giving a night back and asking for cover have such claims too, with the 7 days of notice. Assigning and freeing change just the night that was named, but when those are accepted is only tested.
+- Scores are accepted exactly when they're from one of the season's dealers, scoring is open, their form is up to date, and they spend the points on the season's nights. They're saved as that dealer's, and nowhere else.
+- A close is accepted exactly when scoring is open and the coordinator was shown the current sales.
+- A season's dealers are saved in order of name, which is what settles a tie. Selling more never means owing less.
+
+**That the figures which people are sent are the saved ones.**
+- A season opens to coordinators, to its own dealers once scoring has opened, and to nobody else.
+- A dealer's sheet has their own scores. A night's breakdown has each dealer who put points on it, with their own points.
+- The calendar has each night once, with its saved credit and holder.
+- What a dealer has left is their saved obligation, less the credit of the nights that they hold. All that's left adds up to the credit of the nights that nobody holds, counting any that are over. A season's card gives a dealer the same figures.
+
+**Where the proofs stop.**
+- They take Stet's store and its other libraries at their word. That includes who signed in, that a coordinator's calls refuse anyone else, and when a form is out of date.
+- They're about calls that return, and don't rule out a panic. That saves nothing, and gets a 500.
+- They end at what a query returns, and say nothing of the page, of mail, or of how long a reply takes. Whoever can read the server's disk can read the scores.
+- They take it as given which night is tonight.
+- They're about this build's changes. Of the rows that another build saved, a start only checks that each night's holder is a dealer in its closed season.
+
+## What's only checked at run time
+- Only a coordinator sets someone else's name, and the activity list is only added to.
 
 ## What's only tested
-- That no reply gives away the scores before the close. A test plays one scene with two different ballots, and compares all that the others are sent. Whoever can read the server's disk can read the scores.
-- When a night is over, and the 7 days of notice for giving one back.
-- What each dealer has left to cover, who gets a credit that's left over from rounding, and that selling more never means owing less.
-- Everything on the page, the activity list, the mail, the downloads and the accounts.
+- That no route at all gives scores away. src/privacy.tests plays scenes with two different ballots, and compares all that the others are sent: during scoring, with a dealer who was made a coordinator, after a dealer was taken off, and from another season. It doesn't compare mail.
+- That a night is over at 6 the next morning, in the season's zone.
+- That the sales are saved as they were typed, and that a valid season can be set up and opened.
+- Everything on the page, what the activity list says, the mail, the downloads and the accounts.
+- Whole seasons against a plain model, in src/routes.tests.
 - Races, lost replies, crashes and restarts, in a simulation. test/largest_season.py also runs 366 nights and 30 dealers through the built server.
 
+`stet test` lists three things as "Not tested". Two are a dealer's tries at opening and closing scoring, which a scene in src/access.tests makes instead. The third is that the test of hidden email addresses doesn't try every combination of two queries' inputs.
+
 ## Finding your way
-- src/ is the server. Start with season.stet for the data, state.stet and rules.stet for what every change has to keep, access.stet for who may see what, and settlement.stet for the arithmetic.
+- src/ is the server. Start with season.stet for the data, state.stet and rules.stet for what every change has to keep, access.stet for who may see what, and settlement.stet for the arithmetic. privacy.stet has the proofs that scores stay hidden.
 - site/src/ is the page, which starts in app.stet. share/ has what both sides use.
 - The page uses Stet's look, data tables, dialogs, menus, toasts and combobox. It leaves widgets/tabs, because a season's tabs are links to screens with their own addresses. It leaves the data table's grid for the sales, because those are saved together as one form, which asks before overwriting another coordinator's edit.
 
