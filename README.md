@@ -24,18 +24,18 @@ Open http://127.0.0.1:8081 and sign in as that coordinator. Invite dealers under
 - Only a coordinator changes a season, and its nights, points and base credit are fixed once scoring opens.
 
 **That scores stay hidden.** A ballot is hidden from everyone but its dealer until the close, and that includes a dealer who is also a coordinator. Afterward it's still hidden from dealers outside the season, and from everyone else too if its dealer was taken off.
-- Only four calls can open a ballot: a dealer's own sheet, handing in, a night's breakdown and closing. No reply or refusal of theirs changes when a hidden ballot does. An accepted close shows the season's ballots, as it's meant to.
+- Apart from the store's rules, only four calls can open a ballot: a dealer's own sheet, handing in, a night's breakdown and closing. No reply or refusal of theirs changes when a hidden ballot does. An accepted close shows the season's ballots, as it's meant to.
 - The same goes for the calendar, the standings, a season's overview, the activity list and each card on the first screen. Other routes can't open a ballot, but they could compare a sealed one with a guess. That they don't is only tested.
 
 **That a valid request is accepted, and saved as it was sent.**
 - A claim is accepted exactly when it's from one of the season's dealers, scoring has closed, and the night is in the season, isn't over, and is open or offered by another dealer. It's saved in the claimer's name, and no other night changes.
 - Giving a night back and asking for cover have such claims too, with the 7 days of notice. Assigning and freeing change just the night that was named, but when those are accepted is only tested.
-- Scores are accepted exactly when they're from one of the season's dealers, scoring is open, their form is up to date, and they spend the points on the season's nights. They're saved as that dealer's, and nowhere else.
+- Scores are accepted exactly when they're from one of the season's dealers, scoring is open, their form is up to date, and they spend the points on the season's nights. They're saved as that dealer's, and none of the app's other rows change.
 - A close is accepted exactly when scoring is open and the coordinator was shown the current sales.
 - A season's dealers are saved in order of name, which is what settles a tie. Selling more never means owing less.
 
 **That the figures which people are sent are the saved ones.**
-- A season opens to coordinators, to its own dealers once scoring has opened, and to nobody else.
+- A season's overview, calendar and standings open to coordinators, to its own dealers once scoring has opened, and to nobody else. Nor can anyone else get its breakdowns or its activity list. That they can't get its card or its downloads is only tested.
 - A dealer's sheet has their own scores. A night's breakdown has each dealer who put points on it, with their own points.
 - The calendar has each night once, with its saved credit and holder.
 - What a dealer has left is their saved obligation, less the credit of the nights that they hold. All that's left adds up to the credit of the nights that nobody holds, counting any that are over. A season's card gives a dealer the same figures.
@@ -45,7 +45,7 @@ Open http://127.0.0.1:8081 and sign in as that coordinator. Invite dealers under
 - They're about calls that return, and don't rule out a panic. That saves nothing, and gets a 500.
 - They end at what a query returns, and say nothing of the page, of mail, or of how long a reply takes. Whoever can read the server's disk can read the scores.
 - They take it as given which night is tonight.
-- They're about this build's changes. Of the rows that another build saved, a start only checks that each night's holder is a dealer in its closed season.
+- They're about this build's changes. Of the rows that another build saved, the one rule that a start checks is that only a closed season's dealers hold its nights.
 
 ## What's only checked at run time
 - Only a coordinator sets someone else's name, and the activity list is only added to.

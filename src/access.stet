@@ -19,6 +19,11 @@ pub spec fn is_shown_to(user: User, season: Season) -> Bool {
     or (season.stage is not :draft and season.has_dealer(user.id))
 }
 
+// Whether there's such a season, and the user may see it.
+pub spec fn opens_to(db: State, user: User, season_id: Str) -> Bool {
+  db.seasons.row(season_id) is some(found) and is_shown_to(user, found)
+}
+
 // Returns each season that the user may see, with its id.
 pub fn seasons(db: State, user: User) -> List<(Text, Season)> {
   claim result == db.seasons.entries().filter(((_, season)) => is_shown_to(user, season))
@@ -28,7 +33,7 @@ pub fn seasons(db: State, user: User) -> List<(Text, Season)> {
 
 // A season that the user may not see is refused just as one that doesn't exist is.
 pub fn season(db: State, user: User, id: Str) -> Season {
-  claim succeeds == (db.seasons.row(id) is some(found) and is_shown_to(user, found))
+  claim succeeds == opens_to(db, user, id)
   claim if succeeds { db.seasons.row(id) == result }
 
   if db.seasons.get(id) is some(season) and may_see(user, season) { return season }

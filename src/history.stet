@@ -34,6 +34,8 @@ const page_size = 50
 
 // The latest change comes first.
 export query list(user: User, db: State, season_id: Text, cursor: Text) -> Page {
+  claim if succeeds { access.opens_to(db, user, season_id) }
+
   _ = access.season(db, user, season_id)
   page = db.history.all().under(season_id).reversed().page(cursor, page_size, ((_, id), event) => {
     (opening, ending) = describe(db, event)

@@ -55,6 +55,7 @@ pub fn check_night(season: Season, date: Date) {
 }
 
 export query list(user: User, db: State, season_id: Text) -> List<Night> {
+  claim succeeds == access.opens_to(db, user, season_id)
   claim if succeeds {
     db.seasons.row(season_id) is some(season) and result == nights_of(db, season_id, season)
   }
@@ -69,6 +70,8 @@ export query contributions(
   season_id: Text,
   date: Date,
 ) -> List<Contribution> {
+  claim if succeeds { access.opens_to(db, user, season_id) }
+
   // Each name is shown beside the points that this dealer put on this night.
   claim if succeeds {
     db.seasons.row(season_id) is some(season) and every line in result {

@@ -6,6 +6,7 @@ import calls { Edit, Seen }
 import time { Date }
 import server/backend { Now, Staff, Tx, User }
 import server/private_rows { Private }
+import ./access
 import ./closing
 import ./history
 import ./home
@@ -68,7 +69,10 @@ pub fn contributions(
   id: Text,
   date: Date,
 ) -> ProofOnly<Bool> fails nothing {
-  claim result by { cases id == swap.season_id }
+  claim result by {
+    cases access.opens_to(old db, user, id)
+    cases id == swap.season_id
+  }
 
   is_unmoved(edit db, user, swap, it => nights.contributions(user, it, id, date))
 }
@@ -80,7 +84,10 @@ pub fn calendar(edit db: State, user: User, swap: Swap, id: Text) -> ProofOnly<B
 }
 
 pub fn dealers(edit db: State, user: User, swap: Swap, id: Text) -> ProofOnly<Bool> fails nothing {
-  claim result
+  claim result by {
+    cases access.opens_to(old db, user, id)
+    cases id == swap.season_id
+  }
 
   is_unmoved(edit db, user, swap, it => standings.list(user, it, id))
 }

@@ -49,6 +49,8 @@ pub fn overview_of(user: User, id: Str, season: Season, now: Moment) -> Overview
 }
 
 export query one(user: User, now: Now, db: State, id: Text) -> Overview {
+  claim succeeds == access.opens_to(db, user, id)
+
   overview_of(user, id, access.season(db, user, id), now)
 }
 

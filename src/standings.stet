@@ -25,6 +25,7 @@ pub Standing is fields.Fields
 
 // These are in the roster's order.
 export query list(user: User, db: State, season_id: Text) -> List<Standing> {
+  claim succeeds == access.opens_to(db, user, season_id)
   claim if succeeds {
     db.seasons.row(season_id) is some(season)
       and result == standings_of(db, user, season_id, season)
