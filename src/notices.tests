@@ -1,4 +1,4 @@
-import server/scenarios { Checkpoint, checkpoint, wait }
+import server/scenarios { Checkpoint, checkpoint, set_peer, wait }
 import ./account { address_of, joined }
 import ./assigning { seen_holder }
 import ./claiming { claim_of }
@@ -63,5 +63,38 @@ test "a dealer is told when a coordinator gives them a night, or takes one" {
     expect subjects("ann", since) == ["Fri, Mar 19 is no longer yours"]
     cora.send(Server.assigning.free(id, march(19), seen_holder(cora, id, 19)))
     expect subjects("bo", since) == ["Fri, Mar 19 is yours", "Fri, Mar 19 is no longer yours"]
+  })
+}
+
+// ## When the relay is down
+
+test "a dealer who has been given a night again isn't then told that they've lost it" {
+  play(() => {
+    Scene { cora, ann, id, .. } = closed_scene()
+    ann.send(claim_of(id, 19))
+    wait(5s)
+    since = checkpoint()
+    set_peer("smtp", :down)
+    cora.send(Server.assigning.free(id, march(19), seen_holder(cora, id, 19)))
+    wait(20m)
+    set_peer("smtp", :ok)
+    cora.send(Server.assigning.assign(id, march(19), id_of(cora, "ann")))
+    wait(1h)
+    expect subjects("ann", since) == ["Fri, Mar 19 is yours"]
+  })
+}
+
+test "a dealer isn't asked to score once it has closed, or once they're off the season" {
+  play(() => {
+    Scene { cora, id, .. } = draft_scene()
+    since = checkpoint()
+    set_peer("smtp", :down)
+    cora.send(Server.seasons.open_scoring(seen_season(cora, id)))
+    set_sales(cora, id, [("ann", 50)])
+    cora.send(closing_call(cora, id))
+    set_peer("smtp", :ok)
+    wait(1h)
+    expect subjects("ann", since) == ["Claim your nights for Wheat"]
+    expect subjects("bo", since).is_empty()
   })
 }
