@@ -1,4 +1,4 @@
-import server/scenarios { Checkpoint, checkpoint, set_peer, wait }
+import server/scenarios { Checkpoint, TestClient, checkpoint, set_peer, wait }
 import ./account { address_of, joined }
 import ./assigning { seen_holder }
 import ./claiming { claim_of }
@@ -96,5 +96,93 @@ test "a dealer isn't asked to score once it has closed, or once they're off the 
     wait(1h)
     expect subjects("ann", since) == ["Claim your nights for Wheat"]
     expect subjects("bo", since).is_empty()
+  })
+}
+
+type Rival = ann | bo
+
+type Minutes = Int where 0 <= it <= 12  // The longest wait between two tries is ten.
+
+// In each turn the rival gets the 19th, or loses it if it's theirs.
+data Turn { is_relay_up: Bool, rival: Rival, is_by_coordinator: Bool, then_wait: Minutes }
+
+fn take_turn(scene: Scene, turn: Turn, holder: Rival?) {
+  Scene { cora, id, .. } = scene
+  if holder is some(other) and other != turn.rival {
+    client_of(scene, other).send(Server.claiming.set_wants_cover(id, march(19), true))
+  }
+
+  dealer = client_of(scene, turn.rival)
+  match (turn.is_by_coordinator, holder == turn.rival) {
+    (false, false) => dealer.send(claim_of(id, 19))
+    (false, true) => dealer.send(Server.claiming.give_back(id, march(19)))
+    (true, false) => cora.send(Server.assigning.assign(id, march(19), id_of(cora, turn.rival.name)))
+    (true, true) => cora.send(Server.assigning.free(id, march(19), seen_holder(cora, id, 19)))
+  }
+}
+
+fn client_of(scene: Scene, rival: Rival) -> TestClient {
+  if rival is :ann { scene.ann } else { scene.bo }
+}
+
+fn the_truth(rival: Rival, holder: Rival?) -> Text {
+  if holder == rival { "Fri, Mar 19 is yours" } else { "Fri, Mar 19 is no longer yours" }
+}
+
+// Lets time pass, and checks that all the mail that arrives meanwhile is true.
+fn expect_true_mail(holder: Rival?, time: Duration) {
+  wait(1s)  // for a mail that was already on its way
+  since = checkpoint()
+  wait(time)
+  for rival in Rival.all {
+    for sent in since.outgoing_calls("MAIL {address_of(rival.name)}") {
+      expect sent.body.lines()[0] == the_truth(rival, holder)
+        or (holder is some(asker) and sent.contains("{asker.name} is asking for cover."))
+    }
+  }
+}
+
+test "whenever the relay works, its mail is true, and a dealer's last one has their news" (
+  turns: [Turn; 8],
+) {
+  set_time_limit(2m)
+  play(() => {
+    scene = closed_scene()
+    wait(5s)
+    since = checkpoint()
+    var holder: Rival? = none
+    var has_news = Map<Rival, Bool>()  // whether someone else last gave them the night, or took it
+    for turn in turns {
+      set_peer("smtp", if turn.is_relay_up { :ok } else { :down }, optional: true)
+      take_turn(scene, turn, holder)
+      if holder is some(loser) { has_news[loser] = true }
+      has_news[turn.rival] = turn.is_by_coordinator
+      holder = if holder == turn.rival { none } else { some(turn.rival) }
+      expect_true_mail(holder, 1m * turn.then_wait)
+    }
+
+    set_peer("smtp", :ok, optional: true)
+    expect_true_mail(holder, 1h)
+    for rival in Rival.all {
+      if has_news.get(rival) != true { continue }
+      expect subjects(rival.name, since).last_where(subject => subject.ends_with("yours"))
+        == the_truth(rival, holder)
+    }
+  })
+}
+
+// Otherwise a slow mail could be overtaken by the one that corrects it.
+test "a dealer is sent one mail at a time" {
+  play(() => {
+    Scene { cora, id, .. } = closed_scene()
+    wait(5s)
+    since = checkpoint()
+    set_peer("smtp", :slow(10s))
+    cora.send(Server.assigning.assign(id, march(19), id_of(cora, "ann")))
+    wait(1s)
+    cora.send(Server.assigning.free(id, march(19), seen_holder(cora, id, 19)))
+    wait(5m)
+    [given, taken] = since.outgoing_calls("MAIL ann@example.com") else panic("two were due")
+    expect taken.contains("no longer yours") and taken.at - given.at >= 10_000
   })
 }
