@@ -6,7 +6,7 @@ import ../share/terms { days_of_notice, has_notice }
 import ./access
 import ./account
 import ./history
-import ./nights { check_night }
+import ./nights { check_night, Holder }
 import ./notices
 import ./season { Duty, Season }
 import ./state { State }
@@ -110,7 +110,7 @@ export mutation set_wants_cover(
 
   // Only the first request is mailed, so a dealer who wavers doesn't flood the others.
   if not wants_cover or history.has_asked_for_cover(db, season_id, date, user.id) { return }
-  asker = account.name_of(db, user.id)
+  asker = Holder { id: user.id, name: account.name_of(db, user.id), wants_cover }
   for entry in season.roster {
     if entry.dealer_id != user.id {
       notices.cover_is_wanted(edit tx, entry.dealer_id, season_id, date, asker)

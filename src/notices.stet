@@ -9,13 +9,40 @@ import server/backend { Tx }
 import server/jobs
 import server/mail
 import ./mail_settings { Mailer }
+import ./nights { Holder }
 import ./season { Season }
-import ./state { database }
+import ./state { database, State }
 
 // The address is looked up at each try, so a dealer who has been disabled gets no more mail.
-data Notice { dealer_id: Text, season_id: Text, subject: Text, text: Text }
+data Notice {
+  dealer_id: Text,
+  season_id: Text,
+  subject: Text,
+  text: Text,
+  premise: Premise? = none,
+}
 
 Notice is Json { is_saved = true }
+
+// What a notice takes for granted about its dealer. Tries can be days late and in any order, so
+// each one tests this again. A notice with no premise stays true for good.
+type Premise = may_score | holds(Date) | has_lost(Date) | could_cover(night: Date, asker_id: Text)
+
+Premise is Json
+
+fn Notice.is_still_true(self, db: State, now: Moment) -> Bool {
+  premise = @premise else return true
+  season = db.seasons.get(@season_id) else return false
+  match premise {
+    :may_score => season.stage is :scoring and season.has_dealer(@dealer_id)
+    :holds(night) => db.duties.get((@season_id, night))?.dealer_id == @dealer_id
+    :has_lost(night) => db.duties.get((@season_id, night))?.dealer_id != @dealer_id
+
+    // It still goes if the request has been taken back, since a second one wouldn't be mailed.
+    :could_cover(night, asker_id) =>
+      db.duties.get((@season_id, night))?.dealer_id == asker_id and night >= season.tonight(now)
+  }
+}
 
 data Notices {}
 
@@ -24,47 +51,55 @@ Notices is jobs.Queue {
   Value = Notice
 }
 
-fn queue(edit tx: Tx, dealer_id: Str, season_id: Str, subject: Str, text: Str) {
-  Notices {}.add(edit tx, season_id, Notice { dealer_id, season_id, subject, text })
-}
+fn queue(edit tx: Tx, notice: Notice) { Notices {}.add(edit tx, notice.dealer_id, notice) }
 
 fn day(date: Date) -> Text { zone.format("%a, %b %-d", date.start_of_day()) }
 
 pub fn scoring_is_open(edit tx: Tx, dealer_id: Str, season_id: Str, season: Season) {
+  subject = "Scoring is open for {season.name}"
   text = "Spread your {season.terms.points} points over the nights that you'd least like to work."
-  queue(edit tx, dealer_id, season_id, "Scoring is open for {season.name}", text)
+  queue(edit tx, Notice { dealer_id, season_id, subject, text, premise: :may_score })
 }
 
 pub fn claiming_is_open(edit tx: Tx, dealer_id: Str, season_id: Str, season: Season, owed: Int) {
+  subject = "Claim your nights for {season.name}"
   text =
     "You owe {owed.with_noun("credit", "credits")}. Each night goes to whoever claims it first."
-  queue(edit tx, dealer_id, season_id, "Claim your nights for {season.name}", text)
+  queue(edit tx, Notice { dealer_id, season_id, subject, text })
 }
 
-pub fn cover_is_wanted(edit tx: Tx, dealer_id: Str, season_id: Str, date: Date, asker: Str) {
-  text = "{asker} is asking for cover. Whoever takes the night gets its credit."
-  queue(edit tx, dealer_id, season_id, "Can you cover {day(date)}?", text)
+pub fn cover_is_wanted(edit tx: Tx, dealer_id: Str, season_id: Str, date: Date, asker: Holder) {
+  subject = "Can you cover {day(date)}?"
+  text = "{asker.name} is asking for cover. Whoever takes the night gets its credit."
+  premise = Premise.could_cover(date, asker.id)
+  queue(edit tx, Notice { dealer_id, season_id, subject, text, premise })
 }
 
 pub fn night_is_assigned(edit tx: Tx, dealer_id: Str, season_id: Str, date: Date) {
+  subject = "{day(date)} is yours"
   text = "The coordinator has put this night in your name."
-  queue(edit tx, dealer_id, season_id, "{day(date)} is yours", text)
+  queue(edit tx, Notice { dealer_id, season_id, subject, text, premise: :holds(date) })
 }
 
 pub fn night_is_gone(edit tx: Tx, dealer_id: Str, season_id: Str, date: Date, reason: Str) {
+  subject = "{day(date)} is no longer yours"
   text = "{reason} Its credit no longer counts toward what you owe."
-  queue(edit tx, dealer_id, season_id, "{day(date)} is no longer yours", text)
+  queue(edit tx, Notice { dealer_id, season_id, subject, text, premise: :has_lost(date) })
 }
 
 // Sends the notices until the server stops. account_mail logs what's wrong with the settings.
 pub fn send_all() {
   (mailer, site_url) = (mail_settings.mailer(), mail_settings.site_url()) catch _ { return }
-  Notices {}.run_calls(database, :one_peer, job => send(mailer, site_url, job))
+
+  // Each dealer's go one at a time, so that a slow mail isn't overtaken by the one that corrects
+  // it.
+  in_turn = jobs.Options { max_concurrent_per_owner: 1 }
+  Notices {}.run_calls(database, :one_peer, job => send(mailer, site_url, job), options: in_turn)
 }
 
 fn send(mailer: Mailer, site_url: Href, job: jobs.Job<Notice>) {
   dealer = database.members().get(job.value.dealer_id) else return
-  if dealer.disabled { return }
+  if dealer.disabled or not job.value.is_still_true(database.state(), Clock.now()) { return }
   address = smtp.Address.parse_international(dealer.name)
     else fail jobs.give_up(error.other("a dealer's address can't be mailed"))
 

@@ -99,6 +99,42 @@ test "a dealer isn't asked to score once it has closed, or once they're off the 
   })
 }
 
+test "held-up mail about scoring only goes to those who can still score" {
+  play(() => {
+    Scene { cora, id, .. } = draft_scene()
+    since = checkpoint()
+    set_peer("smtp", :down)
+    cora.send(Server.seasons.open_scoring(seen_season(cora, id)))
+    set_sales(cora, id, [("ann", 50)])
+    is_deleted = each(false, true)
+    if is_deleted { cora.send(Server.seasons.delete(seen_season(cora, id))) }
+    set_peer("smtp", :ok)
+    wait(1h)
+    expect subjects("ann", since).size == if is_deleted { 0 } else { 1 }
+    expect subjects("bo", since).is_empty()
+  })
+}
+
+test "a held-up call for cover outlasts a change of mind, but not its night" {
+  play(() => {
+    Scene { ann, id, .. } = closed_scene()
+    for day in [18, 19] { ann.send(claim_of(id, day)) }
+    wait(24h * 17)  // It's now the morning of the 18th.
+    since = checkpoint()
+    set_peer("smtp", :down)
+    for day in [18, 19] {
+      ann.send(Server.claiming.set_wants_cover(id, march(day), true))
+    }
+
+    ann.send(Server.claiming.set_wants_cover(id, march(19), false))
+    wait(24h)
+    ann.send(Server.claiming.set_wants_cover(id, march(19), true))
+    set_peer("smtp", :ok)
+    wait(1h)
+    expect subjects("bo", since) == ["Can you cover Fri, Mar 19?"]
+  })
+}
+
 type Rival = ann | bo
 
 type Minutes = Int where 0 <= it <= 12  // The longest wait between two tries is ten.
