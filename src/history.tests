@@ -55,3 +55,15 @@ test "the second page starts where the first one ends" {
     expect tab.texts(css(".activity p")) == ["bo claimed Thu, Mar 18"]
   })
 }
+
+test "a dealer can't bury the list by claiming a night and giving it back over and over" {
+  play(() => {
+    Scene { ann, id, .. } = closed_scene()
+    for _ in 0..50 {
+      ann.send(claim_of(id, 20))
+      ann.send(Server.claiming.give_back(id, march(20)))
+    }
+
+    expect ann.send(claim_of(id, 20)) fails e and e.kind is :invalid
+  })
+}
