@@ -7,6 +7,10 @@ import ./account
 import ./season { Duty, Event }
 import ./state { State }
 
+// How often one dealer may change one night. Nothing is ever removed from the history, so without
+// a limit one account could fill the server. Nobody who is only changing their mind comes near it.
+pub const max_changes = 100
+
 // The store calls this in every change, so no mutation can forget to.
 pub fn record_changes(before: State, edit after: State, edit tx: saved_state.Tx) {
   var events = List<(Text, Event)>()

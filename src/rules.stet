@@ -3,6 +3,7 @@
 import server/private_rows
 import ../share/terms { has_notice }
 import ./access
+import ./history { max_changes }
 import ./season { Roster, Score, Season }
 import ./settlement
 import ./state { Ballots, State }
@@ -167,5 +168,13 @@ pub fn duties_change_in_time(before: State, after: State, now: Moment) -> Bool {
     season = after.seasons.get(season_id) else return false
     tonight = season.tonight(now)
     date >= tonight and (new_duty is not none or has_notice(date, tonight))
+  })
+}
+
+pub fn history_is_bounded(before: State, after: State) -> Bool {
+  after.history.all_changes(before.history, ((season_id, _), _, new_event) => {
+    event = new_event else return true
+    after.history.count_by(it => it.by_author, (season_id, event.night, event.user_id))
+      <= max_changes
   })
 }

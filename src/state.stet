@@ -27,10 +27,19 @@ pub type State {
   pub duties: store.Table<(Text, Date), Duty> = store.Table(),
 
   // By season, and then in the order that they happened.
-  pub history: store.Table<(Text, Text), Event> = store.Table(),
+  pub history: store.Table<(Text, Text), Event, store.InMemory, EventIndexes> = store.Table(),
 }
 
 pub State is store.Tables
+
+// `by_author` is the season, the night and whoever changed it.
+pub data EventIndexes { by_author: store.Index<(Text, Date, Text)> }
+
+pub EventIndexes is store.Indexes<(Text, Text), Event> {
+  fn add_keys(edit self, key: (Text, Text), event: Event) {
+    @by_author.add((key.0, event.night, event.user_id))
+  }
+}
 
 pub const database = saved_state.Database<State>.new()
 
@@ -140,6 +149,10 @@ pub State is saved_state.Stored {
     proved require kept_in_time
 
     tx.guard_rule("the history is only added to", events.all_old_rows(before.history, _ => false))
+    tx.guard_rule(
+      "a dealer only changes a night so many times",
+      rules.history_is_bounded(before, after) or is_coordinator,
+    )
   }
 
   // This runs after every change too, and on all the rows when another build may have saved them.

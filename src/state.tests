@@ -225,3 +225,16 @@ test "the history is only added to" {
   before.history.put(("wheat", "1"), event)
   expect not is_allowed(before, "cora", db => db.history.remove(("wheat", "1")))
 }
+
+// Returns whether the rules let `user_id` be listed this many times for one night.
+fn may_be_listed(user_id: Str, times: Int) -> Bool {
+  event = Event { at: Moment.epoch(), user_id, night: march(20), was: none, now: none }
+  is_allowed(with_wheat(closed()), user_id, db => {
+    for i in 0..times { db.history.put(("wheat", "{i}"), event) }
+  })
+}
+
+test "a dealer only changes a night so many times" {
+  expect may_be_listed("ann", 100) and not may_be_listed("ann", 101)
+  expect may_be_listed("cora", 101)
+}
