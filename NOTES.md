@@ -37,7 +37,7 @@ The brief leaves these open. Each says what the app does today.
 - Credits that are left over from rounding go to the dealers who were rounded down the most. In a tie, the one whose name came first when the sales were saved gets it.
 - A dealer can give a night back until 7 days before it. After that they can ask for cover, and the night stays theirs until another dealer takes it.
 - A dealer can't change a night that's over. A coordinator can, to record who really worked it.
-- Every change to who holds a night is listed for everyone in the season to see.
+- Every change to who holds a night is listed for everyone in the season to see. So that nobody can flood that list, a dealer can change one night at most 100 times. A coordinator can still assign or free it.
 - Dealers get an email when scoring opens to them, when it closes, when a coordinator gives them a night, and when one of theirs is freed or taken over. The first time that a dealer asks for cover on a night, the others get one too.
 - Mail that has been held up is dropped if it's no longer true. A call for cover still goes if the request was only taken back, since a second one isn't mailed.
 - A coordinator can't give an account a name that another one has. An invitation can't be withdrawn while its dealer is in a season.

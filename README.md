@@ -28,8 +28,8 @@ Open http://127.0.0.1:8081 and sign in as that coordinator. Invite dealers under
 - The same goes for the calendar, the standings, a season's overview, the activity list and each card on the first screen. Other routes can't open a ballot, but they could compare a sealed one with a guess. That they don't is only tested.
 
 **That a valid request is accepted, and saved as it was sent.**
-- A claim is accepted exactly when it's from one of the season's dealers, scoring has closed, and the night is in the season, isn't over, and is open or offered by another dealer. It's saved in the claimer's name, and no other night changes.
-- Giving a night back and asking for cover have such claims too, with the 7 days of notice. Assigning and freeing change just the night that was named, but when those are accepted is only tested.
+- A claim is accepted exactly when it's from one of the season's dealers, scoring has closed, and the night is in the season, isn't over, and is open or offered by another dealer, unless they've already changed that night 100 times. It's saved in the claimer's name, and no other night changes.
+- Giving a night back and asking for cover have such claims too, with the 7 days of notice and the same limit. Assigning and freeing change just the night that was named, but when those are accepted is only tested.
 - Scores are accepted exactly when they're from one of the season's dealers, scoring is open, their form is up to date, and they spend the points on the season's nights. They're saved as that dealer's, and none of the app's other rows change.
 - A close is accepted exactly when scoring is open and the coordinator was shown the current sales.
 - A season's dealers are saved in order of name, which is what settles a tie. Selling more never means owing less.
@@ -48,7 +48,8 @@ Open http://127.0.0.1:8081 and sign in as that coordinator. Invite dealers under
 - They're about this build's changes. Of the rows that another build saved, the one rule that a start checks is that only a closed season's dealers hold its nights.
 
 ## What's only checked at run time
-- Only a coordinator sets someone else's name, and the activity list is only added to.
+- Only a coordinator sets someone else's name.
+- The activity list is only added to, and a dealer adds at most 100 lines to it for one night.
 
 ## What's only tested
 - That no route at all gives scores away. src/privacy.tests plays scenes with two different ballots, and compares all that the others are sent: during scoring, with a dealer who was made a coordinator, after a dealer was taken off, and from another season. It doesn't compare mail.

@@ -21,6 +21,7 @@ export mutation claim_night(user: User, edit db: State, edit tx: Tx, season_id: 
       and found.stage is :closed(_)
       and found.terms.first_night <= date <= found.terms.last_night
       and date >= found.tonight(tx.now)
+      and history.has_changes_left(old db, season_id, date, user.id)
       and match old db.duties.row((season_id, date)) {
         some(duty) => duty.wants_cover and duty.dealer_id != user.id
         none => true
@@ -34,6 +35,7 @@ export mutation claim_night(user: User, edit db: State, edit tx: Tx, season_id: 
 
   season = access.own_season(db, user, season_id)
   check_claim(db, season_id, season, date, user.id, tonight: season.tonight(tx.now))
+  history.check_changes_left(db, season_id, date, user.id)
   if db.duties.get((season_id, date)) is some(offered) {
     reason = "{account.name_of(db, user.id)} has taken it over."
     notices.night_is_gone(edit tx, offered.dealer_id, season_id, date, reason)
@@ -65,6 +67,7 @@ export mutation give_back(user: User, edit db: State, edit tx: Tx, season_id: Te
       and found.has_dealer(user.id)
       and access.is_shown_to(user, found)
       and old db.duties.row((season_id, date))?.dealer_id == user.id
+      and history.has_changes_left(old db, season_id, date, user.id)
       and time.days_between(found.tonight(tx.now), date) >= 7)
 
   claim if succeeds {
@@ -79,6 +82,7 @@ export mutation give_back(user: User, edit db: State, edit tx: Tx, season_id: Te
     fail calls.invalid("That night is less than {days_of_notice} days away. Ask for cover instead.")
   }
 
+  history.check_changes_left(db, season_id, date, user.id)
   db.duties.remove((season_id, date))
 }
 
@@ -96,6 +100,7 @@ export mutation set_wants_cover(
       and found.stage is :closed(_)
       and found.terms.first_night <= date <= found.terms.last_night
       and date >= found.tonight(tx.now)
+      and history.has_changes_left(old db, season_id, date, user.id)
       and old db.duties.row((season_id, date))?.dealer_id == user.id)
 
   claim if succeeds {
@@ -106,6 +111,7 @@ export mutation set_wants_cover(
   season = access.own_season(db, user, season_id)
   check_night(season, date)
   check_held(db, season_id, date, user.id, tonight: season.tonight(tx.now))
+  history.check_changes_left(db, season_id, date, user.id)
   db.duties.put((season_id, date), Duty { dealer_id: user.id, wants_cover })
 
   // Only the first request is mailed, so a dealer who wavers doesn't flood the others.

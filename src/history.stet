@@ -1,4 +1,5 @@
 // The record of every change to who holds a night.
+import calls
 import time { Date }
 import server/backend { User }
 import server/saved_state
@@ -23,9 +24,20 @@ pub fn record_changes(before: State, edit after: State, edit tx: saved_state.Tx)
 }
 
 pub fn has_asked_for_cover(db: State, season_id: Str, night: Date, dealer_id: Str) -> Bool {
-  db.history.all().under(season_id).values().any(event => {
-    event.night == night and event.now == Duty { dealer_id, wants_cover: true }
-  })
+  own_changes = db.history.all_with_key(it => it.by_author, (season_id, night, dealer_id))
+  own_changes.values().any(event => event.now == Duty { dealer_id, wants_cover: true })
+}
+
+pub spec fn has_changes_left(db: State, season_id: Str, night: Date, dealer_id: Str) -> Bool {
+  db.history.rows_with(it => it.by_author, (season_id, night, dealer_id)).size() < 100
+}
+
+pub fn check_changes_left(db: State, season_id: Str, night: Date, dealer_id: Str) {
+  claim succeeds == has_changes_left(db, season_id, night, dealer_id)
+
+  if db.history.count_by(it => it.by_author, (season_id, night, dealer_id)) >= max_changes {
+    fail calls.invalid("You've changed that night {max_changes} times. Ask the coordinator.")
+  }
 }
 
 // A page puts the night's date between `opening` and `ending`, as the reader writes dates.

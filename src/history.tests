@@ -1,7 +1,7 @@
 import test_tabs { css }
 import server/scenarios { wait }
 import ./assigning { seen_holder }
-import ./claiming { claim_of }
+import ./claiming { claim_of, holders }
 import ./closing { closed_scene }
 import ./main { play }
 import ./people { id_of }
@@ -65,5 +65,30 @@ test "a dealer can't bury the list by claiming a night and giving it back over a
     }
 
     expect ann.send(claim_of(id, 20)) fails e and e.kind is :invalid
+  })
+}
+
+test "a dealer at the limit keeps the night, and it stops nobody else, nor their other nights" {
+  play(() => {
+    Scene { cora, ann, bo, id, .. } = closed_scene()
+    ann.send(claim_of(id, 20))
+    for i in 1..100 {
+      ann.send(Server.claiming.set_wants_cover(id, march(20), i % 2 == 1))
+    }
+
+    for call in [
+      Server.claiming.set_wants_cover(id, march(20), false),
+      Server.claiming.give_back(id, march(20)),
+    ] {
+      expect ann.send(call) fails e
+        and e.message == "You've changed that night 100 times. Ask the coordinator."
+    }
+
+    expect holders(bo, id) == ["", "", "ann", "", ""]
+    ann.send(claim_of(id, 21))
+    bo.send(claim_of(id, 20))
+    cora.send(Server.assigning.free(id, march(20), seen_holder(cora, id, 20)))
+    cora.send(Server.assigning.assign(id, march(20), id_of(cora, "ann")))
+    expect holders(bo, id) == ["", "", "ann", "ann", ""]
   })
 }

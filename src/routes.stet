@@ -19,7 +19,7 @@ import ./seasons
 import ./standings
 import ./state { database }
 
-// To keep one user from filling the server, add `calls_per_tenant` (`stet doc OVERLOAD`).
+// Nothing limits how fast an account may call. To do that, add `calls_per_tenant_per_second`.
 pub fn config() -> http.Config {
   http.Config {
     logged_params: ["id"],  // The log shows each mutation's id, so it mustn't be a secret.
