@@ -144,3 +144,20 @@ test "once scoring is open, a season can be renamed or deleted, but its terms ar
     expect tab.address() == "/" and tab.is_visible("No seasons yet")
   })
 }
+
+test "a note can still be saved if scoring opens while the base credit is being changed"
+    with test_tabs {
+  set_time_limit(2m)
+  play(() => {
+    Scene { cora, id, .. } = draft_scene()
+    tab = cora.open_tab("/seasons/{id}/settings")
+    tab.type("Base credit", "50")
+    tab.type("Note to dealers", "Scores by Friday, please.")
+    cora.send(Server.seasons.open_scoring(seen_season(cora, id)))
+    wait(3s)
+    expect tab.is_disabled("Base credit") and tab.value("Base credit") == "10"
+    tab.click("Save")
+    expect cora.send(Server.seasons.one(id)).season.details
+      == Details { ..wheat(), note: "Scores by Friday, please." }
+  })
+}
