@@ -161,3 +161,38 @@ test "a note can still be saved if scoring opens while the base credit is being 
       == Details { ..wheat(), note: "Scores by Friday, please." }
   })
 }
+
+const term_labels = [
+  "First night",
+  "Last night",
+  "Time zone",
+  "Points for each dealer",
+  "Base credit",
+]
+
+test "whatever was typed in them, fixed terms show what's saved and don't hold up a save"
+    with test_tabs {
+  set_time_limit(5m)
+  play(() => {
+    Scene { cora, id, .. } = draft_scene()
+    tab = cora.open_tab("/seasons/{id}/settings")
+    saved = term_labels.map(label => tab.value(label))
+    typed = each(
+      ["2027-03-19", "2027-03-25", "America/Chicago", "200", "50"],
+      ["2027-03-19", "2027-03-02", "Prairie", "lots", "0"],
+      ["", "", "", "", ""],
+    )
+
+    for i, label in term_labels { tab.type(label, typed[i]) }
+    is_away = each(false, true)
+    if is_away { tab.click("Nights") }
+    cora.send(Server.seasons.open_scoring(seen_season(cora, id)))
+    wait(3s)
+    if is_away { tab.back() }
+
+    expect term_labels.map(label => tab.value(label)) == saved
+    tab.type("Name", "Barley")
+    tab.click("Save")
+    expect cora.send(Server.seasons.one(id)).season.details == Details { ..wheat(), name: "Barley" }
+  })
+}
