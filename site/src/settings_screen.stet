@@ -12,7 +12,15 @@ view SettingsScreen(id: Text) at "/seasons/{id}/settings" in SeasonLayout {
   live overview = await Server.seasons.one(id)
   live zones = await Server.seasons.time_zones()
   live season = @overview.season
+  live are_terms_fixed = @season.phase is not :setting_up
   var draft = Draft.of(@season.details)
+
+  // Locking the fields doesn't take back what was typed in them, and the server would refuse that.
+  task restore_fixed_terms {
+    run while @are_terms_fixed
+
+    @draft.terms.set(@season.details.terms)
+  }
 
   <form
     class="card compact"
@@ -26,7 +34,7 @@ view SettingsScreen(id: Text) at "/seasons/{id}/settings" in SeasonLayout {
     <SeasonFields
       draft={edit @draft}
       zones={@zones}
-      are_terms_fixed={@season.phase is not :setting_up}
+      are_terms_fixed={@are_terms_fixed}
     />
     <footer><button class="primary">"Save"</button></footer>
   </form>
