@@ -130,3 +130,16 @@ test "scores from one device don't silently replace newer ones from another" wit
     expect scores_of(ann, id) == [20, 20, 20, 20, 20]
   })
 }
+
+test "a half-made sheet is still there after a reload" with test_tabs {
+  play(() => {
+    Scene { ann, id, .. } = scoring_scene()
+    tab = ann.open_tab("/seasons/{id}")
+    tab.type("Points for Sat, Mar 20", "37")
+    tab.click("More for Thu, Mar 18")
+    wait(2s)
+    tab.reload()
+    expect tab.value("Points for Sat, Mar 20") == "37"
+      and tab.value("Points for Thu, Mar 18") == "5"
+  })
+}
