@@ -31,7 +31,7 @@ The brief leaves these open. Each says what the app does today.
 ## Other rules
 - A season has from 1 to 366 nights in a row, and can't be set up or opened if its first night is over.
 - A night is named for the evening that it starts on. It's over at 6 the next morning, in the season's time zone.
-- A dealer can change their scores as often as they like until scoring closes.
+- A dealer can change their scores as often as they like until scoring closes. Scores that they haven't handed in don't count, and are kept on their device until they sign out.
 - Dealers and their sales can be corrected until scoring closes. The scores of a dealer who has been taken off a season don't count, and are never shown. If they're put back before the close, their scores count again.
 - A season can be deleted until scoring closes, and its scores go with it.
 - Credits that are left over from rounding go to the dealers who were rounded down the most. In a tie, the one whose name came first when the sales were saved gets it.

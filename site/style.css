@@ -122,7 +122,7 @@ progress { width: 100% }
   form.with-panel > aside { display: contents }
   .purse { position: sticky; z-index: 1; top: 3.2rem; order: -1; display: grid; grid-template-columns: 1fr auto; align-items: center; gap: .25rem 1rem; padding: .75rem }
   .with-panel aside .purse > button { width: auto }
-  .purse > [role=status] { grid-column: 1 / -1 }
+  .purse > :nth-child(n + 3) { grid-column: 1 / -1 }
   .purse .figure strong { font-size: 1.5rem }
 }
 @media (width < 48rem) { .stepper button { display: none } }
@@ -160,6 +160,11 @@ button.night.missed small { color: var(--destructive) }
   .night strong::after { content: none }
 button.night small { font-size: .65em }
 }
+
+/* Scores that weren't handed in. There may be hundreds, and they mustn't push the calendar away. */
+main > .draft { padding: 1rem; border: 1px solid var(--warning); border-radius: var(--radius) }
+.draft dl { display: grid; grid-template-columns: max-content 1fr; align-items: baseline; gap: .2rem 1rem; max-height: 5.5rem; overflow: auto }
+.draft dl > * { margin: 0 }
 
 /* Activity */
 .activity { max-width: 46rem }

@@ -1,7 +1,8 @@
 import calls { ExportCall }
 import test_tabs { BrowserTab, css }
 import server/scenarios { TestClient, kill, start, wait }
-import ./account { joined }
+import ./account { joined, sign_in_by_form }
+import ./closing { closing_call }
 import ./main { play }
 import ./seasons { Scene, draft_scene, scoring_scene, seen_season }
 
@@ -199,5 +200,32 @@ test "however a sheet was made, its dealer finds it as they left it" (
 
     wait(2s)
     expect sheet_on(tab) == left_as and scores_of(ann, id) == counted
+  })
+}
+
+test "a dealer is told if scoring closes before they've handed their sheet in" with test_tabs {
+  play(() => {
+    Scene { cora, ann, id, .. } = scoring_scene()
+    tab = ann.open_tab("/seasons/{id}")
+    tab.click("Saturdays and Sundays")
+    has_handed_in = each(false, true)
+    if has_handed_in { tab.click("Hand in scores") }
+    cora.send(closing_call(cora, id))
+    wait(3s)
+    expect tab.is_visible("You typed this earlier, and it hasn't been saved.") != has_handed_in
+  })
+}
+
+test "a half-made sheet doesn't stay on the device once its dealer has signed out" with test_tabs {
+  play(() => {
+    Scene { ann, id, .. } = scoring_scene()
+    tab = ann.open_tab("/seasons/{id}")
+    tab.click("Saturdays and Sundays")
+    wait(2s)
+    tab.set_allowed(:dialogs, true)
+    tab.click("Sign out")
+    sign_in_by_form(tab, "ann", "a-password")
+    tab.visit("/seasons/{id}")
+    expect sheet_on(tab) == [0, 0, 0, 0, 0]
   })
 }

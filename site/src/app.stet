@@ -14,8 +14,8 @@ import ./reset_screens
 import ./settings_screen
 import ./sign_in { SignInForm }
 
-// The page's settings, which an ordinary app leaves as they are.
-const config = site.Config {}
+// A half-made score sheet is kept on the device. It's secret, so it goes when its dealer signs out.
+const config = site.Config { erase_unsent_at_sign_out: true }
 
 // This takes a screen's place if there's no such address, or if a query that the screen awaits is
 // refused.

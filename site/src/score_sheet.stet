@@ -1,4 +1,5 @@
 // Where a dealer spreads their points over the nights that they'd least like to work.
+import drafts
 import editing { Draft }
 import icons { Icon }
 import locale
@@ -77,6 +78,7 @@ pub view ScoreSheet(season_id: Text, terms: Terms, saved: Sheet) {
             "Your earlier scores count until you hand these in."
           }
         </p>
+        <drafts.Autosave name="scores"/>
       </div>
       <Shortcuts terms={terms} scores={@scores} left={@left} on.fill={set_scores(value)}/>
     </aside>
