@@ -154,3 +154,14 @@ test "scores that race with the close are either counted or refused" {
     expect obligations(ann, id).sum() == if statuses[0] == 200 { 150 } else { 50 }
   })
 }
+
+test "the panel that closes scoring shows the sales that it would fix" with test_tabs {
+  play(() => {
+    Scene { cora, id, .. } = scoring_scene()
+    tab = cora.open_tab("/seasons/{id}")
+    set_sales(cora, id, [("ann", 500), ("bo", 30), ("cy", 21)])
+    wait(3s)
+    expect tab.texts(css(".turnout small"))
+      == ["500 machines sold", "30 machines sold", "21 machines sold"]
+  })
+}
