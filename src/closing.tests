@@ -165,3 +165,33 @@ test "the panel that closes scoring shows the sales that it would fix" with test
       == ["500 machines sold", "30 machines sold", "21 machines sold"]
   })
 }
+
+type When = before_opening | while_looking | while_confirming
+
+test "whenever the sales change, a close only fixes those that were on screen" with test_tabs {
+  set_time_limit(2m)
+  play(() => {
+    Scene { cora, id, .. } = scoring_scene()
+    when = each(When.before_opening, When.while_looking, When.while_confirming)
+    sold: [(Str, Int)] = each([("ann", 500), ("bo", 30), ("cy", 21)][..], [("cy", 1_200)][..])
+    if when is :before_opening { set_sales(cora, id, sold) }
+    tab = cora.open_tab("/seasons/{id}")
+    if when is :while_looking { set_sales(cora, id, sold) }
+
+    // A change may stop the first press, and the coordinator then looks again.
+    var shown = List<Text>()
+    for press in 0..2 {
+      wait(3s)
+      if not tab.is_visible("Close scoring") { break }
+      shown = tab.texts(css(".turnout li > div"))
+      tab.click("Close scoring")
+      if when is :while_confirming and press == 0 { set_sales(cora, id, sold) }
+      wait(3s)
+      tab.click("Close it")
+    }
+
+    fixed = cora.send(Server.standings.list(id))
+    expect fixed.sum(dealer => dealer.obligation) == 50
+    expect shown == fixed.map(it => "{it.name} {it.machines.with_commas()} machines sold")
+  })
+}
