@@ -38,7 +38,11 @@ test "a coordinator sees who hasn't scored, and closes without them" with test_t
     tab = cora.open_tab("/seasons/{id}")
     score(bo, id, [0, 0, 60, 25, 15])
     expect becomes_true(5s, () => tab.is_visible("1 of 3 have scored"))
-    expect tab.texts(css(".turnout li")) == ["ann Waiting", "bo Scored", "cy Waiting"]
+    expect tab.texts(css(".turnout li")) == [
+      "ann 50 machines sold Waiting",
+      "bo 30 machines sold Scored",
+      "cy 21 machines sold Waiting",
+    ]
 
     wait(1s)
     tab.click("Close scoring")

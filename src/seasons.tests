@@ -82,6 +82,7 @@ test "dealers see a season from when scoring opens, and only if they're in it" w
       css("aside"),
       "3 dealers will get 100 points each. A night will be worth 10,",
     )
+    expect office.is_visible("Each night will be over at 6 the next morning, in UTC.")
     office.click("Open scoring")
     office.click("Open it")
     expect office.texts(css(".phases [aria-current]")) == ["Scoring"]

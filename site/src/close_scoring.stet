@@ -1,4 +1,4 @@
-// Who has scored so far, and the coordinator's button to close.
+// Who has scored so far, the sales that a close would fix, and the coordinator's button to close.
 import calls
 import locale
 import widgets/dialog
@@ -28,7 +28,13 @@ pub view CloseScoring(overview: Overview, dealers: List<Standing>) {
     </p>
     <ul class="list turnout">
       for dealer in dealers {
-        <li><div>{dealer.name}</div><ScoredStatus has_scored={dealer.has_scored}/></li>
+        <li>
+          <div>
+            "{dealer.name} "
+            <small class="hint">"{dealer.machines.with_noun("machine", "machines")} sold"</small>
+          </div>
+          <ScoredStatus has_scored={dealer.has_scored}/>
+        </li>
       }
     </ul>
     <button class.primary={@waiting.is_empty()} on.click={await close()}>"Close scoring"</button>

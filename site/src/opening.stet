@@ -24,6 +24,7 @@ pub view OpenScoring(season: Summary) {
         "{season.dealer_count.with_noun("dealer", "dealers")} will get {@terms.points} points each. "
         "A night will be worth {@terms.base_credit}, plus every point that they put on it."
       </p>
+      <p>"Each night will be over at 6 the next morning, in {@terms.zone}."</p>
       <button class="primary" on.click={await open()}>"Open scoring"</button>
     }
   </aside>
