@@ -1,5 +1,5 @@
 import test_tabs { css }
-import server/scenarios { TestClient, anonymous, checkpoint }
+import server/scenarios { TestClient, anonymous, checkpoint, start }
 import ./account { address_of, coordinator, mailed_code, signed_in }
 import ./main { play }
 import ./people
@@ -81,5 +81,23 @@ test "a coordinator corrects a name, but not to one that's taken" with scenarios
     office.type("Name for ann@example.com", "Ann's Tractors")
     office.click("Save")
     expect ann.send(Server.account.me()).name == "Ann's Tractors"
+  })
+}
+
+test "a coordinator that the settings add later gets a name of their own" with scenarios {
+  play(() => {
+    start(["ADMIN_EMAIL=second@example.com"])
+    start(["ADMIN_EMAIL=third@example.com"])
+    expect signed_in("third").send(Server.people.list()).map(person => Text(person.name)).sorted()
+      == ["Coordinator", "Coordinator 2", "Coordinator 3"]
+  })
+}
+
+test "a name is taken if it only differs from another in ways that don't show" with scenarios {
+  play(() => {
+    _ = invited("Hansen Implement")
+    name: UserName = each("Hansen  Implement", "Hansen\u{a0}Implement", "Hansen Implement\u{200b}")
+    expect coordinator().send(Server.people.invite(name, "other@example.com", :dealer)) fails e
+      and e.message == "Someone else already has that name."
   })
 }
