@@ -1,5 +1,6 @@
 // Joining, signing in, and a user's own account.
 import calls
+import unicode
 import server/backend { Password, Session, User }
 import ../share/joining { anyone_may_join }
 import ./access
@@ -9,6 +10,17 @@ import ./state { database, State }
 pub type UserName = state.UserName
 
 pub fn name_of(db: State, user_id: Str) -> Text { db.names.get(user_id) else "" }
+
+// The calendar shows nothing of a dealer but their name, so no two may have the same key. Capitals,
+// the amount of space and invisible characters make no difference to it.
+pub fn key_of(name: Str) -> Text {
+  var visible = ""
+  for char in name.chars {
+    if not unicode.is_default_ignorable(char) { visible.push_char(char) }
+  }
+
+  unicode.name_key(unicode.words(visible).join(" "))
+}
 
 pub data Me { name: Text, is_coordinator: Bool }
 

@@ -3,10 +3,19 @@
 import server/private_rows
 import ../share/terms { has_notice }
 import ./access
+import ./account
 import ./history { max_changes }
 import ./season { Roster, Score, Season }
 import ./settlement
 import ./state { Ballots, State }
+
+// ## Names
+
+pub fn names_are_distinct(before: State, after: State) -> Bool {
+  after.names.all_new_values(before.names, name => account.key_of(name), key => {
+    after.names.all().values().count(name => account.key_of(name) == key) == 1
+  })
+}
 
 // ## Seasons
 

@@ -69,6 +69,7 @@ pub State is saved_state.Stored {
 
     only_own_name = names.all_changes(before.names, (member_id, _, _) => member_id == tx.user_id)
     tx.guard_rule("only a coordinator can set someone else's name", only_own_name or is_coordinator)
+    tx.guard_rule("nobody is given a name like another's", rules.names_are_distinct(before, after))
 
     kept_coordinator = tx.keeps_rule(
       "only a coordinator can create or change a season",

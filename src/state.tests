@@ -46,6 +46,15 @@ test "only a coordinator can set someone else's name" {
   expect not is_allowed(State {}, "bo", db => db.names.put("ann", "Ann"))
 }
 
+test "nobody is given a name like another's" {
+  var before = State {}
+  before.names.put("ann", "Ann's Tractors")
+  alike: UserName = each("Ann's Tractors", "ANN'S TRACTORS", " Ann's \t Trac\u{ad}tors")
+  expect not is_allowed(before, "cora", db => db.names.put("bo", alike))
+  expect is_allowed(before, "cora", db => db.names.put("ann", alike))
+  expect is_allowed(before, "cora", db => db.names.put("bo", "Ann's Tractors II"))
+}
+
 test "only a coordinator can create or change a season" {
   expect is_allowed(State {}, "cora", db => db.seasons.put("wheat", wheat()))
   expect not is_allowed(State {}, each("ann", ""), db => db.seasons.put("wheat", wheat()))
