@@ -40,4 +40,4 @@ The brief leaves these open. Each says what the app does today.
 - Every change to who holds a night is listed for everyone in the season to see. So that nobody can flood that list, a dealer can change one night at most 100 times. A coordinator can still assign or free it.
 - Dealers get an email when scoring opens to them, when it closes, when a coordinator gives them a night, and when one of theirs is freed or taken over. The first time that a dealer asks for cover on a night, the others get one too.
 - Mail that has been held up is dropped if it's no longer true. A call for cover still goes if the request was only taken back, since a second one isn't mailed.
-- A coordinator can't give an account a name that another one has. An invitation can't be withdrawn while its dealer is in a season.
+- No account is given a name that another one has, whatever its capitals, extra spaces or invisible characters. An invitation can't be withdrawn while its dealer is in a season.

@@ -48,7 +48,7 @@ Open http://127.0.0.1:8081 and sign in as that coordinator. Invite dealers under
 - They're about this build's changes. Of the rows that another build saved, the one rule that a start checks is that only a closed season's dealers hold its nights.
 
 ## What's only checked at run time
-- Only a coordinator sets someone else's name.
+- Only a coordinator sets someone else's name, and nobody is given one like another's.
 - The activity list is only added to, and a dealer adds at most 100 lines to it for one night.
 
 ## What's only tested

@@ -1,5 +1,6 @@
 // Joining, signing in, and a user's own account.
 import calls
+import error
 import unicode
 import server/backend { Password, Session, User }
 import ../share/joining { anyone_may_join }
@@ -20,6 +21,11 @@ pub fn key_of(name: Str) -> Text {
   }
 
   unicode.name_key(unicode.words(visible).join(" "))
+}
+
+pub fn is_name_taken(db: State, name: Str, by_other_than: Str) -> Bool {
+  key = key_of(name)
+  db.names.all().to_list().any(((id, other)) => id != by_other_than and key_of(other) == key)
 }
 
 pub data Me { name: Text, is_coordinator: Bool }
@@ -44,6 +50,10 @@ export mutation join(
   if not anyone_may_join { fail calls.forbidden("You need an invitation to join.") }
   account_mail.check_can_send()
   backend.sign_up_with_code(edit session, email, password, code, database, (draft, user) => {
+    if is_name_taken(draft.state, name, by_other_than: user.id) {
+      fail error.bad_request("Someone else already has that name.")
+    }
+
     draft.state.names.insert(user.id, name)
   })
 }

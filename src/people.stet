@@ -5,7 +5,6 @@
 // read what's private to them. People choose their own passwords, by a link that's mailed to them.
 import calls { Edit }
 import fields
-import unicode
 import server/backend { After, Staff, Tx }
 import server/members
 import server/password_reset
@@ -23,8 +22,20 @@ pub fn add_first_coordinator() {
     "ADMIN_PASSWORD",
     database,
     Role.coordinator.rank(),
-    (draft, admin) => { draft.state.names.insert(admin.id, "Coordinator") },
+    (draft, admin) => {
+      draft.state.names.insert(admin.id, unused_name(draft.state, admin.id))
+    },
   )
+}
+
+fn unused_name(db: State, id: Str) -> UserName {
+  var name = "Coordinator", number = 1
+  while account.is_name_taken(db, name, by_other_than: id) {
+    number += 1
+    name = "Coordinator {number}"
+  }
+
+  UserName.of(name) else never
 }
 
 pub data Person {
@@ -79,12 +90,9 @@ fn saved_name(db: State, id: Str) -> UserName {
   db.names.get(id) else fail calls.not_found("That account no longer exists.")
 }
 
-// The calendar shows nothing of a dealer but their name, so no two may be alike.
 fn set_name(edit db: State, id: Str, name: UserName) {
-  for row in db.names.all() {
-    if row.key() != id and unicode.name_key(row.value()) == unicode.name_key(name) {
-      fail calls.invalid("Someone else already has that name.")
-    }
+  if account.is_name_taken(db, name, by_other_than: id) {
+    fail calls.invalid("Someone else already has that name.")
   }
 
   db.names.put(id, name)
