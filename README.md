@@ -52,7 +52,7 @@ Open http://127.0.0.1:8081 and sign in as that coordinator. Invite dealers under
 - The activity list is only added to, and a dealer adds at most 100 lines to it for one night.
 
 ## What's only tested
-- That no route at all gives scores away. src/privacy.tests plays scenes with two different ballots, and compares all that the others are sent: during scoring, with a dealer who was made a coordinator, after a dealer was taken off, and from another season. It doesn't compare mail.
+- That no route at all gives scores away. src/privacy.tests plays scenes with two different ballots, and compares all that the others are sent: during scoring, with a dealer who was made a coordinator, after a dealer was taken off, and from another season. One more scene does the same for the mail.
 - That a night is over at 6 the next morning, in the season's zone.
 - That the sales are saved as they were typed, and that a valid season can be set up and opened.
 - Everything on the page, what the activity list says, the mail, the downloads and the accounts.

@@ -1,3 +1,4 @@
+import tasks
 import test_tabs { css }
 import server/scenarios { TestClient, anonymous, checkpoint, start }
 import ./account { address_of, coordinator, mailed_code, signed_in }
@@ -62,6 +63,19 @@ test "a coordinator can disable another, even the first, but not themselves" wit
     ann.send(Server.people.set_disabled(id_of(ann, "admin"), true))
     expect first.send(Server.people.list()) fails e and e.kind is :signed_out
     expect ann.send(Server.people.set_disabled(ann_id, true)) fails e and e.kind is :forbidden
+  })
+}
+
+test "of two coordinators who remove each other at once, one is left" with scenarios {
+  play(() => {
+    ((ann, ann_id), cora) = (invited("ann", :coordinator), coordinator())
+    cora_id = id_of(cora, "admin")
+    removal =
+      each(Server.people.set_role(ann_id, :dealer), Server.people.set_disabled(ann_id, true))
+    both = [ann.new_call(Server.people.set_role(cora_id, :dealer)), cora.new_call(removal)]
+    statuses = simulate(only: [], () => tasks.map_index(2, i => both[i].send().status()))
+    expect statuses.count(status => status == 200) == 1
+    expect [ann, cora].count(client => client.post_call(Server.people.list()).status() == 200) == 1
   })
 }
 

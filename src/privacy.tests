@@ -1,6 +1,6 @@
 // Each test plays a scene twice, with different scores from Ann, and fails if any route then sends
 // an outsider something different. Unlike the proofs, these go through the whole server.
-import server/scenarios { Reply, TestClient, anonymous }
+import server/scenarios { Reply, TestClient, anonymous, checkpoint, wait }
 import server/two_worlds { Worlds }
 import ./account { address_of, joined }
 import ./assigning { seen_holder }
@@ -10,6 +10,7 @@ import ./main { play }
 import ./people { id_of }
 import ./sales { set_sales }
 import ./scoring { score, scoring_call }
+import ./season { Score }
 import ./seasons { Scene, march, scoring_scene, seen_season, wheat }
 
 with scenarios
@@ -111,5 +112,27 @@ test "after the close, a dealer from another season still can't tell what the sc
       cora.send(closing_call(cora, season_id))
       try_a_night(di, season_id)
     }
+  })
+}
+
+// The tests above don't compare mail, so this one has every word that the others are sent.
+test "nobody's mail depends on hidden scores" {
+  play(() => {
+    Scene { cora, ann, id, .. } = scoring_scene()
+    wait(5s)
+    since = checkpoint()
+    scores: List<Score> = each([100, 0, 0, 0, 0], [0, 10, 20, 30, 40])
+    score(ann, id, scores)
+    set_sales(cora, id, [("bo", 30)])
+    cora.send(closing_call(cora, id))
+    wait(5s)
+    expect since.outgoing_calls("MAIL").flat_map(sent => sent.body.lines().map(line => Text(line)))
+      == [
+        "Claim your nights for Wheat",
+        "",
+        "You owe 50 credits. Each night goes to whoever claims it first.",
+        "",
+        "https://app.example/seasons/{id}",
+      ]
   })
 }
