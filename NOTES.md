@@ -3,12 +3,23 @@
 ## Open questions
 The brief leaves these open. Each says what the app does today.
 
-1. **What is a night worth if nobody minds it?** Every night has a base credit, which the coordinator sets, and each point on it adds one more. With no base, nobody would have a reason to take such a night.
-2. **Do big dealers' points count for more?** No. Everyone has the same number of points.
-3. **What if a dealer never scores?** The coordinator can close without them. They still owe their share.
-4. **May a dealer claim more than they owe?** Yes, after a warning. Nights can't be split, so few dealers will land on their figure exactly. Nothing is carried over to the next season.
-5. **Who sees the scores once they're closed?** Everyone in the season, with each dealer's name, so that anyone can check a credit. Dealers are told so before they score.
-6. **May dealers see each other's sales?** Yes, within a season. The obligations would give away the proportions anyway.
+**These let someone be harmed, so please decide them before a real season.**
+
+1. **May a night be claimed once it has begun?** Yes, until 6 the next morning, since the app doesn't know when a night starts. So at 5:55 a dealer can collect a night that nobody worked. They can also take one whose holder asked for cover, got none and worked it, and its whole credit goes with it. A coordinator can put that right. The alternative is a starting hour, after which only a coordinator can change the night.
+2. **May a dealer claim more than they owe?** Yes, after a warning, and with no limit. Nights can't be split, so few dealers will land on their figure exactly. But a quick dealer can take every night, which leaves the others no way to cover their share, and give them back a week before. Nothing is carried over to the next season. The alternative is to refuse a claim once a dealer's share is covered, unless the night is near.
+3. **May a dealer also be a coordinator?** Yes. They can then set their own sales, free a rival's night and claim it, and give themselves one that's over, which is listed as a plain claim. They still can't see scores early. The alternative is to need another coordinator for those.
+4. **What happens to the nights of a dealer who has left?** Disabling them changes nothing in a season. Their nights still count as covered, and they can be assigned more, though they can't sign in and get no mail. The alternative is to free their coming nights, and refuse new ones.
+5. **What if scoring closes after the season has begun?** The coordinator is warned, and the nights that are over still count toward the obligations. No dealer can claim those, so someone ends short unless the coordinator records who worked them. The alternative is to leave them out.
+6. **Can a dealer's address be corrected?** Only by withdrawing the invitation and sending another, which can't be done once they're in a closed season. With a mistyped address they then owe a share and can never sign in. The alternative is to let a coordinator change the address of someone who hasn't accepted.
+7. **Should a second request for cover be mailed?** It isn't. A dealer who asks, keeps the night after all and then falls ill is only heard by those who open the app. The alternative is to mail again after a pause.
+
+**The rest**
+
+8. **What is a night worth if nobody minds it?** Every night has a base credit, which the coordinator sets, and each point on it adds one more. With no base, nobody would have a reason to take such a night.
+9. **Do big dealers' points count for more?** No. Everyone has the same number of points.
+10. **What if a dealer never scores?** The coordinator can close without them. They still owe their share.
+11. **Who sees the scores once they're closed?** Everyone in the season, with each dealer's name, so that anyone can check a credit. Dealers are told so before they score.
+12. **May dealers see each other's sales?** Yes, within a season. The obligations would give away the proportions anyway.
 
 ## Rules that always hold
 - Nobody sees another dealer's scores until scoring is closed, not even a coordinator.

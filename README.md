@@ -31,7 +31,7 @@ Open http://127.0.0.1:8081 and sign in as that coordinator. Invite dealers under
 - A claim is accepted exactly when it's from one of the season's dealers, scoring has closed, and the night is in the season, isn't over, and is open or offered by another dealer, unless they've already changed that night 100 times. It's saved in the claimer's name, and no other night changes.
 - Giving a night back and asking for cover have such claims too, with the 7 days of notice and the same limit. Assigning and freeing change just the night that was named, but when those are accepted is only tested.
 - Scores are accepted exactly when they're from one of the season's dealers, scoring is open, their form is up to date, and they spend the points on the season's nights. They're saved as that dealer's, and none of the app's other rows change.
-- A close is accepted exactly when scoring is open and the coordinator was shown the current sales.
+- A close is accepted exactly when scoring is open and it's sent with the current sales. That those are the ones on the coordinator's screen is only tested.
 - A season's dealers are saved in order of name, which is what settles a tie. Selling more never means owing less.
 
 **That the figures which people are sent are the saved ones.**
@@ -44,7 +44,8 @@ Open http://127.0.0.1:8081 and sign in as that coordinator. Invite dealers under
 - They take Stet's store and its other libraries at their word. That includes who signed in, that a coordinator's calls refuse anyone else, and when a form is out of date.
 - They're about calls that return, and don't rule out a panic. That saves nothing, and gets a 500.
 - They end at what a query returns, and say nothing of the page, of mail, or of how long a reply takes. Whoever can read the server's disk can read the scores.
-- They take it as given which night is tonight.
+- They take it as given which night is tonight, and that a coordinator outranks a dealer.
+- A request that's proved to be accepted still has to pass the rules that are only checked at run time.
 - They're about this build's changes. Of the rows that another build saved, the one rule that a start checks is that only a closed season's dealers hold its nights.
 
 ## What's only checked at run time
@@ -57,6 +58,7 @@ Open http://127.0.0.1:8081 and sign in as that coordinator. Invite dealers under
 - That the sales are saved as they were typed, and that a valid season can be set up and opened.
 - Everything on the page, what the activity list says, the mail, the downloads and the accounts.
 - Whole seasons against a plain model, in src/routes.tests.
+- That mail is still true when it's sent, through outages of the relay.
 - Races, lost replies, crashes and restarts, in a simulation. test/largest_season.py also runs 366 nights and 30 dealers through the built server.
 
 `stet test` lists three things as "Not tested". Two are a dealer's tries at opening and closing scoring, which a scene in src/access.tests makes instead. The third is that the test of hidden email addresses doesn't try every combination of two queries' inputs.
