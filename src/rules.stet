@@ -12,9 +12,11 @@ import ./state { Ballots, State }
 // ## Names
 
 pub fn names_are_distinct(before: State, after: State) -> Bool {
-  after.names.all_new_values(before.names, name => account.key_of(name), key => {
-    after.names.all().values().count(name => account.key_of(name) == key) == 1
-  })
+  after.names.all_new_values(
+    before.names,
+    name => account.key_of(name),
+    key => after.names.all().values().count(name => account.key_of(name) == key) == 1,
+  )
 }
 
 // ## Seasons

@@ -31,11 +31,7 @@ view SettingsScreen(id: Text) at "/seasons/{id}/settings" in SeasonLayout {
       toasts.show("The season is saved.", kind: :success)
     }
   >
-    <SeasonFields
-      draft={edit @draft}
-      zones={@zones}
-      are_terms_fixed={@are_terms_fixed}
-    />
+    <SeasonFields draft={edit @draft} zones={@zones} are_terms_fixed={@are_terms_fixed}/>
     <footer><button class="primary">"Save"</button></footer>
   </form>
   if not @season.phase.is_closed { <DeleteSeason season={@season}/> }
