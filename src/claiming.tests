@@ -2,12 +2,15 @@ import calls { ExportCall }
 import tasks
 import test_tabs { css }
 import server/scenarios { TestClient, anonymous, becomes_true, wait }
+import ../share/terms { Terms }
 import ./account { joined }
 import ./closing { closed_scene }
 import ./main { play }
 import ./nights { open_night }
-import ./seasons { Scene, march, scoring_scene }
+import ./people { id_of }
+import ./seasons { Details, Scene, march, scoring_scene, wait_until, wheat }
 import ./standings
+import ./assigning
 
 with scenarios
 
@@ -158,5 +161,49 @@ test "only its holder can give a night back or offer it, and not once it's over"
     wait(24h * 18)
     expect ann.send(offering) fails e and e.message == "That night is over."
     expect bo.send(claim_of(id, 18)) fails e and e.message == "That night is over."
+  })
+}
+
+// ## Once a night has begun
+
+// Ann holds the 20th, and asks for cover that morning.
+fn offered_scene() -> Scene {
+  scene = closed_scene()
+  scene.ann.send(claim_of(scene.id, 20))
+  wait_until(20, "09:00")
+  scene.ann.send(Server.claiming.set_wants_cover(scene.id, march(20), true))
+  scene
+}
+
+test "a night can be taken over until the last second before 6 pm" {
+  play(() => {
+    Scene { bo, id, .. } = offered_scene()
+    wait_until(20, "17:59:59")
+    bo.send(claim_of(id, 20))
+    expect left_to_cover(bo, id) == [124, -46, 52]
+  })
+}
+
+test "from 6 pm a night stays with the dealer who works it, unless a coordinator moves it" {
+  play(() => {
+    Scene { cora, bo, id, .. } = offered_scene()
+    (day, clock) = each((20, "18:00"), (21, "05:55"))
+    wait_until(day, clock)
+    expect bo.send(claim_of(id, 20)) fails e
+      and e.message == "That night has begun. Ask the coordinator."
+    expect left_to_cover(bo, id) == [4, 74, 52]
+    cora.send(Server.assigning.assign(id, march(20), id_of(cora, "bo")))
+    expect left_to_cover(bo, id) == [124, -46, 52]
+  })
+}
+
+test "an open night can be claimed until 6 pm in the season's own zone" {
+  play(() => {
+    terms = Terms { ..wheat().terms, zone: "America/Chicago" }
+    Scene { bo, id, .. } = closed_scene(Details { ..wheat(), terms })
+    (clock, holder) = each(("22:59", "bo"), ("23:00", ""))
+    wait_until(20, clock)
+    _ = bo.post_call(claim_of(id, 20))
+    expect holders(bo, id) == ["", "", holder, "", ""]
   })
 }

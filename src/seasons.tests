@@ -1,6 +1,6 @@
 import test_tabs { css }
 import time { Date }
-import server/scenarios { TestClient, anonymous, becomes_true, wait }
+import server/scenarios { TestClient, anonymous, becomes_true, checkpoint, wait }
 import ./account { coordinator, joined }
 import ./home
 import ./main { play }
@@ -10,6 +10,12 @@ with scenarios
 
 // A scene starts on Monday, March 1, 2027.
 pub fn march(day: Int) -> Date { Date.of(2027, 3, day) else panic("March has no such day") }
+
+// Lets time pass until it's this time in UTC, such as "17:59:59", on a day in March.
+pub fn wait_until(day: Int, clock: Str) {
+  moment = march(day).at(time.TimeOfDay.parse(clock) else panic("not a time"))
+  wait(Duration.from_ms(moment.ms() - checkpoint().at))
+}
 
 // Five nights, from Thursday the 18th to Monday the 22nd.
 pub fn wheat() -> Details {
