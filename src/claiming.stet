@@ -20,7 +20,7 @@ export mutation claim_night(user: User, edit db: State, edit tx: Tx, season_id: 
       and found.has_dealer(user.id)
       and found.stage is :closed(_)
       and found.terms.first_night <= date <= found.terms.last_night
-      and date >= found.tonight(tx.now)
+      and date >= found.next_to_begin(tx.now)
       and history.has_changes_left(old db, season_id, date, user.id)
       and match old db.duties.row((season_id, date)) {
         some(duty) => duty.wants_cover and duty.dealer_id != user.id
@@ -99,7 +99,7 @@ export mutation set_wants_cover(
       and found.has_dealer(user.id)
       and found.stage is :closed(_)
       and found.terms.first_night <= date <= found.terms.last_night
-      and date >= found.tonight(tx.now)
+      and date >= found.next_to_begin(tx.now)
       and history.has_changes_left(old db, season_id, date, user.id)
       and old db.duties.row((season_id, date))?.dealer_id == user.id)
 

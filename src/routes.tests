@@ -2,7 +2,7 @@
 // NOTES.md and shares no code with the server. This covers what lies between the proofs, such as
 // the clock and restarts.
 import calls { Seen }
-import server/scenarios { TestClient, kill, start, wait }
+import server/scenarios { TestClient, kill, start }
 import ./claiming { claim_of }
 import ./closing { closing_call }
 import ./main { play }
@@ -10,7 +10,7 @@ import ./nights { Holder }
 import ./people { id_of }
 import ./sales { set_sales }
 import ./scoring { score }
-import ./seasons { Scene, march, scoring_scene }
+import ./seasons { Scene, march, scoring_scene, wait_until }
 
 type Dealer = ann | bo | cy
 type Points = Int where 0 <= it <= 100
@@ -25,13 +25,21 @@ type Day = Int where 19 <= it <= 20
 // Days in March. The notice for those nights runs out after the 12th and the 13th.
 type Today = Int where 12 <= it <= 21
 
+// On each side of when a night ends, and of when one begins.
+table Hour | number: Int {
+  last_of_night | 5
+  first_of_day | 6
+  last_of_day | 17
+  first_of_night | 18
+}
+
 type Step =
   | claim_night(Dealer, Day)
   | give_back(Dealer, Day)
   | want_cover(Dealer, Day, Bool)
   | assign(Dealer, Day)
   | free(Day)
-  | skip_to(Today)
+  | skip_to(Today, Hour)
   | restart
 
 type Steps = List<Step> where it.size <= 30
@@ -40,19 +48,24 @@ data Held { by: Dealer, wants_cover: Bool = false }
 
 data Model {
   dealers: List<Dealer>,
-  today: Int = 1,
+  clock: (Int, Int) = (1, 9),  // the day and the hour
   held: Map<Int, Held> = Map(),  // by day
   change_count: Int = 0,
 }
 
+fn Model.has_begun(self, day: Int) -> Bool { @clock >= (day, 18) }
+
+// Until 6 in the morning, the days are counted from the evening before.
+fn Model.is_far_off(self, day: Int) -> Bool { @clock < (day - 6, 6) }
+
 fn Model.accepts(self, step: Step) -> Bool {
   match step {
-    :claim_night(dealer, day) => @may_have(dealer, day) and day >= @today
-    :give_back(dealer, day) => @held.get(day)?.by == dealer and day - @today >= 7
-    :want_cover(dealer, day, _) => @held.get(day)?.by == dealer and day >= @today
+    :claim_night(dealer, day) => @may_have(dealer, day) and not @has_begun(day)
+    :give_back(dealer, day) => @held.get(day)?.by == dealer and @is_far_off(day)
+    :want_cover(dealer, day, _) => @held.get(day)?.by == dealer and not @has_begun(day)
     :assign(dealer, day) => @may_have(dealer, day)
     :free(day) => @held.has(day)
-    :skip_to(_) | :restart => true
+    :skip_to(_, _) | :restart => true
   }
 }
 
@@ -68,7 +81,7 @@ fn Model.apply(edit self, step: Step) {
     :claim_night(by, day) | :assign(by, day) => @held[day] = Held { by }
     :want_cover(by, day, wants_cover) => @held[day] = Held { by, wants_cover }
     :give_back(_, day) | :free(day) => _ = @held.swap_remove(day)
-    :skip_to(day) => @today = max(@today, day)
+    :skip_to(day, hour) => if (day, hour.number) > @clock { @clock = (day, hour.number) }
     :restart => {}
   }
 
@@ -94,7 +107,7 @@ fn client_of(scene: Scene, dealer: Dealer) -> TestClient {
   }
 }
 
-fn take_step(scene: Scene, step: Step, today: Int) {
+fn take_step(scene: Scene, step: Step, model: Model) {
   Scene { cora, id, .. } = scene
   match step {
     :claim_night(dealer, day) => client_of(scene, dealer).send(claim_of(id, day))
@@ -109,7 +122,9 @@ fn take_step(scene: Scene, step: Step, today: Int) {
       seen = Seen.of(shown else Holder { id: "", name: "", wants_cover: false })
       cora.send(Server.assigning.free(id, march(day), seen))
     }
-    :skip_to(day) => wait(24h * max(0, day - today))
+    :skip_to(day, hour) => if (day, hour.number) > model.clock {
+      wait_until(day, "{hour.number.zero_pad(2)}:00")
+    }
     :restart => {
       kill()
       start([])
@@ -143,6 +158,7 @@ test "a whole season agrees with a plain model" (
   starts: [Start; 3],
   is_cy_taken_off: Bool,
   first_day: Today,
+  first_hour: Hour,
   steps: Steps,
 ) with scenarios {
   set_time_limit(2m)
@@ -164,12 +180,12 @@ test "a whole season agrees with a plain model" (
     scene.cora.send(closing_call(scene.cora, scene.id))
     obligations = shares_of(credits.sum(), sold.map(it => it.1))
     expect_to_match(scene, model, credits, obligations)
-    for step in [Step.skip_to(first_day)] + steps {
+    for step in [Step.skip_to(first_day, first_hour)] + steps {
       if model.accepts(step) {
-        take_step(scene, step, model.today)
+        take_step(scene, step, model)
         model.apply(step)
       } else {
-        expect take_step(scene, step, model.today) fails e and e.kind is :invalid | :not_found
+        expect take_step(scene, step, model) fails e and e.kind is :invalid | :not_found
       }
 
       expect_to_match(scene, model, credits, obligations)

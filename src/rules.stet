@@ -177,8 +177,8 @@ pub fn duties_are_in_season(before: State, after: State) -> Bool {
 pub fn duties_change_in_time(before: State, after: State, now: Moment) -> Bool {
   after.duties.all_changes(before.duties, ((season_id, date), _, new_duty) => {
     season = after.seasons.get(season_id) else return false
-    tonight = season.tonight(now)
-    date >= tonight and (new_duty is not none or has_notice(date, tonight))
+    date >= season.next_to_begin(now)
+      and (new_duty is not none or has_notice(date, season.tonight(now)))
   })
 }
 

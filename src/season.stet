@@ -1,6 +1,7 @@
 // A season as it's saved. A form shows the message that follows each `where`.
 import time { Date }
 import tzdata
+import zone { LocalTime }
 import ../share/terms { Terms }
 import ./settlement { Settlement }
 
@@ -58,19 +59,32 @@ pub fn Season.has_dealer(self, dealer_id: Str) -> Bool {
 
 pub fn Season.tonight(self, now: Moment) -> Date { night_at(now, @terms.zone) }
 
+// Returns the earliest night that hasn't begun. In the daytime that's tonight.
+pub fn Season.next_to_begin(self, now: Moment) -> Date {
+  tonight = @tonight(now)
+  if end_of_night <= local_time(now, @terms.zone).time.hour < start_of_night { return tonight }
+  tonight.plus_days(1) else panic("the clock is before the year 9999")
+}
+
 // A night that a dealer holds. While they want cover, any other dealer may take it from them.
 pub data Duty { dealer_id: Text, wants_cover: Bool = false }
 
 // A change to a night, and who made it. A night that's open has no Duty.
 pub data Event { at: Moment, user_id: Text, night: Date, was: Duty?, now: Duty? }
 
-// A night is named for the evening that it starts on, and is over at this hour of the next morning.
+// A night begins at the first of these hours on its date, and is over at the second the next
+// morning.
+const start_of_night = 18
 const end_of_night = 6
 
 // Returns the earliest night that isn't over yet.
 pub fn night_at(now: Moment, zone_name: Str) -> Date {
-  zone = tzdata.load(zone_name) else panic("a season is only saved with a known zone")
-  local = zone.to_local(now)
+  local = local_time(now, zone_name)
   if local.time.hour >= end_of_night { return local.date }
   local.date.plus_days(-1) else panic("the clock is past the year 0")
+}
+
+fn local_time(now: Moment, zone_name: Str) -> LocalTime {
+  known = tzdata.load(zone_name) else panic("a season is only saved with a known zone")
+  known.to_local(now)
 }

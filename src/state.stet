@@ -144,7 +144,7 @@ pub State is saved_state.Stored {
     proved require kept_own_duties
 
     kept_in_time = tx.keeps_rule(
-      "a dealer can't change a night that's over, or drop one that's near",
+      "a dealer can't change a night that has begun, or drop one that's near",
       rules.duties_change_in_time(before, after, tx.now) or is_coordinator,
     )
     proved require kept_in_time

@@ -5,12 +5,18 @@ import ./season { Entry, Machines, Score, Roster, Stage }
 import ./seasons { march }
 import ./settlement { Settlement }
 
-// Returns whether the rules let `user_id` make this edit, at noon on a day in March. The
+// Returns whether the rules let `user_id` make this edit, at an hour of a day in March. The
 // coordinator's id is "cora".
-fn is_allowed(before: State, user_id: Str, day: Int = 1, make_edit: fn(edit State)) -> Bool {
+fn is_allowed(
+  before: State,
+  user_id: Str,
+  day: Int = 1,
+  hour: Int = 12,
+  make_edit: fn(edit State),
+) -> Bool {
   role = if user_id == "cora" { Role.coordinator } else { Role.dealer }
   var after = copy before
-  var tx = saved_state.fake_tx(user_id, march(day).start_of_day() + 12h, role.rank())
+  var tx = saved_state.fake_tx(user_id, march(day).start_of_day() + 1h * hour, role.rank())
   make_edit(edit after)
   saved_state.run_rules(before, after, edit tx)
   tx.broken_rule is none
@@ -209,7 +215,7 @@ test "only a closed season's dealers hold its nights" {
   expect not is_allowed(with_wheat(closed()), "di", db => give(edit db, 20, "di"))
 }
 
-test "a dealer can't change a night that's over, or drop one that's near" {
+test "a dealer can't change a night that has begun, or drop one that's near" {
   expect is_allowed(with_anns_night(), "bo", day: 21, db => give(edit db, 21, "bo"))
   expect not is_allowed(with_anns_night(), "bo", day: 22, db => give(edit db, 21, "bo"))
   expect is_allowed(with_anns_night(), "ann", day: 13, db => db.duties.remove(("wheat", march(20))))
@@ -219,6 +225,18 @@ test "a dealer can't change a night that's over, or drop one that's near" {
     day: 14,
     db => db.duties.remove(("wheat", march(20))),
   )
+}
+
+test "from 6 pm on its date, a coordinator can change a night and a dealer can't" {
+  var before = with_anns_night()
+  offer(edit before, 20, "ann")
+  (day, hour, has_begun) = each((20, 5, false), (20, 17, false), (20, 18, true), (21, 5, true))
+  for dealer in ["ann", "bo"] {
+    expect is_allowed(before, dealer, day: day, hour: hour, db => give(edit db, 20, dealer))
+      == not has_begun
+  }
+
+  expect is_allowed(before, "cora", day: day, hour: hour, db => give(edit db, 20, "bo"))
 }
 
 test "the history is only added to" {
