@@ -5,7 +5,6 @@ The brief leaves these open. Each says what the app does today.
 
 **These let someone be harmed, so please decide them before a real season.**
 
-1. **May a night be claimed once it has begun?** Yes, until 6 the next morning, since the app doesn't know when a night starts. So at 5:55 a dealer can collect a night that nobody worked. They can also take one whose holder asked for cover, got none and worked it, and its whole credit goes with it. A coordinator can put that right. The alternative is a starting hour, after which only a coordinator can change the night.
 2. **May a dealer claim more than they owe?** Yes, after a warning, and with no limit. Nights can't be split, so few dealers will land on their figure exactly. But a quick dealer can take every night, which leaves the others no way to cover their share, and give them back a week before. Nothing is carried over to the next season. The alternative is to refuse a claim once a dealer's share is covered, unless the night is near.
 3. **May a dealer also be a coordinator?** Yes. They can then set their own sales, free a rival's night and claim it, and give themselves one that's over, which is listed as a plain claim. They still can't see scores early. The alternative is to need another coordinator for those.
 4. **What happens to the nights of a dealer who has left?** Disabling them changes nothing in a season. Their nights still count as covered, and they can be assigned more, though they can't sign in and get no mail. The alternative is to free their coming nights, and refuse new ones.
@@ -32,6 +31,7 @@ The brief leaves these open. Each says what the app does today.
 - Only its holder can ask for cover on a night, or take the request back. A coordinator can't do either for them.
 - Only a season's dealers hold its nights, and only after scoring has closed.
 - Only its holder or a coordinator can free a night, and only a coordinator can put one in someone else's name.
+- Once a night has begun, only a coordinator can change who holds it.
 - Only a coordinator can create or change a season.
 
 ## Who may do what
@@ -41,13 +41,13 @@ The brief leaves these open. Each says what the app does today.
 
 ## Other rules
 - A season has from 1 to 366 nights in a row, and can't be set up or opened if its first night is over.
-- A night is named for the evening that it starts on. It's over at 6 the next morning, in the season's time zone.
+- A night begins at 6 pm on its date and is over at 6 the next morning, in the season's time zone. The days until a night are counted from the first one that isn't over.
 - A dealer can change their scores as often as they like until scoring closes. Scores that they haven't handed in don't count, and are kept on their device until they sign out.
 - Dealers and their sales can be corrected until scoring closes. The scores of a dealer who has been taken off a season don't count, and are never shown. If they're put back before the close, their scores count again.
 - A season can be deleted until scoring closes, and its scores go with it.
 - Credits that are left over from rounding go to the dealers who were rounded down the most. In a tie, the one whose name came first when the sales were saved gets it.
 - A dealer can give a night back until 7 days before it. After that they can ask for cover, and the night stays theirs until another dealer takes it.
-- A dealer can't change a night that's over. A coordinator can, to record who really worked it.
+- Once a night has begun, no dealer can claim it, take it over, ask for cover or take a request back. It isn't offered to them on the page or by late mail, and the page tells them to ask the coordinator. A coordinator still sees it as open or wanting cover until it's over, and can change it even then, to record who really worked it.
 - Every change to who holds a night is listed for everyone in the season to see. So that nobody can flood that list, a dealer can change one night at most 100 times. A coordinator can still assign or free it.
 - Dealers get an email when scoring opens to them, when it closes, when a coordinator gives them a night, and when one of theirs is freed or taken over. The first time that a dealer asks for cover on a night, the others get one too.
 - Mail that has been held up is dropped if it's no longer true. A call for cover still goes if the request was only taken back, since a second one isn't mailed.

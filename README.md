@@ -19,7 +19,7 @@ Open http://127.0.0.1:8081 and sign in as that coordinator. Invite dealers under
 - The obligations add up exactly to the credit of all the nights, and each is less than one credit from the dealer's exact share. A leftover credit goes to whoever was rounded down the most, or to the earlier of two in the season's list.
 - Once scoring has closed, a season's credits, obligations and sales never change, and it's never reopened or deleted.
 - A claimed night never passes straight to another dealer unless its holder has asked for cover, and nobody else can ask for them. Only its holder or a coordinator can free it, and it's then open to anyone.
-- Only a closed season's dealers hold its nights, and only a coordinator puts one in someone else's name. A dealer can't change a night that's over, or give one back inside the notice.
+- Only a closed season's dealers hold its nights, and only a coordinator puts one in someone else's name. A dealer can't change a night that has begun, or give one back inside the notice.
 - Only a dealer sets their own scores, only while scoring is open, and they spend exactly the season's points. A deleted season's scores go with it.
 - Only a coordinator changes a season, and its nights, points and base credit are fixed once scoring opens.
 
@@ -28,7 +28,7 @@ Open http://127.0.0.1:8081 and sign in as that coordinator. Invite dealers under
 - The same goes for the calendar, the standings, a season's overview, the activity list and each card on the first screen. Other routes can't open a ballot, but they could compare a sealed one with a guess. That they don't is only tested.
 
 **That a valid request is accepted, and saved as it was sent.**
-- A claim is accepted exactly when it's from one of the season's dealers, scoring has closed, and the night is in the season, isn't over, and is open or offered by another dealer, unless they've already changed that night 100 times. It's saved in the claimer's name, and no other night changes.
+- A claim is accepted exactly when it's from one of the season's dealers, scoring has closed, and the night is in the season, hasn't begun, and is open or offered by another dealer, unless they've already changed that night 100 times. It's saved in the claimer's name, and no other night changes.
 - Giving a night back and asking for cover have such claims too, with the 7 days of notice and the same limit. Assigning and freeing change just the night that was named, but when those are accepted is only tested.
 - Scores are accepted exactly when they're from one of the season's dealers, scoring is open, their form is up to date, and they spend the points on the season's nights. They're saved as that dealer's, and none of the app's other rows change.
 - A close is accepted exactly when scoring is open and it's sent with the current sales. That those are the ones on the coordinator's screen is only tested.
@@ -44,7 +44,7 @@ Open http://127.0.0.1:8081 and sign in as that coordinator. Invite dealers under
 - They take Stet's store and its other libraries at their word. That includes who signed in, that a coordinator's calls refuse anyone else, and when a form is out of date.
 - They're about calls that return, and don't rule out a panic. That saves nothing, and gets a 500.
 - They end at what a query returns, and say nothing of the page, of mail, or of how long a reply takes. Whoever can read the server's disk can read the scores.
-- They take it as given which night is tonight, and that a coordinator outranks a dealer.
+- They take it as given which night is tonight, whether it has begun, and that a coordinator outranks a dealer.
 - A request that's proved to be accepted still has to pass the rules that are only checked at run time.
 - They're about this build's changes. Of the rows that another build saved, the one rule that a start checks is that only a closed season's dealers hold its nights.
 
@@ -54,7 +54,7 @@ Open http://127.0.0.1:8081 and sign in as that coordinator. Invite dealers under
 
 ## What's only tested
 - That no route at all gives scores away. src/privacy.tests plays scenes with two different ballots, and compares all that the others are sent: during scoring, with a dealer who was made a coordinator, after a dealer was taken off, and from another season. One more scene does the same for the mail.
-- That a night is over at 6 the next morning, in the season's zone.
+- That a night begins at 6 pm and is over at 6 the next morning, in the season's zone.
 - That the sales are saved as they were typed, and that a valid season can be set up and opened.
 - Everything on the page, what the activity list says, the mail, the downloads and the accounts.
 - Whole seasons against a plain model, in src/routes.tests.

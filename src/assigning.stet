@@ -1,5 +1,5 @@
-// What a coordinator can do with a night. These also work on one that's over, so that the record
-// can say who really worked it.
+// What a coordinator can do with a night. These also work on one that has begun or is over, so that
+// the record can say who really worked it.
 import calls { Seen }
 import time { Date }
 import server/backend { Staff, Tx }

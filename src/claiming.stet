@@ -34,7 +34,7 @@ export mutation claim_night(user: User, edit db: State, edit tx: Tx, season_id: 
   }
 
   season = access.own_season(db, user, season_id)
-  check_claim(db, season_id, season, date, user.id, tonight: season.tonight(tx.now))
+  check_claim(db, season_id, season, date, user.id, tx.now)
   history.check_changes_left(db, season_id, date, user.id)
   if db.duties.get((season_id, date)) is some(offered) {
     reason = "{account.name_of(db, user.id)} has taken it over."
@@ -44,16 +44,9 @@ export mutation claim_night(user: User, edit db: State, edit tx: Tx, season_id: 
   db.duties.put((season_id, date), Duty { dealer_id: user.id })
 }
 
-fn check_claim(
-  db: State,
-  season_id: Str,
-  season: Season,
-  date: Date,
-  dealer_id: Str,
-  tonight: Date,
-) {
+fn check_claim(db: State, season_id: Str, season: Season, date: Date, dealer_id: Str, now: Moment) {
   check_night(season, date)
-  if date < tonight { fail calls.invalid("That night is over.") }
+  check_has_not_begun(season, date, now)
   held = db.duties.get((season_id, date)) else return
   if held.dealer_id == dealer_id { fail calls.invalid("That night is already yours.") }
   if not held.wants_cover {
@@ -76,9 +69,9 @@ export mutation give_back(user: User, edit db: State, edit tx: Tx, season_id: Te
   }
 
   season = access.own_season(db, user, season_id)
-  tonight = season.tonight(tx.now)
-  check_held(db, season_id, date, user.id, tonight: tonight)
-  if not has_notice(date, tonight) {
+  check_held(db, season_id, date, user.id)
+  check_has_not_begun(season, date, tx.now)
+  if not has_notice(date, season.tonight(tx.now)) {
     fail calls.invalid("That night is less than {days_of_notice} days away. Ask for cover instead.")
   }
 
@@ -110,7 +103,8 @@ export mutation set_wants_cover(
 
   season = access.own_season(db, user, season_id)
   check_night(season, date)
-  check_held(db, season_id, date, user.id, tonight: season.tonight(tx.now))
+  check_held(db, season_id, date, user.id)
+  check_has_not_begun(season, date, tx.now)
   history.check_changes_left(db, season_id, date, user.id)
   db.duties.put((season_id, date), Duty { dealer_id: user.id, wants_cover })
 
@@ -124,11 +118,15 @@ export mutation set_wants_cover(
   }
 }
 
-fn check_held(db: State, season_id: Str, date: Date, dealer_id: Str, tonight: Date) {
+fn check_held(db: State, season_id: Str, date: Date, dealer_id: Str) {
   held = db.duties.get((season_id, date)) else fail calls.invalid("That night isn't yours.")
   if held.dealer_id != dealer_id {
     fail calls.invalid("That night belongs to {account.name_of(db, held.dealer_id)}.")
   }
+}
 
-  if date < tonight { fail calls.invalid("That night is over.") }
+fn check_has_not_begun(season: Season, date: Date, now: Moment) {
+  if date >= season.next_to_begin(now) { return }
+  if date < season.tonight(now) { fail calls.invalid("That night is over.") }
+  fail calls.invalid("That night has begun. Ask the coordinator.")
 }

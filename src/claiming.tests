@@ -207,3 +207,68 @@ test "an open night can be claimed until 6 pm in the season's own zone" {
     expect holders(bo, id) == ["", "", holder, "", ""]
   })
 }
+
+test "once a night has begun, its holder can't ask for cover, take that back or give it back" {
+  play(() => {
+    Scene { ann, id, .. } = offered_scene()
+    wants_cover = each(true, false)
+    ann.send(Server.claiming.set_wants_cover(id, march(20), wants_cover))
+    wait_until(20, "18:00")
+    for call in [
+      Server.claiming.set_wants_cover(id, march(20), not wants_cover),
+      Server.claiming.give_back(id, march(20)),
+    ] {
+      expect ann.send(call) fails e and e.message == "That night has begun. Ask the coordinator."
+    }
+  })
+}
+
+const ask_the_coordinator = "Once a night has begun, at 6 pm, ask the coordinator for any change."
+
+test "at 6 pm the page stops offering a night to dealers, but not to a coordinator" with test_tabs {
+  play(() => {
+    Scene { cora, ann, bo, id, .. } = offered_scene()
+    wait_until(20, "17:59:50")
+    (asker, other) = (ann.open_tab("/seasons/{id}"), bo.open_tab("/seasons/{id}"))
+    for tab in [copy asker, copy other] { open_night(tab, 20) }
+    expect asker.is_visible("Keep it after all") and other.is_visible("Claim this night")
+    wait_until(20, "18:00:05")
+    for tab in [copy asker, copy other] {
+      expect tab.is_visible(ask_the_coordinator) and tab.count(css("dialog button")) == 1
+      expect tab.count(css(".cover-wanted")) == 0
+    }
+
+    expect asker.texts(css(".night small"))[2] == "You"
+    expect other.texts(css(".night small"))[2] == "ann"
+
+    office = cora.open_tab("/seasons/{id}")
+    expect office.texts(css(".cover-wanted button")) == ["Sat, Mar 20"]
+    open_night(office, 20)
+    office.type("Assign it to", "bo (74 left)")
+    office.click("Assign")
+    expect holders(bo, id) == ["", "", "bo", "", ""]
+  })
+}
+
+test "an open night that has begun is only left for a coordinator to fill" with test_tabs {
+  play(() => {
+    Scene { cora, ann, cy, id, .. } = closed_scene()
+    cora.send(Server.people.set_role(id_of(cora, "ann"), :coordinator))
+    wait_until(18, "18:00")
+    tab = cy.open_tab("/seasons/{id}")
+    expect tab.texts(css(".night small")) == ["No cover", "Open", "Open", "Open", "Open"]
+    expect tab.texts(css(".suggestions button"))
+      == ["Fri, Mar 19", "Mon, Mar 22", "Sun, Mar 21", "Sat, Mar 20"]
+    open_night(tab, 18)
+    expect tab.is_visible("Nobody claimed this night, and it has begun.")
+    expect tab.is_visible(ask_the_coordinator) and not tab.is_visible("Claim this night")
+    expect cora.open_tab("/seasons/{id}").texts(css(".gaps button"))[0] == "Thu, Mar 18"
+
+    // A dealer who is also a coordinator can only assign it.
+    both = ann.open_tab("/seasons/{id}")
+    expect both.texts(css(".suggestions button")) == ["Mon, Mar 22"]
+    open_night(both, 18)
+    expect both.is_visible("Assign") and not both.is_visible("Claim this night")
+    expect ann.send(claim_of(id, 18)) fails e and e.kind is :invalid
+  })
+}

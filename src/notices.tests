@@ -6,7 +6,7 @@ import ./closing { closed_scene, closing_call }
 import ./main { play }
 import ./people { id_of }
 import ./sales { set_sales }
-import ./seasons { Scene, draft_scene, march, seen_season }
+import ./seasons { Scene, draft_scene, march, seen_season, wait_until }
 
 with scenarios
 
@@ -132,6 +132,22 @@ test "a held-up call for cover outlasts a change of mind, but not its night" {
     set_peer("smtp", :ok)
     wait(1h)
     expect subjects("bo", since) == ["Can you cover Fri, Mar 19?"]
+  })
+}
+
+test "a held-up call for cover is dropped once its night has begun" {
+  play(() => {
+    Scene { ann, id, .. } = closed_scene()
+    ann.send(claim_of(id, 18))
+    wait_until(18, "17:00")
+    since = checkpoint()
+    set_peer("smtp", :down)
+    ann.send(Server.claiming.set_wants_cover(id, march(18), true))
+    (relay_is_back, count) = each(("17:40", 1), ("18:00", 0))
+    wait_until(18, relay_is_back)
+    set_peer("smtp", :ok)
+    wait(1h)
+    expect subjects("bo", since).size == count
   })
 }
 

@@ -26,10 +26,10 @@ type Day = Int where 19 <= it <= 20
 type Today = Int where 12 <= it <= 21
 
 // On each side of when a night ends, and of when one begins.
-table Hour | number: Int {
-  last_of_night | 5
-  first_of_day | 6
-  last_of_day | 17
+table Hour       | number: Int {
+  last_of_night  | 5
+  first_of_day   | 6
+  last_of_day    | 17
   first_of_night | 18
 }
 
@@ -48,7 +48,7 @@ data Held { by: Dealer, wants_cover: Bool = false }
 
 data Model {
   dealers: List<Dealer>,
-  clock: (Int, Int) = (1, 9),  // the day and the hour
+  clock: (Int, Int) = (1, 9),    // the day and the hour
   held: Map<Int, Held> = Map(),  // by day
   change_count: Int = 0,
 }

@@ -22,7 +22,13 @@ pub table Phase | label: Str   | is_closed: Bool {
 pub data Summary { key id: Text, details: Details, phase: Phase, dealer_count: Int }
 
 // A season, and the user's part in it.
-pub data Overview { season: Summary, tonight: Date, may_manage: Bool, is_dealer: Bool }
+pub data Overview {
+  season: Summary,
+  tonight: Date,
+  next_to_begin: Date,
+  may_manage: Bool,
+  is_dealer: Bool,
+}
 
 fn details_of(season: Season) -> Details {
   Details { name: season.name, note: season.note, terms: season.terms }
@@ -43,6 +49,7 @@ pub fn overview_of(user: User, id: Str, season: Season, now: Moment) -> Overview
   Overview {
     season: summary_of(id, season, now),
     tonight: season.tonight(now),
+    next_to_begin: season.next_to_begin(now),
     may_manage: access.is_coordinator(user),
     is_dealer: season.has_dealer(user.id),
   }

@@ -12,7 +12,8 @@ pub data Board {
   my_scores: Sheet,
 }
 
-// An offered night is another dealer's, who wants cover. A missed one is over, and nobody had it.
+// An offered night is another dealer's, who wants cover. Nobody has a missed one, and it's too
+// late for the user to fill it.
 pub type Status = open | mine | offered | taken | missed
 
 // This is none for a coordinator who isn't one of the dealers.
@@ -20,19 +21,26 @@ pub fn Board.me(self) -> Standing? { @dealers.first_where(dealer => dealer.is_me
 
 pub fn Board.is_over(self, night: Night) -> Bool { night.date < @overview.tonight }
 
+pub fn Board.has_begun(self, night: Night) -> Bool { night.date < @overview.next_to_begin }
+
+// A coordinator can still find someone for a night that's under way.
+fn Board.is_too_late(self, night: Night) -> Bool {
+  if @overview.may_manage { @is_over(night) } else { @has_begun(night) }
+}
+
 pub fn Board.is_mine(self, night: Night) -> Bool {
   night.holder is some(holder) and holder.id == @me()?.id
 }
 
 pub fn Board.wants_cover(self, night: Night) -> Bool {
-  night.holder?.wants_cover == true and not @is_over(night)
+  night.holder?.wants_cover == true and not @is_too_late(night)
 }
 
 pub fn Board.status(self, night: Night) -> Status {
   if @is_mine(night) { return :mine }
   if @wants_cover(night) { return :offered }
   if night.holder is not none { return :taken }
-  if @is_over(night) { :missed } else { :open }
+  if @is_too_late(night) { :missed } else { :open }
 }
 
 pub fn Board.open_nights(self) -> List<Night> { @nights.filter(night => @status(night) is :open) }
@@ -49,7 +57,7 @@ const suggestion_count = 4
 pub fn Board.suggestions(self) -> List<Night> {
   left = @me()?.left else 0
   if left <= 0 { return [] }
-  var found = @open_nights().filter(night => @my_points(night) == 0)
+  var found = @open_nights().filter(night => @my_points(night) == 0 and not @has_begun(night))
   found.sort_by(night => (night.credit > left, (left - night.credit).abs()))
   found.truncate(suggestion_count)
   found

@@ -12,7 +12,13 @@ pub view DealerActions(board: Board, night: Night, on.done) {
 
   me = board.me() else return
 
-  if board.is_over(night) { return }
+  if board.has_begun(night) {
+    if not board.overview.may_manage {
+      <p class="muted">"Once a night has begun, at 6 pm, ask the coordinator for any change."</p>
+    }
+    return
+  }
+
   match board.status(night) {
     :open | :offered => <Claim
       season_id={@season_id}

@@ -39,7 +39,8 @@ fn who_has(board: Board, night: Night) -> Text {
   verb = if board.is_over(night) { "had" } else { "has" }
   match board.status(night) {
     :open => "Nobody has claimed this night yet."
-    :missed => "Nobody claimed this night, and it's over."
+    :missed if board.is_over(night) => "Nobody claimed this night, and it's over."
+    :missed => "Nobody claimed this night, and it has begun."
     :mine => if board.is_over(night) { "You had this night." } else { "This night is yours." }
     :offered => "{night.holder?.name else ""} has this night, and is asking for cover."
     :taken => "{night.holder?.name else ""} {verb} this night."
