@@ -272,3 +272,46 @@ test "an open night that has begun is only left for a coordinator to fill" with 
     expect ann.send(claim_of(id, 18)) fails e and e.kind is :invalid
   })
 }
+
+// ## Once a dealer's share is covered
+
+test "a dealer can go past their share with one night, and can't then claim another" {
+  play(() => {
+    Scene { cy, id, .. } = closed_scene()
+    for day in [18, 19] { cy.send(claim_of(id, day)) }
+    expect left_to_cover(cy, id)[2] == 12
+    cy.send(claim_of(id, 22))
+    expect left_to_cover(cy, id)[2] == -13
+    expect cy.send(claim_of(id, 21)) fails e
+      and e.message == "Your share is covered, so you can't claim that night until Mon, Mar 15."
+    cy.send(Server.claiming.give_back(id, march(22)))
+    cy.send(claim_of(id, 21))
+    expect left_to_cover(cy, id)[2] == -53
+  })
+}
+
+test "of two claims at once that would each cover a dealer's share, one is accepted" {
+  play(() => {
+    Scene { cy, id, .. } = closed_scene()
+    wait(5s)  // The mail goes first, so that the simulation only has the claims to reorder.
+    statuses =
+      simulate(only: [], () => tasks.map_index(2, i => cy.post_call(claim_of(id, 20 + i)).status()))
+    expect statuses.count(status => status == 200) == 1
+    expect left_to_cover(cy, id)[2] == if statuses[0] == 200 { -68 } else { -13 }
+  })
+}
+
+test "a dealer whose share is covered can still have a night that's near, offered or assigned" {
+  play(() => {
+    Scene { cora, ann, cy, id, .. } = closed_scene()
+    cy.send(claim_of(id, 20))
+    ann.send(claim_of(id, 22))
+    ann.send(Server.claiming.set_wants_cover(id, march(22), true))
+    wait_until(12, "12:00")
+    expect cy.send(claim_of(id, 19)) fails e and e.kind is :invalid
+    cy.send(claim_of(id, 18))
+    cy.send(claim_of(id, 22))
+    cora.send(Server.assigning.assign(id, march(19), id_of(cora, "cy")))
+    expect holders(cy, id) == ["cy", "cy", "cy", "", "cy"]
+  })
+}
