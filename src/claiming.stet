@@ -9,6 +9,7 @@ import ./history
 import ./nights { check_night, Holder }
 import ./notices
 import ./season { Duty, Season }
+import ./standings
 import ./state { State }
 
 // Changes take effect one at a time, so the second of two claims finds the first one saved.
@@ -24,7 +25,8 @@ export mutation claim_night(user: User, edit db: State, edit tx: Tx, season_id: 
       and history.has_changes_left(old db, season_id, date, user.id)
       and match old db.duties.row((season_id, date)) {
         some(duty) => duty.wants_cover and duty.dealer_id != user.id
-        none => true
+        none => time.days_between(found.tonight(tx.now), date) < 7
+          or standings.still_owes(old db, user, season_id, found)
       })
 
   // It's saved in the claimer's name, and no other night changes hands.

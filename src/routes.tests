@@ -48,6 +48,8 @@ data Held { by: Dealer, wants_cover: Bool = false }
 
 data Model {
   dealers: List<Dealer>,
+  credits: List<Int> = [10, 10, 10, 10, 10],  // from the 18th
+  obligations: List<Int> = [],
   clock: (Int, Int) = (1, 9),    // the day and the hour
   held: Map<Int, Held> = Map(),  // by day
   change_count: Int = 0,
@@ -58,9 +60,16 @@ fn Model.has_begun(self, day: Int) -> Bool { @clock >= (day, 18) }
 // Until 6 in the morning, the days are counted from the evening before.
 fn Model.is_far_off(self, day: Int) -> Bool { @clock < (day - 6, 6) }
 
+fn Model.left(self, dealer: Dealer) -> Int {
+  claimed = @held.map((day, held) => if held.by == dealer { @credits[day - 18] } else { 0 })
+  @obligations[Int(dealer)] - claimed.sum()
+}
+
 fn Model.accepts(self, step: Step) -> Bool {
   match step {
-    :claim_night(dealer, day) => @may_have(dealer, day) and not @has_begun(day)
+    :claim_night(dealer, day) => @may_have(dealer, day)
+      and not @has_begun(day)
+      and (@left(dealer) > 0 or @held.has(day) or not @is_far_off(day))
     :give_back(dealer, day) => @held.get(day)?.by == dealer and @is_far_off(day)
     :want_cover(dealer, day, _) => @held.get(day)?.by == dealer and not @has_begun(day)
     :assign(dealer, day) => @may_have(dealer, day)
@@ -132,10 +141,10 @@ fn take_step(scene: Scene, step: Step, model: Model) {
   }
 }
 
-fn expect_to_match(scene: Scene, model: Model, credits: [Int], obligations: [Int]) {
+fn expect_to_match(scene: Scene, model: Model) {
   Scene { cora, id, .. } = scene
   listed = cora.send(Server.nights.list(id))
-  expect listed.map(night => night.credit) == credits
+  expect listed.map(night => night.credit) == model.credits
   for i, night in listed {
     held = model.held.get(18 + i)
     expect night.date == march(18 + i) and night.holder?.name == held?.by.name
@@ -143,10 +152,9 @@ fn expect_to_match(scene: Scene, model: Model, credits: [Int], obligations: [Int
   }
 
   dealers = cora.send(Server.standings.list(id))
-  expect dealers.map(dealer => dealer.obligation) == obligations
+  expect dealers.map(dealer => dealer.obligation) == model.obligations
   for i, dealer in model.dealers {
-    claimed = model.held.map((day, held) => if held.by == dealer { credits[day - 18] } else { 0 })
-    expect dealers[i].name == dealer.name and dealers[i].left == obligations[i] - claimed.sum()
+    expect dealers[i].name == dealer.name and dealers[i].left == model.left(dealer)
   }
 
   open_nights = listed.filter(night => night.holder is none)
@@ -165,21 +173,20 @@ test "a whole season agrees with a plain model" (
   play(() => {
     scene = scoring_scene()
     var model = Model { dealers: if is_cy_taken_off { [:ann, :bo] } else { [:ann, :bo, :cy] } }
-    var credits: List<Int> = [10, 10, 10, 10, 10]
     for dealer in Dealer.all {
       points = starts[Int(dealer)].points else continue
       score(client_of(scene, dealer), scene.id, [0, points, 100 - points, 0, 0])
       if model.dealers.has(dealer) {
-        credits[1] += points
-        credits[2] += 100 - points
+        model.credits[1] += points
+        model.credits[2] += 100 - points
       }
     }
 
     sold = model.dealers.map(dealer => (dealer.name, Int(starts[Int(dealer)].sold)))
     set_sales(scene.cora, scene.id, sold)
     scene.cora.send(closing_call(scene.cora, scene.id))
-    obligations = shares_of(credits.sum(), sold.map(it => it.1))
-    expect_to_match(scene, model, credits, obligations)
+    model.obligations = shares_of(model.credits.sum(), sold.map(it => it.1))
+    expect_to_match(scene, model)
     for step in [Step.skip_to(first_day, first_hour)] + steps {
       if model.accepts(step) {
         take_step(scene, step, model)
@@ -188,7 +195,7 @@ test "a whole season agrees with a plain model" (
         expect take_step(scene, step, model) fails e and e.kind is :invalid | :not_found
       }
 
-      expect_to_match(scene, model, credits, obligations)
+      expect_to_match(scene, model)
     }
   })
 }

@@ -1,5 +1,6 @@
 // The tests behind `State.rules`, which names each rule. Most take the State from before and after
 // a change, and look only at the rows that it touched.
+import time
 import server/private_rows
 import ../share/terms { has_notice }
 import ./access
@@ -7,6 +8,7 @@ import ./account
 import ./history { max_changes }
 import ./season { Roster, Score, Season }
 import ./settlement
+import ./standings
 import ./state { Ballots, State }
 
 // ## Names
@@ -179,6 +181,21 @@ pub fn duties_change_in_time(before: State, after: State, now: Moment) -> Bool {
     season = after.seasons.get(season_id) else return false
     date >= season.next_to_begin(now)
       and (new_duty is not none or has_notice(date, season.tonight(now)))
+  })
+}
+
+// A dealer has to still owe without this night, so one change can't slip several past the limit.
+pub fn far_nights_are_owed(before: State, after: State, now: Moment) -> Bool {
+  after.duties.all_changes(before.duties, ((season_id, date), old_duty, new_duty) => {
+    (none, some(duty)) = (old_duty, new_duty) else return true
+    season = after.seasons.get(season_id) else return false
+    :closed(settled) = season.stage else return false
+    credit = settled.credits.get(time.days_between(season.terms.first_night, date))
+      else return false
+
+    not has_notice(date, season.tonight(now))
+      or (season.has_dealer(duty.dealer_id)
+        and standings.left_for(after, season_id, season, duty.dealer_id) + credit > 0)
   })
 }
 

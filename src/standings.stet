@@ -111,6 +111,28 @@ pub fn standings_of(db: State, user: User, season_id: Str, season: Season) -> Li
   standings
 }
 
+// Works out one dealer's `left`, without the cost of everyone else's.
+pub fn left_for(db: State, season_id: Str, season: Season, dealer_id: Str) -> Int {
+  require season.stage is :closed(_) and season.has_dealer(dealer_id)
+  claim season.stage is :closed(settled) and every i, entry in season.roster {
+    if entry.dealer_id == dealer_id {
+      result
+        == settled.obligations[i]
+          - nights.nights_of(db, season_id, season).sum(night => credit_for(night, dealer_id))
+    }
+  }
+
+  :closed(settled) = season.stage else never
+  position = season.roster.find_where(entry => entry.dealer_id == dealer_id) else never
+  held = nights.nights_of(db, season_id, season).filter(night => night.holder?.id == dealer_id)
+  settled.obligations[position] - held.sum(night => night.credit)
+}
+
+// Whether the standings show the user as having anything left to cover.
+pub spec fn still_owes(db: State, user: User, season_id: Str, season: Season) -> Bool {
+  any dealer in standings_of(db, user, season_id, season) { dealer.is_me and dealer.left > 0 }
+}
+
 spec fn credit_for(night: Night, dealer_id: Str) -> Int {
   if night.holder?.id == dealer_id { night.credit } else { 0 }
 }

@@ -149,6 +149,12 @@ pub State is saved_state.Stored {
     )
     proved require kept_in_time
 
+    kept_within_share = tx.keeps_rule(
+      "a dealer whose share is covered can't claim an open night that's far off",
+      rules.far_nights_are_owed(before, after, tx.now) or is_coordinator,
+    )
+    proved require kept_within_share
+
     tx.guard_rule("the history is only added to", events.all_old_rows(before.history, _ => false))
     tx.guard_rule(
       "a dealer only changes a night so many times",

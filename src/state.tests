@@ -239,6 +239,30 @@ test "from 6 pm on its date, a coordinator can change a night and a dealer can't
   expect is_allowed(before, "cora", day: day, hour: hour, db => give(edit db, 20, "bo"))
 }
 
+// Returns a state in which Bo owes this much, and each of the two nights is worth 10.
+fn with_bo_owing(owed: Int) -> State {
+  with_wheat(:closed(Settlement { credits: [10, 10], obligations: [20 - owed, owed] }))
+}
+
+test "a dealer whose share is covered can't claim an open night that's far off" {
+  (owed, is_covered) = each((9, true), (10, true), (11, false))
+  var before = with_bo_owing(owed)
+  expect is_allowed(before, "bo", db => for day in [20, 21] { give(edit db, day, "bo") })
+    == not is_covered
+
+  give(edit before, 20, "bo")
+  expect is_allowed(before, "bo", day: 15, hour: 5, db => give(edit db, 21, "bo")) == not is_covered
+  expect is_allowed(before, "bo", day: 15, hour: 6, db => give(edit db, 21, "bo"))
+  expect is_allowed(before, "cora", db => give(edit db, 21, "bo"))
+  offer(edit before, 21, "ann")
+  expect is_allowed(before, "bo", db => give(edit db, 21, "bo"))
+}
+
+test "a dealer who owes nothing at all can't claim a night that's far off" {
+  expect not is_allowed(with_bo_owing(0), "bo", db => give(edit db, 20, "bo"))
+  expect is_allowed(with_bo_owing(1), "bo", db => give(edit db, 20, "bo"))
+}
+
 test "the history is only added to" {
   var before = with_anns_night()
   event = Event {
