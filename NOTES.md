@@ -5,7 +5,6 @@ The brief leaves these open. Each says what the app does today.
 
 **These let someone be harmed, so please decide them before a real season.**
 
-2. **May a dealer claim more than they owe?** Yes, after a warning, and with no limit. Nights can't be split, so few dealers will land on their figure exactly. But a quick dealer can take every night, which leaves the others no way to cover their share, and give them back a week before. Nothing is carried over to the next season. The alternative is to refuse a claim once a dealer's share is covered, unless the night is near.
 3. **May a dealer also be a coordinator?** Yes. They can then set their own sales, free a rival's night and claim it, and give themselves one that's over, which is listed as a plain claim. They still can't see scores early. The alternative is to need another coordinator for those.
 4. **What happens to the nights of a dealer who has left?** Disabling them changes nothing in a season. Their nights still count as covered, and they can be assigned more, though they can't sign in and get no mail. The alternative is to free their coming nights, and refuse new ones.
 5. **What if scoring closes after the season has begun?** The coordinator is warned, and the nights that are over still count toward the obligations. No dealer can claim those, so someone ends short unless the coordinator records who worked them. The alternative is to leave them out.
@@ -32,6 +31,7 @@ The brief leaves these open. Each says what the app does today.
 - Only a season's dealers hold its nights, and only after scoring has closed.
 - Only its holder or a coordinator can free a night, and only a coordinator can put one in someone else's name.
 - Once a night has begun, only a coordinator can change who holds it.
+- No dealer whose share is covered can claim an open night that's 7 or more days away.
 - Only a coordinator can create or change a season.
 
 ## Who may do what
@@ -46,6 +46,7 @@ The brief leaves these open. Each says what the app does today.
 - Dealers and their sales can be corrected until scoring closes. The scores of a dealer who has been taken off a season don't count, and are never shown. If they're put back before the close, their scores count again.
 - A season can be deleted until scoring closes, and its scores go with it.
 - Credits that are left over from rounding go to the dealers who were rounded down the most. In a tie, the one whose name came first when the sales were saved gets it.
+- A dealer with zero or less left to cover is told why they can't claim an open night that's 7 or more days away, and from which day they could. With even 1 credit left they may claim any open night, after a warning. Nearer nights, taking over for someone who asked for cover, and a coordinator's assignments have no such limit. Extra credit isn't carried over to the next season.
 - A dealer can give a night back until 7 days before it. After that they can ask for cover, and the night stays theirs until another dealer takes it.
 - Once a night has begun, no dealer can claim it, take it over, ask for cover or take a request back. It isn't offered to them on the page or by late mail, and the page tells them to ask the coordinator. A coordinator still sees it as open or wanting cover until it's over, and can change it even then, to record who really worked it.
 - Every change to who holds a night is listed for everyone in the season to see. So that nobody can flood that list, a dealer can change one night at most 100 times. A coordinator can still assign or free it.

@@ -20,6 +20,7 @@ Open http://127.0.0.1:8081 and sign in as that coordinator. Invite dealers under
 - Once scoring has closed, a season's credits, obligations and sales never change, and it's never reopened or deleted.
 - A claimed night never passes straight to another dealer unless its holder has asked for cover, and nobody else can ask for them. Only its holder or a coordinator can free it, and it's then open to anyone.
 - Only a closed season's dealers hold its nights, and only a coordinator puts one in someone else's name. A dealer can't change a night that has begun, or give one back inside the notice.
+- A dealer whose share is covered can't claim an open night that's 7 or more days away.
 - Only a dealer sets their own scores, only while scoring is open, and they spend exactly the season's points. A deleted season's scores go with it.
 - Only a coordinator changes a season, and its nights, points and base credit are fixed once scoring opens.
 
@@ -28,7 +29,7 @@ Open http://127.0.0.1:8081 and sign in as that coordinator. Invite dealers under
 - The same goes for the calendar, the standings, a season's overview, the activity list and each card on the first screen. Other routes can't open a ballot, but they could compare a sealed one with a guess. That they don't is only tested.
 
 **That a valid request is accepted, and saved as it was sent.**
-- A claim is accepted exactly when it's from one of the season's dealers, scoring has closed, and the night is in the season, hasn't begun, and is open or offered by another dealer, unless they've already changed that night 100 times. It's saved in the claimer's name, and no other night changes.
+- A claim is accepted exactly when it's from one of the season's dealers, scoring has closed, and the night is in the season, hasn't begun, and is open or offered by another dealer, unless they've already changed that night 100 times. For an open night that's 7 or more days away, the standings also have to show that they still owe, even if they're a coordinator. It's saved in the claimer's name, and no other night changes.
 - Giving a night back and asking for cover have such claims too, with the 7 days of notice and the same limit. Assigning and freeing change just the night that was named, but when those are accepted is only tested.
 - Scores are accepted exactly when they're from one of the season's dealers, scoring is open, their form is up to date, and they spend the points on the season's nights. They're saved as that dealer's, and none of the app's other rows change.
 - A close is accepted exactly when scoring is open and it's sent with the current sales. That those are the ones on the coordinator's screen is only tested.

@@ -27,3 +27,8 @@ pub const days_of_notice = 7
 pub fn has_notice(night: Date, tonight: Date) -> Bool {
   time.days_between(tonight, night) >= days_of_notice
 }
+
+// The day on which a night comes too close for notice. Any dealer can then claim it, if it's open.
+pub fn first_day_without_notice(night: Date) -> Date {
+  night.plus_days(1 - days_of_notice) else panic("a season is after the year 0")
+}

@@ -2,7 +2,7 @@
 import calls
 import time { Date }
 import server/backend { Tx, User }
-import ../share/terms { days_of_notice, has_notice }
+import ../share/terms { days_of_notice, first_day_without_notice, has_notice }
 import ./access
 import ./account
 import ./history
@@ -35,7 +35,15 @@ export mutation claim_night(user: User, edit db: State, edit tx: Tx, season_id: 
       and db.duties.differs_only_at(old db.duties, (season_id, date))
   }
 
+  // An open night that's far off only goes to a dealer who would be short without it.
+  claim if succeeds and old db.duties.row((season_id, date)) is none {
+    old db.seasons.row(season_id) is some(found)
+      and (time.days_between(found.tonight(tx.now), date) < 7
+        or standings.left_without(db.duties, season_id, found, user.id, date) > 0)
+  }
+
   season = access.own_season(db, user, season_id)
+  proof standings.left_is_as_shown(db, user, season_id, season, date)
   check_claim(db, season_id, season, date, user.id, tx.now)
   history.check_changes_left(db, season_id, date, user.id)
   if db.duties.get((season_id, date)) is some(offered) {
@@ -49,7 +57,13 @@ export mutation claim_night(user: User, edit db: State, edit tx: Tx, season_id: 
 fn check_claim(db: State, season_id: Str, season: Season, date: Date, dealer_id: Str, now: Moment) {
   check_night(season, date)
   check_has_not_begun(season, date, now)
-  held = db.duties.get((season_id, date)) else return
+  held = db.duties.get((season_id, date)) else {
+    if not has_notice(date, season.tonight(now)) { return }
+    if standings.left_without(db.duties, season_id, season, dealer_id, date) > 0 { return }
+    day = nights.day(first_day_without_notice(date))
+    fail calls.invalid("Your share is covered, so you can't claim that night until 6 am on {day}.")
+  }
+
   if held.dealer_id == dealer_id { fail calls.invalid("That night is already yours.") }
   if not held.wants_cover {
     fail calls.invalid("{account.name_of(db, held.dealer_id)} claimed that night first.")

@@ -4,10 +4,11 @@ import test_tabs { css }
 import server/scenarios { TestClient, anonymous, becomes_true, wait }
 import ../share/terms { Terms }
 import ./account { joined }
-import ./closing { closed_scene }
+import ./closing { closed_scene, closing_call }
 import ./main { play }
 import ./nights { open_night }
 import ./people { id_of }
+import ./sales { set_sales }
 import ./seasons { Details, Scene, march, scoring_scene, wait_until, wheat }
 import ./standings
 import ./assigning
@@ -283,7 +284,8 @@ test "a dealer can go past their share with one night, and can't then claim anot
     cy.send(claim_of(id, 22))
     expect left_to_cover(cy, id)[2] == -13
     expect cy.send(claim_of(id, 21)) fails e
-      and e.message == "Your share is covered, so you can't claim that night until Mon, Mar 15."
+      and e.message
+        == "Your share is covered, so you can't claim that night until 6 am on Mon, Mar 15."
     cy.send(Server.claiming.give_back(id, march(22)))
     cy.send(claim_of(id, 21))
     expect left_to_cover(cy, id)[2] == -53
@@ -313,5 +315,49 @@ test "a dealer whose share is covered can still have a night that's near, offere
     cy.send(claim_of(id, 22))
     cora.send(Server.assigning.assign(id, march(19), id_of(cora, "cy")))
     expect holders(cy, id) == ["cy", "cy", "cy", "", "cy"]
+  })
+}
+
+test "the page tells a covered dealer when they can claim a night, and then lets them"
+    with test_tabs {
+  play(() => {
+    Scene { cy, id, .. } = closed_scene()
+    cy.send(claim_of(id, 20))
+    wait_until(13, "05:59:50")
+    tab = cy.open_tab("/seasons/{id}")
+    open_night(tab, 19)
+    expect tab.texts(css("dialog .alert")) == [
+      "Your share is covered, so this night is kept for dealers who still owe. If it's still open, you can claim it from 6 am on Sat, Mar 13.",
+    ]
+    expect not tab.is_visible("Claim this night") and cy.send(claim_of(id, 19)) fails _
+    wait_until(13, "06:00:05")
+    tab.click("Claim this night")
+    expect holders(cy, id) == ["", "cy", "cy", "", ""]
+  })
+}
+
+test "a dealer with 1 credit left may claim any open night, and one with none may not"
+    with test_tabs {
+  play(() => {
+    // Nobody scores, so each night is worth 10, and Cy owes as much as they've sold.
+    Scene { cora, cy, id, .. } = scoring_scene()
+    (owed, may_claim) = each((11, true), (10, false))
+    set_sales(cora, id, [("ann", 50 - owed), ("cy", owed)])
+    cora.send(closing_call(cora, id))
+    cy.send(claim_of(id, 18))
+    tab = cy.open_tab("/seasons/{id}")
+    open_night(tab, 19)
+    expect tab.has_text(css("dialog"), "This would take you 9 credits past") == may_claim
+    expect tab.is_visible("Claim this night") == may_claim
+    expect (cy.post_call(claim_of(id, 19)).status() == 200) == may_claim
+  })
+}
+
+test "the limit also holds for the claims of a dealer who is a coordinator" {
+  play(() => {
+    Scene { cora, cy, id, .. } = closed_scene()
+    cora.send(Server.people.set_role(id_of(cora, "cy"), :coordinator))
+    cy.send(claim_of(id, 20))
+    expect cy.send(claim_of(id, 21)) fails e and e.message.starts_with("Your share is covered")
   })
 }

@@ -1,6 +1,7 @@
 // A closed season's nights: what each is worth, why, and who has it.
 import calls
 import time { Date }
+import zone
 import server/backend { User }
 import ./access
 import ./account
@@ -47,6 +48,9 @@ pub fn holder_of(db: State, season_id: Str, date: Date) -> Holder? {
     wants_cover: duty.wants_cover,
   }
 }
+
+// As in "Thu, Mar 18".
+pub fn day(date: Date) -> Text { zone.format("%a, %b %-d", date.start_of_day()) }
 
 // Refuses a date that isn't a night which someone could hold.
 pub fn check_night(season: Season, date: Date) {

@@ -4,12 +4,11 @@ import error
 import json { Json }
 import smtp
 import time { Date }
-import zone
 import server/backend { Tx }
 import server/jobs
 import server/mail
 import ./mail_settings { Mailer }
-import ./nights { Holder }
+import ./nights { day, Holder }
 import ./season { Season }
 import ./state { database, State }
 
@@ -52,8 +51,6 @@ Notices is jobs.Queue {
 }
 
 fn queue(edit tx: Tx, notice: Notice) { Notices {}.add(edit tx, notice.dealer_id, notice) }
-
-fn day(date: Date) -> Text { zone.format("%a, %b %-d", date.start_of_day()) }
 
 pub fn scoring_is_open(edit tx: Tx, dealer_id: Str, season_id: Str, season: Season) {
   subject = "Scoring is open for {season.name}"

@@ -1,6 +1,5 @@
 // The tests behind `State.rules`, which names each rule. Most take the State from before and after
 // a change, and look only at the rows that it touched.
-import time
 import server/private_rows
 import ../share/terms { has_notice }
 import ./access
@@ -189,13 +188,10 @@ pub fn far_nights_are_owed(before: State, after: State, now: Moment) -> Bool {
   after.duties.all_changes(before.duties, ((season_id, date), old_duty, new_duty) => {
     (none, some(duty)) = (old_duty, new_duty) else return true
     season = after.seasons.get(season_id) else return false
-    :closed(settled) = season.stage else return false
-    credit = settled.credits.get(time.days_between(season.terms.first_night, date))
-      else return false
-
     not has_notice(date, season.tonight(now))
-      or (season.has_dealer(duty.dealer_id)
-        and standings.left_for(after, season_id, season, duty.dealer_id) + credit > 0)
+      or (season.stage is :closed(_)
+        and season.has_dealer(duty.dealer_id)
+        and standings.left_without(after.duties, season_id, season, duty.dealer_id, date) > 0)
   })
 }
 

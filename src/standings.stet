@@ -1,11 +1,12 @@
 // Where each of a season's dealers stands.
 import fields
+import time { Date }
 import server/backend { User }
 import ./access
 import ./account
 import ./nights { Night }
 import ./season { Entry, Machines, Season }
-import ./state { State }
+import ./state { Duties, State }
 
 // The figures from `obligation` on are 0 until scoring has closed. `left` is negative for a dealer
 // who has claimed more than they owe.
@@ -111,21 +112,35 @@ pub fn standings_of(db: State, user: User, season_id: Str, season: Season) -> Li
   standings
 }
 
-// Works out one dealer's `left`, without the cost of everyone else's.
-pub fn left_for(db: State, season_id: Str, season: Season, dealer_id: Str) -> Int {
+// What one dealer would have left to cover if they didn't hold this night.
+pub fn left_without(
+  duties: Duties,
+  season_id: Str,
+  season: Season,
+  dealer_id: Str,
+  date: Date,
+) -> Int {
   require season.stage is :closed(_) and season.has_dealer(dealer_id)
-  claim season.stage is :closed(settled) and every i, entry in season.roster {
-    if entry.dealer_id == dealer_id {
-      result
-        == settled.obligations[i]
-          - nights.nights_of(db, season_id, season).sum(night => credit_for(night, dealer_id))
-    }
-  }
 
   :closed(settled) = season.stage else never
   position = season.roster.find_where(entry => entry.dealer_id == dealer_id) else never
-  held = nights.nights_of(db, season_id, season).filter(night => night.holder?.id == dealer_id)
-  settled.obligations[position] - held.sum(night => night.credit)
+  settled.obligations[position] - other_credits(duties, season_id, season, dealer_id, date).sum()
+}
+
+// The credit that each night but this one brings the dealer, which is 0 unless they hold it.
+fn other_credits(
+  duties: Duties,
+  season_id: Str,
+  season: Season,
+  dealer_id: Str,
+  date: Date,
+) -> List<Int> {
+  :closed(settled) = season.stage else return []
+  dates = season.terms.nights()
+  List.filled_by(dates.size, i => {
+    is_held = dates[i] != date and duties.get((season_id, dates[i]))?.dealer_id == dealer_id
+    if is_held { settled.credits[i] } else { 0 }
+  })
 }
 
 // Whether the standings show the user as having anything left to cover.
@@ -172,4 +187,20 @@ proof fn each_night_counts_once(listed: [Night], standings: [Standing]) {
     dealer => dealer.claimed,
     night => night.credit - open_credit(night),
   )
+}
+
+// For an open night, the limit on claims goes by the very figure that the dealer is shown.
+pub proof fn left_is_as_shown(db: State, user: User, season_id: Str, season: Season, date: Date) {
+  require season.has_dealer(user.id)
+  claim if season.stage is :closed(_) and db.duties.row((season_id, date)) is none {
+    still_owes(db, user, season_id, season)
+      == (left_without(db.duties, season_id, season, user.id, date) > 0)
+  }
+
+  if db.duties.row((season_id, date)) is not none { return }
+  listed = nights.nights_of(db, season_id, season)
+  prove other_credits(db.duties, season_id, season, user.id, date)
+    == listed.map(night => credit_for(night, user.id))
+  prove other_credits(db.duties, season_id, season, user.id, date).sum()
+    == listed.sum(night => credit_for(night, user.id))
 }

@@ -14,6 +14,7 @@ pub type UserName = Text
   where not it.is_blank() and it.char_count() <= 100, "Enter a name of up to 100 characters."
 
 pub type Ballots = store.Table<(Text, Text), Private<Ballot>>
+pub type Duties = store.Table<(Text, Date), Duty>
 
 pub type State {
   // By account id. These are shown to others, and email addresses aren't.

@@ -1,8 +1,9 @@
 #!/usr/bin/env python3
 """Runs the longest season there can be through the built server, with many dealers at once.
 
-Every dealer tries for every night of the first month, and the rest are dealt out. The server is then
-killed and started again, and its figures are compared with ones that are worked out here.
+Every dealer tries for every night of the first month, and the rest are dealt out to those who still
+owe. The server is then killed and started again, and its figures are compared with ones that are
+worked out here.
 """
 import datetime
 import http.client
@@ -119,20 +120,41 @@ def largest_remainders(total, sold):
     return shares
 
 
-def claim_all(dealers, season):
+def claim_all(dealers, season, credits, obligations):
     """Returns the dealer who was told that they got each night."""
     tries = [(night, n) for night in range(CONTESTED) for n in range(DEALERS)]
-    tries += [(night, night % DEALERS) for night in range(CONTESTED, NIGHTS)]
 
     def claim(night, n):
         return dealers[n].post("claiming/claim_night", season_id=season, date=DATES[night])
 
     with ThreadPoolExecutor(8) as pool:
         replies = list(pool.map(claim, *zip(*tries)))
-    assert all(status == 200 or "claimed that night first" in body["message"] for status, body in replies)
     wins = [attempt for attempt, (status, _) in zip(tries, replies) if status == 200]
-    assert [night for night, _ in wins] == list(range(NIGHTS))
-    return [n for _, n in wins]
+    assert [night for night, _ in wins] == list(range(CONTESTED))
+    winners = [n for _, n in wins]
+
+    def held_by(n):
+        return [credit for credit, winner in zip(credits, winners) if winner == n]
+
+    def still_owes(n):
+        return sum(held_by(n)) < obligations[n]
+
+    for (_, n), (status, body) in zip(tries, replies):
+        if status != 200 and "claimed that night first" not in body["message"]:
+            assert "Your share is covered" in body["message"] and not still_owes(n)
+
+    for night in range(CONTESTED, NIGHTS):
+        for n in [(night + step) % DEALERS for step in range(DEALERS)]:
+            status, body = claim(night, n)
+            if still_owes(n):
+                break
+            assert status != 200 and "Your share is covered" in body["message"]
+        assert status == 200
+        winners.append(n)
+
+    # Nobody went past their share by more than one night.
+    assert all(sum(sorted(held_by(n))[:-1]) < obligations[n] for n in range(DEALERS))
+    return winners
 
 
 def play(server):
@@ -144,16 +166,17 @@ def play(server):
     for dealer, scores in zip(dealers, ballots):
         dealer.call("scoring/hand_in", season_id=season, change={"was": [None] * NIGHTS, "now": scores})
     cora.call("closing/close", season_id=season, sales=sales)
-    winners = claim_all(dealers, season)
+    credits = [BASE + sum(points) for points in zip(*ballots)]
+    obligations = largest_remainders(sum(credits), sold)
+    winners = claim_all(dealers, season, credits, obligations)
 
     server.kill()
     server.start()
-    credits = [BASE + sum(points) for points in zip(*ballots)]
     nights = cora.call("nights/list", season_id=season)
     assert [night["credit"] for night in nights] == credits
     assert [night["holder"]["name"] for night in nights] == [f"dealer{n:02}" for n in winners]
     standings = cora.call("standings/list", season_id=season)
-    for n, (standing, owed) in enumerate(zip(standings, largest_remainders(sum(credits), sold))):
+    for n, (standing, owed) in enumerate(zip(standings, obligations)):
         claimed = sum(credit for credit, winner in zip(credits, winners) if winner == n)
         assert (standing["obligation"], standing["left"]) == (owed, owed - claimed)
     assert len(standings) == DEALERS and sum(standing["left"] for standing in standings) == 0

@@ -1,6 +1,6 @@
 // What a dealer can do with a night, in its dialog.
 import widgets/toasts
-import ../../share/terms { days_of_notice, has_notice }
+import ../../share/terms { days_of_notice, first_day_without_notice, has_notice }
 import ../../src/claiming
 import ../../src/nights { Night }
 import ./board { Board }
@@ -20,6 +20,7 @@ pub view DealerActions(board: Board, night: Night, on.done) {
   }
 
   match board.status(night) {
+    :open if me.left <= 0 and not @is_near => <KeptForOthers night={night}/>
     :open | :offered => <Claim
       season_id={@season_id}
       night={night}
@@ -59,6 +60,14 @@ view Claim(season_id: Text, night: Night, left: Int, is_near: Bool, on.done) {
   >
     "Claim this night"
   </button>
+}
+
+view KeptForOthers(night: Night) {
+  live day = words.night(first_day_without_notice(night.date))
+
+  <p class="alert">
+    "Your share is covered, so this night is kept for dealers who still owe. If it's still open, you can claim it from 6 am on {@day}."
+  </p>
 }
 
 view GiveBack(season_id: Text, night: Night, on.done) {
