@@ -1,11 +1,12 @@
 import test_tabs { css }
 import server/scenarios { TestClient, wait }
 import ./claiming { claim_of, holders, left_to_cover }
-import ./closing { closed_scene }
+import ./closing { closed_scene, closing_call }
 import ./main { play }
 import ./nights { open_night }
-import ./people { id_of, invited }
-import ./seasons { Scene, march }
+import ./people { disable, enable, id_of, invited }
+import ./privacy { another_season }
+import ./seasons { Scene, march, wait_until }
 
 with scenarios
 
@@ -70,5 +71,51 @@ test "a dealer can't assign or free a night, and nobody can assign one to an out
       and e.kind is :forbidden
     expect cora.send(Server.assigning.assign(id, march(19), di_id)) fails e
       and e.message == "Choose one of this season's dealers."
+  })
+}
+
+// ## When a dealer leaves
+
+test "disabling a dealer asks first, and frees their nights that haven't begun" with test_tabs {
+  set_time_limit(2m)  // The table needs Chromium.
+  play(() => {
+    Scene { cora, ann, bo, id, .. } = closed_scene()
+    for day in [18, 19, 21] { bo.send(claim_of(id, day)) }
+    wait_until(19, "20:00")
+    office = cora.open_tab("/people")
+    office.click("Change bo")
+    office.click("Disable")
+    expect office.has_text(css("body"), "This frees 1 night that they hold.")
+    office.click("Cancel")
+    expect holders(bo, id) == ["bo", "bo", "", "bo", ""]
+
+    office.click("Change bo")
+    office.click("Disable")
+    office.click("Disable and free")
+    expect holders(ann, id) == ["bo", "bo", "", "", ""] and left_to_cover(ann, id) == [124, 34, 52]
+    expect ann.open_tab("/seasons/{id}/activity").texts(css(".activity p"))[0]
+      == "Coordinator freed Sun, Mar 21, which bo had"
+    expect cora.send(Server.assigning.assign(id, march(22), id_of(cora, "bo"))) fails e
+      and e.message == "bo is disabled, so can only be given a night that's over."
+
+    office.click("Change bo")
+    office.click("Enable")
+    expect holders(ann, id) == ["bo", "bo", "", "", ""]
+    cora.send(Server.assigning.assign(id, march(22), id_of(cora, "bo")))
+  })
+}
+
+test "a dealer who is disabled loses their coming nights in every season, and nobody else does" {
+  play(() => {
+    Scene { cora, ann, bo, id, .. } = closed_scene()
+    other_id = another_season(cora, [("ann", 5), ("bo", 5)])
+    cora.send(closing_call(cora, other_id))
+    for season_id in [copy id, copy other_id] {
+      for day in [18, 22] { bo.send(claim_of(season_id, day)) }
+      ann.send(claim_of(season_id, 19))
+    }
+
+    disable(cora, "bo")
+    for season_id in [id, other_id] { expect holders(ann, season_id) == ["", "ann", "", "", ""] }
   })
 }

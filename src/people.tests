@@ -20,6 +20,14 @@ pub fn id_of(staff: TestClient, name: Str) -> Text {
   copy (everyone.first_where(it => it.email == address_of(name)) else panic("not listed")).id
 }
 
+pub fn disable(staff: TestClient, name: Str) {
+  staff.send(Server.people.set_disabled(id_of(staff, name), true))
+}
+
+pub fn enable(staff: TestClient, name: Str) {
+  staff.send(Server.people.set_disabled(id_of(staff, name), false))
+}
+
 test "a coordinator invites another, demotes them, and disables them" with scenarios, test_tabs {
   set_time_limit(2m)  // The table needs Chromium.
   play(() => {

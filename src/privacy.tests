@@ -28,7 +28,7 @@ fn score_secretly(edit worlds: Worlds, scene: Scene, outsiders: [TestClient]) {
 }
 
 // Returns the id of a second season, with its scoring open.
-fn another_season(cora: TestClient, sold: [(Str, Int)]) -> Text {
+pub fn another_season(cora: TestClient, sold: [(Str, Int)]) -> Text {
   id = cora.send(Server.seasons.create(wheat()))
   set_sales(cora, id, sold)
   cora.send(Server.seasons.open_scoring(seen_season(cora, id)))
