@@ -3,11 +3,12 @@
 // the clock and restarts.
 import calls { Seen }
 import server/scenarios { TestClient, kill, start }
+import ./account { signed_in }
 import ./claiming { claim_of }
 import ./closing { closing_call }
 import ./main { play }
 import ./nights { Holder }
-import ./people { id_of }
+import ./people { disable, enable, id_of }
 import ./sales { set_sales }
 import ./scoring { score }
 import ./seasons { Scene, march, scoring_scene, wait_until }
@@ -39,6 +40,8 @@ type Step =
   | want_cover(Dealer, Day, Bool)
   | assign(Dealer, Day)
   | free(Day)
+  | disable(Dealer)
+  | enable(Dealer)
   | skip_to(Today, Hour)
   | restart
 
@@ -52,10 +55,13 @@ data Model {
   obligations: List<Int> = [],
   clock: (Int, Int) = (1, 9),    // the day and the hour
   held: Map<Int, Held> = Map(),  // by day
+  disabled: Set<Dealer> = Set(),
   change_count: Int = 0,
 }
 
 fn Model.has_begun(self, day: Int) -> Bool { @clock >= (day, 18) }
+
+fn Model.is_over(self, day: Int) -> Bool { @clock >= (day + 1, 6) }
 
 // Until 6 in the morning, the days are counted from the evening before.
 fn Model.is_far_off(self, day: Int) -> Bool { @clock < (day - 6, 6) }
@@ -65,6 +71,13 @@ fn Model.left(self, dealer: Dealer) -> Int {
   @obligations[Int(dealer)] - claimed.sum()
 }
 
+fn Model.is_shut_out(self, step: Step) -> Bool {
+  match step {
+    :claim_night(dealer, _) | :give_back(dealer, _) | :want_cover(dealer, _, _) => @disabled.has(dealer)
+    else => false
+  }
+}
+
 fn Model.accepts(self, step: Step) -> Bool {
   match step {
     :claim_night(dealer, day) => @may_have(dealer, day)
@@ -72,9 +85,9 @@ fn Model.accepts(self, step: Step) -> Bool {
       and (@left(dealer) > 0 or @held.has(day) or not @is_far_off(day))
     :give_back(dealer, day) => @held.get(day)?.by == dealer and @is_far_off(day)
     :want_cover(dealer, day, _) => @held.get(day)?.by == dealer and not @has_begun(day)
-    :assign(dealer, day) => @may_have(dealer, day)
+    :assign(dealer, day) => @may_have(dealer, day) and (@is_over(day) or not @disabled.has(dealer))
     :free(day) => @held.has(day)
-    :skip_to(_, _) | :restart => true
+    :disable(_) | :enable(_) | :skip_to(_, _) | :restart => true
   }
 }
 
@@ -90,11 +103,20 @@ fn Model.apply(edit self, step: Step) {
     :claim_night(by, day) | :assign(by, day) => @held[day] = Held { by }
     :want_cover(by, day, wants_cover) => @held[day] = Held { by, wants_cover }
     :give_back(_, day) | :free(day) => _ = @held.swap_remove(day)
+    :disable(dealer) => {
+      @disabled.add(dealer)
+      for day, held in before {
+        if held.by == dealer and not @has_begun(day) { _ = @held.swap_remove(day) }
+      }
+    }
+    :enable(dealer) => _ = @disabled.swap_remove(dealer)
     :skip_to(day, hour) => if (day, hour.number) > @clock { @clock = (day, hour.number) }
     :restart => {}
   }
 
-  if @held != before { @change_count += 1 }
+  for day in 19..=20 {
+    if @held.get(day) != before.get(day) { @change_count += 1 }
+  }
 }
 
 // Hands the credits out one at a time, each to whoever is furthest below their exact share.
@@ -116,6 +138,14 @@ fn client_of(scene: Scene, dealer: Dealer) -> TestClient {
   }
 }
 
+fn sign_in_again(edit scene: Scene, dealer: Dealer) {
+  match dealer {
+    :ann => scene.ann = signed_in("ann")
+    :bo => scene.bo = signed_in("bo")
+    :cy => scene.cy = signed_in("cy")
+  }
+}
+
 fn take_step(scene: Scene, step: Step, model: Model) {
   Scene { cora, id, .. } = scene
   match step {
@@ -131,6 +161,8 @@ fn take_step(scene: Scene, step: Step, model: Model) {
       seen = Seen.of(shown else Holder { id: "", name: "", wants_cover: false })
       cora.send(Server.assigning.free(id, march(day), seen))
     }
+    :disable(dealer) => disable(cora, dealer.name)
+    :enable(dealer) => enable(cora, dealer.name)
     :skip_to(day, hour) => if (day, hour.number) > model.clock {
       wait_until(day, "{hour.number.zero_pad(2)}:00")
     }
@@ -171,7 +203,7 @@ test "a whole season agrees with a plain model" (
 ) with scenarios {
   set_time_limit(2m)
   play(() => {
-    scene = scoring_scene()
+    var scene = scoring_scene()
     var model = Model { dealers: if is_cy_taken_off { [:ann, :bo] } else { [:ann, :bo, :cy] } }
     for dealer in Dealer.all {
       points = starts[Int(dealer)].points else continue
@@ -188,8 +220,11 @@ test "a whole season agrees with a plain model" (
     model.obligations = shares_of(model.credits.sum(), sold.map(it => it.1))
     expect_to_match(scene, model)
     for step in [Step.skip_to(first_day, first_hour)] + steps {
-      if model.accepts(step) {
+      if model.is_shut_out(step) {
+        expect take_step(scene, step, model) fails e and e.kind is :signed_out
+      } else if model.accepts(step) {
         take_step(scene, step, model)
+        if step is :enable(dealer) { sign_in_again(edit scene, dealer) }
         model.apply(step)
       } else {
         expect take_step(scene, step, model) fails e and e.kind is :invalid | :not_found

@@ -1,5 +1,6 @@
 // The tests behind `State.rules`, which names each rule. Most take the State from before and after
 // a change, and look only at the rows that it touched.
+import server/members { Members }
 import server/private_rows
 import ../share/terms { has_notice }
 import ./access
@@ -192,6 +193,14 @@ pub fn far_nights_are_owed(before: State, after: State, now: Moment) -> Bool {
       or (season.stage is :closed(_)
         and season.has_dealer(duty.dealer_id)
         and standings.left_without(after.duties, season_id, season, duty.dealer_id, date) > 0)
+  })
+}
+
+pub fn leavers_get_no_nights(before: State, after: State, accounts: Members, now: Moment) -> Bool {
+  after.duties.all_changes(before.duties, ((season_id, date), _, new_duty) => {
+    duty = new_duty else return true
+    season = after.seasons.get(season_id) else return false
+    accounts.get(duty.dealer_id)?.disabled != true or date < season.tonight(now)
   })
 }
 

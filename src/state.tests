@@ -263,6 +263,26 @@ test "a dealer who owes nothing at all can't claim a night that's far off" {
   expect is_allowed(with_bo_owing(1), "bo", db => give(edit db, 20, "bo"))
 }
 
+test "a disabled dealer is only given nights that are over" {
+  (is_disabled, hour) = (each(false, true), each(5, 6))
+  var tx =
+    saved_state.fake_tx("cora", march(21).start_of_day() + 1h * hour, Role.coordinator.rank())
+  dealer_id =
+    copy members.add_account(edit tx, "di@example.com", members.no_password(), database).id
+  if is_disabled {
+    members.disable(edit tx, dealer_id, members.allowed_by_app(), database)
+  }
+
+  var before = State {}
+  roster =
+    Roster.of([Entry { dealer_id: "ann", machines: 3 }, Entry { dealer_id, machines: 1 }].list())
+  before.seasons.put("wheat", Season { ..wheat(closed()), roster: roster else never })
+  var after = copy before
+  give(edit after, 20, dealer_id)
+  saved_state.run_rules(before, after, edit tx)
+  expect (tx.broken_rule is none) == (not is_disabled or hour == 6)
+}
+
 test "the history is only added to" {
   var before = with_anns_night()
   event = Event {
