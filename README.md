@@ -31,6 +31,7 @@ Open http://127.0.0.1:8081 and sign in as that coordinator. Invite dealers under
 **That a valid request is accepted, and saved as it was sent.**
 - A claim is accepted exactly when it's from one of the season's dealers, scoring has closed, and the night is in the season, hasn't begun, and is open or offered by another dealer, unless they've already changed that night 100 times. For an open night that's 7 or more days away, the standings also have to show that they still owe, even if they're a coordinator. It's saved in the claimer's name, and no other night changes.
 - Giving a night back and asking for cover have such claims too, with the 7 days of notice and the same limit. Assigning and freeing change just the night that was named, but when those are accepted is only tested.
+- Disabling a dealer frees each of their nights that hasn't begun, in every season, and changes no other. When that's accepted is only tested.
 - Scores are accepted exactly when they're from one of the season's dealers, scoring is open, their form is up to date, and they spend the points on the season's nights. They're saved as that dealer's, and none of the app's other rows change.
 - A close is accepted exactly when scoring is open and it's sent with the current sales. That those are the ones on the coordinator's screen is only tested.
 - A season's dealers are saved in order of name, which is what settles a tie. Selling more never means owing less.
@@ -51,6 +52,7 @@ Open http://127.0.0.1:8081 and sign in as that coordinator. Invite dealers under
 
 ## What's only checked at run time
 - Only a coordinator sets someone else's name, and nobody is given one like another's.
+- A disabled dealer is only given nights that are over.
 - The activity list is only added to, and a dealer adds at most 100 lines to it for one night.
 
 ## What's only tested

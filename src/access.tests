@@ -30,7 +30,7 @@ test "only someone who is still a coordinator can open or close scoring" with sc
     ((demoted, demoted_id), (gone, gone_id)) =
       (invited("ed", :coordinator), invited("flo", :coordinator))
     cora.send(Server.people.set_role(demoted_id, :dealer))
-    cora.send(Server.people.set_disabled(gone_id, true))
+    cora.send(Server.people.disable(gone_id, 0))
     for call in [Server.seasons.open_scoring(seen_season(cora, id)), closing_call(cora, id)] {
       for dealer in [copy ann, copy di, copy demoted] {
         expect dealer.send(call) fails e and e.kind is :forbidden
@@ -105,7 +105,7 @@ fn set_up_users(name: Str) -> Customer {
     staff: [copy admin],
     staff_only: only_for_coordinators,
     refused: [(signed_out, "/_calls/account/me")],
-    leavers: [(leaver, admin.new_call(Server.people.set_disabled(leaver_id, true)))],
+    leavers: [(leaver, admin.new_call(Server.people.disable(leaver_id, 0)))],
   }
 }
 

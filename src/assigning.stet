@@ -30,6 +30,14 @@ export mutation assign(
     fail calls.invalid("Choose one of this season's dealers.", field: "dealer_id")
   }
 
+  if tx.members.get(dealer_id)?.disabled == true and date >= season.tonight(tx.now) {
+    name = account.name_of(db, dealer_id)
+    fail calls.invalid(
+      "{name} is disabled, so can only be given a night that's over.",
+      field: "dealer_id",
+    )
+  }
+
   if db.duties.get((season_id, date)) is some(held) {
     if not held.wants_cover or held.dealer_id == dealer_id {
       fail calls.invalid("{account.name_of(db, held.dealer_id)} already has that night.")

@@ -1,10 +1,11 @@
+import tasks
 import test_tabs { css }
 import server/scenarios { TestClient, wait }
 import ./claiming { claim_of, holders, left_to_cover }
 import ./closing { closed_scene, closing_call }
 import ./main { play }
 import ./nights { open_night }
-import ./people { disable, enable, id_of, invited }
+import ./people { disabling_call, id_of, invited }
 import ./privacy { another_season }
 import ./seasons { Scene, march, wait_until }
 
@@ -115,7 +116,51 @@ test "a dealer who is disabled loses their coming nights in every season, and no
       ann.send(claim_of(season_id, 19))
     }
 
-    disable(cora, "bo")
+    expect cora.send(Server.people.nights_to_free(id_of(cora, "bo"))) == 4
+    cora.send(disabling_call(cora, "bo"))
     for season_id in [id, other_id] { expect holders(ann, season_id) == ["", "ann", "", "", ""] }
+  })
+}
+
+test "a disabled dealer is only offered for a night that's over, and can be given that"
+    with test_tabs {
+  play(() => {
+    Scene { cora, ann, id, .. } = closed_scene()
+    cora.send(disabling_call(cora, "bo"))
+    wait_until(19, "20:00")
+    expect cora.send(Server.assigning.assign(id, march(19), id_of(cora, "bo"))) fails e
+      and e.kind is :invalid
+
+    tab = cora.open_tab("/seasons/{id}")
+    open_night(tab, 19)
+    expect tab.texts(css("option")) == ["Choose a dealer", "ann (124 left)", "cy (52 left)"]
+    tab.click("Close")
+    open_night(tab, 18)
+    tab.type("Who worked it?", "bo (74 left)")
+    tab.click("Assign")
+    expect holders(ann, id) == ["bo", "", "", "", ""]
+  })
+}
+
+test "a claim that races with disabling its dealer is refused, or else stops the disabling" {
+  play(() => {
+    Scene { cora, ann, bo, id, .. } = closed_scene()
+    bo.send(claim_of(id, 18))
+    wait(5s)  // The mail goes first, so that the simulation only has these two calls to reorder.
+    both = [bo.new_call(claim_of(id, 19)), cora.new_call(disabling_call(cora, "bo"))]
+    statuses = simulate(only: [], () => tasks.map_index(2, i => both[i].send().status()))
+    expect statuses == [200, 400] or statuses == [401, 200]
+    expect holders(ann, id).count(name => name == "bo") == if statuses[0] == 200 { 2 } else { 0 }
+  })
+}
+
+test "a dealer isn't disabled if that would free more nights than the coordinator was told" {
+  play(() => {
+    Scene { cora, bo, id, .. } = closed_scene()
+    disabling = disabling_call(cora, "bo")
+    bo.send(claim_of(id, 18))
+    expect cora.send(disabling) fails e
+      and e.message == "They now hold more nights. Please try again."
+    expect holders(bo, id) == ["bo", "", "", "", ""]
   })
 }

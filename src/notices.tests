@@ -4,7 +4,7 @@ import ./assigning { seen_holder }
 import ./claiming { claim_of }
 import ./closing { closed_scene, closing_call }
 import ./main { play }
-import ./people { id_of }
+import ./people { disabling_call, id_of }
 import ./sales { set_sales }
 import ./seasons { Scene, draft_scene, march, seen_season, wait_until }
 
@@ -38,7 +38,7 @@ test "the others are asked for cover once, and the holder hears when someone tak
   play(() => {
     Scene { cora, ann, bo, id, .. } = closed_scene()
     ann.send(claim_of(id, 20))
-    cora.send(Server.people.set_disabled(id_of(cora, "cy"), true))
+    cora.send(disabling_call(cora, "cy"))
     wait(5s)
     since = checkpoint()
     for wants_cover in [true, false, true] {

@@ -5,7 +5,8 @@
 // read what's private to them. People choose their own passwords, by a link that's mailed to them.
 import calls { Edit }
 import fields
-import server/backend { After, Staff, Tx }
+import time { Date }
+import server/backend { After, Now, Staff, Tx }
 import server/members
 import server/password_reset
 import ./account { UserName }
@@ -114,17 +115,51 @@ export mutation set_role(staff: Staff, edit _db: State, edit tx: Tx, id: Text, r
   members.set_role(edit tx, id, role.rank(), members.as_staff(staff), database)
 }
 
-// For someone who has left. They're signed out and can't sign in, and their rows stay.
-export mutation set_disabled(
-  staff: Staff,
-  edit _db: State,
-  edit tx: Tx,
-  id: Text,
-  is_disabled: Bool,
-) {
-  if is_disabled {
-    members.disable(edit tx, id, members.as_staff(staff), database)
-  } else {
-    members.enable(edit tx, id, members.as_staff(staff), database)
+// The nights that a dealer holds and that haven't begun, in every season.
+fn coming_nights(db: State, id: Str, now: Moment) -> List<(Text, Date)> {
+  db.duties.all().keys().filter(key => {
+    db.duties.get(key)?.dealer_id == id
+      and db.seasons.get(key.0) is some(season)
+      and key.1 >= season.next_to_begin(now)
+  })
+}
+
+// How many nights `disable` would free.
+export query nights_to_free(_: Staff, now: Now, db: State, id: Text) -> Int {
+  coming_nights(db, id, now).size
+}
+
+// For someone who has left. They're signed out and can't sign in, and nobody is left counting on
+// them for a night. `told` is how many nights the coordinator was told that this frees.
+export mutation disable(staff: Staff, edit db: State, edit tx: Tx, id: Text, told: Int) {
+  // Each of their nights that hasn't begun is freed, and every other night stays as it was.
+  claim if succeeds {
+    every key: (Text, Date) {
+      if old db.duties.row(key)?.dealer_id == id
+          and old db.seasons.row(key.0) is some(season)
+          and key.1 >= season.next_to_begin(tx.now) {
+        db.duties.row(key) is none
+      } else {
+        db.duties.row(key) == old db.duties.row(key)
+      }
+    }
   }
+
+  members.disable(edit tx, id, members.as_staff(staff), database)
+  coming = coming_nights(db, id, tx.now)
+  if coming.size > told {
+    fail calls.invalid("They now hold more nights. Please try again.")
+  }
+
+  for done, night in coming {
+    invariant every key: (Text, Date) {
+      db.duties.row(key) == if coming[..done].has(key) { none } else { old db.duties.row(key) }
+    }
+
+    db.duties.remove(night)
+  }
+}
+
+export mutation enable(staff: Staff, edit _db: State, edit tx: Tx, id: Text) {
+  members.enable(edit tx, id, members.as_staff(staff), database)
 }

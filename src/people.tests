@@ -1,3 +1,4 @@
+import calls { ExportCall }
 import tasks
 import test_tabs { css }
 import server/scenarios { TestClient, anonymous, checkpoint, start }
@@ -20,12 +21,9 @@ pub fn id_of(staff: TestClient, name: Str) -> Text {
   copy (everyone.first_where(it => it.email == address_of(name)) else panic("not listed")).id
 }
 
-pub fn disable(staff: TestClient, name: Str) {
-  staff.send(Server.people.set_disabled(id_of(staff, name), true))
-}
-
-pub fn enable(staff: TestClient, name: Str) {
-  staff.send(Server.people.set_disabled(id_of(staff, name), false))
+pub fn disabling_call(staff: TestClient, name: Str) -> ExportCall<()> {
+  id = id_of(staff, name)
+  Server.people.disable(id, staff.send(Server.people.nights_to_free(id)))
 }
 
 test "a coordinator invites another, demotes them, and disables them" with scenarios, test_tabs {
@@ -60,7 +58,8 @@ test "a dealer can't invite anyone, give a role or disable an account" with scen
     for person in coordinator().send(Server.people.list()) {
       expect ann.send(Server.people.set_role(person.id, :coordinator)) fails e
         and e.kind is :forbidden
-      expect ann.send(Server.people.set_disabled(person.id, true)) fails e and e.kind is :forbidden
+      expect ann.send(Server.people.disable(person.id, 0)) fails e and e.kind is :forbidden
+      expect ann.send(Server.people.enable(person.id)) fails e and e.kind is :forbidden
     }
   })
 }
@@ -68,9 +67,9 @@ test "a dealer can't invite anyone, give a role or disable an account" with scen
 test "a coordinator can disable another, even the first, but not themselves" with scenarios {
   play(() => {
     ((ann, ann_id), first) = (invited("ann", :coordinator), coordinator())
-    ann.send(Server.people.set_disabled(id_of(ann, "admin"), true))
+    ann.send(disabling_call(ann, "admin"))
     expect first.send(Server.people.list()) fails e and e.kind is :signed_out
-    expect ann.send(Server.people.set_disabled(ann_id, true)) fails e and e.kind is :forbidden
+    expect ann.send(Server.people.disable(ann_id, 0)) fails e and e.kind is :forbidden
   })
 }
 
@@ -78,8 +77,7 @@ test "of two coordinators who remove each other at once, one is left" with scena
   play(() => {
     ((ann, ann_id), cora) = (invited("ann", :coordinator), coordinator())
     cora_id = id_of(cora, "admin")
-    removal =
-      each(Server.people.set_role(ann_id, :dealer), Server.people.set_disabled(ann_id, true))
+    removal = each(Server.people.set_role(ann_id, :dealer), Server.people.disable(ann_id, 0))
     both = [ann.new_call(Server.people.set_role(cora_id, :dealer)), cora.new_call(removal)]
     statuses = simulate(only: [], () => tasks.map_index(2, i => both[i].send().status()))
     expect statuses.count(status => status == 200) == 1

@@ -8,7 +8,7 @@ import ./claiming { claim_of }
 import ./closing { closing_call }
 import ./main { play }
 import ./nights { Holder }
-import ./people { disable, enable, id_of }
+import ./people { disabling_call, id_of }
 import ./sales { set_sales }
 import ./scoring { score }
 import ./seasons { Scene, march, scoring_scene, wait_until }
@@ -73,7 +73,8 @@ fn Model.left(self, dealer: Dealer) -> Int {
 
 fn Model.is_shut_out(self, step: Step) -> Bool {
   match step {
-    :claim_night(dealer, _) | :give_back(dealer, _) | :want_cover(dealer, _, _) => @disabled.has(dealer)
+    :claim_night(dealer, _) | :give_back(dealer, _) | :want_cover(dealer, _, _) =>
+      @disabled.has(dealer)
     else => false
   }
 }
@@ -161,8 +162,8 @@ fn take_step(scene: Scene, step: Step, model: Model) {
       seen = Seen.of(shown else Holder { id: "", name: "", wants_cover: false })
       cora.send(Server.assigning.free(id, march(day), seen))
     }
-    :disable(dealer) => disable(cora, dealer.name)
-    :enable(dealer) => enable(cora, dealer.name)
+    :disable(dealer) => cora.send(disabling_call(cora, dealer.name))
+    :enable(dealer) => cora.send(Server.people.enable(id_of(cora, dealer.name)))
     :skip_to(day, hour) => if (day, hour.number) > model.clock {
       wait_until(day, "{hour.number.zero_pad(2)}:00")
     }

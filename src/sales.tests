@@ -54,7 +54,7 @@ test "sales from a screen that's out of date don't overwrite newer ones" {
 test "a made-up dealer, a disabled one or a second line for one isn't put in a season" {
   play(() => {
     (cora, (_, ann_id), (_, bo_id)) = (coordinator(), invited("ann"), invited("bo"))
-    cora.send(Server.people.set_disabled(bo_id, true))
+    cora.send(Server.people.disable(bo_id, 0))
     id = cora.send(Server.seasons.create(wheat()))
     typed = [ann_id, copy ann_id, bo_id, "nobody"].map(dealer_id => Line {
       dealer_id,

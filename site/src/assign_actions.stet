@@ -4,6 +4,7 @@ import widgets/dialog
 import widgets/toasts
 import ../../src/assigning
 import ../../src/nights { Holder, Night }
+import ../../src/people
 import ./board { Board }
 import ./words
 
@@ -19,7 +20,12 @@ pub view CoordinatorActions(board: Board, night: Night, on.done) {
 }
 
 view AssignForm(board: Board, night: Night, on.done) {
-  live others = board.dealers.filter(dealer => dealer.id != night.holder?.id)
+  live accounts = Server.people.list()
+  live disabled = (@accounts else []).filter(person => person.is_disabled)
+  live others = board.dealers.filter(dealer => {
+    dealer.id != night.holder?.id
+      and (board.is_over(night) or not @disabled.any(person => person.id == dealer.id))
+  })
 
   <form
     on.submit={

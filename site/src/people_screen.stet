@@ -8,6 +8,7 @@ import ../../src/people { Person }
 import ../../src/roles { Role }
 import ./layout { Shell }
 import ./people_forms { InviteForm, RenameDialog, role_label, role_powers }
+import ./words
 
 view PeopleScreen() at "/people" in Shell {
   live everyone = await Server.people.list()
@@ -72,6 +73,19 @@ view Actions(person: Person, on.rename) {
     }
   }
 
+  fn disable() {
+    count = await Server.people.nights_to_free(person.id)
+    if count == 0
+        or await dialog.confirm(
+          "Disable {person.name}?",
+          detail: "This frees {words.nights(count)} that they hold. They keep any that have begun, and still owe their share. Enabling them again gives nothing back.",
+          accept: "Disable and free",
+          is_destructive: true,
+        ) {
+      await Server.people.disable(person.id, count)
+    }
+  }
+
   <Menu class="ghost icon" aria-label="Change {person.name}">
     view label() { <Icon name={icons.ellipsis}/> }
     <MenuItem on.click={on.rename()}>"Rename"</MenuItem>
@@ -79,7 +93,11 @@ view Actions(person: Person, on.rename) {
       for role in Role.all if role != person.role key role {
         <MenuItem on.click={await set_role(role)}>"Make {role.name}"</MenuItem>
       }
-      <MenuItem on.click={await Server.people.set_disabled(person.id, not person.is_disabled)}>
+      <MenuItem
+        on.click={
+          if person.is_disabled { await Server.people.enable(person.id) } else { await disable() }
+        }
+      >
         if person.is_disabled { "Enable" } else { "Disable" }
       </MenuItem>
       if person.is_invited {
