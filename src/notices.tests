@@ -66,6 +66,23 @@ test "a dealer is told when a coordinator gives them a night, or takes one" {
   })
 }
 
+test "a new request for cover is mailed once an hour has passed since the last one that was" {
+  play(() => {
+    Scene { ann, id, .. } = closed_scene()
+    ann.send(claim_of(id, 18))
+    for (clock, count) in [("09:00", 1), ("09:50", 0), ("10:05", 1)] {
+      wait_until(15, clock)
+      since = checkpoint()
+      ann.send(Server.claiming.set_wants_cover(id, march(18), true))
+      for name in ["bo", "cy"] {
+        expect subjects(name, since) == List.filled(count, Text("Can you cover Thu, Mar 18?"))
+      }
+
+      ann.send(Server.claiming.set_wants_cover(id, march(18), false))
+    }
+  })
+}
+
 // ## When the relay is down
 
 test "a dealer who has been given a night again isn't then told that they've lost it" {
