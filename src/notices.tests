@@ -1,4 +1,4 @@
-import server/scenarios { Checkpoint, TestClient, checkpoint, set_peer, wait }
+import server/scenarios { Checkpoint, TestClient, checkpoint, set_peer, start, wait }
 import ./account { address_of, joined }
 import ./assigning { seen_holder }
 import ./claiming { claim_of }
@@ -79,6 +79,44 @@ test "a new request for cover is mailed once an hour has passed since the last o
       }
 
       ann.send(Server.claiming.set_wants_cover(id, march(18), false))
+    }
+  })
+}
+
+type Pause = Int where 0 <= it <= 3  // in half hours, so that one is often exactly an hour
+
+// The rival takes the night if it's open or offered. If it's then theirs, they ask for cover, and
+// may have kept it just before.
+data Ask { after: Pause, rival: Rival, is_for_19th: Bool, keeps_it_first: Bool, restarts: Bool }
+
+test "each new request is mailed, unless that dealer's last for that night was within the hour" (
+  asks: [Ask; 12],
+) {
+  set_time_limit(2m)
+  play(() => {
+    scene = closed_scene()
+    var minute = 0
+    var askers = Map<Int, Rival>()  // by day
+    var last_mailed = Map<(Rival, Int), Int>()
+    wait_until(15, "00:00")
+    for ask in asks {
+      (dealer, day) = (client_of(scene, ask.rival), if ask.is_for_19th { 19 } else { 18 })
+      if ask.restarts { start([]) }
+      minute += if ask.after == 0 { 1 } else { 30 * ask.after }
+      wait_until(15, "{(minute / 60).zero_pad(2)}:{(minute % 60).zero_pad(2)}")
+      since = checkpoint()
+      is_new = askers.get(day) != ask.rival or ask.keeps_it_first
+      if askers.get(day) != ask.rival { dealer.send(claim_of(scene.id, day)) }
+      if ask.keeps_it_first {
+        dealer.send(Server.claiming.set_wants_cover(scene.id, march(day), false))
+      }
+
+      dealer.send(Server.claiming.set_wants_cover(scene.id, march(day), true))
+      askers[day] = ask.rival
+
+      is_due = is_new and minute - (last_mailed.get((ask.rival, day)) else -60) >= 60
+      if is_due { last_mailed[(ask.rival, day)] = minute }
+      expect subjects("cy", since).size == if is_due { 1 } else { 0 }
     }
   })
 }
