@@ -8,7 +8,6 @@ The brief leaves these open. Each says what the app does today.
 3. **May a dealer also be a coordinator?** Yes. They can then set their own sales, free a rival's night and claim it, and give themselves one that's over, which is listed as a plain claim. They still can't see scores early. The alternative is to need another coordinator for those.
 5. **What if scoring closes after the season has begun?** The coordinator is warned, and the nights that are over still count toward the obligations. No dealer can claim those, so someone ends short unless the coordinator records who worked them. The alternative is to leave them out.
 6. **Can a dealer's address be corrected?** Only by withdrawing the invitation and sending another, which can't be done once they're in a closed season. With a mistyped address they then owe a share and can never sign in. The alternative is to let a coordinator change the address of someone who hasn't accepted.
-7. **Should a second request for cover be mailed?** It isn't. A dealer who asks, keeps the night after all and then falls ill is only heard by those who open the app. The alternative is to mail again after a pause.
 
 **The rest**
 
@@ -51,6 +50,7 @@ The brief leaves these open. Each says what the app does today.
 - Disabling a dealer frees their nights that haven't begun, in every season, and each is listed as freed by that coordinator. If there are any, the page first asks, saying how many, and it's refused if they've gained more since. Nights that have begun stay theirs, and so does their obligation.
 - A disabled dealer can only be assigned nights that are over, and gets no mail, even about the nights that were freed. Enabling gives nothing back. Anyone who was disabled by an earlier release keeps their nights until a coordinator frees them.
 - Every change to who holds a night is listed for everyone in the season to see. So that nobody can flood that list, a dealer can change one night at most 100 times. A coordinator can still assign or free it.
-- Dealers get an email when scoring opens to them, when it closes, when a coordinator gives them a night, and when one of theirs is freed or taken over. The first time that a dealer asks for cover on a night, the others get one too.
-- Mail that has been held up is dropped if it's no longer true. A call for cover still goes if the request was only taken back, since a second one isn't mailed.
+- Dealers get an email when scoring opens to them, when it closes, when a coordinator gives them a night, and when one of theirs is freed or taken over.
+- A new request for cover mails the other dealers, unless less than an hour has passed since that dealer's last mailed request for that night. Repeating a request that already stands mails nobody.
+- Mail that has been held up is dropped if it's no longer true. A call for cover still goes if the request was only taken back, since another in that hour isn't mailed.
 - No account is given a name that another one has, whatever its capitals, extra spaces or invisible characters. An invitation can't be withdrawn while its dealer is in a season.

@@ -61,6 +61,7 @@ Open http://127.0.0.1:8081 and sign in as that coordinator. Invite dealers under
 - That the sales are saved as they were typed, and that a valid season can be set up and opened.
 - Everything on the page, what the activity list says, the mail, the downloads and the accounts.
 - Whole seasons against a plain model, in src/routes.tests.
+- Which requests for cover are mailed.
 - That mail is still true when it's sent, through outages of the relay.
 - Races, lost replies, crashes and restarts, in a simulation. test/largest_season.py also runs 366 nights and 30 dealers through the built server.
 

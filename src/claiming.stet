@@ -122,16 +122,29 @@ export mutation set_wants_cover(
   check_held(db, season_id, date, user.id)
   check_has_not_begun(season, date, tx.now)
   history.check_changes_left(db, season_id, date, user.id)
+  is_new_request = wants_cover and db.duties.get((season_id, date))?.wants_cover == false
   db.duties.put((season_id, date), Duty { dealer_id: user.id, wants_cover })
+  if not is_new_request or was_just_mailed(db, season_id, date, user.id, tx.now) { return }
 
-  // Only the first request is mailed, so a dealer who wavers doesn't flood the others.
-  if not wants_cover or history.has_asked_for_cover(db, season_id, date, user.id) { return }
+  db.cover_mails.put((season_id, date, user.id), tx.now)
   asker = Holder { id: user.id, name: account.name_of(db, user.id), wants_cover }
   for entry in season.roster {
     if entry.dealer_id != user.id {
       notices.cover_is_wanted(edit tx, entry.dealer_id, season_id, date, asker)
     }
   }
+}
+
+// So that a dealer who wavers doesn't flood the others.
+const time_between_mails = 1h
+
+fn was_just_mailed(db: State, season_id: Str, date: Date, dealer_id: Str, now: Moment) -> Bool {
+  // Earlier releases mailed only a first request, and didn't note that in `cover_mails`.
+  last = db.cover_mails.get((season_id, date, dealer_id))
+    else history.first_asked_for_cover(db, season_id, date, dealer_id)
+    else return false
+
+  now - last < time_between_mails
 }
 
 fn check_held(db: State, season_id: Str, date: Date, dealer_id: Str) {

@@ -4,6 +4,7 @@ import test_tabs { css }
 import server/scenarios { TestClient, anonymous, becomes_true, wait }
 import ../share/terms { Terms }
 import ./account { joined }
+import ./season { Event }
 import ./closing { closed_scene, closing_call }
 import ./main { play }
 import ./nights { open_night }
@@ -163,6 +164,38 @@ test "only its holder can give a night back or offer it, and not once it's over"
     expect ann.send(offering) fails e and e.message == "That night is over."
     expect bo.send(claim_of(id, 18)) fails e and e.message == "That night is over."
   })
+}
+
+test "a request's mail holds back the next one's for just under an hour" {
+  var db = State {}
+  nine = march(15).start_of_day() + 9h
+  db.cover_mails.put(("wheat", march(18), "ann"), nine)
+  expect was_just_mailed(db, "wheat", march(18), "ann", nine + 1h - 1ms)
+  expect not was_just_mailed(db, "wheat", march(18), "ann", nine + 1h)
+}
+
+test "of the requests that an earlier release saved, only the first counts as mailed" {
+  (nine, held) = (march(15).start_of_day() + 9h, Duty { dealer_id: "ann" })
+  var db = State {}
+  for i, (at, wants_cover) in [
+    (nine - 3h, false),
+    (nine, true),
+    (nine + 5m, false),
+    (nine + 2h, true),
+  ] {
+    event = Event {
+      at,
+      user_id: "ann",
+      night: march(18),
+      was: none,
+      now: Duty { ..held, wants_cover },
+    }
+
+    db.history.put(("wheat", "{i}"), event)
+  }
+
+  expect was_just_mailed(db, "wheat", march(18), "ann", nine + 59m)
+  expect not was_just_mailed(db, "wheat", march(18), "ann", nine + 2h + 10m)
 }
 
 // ## Once a night has begun

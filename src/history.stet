@@ -23,9 +23,9 @@ pub fn record_changes(before: State, edit after: State, edit tx: saved_state.Tx)
   for (season_id, event) in events { after.history.put((season_id, tx.new_id()), event) }
 }
 
-pub fn has_asked_for_cover(db: State, season_id: Str, night: Date, dealer_id: Str) -> Bool {
+pub fn first_asked_for_cover(db: State, season_id: Str, night: Date, dealer_id: Str) -> Moment? {
   own_changes = db.history.all_with_key(it => it.by_author, (season_id, night, dealer_id))
-  own_changes.values().any(event => event.now == Duty { dealer_id, wants_cover: true })
+  own_changes.values().first_where(event => event.now == Duty { dealer_id, wants_cover: true })?.at
 }
 
 pub spec fn has_changes_left(db: State, season_id: Str, night: Date, dealer_id: Str) -> Bool {

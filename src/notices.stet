@@ -37,7 +37,7 @@ fn Notice.is_still_true(self, db: State, now: Moment) -> Bool {
     :holds(night) => db.duties.get((@season_id, night))?.dealer_id == @dealer_id
     :has_lost(night) => db.duties.get((@season_id, night))?.dealer_id != @dealer_id
 
-    // It still goes if the request has been taken back, since a second one wouldn't be mailed.
+    // It still goes if the request has been taken back, since another in that hour isn't mailed.
     :could_cover(night, asker_id) => db.duties.get((@season_id, night))?.dealer_id == asker_id
       and night >= season.next_to_begin(now)
   }

@@ -34,7 +34,7 @@ test "dealers are told when scoring opens to them, and what they owe when it clo
   })
 }
 
-test "the others are asked for cover once, and the holder hears when someone takes the night" {
+test "the others hear a wavering dealer once, and the holder hears when someone takes the night" {
   play(() => {
     Scene { cora, ann, bo, id, .. } = closed_scene()
     ann.send(claim_of(id, 20))
@@ -83,7 +83,7 @@ test "a new request for cover is mailed once an hour has passed since the last o
   })
 }
 
-type Pause = Int where 0 <= it <= 3  // in half hours, so that one is often exactly an hour
+type Pause = Int where 0 <= it <= 3  // in half hours, so a gap is often just over an hour
 
 // The rival takes the night if it's open or offered. If it's then theirs, they ask for cover, and
 // may have kept it just before.
@@ -95,15 +95,13 @@ test "each new request is mailed, unless that dealer's last for that night was w
   set_time_limit(2m)
   play(() => {
     scene = closed_scene()
-    var minute = 0
-    var askers = Map<Int, Rival>()  // by day
-    var last_mailed = Map<(Rival, Int), Int>()
+    var askers = Map<Int, Rival>()              // by day
+    var last_mailed = Map<(Rival, Int), Int>()  // in milliseconds
     wait_until(15, "00:00")
     for ask in asks {
       (dealer, day) = (client_of(scene, ask.rival), if ask.is_for_19th { 19 } else { 18 })
       if ask.restarts { start([]) }
-      minute += if ask.after == 0 { 1 } else { 30 * ask.after }
-      wait_until(15, "{(minute / 60).zero_pad(2)}:{(minute % 60).zero_pad(2)}")
+      wait(30m * ask.after)
       since = checkpoint()
       is_new = askers.get(day) != ask.rival or ask.keeps_it_first
       if askers.get(day) != ask.rival { dealer.send(claim_of(scene.id, day)) }
@@ -114,8 +112,8 @@ test "each new request is mailed, unless that dealer's last for that night was w
       dealer.send(Server.claiming.set_wants_cover(scene.id, march(day), true))
       askers[day] = ask.rival
 
-      is_due = is_new and minute - (last_mailed.get((ask.rival, day)) else -60) >= 60
-      if is_due { last_mailed[(ask.rival, day)] = minute }
+      is_due = is_new and since.at - (last_mailed.get((ask.rival, day)) else 0) >= 1h.ms()
+      if is_due { last_mailed[(ask.rival, day)] = since.at }
       expect subjects("cy", since).size == if is_due { 1 } else { 0 }
     }
   })
@@ -182,8 +180,9 @@ test "a held-up call for cover outlasts a change of mind, but not its night" {
     }
 
     ann.send(Server.claiming.set_wants_cover(id, march(19), false))
-    wait(24h)
+    wait(50m)
     ann.send(Server.claiming.set_wants_cover(id, march(19), true))
+    wait(23h)
     set_peer("smtp", :ok)
     wait(1h)
     expect subjects("bo", since) == ["Can you cover Fri, Mar 19?"]

@@ -27,6 +27,9 @@ pub type State {
   // By season and night, so a night can't have two holders. An open night has no row.
   pub duties: store.Table<(Text, Date), Duty> = store.Table(),
 
+  // By season, night and dealer: when their request for cover was last mailed.
+  pub cover_mails: store.Table<(Text, Date, Text), Moment> = store.Table(),
+
   // By season, and then in the order that they happened.
   pub history: store.Table<(Text, Text), Event, store.InMemory, EventIndexes> = store.Table(),
 }
@@ -65,7 +68,7 @@ pub State is saved_state.Stored {
   // This runs after every change, whichever mutation, job or sign-up made it. If a rule is broken,
   // nothing is saved. Each `proved require` also proves that no change in this program breaks it.
   fn rules(before: State, after: State, edit tx: saved_state.Tx) {
-    State { names, seasons, ballots: _, duties: _, history: events } = after
+    State { names, seasons, ballots: _, duties: _, cover_mails: _, history: events } = after
     is_coordinator = tx.role >= Role.coordinator.rank()
 
     only_own_name = names.all_changes(before.names, (member_id, _, _) => member_id == tx.user_id)
