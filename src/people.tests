@@ -1,12 +1,17 @@
 import calls { ExportCall }
 import tasks
 import test_tabs { css }
-import server/scenarios { TestClient, anonymous, checkpoint, start }
-import ./account { address_of, coordinator, mailed_code, signed_in }
+import server/scenarios { TestClient, anonymous, checkpoint, start, wait }
+import ./account { address_of, code_sent_to, coordinator, joined, mailed_code, signed_in }
+import ./closing { closing_call }
 import ./main { play }
 import ./people
 import ./reset
 import ./roles { Role }
+import ./sales { set_sales }
+import ./scoring { score }
+import ./seasons { seen_season, wheat }
+import ./standings
 
 // Returns someone whom the coordinator has invited, and their account's id.
 pub fn invited(name: Str, role: Role = :dealer) -> (TestClient, Text) {
@@ -119,5 +124,50 @@ test "a name is taken if it only differs from another in ways that don't show" w
     name: UserName = each("Hansen  Implement", "Hansen\u{a0}Implement", "Hansen Implement\u{200b}")
     expect coordinator().send(Server.people.invite(name, "other@example.com", :dealer)) fails e
       and e.message == "Someone else already has that name."
+  })
+}
+
+// ## Correcting an address
+
+// Returns Cy's id, and the code that went astray.
+fn invite_mistyped(cora: TestClient) -> (Text, Text) {
+  since = checkpoint()
+  cora.send(Server.people.invite("cy", "cy@exmaple.com", :dealer))
+  cy = cora.send(Server.people.list()).first_where(it => it.name == "cy") else panic("not listed")
+  (cy.id, code_sent_to("cy@exmaple.com", since))
+}
+
+fn accepting(code: Str) -> ExportCall<()> { Server.reset.set_password(code, "a-password") }
+
+test "a dealer whose address was mistyped gets in once it's corrected" with scenarios, test_tabs {
+  set_time_limit(2m)  // The table needs Chromium.
+  play(() => {
+    (cora, ann, bo) = (coordinator(), joined("ann"), joined("bo"))
+    (_, first_code) = invite_mistyped(cora)
+    id = cora.send(Server.seasons.create(wheat()))
+    set_sales(cora, id, [("ann", 50), ("bo", 30), ("cy", 21)])
+    cora.send(Server.seasons.open_scoring(seen_season(cora, id)))
+    score(ann, id, [0, 20, 50, 30, 0])
+    score(bo, id, [0, 0, 60, 25, 15])
+    cora.send(closing_call(cora, id))
+    wait(5s)  // The season's own mail goes first.
+
+    (office, since) = (cora.open_tab("/people"), checkpoint())
+    office.click("Change cy")
+    office.click("Correct address")
+    office.type("Email for cy", "ann@example.com")
+    office.click("Save and invite")
+    expect office.is_visible("Another account has that address.")
+    office.type("Email for cy", "cy@example.com")
+    office.click("Save and invite")
+    expect office.is_visible("A new invitation is on its way.")
+
+    expect anonymous().send(accepting(first_code)) fails e and e.kind is :forbidden
+    anonymous().send(accepting(mailed_code("cy", since)))
+    me = signed_in("cy").send(Server.standings.list(id)).first_where(dealer => dealer.is_me)
+    expect me?.name == "cy" and me?.left == 52
+    office.reload()
+    office.click("Change cy")
+    expect office.is_visible("Rename") and not office.is_visible("Correct address")
   })
 }
