@@ -1,4 +1,5 @@
 import calls { ExportCall }
+import json
 import tasks
 import test_tabs { css }
 import server/scenarios { TestClient, anonymous, checkpoint, start, wait }
@@ -169,5 +170,76 @@ test "a dealer whose address was mistyped gets in once it's corrected" with scen
     office.reload()
     office.click("Change cy")
     expect office.is_visible("Rename") and not office.is_visible("Correct address")
+  })
+}
+
+table Address | email: Str          | is_free: Bool {
+  mistyped    | "cy@exmaple.com"    | true
+  right       | "cy@example.com"    | true
+  taken       | "Admin@example.com" | false
+  invalid     | "cy at example.com" | false
+}
+
+type Age = Int where 0 <= it <= 2  // how many links have been mailed since this one
+type Turn = correct(Address) | open_link(Age) | invite_again | let_link_expire
+
+fn cys_account(cora: TestClient, id: Str) -> Person {
+  cora.send(Server.people.list()).first_where(it => it.id == id) else panic("not listed")
+}
+
+fn try_correcting(cora: TestClient, id: Str, email: Str) -> Bool {
+  was = cys_account(cora, id).email
+  body = json.fill(`{"id": ?, "change": {"was": ?, "now": ?}}`, id, was, email)
+  cora.post("/_calls/people/correct_address", body).status() == 200
+}
+
+test "an address can be corrected until its invitation is accepted, and only the last link works" (
+  turns: [Turn; 4],
+) with scenarios {
+  set_time_limit(2m)
+  play(() => {
+    cora = coordinator()
+    (id, first_code) = invite_mistyped(cora)
+    var codes: List<Text> = [first_code]
+    var email: Str = Address.mistyped.email, has_expired = false, has_accepted = false
+
+    // Whatever came before, the last three turns get Cy in, and then try to take the account.
+    for turn in turns.list() + [Turn.correct(:right), :open_link(0), :correct(:mistyped)] {
+      since = checkpoint()
+      var is_mailed = false
+      match turn {
+        :correct(address) => {
+          is_mailed = address.is_free and not has_accepted
+          expect try_correcting(cora, id, address.email) == is_mailed
+          if is_mailed { email = address.email }
+        }
+        :invite_again => {
+          is_mailed = not has_accepted
+          expect (cora.post_call(Server.people.invite("cy", email, :dealer)).status() == 200)
+            == is_mailed
+        }
+        :open_link(age) => if codes.get(codes.size - 1 - age) is some(code) {
+          works = age == 0 and not has_expired and not has_accepted
+          expect (anonymous().post_call(accepting(code)).status() == 200) == works
+          if works { has_accepted = true }
+        }
+        :let_link_expire => {
+          wait(24h * 7 + 1m)
+          has_expired = true
+        }
+      }
+
+      wait(5s)
+      expect since.outgoing_calls("MAIL").size == if is_mailed { 1 } else { 0 }
+      if is_mailed {
+        codes.push(code_sent_to(email, since))
+        has_expired = false
+      }
+
+      cy = cys_account(cora, id)
+      expect cy.email == email and cy.name == "cy" and cy.is_invited == not has_accepted
+    }
+
+    anonymous().send(Server.account.sign_in(email, "a-password"))
   })
 }
