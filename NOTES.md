@@ -7,7 +7,6 @@ The brief leaves these open. Each says what the app does today.
 
 3. **May a dealer also be a coordinator?** Yes. They can then set their own sales, free a rival's night and claim it, and give themselves one that's over, which is listed as a plain claim. They still can't see scores early. The alternative is to need another coordinator for those.
 5. **What if scoring closes after the season has begun?** The coordinator is warned, and the nights that are over still count toward the obligations. No dealer can claim those, so someone ends short unless the coordinator records who worked them. The alternative is to leave them out.
-6. **Can a dealer's address be corrected?** Only by withdrawing the invitation and sending another, which can't be done once they're in a closed season. With a mistyped address they then owe a share and can never sign in. The alternative is to let a coordinator change the address of someone who hasn't accepted.
 
 **The rest**
 
@@ -31,6 +30,7 @@ The brief leaves these open. Each says what the app does today.
 - Once a night has begun, only a coordinator can change who holds it.
 - No dealer whose share is covered can claim an open night that's 7 or more days away.
 - Only a coordinator can create or change a season.
+- Nobody can change the address of an account whose invitation has been accepted.
 
 ## Who may do what
 - **A visitor** can sign in, or reset a password. Accounts are by invitation, and there's one for each dealership.
@@ -54,3 +54,4 @@ The brief leaves these open. Each says what the app does today.
 - A new request for cover mails the other dealers, unless less than an hour has passed since that dealer's last mailed request for that night. Repeating a request that already stands mails nobody.
 - Mail that has been held up is dropped if it's no longer true. A call for cover still goes if the request was only taken back, since another in that hour isn't mailed.
 - No account is given a name that another one has, whatever its capitals, extra spaces or invisible characters. An invitation can't be withdrawn while its dealer is in a season.
+- A coordinator can correct the address of someone who hasn't accepted their invitation. The old link stops working, and a new invitation goes to the new address. Their name, role, seasons and nights stay. It's refused if the address is invalid or another account's.

@@ -24,6 +24,8 @@ Open http://127.0.0.1:8081 and sign in as that coordinator. Invite dealers under
 - Only a dealer sets their own scores, only while scoring is open, and they spend exactly the season's points. A deleted season's scores go with it.
 - Only a coordinator changes a season, and its nights, points and base credit are fixed once scoring opens.
 
+**That an account in use keeps its address.** Only one function can change an address, and only while that account's invitation hasn't been accepted. Until then, a coordinator could send the link to an address of their own, and so sign in as that dealer.
+
 **That scores stay hidden.** A ballot is hidden from everyone but its dealer until the close, and that includes a dealer who is also a coordinator. Afterward it's still hidden from dealers outside the season, and from everyone else too if its dealer was taken off.
 - Apart from the store's rules, only four calls can open a ballot: a dealer's own sheet, handing in, a night's breakdown and closing. No reply or refusal of theirs changes when a hidden ballot does. An accepted close shows the season's ballots, as it's meant to.
 - The same goes for the calendar, the standings, a season's overview, the activity list and each card on the first screen. Other routes can't open a ballot, but they could compare a sealed one with a guess. That they don't is only tested.

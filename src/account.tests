@@ -23,9 +23,7 @@ fn post_join(name: Str, code: Text?) -> Reply {
 
 // Returns the code in the newest mail to them, which starts with that or with a link that ends in
 // it.
-pub fn mailed_code(name: Str, since: Checkpoint) -> Text {
-  code_sent_to(address_of(name), since)
-}
+pub fn mailed_code(name: Str, since: Checkpoint) -> Text { code_sent_to(address_of(name), since) }
 
 pub fn code_sent_to(address: Str, since: Checkpoint) -> Text {
   to_them: Text = "MAIL {address}"

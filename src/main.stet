@@ -10,6 +10,7 @@ import server/compression
 import server/config
 import server/earlier_pages
 import server/http
+import server/members
 import server/private_rows
 import server/saved_state
 import ./access
@@ -26,6 +27,11 @@ import ./state { database }
 claim never uses private_rows.read_as except [access.ballot, closing.ballots_of, state.State.rules]
 claim never uses access.ballot except [nights.contributions, scoring.hand_in, scoring.mine]
 claim never uses closing.ballots_of except [closing.close]
+
+// Only an invitee's address can be changed, and nothing makes someone an invitee again.
+claim never uses members.set_name except [people.set_address]
+claim never uses members.change_name
+claim never uses members.set_password
 
 fn main() {
   system.private_file_modes()  // so that this machine's other users can't read what it saves

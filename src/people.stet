@@ -1,8 +1,9 @@
 // What coordinators do to other people's accounts. They can demote or disable each other, but
 // nobody can change their own, so a coordinator is always left.
 //
-// Nothing here sets a password or an address, since whoever can do that can sign in as anyone, and
-// read what's private to them. People choose their own passwords, by a link that's mailed to them.
+// Nothing here sets a password, or the address of an account that's in use, since whoever can do
+// that can sign in as anyone, and read what's private to them. People choose their own passwords,
+// by a link that's mailed to them.
 import calls { Edit }
 import fields
 import time { Date }
@@ -79,6 +80,43 @@ Invitation is backend.Change {
     members.set_role(edit tx, member.id, @role.rank(), members.as_staff(staff), database)
     set_name(edit db, member.id, @name)
   }
+}
+
+// For someone who hasn't accepted. Their old link stops working, and they're mailed a new one.
+export mutation correct_address(_: Staff, id: Text, change: Edit<Text>) -> After<Correction, Text> {
+  account_mail.check_can_send()
+  After(Correction { id, change })
+}
+
+data Correction { id: Text, change: Edit<Text> }
+
+Correction is backend.Change {
+  fn save(self, staff: Staff, edit _db: State, edit tx: Tx) -> Text {
+    email = @change.over(member_of(tx, @id).name)
+    set_address(edit tx, staff, @id, email)
+    password_reset.queue_code(edit tx, @id, database)
+    member_of(tx, @id).name
+  }
+}
+
+// main.stet lets nothing else change an address.
+pub fn set_address(edit tx: Tx, staff: Staff, id: Str, email: Str) {
+  claim if members.set_name called { (old tx).members.get(id)?.invited == true }
+  claim before members.set_name(_, changed_id, _, _, _) { changed_id == id }
+
+  member = member_of(tx, id)
+  if not member.invited {
+    fail calls.invalid("They've accepted their invitation, so their address can't be changed.")
+  }
+
+  // Staff can only set the address of someone below them, and an invitee may be a coordinator.
+  members.set_role(edit tx, id, Role.dealer.rank(), members.as_staff(staff), database)
+  members.set_name(edit tx, id, email, members.as_staff(staff), database)
+  members.set_role(edit tx, id, member.role, members.as_staff(staff), database)
+}
+
+fn member_of(tx: Tx, id: Str) -> members.Member {
+  tx.members.get(id) else fail calls.not_found("That account no longer exists.")
 }
 
 export mutation rename(_: Staff, edit db: State, id: Text, change: Edit<UserName>) -> UserName {

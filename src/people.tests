@@ -1,18 +1,20 @@
 import calls { ExportCall }
-import json
 import tasks
 import test_tabs { css }
-import server/scenarios { TestClient, anonymous, checkpoint, start, wait }
+import server/scenarios { TestClient, anonymous, checkpoint, set_peer, start, wait }
 import ./account { address_of, code_sent_to, coordinator, joined, mailed_code, signed_in }
 import ./closing { closing_call }
+import ./claiming { holders }
 import ./main { play }
 import ./people
 import ./reset
 import ./roles { Role }
 import ./sales { set_sales }
 import ./scoring { score }
-import ./seasons { seen_season, wheat }
+import ./seasons { march, seen_season, wheat }
+import ./privacy { another_season }
 import ./standings
+import ./assigning
 
 // Returns someone whom the coordinator has invited, and their account's id.
 pub fn invited(name: Str, role: Role = :dealer) -> (TestClient, Text) {
@@ -144,7 +146,7 @@ test "a dealer whose address was mistyped gets in once it's corrected" with scen
   set_time_limit(2m)  // The table needs Chromium.
   play(() => {
     (cora, ann, bo) = (coordinator(), joined("ann"), joined("bo"))
-    (_, first_code) = invite_mistyped(cora)
+    (cy_id, first_code) = invite_mistyped(cora)
     id = cora.send(Server.seasons.create(wheat()))
     set_sales(cora, id, [("ann", 50), ("bo", 30), ("cy", 21)])
     cora.send(Server.seasons.open_scoring(seen_season(cora, id)))
@@ -158,18 +160,20 @@ test "a dealer whose address was mistyped gets in once it's corrected" with scen
     office.click("Correct address")
     office.type("Email for cy", "ann@example.com")
     office.click("Save and invite")
-    expect office.is_visible("Another account has that address.")
+    expect office.is_visible("That name or email address already has an account.")
     office.type("Email for cy", "cy@example.com")
     office.click("Save and invite")
     expect office.is_visible("A new invitation is on its way.")
 
-    expect anonymous().send(accepting(first_code)) fails e and e.kind is :forbidden
+    expect anonymous().send(accepting(first_code)) fails e and e.code == "bad-link"
     anonymous().send(accepting(mailed_code("cy", since)))
     me = signed_in("cy").send(Server.standings.list(id)).first_where(dealer => dealer.is_me)
     expect me?.name == "cy" and me?.left == 52
     office.reload()
     office.click("Change cy")
     expect office.is_visible("Rename") and not office.is_visible("Correct address")
+    expect cora.send(correcting_call(cora, cy_id, "cy2@example.com")) fails e
+      and e.message == "They've accepted their invitation, so their address can't be changed."
   })
 }
 
@@ -183,14 +187,12 @@ table Address | email: Str          | is_free: Bool {
 type Age = Int where 0 <= it <= 2  // how many links have been mailed since this one
 type Turn = correct(Address) | open_link(Age) | invite_again | let_link_expire
 
-fn cys_account(cora: TestClient, id: Str) -> Person {
+fn account_of(cora: TestClient, id: Str) -> Person {
   cora.send(Server.people.list()).first_where(it => it.id == id) else panic("not listed")
 }
 
-fn try_correcting(cora: TestClient, id: Str, email: Str) -> Bool {
-  was = cys_account(cora, id).email
-  body = json.fill(`{"id": ?, "change": {"was": ?, "now": ?}}`, id, was, email)
-  cora.post("/_calls/people/correct_address", body).status() == 200
+pub fn correcting_call(cora: TestClient, id: Str, email: Str) -> ExportCall<Text> {
+  Server.people.correct_address(id, Edit.of(account_of(cora, id).email, Text(email)))
 }
 
 test "an address can be corrected until its invitation is accepted, and only the last link works" (
@@ -210,7 +212,8 @@ test "an address can be corrected until its invitation is accepted, and only the
       match turn {
         :correct(address) => {
           is_mailed = address.is_free and not has_accepted
-          expect try_correcting(cora, id, address.email) == is_mailed
+          expect (cora.post_call(correcting_call(cora, id, address.email)).status() == 200)
+            == is_mailed
           if is_mailed { email = address.email }
         }
         :invite_again => {
@@ -236,10 +239,81 @@ test "an address can be corrected until its invitation is accepted, and only the
         has_expired = false
       }
 
-      cy = cys_account(cora, id)
+      cy = account_of(cora, id)
       expect cy.email == email and cy.name == "cy" and cy.is_invited == not has_accepted
     }
 
     anonymous().send(Server.account.sign_in(email, "a-password"))
+  })
+}
+
+test "of a correction and an acceptance at once, just one goes through" with scenarios {
+  play(() => {
+    cora = coordinator()
+    (id, code) = invite_mistyped(cora)
+    both = [
+      anonymous().new_call(accepting(code)),
+      cora.new_call(correcting_call(cora, id, "cy@example.com")),
+    ]
+    statuses = simulate(only: [], () => tasks.map_index(2, i => both[i].send().status()))
+    cy = account_of(cora, id)
+    expect (statuses, cy.email, cy.is_invited) == ([200, 400], "cy@exmaple.com", false)
+      or (statuses, cy.email, cy.is_invited) == ([400, 200], "cy@example.com", true)
+  })
+}
+
+test "a correction ends the old link at once, and held-up mail goes to the new address"
+    with scenarios {
+  play(() => {
+    cora = coordinator()
+    (id, first_code) = invite_mistyped(cora)
+    set_peer("smtp", :down)
+    _ = another_season(cora, [("cy", 5)])
+    email = each("cy@example.com", "cy@exmaple.com")
+    _ = cora.send(correcting_call(cora, id, "typo@example.com"))
+    _ = cora.send(correcting_call(cora, id, email))
+    expect anonymous().send(accepting(first_code)) fails e and e.code == "bad-link"
+    since = checkpoint()
+    set_peer("smtp", :ok)
+    wait(2h)
+    expect since.outgoing_calls("MAIL").size == 2 and since.outgoing_calls("MAIL {email}").size == 2
+  })
+}
+
+test "a correction leaves their role and nights, and a lost link can be asked for" with scenarios {
+  play(() => {
+    cora = coordinator()
+    (id, _) = invite_mistyped(cora)
+    season_id = another_season(cora, [("cy", 5)])
+    cora.send(closing_call(cora, season_id))
+    cora.send(Server.assigning.assign(season_id, march(19), id))
+    cora.send(Server.people.set_role(id, :coordinator))
+    _ = cora.send(correcting_call(cora, id, "cy@example.com"))
+    wait(1h)
+    since = checkpoint()
+    anonymous().send(Server.reset.send_link("cy@example.com"))
+    anonymous().send(accepting(mailed_code("cy", since)))
+    cy = signed_in("cy")
+    expect cy.send(Server.account.me()).is_coordinator and holders(cy, season_id)[1] == "cy"
+  })
+}
+
+test "a disabled invitee's address can be corrected, and the page says what's left to do"
+    with scenarios, test_tabs {
+  set_time_limit(2m)  // The table needs Chromium.
+  play(() => {
+    cora = coordinator()
+    (id, _) = invite_mistyped(cora)
+    cora.send(Server.people.disable(id, 0))
+    (office, since) = (cora.open_tab("/people"), checkpoint())
+    office.click("Change cy")
+    office.click("Correct address")
+    expect office.has_text(css("dialog"), "until you enable them and invite them again")
+    office.type("Email for cy", "cy@example.com")
+    office.click("Save")
+    wait(5s)
+    expect since.outgoing_calls("MAIL").is_empty()
+    cora.send(Server.people.enable(id))
+    expect invited("cy").1 == id
   })
 }

@@ -1,4 +1,4 @@
-// Inviting someone, and correcting their name.
+// Inviting someone, and correcting their name or their address.
 import editing { Draft }
 import widgets/dialog
 import widgets/toasts
@@ -63,6 +63,45 @@ pub view RenameDialog(person: Person, on.close) {
       <Field label="Name for {person.email}" value={edit @draft} required autofocus/>
       <footer>
         <button class="primary">"Save"</button>
+        <button type="button" on.click={on.close()}>"Cancel"</button>
+      </footer>
+    </form>
+  </dialog.Dialog>
+}
+
+pub view AddressDialog(person: Person, on.close) {
+  var draft = Draft.of(person.email)
+
+  <dialog.Dialog aria-label="Correct address" on.close={on.close()}>
+    <form
+      edits={edit @draft}
+      key={person.id}
+      on.submit={
+        await Server.people.correct_address(person.id, form)
+        if not person.is_disabled {
+          toasts.show("A new invitation is on its way.", kind: :success)
+        }
+        await on.close()
+      }
+    >
+      <Field
+        label="Email for {person.name}"
+        hint="Their old link stops working. Their name, role, seasons and nights stay."
+        value={edit @draft}
+        type="email"
+        required
+        autofocus
+        autocomplete="off"
+      />
+      if person.is_disabled {
+        <p class="alert warning">
+          "They're disabled, so they won't get a new link until you enable them and invite them again."
+        </p>
+      }
+      <footer>
+        <button class="primary">
+          if person.is_disabled { "Save" } else { "Save and invite" }
+        </button>
         <button type="button" on.click={on.close()}>"Cancel"</button>
       </footer>
     </form>

@@ -7,7 +7,7 @@ import widgets/menus { Menu, MenuItem }
 import ../../src/people { Person }
 import ../../src/roles { Role }
 import ./layout { Shell }
-import ./people_forms { InviteForm, RenameDialog, role_label, role_powers }
+import ./people_forms { AddressDialog, InviteForm, RenameDialog, role_label, role_powers }
 import ./words
 
 view PeopleScreen() at "/people" in Shell {
@@ -26,6 +26,7 @@ view PeopleScreen() at "/people" in Shell {
     is_paged: false,
   )
   var renaming: Text? = none
+  var correcting: Text? = none
 
   <title>"People"</title>
   <hgroup>
@@ -41,7 +42,11 @@ view PeopleScreen() at "/people" in Shell {
           "name" => <div>{person.name}<small class="hint">{person.email}</small></div>
           "role" => "{role_label(person.role)}"
           "status" => <Status person={person}/>
-          else => <Actions person={person} on.rename={@renaming = person.id}/>
+          else => <Actions
+            person={person}
+            on.rename={@renaming = person.id}
+            on.correct={@correcting = person.id}
+          />
         }
       }
     </data_table.Table>
@@ -49,6 +54,9 @@ view PeopleScreen() at "/people" in Shell {
   </div>
   if @everyone.first_where(person => person.id == @renaming) is some(person) {
     <RenameDialog person={person} on.close={@renaming = none}/>
+  }
+  if @everyone.first_where(person => person.id == @correcting) is some(person) {
+    <AddressDialog person={person} on.close={@correcting = none}/>
   }
 }
 
@@ -62,7 +70,7 @@ view Status(person: Person) {
   }
 }
 
-view Actions(person: Person, on.rename) {
+view Actions(person: Person, on.rename, on.correct) {
   fn set_role(role: Role) {
     if await dialog.confirm(
       "Make {person.name} a {role.name}?",
@@ -101,6 +109,7 @@ view Actions(person: Person, on.rename) {
         if person.is_disabled { "Enable" } else { "Disable" }
       </MenuItem>
       if person.is_invited {
+        <MenuItem on.click={on.correct()}>"Correct address"</MenuItem>
         <MenuItem on.click={await Server.people.withdraw(person.id)}>
           "Withdraw invitation"
         </MenuItem>
