@@ -40,6 +40,22 @@ test "every kind of change is listed, latest first, and a refused one isn't" {
   })
 }
 
+test "a coordinator's favors to themselves are listed as that, and their claims as claims" {
+  play(() => {
+    Scene { cora, ann, bo, id, .. } = closed_scene()
+    ann_id = id_of(cora, "ann")
+    cora.send(Server.people.set_role(ann_id, :coordinator))
+    ann.send(Server.assigning.assign(id, march(19), ann_id))
+    ann.send(claim_of(id, 18))
+    ann.send(Server.assigning.free(id, march(19), seen_holder(ann, id, 19)))
+    expect bo.open_tab("/seasons/{id}/activity").texts(css(".activity p")) == [
+      "ann freed Fri, Mar 19, which ann had",
+      "ann claimed Thu, Mar 18",
+      "ann assigned Fri, Mar 19 to ann",
+    ]
+  })
+}
+
 test "the second page starts where the first one ends" {
   play(() => {
     Scene { ann, bo, id, .. } = closed_scene()
