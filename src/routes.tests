@@ -20,6 +20,12 @@ type Sold = Int where 1 <= it <= 4  // so that there are often ties
 // A dealer who scores puts `points` on the 19th, and the rest on the 20th.
 data Start { points: Points?, sold: Sold }
 
+// In these seasons, Ann is a coordinator as well as a dealer.
+table Boss | shown_as: Str {
+  cora     | "Coordinator"
+  ann      | "ann"
+}
+
 // With only two of the five nights in play, steps often meet on one.
 type Day = Int where 19 <= it <= 20
 
@@ -38,8 +44,8 @@ type Step =
   | claim_night(Dealer, Day)
   | give_back(Dealer, Day)
   | want_cover(Dealer, Day, Bool)
-  | assign(Dealer, Day)
-  | free(Day)
+  | assign(Boss, Dealer, Day)
+  | free(Boss, Day)
   | disable(Dealer)
   | enable(Dealer)
   | skip_to(Today, Hour)
@@ -56,7 +62,7 @@ data Model {
   clock: (Int, Int) = (1, 9),    // the day and the hour
   held: Map<Int, Held> = Map(),  // by day
   disabled: Set<Dealer> = Set(),
-  change_count: Int = 0,
+  activity: List<Text> = [],
 }
 
 fn Model.has_begun(self, day: Int) -> Bool { @clock >= (day, 18) }
@@ -75,6 +81,7 @@ fn Model.is_shut_out(self, step: Step) -> Bool {
   match step {
     :claim_night(dealer, _) | :give_back(dealer, _) | :want_cover(dealer, _, _) =>
       @disabled.has(dealer)
+    :assign(:ann, _, _) | :free(:ann, _) => @disabled.has(:ann)
     else => false
   }
 }
@@ -86,8 +93,9 @@ fn Model.accepts(self, step: Step) -> Bool {
       and (@left(dealer) > 0 or @held.has(day) or not @is_far_off(day))
     :give_back(dealer, day) => @held.get(day)?.by == dealer and @is_far_off(day)
     :want_cover(dealer, day, _) => @held.get(day)?.by == dealer and not @has_begun(day)
-    :assign(dealer, day) => @may_have(dealer, day) and (@is_over(day) or not @disabled.has(dealer))
-    :free(day) => @held.has(day)
+    :assign(_, dealer, day) =>
+      @may_have(dealer, day) and (@is_over(day) or not @disabled.has(dealer))
+    :free(_, day) => @held.has(day)
     :disable(_) | :enable(_) | :skip_to(_, _) | :restart => true
   }
 }
@@ -101,9 +109,9 @@ fn Model.may_have(self, dealer: Dealer, day: Int) -> Bool {
 fn Model.apply(edit self, step: Step) {
   before = copy @held
   match step {
-    :claim_night(by, day) | :assign(by, day) => @held[day] = Held { by }
+    :claim_night(by, day) | :assign(_, by, day) => @held[day] = Held { by }
     :want_cover(by, day, wants_cover) => @held[day] = Held { by, wants_cover }
-    :give_back(_, day) | :free(day) => _ = @held.swap_remove(day)
+    :give_back(_, day) | :free(_, day) => _ = @held.swap_remove(day)
     :disable(dealer) => {
       @disabled.add(dealer)
       for day, held in before {
@@ -116,7 +124,25 @@ fn Model.apply(edit self, step: Step) {
   }
 
   for day in 19..=20 {
-    if @held.get(day) != before.get(day) { @change_count += 1 }
+    if @held.get(day) != before.get(day) {
+      @activity.push(line_for(step, day, before.get(day)?.by))
+    }
+  }
+}
+
+// What the activity list says of a step that changed this night.
+fn line_for(step: Step, day: Int, last_holder: Dealer?) -> Text {
+  had = last_holder?.name else ""
+  match step {
+    :claim_night(dealer, _) if last_holder is none => "{dealer.name} claimed {day}"
+    :claim_night(dealer, _) => "{dealer.name} took over {day} from {had}"
+    :give_back(dealer, _) => "{dealer.name} gave back {day}"
+    :want_cover(dealer, _, true) => "{dealer.name} asked for cover on {day}"
+    :want_cover(dealer, _, false) => "{dealer.name} kept {day} after all"
+    :assign(boss, dealer, _) => "{boss.shown_as} assigned {day} to {dealer.name}"
+    :free(boss, _) => "{boss.shown_as} freed {day}, which {had} had"
+    :disable(_) => "Coordinator freed {day}, which {had} had"
+    :enable(_) | :skip_to(_, _) | :restart => panic("that changes no night")
   }
 }
 
@@ -139,6 +165,10 @@ fn client_of(scene: Scene, dealer: Dealer) -> TestClient {
   }
 }
 
+fn client_of_boss(scene: Scene, boss: Boss) -> TestClient {
+  if boss is :ann { scene.ann } else { scene.cora }
+}
+
 fn sign_in_again(edit scene: Scene, dealer: Dealer) {
   match dealer {
     :ann => scene.ann = signed_in("ann")
@@ -155,12 +185,12 @@ fn take_step(scene: Scene, step: Step, model: Model) {
       client_of(scene, dealer).send(Server.claiming.give_back(id, march(day)))
     :want_cover(dealer, day, is_wanted) =>
       client_of(scene, dealer).send(Server.claiming.set_wants_cover(id, march(day), is_wanted))
-    :assign(dealer, day) =>
-      cora.send(Server.assigning.assign(id, march(day), id_of(cora, dealer.name)))
-    :free(day) => {
+    :assign(boss, dealer, day) => client_of_boss(scene, boss)
+      .send(Server.assigning.assign(id, march(day), id_of(cora, dealer.name)))
+    :free(boss, day) => {
       shown = cora.send(Server.nights.list(id))[day - 18].holder
       seen = Seen.of(shown else Holder { id: "", name: "", wants_cover: false })
-      cora.send(Server.assigning.free(id, march(day), seen))
+      client_of_boss(scene, boss).send(Server.assigning.free(id, march(day), seen))
     }
     :disable(dealer) => cora.send(disabling_call(cora, dealer.name))
     :enable(dealer) => cora.send(Server.people.enable(id_of(cora, dealer.name)))
@@ -192,7 +222,8 @@ fn expect_to_match(scene: Scene, model: Model) {
 
   open_nights = listed.filter(night => night.holder is none)
   expect dealers.sum(dealer => dealer.left) == open_nights.sum(night => night.credit)
-  expect cora.send(Server.history.list(id, "")).lines.size == model.change_count
+  lines = cora.send(Server.history.list(id, "")).lines.reversed()
+  expect lines.map(it => "{it.who} {it.opening} {it.night.day}{it.ending}") == model.activity
 }
 
 test "a whole season agrees with a plain model" (
@@ -218,6 +249,7 @@ test "a whole season agrees with a plain model" (
     sold = model.dealers.map(dealer => (dealer.name, Int(starts[Int(dealer)].sold)))
     set_sales(scene.cora, scene.id, sold)
     scene.cora.send(closing_call(scene.cora, scene.id))
+    scene.cora.send(Server.people.set_role(id_of(scene.cora, "ann"), :coordinator))
     model.obligations = shares_of(model.credits.sum(), sold.map(it => it.1))
     expect_to_match(scene, model)
     for step in [Step.skip_to(first_day, first_hour)] + steps {
