@@ -5,7 +5,6 @@ The brief leaves these open. Each says what the app does today.
 
 **These let someone be harmed, so please decide them before a real season.**
 
-3. **May a dealer also be a coordinator?** Yes. They can then set their own sales, free a rival's night and claim it, and give themselves one that's over, which is listed as a plain claim. They still can't see scores early. The alternative is to need another coordinator for those.
 5. **What if scoring closes after the season has begun?** The coordinator is warned, and the nights that are over still count toward the obligations. No dealer can claim those, so someone ends short unless the coordinator records who worked them. The alternative is to leave them out.
 
 **The rest**
@@ -36,6 +35,7 @@ The brief leaves these open. Each says what the app does today.
 - **A visitor** can sign in, or reset a password. Accounts are by invitation, and there's one for each dealership.
 - **A dealer** sees the seasons that they're in, from when scoring opens. They score, claim nights, give them back and ask for cover. They see who has handed in scores, but not what.
 - **A coordinator** sees every season. They invite people, set seasons up, open and close scoring, assign nights that are open or offered, and free claimed ones.
+- **A dealer may also be a coordinator.** They can then set their own sales and assign or free any night, but still can't see scores early. Their ordinary claims have every dealer's limits.
 
 ## Other rules
 - A season has from 1 to 366 nights in a row, and can't be set up or opened if its first night is over.
@@ -49,7 +49,7 @@ The brief leaves these open. Each says what the app does today.
 - Once a night has begun, no dealer can claim it, take it over, ask for cover or take a request back. It isn't offered to them on the page or by late mail, and the page tells them to ask the coordinator. A coordinator still sees it as open or wanting cover until it's over, and can change it even then, to record who really worked it.
 - Disabling a dealer frees their nights that haven't begun, in every season, and each is listed as freed by that coordinator. If there are any, the page first asks, saying how many, and it's refused if they've gained more since. Nights that have begun stay theirs, and so does their obligation.
 - A disabled dealer can only be assigned nights that are over, and gets no mail, even about the nights that were freed. Enabling gives nothing back. Anyone who was disabled by an earlier release keeps their nights until a coordinator frees them.
-- Every change to who holds a night is listed for everyone in the season to see. So that nobody can flood that list, a dealer can change one night at most 100 times. A coordinator can still assign or free it.
+- Every change to who holds a night is listed for everyone in the season to see. Assigning and freeing are listed as that, even on a coordinator's own night, though lines from earlier releases read as they did. So that nobody can flood that list, a dealer can change one night at most 100 times. A coordinator can still assign or free it.
 - Dealers get an email when scoring opens to them, when it closes, when a coordinator gives them a night, and when one of theirs is freed or taken over.
 - A new request for cover mails the other dealers, unless less than an hour has passed since that dealer's last mailed request for that night. Repeating a request that already stands mails nobody.
 - Mail that has been held up is dropped if it's no longer true. A call for cover still goes if the request was only taken back, since another in that hour isn't mailed.

@@ -5,6 +5,7 @@ import time { Date }
 import server/backend { Staff, Tx }
 import ./access
 import ./account
+import ./history
 import ./nights { check_night, holder_of, Holder }
 import ./notices
 import ./season { Duty }
@@ -52,7 +53,7 @@ export mutation assign(
     )
   }
 
-  db.duties.put((season_id, date), Duty { dealer_id })
+  history.change_as_coordinator(edit db, edit tx, season_id, date, Duty { dealer_id })
   notices.night_is_assigned(edit tx, dealer_id, season_id, date)
 }
 
@@ -73,6 +74,6 @@ export mutation free(
   check_night(access.season_to_manage(db, staff, season_id), date)
   holder = holder_of(db, season_id, date) else fail calls.invalid("That night is already open.")
   seen.check_unchanged(holder)
-  db.duties.remove((season_id, date))
+  history.change_as_coordinator(edit db, edit tx, season_id, date, none)
   notices.night_is_gone(edit tx, holder.id, season_id, date, "The coordinator has freed it.")
 }

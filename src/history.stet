@@ -12,10 +12,35 @@ import ./state { State }
 // a limit one account could fill the server. Nobody who is only changing their mind comes near it.
 pub const max_changes = 100
 
-// The store calls this in every change, so no mutation can forget to.
+// Assigns or frees a night, and lists it as that. On a coordinator's own night, the rows alone
+// couldn't tell that from a claim or a night given back.
+pub fn change_as_coordinator(
+  edit db: State,
+  edit tx: saved_state.Tx,
+  season_id: Str,
+  night: Date,
+  now: Duty?,
+) {
+  was = db.duties.get((season_id, night))
+  event = Event { at: tx.now, user_id: tx.user_id, night, was, now, as_coordinator: true }
+  db.history.put((season_id, tx.new_id()), event)
+  match now {
+    some(duty) => db.duties.put((season_id, night), duty)
+    none => db.duties.remove((season_id, night))
+  }
+}
+
+// Lists every other change to a night. The store calls this, so no mutation can forget to.
 pub fn record_changes(before: State, edit after: State, edit tx: saved_state.Tx) {
+  var listed = Set<(Text, Date)>()
+  _ = after.history.all_changes(before.history, ((season_id, _), _, new_event) => {
+    if new_event is some(event) { listed.add((season_id, event.night)) }
+    true
+  })
+
   var events = List<(Text, Event)>()
   _ = after.duties.all_changes(before.duties, ((season_id, night), was, now) => {
+    if listed.has((season_id, night)) { return true }
     events.push((season_id, Event { at: tx.now, user_id: tx.user_id, night, was, now }))
     true
   })
@@ -69,10 +94,13 @@ export query list(user: User, db: State, season_id: Text, cursor: Text) -> Page 
 }
 
 fn describe(db: State, event: Event) -> (Text, Text) {
+  // Older events have no `as_coordinator`, but only a coordinator could act for someone else.
   match (event.was, event.now) {
-    (_, some(now)) if now.dealer_id != event.user_id => ("assigned", " to {name_on(db, now)}")
+    (_, some(now)) if event.as_coordinator or now.dealer_id != event.user_id =>
+      ("assigned", " to {name_on(db, now)}")
     (none, _) => ("claimed", "")
-    (some(was), none) if was.dealer_id == event.user_id => ("gave back", "")
+    (some(was), none) if was.dealer_id == event.user_id and not event.as_coordinator =>
+      ("gave back", "")
     (some(was), none) => ("freed", ", which {name_on(db, was)} had")
     (some(was), _) if was.dealer_id != event.user_id => ("took over", " from {name_on(db, was)}")
     (_, some(now)) => if now.wants_cover {

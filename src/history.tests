@@ -56,6 +56,19 @@ test "a coordinator's favors to themselves are listed as that, and their claims 
   })
 }
 
+test "lines that an earlier release saved read as they did" {
+  var db = State {}
+  for name in ["ann", "bo"] { db.names.put(name, name) }
+  (anns, bos) = (Duty { dealer_id: "ann" }, Duty { dealer_id: "bo" })
+  changes: List<(Duty?, Duty?)> = [(none, anns), (anns, none), (none, bos), (bos, none)]
+  lines = changes.map(((was, now)) => {
+    describe(db, Event { at: Moment.epoch(), user_id: "ann", night: march(18), was, now })
+  })
+
+  expect lines.map(((opening, ending)) => opening + ending)
+    == ["claimed", "gave back", "assigned to bo", "freed, which bo had"]
+}
+
 test "the second page starts where the first one ends" {
   play(() => {
     Scene { ann, bo, id, .. } = closed_scene()

@@ -12,6 +12,7 @@ import server/members
 import server/password_reset
 import ./account { UserName }
 import ./account_mail
+import ./history
 import ./roles
 import ./roles { Role }
 import ./state { database, State }
@@ -189,12 +190,12 @@ export mutation disable(staff: Staff, edit db: State, edit tx: Tx, id: Text, tol
     fail calls.invalid("They now hold more nights. Please try again.")
   }
 
-  for done, night in coming {
+  for done, (season_id, night) in coming {
     invariant every key: (Text, Date) {
       db.duties.row(key) == if coming[..done].has(key) { none } else { old db.duties.row(key) }
     }
 
-    db.duties.remove(night)
+    history.change_as_coordinator(edit db, edit tx, season_id, night, none)
   }
 }
 

@@ -69,8 +69,16 @@ pub fn Season.next_to_begin(self, now: Moment) -> Date {
 // A night that a dealer holds. While they want cover, any other dealer may take it from them.
 pub data Duty { dealer_id: Text, wants_cover: Bool = false }
 
-// A change to a night, and who made it. A night that's open has no Duty.
-pub data Event { at: Moment, user_id: Text, night: Date, was: Duty?, now: Duty? }
+// A change to a night, and who made it. A night that's open has no Duty. `as_coordinator` says that
+// it was assigned or freed, which earlier releases didn't record.
+pub data Event {
+  at: Moment,
+  user_id: Text,
+  night: Date,
+  was: Duty?,
+  now: Duty?,
+  as_coordinator: Bool = false,
+}
 
 // A night begins at the first of these hours on its date, and is over at the second the next
 // morning.
