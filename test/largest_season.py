@@ -3,7 +3,7 @@
 
 Every dealer tries for every night of the first month, and the rest are dealt out to those who still
 owe. The server is then killed and started again, and its figures are compared with ones that are
-worked out here.
+worked out here. Last, the dealer who owes the most is disabled.
 """
 import datetime
 import http.client
@@ -180,6 +180,12 @@ def play(server):
         claimed = sum(credit for credit, winner in zip(credits, winners) if winner == n)
         assert (standing["obligation"], standing["left"]) == (owed, owed - claimed)
     assert len(standings) == DEALERS and sum(standing["left"] for standing in standings) == 0
+
+    leaver = standings[0]["id"]
+    assert cora.call("people/nights_to_free", id=leaver) == winners.count(0)
+    cora.call("people/disable", id=leaver, told=winners.count(0))
+    nights = cora.call("nights/list", season_id=season)
+    assert ["holder" not in night for night in nights] == [n == 0 for n in winners]
 
 
 with tempfile.TemporaryDirectory() as folder:
