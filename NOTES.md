@@ -1,19 +1,7 @@
 # Notes
 
 ## Open questions
-The brief leaves these open. Each says what the app does today.
-
-**These let someone be harmed, so please decide them before a real season.**
-
-5. **What if scoring closes after the season has begun?** The coordinator is warned, and the nights that are over still count toward the obligations. No dealer can claim those, so someone ends short unless the coordinator records who worked them. The alternative is to leave them out.
-
-**The rest**
-
-8. **What is a night worth if nobody minds it?** Every night has a base credit, which the coordinator sets, and each point on it adds one more. With no base, nobody would have a reason to take such a night.
-9. **Do big dealers' points count for more?** No. Everyone has the same number of points.
-10. **What if a dealer never scores?** The coordinator can close without them. They still owe their share.
-11. **Who sees the scores once they're closed?** Everyone in the season, with each dealer's name, so that anyone can check a credit. Dealers are told so before they score.
-12. **May dealers see each other's sales?** Yes, within a season. The obligations would give away the proportions anyway.
+1. **Should enabling someone send them their invitation?** It doesn't. A disabled account gets no mail, so if its address is corrected, no link goes out. The page says to enable them and invite them again.
 
 ## Rules that always hold
 - Nobody sees another dealer's scores until scoring is closed, not even a coordinator.
@@ -33,13 +21,17 @@ The brief leaves these open. Each says what the app does today.
 
 ## Who may do what
 - **A visitor** can sign in, or reset a password. Accounts are by invitation, and there's one for each dealership.
-- **A dealer** sees the seasons that they're in, from when scoring opens. They score, claim nights, give them back and ask for cover. They see who has handed in scores, but not what.
-- **A coordinator** sees every season. They invite people, set seasons up, open and close scoring, assign nights that are open or offered, and free claimed ones.
+- **A dealer** sees the seasons that they're in, from when scoring opens. They score, claim nights, give them back and ask for cover. They see each other's sales within a season, and who has handed in scores.
+- **A coordinator** sees every season. They invite and disable people, correct an invitee's address, set seasons up, open and close scoring, assign nights that are open or offered, and free claimed ones.
 - **A dealer may also be a coordinator.** They can then set their own sales and assign or free any night, but still can't see scores early. Their ordinary claims have every dealer's limits.
 
 ## Other rules
 - A season has from 1 to 366 nights in a row, and can't be set up or opened if its first night is over.
 - A night begins at 6 pm on its date and is over at 6 the next morning, in the season's time zone. The days until a night are counted from the first one that isn't over.
+- Every night has a base credit, which the coordinator sets, and each point on it adds one more. Every dealer has the same number of points, whatever they've sold.
+- The coordinator can close scoring without a dealer who hasn't scored, and that dealer still owes their share.
+- If scoring closes after the season has begun, the coordinator is warned, and the nights that are over still count toward the obligations.
+- Once scoring has closed, everyone in the season sees the scores, with each dealer's name. Dealers are told so before they score.
 - A dealer can change their scores as often as they like until scoring closes. Scores that they haven't handed in don't count, and are kept on their device until they sign out.
 - Dealers and their sales can be corrected until scoring closes. The scores of a dealer who has been taken off a season don't count, and are never shown. If they're put back before the close, their scores count again.
 - A season can be deleted until scoring closes, and its scores go with it.

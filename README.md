@@ -2,7 +2,7 @@
 
 Tractor dealers share a harvest hotline's night duty. Each spreads the same number of points, in secret, over the nights that they'd least like to work. When the coordinator closes scoring, each night's credit becomes a base plus all of its points, and the dealers owe the total in proportion to the machines that they've sold. They then claim nights, first come first served, until they've covered what they owe.
 
-A dealer can also give a night back or ask for cover, and a coordinator can fill the gaps. Dealers get email when something needs them, and the nights download as a spreadsheet or a calendar file. NOTES.md has the rules, and the questions that the brief left open.
+A dealer can also give a night back or ask for cover, and a coordinator can fill the gaps. Dealers get email when something needs them, and the nights download as a spreadsheet or a calendar file. NOTES.md has the rules, and any open questions.
 
 ## Starting it
 
@@ -24,7 +24,7 @@ Open http://127.0.0.1:8081 and sign in as that coordinator. Invite dealers under
 - Only a dealer sets their own scores, only while scoring is open, and they spend exactly the season's points. A deleted season's scores go with it.
 - Only a coordinator changes a season, and its nights, points and base credit are fixed once scoring opens.
 
-**That an account in use keeps its address.** Only one function can change an address, and only while that account's invitation hasn't been accepted. Until then, a coordinator could send the link to an address of their own, and so sign in as that dealer.
+**That an account in use keeps its address.** The library's call that sets someone's address is only made for an account whose invitation hasn't been accepted. Its calls that set someone's password, or let people change their own address, are never made. That a correction ends the old link and mails a new one is only tested. Until a dealer has accepted, a coordinator could send the link to an address of their own, and so sign in as them.
 
 **That scores stay hidden.** A ballot is hidden from everyone but its dealer until the close, and that includes a dealer who is also a coordinator. Afterward it's still hidden from dealers outside the season, and from everyone else too if its dealer was taken off.
 - Apart from the store's rules, only four calls can open a ballot: a dealer's own sheet, handing in, a night's breakdown and closing. No reply or refusal of theirs changes when a hidden ballot does. An accepted close shows the season's ballots, as it's meant to.
