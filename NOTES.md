@@ -1,7 +1,7 @@
 # Notes
 
 ## Open questions
-1. **Should enabling someone send them their invitation?** It doesn't. A disabled account gets no mail, so if its address is corrected, no link goes out. The page says to enable them and invite them again.
+1. **Is it all right that the turns hint at the lists?** No list is shown to anyone else. But a dealt night was on its dealer's list, and the activity list gives the turns in order, so others can work out some of what a dealer ranked higher or left off. The page tells dealers so before they hand a list in.
 
 ## Rules that always hold
 - Nobody sees another dealer's scores until scoring is closed, not even a coordinator.
@@ -13,17 +13,20 @@
 - If two dealers claim one night, only the first gets it. Another dealer can have it only if its holder asks for cover, or it's freed first.
 - Only its holder can ask for cover on a night, or take the request back. A coordinator can't do either for them.
 - Only a season's dealers hold its nights, and only after scoring has closed.
-- Only its holder or a coordinator can free a night, and only a coordinator can put one in someone else's name.
+- Only its holder or a coordinator can free a night, and only a coordinator or the deal can put one in someone else's name.
 - Once a night has begun, only a coordinator can change who holds it.
 - No dealer whose share is covered can claim an open night that's 7 or more days away.
+- The deal only gives a dealer open nights from their own list, each leaving them nearer to zero, and changes no other night.
+- A season is dealt at most once, and until then no dealer can claim an open night in it.
+- Nobody but its dealer can see or change a wish list, not even a coordinator, and not after the deal.
 - Only a coordinator can create or change a season.
 - Nobody can change the address of an account whose invitation has been accepted.
 
 ## Who may do what
 - **A visitor** can sign in, or reset a password. Accounts are by invitation, and there's one for each dealership.
-- **A dealer** sees the seasons that they're in, from when scoring opens. They score, claim nights, give them back and ask for cover. They see each other's sales within a season, and who has handed in scores.
-- **A coordinator** sees every season. They invite and disable people, correct an invitee's address, set seasons up, open and close scoring, assign nights that are open or offered, and free claimed ones.
-- **A dealer may also be a coordinator.** They can then set their own sales and assign or free any night, but still can't see scores early. Their ordinary claims have every dealer's limits.
+- **A dealer** sees the seasons that they're in, from when scoring opens. They score, hand in a wish list, claim nights, give them back and ask for cover. They see each other's sales within a season, and who has handed in scores or a list.
+- **A coordinator** sees every season. They invite and disable people, correct an invitee's address, set seasons up, open and close scoring, set a deal, put it off or hold it early, assign nights that are open or offered, and free claimed ones.
+- **A dealer may also be a coordinator.** They can then set their own sales and assign or free any night, but still can't see scores early, or anyone else's wish list. Their ordinary claims have every dealer's limits.
 
 ## Other rules
 - A season has from 1 to 366 nights in a row, and can't be set up or opened if its first night is over.
@@ -42,8 +45,21 @@
 - Disabling a dealer frees their nights that haven't begun, in every season, and each is listed as freed by that coordinator. If there are any, the page first asks, saying how many, and it's refused if they've gained more since. Nights that have begun stay theirs, and so does their obligation.
 - A disabled dealer can only be assigned nights that are over, and gets no mail, even about the nights that were freed. Enabling gives nothing back. Anyone who was disabled by an earlier release keeps their nights until a coordinator frees them.
 - Every change to who holds a night is listed for everyone in the season to see. Assigning and freeing are listed as that, even on a coordinator's own night, though lines from earlier releases read as they did. So that nobody can flood that list, a dealer can change one night at most 100 times. A coordinator can still assign or free it.
-- Dealers get an email when scoring opens to them, when it closes, when a coordinator gives them a night, and when one of theirs is freed or taken over.
+- Dealers get an email when scoring opens to them, when it closes, when a deal is put off or done, when a coordinator gives them a night, and when one of theirs is freed or taken over.
 - A new request for cover mails the other dealers, unless less than an hour has passed since that dealer's last mailed request for that night. Repeating a request that already stands mails nobody.
 - Mail that has been held up is dropped if it's no longer true. A call for cover still goes if the request was only taken back, since another in that hour isn't mailed.
 - No account is given a name that another one has, whatever its capitals, extra spaces or invisible characters. An invitation can't be withdrawn while its dealer is in a season.
 - A coordinator can correct the address of someone who hasn't accepted their invitation. The old link stops working, and a new invitation goes to the new address. Their name, role, seasons and nights stay. It's refused if the address is invalid or another account's.
+- Enabling someone sends no invitation. If a disabled invitee's address is corrected, the page says to enable them and invite them again.
+
+## The deal
+- When closing scoring, a coordinator may choose a day for a deal, which is held at noon in the season's zone. That noon has to be in the future, and no later than the first night's date, or the close is refused. A deal can't be added later, or called off.
+- Until that noon, a coordinator can put it off to a later day within that limit, or deal at once if every dealer who isn't disabled has handed in a list. A dealer who hasn't accepted their invitation is waited for too.
+- Until the deal is done, no dealer can claim an open night, and the page says when it's due. Assigning, freeing, giving back and cover don't wait for it.
+- From the close until that noon, or an early deal, each of the season's dealers can hand in or replace a ranked list of nights. It may be empty, or have nights that someone holds. One that repeats a night, or has one outside the season, is refused. A list that hasn't been handed in doesn't count, and is kept on the device until its dealer signs out.
+- One button adds every missing night that the dealer put no points on, highest credit first, then earliest. The page shows the list's total credit beside what they have left.
+- A night fits a dealer if it's on their list, is open, hasn't begun, and its credit is less than twice what they have left at that turn. Nights that they already hold count toward that.
+- Each turn goes to the dealer with the largest fraction of their obligation left, compared exactly, among those whom some night fits. A tie goes to the larger obligation, then to the earlier in the season's list of dealers. They get the first night on their list that fits. Dealers who are disabled at the time, and those with no list, get no turns. It ends when no night fits anyone.
+- The deal runs by itself, and is saved whole or not at all. If the server is down at noon, it runs when the server is back. From noon until it has run, every claim is refused, even to take over for someone who asked for cover.
+- A dealt night is like a claimed one, and open nights then go to whoever claims first. The activity list has a line for each turn, as no person's doing even after an early deal, and those lines count toward nobody's 100 changes.
+- The close's mail gives the deal's time and asks for a list. Putting it off mails the new time, and held-up mail with a time that no longer stands is dropped. After the deal, each dealer gets one mail with the nights that they were dealt, if any, and what that left them. It tells of that moment, so it goes however late.
