@@ -27,6 +27,9 @@ export mutation claim_night(user: User, edit db: State, edit tx: Tx, season_id: 
         some(duty) => duty.wants_cover and duty.dealer_id != user.id
         none => time.days_between(found.tonight(tx.now), date) < 7
           or standings.still_owes(old db, user, season_id, found)
+      }
+      and if old db.deals.row(season_id) is some(deal) and not deal.is_done {
+        old db.duties.row((season_id, date)) is not none and tx.now < deal.at
       })
 
   // It's saved in the claimer's name, and no other night changes hands.
@@ -57,6 +60,15 @@ export mutation claim_night(user: User, edit db: State, edit tx: Tx, season_id: 
 fn check_claim(db: State, season_id: Str, season: Season, date: Date, dealer_id: Str, now: Moment) {
   check_night(season, date)
   check_has_not_begun(season, date, now)
+  if db.deals.get(season_id) is some(deal) and not deal.is_done {
+    // Even taking a night over would change what two dealers have left for the deal.
+    if now >= deal.at { fail calls.invalid("The nights are being dealt. Try again in a moment.") }
+    if not db.duties.has((season_id, date)) {
+      due = nights.time_of(deal, season)
+      fail calls.invalid("Open nights can't be claimed until they've been dealt, at {due}.")
+    }
+  }
+
   held = db.duties.get((season_id, date)) else {
     if not has_notice(date, season.tonight(now)) { return }
     if standings.left_without(db.duties, season_id, season, dealer_id, date) > 0 { return }

@@ -1,26 +1,33 @@
 // Closing a season's scoring, which fixes its credits and obligations for good.
 import calls { Seen }
+import time { Date }
 import server/backend { Staff, Tx }
 import server/private_rows
 import ./access
+import ./dealing
 import ./notices
 import ./season { Ballot, Entry, Roster, Season }
 import ./settlement { settle }
 import ./state { State }
 
-// `sales` is the roster that the coordinator was shown, since it can't be corrected afterward.
+// `sales` is the roster that the coordinator was shown, since it can't be corrected afterward. With
+// no `deal_day`, dealers can start claiming at once.
 export mutation close(
   staff: Staff,
   edit db: State,
   edit tx: Tx,
   season_id: Text,
   sales: Seen<List<Entry>>,
+  deal_day: Date?,
 ) {
   // Nothing else holds a close up, such as a dealer who hasn't scored.
   claim succeeds
     == (old db.seasons.row(season_id) is some(found)
       and found.stage is :scoring
-      and sales.check_unchanged(found.roster) succeeds)
+      and sales.check_unchanged(found.roster) succeeds
+      and if deal_day is some(day) {
+        day <= found.terms.first_night and tx.now < found.noon_on(day)
+      })
 
   // The rules say what the credits and obligations then are.
   claim if succeeds {
@@ -31,15 +38,29 @@ export mutation close(
       and db.seasons.differs_only_at(old db.seasons, season_id)
   }
 
+  // The season has a deal on the day that was chosen, and otherwise gets none.
+  claim if succeeds {
+    db.deals.differs_only_at(old db.deals, season_id) and match deal_day {
+      some(day) => db.deals.row(season_id) is some(deal) and deal.day == day and not deal.is_done
+      none => db.deals.row(season_id) == old db.deals.row(season_id)
+    }
+  }
+
   season = access.season_to_manage(db, staff, season_id)
   if season.stage is :draft { fail calls.invalid("Scoring hasn't been opened yet.") }
   if season.stage is :closed(_) { fail calls.invalid("Scoring has already been closed.") }
   sales.check_unchanged(season.roster)
+  chosen = deal_day.map(day => dealing.deal_on(season, day, tx.now))
+  if chosen is some(deal) { db.deals.insert(season_id, deal) }
 
   settled = settle(season.terms, season.roster, ballots_of(db, season_id, season.roster))
   db.seasons.put(season_id, Season { ..season, stage: :closed(settled) })
   for i, entry in season.roster {
-    notices.claiming_is_open(edit tx, entry.dealer_id, season_id, season, settled.obligations[i])
+    owed = settled.obligations[i]
+    match chosen {
+      some(deal) => notices.deal_is_set(edit tx, entry.dealer_id, season_id, season, deal, owed)
+      none => notices.claiming_is_open(edit tx, entry.dealer_id, season_id, season, owed)
+    }
   }
 }
 

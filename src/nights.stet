@@ -5,7 +5,7 @@ import zone
 import server/backend { User }
 import ./access
 import ./account
-import ./season { Season }
+import ./season { Deal, Season }
 import ./state { State }
 
 pub data Holder { id: Text, name: Text, wants_cover: Bool }
@@ -51,6 +51,11 @@ pub fn holder_of(db: State, season_id: Str, date: Date) -> Holder? {
 
 // As in "Thu, Mar 18".
 pub fn day(date: Date) -> Text { zone.format("%a, %b %-d", date.start_of_day()) }
+
+// As in "noon on Fri, Mar 5 (America/Chicago)".
+pub fn time_of(deal: Deal, season: Season) -> Text {
+  "noon on {day(deal.day)} ({season.terms.zone})"
+}
 
 // Refuses a date that isn't a night which someone could hold.
 pub fn check_night(season: Season, date: Date) {

@@ -8,8 +8,8 @@ import server/backend { Tx }
 import server/jobs
 import server/mail
 import ./mail_settings { Mailer }
-import ./nights { day, Holder }
-import ./season { Season }
+import ./nights { day, Holder, time_of }
+import ./season { Deal, Season }
 import ./state { database, State }
 
 // The address is looked up at each try, so a dealer who has been disabled gets no more mail.
@@ -25,7 +25,12 @@ Notice is Json { is_saved = true }
 
 // What a notice takes for granted about its dealer. Tries can be days late and in any order, so
 // each one tests this again. A notice with no premise stays true for good.
-type Premise = may_score | holds(Date) | has_lost(Date) | could_cover(night: Date, asker_id: Text)
+type Premise =
+  | may_score
+  | holds(Date)
+  | has_lost(Date)
+  | could_cover(night: Date, asker_id: Text)
+  | deal_is_ahead(Date)
 
 Premise is Json
 
@@ -40,6 +45,8 @@ fn Notice.is_still_true(self, db: State, now: Moment) -> Bool {
     // It still goes if the request has been taken back, since another in that hour isn't mailed.
     :could_cover(night, asker_id) => db.duties.get((@season_id, night))?.dealer_id == asker_id
       and night >= season.next_to_begin(now)
+    :deal_is_ahead(date) =>
+      db.deals.get(@season_id) is some(deal) and deal.day == date and deal.is_ahead(now)
   }
 }
 
@@ -60,10 +67,25 @@ pub fn scoring_is_open(edit tx: Tx, dealer_id: Str, season_id: Str, season: Seas
 
 pub fn claiming_is_open(edit tx: Tx, dealer_id: Str, season_id: Str, season: Season, owed: Int) {
   subject = "Claim your nights for {season.name}"
-  text =
-    "You owe {owed.with_noun("credit", "credits")}. Each night goes to whoever claims it first."
+  text = "You owe {credits(owed)}. Each night goes to whoever claims it first."
   queue(edit tx, Notice { dealer_id, season_id, subject, text })
 }
+
+pub fn deal_is_set(
+  edit tx: Tx,
+  dealer_id: Str,
+  season_id: Str,
+  season: Season,
+  deal: Deal,
+  owed: Int,
+) {
+  subject = "Hand in your wish list for {season.name}"
+  text = "You owe {credits(owed)}. The nights will be dealt in turns at {time_of(deal, season)}. "
+    + "Before then, hand in a ranked list of the nights that you'd work."
+  queue(edit tx, Notice { dealer_id, season_id, subject, text, premise: :deal_is_ahead(deal.day) })
+}
+
+fn credits(amount: Int) -> Text { amount.with_noun("credit", "credits") }
 
 pub fn cover_is_wanted(edit tx: Tx, dealer_id: Str, season_id: Str, date: Date, asker: Holder) {
   subject = "Can you cover {day(date)}?"

@@ -11,7 +11,7 @@ import ./seasons { Scene, draft_scene, march, seen_season, wait_until }
 with scenarios
 
 // Returns the first line of each mail that someone has been sent, which repeats its subject.
-fn subjects(name: Str, since: Checkpoint) -> List<Text> {
+pub fn subjects(name: Str, since: Checkpoint) -> List<Text> {
   wait(5s)
   since.outgoing_calls("MAIL {address_of(name)}").map(sent => Text(sent.body.lines()[0]))
 }

@@ -150,6 +150,7 @@ pub fn closing_scoring(
   swap: Swap,
   id: Text,
   sales: Seen<List<Entry>>,
+  deal_day: Date?,
 ) -> ProofOnly<Bool> fails nothing {
   claim result
 
@@ -157,7 +158,7 @@ pub fn closing_scoring(
 
   // allow(lost-edit): only the outcomes are compared
   swap.apply(edit other)
-  one = outcome(() => closing.close(staff, edit db, edit tx, id, sales))
-  two = outcome(() => closing.close(staff, edit other, edit tx, id, sales))
+  one = outcome(() => closing.close(staff, edit db, edit tx, id, sales, deal_day))
+  two = outcome(() => closing.close(staff, edit other, edit tx, id, sales, deal_day))
   proof_only(identical(one, two))
 }

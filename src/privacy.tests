@@ -80,7 +80,7 @@ test "while scoring is open, nobody else can tell where a dealer's points are" {
 
     // A coordinator's close is meant to tell, unless it's refused.
     _ = bo.post_call(closing_call(cora, id))
-    _ = cy.post_call(Server.closing.close(id, Seen.of([])))
+    _ = cy.post_call(Server.closing.close(id, Seen.of([]), none))
     for outsider in outsiders { try_a_night(outsider, id) }
   })
 }

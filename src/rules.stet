@@ -204,6 +204,29 @@ pub fn leavers_get_no_nights(before: State, after: State, accounts: Members, now
   })
 }
 
+// ## Deals
+
+pub fn deals_are_set_in_time(before: State, after: State, now: Moment) -> Bool {
+  after.deals.all_changes(before.deals, (season_id, old_deal, new_deal) => {
+    (none, some(deal), some(season)) = (old_deal, new_deal, after.seasons.get(season_id))
+      else return false
+    before.seasons.get(season_id)?.stage is some(:scoring)
+      and season.stage is :closed(_)
+      and not deal.is_done
+      and now < deal.at
+      and deal.at == season.noon_on(deal.day)
+      and deal.day <= season.terms.first_night
+  })
+}
+
+pub fn claims_wait_for_deal(before: State, after: State) -> Bool {
+  after.duties.all_changes(before.duties, ((season_id, _), old_duty, _) => {
+    old_duty is not none or after.deals.get(season_id)?.is_done != false
+  })
+}
+
+// ## History
+
 pub fn history_is_bounded(before: State, after: State) -> Bool {
   after.history.all_changes(before.history, ((season_id, _), _, new_event) => {
     event = new_event else return true

@@ -1,7 +1,7 @@
 // A season as it's saved. A form shows the message that follows each `where`.
-import time { Date }
+import time { Date, TimeOfDay }
 import tzdata
-import zone { LocalTime }
+import zone { LocalTime, Zone }
 import ../share/terms { Terms }
 import ./settlement { Settlement }
 
@@ -66,6 +66,19 @@ pub fn Season.next_to_begin(self, now: Moment) -> Date {
   tonight.plus_days(1) else panic("the clock is before the year 9999")
 }
 
+// When a season's nights are to be dealt. `at` is noon on `day`, in the season's zone.
+pub data Deal { day: Date, at: Moment, is_done: Bool = false }
+
+// Whether there's still time to hand in a list, or to move the deal.
+pub fn Deal.is_ahead(self, now: Moment) -> Bool { not @is_done and now < @at }
+
+pub fn Season.noon_on(self, day: Date) -> Moment {
+  noon = LocalTime { date: day, time: TimeOfDay.of(12, 0, 0) else never }
+  match zone_named(@terms.zone).to_moment(noon) {
+    :unique(moment) | :ambiguous(moment, _) | :skipped(_, moment) => moment
+  }
+}
+
 // A night that a dealer holds. While they want cover, any other dealer may take it from them.
 pub data Duty { dealer_id: Text, wants_cover: Bool = false }
 
@@ -92,7 +105,8 @@ pub fn night_at(now: Moment, zone_name: Str) -> Date {
   local.date.plus_days(-1) else panic("the clock is past the year 0")
 }
 
-fn local_time(now: Moment, zone_name: Str) -> LocalTime {
-  known = tzdata.load(zone_name) else panic("a season is only saved with a known zone")
-  known.to_local(now)
+fn local_time(now: Moment, zone_name: Str) -> LocalTime { zone_named(zone_name).to_local(now) }
+
+fn zone_named(name: Str) -> Zone {
+  tzdata.load(name) else panic("a season is only saved with a known zone")
 }

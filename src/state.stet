@@ -8,7 +8,7 @@ import server/store
 import ./history
 import ./roles { Role }
 import ./rules
-import ./season { Ballot, Duty, Event, Season }
+import ./season { Ballot, Deal, Duty, Event, Season }
 
 pub type UserName = Text
   where not it.is_blank() and it.char_count() <= 100, "Enter a name of up to 100 characters."
@@ -23,6 +23,9 @@ pub type State {
 
   // By season and dealer. Anyone can tell that a ballot is there, but only access.stet can open it.
   pub ballots: store.Table<(Text, Text), Private<Ballot>> = store.Table(),
+
+  // By season. One that was closed without a deal has no row.
+  pub deals: store.Table<Text, Deal> = store.Table(),
 
   // By season and night, so a night can't have two holders. An open night has no row.
   pub duties: store.Table<(Text, Date), Duty> = store.Table(),
@@ -68,7 +71,8 @@ pub State is saved_state.Stored {
   // This runs after every change, whichever mutation, job or sign-up made it. If a rule is broken,
   // nothing is saved. Each `proved require` also proves that no change in this program breaks it.
   fn rules(before: State, after: State, edit tx: saved_state.Tx) {
-    State { names, seasons, ballots: _, duties: _, cover_mails: _, history: events } = after
+    State { names, seasons, ballots: _, deals: _, duties: _, cover_mails: _, history: events } =
+      after
     is_coordinator = tx.role >= Role.coordinator.rank()
 
     only_own_name = names.all_changes(before.names, (member_id, _, _) => member_id == tx.user_id)
@@ -158,6 +162,18 @@ pub State is saved_state.Stored {
       rules.far_nights_are_owed(before, after, tx.now) or is_coordinator,
     )
     proved require kept_within_share
+
+    kept_deal_time = tx.keeps_rule(
+      "a deal is set at the close, for a noon that's to come and isn't after the first night",
+      rules.deals_are_set_in_time(before, after, tx.now),
+    )
+    proved require kept_deal_time
+
+    kept_waiting = tx.keeps_rule(
+      "no dealer can claim an open night until the deal is done",
+      rules.claims_wait_for_deal(before, after) or is_coordinator,
+    )
+    proved require kept_waiting
 
     tx.guard_rule(
       "a disabled dealer is only given nights that are over",

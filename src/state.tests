@@ -283,6 +283,40 @@ test "a disabled dealer is only given nights that are over" {
   expect (tx.broken_rule is none) == (not is_disabled or hour == 6)
 }
 
+fn deal_on(day: Int) -> Deal {
+  Deal { day: march(day), at: march(day).start_of_day() + 12h }
+}
+
+fn with_deal(deal: Deal = deal_on(5)) -> State {
+  var db = with_wheat(closed())
+  db.deals.put("wheat", deal)
+  db
+}
+
+// Returns whether the rules let scoring close with this deal, at noon on March 1.
+fn may_close_with(deal: Deal) -> Bool {
+  is_allowed(with_wheat(:scoring), "cora", db => {
+    db.seasons.put("wheat", wheat(closed()))
+    db.deals.put("wheat", deal)
+  })
+}
+
+test "a deal is set at the close, for a noon that's to come and isn't after the first night" {
+  expect may_close_with(deal_on(each(2, 20))) and not may_close_with(deal_on(each(1, 21)))
+  expect not may_close_with(Deal { ..deal_on(5), at: deal_on(6).at })
+  expect not may_close_with(Deal { ..deal_on(5), is_done: true })
+  before = with_wheat(each(:scoring, closed()))
+  expect not is_allowed(before, "cora", db => db.deals.put("wheat", deal_on(5)))
+  expect not is_allowed(with_deal(), "cora", db => db.deals.remove("wheat"))
+}
+
+test "no dealer can claim an open night until the deal is done" {
+  expect not is_allowed(with_deal(), "ann", day: each(1, 6), db => give(edit db, 20, "ann"))
+  expect is_allowed(with_deal(), "cora", db => give(edit db, 20, "ann"))
+  done = with_deal(Deal { ..deal_on(5), is_done: true })
+  expect is_allowed(done, "ann", db => give(edit db, 20, "ann"))
+}
+
 test "the history is only added to" {
   var before = with_anns_night()
   event = Event {

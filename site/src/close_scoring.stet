@@ -18,7 +18,7 @@ pub view CloseScoring(overview: Overview, dealers: List<Standing>) {
       detail: warnings(overview, @waiting),
       accept: "Close it",
     ) {
-      await Server.closing.close(overview.season.id, @decision.seen)
+      await Server.closing.close(overview.season.id, @decision.seen, none)
     }
   }
 
