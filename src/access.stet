@@ -4,8 +4,8 @@ import calls
 import server/backend { Staff, User }
 import server/private_rows
 import ./roles { Role }
-import ./season { Ballot, Season }
-import ./state { Ballots, State }
+import ./season { Ballot, Season, WishList }
+import ./state { Ballots, State, WishLists }
 
 pub fn is_coordinator(user: User) -> Bool { user.role >= Role.coordinator.rank() }
 
@@ -93,6 +93,20 @@ pub fn ballot(db: State, user: User, season_id: Str, dealer_id: Str) -> Ballot? 
   if dealer_id != user.id and not is_revealed { return none }
   sealed = try db.ballots.get((season_id, dealer_id))
   copy (try sealed.read(private_rows.read_as(dealer_id)))
+}
+
+// The wish list that's saved in this dealer's name, for this season.
+pub spec fn saved_wish_list(lists: WishLists, season_id: Str, dealer_id: Str) -> WishList? {
+  sealed = try lists.row((season_id, dealer_id))
+  copy (try sealed.read(private_rows.read_as(dealer_id)))
+}
+
+// Returns the user's own wish list, if they've handed one in. Nobody is ever shown another's.
+pub fn own_wish_list(db: State, user: User, season_id: Str) -> WishList? {
+  claim result == saved_wish_list(db.wish_lists, season_id, user.id)
+
+  sealed = try db.wish_lists.get((season_id, user.id))
+  copy (try sealed.read(private_rows.read_as(user.id)))
 }
 
 fn no_such_season() -> calls.CallError {

@@ -21,12 +21,18 @@ import ./privacy
 import ./routes
 import ./scoring
 import ./state { database }
+import ./wishes
 
-// Only these four exports can look inside a saved ballot, and privacy.stet proves that none of them
-// gives a hidden one away. The rules can too, but they return nothing.
-claim never uses private_rows.read_as except [access.ballot, closing.ballots_of, state.State.rules]
+// Only these can look inside a saved ballot or wish list. The rules return nothing.
+claim never uses private_rows.read_as
+  except [access.ballot, closing.ballots_of, access.own_wish_list, state.State.rules]
+
+// Four exports can open a ballot, and privacy.stet proves that none gives a hidden one away.
 claim never uses access.ballot except [nights.contributions, scoring.hand_in, scoring.mine]
 claim never uses closing.ballots_of except [closing.close]
+
+// A wish list is only opened for its own dealer.
+claim never uses access.own_wish_list except [wishes.hand_in, wishes.mine]
 
 // Only an invitee's address can be changed, and nothing makes someone an invitee again.
 claim never uses members.set_name except [people.set_address]

@@ -18,6 +18,7 @@ import ./scoring
 import ./seasons
 import ./standings
 import ./state { database }
+import ./wishes
 
 // Nothing limits how fast an account may call. To do that, add `calls_per_tenant_per_second`.
 pub fn config() -> http.Config {
@@ -41,6 +42,7 @@ pub fn add(edit router: backend.Router) {
   scoring.add_routes(edit router)
   seasons.add_routes(edit router)
   standings.add_routes(edit router)
+  wishes.add_routes(edit router)
   downloads.add_downloads(edit router)
   backend.add_sign_out(edit router, database)
   router.background(() => account_mail.send_codes(database))

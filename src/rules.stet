@@ -219,6 +219,26 @@ pub fn deals_are_set_in_time(before: State, after: State, now: Moment) -> Bool {
   })
 }
 
+pub fn wish_lists_are_own(before: State, after: State, user_id: Str, now: Moment) -> Bool {
+  after.wish_lists.all_changes(before.wish_lists, ((season_id, dealer_id), _, new_list) => {
+    dealer_id == user_id
+      and new_list?.owner == user_id
+      and after.seasons.get(season_id)?.has_dealer(dealer_id) == true
+      and after.deals.get(season_id) is some(deal)
+      and not deal.is_done
+      and now < deal.at
+  })
+}
+
+pub fn wish_lists_fit(before: State, after: State) -> Bool {
+  after.wish_lists.all_changes(before.wish_lists, ((season_id, dealer_id), _, new_list) => {
+    sealed = new_list else return true
+    sealed.read(private_rows.read_as(dealer_id)) is some(list)
+      and after.seasons.get(season_id) is some(season)
+      and list.fits(season.terms)
+  })
+}
+
 pub fn claims_wait_for_deal(before: State, after: State) -> Bool {
   after.duties.all_changes(before.duties, ((season_id, _), old_duty, _) => {
     old_duty is not none or after.deals.get(season_id)?.is_done != false

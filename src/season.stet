@@ -72,6 +72,13 @@ pub data Deal { day: Date, at: Moment, is_done: Bool = false }
 // Whether there's still time to hand in a list, or to move the deal.
 pub fn Deal.is_ahead(self, now: Moment) -> Bool { not @is_done and now < @at }
 
+// The nights that one dealer would work, with their favorite first.
+pub data WishList { nights: List<Date> }
+
+pub fn WishList.fits(self, terms: Terms) -> Bool {
+  @nights.all(night => terms.has_night(night)) and Set.of(@nights).size == @nights.size
+}
+
 pub fn Season.noon_on(self, day: Date) -> Moment {
   noon = LocalTime { date: day, time: TimeOfDay.of(12, 0, 0) else never }
   match zone_named(@terms.zone).to_moment(noon) {

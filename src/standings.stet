@@ -16,6 +16,7 @@ pub data Standing {
   is_me: Bool,
   machines: Machines,
   has_scored: Bool,
+  has_wish_list: Bool,
   obligation: Int,
   night_count: Int,
   claimed: Int,
@@ -50,6 +51,7 @@ pub fn standings_of(db: State, user: User, season_id: Str, season: Season) -> Li
       and dealer.name == account.name_of(db, dealer.id)
       and dealer.is_me == (dealer.id == user.id)
       and dealer.has_scored == (db.ballots.row((season_id, dealer.id)) is not none)
+      and dealer.has_wish_list == (db.wish_lists.row((season_id, dealer.id)) is not none)
       and dealer.machines == season.roster[i].machines
       and dealer.obligation
         == if season.stage is :closed(settled) { settled.obligations[i] } else { 0 }
@@ -79,6 +81,7 @@ pub fn standings_of(db: State, user: User, season_id: Str, season: Season) -> Li
       is_me: entry.dealer_id == user.id,
       machines: entry.machines,
       has_scored: db.ballots.has((season_id, entry.dealer_id)),
+      has_wish_list: db.wish_lists.has((season_id, entry.dealer_id)),
       obligation,
       night_count: held.size,
       claimed,

@@ -8,12 +8,13 @@ import server/store
 import ./history
 import ./roles { Role }
 import ./rules
-import ./season { Ballot, Deal, Duty, Event, Season }
+import ./season { Ballot, Deal, Duty, Event, Season, WishList }
 
 pub type UserName = Text
   where not it.is_blank() and it.char_count() <= 100, "Enter a name of up to 100 characters."
 
 pub type Ballots = store.Table<(Text, Text), Private<Ballot>>
+pub type WishLists = store.Table<(Text, Text), Private<WishList>>
 pub type Duties = store.Table<(Text, Date), Duty>
 
 pub type State {
@@ -26,6 +27,9 @@ pub type State {
 
   // By season. One that was closed without a deal has no row.
   pub deals: store.Table<Text, Deal> = store.Table(),
+
+  // By season and dealer. As with a ballot, anyone can tell that a list is there.
+  pub wish_lists: store.Table<(Text, Text), Private<WishList>> = store.Table(),
 
   // By season and night, so a night can't have two holders. An open night has no row.
   pub duties: store.Table<(Text, Date), Duty> = store.Table(),
@@ -71,8 +75,17 @@ pub State is saved_state.Stored {
   // This runs after every change, whichever mutation, job or sign-up made it. If a rule is broken,
   // nothing is saved. Each `proved require` also proves that no change in this program breaks it.
   fn rules(before: State, after: State, edit tx: saved_state.Tx) {
-    State { names, seasons, ballots: _, deals: _, duties: _, cover_mails: _, history: events } =
-      after
+    State {
+      names,
+      seasons,
+      ballots: _,
+      deals: _,
+      wish_lists: _,
+      duties: _,
+      cover_mails: _,
+      history: events,
+    } = after
+
     is_coordinator = tx.role >= Role.coordinator.rank()
 
     only_own_name = names.all_changes(before.names, (member_id, _, _) => member_id == tx.user_id)
@@ -168,6 +181,18 @@ pub State is saved_state.Stored {
       rules.deals_are_set_in_time(before, after, tx.now),
     )
     proved require kept_deal_time
+
+    kept_own_wishes = tx.keeps_rule(
+      "only a dealer sets their wish list, and only before the deal's time",
+      rules.wish_lists_are_own(before, after, tx.user_id, tx.now),
+    )
+    proved require kept_own_wishes
+
+    kept_wishes_in_season = tx.keeps_rule(
+      "a wish list has only its season's nights, and none twice",
+      rules.wish_lists_fit(before, after),
+    )
+    proved require kept_wishes_in_season
 
     kept_waiting = tx.keeps_rule(
       "no dealer can claim an open night until the deal is done",

@@ -310,6 +310,29 @@ test "a deal is set at the close, for a noon that's to come and isn't after the 
   expect not is_allowed(with_deal(), "cora", db => db.deals.remove("wheat"))
 }
 
+fn wish(edit db: State, dealer_id: Str, days: [Int]) {
+  db.wish_lists.put(("wheat", dealer_id), Private(dealer_id, WishList { nights: days.map(march) }))
+}
+
+test "only a dealer sets their wish list, and only before the deal's time" {
+  var before = with_deal()
+  expect is_allowed(before, "ann", day: 5, hour: 11, db => wish(edit db, "ann", [21, 20]))
+  expect not is_allowed(before, "ann", day: 5, db => wish(edit db, "ann", [20]))
+  expect not is_allowed(before, each("bo", "cora"), db => wish(edit db, "ann", [20]))
+  expect not is_allowed(before, "di", db => wish(edit db, "di", [20]))
+  for too_late in [with_wheat(closed()), with_deal(Deal { ..deal_on(5), is_done: true })] {
+    expect not is_allowed(too_late, "ann", db => wish(edit db, "ann", [20]))
+  }
+
+  wish(edit before, "ann", [20])
+  expect not is_allowed(before, "cora", db => db.wish_lists.remove(("wheat", "ann")))
+}
+
+test "a wish list has only its season's nights, and none twice" {
+  expect is_allowed(with_deal(), "ann", db => wish(edit db, "ann", []))
+  expect not is_allowed(with_deal(), "ann", db => wish(edit db, "ann", [20, each(19, 20, 22)]))
+}
+
 test "no dealer can claim an open night until the deal is done" {
   expect not is_allowed(with_deal(), "ann", day: each(1, 6), db => give(edit db, 20, "ann"))
   expect is_allowed(with_deal(), "cora", db => give(edit db, 20, "ann"))
