@@ -1,13 +1,18 @@
-import server/scenarios { Checkpoint, TestClient, checkpoint, set_peer, wait }
+import tasks
+import test_tabs { css }
+import server/scenarios { Checkpoint, TestClient, checkpoint, kill, set_peer, start, wait }
 import ../share/terms { Terms }
 import ./account { address_of }
 import ./assigning { seen_holder }
-import ./claiming { claim_of, holders }
+import ./claiming { claim_of, holders, left_to_cover }
 import ./closing { closed_scene, closing_call }
 import ./main { play }
 import ./notices { subjects }
-import ./people { id_of }
+import ./people { disabling_call, id_of }
+import ./sales { set_sales }
+import ./scoring { score }
 import ./seasons { Details, Scene, march, scoring_scene, wait_until, wheat }
+import ./wishes { wish, wishing_call }
 
 with scenarios
 
@@ -99,5 +104,153 @@ test "assigning, freeing, giving back and cover don't wait for the deal" {
     ann.send(Server.claiming.set_wants_cover(id, march(20), true))
     bo.send(claim_of(id, 20))
     expect holders(bo, id) == ["", "", "bo", "ann", ""]
+  })
+}
+
+// ## The deal
+
+pub const favorites: List<Int> = [20, 21, 19, 22, 18]
+
+pub fn all_wish_alike(scene: Scene) {
+  for dealer in [copy scene.ann, copy scene.bo, copy scene.cy] { wish(dealer, scene.id, favorites) }
+}
+
+// Returns the activity list's lines that are no person's doing, from the earliest, as in "ann 20".
+pub fn turns_taken(viewer: TestClient, season_id: Str) -> List<Text> {
+  lines = viewer.send(Server.history.list(season_id, "")).lines.filter(line => line.who is none)
+  lines.reversed().map(line => "{line.ending.replace(" was dealt to ", "")} {line.night.day}")
+}
+
+fn deal_mail(nights: Str, balance: Str) -> Text {
+  "The nights for Wheat have been dealt | {nights} | That left {balance}. "
+    + "Any open night goes to whoever claims it first. The page has any changes since the deal."
+}
+
+test "at noon the nights are dealt in turns, and are then like claimed ones" {
+  play(() => {
+    scene = wishing_scene()
+    Scene { ann, bo, cy, id, .. } = scene
+    all_wish_alike(scene)
+    since = checkpoint()
+    wait_until(5, "11:59:59")
+    expect turns_taken(cy, id) == []
+    wait_until(5, "12:00:01")
+    expect turns_taken(cy, id) == ["ann 20", "bo 21", "cy 19", "cy 22", "bo 18"]
+    expect left_to_cover(cy, id) == [4, -1, -3]
+    expect mail("ann", since)
+      == [deal_mail("You were dealt: | Sat, Mar 20: 120 credits", "you 4 credits to cover")]
+    expect mail("bo", since) == [
+      deal_mail(
+        "You were dealt: | Thu, Mar 18: 10 credits | Sun, Mar 21: 65 credits",
+        "your share covered, with 1 credit extra",
+      ),
+    ]
+    expect mail("cy", since).size == 1
+
+    bo.send(Server.claiming.give_back(id, march(21)))
+    wait(1h)
+    expect holders(cy, id) == ["bo", "cy", "ann", "", "cy"]
+    expect cy.send(claim_of(id, 21)) fails e and e.message.starts_with("Your share is covered")
+    ann.send(claim_of(id, 21))
+  })
+}
+
+test "a night that fits nobody stays open, and can then be claimed" {
+  play(() => {
+    Scene { ann, bo, cy, id, .. } = wishing_scene()
+    wish(ann, id, [21, 22, 18])
+    wish(bo, id, [19, 22, 18])
+    wish(cy, id, [20])
+    since = checkpoint()
+    wait_until(5, "12:00:01")
+    expect turns_taken(cy, id) == ["ann 21", "bo 19", "bo 22", "ann 18"]
+    expect left_to_cover(cy, id) == [49, 19, 52]
+    expect mail("cy", since) == [deal_mail("You were dealt no nights.", "you 52 credits to cover")]
+    cy.send(claim_of(id, 20))
+    expect left_to_cover(cy, id) == [49, 19, -68]
+  })
+}
+
+test "nights that are already held count, and a disabled dealer gets no turns and no mail" {
+  play(() => {
+    scene = wishing_scene()
+    Scene { cora, id, .. } = scene
+    all_wish_alike(scene)
+    cora.send(Server.assigning.assign(id, march(19), id_of(cora, "ann")))
+    cora.send(disabling_call(cora, "bo"))
+    since = checkpoint()
+    wait_until(5, "12:00:01")
+    expect turns_taken(cora, id) == ["cy 21", "ann 20"]
+    expect holders(cora, id) == ["", "ann", "ann", "cy", ""]
+    expect left_to_cover(cora, id) == [-26, 74, -13]
+    expect mail("bo", since) == []
+  })
+}
+
+test "a dealer with no list gets no turns, and a tie goes to the earlier dealer" {
+  play(() => {
+    Scene { cora, ann, bo, cy, id } = scoring_scene()
+    score(ann, id, [0, 20, 50, 30, 0])
+    score(bo, id, [0, 0, 60, 25, 15])
+    set_sales(cora, id, [("ann", 13), ("bo", 6), ("cy", 6)])
+    cora.send(closing_call(cora, id, march(5)))
+    expect left_to_cover(cora, id) == [130, 60, 60]
+    for dealer in [cy, bo] { wish(dealer, id, [20, 21]) }
+    wait_until(5, "12:00:01")
+    expect turns_taken(cora, id) == ["bo 21"]
+  })
+}
+
+test "the deal is at noon in the season's zone" {
+  play(() => {
+    Scene { cora, cy, id, .. } = wishing_scene(zone: "America/Chicago")
+    wait_until(5, "17:59:59")
+    expect cy.send(claim_of(id, 19)) fails e and e.message.contains("(America/Chicago)")
+    wish(cy, id, [19])
+    expect wish(cy, id, [19, each(19, 23)]) fails e and e.kind is :invalid
+    expect wish(cora, id, []) fails e and e.kind is :forbidden
+    wait_until(5, "18:00")
+    expect wish(cy, id, [18]) fails e and e.kind is :invalid
+    wait(1s)
+    expect turns_taken(cy, id) == ["cy 19"]
+  })
+}
+
+test "a deal that's missed runs once the server is back, without a night that has begun" {
+  play(() => {
+    scene = wishing_scene(18)
+    Scene { cora, cy, id, .. } = scene
+    all_wish_alike(scene)
+    wait_until(18, "11:00")
+    kill()
+    wait_until(18, "19:00")
+    since = checkpoint()
+    for _ in 0..2 {
+      start([])
+      expect cy.send(claim_of(id, 20)) fails e and e.kind is :invalid
+      wait(5s)
+      expect turns_taken(cora, id) == ["ann 20", "bo 21", "cy 19", "cy 22"]
+      expect holders(cora, id) == ["", "cy", "ann", "bo", "cy"]
+      expect left_to_cover(cora, id) == [4, 9, -3]
+      kill()
+    }
+
+    expect mail("bo", since).size == 1
+  })
+}
+
+test "the activity list shows the turns as no person's doing" with test_tabs {
+  play(() => {
+    Scene { cora, ann, bo, id, .. } = wishing_scene()
+    cora.send(Server.assigning.assign(id, march(19), id_of(cora, "cy")))
+    wish(ann, id, [22, 18])
+    wait_until(5, "12:00:01")
+    bo.send(claim_of(id, 21))
+    expect bo.open_tab("/seasons/{id}/activity").texts(css(".activity p")) == [
+      "bo claimed Sun, Mar 21",
+      "Thu, Mar 18 was dealt to ann",
+      "Mon, Mar 22 was dealt to ann",
+      "Coordinator assigned Fri, Mar 19 to cy",
+    ]
   })
 }

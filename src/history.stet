@@ -30,6 +30,15 @@ pub fn change_as_coordinator(
   }
 }
 
+// Gives a dealer an open night as a turn of the deal. Nobody is named as its author, even if a
+// coordinator set the deal off, so it counts toward nobody's changes.
+pub fn deal_night(edit db: State, edit tx: saved_state.Tx, season_id: Str, night: Date, to: Str) {
+  duty = Duty { dealer_id: to }
+  event = Event { at: tx.now, user_id: "", night, was: none, now: duty, is_dealt: true }
+  db.history.put((season_id, tx.new_id()), event)
+  db.duties.put((season_id, night), duty)
+}
+
 // Lists every other change to a night. The store calls this, so no mutation can forget to.
 pub fn record_changes(before: State, edit after: State, edit tx: saved_state.Tx) {
   var listed = Set<(Text, Date)>()
@@ -65,8 +74,9 @@ pub fn check_changes_left(db: State, season_id: Str, night: Date, dealer_id: Str
   }
 }
 
-// A page puts the night's date between `opening` and `ending`, as the reader writes dates.
-pub data Line { key id: Text, at: Moment, who: Text, opening: Text, night: Date, ending: Text }
+// A page puts the night's date between `opening` and `ending`, as the reader writes dates. `who` is
+// none for a turn of the deal.
+pub data Line { key id: Text, at: Moment, who: Text?, opening: Text, night: Date, ending: Text }
 
 // `next` is what to pass as `cursor` for the following page, if there is one.
 pub data Page { lines: List<Line>, next: Text? }
@@ -83,7 +93,7 @@ export query list(user: User, db: State, season_id: Text, cursor: Text) -> Page 
     Line {
       id,
       at: event.at,
-      who: account.name_of(db, event.user_id),
+      who: if event.is_dealt { none } else { some(account.name_of(db, event.user_id)) },
       opening,
       night: event.night,
       ending,
@@ -96,6 +106,7 @@ export query list(user: User, db: State, season_id: Text, cursor: Text) -> Page 
 fn describe(db: State, event: Event) -> (Text, Text) {
   // Older events have no `as_coordinator`, but only a coordinator could act for someone else.
   match (event.was, event.now) {
+    (_, some(now)) if event.is_dealt => ("", " was dealt to {name_on(db, now)}")
     (_, some(now)) if event.as_coordinator or now.dealer_id != event.user_id =>
       ("assigned", " to {name_on(db, now)}")
     (none, _) => ("claimed", "")

@@ -15,6 +15,7 @@ import server/private_rows
 import server/saved_state
 import ./access
 import ./closing
+import ./dealing
 import ./nights
 import ./people
 import ./privacy
@@ -25,14 +26,15 @@ import ./wishes
 
 // Only these can look inside a saved ballot or wish list. The rules return nothing.
 claim never uses private_rows.read_as
-  except [access.ballot, closing.ballots_of, access.own_wish_list, state.State.rules]
+  except [access.ballot, closing.ballots_of, access.own_wish_list, dealing.wishes_of, state.State.rules]
 
 // Four exports can open a ballot, and privacy.stet proves that none gives a hidden one away.
 claim never uses access.ballot except [nights.contributions, scoring.hand_in, scoring.mine]
 claim never uses closing.ballots_of except [closing.close]
 
-// A wish list is only opened for its own dealer.
+// A wish list is only opened for its own dealer, and by the deal.
 claim never uses access.own_wish_list except [wishes.hand_in, wishes.mine]
+claim never uses dealing.wishes_of except [dealing.hold_deal]
 
 // Only an invitee's address can be changed, and nothing makes someone an invitee again.
 claim never uses members.set_name except [people.set_address]

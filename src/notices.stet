@@ -11,6 +11,7 @@ import ./mail_settings { Mailer }
 import ./nights { day, Holder, time_of }
 import ./season { Deal, Season }
 import ./state { database, State }
+import ./turns
 
 // The address is looked up at each try, so a dealer who has been disabled gets no more mail.
 data Notice {
@@ -83,6 +84,36 @@ pub fn deal_is_set(
   text = "You owe {credits(owed)}. The nights will be dealt in turns at {time_of(deal, season)}. "
     + "Before then, hand in a ranked list of the nights that you'd work."
   queue(edit tx, Notice { dealer_id, season_id, subject, text, premise: :deal_is_ahead(deal.day) })
+}
+
+// This tells of the moment of the deal, so it stays true whatever has become of the nights since.
+pub fn deal_is_done(
+  edit tx: Tx,
+  dealer_id: Str,
+  season_id: Str,
+  season: Season,
+  dealt: [turns.Turn],
+  left: Int,
+) {
+  subject = "The nights for {season.name} have been dealt"
+  lines = dealt.sorted_by(turn => turn.night).map(turn => "{day(turn.night)}: {credits(turn.credit)}")
+  news: Text = if lines.is_empty() {
+    "You were dealt no nights."
+  } else {
+    "You were dealt:\n{lines.join("\n")}"
+  }
+
+  balance: Text = if left > 0 {
+    "That left you {credits(left)} to cover."
+  } else if left == 0 {
+    "That left your share exactly covered."
+  } else {
+    "That left your share covered, with {credits(-left)} extra."
+  }
+
+  text = "{news}\n\n{balance} Any open night goes to whoever claims it first. "
+    + "The page has any changes since the deal."
+  queue(edit tx, Notice { dealer_id, season_id, subject, text })
 }
 
 fn credits(amount: Int) -> Text { amount.with_noun("credit", "credits") }

@@ -6,6 +6,7 @@ import ./account_mail
 import ./assigning
 import ./claiming
 import ./closing
+import ./dealing
 import ./downloads
 import ./history
 import ./home
@@ -47,6 +48,7 @@ pub fn add(edit router: backend.Router) {
   backend.add_sign_out(edit router, database)
   router.background(() => account_mail.send_codes(database))
   router.background(() => account_mail.send_links(database))
+  router.background(() => dealing.deal_when_due())
   router.background(() => notices.send_all())
 }
 

@@ -6,7 +6,8 @@ import ../share/terms { has_notice }
 import ./access
 import ./account
 import ./history { max_changes }
-import ./season { Roster, Score, Season }
+import ./nights
+import ./season { Deal, Roster, Score, Season }
 import ./settlement
 import ./standings
 import ./state { Ballots, State }
@@ -161,7 +162,8 @@ pub fn cover_requests_are_own(before: State, after: State, user_id: Str) -> Bool
 }
 
 pub fn duties_are_own(before: State, after: State, user_id: Str) -> Bool {
-  after.duties.all_changes(before.duties, (_, old_duty, new_duty) => {
+  after.duties.all_changes(before.duties, ((season_id, _), old_duty, new_duty) => {
+    if is_being_dealt(before, after, season_id) { return true }
     if new_duty is some(duty) { duty.dealer_id == user_id } else { old_duty?.dealer_id == user_id }
   })
 }
@@ -185,9 +187,11 @@ pub fn duties_change_in_time(before: State, after: State, now: Moment) -> Bool {
 }
 
 // A dealer has to still owe without this night, so one change can't slip several past the limit.
+// The deal goes turn by turn, so `deals_lead_toward_zero` tests that each of its dealers still owed.
 pub fn far_nights_are_owed(before: State, after: State, now: Moment) -> Bool {
   after.duties.all_changes(before.duties, ((season_id, date), old_duty, new_duty) => {
     (none, some(duty)) = (old_duty, new_duty) else return true
+    if is_being_dealt(before, after, season_id) { return true }
     season = after.seasons.get(season_id) else return false
     not has_notice(date, season.tonight(now))
       or (season.stage is :closed(_)
@@ -208,6 +212,7 @@ pub fn leavers_get_no_nights(before: State, after: State, accounts: Members, now
 
 pub fn deals_are_set_in_time(before: State, after: State, now: Moment) -> Bool {
   after.deals.all_changes(before.deals, (season_id, old_deal, new_deal) => {
+    if old_deal is not none and new_deal?.is_done == true { return true }
     (none, some(deal), some(season)) = (old_deal, new_deal, after.seasons.get(season_id))
       else return false
     before.seasons.get(season_id)?.stage is some(:scoring)
@@ -216,6 +221,54 @@ pub fn deals_are_set_in_time(before: State, after: State, now: Moment) -> Bool {
       and now < deal.at
       and deal.at == season.noon_on(deal.day)
       and deal.day <= season.terms.first_night
+  })
+}
+
+pub fn deals_are_held_once(before: State, after: State, now: Moment, is_coordinator: Bool) -> Bool {
+  after.deals.all_changes(before.deals, (_, old_deal, new_deal) => {
+    was = old_deal else return true
+    deal = new_deal else return false
+    if was.is_done { return false }
+    not deal.is_done or (deal == Deal { ..was, is_done: true } and (now >= was.at or is_coordinator))
+  })
+}
+
+// Whether this change is the season's deal.
+fn is_being_dealt(before: State, after: State, season_id: Str) -> Bool {
+  before.deals.get(season_id)?.is_done == false and after.deals.get(season_id)?.is_done == true
+}
+
+// This holds for a coordinator's early deal too.
+pub fn deals_follow_wishes(before: State, after: State, now: Moment) -> Bool {
+  after.duties.all_changes(before.duties, ((season_id, date), old_duty, new_duty) => {
+    if not is_being_dealt(before, after, season_id) { return true }
+    (none, some(duty)) = (old_duty, new_duty) else return false
+    before.wish_lists.get((season_id, duty.dealer_id)) is some(sealed)
+      and sealed.read(private_rows.read_as(duty.dealer_id)) is some(list)
+      and list.nights.has(date)
+      and after.seasons.get(season_id) is some(season)
+      and date >= season.next_to_begin(now)
+  })
+}
+
+// The rows don't say which night came first. But if any order will do, so will smallest first.
+pub fn deals_lead_toward_zero(before: State, after: State) -> Bool {
+  after.deals.all_changes(before.deals, (season_id, _, _) => {
+    if not is_being_dealt(before, after, season_id) { return true }
+    season = after.seasons.get(season_id) else return false
+    :closed(settled) = season.stage else return false
+    all_nights = nights.nights_of(after, season_id, season)
+    for i, entry in season.roster {
+      own = all_nights.filter(night => night.holder?.id == entry.dealer_id)
+      dealt = own.filter(night => not before.duties.has((season_id, night.date)))
+      var left = settled.obligations[i] - own.sum(it => it.credit) + dealt.sum(it => it.credit)
+      for night in dealt.sorted_by(it => it.credit) {
+        if (left - night.credit).abs() >= left.abs() { return false }
+        left -= night.credit
+      }
+    }
+
+    true
   })
 }
 

@@ -90,7 +90,8 @@ pub fn Season.noon_on(self, day: Date) -> Moment {
 pub data Duty { dealer_id: Text, wants_cover: Bool = false }
 
 // A change to a night, and who made it. A night that's open has no Duty. `as_coordinator` says that
-// it was assigned or freed, which earlier releases didn't record.
+// it was assigned or freed, which earlier releases didn't record. A turn of the deal is no person's
+// doing, so its `user_id` is "".
 pub data Event {
   at: Moment,
   user_id: Text,
@@ -98,6 +99,7 @@ pub data Event {
   was: Duty?,
   now: Duty?,
   as_coordinator: Bool = false,
+  is_dealt: Bool = false,
 }
 
 // A night begins at the first of these hours on its date, and is over at the second the next

@@ -115,6 +115,14 @@ pub fn standings_of(db: State, user: User, season_id: Str, season: Season) -> Li
   standings
 }
 
+// What the dealer at this position in the roster has left to cover.
+pub fn left_of(db: State, season_id: Str, season: Season, position: Size) -> Int {
+  :closed(settled) = season.stage else return 0
+  dealer_id = season.roster[position].dealer_id
+  held = nights.nights_of(db, season_id, season).filter(night => night.holder?.id == dealer_id)
+  settled.obligations[position] - held.sum(night => night.credit)
+}
+
 // What one dealer would have left to cover if they didn't hold this night.
 pub fn left_without(
   duties: Duties,

@@ -26,7 +26,7 @@ pub type State {
   pub ballots: store.Table<(Text, Text), Private<Ballot>> = store.Table(),
 
   // By season. One that was closed without a deal has no row.
-  pub deals: store.Table<Text, Deal> = store.Table(),
+  pub deals: store.Table<Text, Deal, store.InMemory, DealIndexes> = store.Table(),
 
   // By season and dealer. As with a ballot, anyone can tell that a list is there.
   pub wish_lists: store.Table<(Text, Text), Private<WishList>> = store.Table(),
@@ -42,6 +42,14 @@ pub type State {
 }
 
 pub State is store.Tables
+
+pub data DealIndexes { due: store.Due }
+
+pub DealIndexes is store.Indexes<Text, Deal> {
+  fn add_keys(edit self, _season_id: Text, deal: Deal) {
+    if not deal.is_done { @due.add(deal.at) }
+  }
+}
 
 // `by_author` is the season, the night and whoever changed it.
 pub data EventIndexes { by_author: store.Index<(Text, Date, Text)> }
@@ -159,7 +167,7 @@ pub State is saved_state.Stored {
     proved require kept_own_requests
 
     kept_own_duties = tx.keeps_rule(
-      "a dealer only claims or frees their own nights",
+      "outside the deal, a dealer only claims or frees their own nights",
       rules.duties_are_own(before, after, tx.user_id) or is_coordinator,
     )
     proved require kept_own_duties
@@ -181,6 +189,23 @@ pub State is saved_state.Stored {
       rules.deals_are_set_in_time(before, after, tx.now),
     )
     proved require kept_deal_time
+
+    kept_one_deal = tx.keeps_rule(
+      "a season is dealt at most once, and only a coordinator can deal it early",
+      rules.deals_are_held_once(before, after, tx.now, is_coordinator),
+    )
+    proved require kept_one_deal
+
+    kept_to_wishes = tx.keeps_rule(
+      "the deal only gives a dealer open nights from their own list",
+      rules.deals_follow_wishes(before, after, tx.now),
+    )
+    proved require kept_to_wishes
+
+    tx.guard_rule(
+      "each night that's dealt leaves its dealer nearer to zero",
+      rules.deals_lead_toward_zero(before, after),
+    )
 
     kept_own_wishes = tx.keeps_rule(
       "only a dealer sets their wish list, and only before the deal's time",

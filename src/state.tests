@@ -333,6 +333,54 @@ test "a wish list has only its season's nights, and none twice" {
   expect not is_allowed(with_deal(), "ann", db => wish(edit db, "ann", [20, each(19, 20, 22)]))
 }
 
+fn finish_deal(edit db: State) { db.deals.put("wheat", Deal { ..deal_on(5), is_done: true }) }
+
+test "a season is dealt at most once, and only a coordinator can deal it early" {
+  expect is_allowed(with_deal(), "", day: 5, db => finish_deal(edit db))
+  expect not is_allowed(with_deal(), each("", "ann"), day: 5, hour: 11, db => finish_deal(edit db))
+  expect is_allowed(with_deal(), "cora", db => finish_deal(edit db))
+  done = with_deal(Deal { ..deal_on(5), is_done: true })
+  expect not is_allowed(done, "cora", db => db.deals.put("wheat", deal_on(each(5, 6))))
+  expect not is_allowed(done, "cora", db => db.deals.remove("wheat"))
+}
+
+// Returns whether the rules let the deal make this edit, whether or not a coordinator sets it off.
+fn may_deal(before: State, day: Int = 5, make_edit: fn(edit State)) -> Bool {
+  is_allowed(before, each("", "cora"), day: day, db => {
+    make_edit(edit db)
+    finish_deal(edit db)
+  })
+}
+
+test "the deal only gives a dealer open nights from their own list" {
+  var before = with_deal()
+  wish(edit before, "ann", [20])
+  expect may_deal(before, db => give(edit db, 20, "ann"))
+  expect not may_deal(before, db => give(edit db, 21, "ann"))
+  expect not may_deal(before, day: 21, db => give(edit db, 20, "ann"))
+
+  offer(edit before, 20, "bo")
+  expect not may_deal(before, db => give(edit db, 20, "ann"))
+  expect not may_deal(before, db => db.duties.remove(("wheat", march(20))))
+}
+
+test "a change with no author can only give a night out as the deal" {
+  var before = with_deal(Deal { ..deal_on(5), is_done: each(false, true) })
+  wish(edit before, "ann", [20])
+  expect not is_allowed(before, "", day: 5, db => give(edit db, 20, "ann"))
+}
+
+test "each night that's dealt leaves its dealer nearer to zero" {
+  (owed, most) = each((0, 0), (5, 0), (6, 1), (15, 1), (16, 2))
+  var before = with_bo_owing(owed)
+  before.deals.put("wheat", deal_on(5))
+  wish(edit before, "bo", [20, 21])
+  expect may_deal(before, db => give(edit db, 20, "bo")) == (most >= 1)
+  expect may_deal(before, db => for day in [20, 21] { give(edit db, day, "bo") }) == (most == 2)
+  give(edit before, 20, "bo")
+  expect may_deal(before, db => give(edit db, 21, "bo")) == (most == 2)
+}
+
 test "no dealer can claim an open night until the deal is done" {
   expect not is_allowed(with_deal(), "ann", day: each(1, 6), db => give(edit db, 20, "ann"))
   expect is_allowed(with_deal(), "cora", db => give(edit db, 20, "ann"))

@@ -1,9 +1,8 @@
 // Works out a deal: whose turn it is, and which night they get.
 import time { Date }
 
-// A dealer who takes part, as they stand before the first turn. Their favorite night comes first.
-pub data Hand { dealer_id: Text, obligation: Int, left: Int, wishes: List<Date> }
-  where left <= obligation
+// A dealer, as they stand before the first turn. Their favorite night comes first.
+pub data Hand { obligation: Int, left: Int, wishes: List<Date> } where left <= obligation
 
 // `hand` is the dealer's position among the hands.
 pub data Turn { hand: Size, night: Date, credit: Int }

@@ -8,7 +8,7 @@ fn dealt(credits: [Int], players: [Player]) -> List<(Int, Int)> {
   var open = Map<Date, Int>()
   for i, credit in credits { open[march(18 + i)] = credit }
   hands = players.map(((obligation, left, days)) => {
-    Hand { dealer_id: "", obligation, left, wishes: days.map(march) }
+    Hand { obligation, left, wishes: days.map(march) }
   })
 
   take_turns(hands, open).map(turn => (Int(turn.hand), Int(turn.night.day)))

@@ -1,5 +1,6 @@
-// Who has claimed, given back or assigned which night, and when.
+// Who has claimed, given back, assigned or been dealt which night, and when.
 import avatar { Avatar }
+import icons { Icon }
 import widgets/relative_time { RelativeTime }
 import ../../src/history
 import ./season_layout { SeasonLayout }
@@ -14,8 +15,13 @@ view ActivityScreen(id: Text, cursor: Text = "") at "/seasons/{id}/activity" in 
   <ul class="list activity">
     for line in @page.lines {
       <li>
-        <Avatar name={line.who}/>
-        <p><strong>{line.who}</strong>" {line.opening} {words.night(line.night)}{line.ending}"</p>
+        if line.who is some(who) {
+          <Avatar name={who}/>
+          <p><strong>{who}</strong>" {line.opening} {words.night(line.night)}{line.ending}"</p>
+        } else {
+          <span class="avatar"><Icon name={icons.list_ordered}/></span>
+          <p>"{words.night(line.night)}{line.ending}"</p>
+        }
         <RelativeTime at={line.at} is_past={true} class="muted end"/>
       </li>
     }
