@@ -74,6 +74,7 @@ test "only a coordinator can tell what a dealer's email address is" with scenari
 const only_for_coordinators: List<Text> = [
   "/_calls/assigning/*",
   "/_calls/closing/*",
+  "/_calls/dealing/*",
   "/_calls/people/*",
   "/_calls/sales/*",
   "/_calls/seasons/* except /_calls/seasons/one",

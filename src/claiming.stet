@@ -62,7 +62,10 @@ fn check_claim(db: State, season_id: Str, season: Season, date: Date, dealer_id:
   check_has_not_begun(season, date, now)
   if db.deals.get(season_id) is some(deal) and not deal.is_done {
     // Even taking a night over would change what two dealers have left for the deal.
-    if now >= deal.at { fail calls.invalid("The nights are being dealt. Try again in a moment.") }
+    if now >= deal.at {
+      fail calls.invalid("The nights are being dealt. Try again in a moment.")
+    }
+
     if not db.duties.has((season_id, date)) {
       due = nights.time_of(deal, season)
       fail calls.invalid("Open nights can't be claimed until they've been dealt, at {due}.")

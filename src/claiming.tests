@@ -4,7 +4,8 @@ import test_tabs { css }
 import server/scenarios { TestClient, anonymous, becomes_true, wait }
 import ../share/terms { Terms }
 import ./account { joined }
-import ./season { Event }
+import ./season { Deal, Entry, Event, Roster }
+import ./settlement { Settlement }
 import ./closing { closed_scene, closing_call }
 import ./main { play }
 import ./nights { open_night }
@@ -164,6 +165,20 @@ test "only its holder can give a night back or offer it, and not once it's over"
     expect ann.send(offering) fails e and e.message == "That night is over."
     expect bo.send(claim_of(id, 18)) fails e and e.message == "That night is over."
   })
+}
+
+// The deal's job is too quick for a scene to be sure of getting in ahead of it.
+test "from noon until the deal has run, even a night that's offered can't be claimed" {
+  (noon, settled) =
+    (march(5).start_of_day() + 12h, Settlement { credits: [2, 2, 2, 2, 2], obligations: [10] })
+  roster = Roster.of([Entry { dealer_id: "bo", machines: 1 }].list()) else never
+  season = Season { name: "Wheat", note: "", terms: wheat().terms, roster, stage: :closed(settled) }
+  var db = State {}
+  db.deals.put("wheat", Deal { day: march(5), at: noon })
+  db.duties.put(("wheat", march(18)), Duty { dealer_id: "ann", wants_cover: true })
+  check_claim(db, "wheat", season, march(18), "bo", noon - 1ms)
+  expect check_claim(db, "wheat", season, march(each(18, 19)), "bo", noon) fails e
+    and e.message == "The nights are being dealt. Try again in a moment."
 }
 
 test "a request's mail holds back the next one's for just under an hour" {

@@ -1,10 +1,12 @@
 // Dealing a season's nights in turns, from the dealers' wish lists.
 import calls
 import time { Date }
-import server/backend { Tx }
+import server/backend { Staff, Tx }
 import server/jobs
 import server/members { Members }
 import server/private_rows
+import ./access
+import ./account
 import ./history
 import ./nights
 import ./notices
@@ -31,6 +33,80 @@ pub fn deal_on(season: Season, day: Date, now: Moment) -> Deal {
   }
 
   Deal { day, at }
+}
+
+export mutation put_off(
+  staff: Staff,
+  edit db: State,
+  edit tx: Tx,
+  season_id: Text,
+  deal_day: Date,
+) {
+  claim succeeds
+    == (old db.seasons.row(season_id) is some(found)
+      and found.stage is :closed(_)
+      and old db.deals.row(season_id) is some(deal)
+      and not deal.is_done
+      and tx.now < deal.at
+      and deal.day < deal_day <= found.terms.first_night
+      and tx.now < found.noon_on(deal_day))
+
+  claim if succeeds {
+    db.deals.row(season_id)?.day == deal_day and db.deals.differs_only_at(old db.deals, season_id)
+  }
+
+  season = access.season_to_manage(db, staff, season_id)
+  :closed(settled) = season.stage else fail calls.invalid("Scoring hasn't closed yet.")
+  planned = coming_deal(db, season_id, tx.now).day
+  if deal_day <= planned {
+    fail calls.invalid("Choose a day after {nights.day(planned)}.", field: "deal_day")
+  }
+
+  deal = deal_on(season, deal_day, tx.now)
+  db.deals.put(season_id, deal)
+  for i, entry in season.roster {
+    notices.deal_is_put_off(
+      edit tx,
+      entry.dealer_id,
+      season_id,
+      season,
+      deal,
+      settled.obligations[i],
+    )
+  }
+}
+
+export mutation deal_now(staff: Staff, edit db: State, edit tx: Tx, season_id: Text) {
+  // Nobody who could still hand a list in is cut off without one.
+  claim succeeds
+    == (old db.seasons.row(season_id) is some(found)
+      and old db.deals.row(season_id) is some(deal)
+      and not deal.is_done
+      and tx.now < deal.at
+      and every entry in found.roster {
+        old db.wish_lists.row((season_id, entry.dealer_id)) is not none
+          or (old tx).members.get(entry.dealer_id)?.disabled == true
+      })
+
+  season = access.season_to_manage(db, staff, season_id)
+  deal = coming_deal(db, season_id, tx.now)
+  late = season.roster.first_where(entry => {
+    not db.wish_lists.has((season_id, entry.dealer_id))
+      and tx.members.get(entry.dealer_id)?.disabled != true
+  })
+
+  if late is some(entry) {
+    fail calls.invalid("{account.name_of(db, entry.dealer_id)} hasn't handed in a list yet.")
+  }
+
+  hold_deal(edit db, edit tx, season_id, deal)
+}
+
+fn coming_deal(db: State, season_id: Str, now: Moment) -> Deal {
+  deal = db.deals.get(season_id) else fail calls.invalid("This season has no deal.")
+  if deal.is_done { fail calls.invalid("The nights have already been dealt.") }
+  if now >= deal.at { fail calls.invalid("The nights are being dealt.") }
+  deal
 }
 
 // Holds each deal at its time, or as soon afterward as the server is up.

@@ -254,3 +254,180 @@ test "the activity list shows the turns as no person's doing" with test_tabs {
     ]
   })
 }
+
+// ## Putting it off, and dealing at once
+
+fn put_off_to(cora: TestClient, season_id: Str, day: Int) {
+  cora.send(Server.dealing.put_off(season_id, march(day)))
+}
+
+test "a deal can be put off, and held at once when every list is in, and then never again" {
+  play(() => {
+    Scene { cora, ann, bo, cy, id } = wishing_scene()
+    put_off_to(cora, id, 8)
+    expect put_off_to(cora, id, each(6, 8)) fails e
+      and e.message == "Choose a day after Mon, Mar 8."
+    expect put_off_to(cora, id, 19) fails e and e.message.contains("the first night")
+    for dealer in [ann, bo] { wish(dealer, id, favorites) }
+    expect cora.send(Server.dealing.deal_now(id)) fails e
+      and e.message == "cy hasn't handed in a list yet."
+
+    wish(cy, id, [])
+    cora.send(Server.dealing.deal_now(id))
+    expect turns_taken(cora, id) == ["ann 20", "bo 21", "bo 18"]
+    expect wish(cy, id, [19]) fails e and e.kind is :invalid
+    for call in [Server.dealing.deal_now(id), Server.dealing.put_off(id, march(9))] {
+      expect cora.send(call) fails e and e.message == "The nights have already been dealt."
+    }
+
+    cora.send(Server.assigning.free(id, march(20), seen_holder(cora, id, 20)))
+    wait(5s)
+    since = checkpoint()
+    wait_until(8, "13:00")
+    expect holders(cora, id) == ["bo", "", "", "bo", ""]
+    expect since.outgoing_calls("MAIL").is_empty()
+  })
+}
+
+test "a deal that's put off is mailed, keeps its lists, and waits for its new day" {
+  play(() => {
+    Scene { cora, ann, bo, id, .. } = wishing_scene()
+    wish(ann, id, [20])
+    wait_until(5, "11:59:50")
+    since = checkpoint()
+    put_off_to(cora, id, 18)
+    expect mail("cy", since) == [
+      "The deal for Wheat has been put off | You owe 52 credits. The nights will now be dealt at noon on Thu, Mar 18 (UTC). Until then, you can hand in or replace your ranked list of the nights that you'd work.",
+    ]
+
+    wait_until(18, "11:59:59")
+    wish(bo, id, [21])
+    wait_until(18, "12:00:01")
+    expect turns_taken(cora, id) == ["ann 20", "bo 21"]
+  })
+}
+
+test "dealing at once doesn't wait for a disabled dealer" {
+  play(() => {
+    Scene { cora, ann, cy, id, .. } = wishing_scene()
+    for dealer in [ann, cy] { wish(dealer, id, [21]) }
+    cora.send(disabling_call(cora, "bo"))
+    cora.send(Server.dealing.deal_now(id))
+    expect turns_taken(cora, id) == ["ann 21"]
+  })
+}
+
+test "a season that was closed without a deal can't be given one" {
+  play(() => {
+    Scene { cora, id, .. } = closed_scene()
+    for call in [Server.dealing.deal_now(id), Server.dealing.put_off(id, march(9))] {
+      expect cora.send(call) fails e and e.message == "This season has no deal."
+    }
+  })
+}
+
+test "a turn counts toward nobody's changes, even if its own dealer set the deal off" {
+  play(() => {
+    scene = wishing_scene()
+    Scene { cora, ann, id, .. } = scene
+    all_wish_alike(scene)
+    cora.send(Server.people.set_role(id_of(cora, "ann"), :coordinator))
+    ann.send(Server.dealing.deal_now(id))
+    for i in 0..100 {
+      ann.send(Server.claiming.set_wants_cover(id, march(20), i % 2 == 0))
+    }
+
+    expect ann.send(Server.claiming.give_back(id, march(20))) fails e
+      and e.message.contains("100 times")
+  })
+}
+
+test "held-up mail only gives a time that still stands, and the deal's own always goes" {
+  play(() => {
+    Scene { cora, ann, id, .. } = scoring_scene()
+    wait(5s)
+    since = checkpoint()
+    set_peer("smtp", :down)
+    cora.send(closing_call(cora, id, march(1)))
+    wish(ann, id, [18])
+    (new_days, comes_back, subject) = each(
+      ([2, 3].list(), 1, "The deal for Wheat has been put off"),
+      ([2].list(), 2, "The nights for Wheat have been dealt"),
+      (List<Int>(), 1, "The nights for Wheat have been dealt"),
+    )
+    for day in new_days { put_off_to(cora, id, day) }
+    wait_until(comes_back, "13:00")
+    set_peer("smtp", :ok)
+    wait(1h)
+    expect subjects("ann", since) == [subject]
+  })
+}
+
+// ## Races and crashes
+
+test "from noon until the deal has run, nothing gets in ahead of it" {
+  play(() => {
+    scene = wishing_scene()
+    Scene { cora, ann, bo, cy, id } = scene
+    all_wish_alike(scene)
+    cora.send(Server.assigning.assign(id, march(19), id_of(cora, "ann")))
+    ann.send(Server.claiming.set_wants_cover(id, march(19), true))
+    wait(5s)
+    racers = [
+      cy.new_call(claim_of(id, 19)),
+      bo.new_call(claim_of(id, 20)),
+      cy.new_call(wishing_call(cy, id, [])),
+      cora.new_call(Server.dealing.put_off(id, march(9))),
+    ]
+    kill()
+    wait_until(5, "13:00")
+    statuses = simulate(only: [], () => {
+      start([])
+      tasks.map_index(racers.size, i => racers[i].send().status())
+    })
+
+    wait(1s)
+    expect statuses[1..].all(status => status == 400)
+    expect turns_taken(cora, id) == ["bo 20", "cy 21", "ann 22", "ann 18"]
+  })
+}
+
+test "a new list and two early deals that race make one deal, from the list that was saved" {
+  play(() => {
+    scene = wishing_scene()
+    Scene { cora, cy, id, .. } = scene
+    all_wish_alike(scene)
+    since = checkpoint()
+    racers = [
+      cy.new_call(wishing_call(cy, id, [])),
+      cora.new_call(Server.dealing.deal_now(id)),
+      cora.new_call(Server.dealing.deal_now(id)),
+    ]
+    statuses = simulate(only: [], () => tasks.map_index(3, i => racers[i].send().status()))
+    expect statuses[1..].count(status => status == 200) == 1
+    expect holders(cora, id)
+      == if statuses[0] == 200 {
+        ["bo", "", "ann", "bo", ""]
+      } else {
+        ["bo", "cy", "ann", "bo", "cy"]
+      }
+
+    expect mail("cy", since).size == 1
+  })
+}
+
+test "a deal is saved whole and once, through a crash or a disk fault" {
+  set_time_limit(2m)
+  play(() => {
+    scene = wishing_scene()
+    Scene { cora, id, .. } = scene
+    all_wish_alike(scene)
+    wait_until(5, "11:59:59")
+    since = checkpoint()
+    simulate(() => wait(2s))
+    expect holders(cora, id).count(name => name.is_empty()) is 0 | 5
+    wait(1h)
+    expect turns_taken(cora, id) == ["ann 20", "bo 21", "cy 19", "cy 22", "bo 18"]
+    for name in ["ann", "bo", "cy"] { expect Set.of(mail(name, since)).size == 1 }
+  })
+}

@@ -86,6 +86,21 @@ pub fn deal_is_set(
   queue(edit tx, Notice { dealer_id, season_id, subject, text, premise: :deal_is_ahead(deal.day) })
 }
 
+// This says all that the close's mail did, since that one is dropped if it's still held up.
+pub fn deal_is_put_off(
+  edit tx: Tx,
+  dealer_id: Str,
+  season_id: Str,
+  season: Season,
+  deal: Deal,
+  owed: Int,
+) {
+  subject = "The deal for {season.name} has been put off"
+  text = "You owe {credits(owed)}. The nights will now be dealt at {time_of(deal, season)}. "
+    + "Until then, you can hand in or replace your ranked list of the nights that you'd work."
+  queue(edit tx, Notice { dealer_id, season_id, subject, text, premise: :deal_is_ahead(deal.day) })
+}
+
 // This tells of the moment of the deal, so it stays true whatever has become of the nights since.
 pub fn deal_is_done(
   edit tx: Tx,

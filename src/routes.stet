@@ -34,6 +34,7 @@ pub fn add(edit router: backend.Router) {
   assigning.add_routes(edit router)
   claiming.add_routes(edit router)
   closing.add_routes(edit router)
+  dealing.add_routes(edit router)
   history.add_routes(edit router)
   home.add_routes(edit router)
   nights.add_routes(edit router)

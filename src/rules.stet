@@ -212,15 +212,21 @@ pub fn leavers_get_no_nights(before: State, after: State, accounts: Members, now
 
 pub fn deals_are_set_in_time(before: State, after: State, now: Moment) -> Bool {
   after.deals.all_changes(before.deals, (season_id, old_deal, new_deal) => {
-    if old_deal is not none and new_deal?.is_done == true { return true }
-    (none, some(deal), some(season)) = (old_deal, new_deal, after.seasons.get(season_id))
-      else return false
-    before.seasons.get(season_id)?.stage is some(:scoring)
+    if is_being_dealt(before, after, season_id) { return true }
+    (some(deal), some(season)) = (new_deal, after.seasons.get(season_id)) else return false
+    (old_deal is not none or before.seasons.get(season_id)?.stage is some(:scoring))
       and season.stage is :closed(_)
       and not deal.is_done
       and now < deal.at
       and deal.at == season.noon_on(deal.day)
       and deal.day <= season.terms.first_night
+  })
+}
+
+pub fn deals_are_only_put_off(before: State, after: State, now: Moment, is_coordinator: Bool) -> Bool {
+  after.deals.all_changes(before.deals, (_, old_deal, new_deal) => {
+    (some(was), some(deal)) = (old_deal, new_deal) else return true
+    (deal.day, deal.at) == (was.day, was.at) or (is_coordinator and now < was.at and was.day < deal.day)
   })
 }
 

@@ -190,6 +190,12 @@ pub State is saved_state.Stored {
     )
     proved require kept_deal_time
 
+    kept_put_off = tx.keeps_rule(
+      "only a coordinator moves a deal, before its time and to a later day",
+      rules.deals_are_only_put_off(before, after, tx.now, is_coordinator),
+    )
+    proved require kept_put_off
+
     kept_one_deal = tx.keeps_rule(
       "a season is dealt at most once, and only a coordinator can deal it early",
       rules.deals_are_held_once(before, after, tx.now, is_coordinator),

@@ -310,6 +310,13 @@ test "a deal is set at the close, for a noon that's to come and isn't after the 
   expect not is_allowed(with_deal(), "cora", db => db.deals.remove("wheat"))
 }
 
+test "only a coordinator moves a deal, before its time and to a later day" {
+  expect is_allowed(with_deal(), "cora", day: 5, hour: 11, db => db.deals.put("wheat", deal_on(20)))
+  expect not is_allowed(with_deal(), "cora", day: 5, db => db.deals.put("wheat", deal_on(6)))
+  expect not is_allowed(with_deal(), "cora", db => db.deals.put("wheat", deal_on(each(4, 21))))
+  expect not is_allowed(with_deal(), each("", "ann"), db => db.deals.put("wheat", deal_on(6)))
+}
+
 fn wish(edit db: State, dealer_id: Str, days: [Int]) {
   db.wish_lists.put(("wheat", dealer_id), Private(dealer_id, WishList { nights: days.map(march) }))
 }
