@@ -90,7 +90,7 @@ hgroup > p { max-width: none }
 
 /* A calendar, with a panel beside it */
 .with-panel { display: grid; grid-template-columns: minmax(0, 1fr) 19rem; align-items: start; gap: 1.5rem; max-width: none }
-.with-panel aside .card > :is(button, .button), aside.card > :is(button, .button) { width: 100% }
+.with-panel aside .card > :is(button, .button), aside.card > :is(button, .button), aside .card > form > button, aside.card > form > button { width: 100% }
 @media (width < 62rem) { .with-panel { grid-template-columns: minmax(0, 1fr) } }
 .calendar { display: grid; grid-template-columns: repeat(7, minmax(0, 1fr)); gap: .375rem }
 .weekday { padding-inline: .5rem; color: var(--muted-foreground); font-size: .8em; font-weight: 600; text-transform: uppercase; letter-spacing: .04em }

@@ -7,6 +7,7 @@ import ./assigning { seen_holder }
 import ./claiming { claim_of, holders, left_to_cover }
 import ./closing { closed_scene, closing_call }
 import ./main { play }
+import ./nights { open_night }
 import ./notices { subjects }
 import ./people { disabling_call, id_of }
 import ./sales { set_sales }
@@ -429,5 +430,70 @@ test "a deal is saved whole and once, through a crash or a disk fault" {
     wait(1h)
     expect turns_taken(cora, id) == ["ann 20", "bo 21", "cy 19", "cy 22", "bo 18"]
     for name in ["ann", "bo", "cy"] { expect Set.of(mail(name, since)).size == 1 }
+  })
+}
+
+// ## The page
+
+test "a coordinator chooses a day for the deal as they close, and is told if it won't do"
+    with test_tabs {
+  play(() => {
+    Scene { cora, id, .. } = scoring_scene()
+    tab = cora.open_tab("/seasons/{id}")
+    tab.click("Deal the nights in turns")
+    tab.click("Close scoring")
+    expect tab.count(css("dialog")) == 0
+
+    tab.type("Day of the deal", "2027-03-19")
+    tab.click("Close scoring")
+    tab.click("Close it")
+    expect tab.is_visible("The deal can't be later than Thu, Mar 18, the first night.")
+
+    tab.type("Day of the deal", "2027-03-05")
+    tab.click("Close scoring")
+    expect tab.has_text(css("dialog"), "the nights will be dealt at noon on Fri, Mar 5 (UTC).")
+    tab.click("Close it")
+    expect tab.texts(css(".phases [aria-current]")) == ["Wish lists"]
+    expect cora.send(Server.seasons.one(id)).deal_day == march(5)
+  })
+}
+
+test "a coordinator who thinks better of a deal closes without one" with test_tabs {
+  play(() => {
+    Scene { cora, id, .. } = scoring_scene()
+    tab = cora.open_tab("/seasons/{id}")
+    tab.click("Deal the nights in turns")
+    tab.type("Day of the deal", "2027-03-05")
+    tab.click("Deal the nights in turns")
+    tab.click("Close scoring")
+    expect tab.has_text(css("dialog"), "and dealers can start claiming.")
+    tab.click("Close it")
+    expect tab.texts(css(".phases li")) == ["Setting up", "Scoring", "Claiming", "Over"]
+  })
+}
+
+test "the page says when the deal is due, and offers open nights once it's done" with test_tabs {
+  play(() => {
+    Scene { ann, bo, id, .. } = wishing_scene(zone: "America/Chicago")
+    due = "noon on Fri, Mar 5 (America/Chicago)"
+    wait_until(5, "17:59")
+    wish(bo, id, [18])
+    expect bo.open_tab("/").texts(css(".season-card > p"))[0]
+      == "Your wish list is in. The deal is at {due}."
+    tab = ann.open_tab("/")
+    expect tab.texts(css(".season-card > p"))
+      == ["Hand in your wish list before {due}.", "1 of 3 dealers have handed in a wish list."]
+
+    tab.click("Wheat")
+    expect tab.has_text(css(".deal-due"), "The nights will be dealt at {due}.")
+    expect tab.count(css(".suggestions")) == 0
+    open_night(tab, 21)
+    expect tab.is_visible("Open nights can't be claimed until they've been dealt, at {due}.")
+    expect not tab.is_visible("Claim this night")
+
+    wait_until(5, "18:00:05")
+    tab.click("Claim this night")
+    expect tab.count(css(".deal-due")) == 0
+    expect tab.texts(css(".night small")) == ["bo", "Open", "Open", "You", "Open"]
   })
 }

@@ -12,6 +12,7 @@ import ./state { State }
 pub data Card {
   overview: Overview,
   scored_count: Int,
+  wish_list_count: Int,
   covered_count: Int,
   me: Standing?,
   my_next_night: Date?,
@@ -31,7 +32,7 @@ pub fn card_of(db: State, user: User, id: Str, season: Season, now: Moment) -> C
     none => not season.has_dealer(user.id)
   }
 
-  (overview, dealers) = (overview_of(user, id, season, now), standings_of(db, user, id, season))
+  (overview, dealers) = (overview_of(db, user, id, season, now), standings_of(db, user, id, season))
   next = nights_of(db, id, season).first_where(night => {
     night.date >= overview.tonight and night.holder?.id == user.id
   })
@@ -39,6 +40,7 @@ pub fn card_of(db: State, user: User, id: Str, season: Season, now: Moment) -> C
   Card {
     overview,
     scored_count: dealers.count(dealer => dealer.has_scored),
+    wish_list_count: dealers.count(dealer => dealer.has_wish_list),
     covered_count: dealers.sum(dealer => dealer.night_count),
     me: dealers.first_where(dealer => dealer.is_me),
     my_next_night: next?.date,

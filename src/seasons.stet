@@ -15,15 +15,17 @@ pub data Details { name: SeasonName, note: Note, terms: Terms }
 pub table Phase | label: Str   | is_closed: Bool {
   setting_up    | "Setting up" | false
   scoring       | "Scoring"    | false
+  wishing       | "Wish lists" | true
   claiming      | "Claiming"   | true
   over          | "Over"       | true
 }
 
 pub data Summary { key id: Text, details: Details, phase: Phase, dealer_count: Int }
 
-// A season, and the user's part in it.
+// A season, and the user's part in it. It has a `deal_day` if it was closed with a deal.
 pub data Overview {
   season: Summary,
+  deal_day: Date?,
   tonight: Date,
   next_to_begin: Date,
   may_manage: Bool,
@@ -34,10 +36,11 @@ fn details_of(season: Season) -> Details {
   Details { name: season.name, note: season.note, terms: season.terms }
 }
 
-fn summary_of(id: Str, season: Season, now: Moment) -> Summary {
+fn summary_of(db: State, id: Str, season: Season, now: Moment) -> Summary {
   phase: Phase = match season.stage {
     :draft => :setting_up
     :scoring => :scoring
+    :closed(_) if db.deals.get(id)?.is_done == false => :wishing
     :closed(_) if season.tonight(now) <= season.terms.last_night => :claiming
     :closed(_) => :over
   }
@@ -45,9 +48,10 @@ fn summary_of(id: Str, season: Season, now: Moment) -> Summary {
   Summary { id, details: details_of(season), phase, dealer_count: season.roster.size }
 }
 
-pub fn overview_of(user: User, id: Str, season: Season, now: Moment) -> Overview {
+pub fn overview_of(db: State, user: User, id: Str, season: Season, now: Moment) -> Overview {
   Overview {
-    season: summary_of(id, season, now),
+    season: summary_of(db, id, season, now),
+    deal_day: db.deals.get(id)?.day,
     tonight: season.tonight(now),
     next_to_begin: season.next_to_begin(now),
     may_manage: access.is_coordinator(user),
@@ -58,7 +62,7 @@ pub fn overview_of(user: User, id: Str, season: Season, now: Moment) -> Overview
 export query one(user: User, now: Now, db: State, id: Text) -> Overview {
   claim succeeds == access.opens_to(db, user, id)
 
-  overview_of(user, id, access.season(db, user, id), now)
+  overview_of(db, user, id, access.season(db, user, id), now)
 }
 
 export query time_zones(_: Staff) -> List<Text> { tzdata.names() }
@@ -107,7 +111,7 @@ export mutation open_scoring(
   id = seen.value.id
   saved = access.season_to_manage(db, staff, id)
   if saved.stage is not :draft { fail calls.invalid("Scoring has already been opened.") }
-  seen.check_unchanged(summary_of(id, saved, now))
+  seen.check_unchanged(summary_of(db, id, saved, now))
   if saved.roster.is_empty() { fail calls.invalid("Enter the dealers' sales first.") }
   if saved.terms.first_night < saved.tonight(now) {
     fail calls.invalid("The first night has already passed. Change the dates under Settings.")
@@ -124,7 +128,7 @@ export mutation delete(staff: Staff, now: Now, edit db: State, seen: Seen<Summar
     fail calls.invalid("Scoring has closed, so this season can't be deleted.")
   }
 
-  seen.check_unchanged(summary_of(id, saved, now))
+  seen.check_unchanged(summary_of(db, id, saved, now))
   db.seasons.remove(id)
   _ = db.ballots.remove_range(:under(id))
 }

@@ -3,6 +3,7 @@ import ../../src/nights { Night }
 import ../../src/scoring { Sheet }
 import ../../src/seasons { Overview }
 import ../../src/standings { Standing }
+import ./words
 
 // `my_scores` has one for each of the `nights`.
 pub data Board {
@@ -18,6 +19,12 @@ pub type Status = open | mine | offered | taken | missed
 
 // This is none for a coordinator who isn't one of the dealers.
 pub fn Board.me(self) -> Standing? { @dealers.first_where(dealer => dealer.is_me) }
+
+// When the deal is due, if it's still to come.
+pub fn Board.coming_deal(self) -> Text? {
+  if @overview.season.phase is not :wishing { return none }
+  words.noon(try @overview.deal_day, @overview.season.details.terms)
+}
 
 pub fn Board.is_over(self, night: Night) -> Bool { night.date < @overview.tonight }
 
@@ -56,7 +63,7 @@ const suggestion_count = 4
 // first, largest first, and then those that would go over it the least.
 pub fn Board.suggestions(self) -> List<Night> {
   left = @me()?.left else 0
-  if left <= 0 { return [] }
+  if left <= 0 or @coming_deal() is not none { return [] }
   var found = @open_nights().filter(night => @my_points(night) == 0 and not @has_begun(night))
   found.sort_by(night => (night.credit > left, (left - night.credit).abs()))
   found.truncate(suggestion_count)

@@ -100,7 +100,13 @@ pub view NightLists(board: Board, on.choose: Date) {
         <NightList
           nights={@mine}
           empty={
-            if @open.is_empty() { "None." } else { "None yet. Pick an open night on the calendar." }
+            if board.coming_deal() is not none {
+              "None yet."
+            } else if @open.is_empty() {
+              "None."
+            } else {
+              "None yet. Pick an open night on the calendar."
+            }
           }
           on.choose={on.choose(value)}
         />

@@ -13,6 +13,11 @@ pub view ClaimingBoard(board: Board) {
   live terms = board.overview.season.details.terms
   live top_credit = board.nights.map(night => night.credit).max() else 0
 
+  if board.coming_deal() is some(due) {
+    <div class="alert deal-due">
+      <p>"The nights will be dealt at {due}. Until then, nobody can claim an open one."</p>
+    </div>
+  }
   <Figures board={board}/>
   <div class="with-panel">
     <div class="stack">

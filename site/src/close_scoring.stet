@@ -1,24 +1,29 @@
 // Who has scored so far, the sales that a close would fix, and the coordinator's button to close.
 import calls
 import locale
+import time { Date }
 import widgets/dialog
 import ../../src/closing
 import ../../src/season { Entry }
 import ../../src/seasons { Overview }
 import ../../src/standings { Standing }
+import ./layout { Field }
+import ./words
 
 pub view CloseScoring(overview: Overview, dealers: List<Standing>) {
+  var wants_deal = false
   live waiting = dealers.filter(dealer => not dealer.has_scored).map(dealer => copy dealer.name)
+  live terms = overview.season.details.terms
   live decision =
     calls.deciding_on(dealers.map(it => Entry { dealer_id: it.id, machines: it.machines }))
 
-  fn close() {
+  fn close(deal_day: Date?) {
     if await dialog.confirm(
       "Close scoring?",
-      detail: warnings(overview, @waiting),
+      detail: warnings(overview, @waiting, deal_day),
       accept: "Close it",
     ) {
-      await Server.closing.close(overview.season.id, @decision.seen, none)
+      await Server.closing.close(overview.season.id, @decision.seen, deal_day)
     }
   }
 
@@ -37,7 +42,22 @@ pub view CloseScoring(overview: Overview, dealers: List<Standing>) {
         </li>
       }
     </ul>
-    <button class.primary={@waiting.is_empty()} on.click={await close()}>"Close scoring"</button>
+    <form on.submit={await close(form)}>
+      <label>
+        <input type="checkbox" checked={edit @wants_deal}/>
+        "Deal the nights in turns"
+      </label>
+      if @wants_deal {
+        <Field
+          label="Day of the deal"
+          hint="It's at noon, on {words.night(@terms.first_night)} at the latest. Dealers hand in wish lists until then."
+          name="deal_day"
+          type="date"
+          required
+        />
+      }
+      <button class.primary={@waiting.is_empty()}>"Close scoring"</button>
+    </form>
     <p class="muted">"The scores are hidden until then, even from you."</p>
   </aside>
 }
@@ -50,7 +70,7 @@ pub view ScoredStatus(has_scored: Bool) {
   }
 }
 
-fn warnings(overview: Overview, waiting: [Text]) -> Text {
+fn warnings(overview: Overview, waiting: [Text], deal_day: Date?) -> Text {
   var text = ""
   if not waiting.is_empty() {
     verb = if waiting.size == 1 { "hasn't" } else { "haven't" }
@@ -61,5 +81,10 @@ fn warnings(overview: Overview, waiting: [Text]) -> Text {
     text.add("The season has begun, and the nights that are over will count too. ")
   }
 
-  text + "Credits and obligations are then fixed for good, and dealers can start claiming."
+  next: Text = match deal_day {
+    some(day) => "the nights will be dealt at {words.noon(day, overview.season.details.terms)}"
+    none => "dealers can start claiming"
+  }
+
+  text + "Credits and obligations are then fixed for good, and {next}."
 }

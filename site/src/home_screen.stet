@@ -44,8 +44,8 @@ view HowItWorks() {
         "When scoring closes, each night's credit is fixed. Dealers owe the total between them, by machines sold."
       </li>
       <li>
-        <strong>"First to claim gets it"</strong>
-        "Dealers claim nights until they've covered what they owe. A hard night pays off more than an easy one."
+        <strong>"Nights are dealt or claimed"</strong>
+        "The coordinator may first have them dealt in turns, from wish lists. Open nights go to whoever claims first. A hard night pays off more than an easy one."
       </li>
     </ol>
   </section>
@@ -63,7 +63,7 @@ view SeasonCard(card: Card) {
       </hgroup>
       <span
         class="badge end"
-        class.warning={@season.phase is :scoring}
+        class.warning={@season.phase is :scoring | :wishing}
         class.success={@season.phase is :claiming}
       >
         {@season.phase.label}
@@ -76,6 +76,11 @@ view SeasonCard(card: Card) {
         count={card.scored_count}
         total={@season.dealer_count}
         what="dealers have scored"
+      />
+      :wishing => <Tally
+        count={card.wish_list_count}
+        total={@season.dealer_count}
+        what="dealers have handed in a wish list"
       />
       :claiming => <Tally
         count={card.covered_count}
@@ -98,10 +103,16 @@ fn my_news(card: Card) -> Text? {
     :setting_up => none
     :scoring if me.has_scored => "Your scores are in."
     :scoring => "You have {card.overview.season.details.terms.points} points to spread."
+    :wishing if me.has_wish_list => "Your wish list is in. The deal is at {try deal_time(card)}."
+    :wishing => "Hand in your wish list before {try deal_time(card)}."
     _ if me.left <= 0 => "Your share is covered.{next_night(card)}"
     :claiming => "You have {words.credits(me.left)} left to cover.{next_night(card)}"
     :over => "You ended {words.credits(me.left)} short."
   }
+}
+
+fn deal_time(card: Card) -> Text? {
+  words.noon(try card.overview.deal_day, card.overview.season.details.terms)
 }
 
 fn next_night(card: Card) -> Text {

@@ -20,6 +20,9 @@ pub view DealerActions(board: Board, night: Night, on.done) {
   }
 
   match board.status(night) {
+    :open if board.coming_deal() is some(due) => <p class="alert">
+      "Open nights can't be claimed until they've been dealt, at {due}."
+    </p>
     :open if me.left <= 0 and not @is_near => <KeptForOthers night={night}/>
     :open | :offered => <Claim
       season_id={@season_id}

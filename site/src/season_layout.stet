@@ -7,6 +7,7 @@ import ./words
 pub view SeasonLayout(id: Text, children: view()) at "/seasons/{id}" in Shell {
   live overview = await Server.seasons.one(id)
   live details = @overview.season.details
+  live phases = Phase.all.filter(phase => phase is not :wishing or @overview.deal_day is not none)
   live tab = router.segments().get(2) else ""
 
   <title>{@details.name}</title>
@@ -16,7 +17,7 @@ pub view SeasonLayout(id: Text, children: view()) at "/seasons/{id}" in Shell {
       <p>{words.span(@details.terms)}</p>
     </hgroup>
     <ol class="phases" aria-label="Progress">
-      for phase in Phase.all key phase {
+      for phase in @phases key phase {
         <li aria-current={if phase == @overview.season.phase { "step" }}>
           {phase.label}
         </li>

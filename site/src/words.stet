@@ -21,6 +21,9 @@ pub fn night(date: time.Date) -> Text {
   "{locale.date(date, :short_weekday)}, {locale.date(date, :month_and_day)}"
 }
 
+// As in "noon on Fri, Mar 5 (America/Chicago)".
+pub fn noon(day: time.Date, terms: Terms) -> Text { "noon on {night(day)} ({terms.zone})" }
+
 pub fn credits(amount: Int) -> Text { amount.with_noun("credit", "credits") }
 
 // Says how much of an obligation is left, which may be less than nothing.
