@@ -161,6 +161,10 @@ button.night.missed small { color: var(--destructive) }
 button.night small { font-size: .65em }
 }
 
+/* The deal */
+.deal-due { display: flex; flex-wrap: wrap; align-items: center; justify-content: space-between; gap: .5rem 1rem }
+.deal-rules li + li { margin-top: .6rem }
+
 /* Scores that weren't handed in. There may be hundreds, and they mustn't push the calendar away. */
 main > .draft { padding: 1rem; border: 1px solid var(--warning); border-radius: var(--radius) }
 .draft dl { display: grid; grid-template-columns: max-content 1fr; align-items: baseline; gap: .2rem 1rem; max-height: 5.5rem; overflow: auto }

@@ -497,3 +497,54 @@ test "the page says when the deal is due, and offers open nights once it's done"
     expect tab.texts(css(".night small")) == ["bo", "Open", "Open", "You", "Open"]
   })
 }
+
+test "a coordinator sees whose list is in, puts the deal off, and holds it early" with test_tabs {
+  play(() => {
+    Scene { cora, ann, bo, id, .. } = wishing_scene()
+    wish(ann, id, favorites)
+    tab = cora.open_tab("/seasons/{id}")
+    tab.click("Deal")
+    expect tab.texts(css(".turnout li")) == ["ann Handed in", "bo No list", "cy No list"]
+    expect tab.is_disabled("Deal now")
+    expect tab.is_visible("To deal early, you need a list from bo and cy.")
+
+    for day in ["04", "18"] {
+      tab.type("A later day", "2027-03-{day}")
+      tab.click("Put the deal off")
+      tab.click("Put it off")
+      expect tab.is_visible("Choose a day after Fri, Mar 5.") == (day == "04")
+    }
+
+    expect tab.is_visible("The nights will be dealt at noon on Thu, Mar 18 (UTC)")
+    expect not tab.is_visible("Put the deal off")
+
+    wish(bo, id, [])
+    cora.send(disabling_call(cora, "cy"))
+    wait(5s)
+    expect tab.is_visible("2 of 3 lists are in")
+    tab.click("Deal now")
+    tab.click("Deal them")
+    expect tab.is_visible("The nights have been dealt") and not tab.is_visible("Deal now")
+    expect turns_taken(cora, id) == ["ann 20"]
+  })
+}
+
+test "a dealer is told how the deal works and whose list is in, but can't move it" with test_tabs {
+  play(() => {
+    Scene { ann, bo, id, .. } = wishing_scene()
+    wish(ann, id, [])
+    tab = bo.open_tab("/seasons/{id}/deal")
+    expect tab.has_text(css(".deal-rules"), "less than twice what you have left")
+    expect tab.texts(css(".turnout li")) == ["ann Handed in", "bo No list", "cy No list"]
+    expect not tab.is_visible("Deal now") and not tab.is_visible("Put the deal off")
+  })
+}
+
+test "a season without a deal has no tab for one" with test_tabs {
+  play(() => {
+    Scene { ann, id, .. } = closed_scene()
+    tab = ann.open_tab("/seasons/{id}/deal")
+    expect tab.texts(css(".season-tabs a")) == ["Nights", "Dealers", "Activity"]
+    expect tab.is_visible("This season has no deal.")
+  })
+}

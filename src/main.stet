@@ -25,8 +25,13 @@ import ./state { database }
 import ./wishes
 
 // Only these can look inside a saved ballot or wish list. The rules return nothing.
-claim never uses private_rows.read_as
-  except [access.ballot, closing.ballots_of, access.own_wish_list, dealing.wishes_of, state.State.rules]
+claim never uses private_rows.read_as except [
+  access.ballot,
+  closing.ballots_of,
+  access.own_wish_list,
+  dealing.wishes_of,
+  state.State.rules,
+]
 
 // Four exports can open a ballot, and privacy.stet proves that none gives a hidden one away.
 claim never uses access.ballot except [nights.contributions, scoring.hand_in, scoring.mine]

@@ -111,7 +111,8 @@ pub fn deal_is_done(
   left: Int,
 ) {
   subject = "The nights for {season.name} have been dealt"
-  lines = dealt.sorted_by(turn => turn.night).map(turn => "{day(turn.night)}: {credits(turn.credit)}")
+  lines =
+    dealt.sorted_by(turn => turn.night).map(turn => "{day(turn.night)}: {credits(turn.credit)}")
   news: Text = if lines.is_empty() {
     "You were dealt no nights."
   } else {

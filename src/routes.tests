@@ -223,7 +223,8 @@ fn expect_to_match(scene: Scene, model: Model) {
   open_nights = listed.filter(night => night.holder is none)
   expect dealers.sum(dealer => dealer.left) == open_nights.sum(night => night.credit)
   lines = cora.send(Server.history.list(id, "")).lines.reversed()
-  expect lines.map(it => "{it.who else ""} {it.opening} {it.night.day}{it.ending}") == model.activity
+  expect lines.map(it => "{it.who else ""} {it.opening} {it.night.day}{it.ending}")
+    == model.activity
 }
 
 test "a whole season agrees with a plain model" (

@@ -187,7 +187,8 @@ pub fn duties_change_in_time(before: State, after: State, now: Moment) -> Bool {
 }
 
 // A dealer has to still owe without this night, so one change can't slip several past the limit.
-// The deal goes turn by turn, so `deals_lead_toward_zero` tests that each of its dealers still owed.
+// The deal goes turn by turn, so `deals_lead_toward_zero` tests that each of its dealers still
+// owed.
 pub fn far_nights_are_owed(before: State, after: State, now: Moment) -> Bool {
   after.duties.all_changes(before.duties, ((season_id, date), old_duty, new_duty) => {
     (none, some(duty)) = (old_duty, new_duty) else return true
@@ -223,10 +224,16 @@ pub fn deals_are_set_in_time(before: State, after: State, now: Moment) -> Bool {
   })
 }
 
-pub fn deals_are_only_put_off(before: State, after: State, now: Moment, is_coordinator: Bool) -> Bool {
+pub fn deals_are_only_put_off(
+  before: State,
+  after: State,
+  now: Moment,
+  is_coordinator: Bool,
+) -> Bool {
   after.deals.all_changes(before.deals, (_, old_deal, new_deal) => {
     (some(was), some(deal)) = (old_deal, new_deal) else return true
-    (deal.day, deal.at) == (was.day, was.at) or (is_coordinator and now < was.at and was.day < deal.day)
+    (deal.day, deal.at) == (was.day, was.at)
+      or (is_coordinator and now < was.at and was.day < deal.day)
   })
 }
 
@@ -235,7 +242,8 @@ pub fn deals_are_held_once(before: State, after: State, now: Moment, is_coordina
     was = old_deal else return true
     deal = new_deal else return false
     if was.is_done { return false }
-    not deal.is_done or (deal == Deal { ..was, is_done: true } and (now >= was.at or is_coordinator))
+    not deal.is_done
+      or (deal == Deal { ..was, is_done: true } and (now >= was.at or is_coordinator))
   })
 }
 

@@ -4,7 +4,6 @@ import ./account { joined }
 import ./closing { closed_scene }
 import ./dealing { wishing_scene }
 import ./main { play }
-import ./people { id_of }
 import ./seasons { Scene, march, scoring_scene, wait_until }
 import ./standings
 

@@ -5,6 +5,7 @@ import site
 import ./layout { Doorway, Layout }
 import ./account_screen
 import ./activity_screen
+import ./deal_screen
 import ./dealers_screen
 import ./home_screen
 import ./new_season_screen

@@ -16,6 +16,7 @@ pub view ClaimingBoard(board: Board) {
   if board.coming_deal() is some(due) {
     <div class="alert deal-due">
       <p>"The nights will be dealt at {due}. Until then, nobody can claim an open one."</p>
+      <a class="button" href="/seasons/{board.overview.season.id}/deal">"About the deal"</a>
     </div>
   }
   <Figures board={board}/>

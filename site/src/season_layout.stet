@@ -29,6 +29,9 @@ pub view SeasonLayout(id: Text, children: view()) at "/seasons/{id}" in Shell {
   }
   <nav class="season-tabs" aria-label="Season">
     <Tab label="Nights" to="/seasons/{id}" is_current={@tab == ""}/>
+    if @overview.deal_day is not none {
+      <Tab label="Deal" to="/seasons/{id}/deal" is_current={@tab == "deal"}/>
+    }
     <Tab label="Dealers" to="/seasons/{id}/dealers" is_current={@tab == "dealers"}/>
     if @overview.season.phase.is_closed {
       <Tab label="Activity" to="/seasons/{id}/activity" is_current={@tab == "activity"}/>

@@ -1,0 +1,85 @@
+// A season's deal: when it is, how it works, and who has handed in a wish list.
+import ../../src/seasons
+import ../../src/standings { Standing }
+import ./deal_actions { DealActions }
+import ./season_layout { SeasonLayout }
+import ./words
+
+view DealScreen(id: Text) at "/seasons/{id}/deal" in SeasonLayout {
+  live overview = await Server.seasons.one(id)
+  live dealers = await Server.standings.list(id)
+  live terms = @overview.season.details.terms
+  live is_coming = @overview.season.phase is :wishing
+
+  if @overview.deal_day is none { <p class="empty">"This season has no deal."</p> }
+
+  day = @overview.deal_day else return
+
+  if @is_coming {
+    <h2>"The nights will be dealt at {words.noon(day, @terms)}"</h2>
+  } else {
+    <hgroup>
+      <h2>"The nights have been dealt"</h2>
+      <p>"The turns are under " <a href="/seasons/{id}/activity">"Activity"</a> "."</p>
+    </hgroup>
+  }
+  <div class="with-panel">
+    <HowItWorks/>
+    <aside class="stack">
+      <Turnout dealers={@dealers}/>
+      if @is_coming and @overview.may_manage {
+        <DealActions season={@overview.season} day={day} dealers={@dealers}/>
+      }
+    </aside>
+  </div>
+}
+
+view HowItWorks() {
+  <div class="card stack deal-rules">
+    <h2>"How the deal works"</h2>
+    <ol>
+      <li>
+        <strong>"Each dealer lists the nights that they'd work, best first. "</strong>
+        "You're never dealt a night that isn't on your list. With no list, or a disabled account, you get no turns."
+      </li>
+      <li>
+        <strong>"A night fits you if it brings you nearer to zero. "</strong>
+        "Its credit has to be less than twice what you have left at that turn, counting any nights that you already hold. With 50 left, a night worth 99 fits, and one worth 100 doesn't. It also has to be on your list, be open, and not have begun."
+      </li>
+      <li>
+        <strong>"Each turn goes to whoever has the largest part of their obligation left, "</strong>
+        "among the dealers whom some night fits. So 40 left of 50 goes before 60 left of 100. A tie goes to the larger obligation, and then to whoever is earlier in the list of dealers on this page."
+      </li>
+      <li>
+        <strong>"On your turn, you get the first night on your list that fits. "</strong>
+        "The turns go on until no night fits anyone."
+      </li>
+      <li>
+        <strong>"Afterward, a dealt night is like one that you claimed. "</strong>
+        "Any that are still open go to whoever claims first."
+      </li>
+    </ol>
+  </div>
+}
+
+// The dealers are in the season's own order, which is the one that settles a tie.
+view Turnout(dealers: List<Standing>) {
+  <div class="card stack">
+    <p class="figure">
+      <strong>{dealers.count(dealer => dealer.has_wish_list)}</strong>
+      " of {dealers.size} lists are in"
+    </p>
+    <ul class="list turnout">
+      for dealer in dealers {
+        <li>
+          <div>{dealer.name}</div>
+          if dealer.has_wish_list {
+            <span class="status success">"Handed in"</span>
+          } else {
+            <span class="status warning">"No list"</span>
+          }
+        </li>
+      }
+    </ul>
+  </div>
+}
