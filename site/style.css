@@ -163,6 +163,20 @@ button.night small { font-size: .65em }
 
 /* The deal */
 .deal-due { display: flex; flex-wrap: wrap; align-items: center; justify-content: space-between; gap: .5rem 1rem }
+.wishing { display: grid; grid-template-columns: minmax(0, 1fr) 24rem; align-items: start; gap: 1rem 1.5rem; max-width: none }
+/* The total and the button stay in view while a long list scrolls. */
+.wish-total { position: sticky; z-index: 2; top: 3.2rem; grid-column: 1 / -1; display: grid; grid-template-columns: auto 1fr auto; align-items: center; gap: .25rem 1.5rem; padding: .75rem 1rem }
+.wish-total > * { margin: 0 }
+.wish-total .figure strong { font-size: 1.5rem }
+:is(.wishing, .wish-total) > :nth-child(n + 4) { grid-column: 1 / -1 }
+.wishes { -webkit-tap-highlight-color: transparent }
+.wish { flex: 1; display: grid; grid-template-columns: 2rem minmax(0, 1fr) auto auto; align-items: center; gap: .25rem; min-width: 0 }
+@media (width < 62rem) { .wishing { grid-template-columns: minmax(0, 1fr) } }
+@media (width < 40rem) {
+  .wish-total { gap: .25rem .75rem; padding: .5rem .75rem; font-size: .8em }
+  .wish-total .figure strong { display: block }
+}
+.deal-rules { scroll-margin-top: 4.5rem }
 .deal-rules li + li { margin-top: .6rem }
 
 /* Scores that weren't handed in. There may be hundreds, and they mustn't push the calendar away. */

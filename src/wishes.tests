@@ -1,11 +1,18 @@
 import calls { ExportCall }
-import server/scenarios { TestClient, kill, start }
+import test_tabs { BrowserTab, css }
+import server/scenarios { TestClient, kill, start, wait }
+import ../share/terms { Terms }
 import ./account { joined }
-import ./closing { closed_scene }
+import ./closing { closed_scene, closing_call }
 import ./dealing { wishing_scene }
 import ./main { play }
-import ./seasons { Scene, march, scoring_scene, wait_until }
+import ./nights { open_night }
+import ./people { id_of }
+import ./scoring { score }
+import ./season { Score }
+import ./seasons { Details, Scene, march, scoring_scene, wait_until, wheat }
 import ./standings
+import ./assigning
 
 with scenarios
 
@@ -89,5 +96,151 @@ test "a form that's out of date doesn't overwrite a list from another device" {
     stale = wishing_call(ann, id, [18])
     wish(ann, id, [19])
     expect ann.send(stale) fails e and e.code == "changed_elsewhere"
+  })
+}
+
+// ## The page
+
+fn rows(tab: BrowserTab) -> List<Text> { tab.texts(css(".wish")) }
+
+fn totals(tab: BrowserTab) -> List<Text> { tab.texts(css(".wish-total .figure")) }
+
+test "one button adds the nights that a dealer put no points on, and the total follows"
+    with test_tabs {
+  set_time_limit(2m)
+  play(() => {
+    Scene { ann, id, .. } = wishing_scene()
+    tab = ann.open_tab("/seasons/{id}")
+    tab.click("Make your wish list")
+    open_night(tab, 20)
+    tab.click("Add every night I put no points on")
+    expect rows(tab)
+      == ["1. Sat, Mar 20 120 credits", "2. Mon, Mar 22 25 credits", "3. Thu, Mar 18 10 credits"]
+    expect totals(tab) == ["155 credits on your list", "124 left to cover"]
+    expect tab.texts(css(".night small")) == ["#3", "Add", "#1", "Add", "#2"]
+    expect tab.is_disabled("Add every night I put no points on")
+    expect wishes_of(ann, id) == []
+
+    tab.click("Hand in list")
+    expect tab.is_visible("Handed in. You can change it until the deal.")
+    expect wishes_of(ann, id) == [20, 22, 18]
+  })
+}
+
+test "a dealer reorders their list, removes nights, and replaces what they handed in"
+    with test_tabs {
+  set_time_limit(2m)
+  play(() => {
+    Scene { cora, cy, id, .. } = wishing_scene()
+    cora.send(Server.assigning.assign(id, march(21), id_of(cora, "cy")))
+    wish(cy, id, [18, 19, 20, 21, 22])
+    tab = cy.open_tab("/seasons/{id}/deal")
+    expect tab.is_disabled("Hand in list")
+    tab.click("Move Sun, Mar 21 to the top")
+    tab.click("Remove Fri, Mar 19")
+    open_night(tab, 20)
+    tab.press_in(css(".wishes > li:last-child button:not(.ghost)"), "enter")
+    tab.press("up")
+    tab.press("enter")
+    expect rows(tab) == [
+      "1. Sun, Mar 21 65 credits, held by cy",
+      "2. Mon, Mar 22 25 credits",
+      "3. Thu, Mar 18 10 credits",
+    ]
+    expect totals(tab) == ["100 credits on your list", "13 extra already"]
+    expect tab.is_visible("Your earlier list counts until you hand this one in.")
+    tab.click("Hand in list")
+    expect wishes_of(cy, id) == [21, 22, 18]
+
+    tab.click("Start again")
+    tab.click("Hand in an empty list")
+    expect wishes_of(cy, id) == []
+  })
+}
+
+test "a dealer who wants no nights hands in an empty list" with test_tabs {
+  play(() => {
+    Scene { cy, id, .. } = wishing_scene()
+    tab = cy.open_tab("/seasons/{id}/deal")
+    tab.click("Hand in an empty list")
+    expect tab.texts(css(".turnout li")) == ["ann No list", "bo No list", "cy Handed in"]
+  })
+}
+
+test "a list that hasn't been handed in outlasts a reload" with test_tabs {
+  set_time_limit(2m)
+  play(() => {
+    Scene { cy, id, .. } = wishing_scene()
+    tab = cy.open_tab("/seasons/{id}/deal")
+    for day in [22, 19] { open_night(tab, day) }
+    wait(2s)
+    tab.set_allowed(:dialogs, true)
+    tab.reload()
+    expect rows(tab) == ["1. Mon, Mar 22 25 credits", "2. Fri, Mar 19 30 credits"]
+  })
+}
+
+test "a dealer who has handed in another list meanwhile is asked which to keep" with test_tabs {
+  set_time_limit(2m)
+  play(() => {
+    Scene { cy, id, .. } = wishing_scene()
+    tab = cy.open_tab("/seasons/{id}/deal")
+    open_night(tab, 22)
+    wish(cy, id, [21, 18])
+    wait(5s)
+    tab.click("Hand in list")
+    expect wishes_of(cy, id) == [21, 18]
+    tab.click("Keep mine")
+    tab.click("Hand in list")
+    expect wishes_of(cy, id) == [22]
+  })
+}
+
+// Sixty nights, from March 18. Ann puts her points on the first ten, and Bo on the last two.
+pub fn long_scene() -> Scene {
+  terms = Terms { ..wheat().terms, last_night: march(18).plus_days(59) else never }
+  scene = scoring_scene(Details { ..wheat(), terms })
+  score(scene.ann, scene.id, List.filled_by(60, i => if i < 10 { Score(10) } else { Score(0) }))
+  score(scene.bo, scene.id, List.filled_by(60, i => if i >= 58 { Score(50) } else { Score(0) }))
+  scene.cora.send(closing_call(scene.cora, scene.id, march(5)))
+  scene
+}
+
+test "with 60 nights on a phone, the button goes by credit and then date, and a tap moves one"
+    with test_tabs {
+  set_time_limit(2m)
+  play(() => {
+    Scene { ann, id, .. } = long_scene()
+    tab = ann.open_tab("/seasons/{id}/deal")
+    tab.resize(390, 800)
+    tab.click("Add every night I put no points on")
+    expect rows(tab).size == 50
+    expect rows(tab)[..4] == [
+      "1. Sat, May 15 60 credits",
+      "2. Sun, May 16 60 credits",
+      "3. Sun, Mar 28 10 credits",
+      "4. Mon, Mar 29 10 credits",
+    ]
+
+    expect not tab.overflows_horizontally(css("html"))
+
+    tab.tap(css(".wishes > li:last-child button:not(.ghost)"))
+    tab.scroll_by("Start again", 0.0, -2400.0)
+    wait(2s)
+    tab.tap(css(".wishes > li:nth-child(2)"))
+    tab.tap("Hand in list")
+    expect ann.send(Server.wishes.mine(id))[..4].map(night => "{night}")
+      == ["2027-05-15", "2027-05-14", "2027-05-16", "2027-03-28"]
+  })
+}
+
+test "after the deal, a dealer still sees their list, and nobody else does" with test_tabs {
+  play(() => {
+    Scene { cora, ann, bo, id, .. } = wishing_scene()
+    wish(ann, id, [22, 20])
+    wait_until(5, "12:00:01")
+    lists =
+      [ann, bo, cora].map(it => it.open_tab("/seasons/{id}/deal").texts(css(".final-wishes li")))
+    expect lists == [["1. Mon, Mar 22 25 credits", "2. Sat, Mar 20 120 credits"], [], []]
   })
 }

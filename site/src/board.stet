@@ -1,4 +1,5 @@
 // All that the screen knows about a season whose scoring has closed, and what follows from it.
+import time { Date }
 import ../../src/nights { Night }
 import ../../src/scoring { Sheet }
 import ../../src/seasons { Overview }
@@ -55,6 +56,18 @@ pub fn Board.open_nights(self) -> List<Night> { @nights.filter(night => @status(
 pub fn Board.my_points(self, night: Night) -> Int {
   position = @nights.find_where(it => it.date == night.date) else return 0
   (@my_scores.get(position) else none) else 0
+}
+
+// The nights that have these dates, in that order.
+pub fn Board.nights_on(self, dates: [Date]) -> List<Night> {
+  first = @overview.season.details.terms.first_night
+  dates.filter_map(date => @nights.get(time.days_between(first, date)))
+}
+
+// Each night that the dealer put no points on, highest credit first, and then earliest.
+pub fn Board.unscored_nights(self) -> List<Date> {
+  unscored = @nights.filter(night => @my_points(night) == 0)
+  unscored.sorted_by(night => (-night.credit, night.date)).map(night => night.date)
 }
 
 const suggestion_count = 4

@@ -16,7 +16,16 @@ pub view ClaimingBoard(board: Board) {
   if board.coming_deal() is some(due) {
     <div class="alert deal-due">
       <p>"The nights will be dealt at {due}. Until then, nobody can claim an open one."</p>
-      <a class="button" href="/seasons/{board.overview.season.id}/deal">"About the deal"</a>
+      <a
+        class="button"
+        class.primary={board.me()?.has_wish_list == false}
+        href="/seasons/{board.overview.season.id}/deal"
+      >
+        match board.me() {
+          some(me) => if me.has_wish_list { "Change your wish list" } else { "Make your wish list" }
+          none => "See whose list is in"
+        }
+      </a>
     </div>
   }
   <Figures board={board}/>

@@ -1,13 +1,29 @@
-// A season's deal: when it is, how it works, and who has handed in a wish list.
+// A season's deal: when it is, how it works, who has handed in a wish list, and the user's own.
+import icons { Icon }
+import ../../src/nights
+import ../../src/scoring
 import ../../src/seasons
 import ../../src/standings { Standing }
+import ../../src/wishes
+import ./board { Board }
 import ./deal_actions { DealActions }
 import ./season_layout { SeasonLayout }
+import ./wish_list { FinalWishList, WishListForm }
 import ./words
 
 view DealScreen(id: Text) at "/seasons/{id}/deal" in SeasonLayout {
   live overview = await Server.seasons.one(id)
   live dealers = await Server.standings.list(id)
+  live nights = await Server.nights.list(id)
+  live my_scores = await Server.scoring.mine(id)
+  live saved = await Server.wishes.mine(id)
+  live board = Board {
+    overview: @overview,
+    nights: @nights,
+    dealers: @dealers,
+    my_scores: @my_scores,
+  }
+
   live terms = @overview.season.details.terms
   live is_coming = @overview.season.phase is :wishing
 
@@ -16,7 +32,20 @@ view DealScreen(id: Text) at "/seasons/{id}/deal" in SeasonLayout {
   day = @overview.deal_day else return
 
   if @is_coming {
-    <h2>"The nights will be dealt at {words.noon(day, @terms)}"</h2>
+    <hgroup>
+      <h2>"The nights will be dealt at {words.noon(day, @terms)}"</h2>
+      <p>
+        "The coordinator can deal sooner, once every list is in. "
+        <a href="#how-it-works">"See how the deal works."</a>
+      </p>
+      if @overview.is_dealer {
+        <p>
+          <Icon name={icons.lock}/>
+          " Nobody else ever sees your list, not even the coordinator. Everyone in the season sees the turns, which can hint at it."
+        </p>
+      }
+    </hgroup>
+    if @board.me() is some(me) { <WishListForm board={@board} me={me} saved={@saved}/> }
   } else {
     <hgroup>
       <h2>"The nights have been dealt"</h2>
@@ -30,12 +59,15 @@ view DealScreen(id: Text) at "/seasons/{id}/deal" in SeasonLayout {
       if @is_coming and @overview.may_manage {
         <DealActions season={@overview.season} day={day} dealers={@dealers}/>
       }
+      if not @is_coming and @board.me()?.has_wish_list == true {
+        <FinalWishList board={@board} saved={@saved}/>
+      }
     </aside>
   </div>
 }
 
 view HowItWorks() {
-  <div class="card stack deal-rules">
+  <div class="card stack deal-rules" id="how-it-works">
     <h2>"How the deal works"</h2>
     <ol>
       <li>
