@@ -4,14 +4,17 @@ import server/two_worlds
 import ./account { coordinator, joined, signed_in }
 import ./claiming { claim_of }
 import ./closing { closing_call }
+import ./dealing { all_wish_alike, wishing_scene }
 import ./main { play }
-import ./people { invited }
-import ./privacy { try_a_night, try_coordinating }
+import ./people { id_of, invited }
+import ./privacy { try_a_night, try_coordinating, try_dealing }
 import ./sales { set_sales }
 import ./scoring { score }
 import ./season { SeasonName }
 import ./seasons { Details, Scene, draft_scene, march, seen_season, wheat }
 import ./nights
+import ./wishes { wish }
+import ./assigning
 
 // This fails if a dealer can see or change what's another's, or use what's only for coordinators.
 // It finds each export by itself.
@@ -46,6 +49,22 @@ test "only someone who is still a coordinator can open or close scoring" with sc
   })
 }
 
+test "only a coordinator can put a deal off, or hold it early" with scenarios {
+  play(() => {
+    (scene, di) = (wishing_scene(), joined("di"))
+    Scene { cora, ann, id, .. } = scene
+    all_wish_alike(scene)
+    for call in [Server.dealing.put_off(id, march(9)), Server.dealing.deal_now(id)] {
+      for dealer in [copy ann, copy di] {
+        expect dealer.send(call) fails e and e.kind is :forbidden
+      }
+
+      expect anonymous().send(call) fails e and e.kind is :signed_out
+      cora.send(call)
+    }
+  })
+}
+
 // This plays a scene twice, changing only a secret, and fails if any route then sends an outsider
 // something different.
 test "only a coordinator can tell what a dealer's email address is" with scenarios {
@@ -58,6 +77,7 @@ test "only a coordinator can tell what a dealer's email address is" with scenari
     score(bo, id, [100, 0, 0, 0, 0])
     admin.send(closing_call(admin, id))
     try_coordinating(admin, id)
+    try_dealing(admin, bo, "bo")
     _ = worlds.secretly_either(
       owner: admin,
       outsiders: [bo, anonymous()],
@@ -101,6 +121,12 @@ fn set_up_users(name: Str) -> Customer {
   admin.send(closing_call(admin, id))
   user.send(claim_of(id, 20))
   _ = user.send(Server.nights.contributions(id, march(18)))
+  dealt_id = open_season(admin, name)
+  admin.send(closing_call(admin, dealt_id, march(10)))
+  admin.send(Server.assigning.assign(dealt_id, march(20), id_of(admin, name)))
+  wish(user, dealt_id, [19, 18])
+  _ = user.send(Server.wishes.mine(dealt_id))
+  admin.send(Server.dealing.put_off(dealt_id, march(11)))
   Customer {
     people: [user],
     staff: [copy admin],

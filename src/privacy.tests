@@ -1,17 +1,19 @@
-// Each test plays a scene twice, with different scores from Ann, and fails if any route then sends
-// an outsider something different. Unlike the proofs, these go through the whole server.
+// Each test plays a scene twice, with different scores or wishes from Ann, and fails if any route
+// then sends an outsider something different. Unlike the proofs, these go through the whole server.
 import server/scenarios { Reply, TestClient, anonymous, checkpoint, wait }
 import server/two_worlds { Worlds }
 import ./account { address_of, joined }
 import ./assigning { seen_holder }
 import ./claiming { claim_of }
 import ./closing { closing_call }
+import ./dealing { wishing_scene }
 import ./main { play }
 import ./people { id_of }
 import ./sales { set_sales }
 import ./scoring { score, scoring_call }
 import ./season { Score }
-import ./seasons { Scene, march, scoring_scene, seen_season, wheat }
+import ./seasons { Scene, march, scoring_scene, seen_season, wait_until, wheat }
+import ./wishes { wish, wishing_call }
 
 with scenarios
 
@@ -59,6 +61,20 @@ pub fn try_coordinating(cora: TestClient, season_id: Str) {
   cora.send(Server.people.withdraw(id_of(cora, "di")))
 }
 
+// Nor those of a deal. They get two seasons of their own, and one's deal is left for the test.
+pub fn try_dealing(cora: TestClient, dealer: TestClient, name: Str) {
+  for is_held in [true, false] {
+    id = another_season(cora, [(name, 5)])
+    cora.send(closing_call(cora, id, march(10)))
+    cora.send(Server.dealing.put_off(id, march(11)))
+    wish(dealer, id, [19, 18])
+    if is_held {
+      cora.send(Server.dealing.deal_now(id))
+      dealer.send(claim_of(id, 22))
+    }
+  }
+}
+
 test "while scoring is open, nobody else can tell where a dealer's points are" {
   set_time_limit(5m)
   two_worlds.run(play, worlds => {
@@ -68,7 +84,10 @@ test "while scoring is open, nobody else can tell where a dealer's points are" {
 
     // The test learns each call from one that has worked, and then aims it at the secret.
     closed_id = another_season(cora, [("bo", 5), ("cy", 5)])
-    cora.send(closing_call(cora, closed_id))
+    cora.send(closing_call(cora, closed_id, march(1)))
+    cora.send(Server.dealing.put_off(closed_id, march(18)))
+    for dealer in [copy bo, copy cy] { wish(dealer, closed_id, []) }
+    cora.send(Server.dealing.deal_now(closed_id))
     try_a_night(bo, closed_id)
     try_coordinating(cora, closed_id)
 
@@ -97,6 +116,7 @@ test "the scores of a dealer who was taken off a season stay hidden after the cl
     cora.send(closing_call(cora, id))
     for outsider in outsiders { try_a_night(outsider, id) }
     try_coordinating(cora, id)
+    try_dealing(cora, bo, "bo")
   })
 }
 
@@ -112,6 +132,8 @@ test "after the close, a dealer from another season still can't tell what the sc
       cora.send(closing_call(cora, season_id))
       try_a_night(di, season_id)
     }
+
+    try_dealing(cora, di, "di")
   })
 }
 
@@ -134,5 +156,81 @@ test "nobody's mail depends on hidden scores" {
         "",
         "https://app.example/seasons/{id}",
       ]
+  })
+}
+
+// ## Wish lists
+
+fn wish_secretly(
+  edit worlds: Worlds,
+  scene: Scene,
+  outsiders: [TestClient],
+  one: [Int],
+  other: [Int],
+) {
+  Scene { ann, id, .. } = scene
+  _ = worlds.secretly_either(
+    owner: ann,
+    outsiders: outsiders,
+    () => ann.post_call(wishing_call(ann, id, one)),
+    () => ann.post_call(wishing_call(ann, id, other)),
+  )
+
+  _ = ann.send(Server.wishes.mine(id))
+}
+
+test "before the deal, nobody else can tell a dealer's list from an empty one" {
+  set_time_limit(5m)
+  two_worlds.run(play, worlds => {
+    scene = wishing_scene()
+    Scene { cora, bo, id, .. } = scene
+    try_dealing(cora, bo, "bo")
+    outsiders = [copy cora, copy bo, anonymous()]
+    wish_secretly(edit worlds, scene, outsiders, [20, 22, 18], [])
+
+    // Cy has no list, so the deal can't be held early. That one is meant to tell.
+    wish(bo, id, [20, 18])
+    _ = cora.post_call(Server.dealing.deal_now(id))
+    cora.send(Server.dealing.put_off(id, march(6)))
+    try_coordinating(cora, id)
+    for outsider in outsiders { try_a_night(outsider, id) }
+  })
+}
+
+// The 20th leaves Ann with 4 to cover, so nothing else fits her, and both lists give the same
+// turns.
+test "after the deal, nobody else can tell more of a list than its turns show" {
+  set_time_limit(5m)
+  two_worlds.run(play, worlds => {
+    scene = wishing_scene(1)
+    Scene { cora, bo, id, .. } = scene
+    try_dealing(cora, bo, "bo")
+    outsiders = [copy cora, copy bo, anonymous()]
+    wish_secretly(edit worlds, scene, outsiders, [20, 22, 18], [20])
+    wish(bo, id, [22])
+    closed_id = another_season(cora, [("bo", 5)])
+    cora.send(closing_call(cora, closed_id))
+    try_coordinating(cora, closed_id)
+    wait_until(1, "12:01")
+    for outsider in outsiders { try_a_night(outsider, id) }
+  })
+}
+
+test "nobody's mail before the deal depends on another's list" {
+  play(() => {
+    Scene { cora, ann, id, .. } = wishing_scene()
+    since = checkpoint()
+    days: List<Int> = each([20, 22, 18], [])
+    wish(ann, id, days)
+    cora.send(Server.dealing.put_off(id, march(6)))
+    wait(5s)
+    expect since.outgoing_calls("MAIL").size == 3
+    expect since.outgoing_calls("MAIL bo@example.com")[0].body.lines() == [
+      "The deal for Wheat has been put off",
+      "",
+      "You owe 74 credits. The nights will now be dealt at noon on Sat, Mar 6 (UTC). Until then, you can hand in or replace your ranked list of the nights that you'd work.",
+      "",
+      "https://app.example/seasons/{id}",
+    ]
   })
 }
