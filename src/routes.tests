@@ -2,7 +2,7 @@
 // NOTES.md and shares no code with the server. This covers what lies between the proofs, such as
 // the clock and restarts.
 import calls { Seen }
-import server/scenarios { TestClient, kill, start }
+import server/scenarios { TestClient, kill, start, wait }
 import ./account { signed_in }
 import ./claiming { claim_of }
 import ./closing { closing_call }
@@ -12,6 +12,7 @@ import ./people { disabling_call, id_of }
 import ./sales { set_sales }
 import ./scoring { score }
 import ./seasons { Scene, march, scoring_scene, wait_until }
+import ./wishes { wish }
 
 type Dealer = ann | bo | cy
 type Points = Int where 0 <= it <= 100
@@ -40,6 +41,17 @@ table Hour       | number: Int {
   first_of_night | 18
 }
 
+// A deal can be on any of these days but the last.
+type DealDay = Int where 15 <= it <= 19
+
+// Each night is on a list if it has a rank, and the lowest rank comes first.
+type Ranks = [u8?; 5]
+
+fn days_by(ranks: Ranks) -> List<Int> {
+  days: List<Int> = [18, 19, 20, 21, 22]
+  days.filter(day => ranks[day - 18] is not none).sorted_by(day => ranks[day - 18] else 0)
+}
+
 type Step =
   | claim_night(Dealer, Day)
   | give_back(Dealer, Day)
@@ -48,7 +60,11 @@ type Step =
   | free(Boss, Day)
   | disable(Dealer)
   | enable(Dealer)
+  | wish(Dealer, Ranks)
+  | put_off(Boss, DealDay)
+  | deal_now(Boss)
   | skip_to(Today, Hour)
+  | be_down_until(Today, Hour)
   | restart
 
 type Steps = List<Step> where it.size <= 30
@@ -62,6 +78,8 @@ data Model {
   clock: (Int, Int) = (1, 9),    // the day and the hour
   held: Map<Int, Held> = Map(),  // by day
   disabled: Set<Dealer> = Set(),
+  deal_day: Int? = none,  // until it's done
+  lists: Map<Dealer, List<Int>> = Map(),
   activity: List<Text> = [],
 }
 
@@ -79,9 +97,12 @@ fn Model.left(self, dealer: Dealer) -> Int {
 
 fn Model.is_shut_out(self, step: Step) -> Bool {
   match step {
-    :claim_night(dealer, _) | :give_back(dealer, _) | :want_cover(dealer, _, _) =>
-      @disabled.has(dealer)
-    :assign(:ann, _, _) | :free(:ann, _) => @disabled.has(:ann)
+    :claim_night(dealer, _)
+      | :give_back(dealer, _)
+      | :want_cover(dealer, _, _)
+      | :wish(dealer, _) => @disabled.has(dealer)
+    :assign(:ann, _, _) | :free(:ann, _) | :put_off(:ann, _) | :deal_now(:ann) =>
+      @disabled.has(:ann)
     else => false
   }
 }
@@ -91,12 +112,17 @@ fn Model.accepts(self, step: Step) -> Bool {
     :claim_night(dealer, day) => @may_have(dealer, day)
       and not @has_begun(day)
       and (@left(dealer) > 0 or @held.has(day) or not @is_far_off(day))
+      and (@deal_day is none or @held.has(day))
     :give_back(dealer, day) => @held.get(day)?.by == dealer and @is_far_off(day)
     :want_cover(dealer, day, _) => @held.get(day)?.by == dealer and not @has_begun(day)
     :assign(_, dealer, day) =>
       @may_have(dealer, day) and (@is_over(day) or not @disabled.has(dealer))
     :free(_, day) => @held.has(day)
-    :disable(_) | :enable(_) | :skip_to(_, _) | :restart => true
+    :wish(dealer, _) => @deal_day is not none and @dealers.has(dealer)
+    :put_off(_, day) => @deal_day is some(planned) and planned < day <= 18
+    :deal_now(_) =>
+      @deal_day is not none and @dealers.all(it => @lists.has(it) or @disabled.has(it))
+    :disable(_) | :enable(_) | :skip_to(_, _) | :be_down_until(_, _) | :restart => true
   }
 }
 
@@ -119,14 +145,48 @@ fn Model.apply(edit self, step: Step) {
       }
     }
     :enable(dealer) => _ = @disabled.swap_remove(dealer)
-    :skip_to(day, hour) => if (day, hour.number) > @clock { @clock = (day, hour.number) }
+    :wish(dealer, ranks) => @lists[dealer] = days_by(ranks)
+    :put_off(_, day) => @deal_day = day
+    :deal_now(_) => return @deal()
+    :skip_to(day, hour) | :be_down_until(day, hour) => {
+      if (day, hour.number) <= @clock { return }
+      if @deal_day is some(due) and (day, hour.number) >= (due, 12) {
+        @clock = if step is :skip_to(_, _) { (due, 12) } else { (day, hour.number) }
+        @deal()
+      }
+
+      @clock = (day, hour.number)
+      return
+    }
     :restart => {}
   }
 
-  for day in 19..=20 {
+  for day in 18..=22 {
     if @held.get(day) != before.get(day) {
       @activity.push(line_for(step, day, before.get(day)?.by))
     }
+  }
+}
+
+fn Model.deal(edit self) {
+  @deal_day = none
+  var whole = 1  // in so many parts that every dealer's fraction is a whole number of them
+  for owed in @obligations { whole *= owed }
+  loop {
+    var choices = List<(Int, Int, Int, Int, Int)>()
+    for i, dealer in @dealers {
+      if @disabled.has(dealer) { continue }
+      (left, owed) = (@left(dealer), @obligations[i])
+      for rank, day in @lists.get(dealer) else [] {
+        if not @held.has(day) and not @has_begun(day) and @credits[day - 18] < 2 * left {
+          choices.push((-left * whole / owed, -owed, i, rank, day))
+        }
+      }
+    }
+
+    (_, _, i, _, day) = choices.min() else return
+    @held[day] = Held { by: @dealers[i] }
+    @activity.push("  {day} was dealt to {@dealers[i].name}")
   }
 }
 
@@ -142,7 +202,7 @@ fn line_for(step: Step, day: Int, last_holder: Dealer?) -> Text {
     :assign(boss, dealer, _) => "{boss.shown_as} assigned {day} to {dealer.name}"
     :free(boss, _) => "{boss.shown_as} freed {day}, which {had} had"
     :disable(_) => "Coordinator freed {day}, which {had} had"
-    :enable(_) | :skip_to(_, _) | :restart => panic("that changes no night")
+    else => panic("that changes no night, unless by a deal")
   }
 }
 
@@ -197,6 +257,15 @@ fn take_step(scene: Scene, step: Step, model: Model) {
     :skip_to(day, hour) => if (day, hour.number) > model.clock {
       wait_until(day, "{hour.number.zero_pad(2)}:00")
     }
+    :wish(dealer, ranks) => wish(client_of(scene, dealer), id, days_by(ranks))
+    :put_off(boss, day) => client_of_boss(scene, boss).send(Server.dealing.put_off(id, march(day)))
+    :deal_now(boss) => client_of_boss(scene, boss).send(Server.dealing.deal_now(id))
+    :be_down_until(day, hour) => {
+      kill()
+      take_step(scene, :skip_to(day, hour), model)
+      start([])
+      wait(1s)
+    }
     :restart => {
       kill()
       start([])
@@ -218,6 +287,7 @@ fn expect_to_match(scene: Scene, model: Model) {
   expect dealers.map(dealer => dealer.obligation) == model.obligations
   for i, dealer in model.dealers {
     expect dealers[i].name == dealer.name and dealers[i].left == model.left(dealer)
+    expect dealers[i].has_wish_list == model.lists.has(dealer)
   }
 
   open_nights = listed.filter(night => night.holder is none)
@@ -227,14 +297,7 @@ fn expect_to_match(scene: Scene, model: Model) {
     == model.activity
 }
 
-test "a whole season agrees with a plain model" (
-  starts: [Start; 3],
-  is_cy_taken_off: Bool,
-  first_day: Today,
-  first_hour: Hour,
-  steps: Steps,
-) with scenarios {
-  set_time_limit(2m)
+fn play_season(starts: [Start; 3], is_cy_taken_off: Bool, deal_day: Int?, steps: [Step]) {
   play(() => {
     var scene = scoring_scene()
     var model = Model { dealers: if is_cy_taken_off { [:ann, :bo] } else { [:ann, :bo, :cy] } }
@@ -249,11 +312,12 @@ test "a whole season agrees with a plain model" (
 
     sold = model.dealers.map(dealer => (dealer.name, Int(starts[Int(dealer)].sold)))
     set_sales(scene.cora, scene.id, sold)
-    scene.cora.send(closing_call(scene.cora, scene.id))
+    scene.cora.send(closing_call(scene.cora, scene.id, deal_day.map(march)))
     scene.cora.send(Server.people.set_role(id_of(scene.cora, "ann"), :coordinator))
     model.obligations = shares_of(model.credits.sum(), sold.map(it => it.1))
+    model.deal_day = deal_day
     expect_to_match(scene, model)
-    for step in [Step.skip_to(first_day, first_hour)] + steps {
+    for step in steps {
       if model.is_shut_out(step) {
         expect take_step(scene, step, model) fails e and e.kind is :signed_out
       } else if model.accepts(step) {
@@ -267,4 +331,28 @@ test "a whole season agrees with a plain model" (
       expect_to_match(scene, model)
     }
   })
+}
+
+test "a whole season agrees with a plain model" (
+  starts: [Start; 3],
+  is_cy_taken_off: Bool,
+  first_day: Today,
+  first_hour: Hour,
+  steps: Steps,
+) with scenarios {
+  set_time_limit(2m)
+  play_season(starts, is_cy_taken_off, none, [Step.skip_to(first_day, first_hour)] + steps)
+}
+
+test "a whole season with a deal agrees with a plain model" (
+  starts: [Start; 3],
+  is_cy_taken_off: Bool,
+  deal_day: DealDay,
+  lists: [Ranks; 3],
+  steps: Steps,
+) with scenarios {
+  set_time_limit(2m)
+  wishing = Dealer.all.map(dealer => Step.wish(dealer, lists[Int(dealer)]))
+  to_the_end = [Step.skip_to(21, :first_of_day)]
+  play_season(starts, is_cy_taken_off, min(deal_day, 18), wishing + steps + to_the_end)
 }
