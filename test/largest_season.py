@@ -1,9 +1,10 @@
 #!/usr/bin/env python3
 """Runs the longest season there can be through the built server, with many dealers at once.
 
-Every dealer tries for every night of the first month, and the rest are dealt out to those who still
+Every dealer tries for every night of the first month, and the rest are claimed by those who still
 owe. The server is then killed and started again, and its figures are compared with ones that are
-worked out here. Last, the dealer who owes the most is disabled.
+worked out here. A second season is dealt in turns, from lists that have every night. Last, the
+dealer who owes the most is disabled.
 """
 import datetime
 import http.client
@@ -15,6 +16,7 @@ import subprocess
 import tempfile
 import time
 from concurrent.futures import ThreadPoolExecutor
+from fractions import Fraction
 from pathlib import Path
 
 DEALERS, NIGHTS, CONTESTED, POINTS, BASE = 30, 366, 30, 1000, 1000
@@ -157,6 +159,64 @@ def claim_all(dealers, season, credits, obligations):
     return winners
 
 
+def turns_for(lists, credits, obligations):
+    """Returns each turn's night and dealer."""
+    left, turns, taken = list(obligations), [], set()
+    while True:
+        choices = []
+        for n, wishes in enumerate(lists):
+            night = next((it for it in wishes if it not in taken and credits[it] < 2 * left[n]), None)
+            if night is not None:
+                choices.append((-Fraction(left[n], obligations[n]), -obligations[n], n, night))
+        if not choices:
+            return turns
+        *_, n, night = min(choices)
+        left[n] -= credits[night]
+        taken.add(night)
+        turns.append((night, n))
+
+
+def activity(cora, season):
+    lines, cursor = [], ""
+    while cursor is not None:
+        page = cora.call("history/list", season_id=season, cursor=cursor)
+        lines, cursor = lines + page["lines"], page.get("next")
+    return lines[::-1]
+
+
+def deal_a_season(server, cora, dealers, ballots, credits):
+    sold = [1_000_000 - 30_000 * (n // 2) for n in range(DEALERS)]
+    season, sales = open_season(cora, sold)
+    for dealer, scores in zip(dealers, ballots):
+        dealer.call("scoring/hand_in", season_id=season, change={"was": [None] * NIGHTS, "now": scores})
+    cora.call("closing/close", season_id=season, sales=sales, deal_day=str(FIRST_NIGHT - datetime.timedelta(days=1)))
+    cora.call("dealing/put_off", season_id=season, deal_day=DATES[0])
+    lists = [sorted(range(NIGHTS), key=lambda night: (scores[night], -credits[night])) for scores in ballots]
+
+    def hand_in(dealer, wishes):
+        dealer.call("wishes/hand_in", season_id=season, change={"was": [], "now": [DATES[it] for it in wishes]})
+
+    with ThreadPoolExecutor(8) as pool:
+        list(pool.map(hand_in, dealers, lists))
+    began = time.monotonic()
+    cora.call("dealing/deal_now", season_id=season)
+    print(f"The deal took {time.monotonic() - began:.3f} s.")
+
+    server.kill()
+    server.start()
+    turns = turns_for(lists, credits, largest_remainders(sum(credits), sold))
+    assert len(turns) > NIGHTS - DEALERS
+    assert [(line.get("who"), line["night"], line["ending"]) for line in activity(cora, season)] == [
+        (None, DATES[night], f" was dealt to dealer{n:02}") for night, n in turns
+    ]
+    nights = cora.call("nights/list", season_id=season)
+    assert {i: night["holder"]["name"] for i, night in enumerate(nights) if "holder" in night} == {
+        night: f"dealer{n:02}" for night, n in turns
+    }
+    assert dealers[0].call("wishes/mine", season_id=season) == [DATES[it] for it in lists[0]]
+    return [n for _, n in turns]
+
+
 def play(server):
     cora = signed_in(server, "cora")
     dealers = add_dealers(server, cora)
@@ -181,9 +241,11 @@ def play(server):
         assert (standing["obligation"], standing["left"]) == (owed, owed - claimed)
     assert len(standings) == DEALERS and sum(standing["left"] for standing in standings) == 0
 
-    leaver = standings[0]["id"]
-    assert cora.call("people/nights_to_free", id=leaver) == winners.count(0)
-    cora.call("people/disable", id=leaver, told=winners.count(0))
+    dealt_to = deal_a_season(server, cora, dealers, ballots, credits)
+
+    leaver, held = standings[0]["id"], winners.count(0) + dealt_to.count(0)
+    assert cora.call("people/nights_to_free", id=leaver) == held
+    cora.call("people/disable", id=leaver, told=held)
     nights = cora.call("nights/list", season_id=season)
     assert ["holder" not in night for night in nights] == [n == 0 for n in winners]
 
