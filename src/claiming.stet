@@ -38,6 +38,11 @@ export mutation claim_night(user: User, edit db: State, edit tx: Tx, season_id: 
       and db.duties.differs_only_at(old db.duties, (season_id, date))
   }
 
+  // Nobody gets an open night ahead of the deal, even if they're a coordinator.
+  claim if succeeds and old db.duties.row((season_id, date)) is none {
+    db.deals.row(season_id)?.is_done != false
+  }
+
   // An open night that's far off only goes to a dealer who would be short without it.
   claim if succeeds and old db.duties.row((season_id, date)) is none {
     old db.seasons.row(season_id) is some(found)

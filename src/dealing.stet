@@ -10,10 +10,10 @@ import ./account
 import ./history
 import ./nights
 import ./notices
-import ./season { Deal, Season }
+import ./season { Deal, Duty, Season }
 import ./standings
-import ./state { database, State }
-import ./turns { Hand, take_turns }
+import ./state { database, Duties, State }
+import ./turns { Hand, take_turns, Turn }
 
 // Refuses a day on which the season can't be dealt.
 pub fn deal_on(season: Season, day: Date, now: Moment) -> Deal {
@@ -122,10 +122,40 @@ pub fn deal_at_noon(edit db: State, edit tx: Tx, season_id: Str) {
 
 // All of this is one change, so it's saved whole or not at all, along with its mail.
 fn hold_deal(edit db: State, edit tx: Tx, season_id: Str, deal: Deal) {
+  // In any season, a night only changes if it was open in this one, hasn't begun, and is on the
+  // list of the dealer who gets it.
+  claim every key: (Text, Date) {
+    db.duties.row(key) == old db.duties.row(key)
+      or (key.0 == season_id
+        and old db.duties.row(key) is none
+        and old db.seasons.row(season_id) is some(found)
+        and found.stage is :closed(_)
+        and found.terms.has_night(key.1)
+        and key.1 >= found.next_to_begin(tx.now)
+        and db.duties.row(key) is some(duty)
+        and found.has_dealer(duty.dealer_id)
+        and access.saved_wish_list(db.wish_lists, season_id, duty.dealer_id) is some(list)
+        and list.nights.has(key.1))
+  }
+
+  claim db.deals.row(season_id) == Deal { ..deal, is_done: true }
+    and db.deals.differs_only_at(old db.deals, season_id)
+
+  // What's saved is just the turns, each in the name of its dealer.
+  claim old db.seasons.row(season_id) is some(found)
+    and are_given(
+      turns_of(old db, (old tx).members, season_id, found, tx.now),
+      old db.duties,
+      db.duties,
+      season_id,
+      found,
+    )
+
   season = db.seasons.get(season_id) else panic("a season with a deal can't be deleted")
-  hands = hands_of(db, tx.members, season_id, season)
-  turns = take_turns(hands, credits_to_deal(db, season_id, season, tx.now))
-  for turn in turns {
+  turns = turns_of(db, tx.members, season_id, season, tx.now)
+  for done, turn in turns {
+    invariant are_given(turns[..done], old db.duties, db.duties, season_id, season)
+
     history.deal_night(edit db, edit tx, season_id, turn.night, season.roster[turn.hand].dealer_id)
   }
 
@@ -137,8 +167,56 @@ fn hold_deal(edit db: State, edit tx: Tx, season_id: Str, deal: Deal) {
   }
 }
 
+spec fn are_given(
+  turns: [Turn],
+  before: Duties,
+  after: Duties,
+  season_id: Str,
+  season: Season,
+) -> Bool {
+  (every turn in turns {
+    after.row((season_id, turn.night))
+      == Duty { dealer_id: season.roster[turn.hand].dealer_id, wants_cover: false }
+  })
+    and every key: (Text, Date) {
+      after.row(key) == before.row(key)
+        or (key.0 == season_id and any turn in turns { turn.night == key.1 })
+    }
+}
+
+fn turns_of(
+  db: State,
+  accounts: Members,
+  season_id: Str,
+  season: Season,
+  now: Moment,
+) -> List<Turn> {
+  // Each turn is for a night's saved credit, and leaves its dealer nearer to zero than the
+  // standings and their earlier turns had.
+  claim every t, turn in result {
+    earlier = result[..t].sum(it => if it.hand == turn.hand { it.credit } else { 0 })
+    had_left = standings.left_of(db, season_id, season, turn.hand) - earlier
+    -had_left < had_left - turn.credit < had_left
+      and season.stage is :closed(settled)
+      and turn.credit == settled.credits[time.days_between(season.terms.first_night, turn.night)]
+  }
+
+  take_turns(hands_of(db, accounts, season_id, season), credits_to_deal(db, season_id, season, now))
+}
+
 // These are in the roster's order. A dealer who is disabled or has no list wishes for nothing.
 fn hands_of(db: State, accounts: Members, season_id: Str, season: Season) -> List<Hand> {
+  claim result.size == season.roster.size
+  claim season.stage is :closed(settled) and every i, hand in result {
+    dealer_id = season.roster[i].dealer_id
+    hand.obligation == settled.obligations[i]
+      and hand.left == standings.left_of(db, season_id, season, i)
+      and match access.saved_wish_list(db.wish_lists, season_id, dealer_id) {
+        some(list) if accounts.get(dealer_id)?.disabled != true => hand.wishes == list.nights
+        else => hand.wishes.is_empty()
+      }
+  }
+
   :closed(settled) = season.stage else panic("a deal is only set by a close")
   List.filled_by(season.roster.size, i => {
     dealer_id = season.roster[i].dealer_id
@@ -158,6 +236,20 @@ fn wishes_of(db: State, season_id: Str, dealer_id: Str) -> List<Date> {
 
 // The credit of each night that's open and hasn't begun.
 fn credits_to_deal(db: State, season_id: Str, season: Season, now: Moment) -> Map<Date, Int> {
+  claim every date, credit in result {
+    season.stage is :closed(settled)
+      and season.terms.has_night(date)
+      and credit == settled.credits[time.days_between(season.terms.first_night, date)]
+      and db.duties.row((season_id, date)) is none
+      and date >= season.next_to_begin(now)
+  }
+
+  claim every night in nights.nights_of(db, season_id, season) {
+    if night.holder is none and night.date >= season.next_to_begin(now) {
+      result.get(night.date) == night.credit
+    }
+  }
+
   earliest = season.next_to_begin(now)
   open = nights.nights_of(db, season_id, season)
     .filter(night => night.holder is none and night.date >= earliest)

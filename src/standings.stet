@@ -117,6 +117,12 @@ pub fn standings_of(db: State, user: User, season_id: Str, season: Season) -> Li
 
 // What the dealer at this position in the roster has left to cover.
 pub fn left_of(db: State, season_id: Str, season: Season, position: Size) -> Int {
+  claim if position < season.roster.size {
+    every user: User {
+      result == standings_of(db, user, season_id, season)[position].left
+    }
+  }
+
   :closed(settled) = season.stage else return 0
   dealer_id = season.roster[position].dealer_id
   held = nights.nights_of(db, season_id, season).filter(night => night.holder?.id == dealer_id)
