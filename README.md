@@ -1,6 +1,6 @@
 # Hotline Nights Owed
 
-Tractor dealers share a harvest hotline's night duty. Each spreads the same number of points, in secret, over the nights that they'd least like to work. When the coordinator closes scoring, each night's credit becomes a base plus all of its points, and the dealers owe the total in proportion to the machines that they've sold. They then claim nights, first come first served, until they've covered what they owe.
+Tractor dealers share a harvest hotline's night duty. Each spreads the same number of points, in secret, over the nights that they'd least like to work. When the coordinator closes scoring, each night's credit becomes a base plus all of its points, and the dealers owe the total in proportion to the machines that they've sold. The coordinator may have the nights dealt in turns, from each dealer's secret wish list. Dealers then claim open nights, first come first served, until they've covered what they owe.
 
 A dealer can also give a night back or ask for cover, and a coordinator can fill the gaps. Dealers get email when something needs them, and the nights download as a spreadsheet or a calendar file. NOTES.md has the rules, and any open questions.
 
@@ -19,10 +19,19 @@ Open http://127.0.0.1:8081 and sign in as that coordinator. Invite dealers under
 - The obligations add up exactly to the credit of all the nights, and each is less than one credit from the dealer's exact share. A leftover credit goes to whoever was rounded down the most, or to the earlier of two in the season's list.
 - Once scoring has closed, a season's credits, obligations and sales never change, and it's never reopened or deleted.
 - A claimed night never passes straight to another dealer unless its holder has asked for cover, and nobody else can ask for them. Only its holder or a coordinator can free it, and it's then open to anyone.
-- Only a closed season's dealers hold its nights, and only a coordinator puts one in someone else's name. A dealer can't change a night that has begun, or give one back inside the notice.
+- Only a closed season's dealers hold its nights, and only a coordinator or the deal puts one in someone else's name. A dealer can't change a night that has begun, or give one back inside the notice.
 - A dealer whose share is covered can't claim an open night that's 7 or more days away.
+- A deal is only set at the close, for a noon that's to come and isn't after the first night's date. Only a coordinator can put it off or hold it early, and only before its time. A season is dealt at most once, and until then only a coordinator can fill an open night.
+- In its season, the deal only gives a dealer nights from their own list that are open and haven't begun.
+- Only a dealer sets their own wish list, and only before the deal. It has only the season's nights, and none twice.
 - Only a dealer sets their own scores, only while scoring is open, and they spend exactly the season's points. A deleted season's scores go with it.
 - Only a coordinator changes a season, and its nights, points and base credit are fixed once scoring opens.
+
+**That the deal follows its rules.**
+- Each turn goes to the dealer with the largest fraction left, of those whom a night fits, with ties settled as NOTES.md says. They get the first night on their list that fits. The turns come to an end, and only when no night fits anyone.
+- Each turn leaves its dealer nearer to zero, which is checked again as the deal is saved. No night is dealt twice.
+- The turns start from the saved credits, obligations and lists, and from what the standings show as left. A dealer who is disabled or has no list gets none.
+- Each turn is saved in its dealer's name, and no other night changes, in any season. That the deal runs at noon, and what the activity list and the mail say of it, are only tested.
 
 **That an account in use keeps its address.** The library's call that sets someone's address is only made for an account whose invitation hasn't been accepted. Its calls that set someone's password, or let people change their own address, are never made. That a correction ends the old link and mails a new one is only tested. Until a dealer has accepted, a coordinator could send the link to an address of their own, and so sign in as them.
 
@@ -30,25 +39,32 @@ Open http://127.0.0.1:8081 and sign in as that coordinator. Invite dealers under
 - Apart from the store's rules, only four calls can open a ballot: a dealer's own sheet, handing in, a night's breakdown and closing. No reply or refusal of theirs changes when a hidden ballot does. An accepted close shows the season's ballots, as it's meant to.
 - The same goes for the calendar, the standings, a season's overview, the activity list and each card on the first screen. Other routes can't open a ballot, but they could compare a sealed one with a guess. That they don't is only tested.
 
+**That wish lists stay hidden,** from everyone but their dealer, before the deal and after it.
+- Apart from the store's rules, only a dealer's own list, handing one in, and the deal can open a list. No reply or refusal to the first two, or to dealing at once, changes when another dealer's list does.
+- The same goes for the other replies that are named above for scores, and the rest are only tested in the same way.
+- The nights that are dealt do depend on the lists, so they hint at them.
+
 **That a valid request is accepted, and saved as it was sent.**
-- A claim is accepted exactly when it's from one of the season's dealers, scoring has closed, and the night is in the season, hasn't begun, and is open or offered by another dealer, unless they've already changed that night 100 times. For an open night that's 7 or more days away, the standings also have to show that they still owe, even if they're a coordinator. It's saved in the claimer's name, and no other night changes.
+- A claim is accepted exactly when it's from one of the season's dealers, scoring has closed, and the night is in the season, hasn't begun, and is open or offered by another dealer, unless they've already changed that night 100 times. For an open night that's 7 or more days away, the standings also have to show that they still owe, even if they're a coordinator. If the season has a deal that isn't done, the night has to be an offered one, and it has to be before the deal's noon. It's saved in the claimer's name, and no other night changes.
 - Giving a night back and asking for cover have such claims too, with the 7 days of notice and the same limit. Assigning and freeing change just the night that was named, but when those are accepted is only tested.
 - Disabling a dealer frees each of their nights that hasn't begun, in every season, and changes no other. When that's accepted is only tested.
 - Scores are accepted exactly when they're from one of the season's dealers, scoring is open, their form is up to date, and they spend the points on the season's nights. They're saved as that dealer's, and none of the app's other rows change.
-- A close is accepted exactly when scoring is open and it's sent with the current sales. That those are the ones on the coordinator's screen is only tested.
+- A close is accepted exactly when scoring is open and it's sent with the current sales, and any deal's day is within its limits. That those sales are the ones on the coordinator's screen is only tested.
+- A wish list is accepted exactly when it's from one of the season's dealers, the deal is still to come, their form is up to date, and it has only the season's nights, each once. It's saved as that dealer's, in their order, and none of the app's other rows change.
+- Before a deal's noon, and until it's done, putting it off is accepted exactly when the day is later and within its limits. Dealing at once is accepted exactly when every dealer who isn't disabled has handed in a list.
 - A season's dealers are saved in order of name, which is what settles a tie. Selling more never means owing less.
 
 **That the figures which people are sent are the saved ones.**
 - A season's overview, calendar and standings open to coordinators, to its own dealers once scoring has opened, and to nobody else. Nor can anyone else get its breakdowns or its activity list. That they can't get its card or its downloads is only tested.
-- A dealer's sheet has their own scores. A night's breakdown has each dealer who put points on it, with their own points.
+- A dealer's sheet has their own scores, and their wish list is the one that they handed in. The standings say who has handed one in. A night's breakdown has each dealer who put points on it, with their own points.
 - The calendar has each night once, with its saved credit and holder.
 - What a dealer has left is their saved obligation, less the credit of the nights that they hold. All that's left adds up to the credit of the nights that nobody holds, counting any that are over. A season's card gives a dealer the same figures.
 
 **Where the proofs stop.**
 - They take Stet's store and its other libraries at their word. That includes who signed in, that a coordinator's calls refuse anyone else, and when a form is out of date.
 - They're about calls that return, and don't rule out a panic. That saves nothing, and gets a 500.
-- They end at what a query returns, and say nothing of the page, of mail, or of how long a reply takes. Whoever can read the server's disk can read the scores.
-- They take it as given which night is tonight, whether it has begun, and that a coordinator outranks a dealer.
+- They end at what a query returns, and say nothing of the page, of mail, or of how long a reply takes. Whoever can read the server's disk can read the scores and the wish lists.
+- They take it as given which night is tonight, whether it has begun, when noon is, and that a coordinator outranks a dealer.
 - A request that's proved to be accepted still has to pass the rules that are only checked at run time.
 - They're about this build's changes. Of the rows that another build saved, the one rule that a start checks is that only a closed season's dealers hold its nights.
 
@@ -58,21 +74,21 @@ Open http://127.0.0.1:8081 and sign in as that coordinator. Invite dealers under
 - The activity list is only added to, and a dealer adds at most 100 lines to it for one night.
 
 ## What's only tested
-- That no route at all gives scores away. src/privacy.tests plays scenes with two different ballots, and compares all that the others are sent: during scoring, with a dealer who was made a coordinator, after a dealer was taken off, and from another season. One more scene does the same for the mail.
-- That a night begins at 6 pm and is over at 6 the next morning, in the season's zone.
+- That no route at all gives scores away. src/privacy.tests plays scenes with two different ballots, and compares all that the others are sent: during scoring, with a dealer who was made a coordinator, after a dealer was taken off, and from another season. One more scene does the same for the mail. Three more do it with two wish lists: before the deal, after it, and for the mail before it.
+- That a night begins at 6 pm and is over at 6 the next morning, and that a deal is at noon, in the season's zone.
 - That the sales are saved as they were typed, and that a valid season can be set up and opened.
 - Everything on the page, what the activity list says, the mail, the downloads and the accounts.
-- Whole seasons against a plain model, in src/routes.tests.
+- Whole seasons against a plain model, with a deal and without, in src/routes.tests.
 - Which requests for cover are mailed.
 - That mail is still true when it's sent, through outages of the relay.
-- Races, lost replies, crashes and restarts, in a simulation. test/largest_season.py also runs 366 nights and 30 dealers through the built server.
+- Races, lost replies, crashes and restarts, in a simulation. test/largest_season.py also runs 366 nights and 30 dealers through the built server, by claims and by a deal.
 
 `stet test` lists three things as "Not tested". Two are a dealer's tries at opening and closing scoring, which a scene in src/access.tests makes instead. The third is that the test of hidden email addresses doesn't try every combination of two queries' inputs.
 
 ## Finding your way
-- src/ is the server. Start with season.stet for the data, state.stet and rules.stet for what every change has to keep, access.stet for who may see what, and settlement.stet for the arithmetic. privacy.stet has the proofs that scores stay hidden.
+- src/ is the server. Start with season.stet for the data, state.stet and rules.stet for what every change has to keep, access.stet for who may see what, settlement.stet for the arithmetic, and turns.stet for the deal's. privacy.stet has the proofs that scores and wish lists stay hidden.
 - site/src/ is the page, which starts in app.stet. share/ has what both sides use.
-- The page uses Stet's look, data tables, dialogs, menus, toasts and combobox. It leaves widgets/tabs, because a season's tabs are links to screens with their own addresses. It leaves the data table's grid for the sales, because those are saved together as one form, which asks before overwriting another coordinator's edit.
+- The page uses Stet's look, data tables, sortable lists, dialogs, menus, toasts and combobox. It leaves widgets/tabs, because a season's tabs are links to screens with their own addresses. It leaves the data table's grid for the sales, because those are saved together as one form, which asks before overwriting another coordinator's edit.
 
 ## Putting it online
 Stet's pages are experimental.

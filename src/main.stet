@@ -40,6 +40,7 @@ claim never uses closing.ballots_of except [closing.close]
 // A wish list is only opened for its own dealer, and by the deal.
 claim never uses access.own_wish_list except [wishes.hand_in, wishes.mine]
 claim never uses dealing.wishes_of except [dealing.hold_deal]
+claim never uses dealing.hold_deal except [dealing.deal_at_noon, dealing.deal_now]
 
 // Only an invitee's address can be changed, and nothing makes someone an invitee again.
 claim never uses members.set_name except [people.set_address]
