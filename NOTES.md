@@ -1,7 +1,7 @@
 # Notes
 
 ## Open questions
-1. **Is it all right that the turns hint at the lists?** No list is shown to anyone else. But a dealt night was on its dealer's list, and the activity list gives the turns in order, so others can work out some of what a dealer ranked higher or left off. The page tells dealers so before they hand a list in.
+1. **Is it all right that a reminder's copy leaves out the dealer's list?** The ticket asks for a copy, so that the coordinator knows what was said. But nobody but its dealer may see a wish list, and that rule was kept. So the copy has the deal's time, what's left and whether a list is in, but not its nights, its total or whether it's empty. A full copy would mean giving up that rule, and the page's promise of it to dealers.
 
 ## Rules that always hold
 - Nobody sees another dealer's scores until scoring is closed, not even a coordinator.
@@ -19,13 +19,15 @@
 - The deal only gives a dealer open nights from their own list, each leaving them nearer to zero, and changes no other night.
 - A season is dealt at most once, and until then no dealer can claim an open night in it.
 - Nobody but its dealer can see or change a wish list, not even a coordinator, and not after the deal.
+- Only a coordinator can send a reminder, and nobody is reminded twice within an hour for one season.
+- A reminder changes no list, no night and no figure.
 - Only a coordinator can create or change a season.
 - Nobody can change the address of an account whose invitation has been accepted.
 
 ## Who may do what
 - **A visitor** can sign in, or reset a password. Accounts are by invitation, and there's one for each dealership.
 - **A dealer** sees the seasons that they're in, from when scoring opens. They score, hand in a wish list, claim nights, give them back and ask for cover. They see each other's sales within a season, and who has handed in scores or a list.
-- **A coordinator** sees every season. They invite and disable people, correct an invitee's address, set seasons up, open and close scoring, set a deal, put it off or hold it early, assign nights that are open or offered, and free claimed ones.
+- **A coordinator** sees every season. They invite and disable people, correct an invitee's address, set seasons up, open and close scoring, set a deal, put it off or hold it early, remind dealers of it, assign nights that are open or offered, and free claimed ones.
 - **A dealer may also be a coordinator.** They can then set their own sales and assign or free any night, but still can't see scores early, or anyone else's wish list. Their ordinary claims have every dealer's limits.
 
 ## Other rules
@@ -45,7 +47,7 @@
 - Disabling a dealer frees their nights that haven't begun, in every season, and each is listed as freed by that coordinator. If there are any, the page first asks, saying how many, and it's refused if they've gained more since. Nights that have begun stay theirs, and so does their obligation.
 - A disabled dealer can only be assigned nights that are over, and gets no mail, even about the nights that were freed. Enabling gives nothing back. Anyone who was disabled by an earlier release keeps their nights until a coordinator frees them.
 - Every change to who holds a night is listed for everyone in the season to see. Assigning and freeing are listed as that, even on a coordinator's own night, though lines from earlier releases read as they did. So that nobody can flood that list, a dealer can change one night at most 100 times. A coordinator can still assign or free it.
-- Dealers get an email when scoring opens to them, when it closes, when a deal is put off or done, when a coordinator gives them a night, and when one of theirs is freed or taken over.
+- Dealers get an email when scoring opens to them, when it closes, when a deal is put off or done, when a coordinator reminds them of it or gives them a night, and when one of theirs is freed or taken over.
 - A new request for cover mails the other dealers, unless less than an hour has passed since that dealer's last mailed request for that night. Repeating a request that already stands mails nobody.
 - Mail that has been held up is dropped if it's no longer true. A call for cover still goes if the request was only taken back, since another in that hour isn't mailed.
 - No account is given a name that another one has, whatever its capitals, extra spaces or invisible characters. An invitation can't be withdrawn while its dealer is in a season.
@@ -61,5 +63,12 @@
 - A night fits a dealer if it's on their list, is open, hasn't begun, and its credit is less than twice what they have left at that turn. Nights that they already hold count toward that.
 - Each turn goes to the dealer with the largest fraction of their obligation left, compared exactly, among those whom some night fits. A tie goes to the larger obligation, then to the earlier in the season's list of dealers. They get the first night on their list that fits. Dealers who are disabled at the time, and those with no list, get no turns. It ends when no night fits anyone.
 - The deal runs by itself, and is saved whole or not at all. If the server is down at noon, it runs when the server is back. From noon until it has run, every claim is refused, even to take over for someone who asked for cover.
-- A dealt night is like a claimed one, and open nights then go to whoever claims first. The activity list has a line for each turn, as no person's doing even after an early deal, and those lines count toward nobody's 100 changes.
+- A dealt night is like a claimed one, and open nights then go to whoever claims first. The activity list has a line for each turn, as no person's doing even after an early deal, and those lines count toward nobody's 100 changes. They're in order, though that hints at the lists, and the page tells dealers so before they hand one in.
 - The close's mail gives the deal's time and asks for a list. Putting it off mails the new time, and held-up mail with a time that no longer stands is dropped. After the deal, each dealer gets one mail with the nights that they were dealt, if any, and what that left them. It tells of that moment, so it goes however late.
+
+## Reminders
+- From the close until the deal's noon, or an early deal, a coordinator can remind any of the season's dealers who isn't disabled, even one whose list is in or who hasn't accepted their invitation. Reminders aren't in the activity list.
+- The mail gives the deal's time, what the dealer has left to cover, and their list: each night with its credit, in their order, and then the total. As on the page, that includes nights that someone holds. If the list is empty, or none is in, it says so instead. All of that is as of when the button was pressed.
+- The coordinator who pressed it gets a copy, unless they reminded themselves. If a list is in, the copy says only that in its place.
+- A reminder is refused if less than an hour has passed since that dealer's last one for that season, whoever sent it, and even if that one was held up or dropped. A refusal mails nobody, and doesn't start the hour again.
+- A held-up reminder or copy is dropped once its time for the deal no longer stands, or if the person that it's addressed to has been disabled. So a copy doesn't show that the reminder arrived.
