@@ -8,6 +8,7 @@ import ./dealing { all_wish_alike, wishing_scene }
 import ./main { play }
 import ./people { id_of, invited }
 import ./privacy { try_a_night, try_coordinating, try_dealing }
+import ./reminders { reminding_call }
 import ./sales { set_sales }
 import ./scoring { score }
 import ./season { SeasonName }
@@ -96,6 +97,7 @@ const only_for_coordinators: List<Text> = [
   "/_calls/closing/*",
   "/_calls/dealing/*",
   "/_calls/people/*",
+  "/_calls/reminders/*",
   "/_calls/sales/*",
   "/_calls/seasons/* except /_calls/seasons/one",
 ]
@@ -126,6 +128,7 @@ fn set_up_users(name: Str) -> Customer {
   admin.send(Server.assigning.assign(dealt_id, march(20), id_of(admin, name)))
   wish(user, dealt_id, [19, 18])
   _ = user.send(Server.wishes.mine(dealt_id))
+  admin.send(reminding_call(admin, dealt_id, name))
   admin.send(Server.dealing.put_off(dealt_id, march(11)))
   Customer {
     people: [user],

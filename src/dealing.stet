@@ -102,7 +102,7 @@ export mutation deal_now(staff: Staff, edit db: State, edit tx: Tx, season_id: T
   hold_deal(edit db, edit tx, season_id, deal)
 }
 
-fn coming_deal(db: State, season_id: Str, now: Moment) -> Deal {
+pub fn coming_deal(db: State, season_id: Str, now: Moment) -> Deal {
   deal = db.deals.get(season_id) else fail calls.invalid("This season has no deal.")
   if deal.is_done { fail calls.invalid("The nights have already been dealt.") }
   if now >= deal.at { fail calls.invalid("The nights are being dealt.") }
@@ -229,7 +229,8 @@ fn hands_of(db: State, accounts: Members, season_id: Str, season: Season) -> Lis
   })
 }
 
-fn wishes_of(db: State, season_id: Str, dealer_id: Str) -> List<Date> {
+// main.stet lists all that may call this.
+pub fn wishes_of(db: State, season_id: Str, dealer_id: Str) -> List<Date> {
   sealed = db.wish_lists.get((season_id, dealer_id)) else return []
   sealed.read(private_rows.read_as(dealer_id))?.nights else []
 }

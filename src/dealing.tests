@@ -25,7 +25,7 @@ pub fn wishing_scene(day: Int = 5, zone: Str = "UTC") -> Scene {
 }
 
 // Returns each mail that someone has been sent as one line, without its link.
-fn mail(name: Str, since: Checkpoint) -> List<Text> {
+pub fn mail(name: Str, since: Checkpoint) -> List<Text> {
   wait(5s)
   since.outgoing_calls("MAIL {address_of(name)}").map(sent => {
     sent.body.lines()

@@ -19,6 +19,7 @@ import ./dealing
 import ./nights
 import ./people
 import ./privacy
+import ./reminders
 import ./routes
 import ./scoring
 import ./state { database }
@@ -37,9 +38,10 @@ claim never uses private_rows.read_as except [
 claim never uses access.ballot except [nights.contributions, scoring.hand_in, scoring.mine]
 claim never uses closing.ballots_of except [closing.close]
 
-// A wish list is only opened for its own dealer, and by the deal.
+// A wish list is only opened for its own dealer, on the page or in a reminder, and by the deal.
 claim never uses access.own_wish_list except [wishes.hand_in, wishes.mine]
-claim never uses dealing.wishes_of except [dealing.hold_deal]
+claim never uses dealing.wishes_of except [dealing.hold_deal, reminders.listed_by]
+claim never uses reminders.listed_by except [reminders.remind]
 claim never uses dealing.hold_deal except [dealing.deal_at_noon, dealing.deal_now]
 
 // Only an invitee's address can be changed, and nothing makes someone an invitee again.

@@ -101,6 +101,55 @@ pub fn deal_is_put_off(
   queue(edit tx, Notice { dealer_id, season_id, subject, text, premise: :deal_is_ahead(deal.day) })
 }
 
+// All that a reminder says, apart from what's on the dealer's list.
+pub data Reminder {
+  dealer_id: Text,
+  season_id: Text,
+  season: Season,
+  deal: Deal,
+  left: Int,
+  has_list: Bool,
+}
+
+pub data Listed { night: Date, credit: Int }
+
+// This tells of when the button was pressed, so only the deal's time has to still stand.
+pub fn remind(edit tx: Tx, reminder: Reminder, listed: [Listed]) {
+  queue(edit tx, Notice {
+    dealer_id: reminder.dealer_id,
+    season_id: reminder.season_id,
+    subject: "Reminder: your wish list for {reminder.season.name}",
+    text: reminder.wording(list_in_words(listed)),
+    premise: :deal_is_ahead(reminder.deal.day),
+  })
+}
+
+// `list` is what to say of the dealer's list, if one is in.
+fn Reminder.wording(self, list: Str) -> Text {
+  balance: Text = if @left > 0 {
+    "You have {credits(@left)} left to cover."
+  } else if @left == 0 {
+    "Your share is exactly covered."
+  } else {
+    "Your share is covered, with {credits(-@left)} extra."
+  }
+
+  news = if @has_list { list } else { "You haven't handed in a list." }
+  "The nights will be dealt at {time_of(@deal, @season)}. {balance}\n\n{news}\n\n"
+    + "You can hand in or replace your list until the deal. "
+    + "The page has any changes since this reminder."
+}
+
+fn list_in_words(listed: [Listed]) -> Text {
+  if listed.is_empty() { return "Your list is empty." }
+  var text = "Your list so far:\n"
+  for i, wish in listed {
+    text.add("{i + 1}. {day(wish.night)}: {credits(wish.credit)}\n")
+  }
+
+  "{text}Total: {credits(listed.sum(wish => wish.credit))}"
+}
+
 // This tells of the moment of the deal, so it stays true whatever has become of the nights since.
 pub fn deal_is_done(
   edit tx: Tx,

@@ -9,6 +9,7 @@ import ./closing { closing_call }
 import ./dealing { wishing_scene }
 import ./main { play }
 import ./people { id_of }
+import ./reminders { reminding_call }
 import ./sales { set_sales }
 import ./scoring { score, scoring_call }
 import ./season { Score }
@@ -69,6 +70,7 @@ pub fn try_dealing(cora: TestClient, dealer: TestClient, name: Str) {
     cora.send(Server.dealing.put_off(id, march(11)))
     wish(dealer, id, [19, 18])
     if is_held {
+      cora.send(reminding_call(cora, id, name))
       cora.send(Server.dealing.deal_now(id))
       dealer.send(claim_of(id, 22))
     }
@@ -86,6 +88,7 @@ test "while scoring is open, nobody else can tell where a dealer's points are" {
     closed_id = another_season(cora, [("bo", 5), ("cy", 5)])
     cora.send(closing_call(cora, closed_id, march(1)))
     cora.send(Server.dealing.put_off(closed_id, march(18)))
+    cora.send(reminding_call(cora, closed_id, "bo"))
     for dealer in [copy bo, copy cy] { wish(dealer, closed_id, []) }
     cora.send(Server.dealing.deal_now(closed_id))
     try_a_night(bo, closed_id)
@@ -191,6 +194,7 @@ test "before the deal, nobody else can tell a dealer's list from an empty one" {
     // Cy has no list, so the deal can't be held early. That one is meant to tell.
     wish(bo, id, [20, 18])
     _ = cora.post_call(Server.dealing.deal_now(id))
+    cora.send(reminding_call(cora, id, "ann"))
     cora.send(Server.dealing.put_off(id, march(6)))
     try_coordinating(cora, id)
     for outsider in outsiders { try_a_night(outsider, id) }

@@ -13,6 +13,7 @@ import ./home
 import ./nights
 import ./notices
 import ./people
+import ./reminders
 import ./reset
 import ./sales
 import ./scoring
@@ -39,6 +40,7 @@ pub fn add(edit router: backend.Router) {
   home.add_routes(edit router)
   nights.add_routes(edit router)
   people.add_routes(edit router)
+  reminders.add_routes(edit router)
   reset.add_routes(edit router)
   sales.add_routes(edit router)
   scoring.add_routes(edit router)

@@ -312,6 +312,20 @@ pub fn claims_wait_for_deal(before: State, after: State) -> Bool {
   })
 }
 
+// A reminder's time is never removed, since that would let another through within the hour.
+pub fn reminders_are_spaced(
+  before: State,
+  after: State,
+  now: Moment,
+  is_coordinator: Bool,
+) -> Bool {
+  after.reminders.all_changes(before.reminders, (_, old_time, new_time) => {
+    if not is_coordinator or new_time != now { return false }
+    last = old_time else return true
+    now - last >= 1h
+  })
+}
+
 // ## History
 
 pub fn history_is_bounded(before: State, after: State) -> Bool {

@@ -31,6 +31,9 @@ pub type State {
   // By season and dealer. As with a ballot, anyone can tell that a list is there.
   pub wish_lists: store.Table<(Text, Text), Private<WishList>> = store.Table(),
 
+  // By season and dealer: when they were last reminded of the deal.
+  pub reminders: store.Table<(Text, Text), Moment> = store.Table(),
+
   // By season and night, so a night can't have two holders. An open night has no row.
   pub duties: store.Table<(Text, Date), Duty> = store.Table(),
 
@@ -89,6 +92,7 @@ pub State is saved_state.Stored {
       ballots: _,
       deals: _,
       wish_lists: _,
+      reminders: _,
       duties: _,
       cover_mails: _,
       history: events,
@@ -230,6 +234,12 @@ pub State is saved_state.Stored {
       rules.claims_wait_for_deal(before, after) or is_coordinator,
     )
     proved require kept_waiting
+
+    kept_reminders = tx.keeps_rule(
+      "only a coordinator reminds a dealer, and not twice within an hour for one season",
+      rules.reminders_are_spaced(before, after, tx.now, is_coordinator),
+    )
+    proved require kept_reminders
 
     tx.guard_rule(
       "a disabled dealer is only given nights that are over",

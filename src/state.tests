@@ -395,6 +395,21 @@ test "no dealer can claim an open night until the deal is done" {
   expect is_allowed(done, "ann", db => give(edit db, 20, "ann"))
 }
 
+fn remind(edit db: State, at: Moment) { db.reminders.put(("wheat", "ann"), at) }
+
+test "only a coordinator reminds a dealer, and not twice within an hour for one season" {
+  noon = march(1).start_of_day() + 12h
+  var before = with_deal()
+  expect is_allowed(before, "cora", db => remind(edit db, noon))
+  expect not is_allowed(before, each("", "ann", "bo"), db => remind(edit db, noon))
+  expect not is_allowed(before, "cora", db => remind(edit db, noon - 1h))
+
+  (last, is_due) = each((noon - 1h, true), (noon - 1h + 1ms, false), (noon + 2h, false))
+  remind(edit before, last)
+  expect is_allowed(before, "cora", db => remind(edit db, noon)) == is_due
+  expect not is_allowed(before, "cora", db => db.reminders.remove(("wheat", "ann")))
+}
+
 test "the history is only added to" {
   var before = with_anns_night()
   event = Event {
