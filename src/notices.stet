@@ -13,7 +13,8 @@ import ./season { Deal, Season }
 import ./state { database, State }
 import ./turns
 
-// The address is looked up at each try, so a dealer who has been disabled gets no more mail.
+// The address is looked up at each try, so a dealer who has been disabled gets no more mail. In a
+// reminder's copy, `dealer_id` is the coordinator who gets it.
 data Notice {
   dealer_id: Text,
   season_id: Text,
@@ -120,6 +121,18 @@ pub fn remind(edit tx: Tx, reminder: Reminder, listed: [Listed]) {
     season_id: reminder.season_id,
     subject: "Reminder: your wish list for {reminder.season.name}",
     text: reminder.wording(list_in_words(listed)),
+    premise: :deal_is_ahead(reminder.deal.day),
+  })
+}
+
+// Nobody but its dealer may see a list, or even tell that it's empty, so this isn't given one.
+pub fn copy_reminder(edit tx: Tx, coordinator_id: Str, name: Str, reminder: Reminder) {
+  withheld = "[A list is in. Only its dealer may see it, so this copy leaves that part out.]"
+  queue(edit tx, Notice {
+    dealer_id: coordinator_id,
+    season_id: reminder.season_id,
+    subject: "Copy of reminder to {name} for {reminder.season.name}",
+    text: reminder.wording(withheld),
     premise: :deal_is_ahead(reminder.deal.day),
   })
 }

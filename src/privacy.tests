@@ -238,3 +238,28 @@ test "nobody's mail before the deal depends on another's list" {
     ]
   })
 }
+
+test "a reminder's copy is the same whatever is on the dealer's list, even nothing" {
+  play(() => {
+    Scene { cora, ann, bo, id, .. } = wishing_scene()
+    cora.send(Server.people.set_role(id_of(cora, "bo"), :coordinator))
+    days: List<Int> = each([20, 22, 18], [19], [])
+    wish(ann, id, days)
+    (sender, name) = each((copy cora, "admin"), (copy bo, "bo"))
+    since = checkpoint()
+    sender.send(reminding_call(cora, id, "ann"))
+    wait(5s)
+    expect since.outgoing_calls("MAIL").size == 2
+    expect since.outgoing_calls("MAIL {address_of(name)}")[0].body.lines() == [
+      "Copy of reminder to ann for Wheat",
+      "",
+      "The nights will be dealt at noon on Fri, Mar 5 (UTC). You have 124 credits left to cover.",
+      "",
+      "[A list is in. Only its dealer may see it, so this copy leaves that part out.]",
+      "",
+      "You can hand in or replace your list until the deal. The page has any changes since this reminder.",
+      "",
+      "https://app.example/seasons/{id}",
+    ]
+  })
+}

@@ -45,6 +45,7 @@ export mutation remind(
   }
 
   notices.remind(edit tx, reminder, listed_by(db, season_id, season, dealer_id))
+  if staff.id != dealer_id { notices.copy_reminder(edit tx, staff.id, name, reminder) }
 }
 
 // The nights on a dealer's list, in their order. Only that dealer may be shown these.

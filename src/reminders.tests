@@ -1,4 +1,4 @@
-import calls { ExportCall }
+import calls { Edit, ExportCall }
 import tasks
 import server/scenarios { TestClient, checkpoint, kill, set_peer, start, wait }
 import ./account { joined }
@@ -24,6 +24,7 @@ fn send_reminder(cora: TestClient, season_id: Str, name: Str) {
 }
 
 const subject = "Reminder: your wish list for Wheat"
+const copy_subject = "Copy of reminder to cy for Wheat"
 const no_list = "You haven't handed in a list."
 
 fn wording(balance: Str, list: Str, day: Str = "Fri, Mar 5 (UTC)") -> Text {
@@ -44,6 +45,8 @@ test "a reminder tells its dealer when the deal is, what they have left, and tha
     (since, figures) = (checkpoint(), cora.send(Server.standings.list(id)))
     send_reminder(cora, id, "cy")
     expect mail("cy", since) == [reminder_mail(52, no_list)]
+    expect mail("admin", since)
+      == ["{copy_subject} | {wording("You have 52 credits left to cover.", no_list)}"]
     for name in ["ann", "bo"] { expect mail(name, since) == [] }
     expect cora.send(Server.history.list(id, "")).lines.is_empty()
     expect cora.send(Server.standings.list(id)) == figures
@@ -96,6 +99,18 @@ test "a dealer whose share is covered is told so, and a night that's held stays 
   })
 }
 
+test "a line break in a dealer's name doesn't cost the coordinator their copy" {
+  play(() => {
+    Scene { cora, id, .. } = wishing_scene()
+    _ = cora.send(
+      Server.people.rename(id_of(cora, "cy"), Edit.of("cy", "cy\r\nBcc: bo@example.com"))
+    )
+    since = checkpoint()
+    send_reminder(cora, id, "cy")
+    expect ["admin", "bo", "cy"].map(name => mail(name, since).size) == [1, 0, 1]
+  })
+}
+
 // ## When it's refused
 
 test "a dealer is reminded at most once an hour, whoever asks, and through a restart" {
@@ -119,6 +134,8 @@ test "a dealer is reminded at most once an hour, whoever asks, and through a res
     wait_until(1, "11:00")
     cora.send(to_cy)
     expect subjects("cy", since) == [subject, subject] and subjects("bo", since) == [subject]
+    expect subjects("admin", since) == [copy_subject, copy_subject]
+    expect subjects("ann", since) == ["Copy of reminder to bo for Wheat"]
   })
 }
 
@@ -173,7 +190,7 @@ test "reminders work until noon in the season's zone, or an early deal" {
 
 // ## Held-up mail, races and crashes
 
-test "a held-up reminder is dropped once the deal has been put off" {
+test "a held-up reminder and its copy are dropped once the deal has been put off" {
   play(() => {
     Scene { cora, id, .. } = wishing_scene()
     since = checkpoint()
@@ -183,10 +200,11 @@ test "a held-up reminder is dropped once the deal has been put off" {
     set_peer("smtp", :ok)
     wait(1h)
     expect subjects("cy", since) == ["The deal for Wheat has been put off"]
+    expect subjects("admin", since) == []
   })
 }
 
-test "a held-up reminder is dropped once the nights have been dealt" {
+test "a held-up reminder and its copy are dropped once the nights have been dealt" {
   play(() => {
     scene = wishing_scene(1)
     Scene { cora, id, .. } = scene
@@ -198,6 +216,7 @@ test "a held-up reminder is dropped once the nights have been dealt" {
     set_peer("smtp", :ok)
     wait(1h)
     expect subjects("cy", since) == ["The nights for Wheat have been dealt"]
+    expect subjects("admin", since) == []
   })
 }
 
@@ -226,6 +245,8 @@ test "of two coordinators who remind a dealer at the same time, only one does" {
     statuses = simulate(only: [], () => tasks.map_index(2, i => racers[i].send().status()))
     expect statuses.sorted() == [200, 400]
     expect subjects("cy", since) == [subject]
+    expect ["admin", "ann"].map(name => subjects(name, since).size)
+      == if statuses[0] == 200 { [1, 0] } else { [0, 1] }
   })
 }
 
@@ -237,6 +258,7 @@ test "through a crash or a disk fault, a reminder is mailed exactly if its hour 
     simulate(() => _ = cora.new_call(to_cy).send())
     wait(30m)
     was_mailed = not subjects("cy", since).is_empty()
+    expect subjects("admin", since).is_empty() == not was_mailed
     expect cora.post_call(to_cy).status() == if was_mailed { 400 } else { 200 }
   })
 }
