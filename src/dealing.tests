@@ -504,7 +504,8 @@ test "a coordinator sees whose list is in, puts the deal off, and holds it early
     wish(ann, id, favorites)
     tab = cora.open_tab("/seasons/{id}")
     tab.click("Deal")
-    expect tab.texts(css(".turnout li")) == ["ann Handed in", "bo No list", "cy No list"]
+    expect tab.texts(css(".turnout li"))
+      == ["ann Handed in Remind", "bo No list Remind", "cy No list Remind"]
     expect tab.is_disabled("Deal now")
     expect tab.is_visible("To deal early, you need a list from bo and cy.")
 

@@ -1,5 +1,6 @@
 import calls { Edit, ExportCall }
 import tasks
+import test_tabs { css }
 import server/scenarios { TestClient, checkpoint, kill, set_peer, start, wait }
 import ./account { joined }
 import ./closing { closing_call }
@@ -260,5 +261,32 @@ test "through a crash or a disk fault, a reminder is mailed exactly if its hour 
     was_mailed = not subjects("cy", since).is_empty()
     expect subjects("admin", since).is_empty() == not was_mailed
     expect cora.post_call(to_cy).status() == if was_mailed { 400 } else { 200 }
+  })
+}
+
+// ## The page
+
+test "a coordinator reminds a dealer from the Deal tab, and is told if it's too soon"
+    with test_tabs {
+  play(() => {
+    Scene { cora, id, .. } = wishing_scene()
+    (tab, since) = (cora.open_tab("/seasons/{id}/deal"), checkpoint())
+    tab.click("Remind cy")
+    expect tab.is_visible("A reminder is on its way to cy.")
+    expect ["ann", "bo", "cy", "admin"].map(name => subjects(name, since).size) == [0, 0, 1, 1]
+    tab.click("Remind cy")
+    expect tab.is_visible("cy was reminded less than an hour ago.")
+    expect subjects("cy", since) == [subject]
+  })
+}
+
+test "only a coordinator has Remind buttons, and only until the deal" with test_tabs {
+  play(() => {
+    Scene { cora, bo, id, .. } = wishing_scene()
+    wait_until(5, "11:59:50")
+    tabs = [cora, bo].map(viewer => viewer.open_tab("/seasons/{id}/deal"))
+    expect tabs.map(tab => tab.count(css(".turnout button"))) == [3, 0]
+    wait_until(5, "12:00:05")
+    expect tabs[0].texts(css(".turnout li")) == ["ann No list", "bo No list", "cy No list"]
   })
 }

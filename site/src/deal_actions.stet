@@ -5,6 +5,7 @@ import widgets/dialog
 import widgets/toasts
 import ../../src/dealing
 import ../../src/people
+import ../../src/reminders
 import ../../src/seasons { Summary }
 import ../../src/standings { Standing }
 import ./layout { Field }
@@ -13,6 +14,15 @@ import ./words
 pub view DealActions(season: Summary, day: Date, dealers: List<Standing>) {
   <DealNow season_id={season.id} dealers={dealers}/>
   if day < season.details.terms.first_night { <PutOff season={season}/> }
+}
+
+pub view RemindButton(season_id: Text, dealer: Standing) {
+  fn remind() {
+    await Server.reminders.remind(season_id, dealer.id)
+    toasts.show("A reminder is on its way to {dealer.name}.", kind: :success)
+  }
+
+  <button class="small" aria-label="Remind {dealer.name}" on.click={await remind()}>"Remind"</button>
 }
 
 view DealNow(season_id: Text, dealers: List<Standing>) {

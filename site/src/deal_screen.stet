@@ -6,7 +6,7 @@ import ../../src/seasons
 import ../../src/standings { Standing }
 import ../../src/wishes
 import ./board { Board }
-import ./deal_actions { DealActions }
+import ./deal_actions { DealActions, RemindButton }
 import ./season_layout { SeasonLayout }
 import ./wish_list { FinalWishList, WishListForm }
 import ./words
@@ -26,6 +26,7 @@ view DealScreen(id: Text) at "/seasons/{id}/deal" in SeasonLayout {
 
   live terms = @overview.season.details.terms
   live is_coming = @overview.season.phase is :wishing
+  live may_act = @is_coming and @overview.may_manage
 
   if @overview.deal_day is none { <p class="empty">"This season has no deal."</p> }
 
@@ -55,8 +56,8 @@ view DealScreen(id: Text) at "/seasons/{id}/deal" in SeasonLayout {
   <div class="with-panel">
     <HowItWorks/>
     <aside class="stack">
-      <Turnout dealers={@dealers}/>
-      if @is_coming and @overview.may_manage {
+      <Turnout season_id={id} dealers={@dealers} may_remind={@may_act}/>
+      if @may_act {
         <DealActions season={@overview.season} day={day} dealers={@dealers}/>
       }
       if not @is_coming and @board.me()?.has_wish_list == true {
@@ -95,7 +96,7 @@ view HowItWorks() {
 }
 
 // The dealers are in the season's own order, which is the one that settles a tie.
-view Turnout(dealers: List<Standing>) {
+view Turnout(season_id: Text, dealers: List<Standing>, may_remind: Bool) {
   <div class="card stack">
     <p class="figure">
       <strong>{dealers.count(dealer => dealer.has_wish_list)}</strong>
@@ -110,6 +111,7 @@ view Turnout(dealers: List<Standing>) {
           } else {
             <span class="status warning">"No list"</span>
           }
+          if may_remind { <RemindButton season_id={season_id} dealer={dealer}/> }
         </li>
       }
     </ul>
