@@ -2,13 +2,15 @@
 // NOTES.md and shares no code with the server. This covers what lies between the proofs, such as
 // the clock and restarts.
 import calls { Seen }
-import server/scenarios { TestClient, kill, start, wait }
+import server/scenarios { Checkpoint, TestClient, checkpoint, kill, start, wait }
 import ./account { signed_in }
 import ./claiming { claim_of }
 import ./closing { closing_call }
+import ./dealing { mail }
 import ./main { play }
 import ./nights { Holder }
 import ./people { disabling_call, id_of }
+import ./reminders { reminding_call }
 import ./sales { set_sales }
 import ./scoring { score }
 import ./seasons { Scene, march, scoring_scene, wait_until }
@@ -63,6 +65,7 @@ type Step =
   | wish(Dealer, Ranks)
   | put_off(Boss, DealDay)
   | deal_now(Boss)
+  | remind(Boss, Dealer)
   | skip_to(Today, Hour)
   | be_down_until(Today, Hour)
   | restart
@@ -80,6 +83,8 @@ data Model {
   disabled: Set<Dealer> = Set(),
   deal_day: Int? = none,  // until it's done
   lists: Map<Dealer, List<Int>> = Map(),
+  reminded: Map<Dealer, Int> = Map(),  // when, in milliseconds
+  step_began: Int = 0,                 // likewise
   activity: List<Text> = [],
 }
 
@@ -101,7 +106,7 @@ fn Model.is_shut_out(self, step: Step) -> Bool {
       | :give_back(dealer, _)
       | :want_cover(dealer, _, _)
       | :wish(dealer, _) => @disabled.has(dealer)
-    :assign(:ann, _, _) | :free(:ann, _) | :put_off(:ann, _) | :deal_now(:ann) =>
+    :assign(:ann, _, _) | :free(:ann, _) | :put_off(:ann, _) | :deal_now(:ann) | :remind(:ann, _) =>
       @disabled.has(:ann)
     else => false
   }
@@ -122,6 +127,10 @@ fn Model.accepts(self, step: Step) -> Bool {
     :put_off(_, day) => @deal_day is some(planned) and planned < day <= 18
     :deal_now(_) =>
       @deal_day is not none and @dealers.all(it => @lists.has(it) or @disabled.has(it))
+    :remind(_, dealer) => @deal_day is not none
+      and @dealers.has(dealer)
+      and not @disabled.has(dealer)
+      and @step_began >= (@reminded.get(dealer) else 0) + 1h.ms()
     :disable(_) | :enable(_) | :skip_to(_, _) | :be_down_until(_, _) | :restart => true
   }
 }
@@ -148,6 +157,7 @@ fn Model.apply(edit self, step: Step) {
     :wish(dealer, ranks) => @lists[dealer] = days_by(ranks)
     :put_off(_, day) => @deal_day = day
     :deal_now(_) => return @deal()
+    :remind(_, dealer) => @reminded[dealer] = @step_began
     :skip_to(day, hour) | :be_down_until(day, hour) => {
       if (day, hour.number) <= @clock { return }
       if @deal_day is some(due) and (day, hour.number) >= (due, 12) {
@@ -260,6 +270,7 @@ fn take_step(scene: Scene, step: Step, model: Model) {
     :wish(dealer, ranks) => wish(client_of(scene, dealer), id, days_by(ranks))
     :put_off(boss, day) => client_of_boss(scene, boss).send(Server.dealing.put_off(id, march(day)))
     :deal_now(boss) => client_of_boss(scene, boss).send(Server.dealing.deal_now(id))
+    :remind(boss, dealer) => client_of_boss(scene, boss).send(reminding_call(cora, id, dealer.name))
     :be_down_until(day, hour) => {
       kill()
       take_step(scene, :skip_to(day, hour), model)
@@ -297,6 +308,25 @@ fn expect_to_match(scene: Scene, model: Model) {
     == model.activity
 }
 
+// Returns the numbers in each of someone's mails whose subject begins this way.
+fn numbers_mailed(name: Str, subject: Str, since: Checkpoint) -> List<List<Int>> {
+  mail(name, since)
+    .filter(text => text.starts_with(subject))
+    .map(text => text.replace(":", "").words().list().filter_map(word => word.to_int()))
+}
+
+fn expect_reminder(model: Model, boss: Boss, dealer: Dealer, since: Checkpoint) {
+  var heading: List<Int> = [model.deal_day else panic("there's no deal to come")]
+  if model.left(dealer) != 0 { heading.push(model.left(dealer).abs()) }
+  days = model.lists.get(dealer) else []
+  var list = days.flat_map(day => [day, model.credits[day - 18]].list())
+  if not days.is_empty() { list.push(days.sum(day => model.credits[day - 18])) }
+
+  sender = if boss is :cora { "admin" } else { "ann" }
+  expect numbers_mailed(dealer.name, "Reminder", since) == [heading + list]
+  expect numbers_mailed(sender, "Copy", since) == if sender == dealer.name { [] } else { [heading] }
+}
+
 fn play_season(starts: [Start; 3], is_cy_taken_off: Bool, deal_day: Int?, steps: [Step]) {
   play(() => {
     var scene = scoring_scene()
@@ -318,11 +348,14 @@ fn play_season(starts: [Start; 3], is_cy_taken_off: Bool, deal_day: Int?, steps:
     model.deal_day = deal_day
     expect_to_match(scene, model)
     for step in steps {
+      since = checkpoint()
+      model.step_began = since.at
       if model.is_shut_out(step) {
         expect take_step(scene, step, model) fails e and e.kind is :signed_out
       } else if model.accepts(step) {
         take_step(scene, step, model)
         if step is :enable(dealer) { sign_in_again(edit scene, dealer) }
+        if step is :remind(boss, dealer) { expect_reminder(model, boss, dealer, since) }
         model.apply(step)
       } else {
         expect take_step(scene, step, model) fails e and e.kind is :invalid | :not_found
