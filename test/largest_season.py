@@ -3,8 +3,8 @@
 
 Every dealer tries for every night of the first month, and the rest are claimed by those who still
 owe. The server is then killed and started again, and its figures are compared with ones that are
-worked out here. A second season is dealt in turns, from lists that have every night. Last, the
-dealer who owes the most is disabled.
+worked out here. A second season is dealt in turns, from lists that have every night, once
+each dealer has been reminded of theirs. Last, the dealer who owes the most is disabled.
 """
 import datetime
 import http.client
@@ -184,6 +184,23 @@ def activity(cora, season):
     return lines[::-1]
 
 
+def remind_all(server, cora, season, sales, lists, credits):
+    def remind(entry):
+        return cora.post("reminders/remind", season_id=season, dealer_id=entry["dealer_id"])[0]
+
+    began = time.monotonic()
+    with ThreadPoolExecutor(8) as pool:
+        statuses = list(pool.map(remind, [entry for entry in sales for _ in range(2)]))
+    print(f"The reminders took {time.monotonic() - began:.3f} s.")
+    assert all(sorted(statuses[2 * n : 2 * n + 2]) == [200, 400] for n in range(DEALERS))
+
+    wait_for(lambda: server.log.read_text().count("since this reminder.") == 2 * DEALERS)
+    mailed = re.findall(r"Your list so far:(.*?)Total: (\d+) credits", server.log.read_text().replace(",", ""), re.S)
+    assert sorted(re.findall(r"(\d+) credits", lines) + [total] for lines, total in mailed) == sorted(
+        [str(credits[night]) for night in wishes] + [str(sum(credits))] for wishes in lists
+    )
+
+
 def deal_a_season(server, cora, dealers, ballots, credits):
     sold = [1_000_000 - 30_000 * (n // 2) for n in range(DEALERS)]
     season, sales = open_season(cora, sold)
@@ -198,6 +215,7 @@ def deal_a_season(server, cora, dealers, ballots, credits):
 
     with ThreadPoolExecutor(8) as pool:
         list(pool.map(hand_in, dealers, lists))
+    remind_all(server, cora, season, sales, lists, credits)
     began = time.monotonic()
     cora.call("dealing/deal_now", season_id=season)
     print(f"The deal took {time.monotonic() - began:.3f} s.")
