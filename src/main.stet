@@ -17,6 +17,7 @@ import ./access
 import ./closing
 import ./dealing
 import ./nights
+import ./notices
 import ./people
 import ./privacy
 import ./reminders
@@ -43,6 +44,10 @@ claim never uses access.own_wish_list except [wishes.hand_in, wishes.mine]
 claim never uses dealing.wishes_of except [dealing.hold_deal, reminders.listed_by]
 claim never uses reminders.listed_by except [reminders.remind]
 claim never uses dealing.hold_deal except [dealing.deal_at_noon, dealing.deal_now]
+
+// Nothing else mails a reminder, so none gets past the limit of one an hour.
+claim never uses notices.remind except [reminders.remind]
+claim never uses notices.copy_reminder except [reminders.remind]
 
 // Only an invitee's address can be changed, and nothing makes someone an invitee again.
 claim never uses members.set_name except [people.set_address]

@@ -116,6 +116,9 @@ pub data Listed { night: Date, credit: Int }
 
 // This tells of when the button was pressed, so only the deal's time has to still stand.
 pub fn remind(edit tx: Tx, reminder: Reminder, listed: [Listed]) {
+  claim queue.calls.size == 1
+  claim before queue(_, notice) { notice.dealer_id == reminder.dealer_id }
+
   queue(edit tx, Notice {
     dealer_id: reminder.dealer_id,
     season_id: reminder.season_id,
@@ -127,6 +130,9 @@ pub fn remind(edit tx: Tx, reminder: Reminder, listed: [Listed]) {
 
 // Nobody but its dealer may see a list, or even tell that it's empty, so this isn't given one.
 pub fn copy_reminder(edit tx: Tx, coordinator_id: Str, name: Str, reminder: Reminder) {
+  claim queue.calls.size == 1
+  claim before queue(_, notice) { notice.dealer_id == coordinator_id }
+
   withheld = "[A list is in. Only its dealer may see it, so this copy leaves that part out.]"
   queue(edit tx, Notice {
     dealer_id: coordinator_id,

@@ -13,6 +13,7 @@ import ./dealing
 import ./history
 import ./home
 import ./nights
+import ./reminders
 import ./roles { Role }
 import ./scoring { Sheet }
 import ./season { Ballot, Entry, Season, WishList }
@@ -217,5 +218,26 @@ pub fn dealing_at_once(
   swap.apply(edit other)
   one = outcome(() => dealing.deal_now(staff, edit db, edit tx, id))
   two = outcome(() => dealing.deal_now(staff, edit other, edit tx, id))
+  proof_only(identical(one, two))
+}
+
+// This is about the reply. The claims on `reminders.remind` cover the coordinator's copy.
+pub fn reminding(
+  edit db: State,
+  edit tx: Tx,
+  staff: Staff,
+  swap: Swap,
+  id: Text,
+  dealer_id: Text,
+) -> ProofOnly<Bool> fails nothing {
+  claim result
+
+  if not db.wish_lists.has((swap.season_id, swap.dealer_id)) { return proof_only(true) }
+  var other = copy db
+
+  // allow(lost-edit): only the outcomes are compared
+  swap.apply(edit other)
+  one = outcome(() => reminders.remind(staff, edit db, edit tx, id, dealer_id))
+  two = outcome(() => reminders.remind(staff, edit other, edit tx, id, dealer_id))
   proof_only(identical(one, two))
 }

@@ -22,7 +22,9 @@ pub view RemindButton(season_id: Text, dealer: Standing) {
     toasts.show("A reminder is on its way to {dealer.name}.", kind: :success)
   }
 
-  <button class="small" aria-label="Remind {dealer.name}" on.click={await remind()}>"Remind"</button>
+  <button class="small" aria-label="Remind {dealer.name}" on.click={await remind()}>
+    "Remind"
+  </button>
 }
 
 view DealNow(season_id: Text, dealers: List<Standing>) {
