@@ -1,6 +1,6 @@
 # Hotline Nights Owed
 
-Tractor dealers share a harvest hotline's night duty. Each spreads the same number of points, in secret, over the nights that they'd least like to work. When the coordinator closes scoring, each night's credit becomes a base plus all of its points, and the dealers owe the total in proportion to the machines that they've sold. The coordinator may have the nights dealt in turns, from each dealer's secret wish list. Dealers then claim open nights, first come first served, until they've covered what they owe.
+Tractor dealers share a harvest hotline's night duty. Each spreads the same number of points, in secret, over the nights that they'd least like to work. When the coordinator closes scoring, each night's credit becomes a base plus all of its points, and the dealers owe the total in proportion to the machines that they've sold. The coordinator may have the nights dealt in turns, from each dealer's secret wish list, and can remind a dealer of theirs by mail. Dealers then claim open nights, first come first served, until they've covered what they owe.
 
 A dealer can also give a night back or ask for cover, and a coordinator can fill the gaps. Dealers get email when something needs them, and the nights download as a spreadsheet or a calendar file. NOTES.md has the rules, and any open questions.
 
@@ -24,6 +24,7 @@ Open http://127.0.0.1:8081 and sign in as that coordinator. Invite dealers under
 - A deal is only set at the close, for a noon that's to come and isn't after the first night's date. Only a coordinator can put it off or hold it early, and only before its time. A season is dealt at most once, and until then only a coordinator can fill an open night.
 - In its season, the deal only gives a dealer nights from their own list that are open and haven't begun.
 - Only a dealer sets their own wish list, and only before the deal. It has only the season's nights, and none twice.
+- Only a coordinator reminds a dealer, and nobody is reminded twice within an hour for one season.
 - Only a dealer sets their own scores, only while scoring is open, and they spend exactly the season's points. A deleted season's scores go with it.
 - Only a coordinator changes a season, and its nights, points and base credit are fixed once scoring opens.
 
@@ -40,8 +41,9 @@ Open http://127.0.0.1:8081 and sign in as that coordinator. Invite dealers under
 - The same goes for the calendar, the standings, a season's overview, the activity list and each card on the first screen. Other routes can't open a ballot, but they could compare a sealed one with a guess. That they don't is only tested.
 
 **That wish lists stay hidden,** from everyone but their dealer, before the deal and after it.
-- Apart from the store's rules, only a dealer's own list, handing one in, and the deal can open a list. No reply or refusal to the first two, or to dealing at once, changes when another dealer's list does.
+- Apart from the store's rules, only a dealer's own list, handing one in, a reminder and the deal can open a list. No reply or refusal to the first three, or to dealing at once, changes when another dealer's list does.
 - The same goes for the other replies that are named above for scores, and the rest are only tested in the same way.
+- A reminder's list is only put in the mail that's queued for its own dealer. The coordinator's copy is made from the dealer's name, the season, its deal, what they have left and whether a list is in. That each mail then goes to the right address is only tested.
 - The nights that are dealt do depend on the lists, so they hint at them.
 
 **That a valid request is accepted, and saved as it was sent.**
@@ -52,6 +54,7 @@ Open http://127.0.0.1:8081 and sign in as that coordinator. Invite dealers under
 - A close is accepted exactly when scoring is open and it's sent with the current sales, and any deal's day is within its limits. That those sales are the ones on the coordinator's screen is only tested.
 - A wish list is accepted exactly when it's from one of the season's dealers, the deal is still to come, their form is up to date, and it has only the season's nights, each once. It's saved as that dealer's, in their order, and none of the app's other rows change.
 - Before a deal's noon, and until it's done, putting it off is accepted exactly when the day is later and within its limits. Dealing at once is accepted exactly when every dealer who isn't disabled has handed in a list.
+- A coordinator's reminder is accepted exactly when it's for one of the season's dealers who isn't disabled, the deal is still to come, and that dealer has had none for that season within the hour. It queues one mail for them, and one for the coordinator if that's someone else. A refusal queues none. Only its time is saved, so no list, night or figure changes.
 - A season's dealers are saved in order of name, which is what settles a tie. Selling more never means owing less.
 
 **That the figures which people are sent are the saved ones.**
@@ -59,11 +62,12 @@ Open http://127.0.0.1:8081 and sign in as that coordinator. Invite dealers under
 - A dealer's sheet has their own scores, and their wish list is the one that they handed in. The standings say who has handed one in. A night's breakdown has each dealer who put points on it, with their own points.
 - The calendar has each night once, with its saved credit and holder.
 - What a dealer has left is their saved obligation, less the credit of the nights that they hold. All that's left adds up to the credit of the nights that nobody holds, counting any that are over. A season's card gives a dealer the same figures.
+- A reminder is made from the saved deal, what the standings show as left, and the dealer's list in their order, with the saved credits. Its wording and its total are only tested.
 
 **Where the proofs stop.**
 - They take Stet's store and its other libraries at their word. That includes who signed in, that a coordinator's calls refuse anyone else, and when a form is out of date.
 - They're about calls that return, and don't rule out a panic. That saves nothing, and gets a 500.
-- They end at what a query returns, and say nothing of the page, of mail, or of how long a reply takes. Whoever can read the server's disk can read the scores and the wish lists.
+- They end at what a query returns or a reminder queues, and say nothing of the page, of other mail, of delivery, or of how long a reply takes. Whoever can read the server's disk can read the scores and the wish lists, and whoever can read its mail can read a reminded dealer's list.
 - They take it as given which night is tonight, whether it has begun, when noon is, and that a coordinator outranks a dealer.
 - A request that's proved to be accepted still has to pass the rules that are only checked at run time.
 - They're about this build's changes. Of the rows that another build saved, the one rule that a start checks is that only a closed season's dealers hold its nights.
@@ -74,14 +78,14 @@ Open http://127.0.0.1:8081 and sign in as that coordinator. Invite dealers under
 - The activity list is only added to, and a dealer adds at most 100 lines to it for one night.
 
 ## What's only tested
-- That no route at all gives scores away. src/privacy.tests plays scenes with two different ballots, and compares all that the others are sent: during scoring, with a dealer who was made a coordinator, after a dealer was taken off, and from another season. One more scene does the same for the mail. Three more do it with two wish lists: before the deal, after it, and for the mail before it.
+- That no route at all gives scores away. src/privacy.tests plays scenes with two different ballots, and compares all that the others are sent: during scoring, with a dealer who was made a coordinator, after a dealer was taken off, and from another season. One more scene does the same for the mail. Four more do it with different wish lists: before the deal, after it, for the mail before it, and for a reminder's copy.
 - That a night begins at 6 pm and is over at 6 the next morning, and that a deal is at noon, in the season's zone.
 - That the sales are saved as they were typed, and that a valid season can be set up and opened.
 - Everything on the page, what the activity list says, the mail, the downloads and the accounts.
 - Whole seasons against a plain model, with a deal and without, in src/routes.tests.
 - Which requests for cover are mailed.
 - That mail is still true when it's sent, through outages of the relay.
-- Races, lost replies, crashes and restarts, in a simulation. test/largest_season.py also runs 366 nights and 30 dealers through the built server, by claims and by a deal.
+- Races, lost replies, crashes and restarts, in a simulation. test/largest_season.py also runs 366 nights and 30 dealers through the built server, by claims and by a deal with reminders.
 
 `stet test` lists three things as "Not tested". Two are a dealer's tries at opening and closing scoring, which a scene in src/access.tests makes instead. The third is that the test of hidden email addresses doesn't try every combination of two queries' inputs.
 
@@ -98,4 +102,4 @@ For a hosting service, run `stet release --verify --target x86_64-linux-gnu` and
 - STET_BEHIND_PROXY=https says that a proxy in front of it handles TLS. With no proxy, as on a local network, set it to `none`. Passwords and cookies then travel unencrypted.
 - DATA is the folder that it saves in, which has to be on a disk that lasts. After the first start, set DATA_THERE=1, so that it won't start empty if that disk is missing. Back it up with `out/backup --from FOLDER --to NEW_FOLDER`, and never with cp.
 - ADMIN_EMAIL and ADMIN_PASSWORD add a coordinator. Use an address that's yours, since its mail can reset the password. If no coordinator can sign in, a new address adds another. Any coordinator can demote or disable the rest.
-- SMTP is the mail relay's HOST:PORT, and SMTP_LOGIN is user:password@HOST if it needs a login. MAIL_FROM is the sender's address, and SITE_URL is where a mail's links lead. Without these, nobody can be invited. To try a built server on your own machine, SMTP=log prints the mail instead.
+- SMTP is the mail relay's HOST:PORT, and SMTP_LOGIN is user:password@HOST if it needs a login. MAIL_FROM is the sender's address, and SITE_URL is where a mail's links lead. Without these, nobody can be invited. A reminder has its dealer's wish list, and a reply or a bounce may quote it, so MAIL_FROM shouldn't be a mailbox that a coordinator or a dealer reads. To try a built server on your own machine, SMTP=log prints the mail instead.
