@@ -16,61 +16,72 @@ Open http://127.0.0.1:8081 and sign in as that coordinator. Invite dealers under
 ## What's proved
 **Of every change that the server can make.** These are also checked as each one is saved.
 - A night's credit is the base plus the points of exactly the dealers who are in the season when it closes.
-- The obligations add up exactly to the credit of all the nights, and each is less than one credit from the dealer's exact share. A leftover credit goes to whoever was rounded down the most, or to the earlier of two in the season's list.
+- The obligations add up exactly to the credit of all the nights, and each is less than one credit from the dealer's exact share. A leftover credit goes to whoever was rounded down the most, or in a tie to whoever is earlier in the season's list.
 - Once scoring has closed, a season's credits, obligations and sales never change, and it's never reopened or deleted.
-- A claimed night never passes straight to another dealer unless its holder has asked for cover, and nobody else can ask for them. Only its holder or a coordinator can free it, and it's then open to anyone.
-- Only a closed season's dealers hold its nights, and only a coordinator or the deal puts one in someone else's name. A dealer can't change a night that has begun, or give one back inside the notice.
+- A claimed night never passes straight to another dealer unless its holder has asked for cover, and nobody else can ask for them. Only its holder or a coordinator can free it.
+- Only a closed season's dealers hold its nights, and only a coordinator or the deal puts one in someone else's name. A dealer can't change a night that has begun, or give one back that's less than 7 days away.
 - A dealer whose share is covered can't claim an open night that's 7 or more days away.
-- A deal is only set at the close, for a noon that's to come and isn't after the first night's date. Only a coordinator can put it off or hold it early, and only before its time. A season is dealt at most once, and until then only a coordinator can fill an open night.
+- A deal is only set at the close, for a noon that's still to come, on the first night's date at the latest. Only a coordinator can put it off or hold it early, and only before that noon.
+- A season is dealt at most once. While its deal is waiting, only a coordinator can fill an open night.
 - In its season, the deal only gives a dealer nights from their own list that are open and haven't begun.
 - Only a dealer sets their own wish list, and only before the deal. It has only the season's nights, and none twice.
-- Only a coordinator reminds a dealer, and nobody is reminded twice within an hour for one season.
+- Only a coordinator reminds a dealer, and nobody is reminded twice within an hour for one season. That goes by when the button is pressed, so mails that were held up can still arrive together.
 - Only a dealer sets their own scores, only while scoring is open, and they spend exactly the season's points. A deleted season's scores go with it.
 - Only a coordinator changes a season, and its nights, points and base credit are fixed once scoring opens.
 
-**That the deal follows its rules.**
-- Each turn goes to the dealer with the largest fraction left, of those whom a night fits, with ties settled as NOTES.md says. They get the first night on their list that fits. The turns come to an end, and only when no night fits anyone.
+**That each step of the deal follows its rules.**
+- The dealers' figures and lists, and the open nights' credits, are read as they were saved. A dealer who is disabled or has no list takes no part.
+- A night fits a dealer if it's on their list, is open, hasn't begun, and would leave them nearer to zero. Each turn goes to the dealer with the largest fraction of their obligation left, among those whom some night fits. NOTES.md says how ties are settled.
+- On their turn, a dealer gets the first night on their list that fits. The turns always end, and only when no night fits anyone.
 - Each turn leaves its dealer nearer to zero, which is checked again as the deal is saved. No night is dealt twice.
-- The turns start from the saved credits, obligations and lists, and from what the standings show as left. A dealer who is disabled or has no list gets none.
-- Each turn is saved in its dealer's name, and no other night changes, in any season. That the deal runs at noon, and what the activity list and the mail say of it, are only tested.
+- Each turn is saved in its dealer's name, and no other night changes, in any season.
 
-**That an account in use keeps its address.** The library's call that sets someone's address is only made for an account whose invitation hasn't been accepted. Its calls that set someone's password, or let people change their own address, are never made. That a correction ends the old link and mails a new one is only tested. Until a dealer has accepted, a coordinator could send the link to an address of their own, and so sign in as them.
+Joining those steps is only tested: that the turns are worked out from just what was read, and that none is left out before saving. It's also only tested that the deal runs at noon or on "Deal now", and what the activity list and the mail say of it.
 
-**That scores stay hidden.** A ballot is hidden from everyone but its dealer until the close, and that includes a dealer who is also a coordinator. Afterward it's still hidden from dealers outside the season, and from everyone else too if its dealer was taken off.
-- Apart from the store's rules, only four calls can open a ballot: a dealer's own sheet, handing in, a night's breakdown and closing. No reply or refusal of theirs changes when a hidden ballot does. An accepted close shows the season's ballots, as it's meant to.
-- The same goes for the calendar, the standings, a season's overview, the activity list and each card on the first screen. Other routes can't open a ballot, but they could compare a sealed one with a guess. That they don't is only tested.
+**That an account in use keeps its address.** An address can't be changed once its invitation has been accepted, and a coordinator can't set anyone's password. That a correction ends the old link and mails a new one is only tested. Until a dealer has accepted, a coordinator could send the link to an address of their own, and so take the account.
+
+**That scores stay hidden.** Until the close, a dealer's scores are hidden from everyone else, even a coordinator. Afterward they're still hidden from dealers outside the season. If their dealer was taken off the season, they stay hidden from everyone else.
+- Apart from the checks on each save, only four requests can read scores: viewing your own, handing them in, viewing a night's breakdown, and closing scoring. None of their replies or refusals depends on hidden scores.
+- Nor do the calendar, the standings, a season's overview, the activity list or a card on the first screen. Other requests can't read scores, but could compare them with a guess. That they don't is only tested.
 
 **That wish lists stay hidden,** from everyone but their dealer, before the deal and after it.
-- Apart from the store's rules, only a dealer's own list, handing one in, a reminder and the deal can open a list. No reply or refusal to the first three, or to dealing at once, changes when another dealer's list does.
-- The same goes for the other replies that are named above for scores, and the rest are only tested in the same way.
+- Apart from the checks on each save, only four things can read a list: viewing your own, handing it in, a reminder and the deal. None of their replies or refusals depends on what's in another dealer's list.
+- Nor do the replies that are named above for scores. As with scores, the rest are only tested.
 - A reminder's list is only put in the mail that's queued for its own dealer. The coordinator's copy is made from the dealer's name, the season, its deal, what they have left and whether a list is in. That each mail then goes to the right address is only tested.
 - The nights that are dealt do depend on the lists, so they hint at them.
 
 **That a valid request is accepted, and saved as it was sent.**
-- A claim is accepted exactly when it's from one of the season's dealers, scoring has closed, and the night is in the season, hasn't begun, and is open or offered by another dealer, unless they've already changed that night 100 times. For an open night that's 7 or more days away, the standings also have to show that they still owe, even if they're a coordinator. If the season has a deal that isn't done, the night has to be an offered one, and it has to be before the deal's noon. It's saved in the claimer's name, and no other night changes.
-- Giving a night back and asking for cover have such claims too, with the 7 days of notice and the same limit. Assigning and freeing change just the night that was named, but when those are accepted is only tested.
+- A claimed night is saved in the claimer's name, and no other night changes. A claim is accepted exactly when all of these hold:
+  - Scoring has closed, and the claimer is one of the season's dealers.
+  - The night is in the season, hasn't begun, and is open or offered by another dealer.
+  - The claimer has changed that night fewer than 100 times.
+  - If it's open and 7 or more days away, the standings show that they still owe, even if they're a coordinator.
+  - If a deal is waiting, the night is an offered one, and the deal's noon hasn't come.
+- A holder can give a night back exactly when it's 7 or more days away, and can ask for cover or take the request back exactly when it hasn't begun. The limit of 100 changes applies to both, and no other night changes.
+- Assigning and freeing change just the night that was named. When those are accepted is only tested.
 - Disabling a dealer frees each of their nights that hasn't begun, in every season, and changes no other. When that's accepted is only tested.
 - Scores are accepted exactly when they're from one of the season's dealers, scoring is open, their form is up to date, and they spend the points on the season's nights. They're saved as that dealer's, and none of the app's other rows change.
 - A close is accepted exactly when scoring is open and it's sent with the current sales, and any deal's day is within its limits. That those sales are the ones on the coordinator's screen is only tested.
 - A wish list is accepted exactly when it's from one of the season's dealers, the deal is still to come, their form is up to date, and it has only the season's nights, each once. It's saved as that dealer's, in their order, and none of the app's other rows change.
 - Before a deal's noon, and until it's done, putting it off is accepted exactly when the day is later and within its limits. Dealing at once is accepted exactly when every dealer who isn't disabled has handed in a list.
 - A coordinator's reminder is accepted exactly when it's for one of the season's dealers who isn't disabled, the deal is still to come, and that dealer has had none for that season within the hour. It queues one mail for them, and one for the coordinator if that's someone else. A refusal queues none. Only its time is saved, so no list, night or figure changes.
-- A season's dealers are saved in order of name, which is what settles a tie. Selling more never means owing less.
+- Saving the sales puts a season's dealers in order of name, which is what settles a tie. Selling more never means owing less.
 
-**That the figures which people are sent are the saved ones.**
-- A season's overview, calendar and standings open to coordinators, to its own dealers once scoring has opened, and to nobody else. Nor can anyone else get its breakdowns or its activity list. That they can't get its card or its downloads is only tested.
+**That the scores, credits and balances which the server sends to the page are the saved ones.**
+- A season's overview, calendar and standings open to coordinators, to its own dealers once scoring has opened, and to nobody else. Nor can anyone else get its breakdowns or its activity list. That they can't get its card or its downloads is only tested. So is what the overview says, such as the season's dates and the deal's day.
 - A dealer's sheet has their own scores, and their wish list is the one that they handed in. The standings say who has handed one in. A night's breakdown has each dealer who put points on it, with their own points.
 - The calendar has each night once, with its saved credit and holder.
-- What a dealer has left is their saved obligation, less the credit of the nights that they hold. All that's left adds up to the credit of the nights that nobody holds, counting any that are over. A season's card gives a dealer the same figures.
-- A reminder is made from the saved deal, what the standings show as left, and the dealer's list in their order, with the saved credits. Its wording and its total are only tested.
+- What a dealer has left is their saved obligation, less the credit of the nights that they hold. All that's left adds up to the credit of the nights that nobody holds, counting any that are over. A season's card gives a dealer the same balance.
+- A reminder's mail is made from the saved deal, what the standings show as left, and the dealer's list in their order, with the saved credits. Its wording and its total are only tested.
 
 **Where the proofs stop.**
 - They take Stet's store and its other libraries at their word. That includes who signed in, that a coordinator's calls refuse anyone else, and when a form is out of date.
 - They're about calls that return, and don't rule out a panic. That saves nothing, and gets a 500.
-- They end at what a query returns or a reminder queues, and say nothing of the page, of other mail, of delivery, or of how long a reply takes. Whoever can read the server's disk can read the scores and the wish lists, and whoever can read its mail can read a reminded dealer's list.
+- They end at what a query returns or a reminder queues, and say nothing of the page, of other mail, of delivery, or of how long a reply takes.
+- Whoever can read the server's disk can read the scores and the wish lists, and whoever can read its mail can read a reminded dealer's list.
 - They take it as given which night is tonight, whether it has begun, when noon is, and that a coordinator outranks a dealer.
 - A request that's proved to be accepted still has to pass the rules that are only checked at run time.
-- They're about this build's changes. Of the rows that another build saved, the one rule that a start checks is that only a closed season's dealers hold its nights.
+- They're about the changes that this build makes. On data that another build saved, the server checks just one rule as it starts: only a closed season's dealers hold its nights.
 
 ## What's only checked at run time
 - Only a coordinator sets someone else's name, and nobody is given one like another's.
