@@ -1,7 +1,7 @@
 # Notes
 
 ## Open questions
-1. **Is it all right that a reminder's copy leaves out the dealer's list?** The ticket asks for a copy, so that the coordinator knows what was said. But nobody but its dealer may see a wish list, and that rule was kept. So the copy has the deal's time, what's left and whether a list is in, but not its nights, its total or whether it's empty. A full copy would mean giving up that rule, and the page's promise of it to dealers.
+None.
 
 ## Rules that always hold
 - Nobody sees another dealer's scores until scoring is closed, not even a coordinator.
@@ -69,6 +69,6 @@
 ## Reminders
 - From the close until the deal's noon, or an early deal, a coordinator can remind any of the season's dealers who isn't disabled, even one whose list is in or who hasn't accepted their invitation. Reminders aren't in the activity list.
 - The mail gives the deal's time, what the dealer has left to cover, and their list: each night with its credit, in their order, and then the total. As on the page, that includes nights that someone holds. If the list is empty, or none is in, it says so instead. All of that is as of when the button was pressed.
-- The coordinator who pressed it gets a copy, unless they reminded themselves. If a list is in, the copy says only that in its place.
+- The coordinator who pressed it gets a copy, unless they reminded themselves. If a list is in, the copy says only that in its place, and not its nights, its total or whether it's empty.
 - A reminder is refused if less than an hour has passed since that dealer's last one for that season, whoever sent it, and even if that one was held up or dropped. A refusal mails nobody, and doesn't start the hour again.
 - A held-up reminder or copy is dropped once its time for the deal no longer stands, or if the person that it's addressed to has been disabled. So a copy doesn't show that the reminder arrived.
