@@ -18,12 +18,18 @@ pub fn closing_call(cora: TestClient, season_id: Str, deal_day: Date? = none) ->
   Server.closing.close(season_id, Seen.of(sales), deal_day)
 }
 
-// Cy doesn't score. The nights from March 18 are worth 10, 30, 120, 65 and 25, which makes 250.
-// The exact shares of that are 123.76, 74.26 and 51.98, so Ann owes 124, Bo 74 and Cy 52.
-pub fn closed_scene(details: Details = wheat(), deal_day: Date? = none) -> Scene {
+// Scoring is still open, and only Cy hasn't scored.
+pub fn scored_scene(details: Details = wheat()) -> Scene {
   scene = scoring_scene(details)
   score(scene.ann, scene.id, [0, 20, 50, 30, 0])
   score(scene.bo, scene.id, [0, 0, 60, 25, 15])
+  scene
+}
+
+// Cy doesn't score. The nights from March 18 are worth 10, 30, 120, 65 and 25, which makes 250.
+// The exact shares of that are 123.76, 74.26 and 51.98, so Ann owes 124, Bo 74 and Cy 52.
+pub fn closed_scene(details: Details = wheat(), deal_day: Date? = none) -> Scene {
+  scene = scored_scene(details)
   scene.cora.send(closing_call(scene.cora, scene.id, deal_day))
   scene
 }

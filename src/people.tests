@@ -3,7 +3,7 @@ import tasks
 import test_tabs { css }
 import server/scenarios { TestClient, anonymous, checkpoint, set_peer, start, wait }
 import ./account { address_of, code_sent_to, coordinator, joined, mailed_code, signed_in }
-import ./closing { closing_call }
+import ./closing { closing_call, scored_scene }
 import ./claiming { holders }
 import ./main { play }
 import ./people
@@ -11,7 +11,7 @@ import ./reset
 import ./roles { Role }
 import ./sales { set_sales }
 import ./scoring { score }
-import ./seasons { march, seen_season, wheat }
+import ./seasons { Scene, march, seen_season, wheat }
 import ./privacy { another_season }
 import ./standings
 import ./assigning
@@ -127,6 +127,60 @@ test "a name is taken if it only differs from another in ways that don't show" w
     name: UserName = each("Hansen  Implement", "Hansen\u{a0}Implement", "Hansen Implement\u{200b}")
     expect coordinator().send(Server.people.invite(name, "other@example.com", :dealer)) fails e
       and e.message == "Someone else already has that name."
+  })
+}
+
+// ## Inviting at an invitee's address
+
+test "an invitation at another invitee's address is refused, and says whose it is" with scenarios {
+  play(() => {
+    (Scene { cora, id, .. }, first) = (scored_scene(), checkpoint())
+    cora.send(Server.people.invite("Hansen", "office@example.com", :dealer))
+    code = code_sent_to("office@example.com", first)
+    set_sales(cora, id, [("ann", 50), ("bo", 30), ("cy", 21), ("Hansen", 24)])
+    cora.send(closing_call(cora, id))
+    cora.send(Server.assigning.assign(id, march(19), id_of(cora, "office")))
+    wait(5s)
+
+    since = checkpoint()
+    for email in ["office@example.com", "OFFICE@example.com"] {
+      expect cora.send(Server.people.invite("Olsen", email, :dealer)) fails e
+        and e.message == "Hansen has already been invited at that address."
+    }
+
+    wait(1h)
+    expect since.outgoing_calls("MAIL").is_empty()
+    anonymous().send(accepting(code))
+    me = signed_in("office").send(Server.standings.list(id)).first_where(dealer => dealer.is_me)
+    expect me?.name == "Hansen" and me?.obligation == 48 and me?.left == 18
+    expect not cora.send(Server.people.list()).any(person => person.name == "Olsen")
+  })
+}
+
+test "inviting someone again only sends a new link, and the page says that their role stays"
+    with scenarios, test_tabs {
+  set_time_limit(2m)  // The table needs Chromium.
+  play(() => {
+    office = coordinator().open_tab("/people")
+    office.type("Their name", "Di")
+    office.type("Their email", "di@example.com")
+    office.type("Their role", "Coordinator")
+    office.click("Invite")
+    expect office.is_visible("The invitation is on its way.")
+    wait(10s)
+
+    since = checkpoint()
+    office.type("Their name", "di")
+    office.type("Their email", "di@example.com")
+    office.click("Invite")
+    expect office.texts(css("tbody tr")) == [
+      "Coordinator admin@example.com Coordinator Active",
+      "Di di@example.com Coordinator Invited",
+    ]
+    expect office.is_visible(
+      "A new link is on its way. Their role is unchanged, so they're still a coordinator."
+    )
+    anonymous().send(accepting(mailed_code("di", since)))
   })
 }
 
