@@ -11,6 +11,7 @@ import server/config
 import server/earlier_pages
 import server/http
 import server/members
+import server/password_reset
 import server/private_rows
 import server/saved_state
 import ./access
@@ -53,6 +54,9 @@ claim never uses notices.copy_reminder except [reminders.remind]
 claim never uses members.set_name except [people.set_address]
 claim never uses members.change_name
 claim never uses members.set_password
+
+// Nothing else invites anyone, so no invitation changes an account that exists.
+claim never uses password_reset.invite except [people.Invitation.save]
 
 fn main() {
   system.private_file_modes()  // so that this machine's other users can't read what it saves

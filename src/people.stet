@@ -77,6 +77,16 @@ data Invitation { name: UserName, email: Text, role: Role }
 
 Invitation is backend.Change {
   fn save(self, staff: Staff, edit db: State, edit tx: Tx) {
+    // Every account has a name. None that exists gets another, or is given a role.
+    claim every id: Text {
+      if old db.names.row(id) is some(name) { db.names.row(id) == name }
+    }
+
+    claim before members.set_role(_, id, _, _, _) { old db.names.row(id) is none }
+
+    // No season or night changes.
+    claim identical(db, State { ..old db, names: db.names })
+
     member = password_reset.invite(edit tx, @email, members.as_staff(staff), database)
     members.set_role(edit tx, member.id, @role.rank(), members.as_staff(staff), database)
     set_name(edit db, member.id, @name)

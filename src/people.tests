@@ -184,6 +184,58 @@ test "inviting someone again only sends a new link, and the page says that their
   })
 }
 
+// The first spelling of each is the plain one.
+table Firm | names: List<UserName>                            | emails: List<Text> {
+  hansen   | ["Hansen Co", "HANSEN  co", "Hansen\u{200b} Co"] | ["zoë@example.com", "ZOË@example.com", "zoe\u{308}@example.com"]
+  olsen    | ["Olsen", "olsen", " Olsen "]                    | ["office@example.com", "OFFICE@example.com", "office@Example.com"]
+}
+
+type Spelling = Int where 0 <= it <= 2
+type Holding = nobody | invited | disabled | accepted
+data Try { name_of: Firm, email_of: Firm, spelling: Spelling, role: Role }
+
+test "an invitation adds an account, sends a new link or is refused, and changes nobody" (
+  holding: Holding,
+  first_role: Role,
+  tries: [Try; 3],
+) with scenarios {
+  set_time_limit(2m)
+  play(() => {
+    (cora, first) = (coordinator(), checkpoint())
+    var holders = Map<Firm, Firm>()  // whose name the account at each address has
+    if holding is not :nobody {
+      cora.send(Server.people.invite("Olsen", "office@example.com", first_role))
+      code = code_sent_to("office@example.com", first)
+      if holding is :accepted { anonymous().send(accepting(code)) }
+      if holding is :disabled { cora.send(disabling_call(cora, "office")) }
+      holders[:olsen] = :olsen
+    }
+
+    for it in tries {
+      (name, email) = (it.name_of.names[it.spelling], it.email_of.emails[it.spelling])
+      (before, since) = (cora.send(Server.people.list()), checkpoint())
+      reply = cora.post_call(Server.people.invite(name, email, it.role))
+      wait(5s)
+      after = cora.send(Server.people.list())
+      expect after[..before.size] == before
+
+      holder = holders.get(it.email_of)
+      state = if it.email_of is :olsen and holding is not :nobody { holding } else { :invited }
+      is_new = holder is none and not holders.values().has(it.name_of)
+      is_mailed = is_new or (holder == it.name_of and state is :invited)
+      expect (reply.status() == 200) == is_mailed
+      expect since.outgoing_calls("MAIL").size == if is_mailed { 1 } else { 0 }
+      expect after[before.size..].map(person => (person.name, person.role))
+        == if is_new { [(name, it.role)].list() } else { [] }
+      if holder is some(other) and other != it.name_of and state is not :accepted {
+        expect before.any(person => reply.contains("{person.name} has already been invited"))
+      }
+
+      if is_new { holders[it.email_of] = it.name_of }
+    }
+  })
+}
+
 // ## Correcting an address
 
 // Returns Cy's id, and the code that went astray.
