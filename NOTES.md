@@ -23,6 +23,7 @@ None.
 - A reminder changes no list, no night and no figure.
 - Only a coordinator can create or change a season.
 - Nobody can change the address of an account whose invitation has been accepted.
+- An invitation never changes the name, role, seasons or nights of an account that exists.
 
 ## Who may do what
 - **A visitor** can sign in, or reset a password. Accounts are by invitation, and there's one for each dealership.
@@ -51,6 +52,7 @@ None.
 - A new request for cover mails the other dealers, unless less than an hour has passed since that dealer's last mailed request for that night. Repeating a request that already stands mails nobody.
 - Mail that has been held up is dropped if it's no longer true. A call for cover still goes if the request was only taken back, since another in that hour isn't mailed.
 - No account is given a name that another one has, whatever its capitals, extra spaces or invisible characters. An invitation can't be withdrawn while its dealer is in a season.
+- Inviting an unaccepted address under another name is refused, saying whose it is, and mails nobody. Under the same name, compared as above, it only sends a new link, whichever role is picked, and the page says that their role is unchanged. That's refused while they're disabled.
 - A coordinator can correct the address of someone who hasn't accepted their invitation. The old link stops working, and a new invitation goes to the new address. Their name, role, seasons and nights stay. It's refused if the address is invalid or another account's.
 - Enabling someone sends no invitation. If a disabled invitee's address is corrected, the page says to enable them and invite them again.
 

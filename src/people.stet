@@ -65,10 +65,17 @@ export query list(staff: Staff) -> List<Person> {
   })
 }
 
-// Adds a member, and mails them a link. Until they've used it, inviting them again sends a new one.
+// Adds a member, and mails them a link. Until they've used it, inviting them again only sends a new
+// one, and returns the role that they keep.
+//
 // Checking the mail settings needs a port, which a transaction can't use. So this returns `After`,
 // and Invitation's `save` is the transaction.
-export mutation invite(_: Staff, name: UserName, email: Text, role: Role) -> After<Invitation, ()> {
+export mutation invite(
+  _: Staff,
+  name: UserName,
+  email: Text,
+  role: Role,
+) -> After<Invitation, Role?> {
   account_mail.check_can_send()
   After(Invitation { name, email, role })
 }
@@ -76,7 +83,7 @@ export mutation invite(_: Staff, name: UserName, email: Text, role: Role) -> Aft
 data Invitation { name: UserName, email: Text, role: Role }
 
 Invitation is backend.Change {
-  fn save(self, staff: Staff, edit db: State, edit tx: Tx) {
+  fn save(self, staff: Staff, edit db: State, edit tx: Tx) -> Role? {
     // Every account has a name. None that exists gets another, or is given a role.
     claim every id: Text {
       if old db.names.row(id) is some(name) { db.names.row(id) == name }
@@ -87,9 +94,18 @@ Invitation is backend.Change {
     // No season or night changes.
     claim identical(db, State { ..old db, names: db.names })
 
+    if tx.members.by_name(@email) is some(invitee) and invitee.invited {
+      name = saved_name(db, invitee.id)
+      if account.key_of(name) != account.key_of(@name) {
+        fail calls.invalid("{name} has already been invited at that address.")
+      }
+    }
+
     member = password_reset.invite(edit tx, @email, members.as_staff(staff), database)
+    if db.names.has(member.id) { return roles.with_rank(member.role) }
     members.set_role(edit tx, member.id, @role.rank(), members.as_staff(staff), database)
     set_name(edit db, member.id, @name)
+    none
   }
 }
 

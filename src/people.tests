@@ -19,7 +19,7 @@ import ./assigning
 // Returns someone whom the coordinator has invited, and their account's id.
 pub fn invited(name: Str, role: Role = :dealer) -> (TestClient, Text) {
   (admin, since) = (coordinator(), checkpoint())
-  admin.send(Server.people.invite(name, address_of(name), role))
+  _ = admin.send(Server.people.invite(name, address_of(name), role))
   anonymous().send(Server.reset.set_password(mailed_code(name, since), "a-password"))
   (signed_in(name), id_of(admin, name))
 }
@@ -135,7 +135,7 @@ test "a name is taken if it only differs from another in ways that don't show" w
 test "an invitation at another invitee's address is refused, and says whose it is" with scenarios {
   play(() => {
     (Scene { cora, id, .. }, first) = (scored_scene(), checkpoint())
-    cora.send(Server.people.invite("Hansen", "office@example.com", :dealer))
+    _ = cora.send(Server.people.invite("Hansen", "office@example.com", :dealer))
     code = code_sent_to("office@example.com", first)
     set_sales(cora, id, [("ann", 50), ("bo", 30), ("cy", 21), ("Hansen", 24)])
     cora.send(closing_call(cora, id))
@@ -204,7 +204,7 @@ test "an invitation adds an account, sends a new link or is refused, and changes
     (cora, first) = (coordinator(), checkpoint())
     var holders = Map<Firm, Firm>()  // whose name the account at each address has
     if holding is not :nobody {
-      cora.send(Server.people.invite("Olsen", "office@example.com", first_role))
+      _ = cora.send(Server.people.invite("Olsen", "office@example.com", first_role))
       code = code_sent_to("office@example.com", first)
       if holding is :accepted { anonymous().send(accepting(code)) }
       if holding is :disabled { cora.send(disabling_call(cora, "office")) }
@@ -241,7 +241,7 @@ test "an invitation adds an account, sends a new link or is refused, and changes
 // Returns Cy's id, and the code that went astray.
 fn invite_mistyped(cora: TestClient) -> (Text, Text) {
   since = checkpoint()
-  cora.send(Server.people.invite("cy", "cy@exmaple.com", :dealer))
+  _ = cora.send(Server.people.invite("cy", "cy@exmaple.com", :dealer))
   cy = cora.send(Server.people.list()).first_where(it => it.name == "cy") else panic("not listed")
   (cy.id, code_sent_to("cy@exmaple.com", since))
 }

@@ -56,7 +56,7 @@ pub fn try_coordinating(cora: TestClient, season_id: Str) {
 
   cora.send(Server.assigning.free(season_id, march(19), seen_holder(cora, season_id, 19)))
   for name in ["di", "ed"] {
-    cora.send(Server.people.invite(name, address_of(name), :dealer))
+    _ = cora.send(Server.people.invite(name, address_of(name), :dealer))
   }
 
   cora.send(Server.people.withdraw(id_of(cora, "di")))

@@ -70,7 +70,7 @@ test "a made-up dealer, a disabled one or a second line for one isn't put in a s
 test "an invitation can't be withdrawn while its dealer is in a season" {
   play(() => {
     cora = coordinator()
-    cora.send(Server.people.invite("ann", "ann@example.com", :dealer))
+    _ = cora.send(Server.people.invite("ann", "ann@example.com", :dealer))
     id = cora.send(Server.seasons.create(wheat()))
     set_sales(cora, id, [("ann", 5)])
     withdrawing = Server.people.withdraw(cora.send(Server.sales.lines(id))[0].dealer_id)

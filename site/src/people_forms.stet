@@ -16,13 +16,18 @@ pub table role_powers(role: Role) -> Str {
   :coordinator => "A coordinator runs every season, and can demote or disable any other, including you."
 }
 
+fn what_was_sent(kept_role: Role?) -> Text {
+  role = kept_role else return "The invitation is on its way."
+  "A new link is on its way. Their role is unchanged, so they're still a {role.name}."
+}
+
 pub view InviteForm() {
   <form
     class="card"
     on.submit={
-      await Server.people.invite(form)
+      kept_role = await Server.people.invite(form)
       form.reset()
-      toasts.show("The invitation is on its way.", kind: :success)
+      toasts.show(what_was_sent(kept_role), kind: :success)
     }
   >
     <hgroup>
