@@ -1,9 +1,12 @@
 import test_tabs { css }
 import server/scenarios { TestClient }
 import ./account { coordinator }
+import ./closing { closing_call, scored_scene }
 import ./main { play }
-import ./people { invited }
+import ./nights
+import ./people { id_of, invited }
 import ./seasons { Scene, scoring_scene, wheat }
+import ./standings
 
 with scenarios
 
@@ -86,5 +89,29 @@ test "once scoring is open, a dealer can be taken off a season, but not the last
     set_sales(cora, id, [("ann", 50)])
     expect bo.send(Server.seasons.one(id)) fails e and e.kind is :not_found
     expect set_sales(cora, id, []) fails e and e.message.contains("at least one dealer")
+  })
+}
+
+test "a coordinator keeps their line when it's blank, and can be put in a season" with test_tabs {
+  play(() => {
+    Scene { cora, ann, id, .. } = scored_scene()
+    cora.send(Server.people.set_role(id_of(cora, "ann"), :coordinator))
+    everyone: List<Text> = ["ann", "bo", "Coordinator", "cy"]
+    tab = ann.open_tab("/seasons/{id}/dealers")
+    tab.type("Machines sold by ann", "")
+    tab.click("Save sales")
+    expect tab.texts(css(".sales-line > span")) == everyone + ["Total"]
+    expect everyone.map(name => tab.value("Machines sold by {name}")) == ["", "30", "", "21"]
+
+    tab.type("Machines sold by ann", "50")
+    tab.type("Machines sold by Coordinator", "24")
+    tab.click("Save sales")
+    ann.send(closing_call(ann, id))
+    expect ann.send(Server.nights.list(id)).map(night => night.credit) == [10, 30, 120, 65, 25]
+    expect ann.send(Server.standings.list(id)).map(dealer => "{dealer.name} {dealer.obligation}")
+      == ["ann 100", "bo 60", "Coordinator 48", "cy 42"]
+
+    tab.visit("/seasons/{ann.send(Server.seasons.create(wheat()))}/dealers")
+    expect everyone.map(name => tab.value("Machines sold by {name}")) == ["", "", "", ""]
   })
 }
