@@ -15,6 +15,13 @@ pub data Line { key dealer_id: Text, name: Text, machines: Machines? }
 
 // The form has a line for everyone who is in the season, or could be put in it.
 fn lines_for(db: State, season: Season, accounts: [Member]) -> List<Line> {
+  // Only being disabled keeps an account off the form, and not even that if it's in the season.
+  claim every member in accounts {
+    if not member.disabled or season.has_dealer(member.id) {
+      any line in result { line.dealer_id == member.id }
+    }
+  }
+
   claim every j in 0..result.size {
     every i in 0..j {
       sort_name(db, result[i].dealer_id) <= sort_name(db, result[j].dealer_id)
@@ -60,6 +67,18 @@ export mutation save(
     }
   }
 
+  // Whatever their role, anyone who isn't disabled is in the season if a number was typed for them.
+  claim if succeeds {
+    old db.seasons.row(season_id) is some(found)
+      and db.seasons.row(season_id) is some(saved)
+      and change.over(lines_for(old db, found, (old tx).members.list().items)) returns typed
+      and every member in (old tx).members.list().items {
+        if not member.disabled and typed_for(typed, member.id) is not none {
+          saved.has_dealer(member.id)
+        }
+      }
+  }
+
   season = access.season_to_manage(db, staff, season_id)
   if season.stage is :closed(_) {
     fail calls.invalid("Scoring has closed, so the sales can't change.")
@@ -83,12 +102,23 @@ export mutation save(
   lines_for(db, changed, accounts)
 }
 
+spec fn typed_for(typed: [Line], dealer_id: Str) -> Machines? {
+  typed.first_where(line => line.dealer_id == dealer_id)?.machines
+}
+
 // Only the numbers are taken from what was typed, so a caller can't make up a dealer.
 fn roster_from(offered: [Line], typed: [Line]) -> Roster {
   // Each dealer gets the number that was typed for them.
   claim every entry in result {
     any line in typed {
       line.dealer_id == entry.dealer_id and line.machines == entry.machines
+    }
+  }
+
+  // Nobody who was offered and given a number is left out.
+  claim every line in offered {
+    if typed_for(typed, line.dealer_id) is not none {
+      any entry in result { entry.dealer_id == line.dealer_id }
     }
   }
 
