@@ -22,6 +22,7 @@ None.
 - Only a coordinator can send a reminder, and nobody is reminded twice within an hour for one season.
 - A reminder changes no list, no night and no figure.
 - Only a coordinator can create or change a season.
+- Whether someone can be put in a season doesn't depend on their role.
 - Nobody can change the address of an account whose invitation has been accepted.
 - An invitation never changes the name, role, seasons or nights of an account that exists.
 
@@ -39,6 +40,7 @@ None.
 - If scoring closes after the season has begun, the coordinator is warned, and the nights that are over still count toward the obligations.
 - Once scoring has closed, everyone in the season sees the scores, with each dealer's name. Dealers are told so before they score.
 - A dealer can change their scores as often as they like until scoring closes. Scores that they haven't handed in don't count, and are kept on their device until they sign out.
+- The sales form has a line for every account that isn't disabled, and for anyone who is already in the season. A blank line leaves them out.
 - Dealers and their sales can be corrected until scoring closes. The scores of a dealer who has been taken off a season don't count, and are never shown. If they're put back before the close, their scores count again.
 - A season can be deleted until scoring closes, and its scores go with it.
 - Credits that are left over from rounding go to the dealers who were rounded down the most. In a tie, the one whose name came first when the sales were saved gets it.

@@ -102,10 +102,14 @@ const only_for_coordinators: List<Text> = [
   "/_calls/seasons/* except /_calls/seasons/one",
 ]
 
-// Both dealers are invited first, so that the sales form has the same lines for each one's season.
+// Everyone is invited first, so that the sales form has the same lines for each one's season.
 fn play_with_dealers(scene: fn()) {
   play(() => {
-    for name in access_test.names { _ = joined(name) }
+    for name in access_test.names {
+      _ = joined(name)
+      _ = invited("left-{name}", :coordinator)
+    }
+
     scene()
   })
 }
@@ -116,7 +120,7 @@ fn set_up_users(name: Str) -> Customer {
   expect signed_out.post("/_calls/sign_out", "").status() == 204
 
   // The leaver comes first, so that they're there to try the calls below that only work once.
-  (leaver, leaver_id) = invited("left-{name}", :coordinator)
+  (leaver, leaver_id) = (signed_in("left-{name}"), id_of(admin, "left-{name}"))
   id = open_season(admin, name)
   _ = user.send(Server.seasons.one(id))
   score(user, id, [100, 0, 0, 0, 0])

@@ -136,7 +136,7 @@ test "a tie goes by the names when the sales were saved, however the lines were 
     Scene { cora, id, .. } = scoring_scene()
     rename(cora, "ann", "Zed")
     shown = cora.send(Server.sales.lines(id))
-    typed = shown.reversed().map(line => Line { ..line, machines: 7 })
+    typed = shown.reversed().map(line => Line { ..line, machines: line.machines.map(_ => 7) })
     _ = cora.send(Server.sales.save(id, calls.Edit.of(shown, typed)))
     rename(cora, "bo", "Zoe")
     cora.send(closing_call(cora, id))

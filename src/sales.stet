@@ -6,7 +6,6 @@ import server/members { Member }
 import ./access
 import ./account
 import ./notices
-import ./roles
 import ./season { Entry, Machines, Roster, Season }
 import ./state { database, State }
 
@@ -28,10 +27,7 @@ fn lines_for(db: State, season: Season, accounts: [Member]) -> List<Line> {
     }
   }
 
-  dealers = accounts.filter(member => {
-    season.has_dealer(member.id)
-      or (roles.with_rank(member.role) is :dealer and not member.disabled)
-  })
+  dealers = accounts.filter(member => season.has_dealer(member.id) or not member.disabled)
 
   lines = dealers.map(dealer => Line {
     dealer_id: dealer.id,

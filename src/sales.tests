@@ -29,7 +29,7 @@ test "a coordinator enters each dealer's sales, and sees their shares" with test
   play(() => {
     (cora, _, _, _) = (coordinator(), invited("cy"), invited("ann"), invited("Bo"))
     tab = cora.open_tab("/seasons/{cora.send(Server.seasons.create(wheat()))}/dealers")
-    expect tab.texts(css(".sales-line > span")) == ["ann", "Bo", "cy", "Total"]
+    expect tab.texts(css(".sales-line > span")) == ["ann", "Bo", "Coordinator", "cy", "Total"]
     tab.type("Machines sold by ann", "50")
     tab.type("Machines sold by Bo", "0")
     tab.type("Machines sold by cy", "30")
@@ -39,7 +39,7 @@ test "a coordinator enters each dealer's sales, and sees their shares" with test
     tab.click("Save sales")
 
     tab.reload()
-    expect tab.texts(css(".sales-line output")) == ["62.5%", "–", "37.5%"]
+    expect tab.texts(css(".sales-line output")) == ["62.5%", "–", "–", "37.5%"]
     expect tab.texts(css(".sales-line strong")) == ["80"]
   })
 }
@@ -66,7 +66,7 @@ test "a made-up dealer, a disabled one or a second line for one isn't put in a s
     })
 
     saved = cora.send(Server.sales.save(id, Edit.of(cora.send(Server.sales.lines(id)), typed)))
-    expect saved.map(line => "{line.name} {line.machines else 0}") == ["ann 7"]
+    expect saved.map(line => "{line.name} {line.machines else 0}") == ["ann 7", "Coordinator 0"]
   })
 }
 

@@ -101,8 +101,9 @@ def open_season(cora, sold):
     terms = {"first_night": DATES[0], "last_night": DATES[-1], "zone": "UTC", "points": POINTS, "base_credit": BASE}
     season = cora.call("seasons/create", details={"name": "All year", "note": "", "terms": terms})
     lines = cora.call("sales/lines", season_id=season)
-    typed = [{**line, "machines": machines} for line, machines in zip(lines, sold)]
-    cora.call("sales/save", season_id=season, change={"was": lines, "now": typed})
+    assert lines[0]["name"] == "Coordinator" and len(lines) == DEALERS + 1
+    typed = [{**line, "machines": machines} for line, machines in zip(lines[1:], sold)]
+    cora.call("sales/save", season_id=season, change={"was": lines, "now": lines[:1] + typed})
     cora.call("seasons/open_scoring", seen=cora.call("seasons/one", id=season)["season"])
     return season, [{"dealer_id": line["dealer_id"], "machines": line["machines"]} for line in typed]
 

@@ -38,14 +38,10 @@ pub view SalesForm(season_id: Text, lines: List<Line>) {
         </output>
       </div>
     }
-    if lines.is_empty() {
-      <p class="empty">"There are no dealers to choose from yet."</p>
-    } else {
-      <div class="sales-line"><span>"Total"</span><strong>{@total.with_commas()}</strong></div>
-    }
+    <div class="sales-line"><span>"Total"</span><strong>{@total.with_commas()}</strong></div>
     <footer>
       <a href="/people">"Invite a dealer"</a>
-      <button class="primary" disabled={lines.is_empty()}>"Save sales"</button>
+      <button class="primary">"Save sales"</button>
     </footer>
   </form>
 }
