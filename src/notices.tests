@@ -3,6 +3,7 @@ import ./account { address_of, joined }
 import ./assigning { seen_holder }
 import ./claiming { claim_of }
 import ./closing { closed_scene, closing_call }
+import ./dealing { all_wish_alike, mail, wishing_scene }
 import ./main { play }
 import ./people { disabling_call, id_of }
 import ./sales { set_sales }
@@ -202,6 +203,46 @@ test "a held-up call for cover is dropped once its night has begun" {
     set_peer("smtp", :ok)
     wait(1h)
     expect subjects("bo", since).size == count
+  })
+}
+
+test "dealers are told what they were dealt after ten days without a relay, and a restart" {
+  play(() => {
+    scene = wishing_scene()
+    all_wish_alike(scene)
+    wait_until(5, "11:59")
+    since = checkpoint()
+    set_peer("smtp", :down)
+    wait_until(10, "12:00")
+    start([])
+    wait_until(15, "12:00")
+    set_peer("smtp", :ok)
+    wait(1h)
+    for (name, nights) in [
+      ("ann", "Sat, Mar 20: 120 credits"),
+      ("bo", "Thu, Mar 18: 10 credits | Sun, Mar 21: 65 credits"),
+      ("cy", "Fri, Mar 19: 30 credits | Mon, Mar 22: 25 credits"),
+    ] {
+      got = mail(name, since)
+      expect got.size == 1 and got[0].contains("You were dealt: | {nights} | That left")
+    }
+  })
+}
+
+test "after five days without a relay, dealers get just the mail that's still true" {
+  play(() => {
+    Scene { cora, id, .. } = closed_scene()
+    wait(5s)
+    since = checkpoint()
+    set_peer("smtp", :down)
+    cora.send(Server.assigning.assign(id, march(19), id_of(cora, "ann")))
+    cora.send(Server.assigning.assign(id, march(22), id_of(cora, "bo")))
+    cora.send(Server.assigning.free(id, march(22), seen_holder(cora, id, 22)))
+    wait(24h * 5)
+    set_peer("smtp", :ok)
+    wait(1h)
+    expect subjects("ann", since) == ["Fri, Mar 19 is yours"]
+    expect subjects("bo", since) == ["Mon, Mar 22 is no longer yours"]
   })
 }
 
