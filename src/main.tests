@@ -12,5 +12,10 @@ pub fn play(scene: fn()) {
     "SITE_URL=https://app.example",
   ]
 
-  scenarios.run(main, settings: settings, scene)
+  scenarios.run(main, settings: settings, other_programs: run_earlier_release, scene)
+}
+
+fn run_earlier_release(_name: Str) -> u8 {
+  notices.give_up_on_mail() catch _ { return 1 }
+  0
 }

@@ -1,4 +1,8 @@
-import server/scenarios { Checkpoint, TestClient, checkpoint, set_peer, start, wait }
+import server/saved_state
+import server/scenarios {
+  Checkpoint, PeerResponse, TestClient, checkpoint, kill, set_peer, start, start_command, wait,
+}
+import ../share/terms { Terms }
 import ./account { address_of, joined }
 import ./assigning { seen_holder }
 import ./claiming { claim_of }
@@ -6,8 +10,10 @@ import ./closing { closed_scene, closing_call }
 import ./dealing { all_wish_alike, mail, wishing_scene }
 import ./main { play }
 import ./people { disabling_call, id_of }
+import ./reminders { reminding_call }
 import ./sales { set_sales }
-import ./seasons { Scene, draft_scene, march, seen_season, wait_until }
+import ./seasons { Details, Scene, draft_scene, march, seen_season, wait_until, wheat }
+import ./wishes { wish }
 
 with scenarios
 
@@ -243,6 +249,115 @@ test "after five days without a relay, dealers get just the mail that's still tr
     wait(1h)
     expect subjects("ann", since) == ["Fri, Mar 19 is yours"]
     expect subjects("bo", since) == ["Mon, Mar 22 is no longer yours"]
+  })
+}
+
+// Its nights are in the year 2100, so that what its mail says outlasts any outage below.
+fn far_season(cora: TestClient, name: Str) -> Text {
+  terms = Terms { ..wheat().terms, first_night: far_march(18), last_night: far_march(22) }
+  id = cora.send(Server.seasons.create(Details {
+    name: season.SeasonName.of(name) else never,
+    note: "",
+    terms,
+  }))
+
+  set_sales(cora, id, [("ann", 50), ("bo", 30)])
+  cora.send(Server.seasons.open_scoring(seen_season(cora, id)))
+  id
+}
+
+fn far_march(day: Int) -> Date { Date.of(2100, 3, day) else never }
+
+// Causes every kind of mail about a season, and returns those of Ann's that are then still true.
+fn cause_all_mail(scene: Scene) -> List<Text> {
+  Scene { cora, ann, bo, .. } = scene
+  [_, barley, oats, rye, flax] =
+    ["Corn", "Barley", "Oats", "Rye", "Flax"].map(name => far_season(cora, name)) else never
+  cora.send(closing_call(cora, barley))
+  for day in [18, 19] {
+    cora.send(Server.assigning.assign(barley, far_march(day), id_of(cora, "ann")))
+  }
+
+  ann.send(Server.claiming.set_wants_cover(barley, far_march(19), true))
+  for day in [19, 20] { bo.send(Server.claiming.claim_night(barley, far_march(day))) }
+  bo.send(Server.claiming.set_wants_cover(barley, far_march(20), true))
+  for id in [copy oats, copy rye, copy flax] { cora.send(closing_call(cora, id, far_march(5))) }
+  cora.send(reminding_call(cora, oats, "ann"))
+  cora.send(Server.dealing.put_off(rye, far_march(6)))
+  for dealer in [copy ann, copy bo] { wish(dealer, flax, []) }
+  cora.send(Server.dealing.deal_now(flax))
+  [
+    "Scoring is open for Corn",
+    "Claim your nights for Barley",
+    "Thu, Mar 18 is yours",
+    "Fri, Mar 19 is no longer yours",
+    "Can you cover Sat, Mar 20?",
+    "Hand in your wish list for Oats",
+    "Reminder: your wish list for Oats",
+    "The deal for Rye has been put off",
+    "The nights for Flax have been dealt",
+  ]
+}
+
+table Trouble | response: PeerResponse {
+  down        | :down
+  silent      | :stall
+  hanging_up  | :drop
+  busy        | :status(451)
+  refusing    | :status(550)  // as a relay with a wrong setting or a sending limit may
+}
+
+type Doublings = Int where 0 <= it <= 15  // of an hour, so up to about four years
+
+data Outage { trouble: Trouble, length: Doublings, ends_in_crash: Bool }
+
+test "however long the relay fails, and in whatever way, all the mail that's still true then goes" (
+  outages: [Outage; 2],
+) {
+  set_time_limit(2m)
+  play(() => {
+    scene = draft_scene()
+    set_peer("smtp", :down)
+    due = cause_all_mail(scene)
+    for outage in outages {
+      set_peer("smtp", outage.trouble.response, optional: true)
+      wait(1h * 2.pow(outage.length), jumps: 20)
+      if outage.ends_in_crash {
+        kill()
+        start([])
+      }
+    }
+
+    since = checkpoint()
+    set_peer("smtp", :ok)
+    wait(1h)
+    expect subjects("ann", since).sorted() == due.sorted()
+    expect subjects("admin", since) == ["Copy of reminder to ann for Oats"]
+  })
+}
+
+// Stands in for an earlier release, by giving up on all the mail that's held up.
+pub fn give_up_on_mail() {
+  with saved_state.Store = database.open(state.store_options) {
+    Notices {}.run_calls(database, :exact, _ => fail jobs.give_up(error.other("too late")))
+  }
+}
+
+test "mail that an earlier release gave up on still goes, if it's true" {
+  play(() => {
+    scene = draft_scene()
+    set_peer("smtp", :down)
+    due = cause_all_mail(scene)
+    kill()
+    earlier = start_command("", program: "earlier")
+    wait(1h)
+    expect earlier.stderr().contains("too late")
+    earlier.signal(:kill)
+    since = checkpoint()
+    set_peer("smtp", :ok)
+    start([])
+    wait(1h)
+    expect subjects("ann", since).sorted() == due.sorted()
   })
 }
 
