@@ -21,6 +21,7 @@ None.
 - Nobody but its dealer can see or change a wish list, not even a coordinator, and not after the deal.
 - Only a coordinator can send a reminder, and nobody is reminded twice within an hour for one season.
 - A reminder changes no list, no night and no figure.
+- No outage of the relay, however long, loses mail about a season that's still true.
 - Only a coordinator can create or change a season.
 - Whether someone can be put in a season doesn't depend on their role.
 - Nobody can change the address of an account whose invitation has been accepted.
@@ -52,6 +53,7 @@ None.
 - Every change to who holds a night is listed for everyone in the season to see. Assigning and freeing are listed as that, even on a coordinator's own night, though lines from earlier releases read as they did. So that nobody can flood that list, a dealer can change one night at most 100 times. A coordinator can still assign or free it.
 - Dealers get an email when scoring opens to them, when it closes, when a deal is put off or done, when a coordinator reminds them of it or gives them a night, and when one of theirs is freed or taken over.
 - A new request for cover mails the other dealers, unless less than an hour has passed since that dealer's last mailed request for that night. Repeating a request that already stands mails nobody.
+- Mail about a season is tried until it's sent or dropped, through any outage or restart. That includes mail that the relay refuses, and any that an earlier release gave up on in the last 30 days.
 - Mail that has been held up is dropped if it's no longer true. A call for cover still goes if the request was only taken back, since another in that hour isn't mailed.
 - No account is given a name that another one has, whatever its capitals, extra spaces or invisible characters. An invitation can't be withdrawn while its dealer is in a season.
 - Inviting an unaccepted address under another name is refused, saying whose it is, and mails nobody. Under the same name, compared as above, it only sends a new link, whichever role is picked, and the page says that their role is unchanged. That's refused while they're disabled.

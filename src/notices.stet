@@ -7,6 +7,7 @@ import time { Date }
 import server/backend { Tx }
 import server/jobs
 import server/mail
+import server/rules
 import ./mail_settings { Mailer }
 import ./nights { day, Holder, time_of }
 import ./season { Deal, Season }
@@ -225,10 +226,15 @@ pub fn night_is_gone(edit tx: Tx, dealer_id: Str, season_id: Str, date: Date, re
 pub fn send_all() {
   (mailer, site_url) = (mail_settings.mailer(), mail_settings.site_url()) catch _ { return }
 
+  // Earlier releases gave up on a notice after three days, and the store keeps those for a month.
+  if database.jobs().count_given_up(Notices {}) > 0 {
+    database.change(rules.no_caller(), (_, tx) => Notices {}.retry_all_now(edit tx))
+  }
+
   // Each dealer's go one at a time, so that a slow mail isn't overtaken by the one that corrects
-  // it.
-  in_turn = jobs.Options { max_concurrent_per_owner: 1 }
-  Notices {}.run_calls(database, :one_peer, job => send(mailer, site_url, job), options: in_turn)
+  // it. Even a refused one is tried again, since a relay that's at fault can blame the mailbox.
+  options = jobs.Options { max_concurrent_per_owner: 1, give_up: :not_ever }
+  Notices {}.run_calls(database, :one_peer, job => send(mailer, site_url, job), options: options)
 }
 
 fn send(mailer: Mailer, site_url: Href, job: jobs.Job<Notice>) {

@@ -1,6 +1,7 @@
 import server/saved_state
 import server/scenarios {
-  Checkpoint, PeerResponse, TestClient, checkpoint, kill, set_peer, start, start_command, wait,
+  Behavior, Checkpoint, PeerResponse, TestClient, checkpoint, kill, set_peer, set_peer_behavior,
+  start, start_command, wait,
 }
 import ../share/terms { Terms }
 import ./account { address_of, joined }
@@ -333,6 +334,20 @@ test "however long the relay fails, and in whatever way, all the mail that's sti
     wait(1h)
     expect subjects("ann", since).sorted() == due.sorted()
     expect subjects("admin", since) == ["Copy of reminder to ann for Oats"]
+  })
+}
+
+test "a mailbox that's always refused holds up nobody else's mail" {
+  play(() => {
+    scene = draft_scene()
+    set_peer_behavior("smtp", Behavior { response: :status(550), path: "bo@example.com" })
+    _ = cause_all_mail(scene)
+    wait(24h * 5)
+    since = checkpoint()
+    scene.cora.send(Server.seasons.open_scoring(seen_season(scene.cora, scene.id)))
+    for name in ["ann", "cy"] {
+      expect subjects(name, since) == ["Scoring is open for Wheat"]
+    }
   })
 }
 
