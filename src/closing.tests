@@ -1,10 +1,10 @@
 import calls { ExportCall }
 import tasks
-import test_tabs { css }
+import test_tabs { BrowserTab, css }
 import server/scenarios { TestClient, becomes_true, wait }
 import ./account { UserName }
 import ./main { play }
-import ./people { id_of }
+import ./people { disabling_call, id_of }
 import ./sales { Line, set_sales }
 import ./scoring { score, scoring_call }
 import ./seasons { Details, Scene, draft_scene, scoring_scene, seen_season, wheat }
@@ -203,5 +203,51 @@ test "whenever the sales change, a close only fixes those that were on screen" w
     fixed = cora.send(Server.standings.list(id))
     expect fixed.sum(dealer => dealer.obligation) == 50
     expect shown == fixed.map(it => "{it.name} {it.machines.with_commas()} machines sold")
+  })
+}
+
+// ## Disabled dealers
+
+// Returns the names that are marked as disabled, in these rows.
+fn marked(tab: BrowserTab, rows: Str) -> List<Text> {
+  tab.texts(css(rows)).filter(row => row.contains("Disabled")).map(row => Text(row.cut(' ').0))
+}
+
+fn question(tab: BrowserTab) -> Text { tab.texts(css("dialog")).join("") }
+
+type Remedy = close_anyway | take_off | enable
+
+test "a disabled dealer is marked, and named before a close that would count them" with test_tabs {
+  set_time_limit(2m)
+  play(() => {
+    Scene { cora, cy, id, .. } = scored_scene()
+    score(cy, id, [100, 0, 0, 0, 0])
+    cora.send(disabling_call(cora, "cy"))
+    tab = cora.open_tab("/seasons/{id}/dealers")
+    expect marked(tab, ".sales-line") == ["cy"]
+    remedy = each(Remedy.close_anyway, Remedy.take_off, Remedy.enable)
+    if remedy is :enable { cora.send(Server.people.enable(id_of(cora, "cy"))) }
+    if remedy is :take_off {
+      tab.type("Machines sold by cy", "")
+      tab.click("Save sales")
+    }
+
+    wait(3s)
+    still_marked: List<Text> = if remedy is :close_anyway { ["cy"] } else { [] }
+    expect marked(tab, ".sales-line") == still_marked
+    tab.click("Nights")
+    expect marked(tab, ".turnout li") == still_marked
+    tab.click("Close scoring")
+    if remedy is :close_anyway {
+      expect question(tab).contains(
+        "cy is disabled. They'll owe their share, and any scores of theirs will count, unless you take them off the season first."
+      )
+    } else {
+      expect not question(tab).contains("cy") and not question(tab).contains("disabled")
+    }
+
+    tab.click("Close it")
+    owed: List<Int> = if remedy is :take_off { [156, 94] } else { [173, 104, 73] }
+    expect obligations(cora, id) == owed
   })
 }
