@@ -251,3 +251,58 @@ test "a disabled dealer is marked, and named before a close that would count the
     expect obligations(cora, id) == owed
   })
 }
+
+type Seat = Int where 0 <= it <= 2
+
+// Each flip disables that dealer, or enables them if they're disabled.
+data Flip { seat: Seat, when: When }
+
+test "however dealers are disabled and enabled, nobody closes without being told of just those" (
+  flips: [Flip; 3],
+  is_bo_off: Bool,
+) with test_tabs {
+  set_time_limit(2m)
+  play(() => {
+    Scene { cora, id, .. } = scored_scene()
+    if is_bo_off { set_sales(cora, id, [("ann", 50), ("cy", 21)]) }
+    flip_dealers(cora, flips, :before_opening)
+    (form, panel) = (cora.open_tab("/seasons/{id}/dealers"), cora.open_tab("/seasons/{id}"))
+    flip_dealers(cora, flips, :while_looking)
+    expect marked(form, ".sales-line") == disabled_in(cora, id)
+    expect marked(panel, ".turnout li") == disabled_in(cora, id)
+    panel.click("Close scoring")
+    flip_dealers(cora, flips, :while_confirming)
+
+    var told = ""
+    for _ in 0..2 {
+      if not panel.is_visible("Close it") { break }
+      told = question(panel)
+      panel.click("Close it")
+      wait(1s)
+    }
+
+    expect cora.send(Server.seasons.one(id)).season.phase.is_closed
+    sentence = told.replace("?", ".").split('.').list().first_where(it => it.ends_with("disabled"))
+    expect ["ann", "bo", "cy"].filter(name => (sentence else "").contains(name)).join(" ")
+      == disabled_in(cora, id).join(" ")
+  })
+}
+
+fn flip_dealers(cora: TestClient, flips: [Flip], when: When) {
+  for flip in flips.filter(it => it.when == when) {
+    name = ["ann", "bo", "cy"][flip.seat]
+    if cora.send(Server.people.list()).any(it => it.name == name and it.is_disabled) {
+      cora.send(Server.people.enable(id_of(cora, name)))
+    } else {
+      cora.send(disabling_call(cora, name))
+    }
+  }
+
+  wait(3s)
+}
+
+fn disabled_in(cora: TestClient, season_id: Str) -> List<Text> {
+  disabled = cora.send(Server.people.list()).filter(person => person.is_disabled)
+  dealers = cora.send(Server.standings.list(season_id))
+  dealers.filter(dealer => disabled.any(it => it.id == dealer.id)).map(dealer => copy dealer.name)
+}
