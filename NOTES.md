@@ -38,6 +38,7 @@ None.
 - A night begins at 6 pm on its date and is over at 6 the next morning, in the season's time zone. The days until a night are counted from the first one that isn't over.
 - Every night has a base credit, which the coordinator sets, and each point on it adds one more. Every dealer has the same number of points, whatever they've sold.
 - The coordinator can close scoring without a dealer who hasn't scored, and that dealer still owes their share.
+- The sales form and the list beside "Close scoring" mark the season's disabled dealers. The confirmation names each, and says that they'll owe their share and any scores of theirs will count, unless they're taken off first. The coordinator may still close, and is asked again if who's disabled changes while the question is up.
 - If scoring closes after the season has begun, the coordinator is warned, and the nights that are over still count toward the obligations.
 - Once scoring has closed, everyone in the season sees the scores, with each dealer's name. Dealers are told so before they score.
 - A dealer can change their scores as often as they like until scoring closes. Scores that they haven't handed in don't count, and are kept on their device until they sign out.

@@ -2,13 +2,41 @@
 import calls { Seen }
 import time { Date }
 import server/backend { Staff, Tx }
+import server/members { Members }
 import server/private_rows
 import ./access
+import ./account
 import ./dealing
 import ./notices
 import ./season { Ballot, Entry, Roster, Season }
 import ./settlement { settle }
-import ./state { State }
+import ./state { database, State }
+
+pub data Leaver { key id: Text, name: Text }
+
+// What a coordinator should know before closing, though none of it holds a close up.
+pub data Cautions { disabled: List<Leaver> }
+
+export query cautions(staff: Staff, season_id: Text) -> Cautions {
+  db = database.state()
+  cautions_for(db, database.members(), access.season_to_manage(db, staff, season_id))
+}
+
+fn cautions_for(db: State, accounts: Members, season: Season) -> Cautions {
+  // It names each of the season's dealers who is disabled, and nobody else.
+  claim every id: Text {
+    result.disabled.has(Leaver { id, name: account.name_of(db, id) })
+      == (season.has_dealer(id) and accounts.get(id)?.disabled == true)
+  }
+
+  leavers = season.roster.filter(entry => accounts.get(entry.dealer_id)?.disabled == true)
+  Cautions {
+    disabled: leavers.map(it => Leaver {
+      id: it.dealer_id,
+      name: account.name_of(db, it.dealer_id),
+    }),
+  }
+}
 
 // `sales` is the roster that the coordinator was shown, since it can't be corrected afterward. With
 // no `deal_day`, dealers can start claiming at once.

@@ -266,10 +266,12 @@ test "however dealers are disabled and enabled, nobody closes without being told
     Scene { cora, id, .. } = scored_scene()
     if is_bo_off { set_sales(cora, id, [("ann", 50), ("cy", 21)]) }
     flip_dealers(cora, flips, :before_opening)
-    (form, panel) = (cora.open_tab("/seasons/{id}/dealers"), cora.open_tab("/seasons/{id}"))
+    form = cora.open_tab("/seasons/{id}/dealers", browser: "desk")
+    panel = cora.open_tab("/seasons/{id}", browser: "laptop")
     flip_dealers(cora, flips, :while_looking)
     expect marked(form, ".sales-line") == disabled_in(cora, id)
     expect marked(panel, ".turnout li") == disabled_in(cora, id)
+    form.close()  // After the close it would show a table, which needs Chromium.
     panel.click("Close scoring")
     flip_dealers(cora, flips, :while_confirming)
 

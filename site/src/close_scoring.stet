@@ -3,7 +3,7 @@ import calls
 import locale
 import time { Date }
 import widgets/dialog
-import ../../src/closing
+import ../../src/closing { Cautions }
 import ../../src/season { Entry }
 import ../../src/seasons { Overview }
 import ../../src/standings { Standing }
@@ -13,19 +13,26 @@ import ./words
 pub view CloseScoring(overview: Overview, dealers: List<Standing>) {
   var wants_deal = false
   live waiting = dealers.filter(dealer => not dealer.has_scored).map(dealer => copy dealer.name)
+  live cautions = Server.closing.cautions(overview.season.id)
   live terms = overview.season.details.terms
   live decision =
     calls.deciding_on(dealers.map(it => Entry { dealer_id: it.id, machines: it.machines }))
 
+  // If the cautions change while the question is up, it's asked again.
   fn close(deal_day: Date?) {
-    if await dialog.confirm(
-      "Close scoring?",
-      detail: warnings(overview, @waiting, deal_day),
-      accept: "Close it",
-    ) {
-      await Server.closing.close(overview.season.id, @decision.seen, deal_day)
+    var told: Cautions? = none
+    loop {
+      latest = await Server.closing.cautions(overview.season.id)
+      if latest == told { break }
+      detail = warnings(overview, @waiting, latest, deal_day)
+      if not await dialog.confirm("Close scoring?", detail: detail, accept: "Close it") { return }
+      told = latest
     }
+
+    await Server.closing.close(overview.season.id, @decision.seen, deal_day)
   }
+
+  shown = @cautions else return
 
   <aside class="card stack">
     <p class="figure">
@@ -36,6 +43,7 @@ pub view CloseScoring(overview: Overview, dealers: List<Standing>) {
         <li>
           <div>
             "{dealer.name} "
+            <DisabledMark dealer_id={dealer.id} cautions={shown}/>
             <small class="hint">"{dealer.machines.with_noun("machine", "machines")} sold"</small>
           </div>
           <ScoredStatus has_scored={dealer.has_scored}/>
@@ -70,8 +78,21 @@ pub view ScoredStatus(has_scored: Bool) {
   }
 }
 
-fn warnings(overview: Overview, waiting: [Text], deal_day: Date?) -> Text {
+pub view DisabledMark(dealer_id: Text, cautions: Cautions) {
+  if cautions.disabled.any(leaver => leaver.id == dealer_id) {
+    <span class="badge danger">"Disabled"</span>
+  }
+}
+
+fn warnings(overview: Overview, waiting: [Text], cautions: Cautions, deal_day: Date?) -> Text {
   var text = ""
+  if not cautions.disabled.is_empty() {
+    names = cautions.disabled.map(leaver => copy leaver.name)
+    text.add("{locale.list(names)} {if names.size == 1 { "is" } else { "are" }} disabled. ")
+    text.add("They'll owe their share, and any scores of theirs will count, ")
+    text.add("unless you take them off the season first. ")
+  }
+
   if not waiting.is_empty() {
     verb = if waiting.size == 1 { "hasn't" } else { "haven't" }
     text.add("{locale.list(waiting)} {verb} scored, and will still owe their share. ")

@@ -1,10 +1,12 @@
 // Where a coordinator says who is in a season, by entering what each dealer has sold.
 import editing { Draft }
 import widgets/toasts
+import ../../src/closing { Cautions }
 import ../../src/sales { Line }
+import ./close_scoring { DisabledMark }
 import ./words
 
-pub view SalesForm(season_id: Text, lines: List<Line>) {
+pub view SalesForm(season_id: Text, lines: List<Line>, cautions: Cautions) {
   var draft = Draft.of(lines)
   live total = @draft.sum(line => line.machines.value() else 0)
 
@@ -23,7 +25,10 @@ pub view SalesForm(season_id: Text, lines: List<Line>) {
     </hgroup>
     for i, line in @draft {
       <div class="sales-line">
-        <span>{line.name.text()}</span>
+        <span>
+          "{line.name.text()} "
+          <DisabledMark dealer_id={line.dealer_id.text()} cautions={cautions}/>
+        </span>
         <input
           aria-label="Machines sold by {line.name.text()}"
           inputmode="numeric"
