@@ -2,12 +2,13 @@ import calls { ExportCall }
 import tasks
 import test_tabs { BrowserTab, css }
 import server/scenarios { TestClient, becomes_true, wait }
+import ../share/terms { Terms }
 import ./account { UserName }
 import ./main { play }
 import ./people { disabling_call, id_of }
 import ./sales { Line, set_sales }
 import ./scoring { score, scoring_call }
-import ./seasons { Details, Scene, draft_scene, scoring_scene, seen_season, wheat }
+import ./seasons { Details, Scene, draft_scene, scoring_scene, seen_season, wait_until, wheat }
 import ./standings
 
 with scenarios
@@ -72,6 +73,29 @@ test "a coordinator who closes late is told that nights have already passed" wit
       css("dialog"),
       "The season has begun, and the nights that are over will count too.",
     )
+  })
+}
+
+fn wheat_in(zone: Str) -> Details {
+  Details { ..wheat(), terms: Terms { ..wheat().terms, zone } }
+}
+
+test "from 6 pm on the first night, in its zone, a coordinator is told that the season has begun"
+    with test_tabs {
+  play(() => {
+    (zone, day, clock, is_told) = each(
+      ("UTC", 18, "17:59:59", false),
+      ("UTC", 18, "18:00", true),
+      ("UTC", 19, "05:59", true),
+      ("UTC", 19, "06:01", true),
+      ("America/Chicago", 18, "22:59:59", false),
+      ("America/Chicago", 18, "23:00", true),
+    )
+    Scene { cora, id, .. } = scored_scene(wheat_in(zone))
+    wait_until(day, clock)
+    tab = cora.open_tab("/seasons/{id}")
+    tab.click("Close scoring")
+    expect question(tab).contains("The season has begun") == is_told
   })
 }
 
