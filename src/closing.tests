@@ -4,6 +4,7 @@ import test_tabs { BrowserTab, css }
 import server/scenarios { TestClient, becomes_true, wait }
 import ../share/terms { Terms }
 import ./account { UserName }
+import ./claiming { claim_of }
 import ./main { play }
 import ./people { disabling_call, id_of }
 import ./sales { Line, set_sales }
@@ -37,6 +38,21 @@ pub fn closed_scene(details: Details = wheat(), deal_day: Date? = none) -> Scene
 
 fn obligations(viewer: TestClient, season_id: Str) -> List<Int> {
   viewer.send(Server.standings.list(season_id)).map(dealer => dealer.obligation)
+}
+
+fn question(tab: BrowserTab) -> Text { tab.texts(css("dialog")).join("") }
+
+// Returns the last question that was agreed to, since it may be asked again.
+fn agree_to_close(tab: BrowserTab) -> Text {
+  var told = ""
+  for _ in 0..2 {
+    if not tab.is_visible("Close it") { break }
+    told = question(tab)
+    tab.click("Close it")
+    wait(1s)
+  }
+
+  told
 }
 
 test "a coordinator sees who hasn't scored, and closes without them" with test_tabs {
@@ -96,6 +112,35 @@ test "from 6 pm on the first night, in its zone, a coordinator is told that the 
     tab = cora.open_tab("/seasons/{id}")
     tab.click("Close scoring")
     expect question(tab).contains("The season has begun") == is_told
+  })
+}
+
+table Place | zone: Str            | hour_before: (Int, Str) {
+  london    | "UTC"                | (18, "17:00")
+  chicago   | "America/Chicago"    | (18, "22:00")
+  kiribati  | "Pacific/Kiritimati" | (18, "03:00")
+}
+
+type Pause = Int where 0 <= it <= 2  // in steps of 35 minutes
+
+test "a close is warned of exactly when no dealer can then claim the first night" (
+  place: Place,
+  before_opening: Pause,
+  before_pressing: Pause,
+  before_answering: Pause,
+) with test_tabs {
+  set_time_limit(2m)
+  play(() => {
+    Scene { cora, ann, id, .. } = scored_scene(wheat_in(place.zone))
+    wait_until(place.hour_before.0, place.hour_before.1)
+    wait(35m * before_opening)
+    tab = cora.open_tab("/seasons/{id}")
+    wait(35m * before_pressing)
+    tab.click("Close scoring")
+    wait(35m * before_answering)
+    is_told = agree_to_close(tab).contains("The season has begun")
+    expect cora.send(Server.seasons.one(id)).season.phase.is_closed
+    expect is_told == (ann.post_call(claim_of(id, 18)).status() != 200)
   })
 }
 
@@ -237,8 +282,6 @@ fn marked(tab: BrowserTab, rows: Str) -> List<Text> {
   tab.texts(css(rows)).filter(row => row.contains("Disabled")).map(row => Text(row.cut(' ').0))
 }
 
-fn question(tab: BrowserTab) -> Text { tab.texts(css("dialog")).join("") }
-
 type Remedy = close_anyway | take_off | enable
 
 test "a disabled dealer is marked, and named before a close that would count them" with test_tabs {
@@ -299,14 +342,7 @@ test "however dealers are disabled and enabled, nobody closes without being told
     panel.click("Close scoring")
     flip_dealers(cora, flips, :while_confirming)
 
-    var told = ""
-    for _ in 0..2 {
-      if not panel.is_visible("Close it") { break }
-      told = question(panel)
-      panel.click("Close it")
-      wait(1s)
-    }
-
+    told = agree_to_close(panel)
     expect cora.send(Server.seasons.one(id)).season.phase.is_closed
     sentence = told.replace("?", ".").split('.').list().first_where(it => it.ends_with("disabled"))
     expect ["ann", "bo", "cy"].filter(name => (sentence else "").contains(name)).join(" ")
