@@ -39,7 +39,7 @@ None.
 - Every night has a base credit, which the coordinator sets, and each point on it adds one more. Every dealer has the same number of points, whatever they've sold.
 - The coordinator can close scoring without a dealer who hasn't scored, and that dealer still owes their share.
 - The sales form and the list beside "Close scoring" mark the season's disabled dealers. The confirmation names each, and says that they'll owe their share and any scores of theirs will count, unless they're taken off first. The coordinator may still close, and is asked again if who's disabled changes while the question is up.
-- If scoring closes after the season has begun, the coordinator is warned, and the nights that are over still count toward the obligations.
+- From 6 pm on the first night, the confirmation says that the season has begun, and that nights which have begun count too, though no dealer can claim them. If 6 pm comes while the question is up, it's asked again.
 - Once scoring has closed, everyone in the season sees the scores, with each dealer's name. Dealers are told so before they score.
 - A dealer can change their scores as often as they like until scoring closes. Scores that they haven't handed in don't count, and are kept on their device until they sign out.
 - The sales form has a line for every account that isn't disabled, and for anyone who is already in the season. A blank line leaves them out.

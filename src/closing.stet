@@ -1,7 +1,7 @@
 // Closing a season's scoring, which fixes its credits and obligations for good.
 import calls { Seen }
 import time { Date }
-import server/backend { Staff, Tx }
+import server/backend { Now, Staff, Tx }
 import server/members { Members }
 import server/private_rows
 import ./access
@@ -15,14 +15,14 @@ import ./state { database, State }
 pub data Leaver { key id: Text, name: Text }
 
 // What a coordinator should know before closing, though none of it holds a close up.
-pub data Cautions { disabled: List<Leaver> }
+pub data Cautions { disabled: List<Leaver>, has_begun: Bool }
 
-export query cautions(staff: Staff, season_id: Text) -> Cautions {
+export query cautions(staff: Staff, now: Now, season_id: Text) -> Cautions {
   db = database.state()
-  cautions_for(db, database.members(), access.season_to_manage(db, staff, season_id))
+  cautions_for(db, database.members(), access.season_to_manage(db, staff, season_id), now)
 }
 
-fn cautions_for(db: State, accounts: Members, season: Season) -> Cautions {
+fn cautions_for(db: State, accounts: Members, season: Season, now: Moment) -> Cautions {
   // It names each of the season's dealers who is disabled, and nobody else.
   claim every id: Text {
     result.disabled.has(Leaver { id, name: account.name_of(db, id) })
@@ -35,6 +35,7 @@ fn cautions_for(db: State, accounts: Members, season: Season) -> Cautions {
       id: it.dealer_id,
       name: account.name_of(db, it.dealer_id),
     }),
+    has_begun: season.terms.first_night < season.next_to_begin(now),
   }
 }
 

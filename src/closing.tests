@@ -87,7 +87,7 @@ test "a coordinator who closes late is told that nights have already passed" wit
     tab.click("Close scoring")
     expect tab.has_text(
       css("dialog"),
-      "The season has begun, and the nights that are over will count too.",
+      "The season has begun, and nights which have begun count too, though no dealer can claim them.",
     )
   })
 }
@@ -115,13 +115,13 @@ test "from 6 pm on the first night, in its zone, a coordinator is told that the 
   })
 }
 
-table Place | zone: Str            | hour_before: (Int, Str) {
-  london    | "UTC"                | (18, "17:00")
-  chicago   | "America/Chicago"    | (18, "22:00")
-  kiribati  | "Pacific/Kiritimati" | (18, "03:00")
+table Place | zone: Str            | shortly_before: (Int, Str) {
+  greenwich | "UTC"                | (18, "17:59")
+  chicago   | "America/Chicago"    | (18, "22:59")
+  kiribati  | "Pacific/Kiritimati" | (18, "03:59")
 }
 
-type Pause = Int where 0 <= it <= 2  // in steps of 35 minutes
+type Pause = Int where 0 <= it <= 2  // in steps of 35 seconds
 
 test "a close is warned of exactly when no dealer can then claim the first night" (
   place: Place,
@@ -132,12 +132,12 @@ test "a close is warned of exactly when no dealer can then claim the first night
   set_time_limit(2m)
   play(() => {
     Scene { cora, ann, id, .. } = scored_scene(wheat_in(place.zone))
-    wait_until(place.hour_before.0, place.hour_before.1)
-    wait(35m * before_opening)
+    wait_until(place.shortly_before.0, place.shortly_before.1)
+    wait(35s * before_opening)
     tab = cora.open_tab("/seasons/{id}")
-    wait(35m * before_pressing)
+    wait(35s * before_pressing)
     tab.click("Close scoring")
-    wait(35m * before_answering)
+    wait(35s * before_answering)
     is_told = agree_to_close(tab).contains("The season has begun")
     expect cora.send(Server.seasons.one(id)).season.phase.is_closed
     expect is_told == (ann.post_call(claim_of(id, 18)).status() != 200)

@@ -18,7 +18,8 @@ pub view CloseScoring(overview: Overview, dealers: List<Standing>) {
   live decision =
     calls.deciding_on(dealers.map(it => Entry { dealer_id: it.id, machines: it.machines }))
 
-  // If the cautions change while the question is up, it's asked again.
+  // The screen isn't redrawn when 6 pm comes, so this asks the server. If the cautions change while
+  // the question is up, it's asked again.
   fn close(deal_day: Date?) {
     var told: Cautions? = none
     loop {
@@ -98,8 +99,9 @@ fn warnings(overview: Overview, waiting: [Text], cautions: Cautions, deal_day: D
     text.add("{locale.list(waiting)} {verb} scored, and will still owe their share. ")
   }
 
-  if overview.tonight > overview.season.details.terms.first_night {
-    text.add("The season has begun, and the nights that are over will count too. ")
+  if cautions.has_begun {
+    text.add("The season has begun, and nights which have begun count too, ")
+    text.add("though no dealer can claim them. ")
   }
 
   next: Text = match deal_day {
