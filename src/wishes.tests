@@ -3,7 +3,8 @@ import test_tabs { BrowserTab, css }
 import server/scenarios { TestClient, kill, start, wait }
 import ../share/terms { Terms }
 import ./account { joined }
-import ./closing { closed_scene, closing_call }
+import ./closing { closed_scene, closing_call, scored_scene }
+import ./claiming { holders }
 import ./dealing { wishing_scene }
 import ./main { play }
 import ./nights { open_night }
@@ -242,5 +243,58 @@ test "after the deal, a dealer still sees their list, and nobody else does" with
     lists =
       [ann, bo, cora].map(it => it.open_tab("/seasons/{id}/deal").texts(css(".final-wishes li")))
     expect lists == [["1. Mon, Mar 22 25 credits", "2. Sat, Mar 20 120 credits"], [], []]
+  })
+}
+
+// ## Work that wasn't handed in
+
+const missed_close =
+  "You made changes to your scores that weren't handed in before scoring closed, and didn't count."
+
+const missed_deal =
+  "You made changes to your wish list that weren't handed in before the deal, and didn't count."
+
+fn notices_on(tab: BrowserTab) -> List<Text> {
+  expect not tab.screen().contains("You typed this earlier")
+  tab.texts(css(".draft > p"))
+}
+
+test "dealers are told that the scores and the list which they didn't hand in didn't count"
+    with test_tabs {
+  set_time_limit(2m)
+  play(() => {
+    Scene { cora, ann, bo, cy, id } = scored_scene()
+    sheet = cy.open_tab("/seasons/{id}")
+    sheet.click("Saturdays and Sundays")
+    cora.send(closing_call(cora, id, march(5)))
+    wait(3s)
+    expect notices_on(sheet) == [missed_close]
+    expect sheet.texts(css(".draft dl > *"))
+      == ["Points for Sat, Mar 20", "50", "Points for Sun, Mar 21", "50"]
+    sheet.close()
+
+    (anns, bos) = (ann.open_tab("/seasons/{id}/deal"), bo.open_tab("/seasons/{id}/deal"))
+    for (list, day) in [(anns, 20), (bos, 21)] {
+      open_night(list, day)
+      list.click("Hand in list")
+    }
+
+    for day in [19, 22] { open_night(bos, day) }
+    wait(2s)
+    for list in [anns, bos] { list.close() }
+    wait_until(5, "12:00:01")
+    expect holders(cora, id) == ["", "", "ann", "bo", ""]
+    for path in ["/seasons/{id}", "/seasons/{id}/deal"] {
+      expect notices_on(ann.open_tab(path)) == []
+    }
+
+    tab = bo.open_tab("/seasons/{id}/deal")
+    expect notices_on(tab) == [missed_deal]
+    tab.reload()
+    expect notices_on(tab) == [missed_deal]
+    tab.click("Dismiss")
+    expect notices_on(tab) == []
+    tab.reload()
+    expect notices_on(tab) == []
   })
 }
