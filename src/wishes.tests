@@ -1,8 +1,9 @@
 import calls { ExportCall }
+import test_server { NetworkMode }
 import test_tabs { BrowserTab, css }
 import server/scenarios { TestClient, kill, start, wait }
 import ../share/terms { Terms }
-import ./account { joined }
+import ./account { joined, sign_in_by_form }
 import ./closing { closed_scene, closing_call, scored_scene }
 import ./claiming { holders }
 import ./dealing { wishing_scene }
@@ -295,6 +296,87 @@ test "dealers are told that the scores and the list which they didn't hand in di
     tab.click("Dismiss")
     expect notices_on(tab) == []
     tab.reload()
+    expect notices_on(tab) == []
+  })
+}
+
+// Each form that's kept on the device, and the button that hands it in.
+table Work | button: Str      | missed: Str {
+  scores   | "Hand in scores" | missed_close
+  list     | "Hand in list"   | missed_deal
+}
+
+type Ending =
+  | handed_in
+  | undone
+  | left_open
+  | left_hidden
+  | left_in_two_tabs
+  | reply_lost
+  | sent_late
+
+fn begin(tab: BrowserTab, work: Work) {
+  if work is :scores { tab.click("Every night") } else { open_night(tab, 22) }
+  wait(2s)
+}
+
+test "however work was left, its dealer is told that it didn't count just if that's so" (
+  work: Work,
+  ending: Ending,
+) with test_tabs {
+  set_time_limit(2m)
+  play(() => {
+    Scene { cora, ann, bo, cy, id } = if work is :scores { scored_scene() } else { wishing_scene() }
+    path: Text = if work is :scores { "/seasons/{id}" } else { "/seasons/{id}/deal" }
+    if work is :list {
+      for dealer in [copy ann, copy bo, copy cy] { wish(dealer, id, []) }
+    }
+
+    first = cy.open_tab(path, browser: "shop")
+    begin(first, work)
+    match ending {
+      :handed_in => first.click(work.button)
+      :undone => first.click("Start again")
+      :left_open => {}
+      :left_hidden => first.hide()
+      :left_in_two_tabs => begin(cy.open_tab(path, browser: "shop"), work)
+      :reply_lost | :sent_late => {
+        trouble = if ending is :reply_lost {
+          NetworkMode.lost_reply(100)
+        } else {
+          :late_request(10s)
+        }
+
+        first.set_network(
+          trouble,
+          only: "/_calls/{if work is :scores { "scoring" } else { "wishes" }}/hand_in",
+        )
+        first.click(work.button)
+      }
+    }
+
+    wait(2s)
+    cora.send(if work is :scores { closing_call(cora, id) } else { Server.dealing.deal_now(id) })
+    wait(1m)
+    has_counted = if work is :scores {
+      cy.send(Server.scoring.mine(id)).any(points => points is not none)
+    } else {
+      not wishes_of(cy, id).is_empty()
+    }
+
+    expect has_counted == (ending is :handed_in | :reply_lost)
+    tab = cy.open_tab(path, browser: "shop")
+    told = notices_on(tab)
+    match ending {
+      :handed_in | :undone => expect told == []
+      :reply_lost => expect told.size == 1 and told[0].contains("may not have arrived")
+      else => expect told == [work.missed]
+    }
+
+    tab.set_allowed(:dialogs, true)
+    tab.click("Sign out")
+    sign_in_by_form(tab, "cy", "a-password")
+    tab.visit(path)
     expect notices_on(tab) == []
   })
 }
