@@ -179,7 +179,7 @@ button.night small { font-size: .65em }
 .deal-rules { scroll-margin-top: 4.5rem }
 .deal-rules li + li { margin-top: .6rem }
 
-/* Scores that weren't handed in. There may be hundreds, and they mustn't push the calendar away. */
+/* Work that wasn't handed in. There may be hundreds of scores, and they mustn't push the calendar away. */
 main > .draft { padding: 1rem; border: 1px solid var(--warning); border-radius: var(--radius) }
 .draft dl { display: grid; grid-template-columns: max-content 1fr; align-items: baseline; gap: .2rem 1rem; max-height: 5.5rem; overflow: auto }
 .draft dl > * { margin: 0 }

@@ -5,6 +5,7 @@ import ./account { joined, sign_in_by_form }
 import ./closing { closing_call }
 import ./main { play }
 import ./seasons { Scene, draft_scene, scoring_scene, seen_season }
+import ./wishes { missed_close }
 
 with scenarios
 
@@ -212,7 +213,7 @@ test "a dealer is told if scoring closes before they've handed their sheet in" w
     if has_handed_in { tab.click("Hand in scores") }
     cora.send(closing_call(cora, id))
     wait(3s)
-    expect tab.is_visible("You typed this earlier, and it hasn't been saved.") != has_handed_in
+    expect tab.is_visible(missed_close) != has_handed_in
   })
 }
 

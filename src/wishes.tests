@@ -249,7 +249,7 @@ test "after the deal, a dealer still sees their list, and nobody else does" with
 
 // ## Work that wasn't handed in
 
-const missed_close =
+pub const missed_close =
   "You made changes to your scores that weren't handed in before scoring closed, and didn't count."
 
 const missed_deal =

@@ -55,7 +55,8 @@ pub view Shell(children: view()) in Layout {
       </div>
     </header>
     <main class="flow">
-      <drafts.UnsavedDrafts/>
+      // A season's screens have their own notice.
+      if router.segments().first() != "seasons" { <drafts.UnsavedDrafts/> }
       children()
     </main>
   </div>

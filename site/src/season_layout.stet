@@ -2,6 +2,7 @@
 import router
 import ../../src/seasons { Phase }
 import ./layout { Shell }
+import ./unsent_work { UnsentWork }
 import ./words
 
 pub view SeasonLayout(id: Text, children: view()) at "/seasons/{id}" in Shell {
@@ -40,6 +41,7 @@ pub view SeasonLayout(id: Text, children: view()) at "/seasons/{id}" in Shell {
       <Tab label="Settings" to="/seasons/{id}/settings" is_current={@tab == "settings"}/>
     }
   </nav>
+  <UnsentWork season={@overview.season} tab={@tab}/>
   children()
 }
 
