@@ -40,6 +40,8 @@ Joining those steps is only tested: that the turns are worked out from just what
 
 **That an account in use keeps its address.** An address can't be changed once its invitation has been accepted, and a coordinator can't set anyone's password. That a correction ends the old link and mails a new one is only tested. Until a dealer has accepted, a coordinator could send the link to an address of their own, and so take the account.
 
+**That an invitation changes no account that exists.** It sets no name or role of an account that already has a name, as every account does, and changes no season or night. When it's refused, and who is mailed, is only tested.
+
 **That scores stay hidden.** Until the close, a dealer's scores are hidden from everyone else, even a coordinator. Afterward they're still hidden from dealers outside the season. If their dealer was taken off the season, they stay hidden from everyone else.
 - Apart from the checks on each save, only four requests can read scores: viewing your own, handing them in, viewing a night's breakdown, and closing scoring. None of their replies or refusals depends on hidden scores.
 - Nor do the calendar, the standings, a season's overview, the activity list or a card on the first screen. Other requests can't read scores, but could compare them with a guess. That they don't is only tested.
@@ -65,6 +67,7 @@ Joining those steps is only tested: that the turns are worked out from just what
 - A wish list is accepted exactly when it's from one of the season's dealers, the deal is still to come, their form is up to date, and it has only the season's nights, each once. It's saved as that dealer's, in their order, and none of the app's other rows change.
 - Before a deal's noon, and until it's done, putting it off is accepted exactly when the day is later and within its limits. Dealing at once is accepted exactly when every dealer who isn't disabled has handed in a list.
 - A coordinator's reminder is accepted exactly when it's for one of the season's dealers who isn't disabled, the deal is still to come, and that dealer has had none for that season within the hour. It queues one mail for them, and one for the coordinator if that's someone else. A refusal queues none. Only its time is saved, so no list, night or figure changes.
+- The sales form has a line for every account that isn't disabled, whatever its role, and for anyone in the season. Saving it with a number for someone who isn't disabled puts them in the season.
 - Saving the sales puts a season's dealers in order of name, which is what settles a tie. Selling more never means owing less.
 
 **That the scores, credits and balances which the server sends to the page are the saved ones.**
@@ -72,6 +75,7 @@ Joining those steps is only tested: that the turns are worked out from just what
 - A dealer's sheet has their own scores, and their wish list is the one that they handed in. The standings say who has handed one in. A night's breakdown has each dealer who put points on it, with their own points.
 - The calendar has each night once, with its saved credit and holder.
 - What a dealer has left is their saved obligation, less the credit of the nights that they hold. All that's left adds up to the credit of the nights that nobody holds, counting any that are over. A season's card gives a dealer the same balance.
+- The disabled dealers that are listed for a coordinator before a close are exactly the season's. Their marks on the page, the confirmation's words, and its warning that the season has begun are only tested.
 - A reminder's mail is made from the saved deal, what the standings show as left, and the dealer's list in their order, with the saved credits. Its wording and its total are only tested.
 
 **Where the proofs stop.**
@@ -95,7 +99,7 @@ Joining those steps is only tested: that the turns are worked out from just what
 - Everything on the page, what the activity list says, the mail, the downloads and the accounts.
 - Whole seasons against a plain model, with a deal and without, in src/routes.tests.
 - Which requests for cover are mailed.
-- That mail is still true when it's sent, through outages of the relay.
+- That mail is still true when it's sent, and that all of it that's still true goes after an outage of the relay. The generated outages last up to years, with crashes.
 - Races, lost replies, crashes and restarts, in a simulation. test/largest_season.py also runs 366 nights and 30 dealers through the built server, by claims and by a deal with reminders.
 
 `stet test` lists three things as "Not tested". Two are a dealer's tries at opening and closing scoring, which a scene in src/access.tests makes instead. The third is that the test of hidden email addresses doesn't try every combination of two queries' inputs.
@@ -103,7 +107,7 @@ Joining those steps is only tested: that the turns are worked out from just what
 ## Finding your way
 - src/ is the server. Start with season.stet for the data, state.stet and rules.stet for what every change has to keep, access.stet for who may see what, settlement.stet for the arithmetic, and turns.stet for the deal's. privacy.stet has the proofs that scores and wish lists stay hidden.
 - site/src/ is the page, which starts in app.stet. share/ has what both sides use.
-- The page uses Stet's look, data tables, sortable lists, dialogs, menus, toasts and combobox. It leaves widgets/tabs, because a season's tabs are links to screens with their own addresses. It leaves the data table's grid for the sales, because those are saved together as one form, which asks before overwriting another coordinator's edit.
+- The page uses Stet's look, data tables, sortable lists, dialogs, menus, toasts and combobox. It leaves widgets/tabs, because a season's tabs are links to screens with their own addresses. It leaves the data table's grid for the sales, because those are saved together as one form, which asks before overwriting another coordinator's edit. After a close or a deal it leaves `drafts.UnsavedDrafts`, which can't say that unsent work didn't count.
 
 ## Putting it online
 Stet's pages are experimental.
@@ -113,4 +117,4 @@ For a hosting service, run `stet release --verify --target x86_64-linux-gnu` and
 - STET_BEHIND_PROXY=https says that a proxy in front of it handles TLS. With no proxy, as on a local network, set it to `none`. Passwords and cookies then travel unencrypted.
 - DATA is the folder that it saves in, which has to be on a disk that lasts. After the first start, set DATA_THERE=1, so that it won't start empty if that disk is missing. Back it up with `out/backup --from FOLDER --to NEW_FOLDER`, and never with cp.
 - ADMIN_EMAIL and ADMIN_PASSWORD add a coordinator. Use an address that's yours, since its mail can reset the password. If no coordinator can sign in, a new address adds another. Any coordinator can demote or disable the rest.
-- SMTP is the mail relay's HOST:PORT, and SMTP_LOGIN is user:password@HOST if it needs a login. MAIL_FROM is the sender's address, and SITE_URL is where a mail's links lead. Without these, nobody can be invited. A reminder has its dealer's wish list, and a reply or a bounce may quote it, so MAIL_FROM shouldn't be a mailbox that a coordinator or a dealer reads. To try a built server on your own machine, SMTP=log prints the mail instead.
+- SMTP is the mail relay's HOST:PORT, and SMTP_LOGIN is user:password@HOST if it needs a login. MAIL_FROM is the sender's address, and SITE_URL is where a mail's links lead. Without these, nobody can be invited. Mail about a season that the relay refuses is tried again every few minutes for as long as it's true, so if a mailbox is gone for good, disable its account. A reminder has its dealer's wish list, and a reply or a bounce may quote it, so MAIL_FROM shouldn't be a mailbox that a coordinator or a dealer reads. To try a built server on your own machine, SMTP=log prints the mail instead.

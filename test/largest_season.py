@@ -265,6 +265,8 @@ def play(server):
     leaver, held = standings[0]["id"], winners.count(0) + dealt_to.count(0)
     assert cora.call("people/nights_to_free", id=leaver) == held
     cora.call("people/disable", id=leaver, told=held)
+    cautions = cora.call("closing/cautions", season_id=season)
+    assert cautions == {"disabled": [{"id": leaver, "name": "dealer00"}], "has_begun": False}
     nights = cora.call("nights/list", season_id=season)
     assert ["holder" not in night for night in nights] == [n == 0 for n in winners]
 
