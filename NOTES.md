@@ -43,7 +43,7 @@ None.
 - Once scoring has closed, everyone in the season sees the scores, with each dealer's name. Dealers are told so before they score.
 - A dealer can change their scores as often as they like until scoring closes. Scores that they haven't handed in don't count, and are kept on their device until they sign out.
 - The sales form has a line for every account that isn't disabled, and for anyone who is already in the season. A blank line leaves them out.
-- If changes to scores miss the close, or changes to a wish list miss the deal, the screen that they were made on says that they didn't count, on that device. If they were sent and never answered, it says that they may not have arrived. The notice stays until it's dismissed, or its dealer signs out.
+- If changes to scores miss the close, or changes to a wish list miss the deal, the screen that they were made on says that they didn't count, on that device. If they were sent and never answered, it says that they may not have arrived. The notice stays until it's dismissed, or its dealer signs out or their session runs out.
 - Dealers and their sales can be corrected until scoring closes. The scores of a dealer who has been taken off a season don't count, and are never shown. If they're put back before the close, their scores count again.
 - A season can be deleted until scoring closes, and its scores go with it.
 - Credits that are left over from rounding go to the dealers who were rounded down the most. In a tie, the one whose name came first when the sales were saved gets it.

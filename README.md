@@ -67,7 +67,7 @@ Joining those steps is only tested: that the turns are worked out from just what
 - A wish list is accepted exactly when it's from one of the season's dealers, the deal is still to come, their form is up to date, and it has only the season's nights, each once. It's saved as that dealer's, in their order, and none of the app's other rows change.
 - Before a deal's noon, and until it's done, putting it off is accepted exactly when the day is later and within its limits. Dealing at once is accepted exactly when every dealer who isn't disabled has handed in a list.
 - A coordinator's reminder is accepted exactly when it's for one of the season's dealers who isn't disabled, the deal is still to come, and that dealer has had none for that season within the hour. It queues one mail for them, and one for the coordinator if that's someone else. A refusal queues none. Only its time is saved, so no list, night or figure changes.
-- The sales form has a line for every account that isn't disabled, whatever its role, and for anyone in the season. Saving it with a number for someone who isn't disabled puts them in the season.
+- Saving the sales with a number for any account that isn't disabled puts it in the season, whatever its role. Of the accounts that the form is made from, each has a line unless it's disabled and outside the season. That the page is sent the form for all of them is only tested.
 - Saving the sales puts a season's dealers in order of name, which is what settles a tie. Selling more never means owing less.
 
 **That the scores, credits and balances which the server sends to the page are the saved ones.**
@@ -75,7 +75,7 @@ Joining those steps is only tested: that the turns are worked out from just what
 - A dealer's sheet has their own scores, and their wish list is the one that they handed in. The standings say who has handed one in. A night's breakdown has each dealer who put points on it, with their own points.
 - The calendar has each night once, with its saved credit and holder.
 - What a dealer has left is their saved obligation, less the credit of the nights that they hold. All that's left adds up to the credit of the nights that nobody holds, counting any that are over. A season's card gives a dealer the same balance.
-- The disabled dealers that are listed for a coordinator before a close are exactly the season's. Their marks on the page, the confirmation's words, and its warning that the season has begun are only tested.
+- The disabled dealers that are worked out for a close are exactly the season's. Sending them to the page, their marks, the confirmation's words, and its warning that the season has begun are only tested.
 - A reminder's mail is made from the saved deal, what the standings show as left, and the dealer's list in their order, with the saved credits. Its wording and its total are only tested.
 
 **Where the proofs stop.**

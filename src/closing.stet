@@ -24,9 +24,11 @@ export query cautions(staff: Staff, now: Now, season_id: Text) -> Cautions {
 
 fn cautions_for(db: State, accounts: Members, season: Season, now: Moment) -> Cautions {
   // It names each of the season's dealers who is disabled, and nobody else.
-  claim every id: Text {
-    result.disabled.has(Leaver { id, name: account.name_of(db, id) })
-      == (season.has_dealer(id) and accounts.get(id)?.disabled == true)
+  claim every leaver: Leaver {
+    result.disabled.has(leaver)
+      == (season.has_dealer(leaver.id)
+        and accounts.get(leaver.id)?.disabled == true
+        and leaver.name == account.name_of(db, leaver.id))
   }
 
   leavers = season.roster.filter(entry => accounts.get(entry.dealer_id)?.disabled == true)

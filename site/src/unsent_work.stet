@@ -42,7 +42,9 @@ pub view UnsentWork(season: Summary, tab: Str) {
         </dl>
       }
       <div>
-        <button on.click={for draft in @left { drafts.discard(draft) }}>"Dismiss"</button>
+        <button on.click={for draft in @left { drafts.discard(draft) }}>
+          "Dismiss"
+        </button>
       </div>
     </div>
   } else {
