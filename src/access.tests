@@ -1,21 +1,22 @@
 import server/access_test { Customer }
 import server/scenarios { TestClient, anonymous }
 import server/two_worlds
-import ./account { coordinator, joined, signed_in }
 import ./claiming { claim_of }
 import ./closing { closing_call }
 import ./dealing { all_wish_alike, wishing_scene }
 import ./main { play }
-import ./people { id_of, invited }
 import ./privacy { try_a_night, try_coordinating, try_dealing }
 import ./reminders { reminding_call }
 import ./sales { set_sales }
 import ./scoring { score }
 import ./season { SeasonName }
-import ./seasons { Details, Scene, draft_scene, march, seen_season, wheat }
+import ./seasons { Details, Scene, draft_scene, seen_season, wheat }
 import ./nights
 import ./wishes { wish }
 import ./assigning
+import ./testing/dates { march }
+import ./testing/users { coordinator, disabling_call, id_of, invited, signed_in }
+import ./people
 
 // This fails if a dealer can see or change what's another's, or use what's only for coordinators.
 // It finds each export by itself.
@@ -30,11 +31,10 @@ test "each route keeps users apart" with scenarios {
 // The test above can't have a dealer try these two, since its set-up has to go on past them.
 test "only someone who is still a coordinator can open or close scoring" with scenarios {
   play(() => {
-    (Scene { cora, ann, id, .. }, di) = (draft_scene(), joined("di"))
-    ((demoted, demoted_id), (gone, gone_id)) =
-      (invited("ed", :coordinator), invited("flo", :coordinator))
-    cora.send(Server.people.set_role(demoted_id, :dealer))
-    cora.send(Server.people.disable(gone_id, 0))
+    (Scene { cora, ann, id, .. }, di) = (draft_scene(), invited("di"))
+    (demoted, gone) = (invited("ed", :coordinator), invited("flo", :coordinator))
+    cora.send(Server.people.set_role(id_of(cora, "ed"), :dealer))
+    cora.send(disabling_call(cora, "flo"))
     for call in [Server.seasons.open_scoring(seen_season(cora, id)), closing_call(cora, id)] {
       for dealer in [copy ann, copy di, copy demoted] {
         expect dealer.send(call) fails e and e.kind is :forbidden
@@ -52,7 +52,7 @@ test "only someone who is still a coordinator can open or close scoring" with sc
 
 test "only a coordinator can put a deal off, or hold it early" with scenarios {
   play(() => {
-    (scene, di) = (wishing_scene(), joined("di"))
+    (scene, di) = (wishing_scene(), invited("di"))
     Scene { cora, ann, id, .. } = scene
     all_wish_alike(scene)
     for call in [Server.dealing.put_off(id, march(9)), Server.dealing.deal_now(id)] {
@@ -71,7 +71,7 @@ test "only a coordinator can put a deal off, or hold it early" with scenarios {
 test "only a coordinator can tell what a dealer's email address is" with scenarios {
   set_time_limit(5m)
   two_worlds.run(play, worlds => {
-    (admin, (bo, _)) = (coordinator(), invited("bo"))
+    (admin, bo) = (coordinator(), invited("bo"))
 
     // With a season to use, the calls on nights have something to answer.
     id = open_season(admin, "bo")
@@ -106,7 +106,7 @@ const only_for_coordinators: List<Text> = [
 fn play_with_dealers(scene: fn()) {
   play(() => {
     for name in access_test.names {
-      _ = joined(name)
+      _ = invited(name)
       _ = invited("left-{name}", :coordinator)
     }
 

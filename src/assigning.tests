@@ -5,9 +5,11 @@ import ./claiming { claim_of, holders, left_to_cover }
 import ./closing { closed_scene, closing_call }
 import ./main { play }
 import ./nights { open_night }
-import ./people { disabling_call, id_of, invited }
 import ./privacy { another_season }
-import ./seasons { Scene, march, wait_until }
+import ./seasons { Scene }
+import ./testing/dates { march, wait_until }
+import ./testing/users { disabling_call, id_of, invited }
+import ./people
 
 with scenarios
 
@@ -64,13 +66,13 @@ test "a coordinator whose screen is behind doesn't undo a dealer's claim" {
 
 test "a dealer can't assign or free a night, and nobody can assign one to an outsider" {
   play(() => {
-    (Scene { cora, ann, bo, id, .. }, (_, di_id)) = (closed_scene(), invited("di"))
+    (Scene { cora, ann, bo, id, .. }, _) = (closed_scene(), invited("di"))
     ann.send(claim_of(id, 20))
     expect bo.send(Server.assigning.free(id, march(20), seen_holder(cora, id, 20))) fails e
       and e.kind is :forbidden
     expect bo.send(Server.assigning.assign(id, march(19), id_of(cora, "cy"))) fails e
       and e.kind is :forbidden
-    expect cora.send(Server.assigning.assign(id, march(19), di_id)) fails e
+    expect cora.send(Server.assigning.assign(id, march(19), id_of(cora, "di"))) fails e
       and e.message == "Choose one of this season's dealers."
   })
 }

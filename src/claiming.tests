@@ -3,17 +3,18 @@ import tasks
 import test_tabs { css }
 import server/scenarios { TestClient, anonymous, becomes_true, wait }
 import ../share/terms { Terms }
-import ./account { joined }
 import ./season { Deal, Entry, Event, Roster }
 import ./settlement { Settlement }
 import ./closing { closed_scene, closing_call }
 import ./main { play }
 import ./nights { open_night }
-import ./people { id_of }
 import ./sales { set_sales }
-import ./seasons { Details, Scene, march, scoring_scene, wait_until, wheat }
+import ./seasons { Details, Scene, scoring_scene, wheat }
 import ./standings
 import ./assigning
+import ./testing/dates { march, wait_until }
+import ./testing/users { id_of, invited }
+import ./people
 
 with scenarios
 
@@ -70,7 +71,7 @@ test "a claim that's sent again after a crash or a disk fault is saved once" {
 
 test "only a season's dealers can claim, and only its own nights" {
   play(() => {
-    (Scene { cora, ann, id, .. }, di) = (closed_scene(), joined("di"))
+    (Scene { cora, ann, id, .. }, di) = (closed_scene(), invited("di"))
     expect anonymous().send(claim_of(id, 20)) fails e and e.kind is :signed_out
     expect di.send(claim_of(id, 20)) fails e and e.kind is :not_found
     expect di.send(Server.nights.list(id)) fails e and e.kind is :not_found

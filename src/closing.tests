@@ -6,11 +6,13 @@ import ../share/terms { Terms }
 import ./account { UserName }
 import ./claiming { claim_of }
 import ./main { play }
-import ./people { disabling_call, id_of }
 import ./sales { Line, set_sales }
 import ./scoring { score, scoring_call }
-import ./seasons { Details, Scene, draft_scene, scoring_scene, seen_season, wait_until, wheat }
+import ./seasons { Details, Scene, draft_scene, scoring_scene, seen_season, wheat }
 import ./standings
+import ./testing/dates { wait_until }
+import ./testing/users { disabling_call, id_of }
+import ./people
 
 with scenarios
 

@@ -2,18 +2,19 @@ import tasks
 import test_tabs { css }
 import server/scenarios { Checkpoint, TestClient, checkpoint, kill, set_peer, start, wait }
 import ../share/terms { Terms }
-import ./account { address_of }
 import ./assigning { seen_holder }
 import ./claiming { claim_of, holders, left_to_cover }
 import ./closing { closed_scene, closing_call }
 import ./main { play }
 import ./nights { open_night }
-import ./notices { subjects }
-import ./people { disabling_call, id_of }
 import ./sales { set_sales }
 import ./scoring { score }
-import ./seasons { Details, Scene, march, scoring_scene, wait_until, wheat }
+import ./seasons { Details, Scene, scoring_scene, wheat }
 import ./wishes { wish, wishing_call }
+import ./testing/dates { march, wait_until }
+import ./testing/mailbox { mail, subjects }
+import ./testing/users { disabling_call, id_of }
+import ./people
 
 with scenarios
 
@@ -22,16 +23,6 @@ pub fn wishing_scene(day: Int = 5, zone: Str = "UTC") -> Scene {
   scene = closed_scene(Details { ..wheat(), terms: Terms { ..wheat().terms, zone } }, march(day))
   wait(5s)  // for the close's mail
   scene
-}
-
-// Returns each mail that someone has been sent as one line, without its link.
-pub fn mail(name: Str, since: Checkpoint) -> List<Text> {
-  wait(5s)
-  since.outgoing_calls("MAIL {address_of(name)}").map(sent => {
-    sent.body.lines()
-      .filter(line => not line.is_empty() and not line.starts_with("https:"))
-      .join(" | ")
-  })
 }
 
 // ## Setting a deal

@@ -1,10 +1,10 @@
 import test_tabs { css }
 import server/scenarios { anonymous }
-import ./account { joined }
 import ./claiming { claim_of }
 import ./closing { closed_scene }
 import ./main { play }
 import ./seasons { Scene }
+import ./testing/users { invited }
 
 with scenarios
 
@@ -31,7 +31,7 @@ test "the spreadsheet has every night, and the calendar file only the dealer's o
 
 test "nobody outside a season can download it" {
   play(() => {
-    (Scene { id, .. }, di) = (closed_scene(), joined("di"))
+    (Scene { id, .. }, di) = (closed_scene(), invited("di"))
     for file in ["nights.csv", "my-nights.ics"] {
       expect di.get("/downloads/{id}/{file}").status() == 404
       expect anonymous().get("/downloads/{id}/{file}").status() == 401

@@ -4,8 +4,10 @@ import ./assigning { seen_holder }
 import ./claiming { claim_of, holders }
 import ./closing { closed_scene }
 import ./main { play }
-import ./people { id_of }
-import ./seasons { Scene, march }
+import ./seasons { Scene }
+import ./testing/dates { march }
+import ./testing/users { id_of }
+import ./people
 
 with scenarios, test_tabs
 

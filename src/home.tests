@@ -5,7 +5,8 @@ import ./closing { closed_scene }
 import ./main { play }
 import ./scoring { score }
 import ../share/terms { Terms }
-import ./seasons { Details, Scene, march, scoring_scene, wheat }
+import ./seasons { Details, Scene, scoring_scene, wheat }
+import ./testing/dates { march }
 
 with scenarios, test_tabs
 

@@ -6,7 +6,8 @@ import ./claiming { claim_of, holders }
 import ./closing { closed_scene, closing_call }
 import ./main { play }
 import ./scoring { score }
-import ./seasons { Details, Scene, march, scoring_scene, wheat }
+import ./seasons { Details, Scene, scoring_scene, wheat }
+import ./testing/dates { march }
 
 with scenarios, test_tabs
 

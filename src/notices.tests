@@ -4,29 +4,24 @@ import server/scenarios {
   start, start_command, wait,
 }
 import ../share/terms { Terms }
-import ./account { address_of, joined }
 import ./assigning { seen_holder }
 import ./claiming { claim_of }
 import ./closing { closed_scene, closing_call }
-import ./dealing { all_wish_alike, mail, wishing_scene }
+import ./dealing { all_wish_alike, wishing_scene }
 import ./main { play }
-import ./people { disabling_call, id_of }
 import ./reminders { reminding_call }
 import ./sales { set_sales }
-import ./seasons { Details, Scene, draft_scene, march, seen_season, wait_until, wheat }
+import ./seasons { Details, Scene, draft_scene, seen_season, wheat }
 import ./wishes { wish }
+import ./testing/dates { march, wait_until }
+import ./testing/mailbox { address_of, mail, subjects }
+import ./testing/users { disabling_call, id_of, invited }
 
 with scenarios
 
-// Returns the first line of each mail that someone has been sent, which repeats its subject.
-pub fn subjects(name: Str, since: Checkpoint) -> List<Text> {
-  wait(5s)
-  since.outgoing_calls("MAIL {address_of(name)}").map(sent => Text(sent.body.lines()[0]))
-}
-
 test "dealers are told when scoring opens to them, and what they owe when it closes" {
   play(() => {
-    (Scene { cora, id, .. }, _) = (draft_scene(), joined("di"))
+    (Scene { cora, id, .. }, _) = (draft_scene(), invited("di"))
     since = checkpoint()
     cora.send(Server.seasons.open_scoring(seen_season(cora, id)))
     expect subjects("di", since).is_empty()

@@ -2,7 +2,6 @@ import calls { ExportCall }
 import tasks
 import test_tabs { css }
 import server/scenarios { TestClient, anonymous, checkpoint, set_peer, start, wait }
-import ./account { address_of, code_sent_to, coordinator, joined, mailed_code, signed_in }
 import ./closing { closing_call, scored_scene }
 import ./claiming { holders }
 import ./main { play }
@@ -11,28 +10,13 @@ import ./reset
 import ./roles { Role }
 import ./sales { set_sales }
 import ./scoring { score }
-import ./seasons { Scene, march, seen_season, wheat }
+import ./seasons { Scene, seen_season, wheat }
 import ./privacy { another_season }
 import ./standings
 import ./assigning
-
-// Returns someone whom the coordinator has invited, and their account's id.
-pub fn invited(name: Str, role: Role = :dealer) -> (TestClient, Text) {
-  (admin, since) = (coordinator(), checkpoint())
-  _ = admin.send(Server.people.invite(name, address_of(name), role))
-  anonymous().send(Server.reset.set_password(mailed_code(name, since), "a-password"))
-  (signed_in(name), id_of(admin, name))
-}
-
-pub fn id_of(staff: TestClient, name: Str) -> Text {
-  everyone = staff.send(Server.people.list())
-  copy (everyone.first_where(it => it.email == address_of(name)) else panic("not listed")).id
-}
-
-pub fn disabling_call(staff: TestClient, name: Str) -> ExportCall<()> {
-  id = id_of(staff, name)
-  Server.people.disable(id, staff.send(Server.people.nights_to_free(id)))
-}
+import ./testing/dates { march }
+import ./testing/mailbox { code_sent_to, mailed_code }
+import ./testing/users { coordinator, disabling_call, id_of, invited, signed_in }
 
 test "a coordinator invites another, demotes them, and disables them" with scenarios, test_tabs {
   set_time_limit(2m)  // The table needs Chromium.
@@ -60,7 +44,7 @@ test "a coordinator invites another, demotes them, and disables them" with scena
 
 test "a dealer can't invite anyone, give a role or disable an account" with scenarios {
   play(() => {
-    ((ann, _), _) = (invited("ann"), invited("bo"))
+    (ann, _) = (invited("ann"), invited("bo"))
     inviting = Server.people.invite("cy", "cy@example.com", :dealer)
     expect ann.send(inviting) fails e and e.kind is :forbidden
     for person in coordinator().send(Server.people.list()) {
@@ -74,17 +58,17 @@ test "a dealer can't invite anyone, give a role or disable an account" with scen
 
 test "a coordinator can disable another, even the first, but not themselves" with scenarios {
   play(() => {
-    ((ann, ann_id), first) = (invited("ann", :coordinator), coordinator())
+    (ann, first) = (invited("ann", :coordinator), coordinator())
     ann.send(disabling_call(ann, "admin"))
     expect first.send(Server.people.list()) fails e and e.kind is :signed_out
-    expect ann.send(Server.people.disable(ann_id, 0)) fails e and e.kind is :forbidden
+    expect ann.send(disabling_call(ann, "ann")) fails e and e.kind is :forbidden
   })
 }
 
 test "of two coordinators who remove each other at once, one is left" with scenarios {
   play(() => {
-    ((ann, ann_id), cora) = (invited("ann", :coordinator), coordinator())
-    cora_id = id_of(cora, "admin")
+    (ann, cora) = (invited("ann", :coordinator), coordinator())
+    (ann_id, cora_id) = (id_of(cora, "ann"), id_of(cora, "admin"))
     removal = each(Server.people.set_role(ann_id, :dealer), Server.people.disable(ann_id, 0))
     both = [ann.new_call(Server.people.set_role(cora_id, :dealer)), cora.new_call(removal)]
     statuses = simulate(only: [], () => tasks.map_index(2, i => both[i].send().status()))
@@ -96,7 +80,7 @@ test "of two coordinators who remove each other at once, one is left" with scena
 test "a coordinator corrects a name, but not to one that's taken" with scenarios, test_tabs {
   set_time_limit(2m)  // The table needs Chromium.
   play(() => {
-    ((ann, _), _, cora) = (invited("ann"), invited("bo"), coordinator())
+    (ann, _, cora) = (invited("ann"), invited("bo"), coordinator())
     expect cora.send(Server.people.invite("BO", "other@example.com", :dealer)) fails e
       and e.message == "Someone else already has that name."
 
@@ -251,7 +235,7 @@ fn accepting(code: Str) -> ExportCall<()> { Server.reset.set_password(code, "a-p
 test "a dealer whose address was mistyped gets in once it's corrected" with scenarios, test_tabs {
   set_time_limit(2m)  // The table needs Chromium.
   play(() => {
-    (cora, ann, bo) = (coordinator(), joined("ann"), joined("bo"))
+    (cora, ann, bo) = (coordinator(), invited("ann"), invited("bo"))
     (cy_id, first_code) = invite_mistyped(cora)
     id = cora.send(Server.seasons.create(wheat()))
     set_sales(cora, id, [("ann", 50), ("bo", 30), ("cy", 21)])
@@ -420,6 +404,7 @@ test "a disabled invitee's address can be corrected, and the page says what's le
     wait(5s)
     expect since.outgoing_calls("MAIL").is_empty()
     cora.send(Server.people.enable(id))
-    expect invited("cy").1 == id
+    _ = invited("cy")
+    expect id_of(cora, "cy") == id
   })
 }

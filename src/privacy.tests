@@ -2,19 +2,21 @@
 // then sends an outsider something different. Unlike the proofs, these go through the whole server.
 import server/scenarios { Reply, TestClient, anonymous, checkpoint, wait }
 import server/two_worlds { Worlds }
-import ./account { address_of, joined }
 import ./assigning { seen_holder }
 import ./claiming { claim_of }
 import ./closing { closing_call }
 import ./dealing { wishing_scene }
 import ./main { play }
-import ./people { id_of }
 import ./reminders { reminding_call }
 import ./sales { set_sales }
 import ./scoring { score, scoring_call }
 import ./season { Score }
-import ./seasons { Scene, march, scoring_scene, seen_season, wait_until, wheat }
+import ./seasons { Scene, scoring_scene, seen_season, wheat }
 import ./wishes { wish, wishing_call }
+import ./testing/dates { march, wait_until }
+import ./testing/mailbox { address_of }
+import ./testing/users { id_of, invited }
+import ./people
 
 with scenarios
 
@@ -126,7 +128,7 @@ test "the scores of a dealer who was taken off a season stay hidden after the cl
 test "after the close, a dealer from another season still can't tell what the scores were" {
   set_time_limit(5m)
   two_worlds.run(play, worlds => {
-    (scene, di) = (scoring_scene(), joined("di"))
+    (scene, di) = (scoring_scene(), invited("di"))
     Scene { cora, id, .. } = scene
     other_id = another_season(cora, [("ann", 5), ("di", 5)])
     score(di, other_id, [0, 50, 50, 0, 0])

@@ -2,17 +2,18 @@ import calls { Edit, ExportCall }
 import tasks
 import test_tabs { css }
 import server/scenarios { TestClient, checkpoint, kill, set_peer, start, wait }
-import ./account { joined }
 import ./closing { closing_call }
-import ./dealing { all_wish_alike, mail, wishing_scene }
+import ./dealing { all_wish_alike, wishing_scene }
 import ./main { play }
-import ./notices { subjects }
-import ./people { disabling_call, id_of }
 import ./privacy { another_season }
-import ./seasons { Scene, march, wait_until }
+import ./seasons { Scene }
 import ./wishes { wish }
 import ./history
 import ./assigning
+import ./testing/dates { march, wait_until }
+import ./testing/mailbox { mail, subjects }
+import ./testing/users { disabling_call, id_of, invited }
+import ./people
 
 with scenarios
 
@@ -154,7 +155,7 @@ test "each season has its own hour" {
 
 test "a reminder that's refused mails nobody" {
   play(() => {
-    (Scene { cora, bo, id, .. }, _) = (wishing_scene(), joined("di"))
+    (Scene { cora, bo, id, .. }, _) = (wishing_scene(), invited("di"))
     other_id = another_season(cora, [("cy", 5)])
     expect send_reminder(cora, other_id, "cy") fails e and e.message == "This season has no deal."
     cora.send(closing_call(cora, other_id))

@@ -3,18 +3,18 @@
 // the clock and restarts.
 import calls { Seen }
 import server/scenarios { Checkpoint, TestClient, checkpoint, kill, start, wait }
-import ./account { signed_in }
 import ./claiming { claim_of }
 import ./closing { closing_call }
-import ./dealing { mail }
 import ./main { play }
 import ./nights { Holder }
-import ./people { disabling_call, id_of }
 import ./reminders { reminding_call }
 import ./sales { set_sales }
 import ./scoring { score }
-import ./seasons { Scene, march, scoring_scene, wait_until }
+import ./seasons { Scene, scoring_scene }
 import ./wishes { wish }
+import ./testing/dates { march, wait_until }
+import ./testing/mailbox { mail }
+import ./testing/users { disabling_call, id_of, signed_in }
 
 type Dealer = ann | bo | cy
 type Points = Int where 0 <= it <= 100

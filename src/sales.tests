@@ -1,12 +1,12 @@
 import test_tabs { css }
 import server/scenarios { TestClient }
-import ./account { coordinator }
 import ./closing { closing_call, scored_scene }
 import ./main { play }
 import ./nights
-import ./people { id_of, invited }
 import ./seasons { Scene, scoring_scene, wheat }
 import ./standings
+import ./testing/users { coordinator, id_of, invited }
+import ./people
 
 with scenarios
 
@@ -56,7 +56,8 @@ test "sales from a screen that's out of date don't overwrite newer ones" {
 
 test "a made-up dealer, a disabled one or a second line for one isn't put in a season" {
   play(() => {
-    (cora, (_, ann_id), (_, bo_id)) = (coordinator(), invited("ann"), invited("bo"))
+    (cora, _, _) = (coordinator(), invited("ann"), invited("bo"))
+    (ann_id, bo_id) = (id_of(cora, "ann"), id_of(cora, "bo"))
     cora.send(Server.people.disable(bo_id, 0))
     id = cora.send(Server.seasons.create(wheat()))
     typed = [ann_id, copy ann_id, bo_id, "nobody"].map(dealer_id => Line {

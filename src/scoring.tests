@@ -1,11 +1,11 @@
 import calls { ExportCall }
 import test_tabs { BrowserTab, css }
 import server/scenarios { TestClient, kill, start, wait }
-import ./account { joined, sign_in_by_form }
 import ./closing { closing_call }
 import ./main { play }
 import ./seasons { Scene, draft_scene, scoring_scene, seen_season }
 import ./wishes { missed_close }
+import ./testing/users { invited, sign_in_by_form }
 
 with scenarios
 
@@ -54,7 +54,7 @@ test "scores are refused unless they spend exactly the points, on the season's n
 
 test "only a season's dealers can score it, and not before scoring opens" {
   play(() => {
-    (Scene { cora, ann, id, .. }, di) = (draft_scene(), joined("di"))
+    (Scene { cora, ann, id, .. }, di) = (draft_scene(), invited("di"))
     handing_in = scoring_call(cora, id, [100, 0, 0, 0, 0])
     expect ann.send(handing_in) fails e and e.kind is :not_found
     cora.send(Server.seasons.open_scoring(seen_season(cora, id)))

@@ -1,21 +1,12 @@
 import test_tabs { css }
-import time { Date }
 import server/scenarios { TestClient, anonymous, becomes_true, checkpoint, wait }
-import ./account { coordinator, joined }
 import ./home
 import ./main { play }
 import ./sales { set_sales }
+import ./testing/dates { march }
+import ./testing/users { coordinator, invited }
 
 with scenarios
-
-// A scene starts on Monday, March 1, 2027.
-pub fn march(day: Int) -> Date { Date.of(2027, 3, day) else panic("March has no such day") }
-
-// Lets time pass until it's this time in UTC, such as "17:59:59", on a day in March.
-pub fn wait_until(day: Int, clock: Str) {
-  moment = march(day).at(time.TimeOfDay.parse(clock) else panic("not a time"))
-  wait(Duration.from_ms(moment.ms() - checkpoint().at))
-}
 
 // Five nights, from Thursday the 18th to Monday the 22nd.
 pub fn wheat() -> Details {
@@ -28,7 +19,7 @@ pub data Scene { cora: TestClient, ann: TestClient, bo: TestClient, cy: TestClie
 
 // Ann has sold 50 machines, Bo 30 and Cy 21.
 pub fn draft_scene(details: Details = wheat()) -> Scene {
-  (cora, ann, bo, cy) = (coordinator(), joined("ann"), joined("bo"), joined("cy"))
+  (cora, ann, bo, cy) = (coordinator(), invited("ann"), invited("bo"), invited("cy"))
   id = cora.send(Server.seasons.create(details))
   set_sales(cora, id, [("ann", 50), ("bo", 30), ("cy", 21)])
   Scene { cora, ann, bo, cy, id }
@@ -77,7 +68,7 @@ test "a coordinator sets up a season, and is told about each mistake" with test_
 
 test "dealers see a season from when scoring opens, and only if they're in it" with test_tabs {
   play(() => {
-    (Scene { cora, ann, id, .. }, di) = (draft_scene(), joined("di"))
+    (Scene { cora, ann, id, .. }, di) = (draft_scene(), invited("di"))
     (office, shop) = (cora.open_tab("/seasons/{id}"), ann.open_tab("/"))
     expect shop.is_visible("No seasons yet")
     expect ann.send(Server.seasons.one(id)) fails e and e.kind is :not_found

@@ -1,6 +1,6 @@
 import decimal
 import ./season { Entry, Machines }
-import ./seasons { march }
+import ./testing/dates { march }
 
 fn roster_of(sold: [Machines]) -> Roster {
   Roster.of(List.filled_by(sold.size, i => Entry { dealer_id: "{i}", machines: sold[i] }))

@@ -2,8 +2,8 @@
 // would notice if a rule were weakened or removed.
 import ../share/terms { Terms }
 import ./season { Entry, Machines, Score, Roster, Stage }
-import ./seasons { march }
 import ./settlement { Settlement }
+import ./testing/dates { march }
 
 // Returns whether the rules let `user_id` make this edit, at an hour of a day in March. The
 // coordinator's id is "cora".

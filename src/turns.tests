@@ -1,4 +1,4 @@
-import ./seasons { march }
+import ./testing/dates { march }
 
 // A dealer's obligation, what they have left, and the days in March that they list.
 type Player = (Int, Int, List<Int>)

@@ -3,18 +3,18 @@ import test_server { NetworkMode }
 import test_tabs { BrowserTab, css }
 import server/scenarios { TestClient, kill, start, wait }
 import ../share/terms { Terms }
-import ./account { joined, sign_in_by_form }
 import ./closing { closed_scene, closing_call, scored_scene }
 import ./claiming { holders }
 import ./dealing { wishing_scene }
 import ./main { play }
 import ./nights { open_night }
-import ./people { id_of }
 import ./scoring { score }
 import ./season { Score }
-import ./seasons { Details, Scene, march, scoring_scene, wait_until, wheat }
+import ./seasons { Details, Scene, scoring_scene, wheat }
 import ./standings
 import ./assigning
+import ./testing/dates { march, wait_until }
+import ./testing/users { id_of, invited, sign_in_by_form }
 
 with scenarios
 
@@ -65,7 +65,7 @@ test "a list that repeats a night, or has one outside the season, is refused" {
 
 test "only a season's dealers can hand in a list" {
   play(() => {
-    (Scene { cora, id, .. }, di) = (wishing_scene(), joined("di"))
+    (Scene { cora, id, .. }, di) = (wishing_scene(), invited("di"))
     handing_in = wishing_call(cora, id, [19])
     expect cora.send(handing_in) fails e and e.kind is :forbidden
     expect di.send(handing_in) fails e and e.kind is :not_found
