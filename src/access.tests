@@ -1,22 +1,21 @@
 import server/access_test { Customer }
 import server/scenarios { TestClient, anonymous }
 import server/two_worlds
-import ./claiming { claim_of }
-import ./closing { closing_call }
-import ./dealing { all_wish_alike, wishing_scene }
-import ./main { play }
-import ./privacy { try_a_night, try_coordinating, try_dealing }
-import ./reminders { reminding_call }
-import ./sales { set_sales }
-import ./scoring { score }
-import ./season { SeasonName }
-import ./seasons { Details, Scene, draft_scene, seen_season, wheat }
-import ./nights
-import ./wishes { wish }
 import ./assigning
-import ./testing/dates { march }
-import ./testing/users { coordinator, disabling_call, id_of, invited, signed_in }
+import ./dealing
+import ./main { play }
+import ./nights
 import ./people
+import ./season { SeasonName }
+import ./seasons { Details }
+import ./wishes
+import ./testing/dates { march }
+import ./testing/probes { try_a_night, try_coordinating, try_dealing }
+import ./testing/scenes { Scene, all_wish_alike, draft_scene, wheat, wishing_scene }
+import ./testing/steps {
+  claim_of, closing_call, reminding_call, score, seen_season, set_sales, wish,
+}
+import ./testing/users { coordinator, disabling_call, id_of, invited, signed_in }
 
 // This fails if a dealer can see or change what's another's, or use what's only for coordinators.
 // It finds each export by itself.

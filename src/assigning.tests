@@ -1,22 +1,15 @@
 import tasks
 import test_tabs { css }
 import server/scenarios { TestClient, wait }
-import ./claiming { claim_of, holders, left_to_cover }
-import ./closing { closed_scene, closing_call }
+import ./claiming
 import ./main { play }
-import ./nights { open_night }
-import ./privacy { another_season }
-import ./seasons { Scene }
-import ./testing/dates { march, wait_until }
-import ./testing/users { disabling_call, id_of, invited }
 import ./people
+import ./testing/dates { march, wait_until }
+import ./testing/scenes { Scene, another_season, closed_scene }
+import ./testing/steps { claim_of, closing_call, holders, left_to_cover, open_night, seen_holder }
+import ./testing/users { disabling_call, id_of, invited }
 
 with scenarios
-
-pub fn seen_holder(cora: TestClient, season_id: Str, day: Int) -> Seen<Holder> {
-  night = cora.send(Server.nights.list(season_id)).first_where(it => it.date == march(day))
-  Seen.of(night?.holder else panic("that night is open"))
-}
 
 test "a coordinator assigns an open night, and frees it again" with test_tabs {
   play(() => {

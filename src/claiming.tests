@@ -3,33 +3,18 @@ import tasks
 import test_tabs { css }
 import server/scenarios { TestClient, anonymous, becomes_true, wait }
 import ../share/terms { Terms }
-import ./season { Deal, Entry, Event, Roster }
-import ./settlement { Settlement }
-import ./closing { closed_scene, closing_call }
-import ./main { play }
-import ./nights { open_night }
-import ./sales { set_sales }
-import ./seasons { Details, Scene, scoring_scene, wheat }
-import ./standings
 import ./assigning
-import ./testing/dates { march, wait_until }
-import ./testing/users { id_of, invited }
+import ./main { play }
 import ./people
+import ./season { Deal, Entry, Event, Roster }
+import ./seasons { Details }
+import ./settlement { Settlement }
+import ./testing/dates { march, wait_until }
+import ./testing/scenes { Scene, closed_scene, scoring_scene, wheat }
+import ./testing/steps { claim_of, closing_call, holders, left_to_cover, open_night, set_sales }
+import ./testing/users { id_of, invited }
 
 with scenarios
-
-pub fn claim_of(season_id: Str, day: Int) -> ExportCall<()> {
-  Server.claiming.claim_night(season_id, march(day))
-}
-
-// Returns who has each night, with "" for one that's open.
-pub fn holders(viewer: TestClient, season_id: Str) -> List<Text> {
-  viewer.send(Server.nights.list(season_id)).map(night => night.holder?.name else "")
-}
-
-pub fn left_to_cover(viewer: TestClient, season_id: Str) -> List<Int> {
-  viewer.send(Server.standings.list(season_id)).map(dealer => dealer.left)
-}
 
 test "each night that a dealer claims comes off what they owe, even past zero" {
   play(() => {

@@ -2,41 +2,20 @@ import calls { ExportCall }
 import tasks
 import test_tabs { BrowserTab, css }
 import server/scenarios { TestClient, becomes_true, wait }
-import ../share/terms { Terms }
 import ./account { UserName }
-import ./claiming { claim_of }
 import ./main { play }
-import ./sales { Line, set_sales }
-import ./scoring { score, scoring_call }
-import ./seasons { Details, Scene, draft_scene, scoring_scene, seen_season, wheat }
+import ./people
+import ./sales { Line }
+import ./seasons { Details }
 import ./standings
 import ./testing/dates { wait_until }
+import ./testing/scenes {
+  Scene, closed_scene, draft_scene, scored_scene, scoring_scene, wheat, wheat_in,
+}
+import ./testing/steps { claim_of, closing_call, score, scoring_call, seen_season, set_sales }
 import ./testing/users { disabling_call, id_of }
-import ./people
 
 with scenarios
-
-pub fn closing_call(cora: TestClient, season_id: Str, deal_day: Date? = none) -> ExportCall<()> {
-  dealers = cora.send(Server.standings.list(season_id))
-  sales = dealers.map(dealer => Entry { dealer_id: dealer.id, machines: dealer.machines })
-  Server.closing.close(season_id, Seen.of(sales), deal_day)
-}
-
-// Scoring is still open, and only Cy hasn't scored.
-pub fn scored_scene(details: Details = wheat()) -> Scene {
-  scene = scoring_scene(details)
-  score(scene.ann, scene.id, [0, 20, 50, 30, 0])
-  score(scene.bo, scene.id, [0, 0, 60, 25, 15])
-  scene
-}
-
-// Cy doesn't score. The nights from March 18 are worth 10, 30, 120, 65 and 25, which makes 250.
-// The exact shares of that are 123.76, 74.26 and 51.98, so Ann owes 124, Bo 74 and Cy 52.
-pub fn closed_scene(details: Details = wheat(), deal_day: Date? = none) -> Scene {
-  scene = scored_scene(details)
-  scene.cora.send(closing_call(scene.cora, scene.id, deal_day))
-  scene
-}
 
 fn obligations(viewer: TestClient, season_id: Str) -> List<Int> {
   viewer.send(Server.standings.list(season_id)).map(dealer => dealer.obligation)
@@ -92,10 +71,6 @@ test "a coordinator who closes late is told that nights have already passed" wit
       "The season has begun, and nights which have begun count too, though no dealer can claim them.",
     )
   })
-}
-
-fn wheat_in(zone: Str) -> Details {
-  Details { ..wheat(), terms: Terms { ..wheat().terms, zone } }
 }
 
 test "from 6 pm on the first night, in its zone, a coordinator is told that the season has begun"

@@ -2,28 +2,23 @@ import tasks
 import test_tabs { css }
 import server/scenarios { Checkpoint, TestClient, checkpoint, kill, set_peer, start, wait }
 import ../share/terms { Terms }
-import ./assigning { seen_holder }
-import ./claiming { claim_of, holders, left_to_cover }
-import ./closing { closed_scene, closing_call }
+import ./assigning
+import ./claiming
 import ./main { play }
-import ./nights { open_night }
-import ./sales { set_sales }
-import ./scoring { score }
-import ./seasons { Details, Scene, scoring_scene, wheat }
-import ./wishes { wish, wishing_call }
+import ./people
+import ./seasons { Details }
 import ./testing/dates { march, wait_until }
 import ./testing/mailbox { mail, subjects }
+import ./testing/scenes {
+  Scene, all_wish_alike, closed_scene, favorites, scoring_scene, wheat, wishing_scene,
+}
+import ./testing/steps {
+  claim_of, closing_call, holders, left_to_cover, open_night, score, seen_holder, set_sales, wish,
+  wishing_call,
+}
 import ./testing/users { disabling_call, id_of }
-import ./people
 
 with scenarios
-
-// The figures are those of `closed_scene`, and the deal is at noon on this day in March.
-pub fn wishing_scene(day: Int = 5, zone: Str = "UTC") -> Scene {
-  scene = closed_scene(Details { ..wheat(), terms: Terms { ..wheat().terms, zone } }, march(day))
-  wait(5s)  // for the close's mail
-  scene
-}
 
 // ## Setting a deal
 
@@ -101,14 +96,8 @@ test "assigning, freeing, giving back and cover don't wait for the deal" {
 
 // ## The deal
 
-pub const favorites: List<Int> = [20, 21, 19, 22, 18]
-
-pub fn all_wish_alike(scene: Scene) {
-  for dealer in [copy scene.ann, copy scene.bo, copy scene.cy] { wish(dealer, scene.id, favorites) }
-}
-
 // Returns the activity list's lines that are no person's doing, from the earliest, as in "ann 20".
-pub fn turns_taken(viewer: TestClient, season_id: Str) -> List<Text> {
+fn turns_taken(viewer: TestClient, season_id: Str) -> List<Text> {
   lines = viewer.send(Server.history.list(season_id, "")).lines.filter(line => line.who is none)
   lines.reversed().map(line => "{line.ending.replace(" was dealt to ", "")} {line.night.day}")
 }

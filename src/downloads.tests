@@ -1,9 +1,8 @@
 import test_tabs { css }
 import server/scenarios { anonymous }
-import ./claiming { claim_of }
-import ./closing { closed_scene }
 import ./main { play }
-import ./seasons { Scene }
+import ./testing/scenes { Scene, closed_scene }
+import ./testing/steps { claim_of }
 import ./testing/users { invited }
 
 with scenarios

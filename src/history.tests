@@ -1,13 +1,13 @@
 import test_tabs { css }
 import server/scenarios { wait }
-import ./assigning { seen_holder }
-import ./claiming { claim_of, holders }
-import ./closing { closed_scene }
+import ./assigning
+import ./claiming
 import ./main { play }
-import ./seasons { Scene }
-import ./testing/dates { march }
-import ./testing/users { id_of }
 import ./people
+import ./testing/dates { march }
+import ./testing/scenes { Scene, closed_scene }
+import ./testing/steps { claim_of, holders, seen_holder }
+import ./testing/users { id_of }
 
 with scenarios, test_tabs
 

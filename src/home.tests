@@ -1,12 +1,11 @@
 import test_tabs { css }
 import server/scenarios { TestClient, wait }
-import ./claiming { claim_of }
-import ./closing { closed_scene }
-import ./main { play }
-import ./scoring { score }
 import ../share/terms { Terms }
-import ./seasons { Details, Scene, scoring_scene, wheat }
+import ./main { play }
+import ./seasons { Details }
 import ./testing/dates { march }
+import ./testing/scenes { Scene, closed_scene, scoring_scene, wheat }
+import ./testing/steps { claim_of, score }
 
 with scenarios, test_tabs
 

@@ -1,19 +1,15 @@
-// These read back what the calendar and its panels show. closing.tests has the season's figures.
+// These read back what the calendar and its panels show. `closed_scene` has the season's figures.
 import test_tabs { BrowserTab, css }
 import server/scenarios { becomes_true, wait }
 import ../share/terms { Terms }
-import ./claiming { claim_of, holders }
-import ./closing { closed_scene, closing_call }
+import ./claiming
 import ./main { play }
-import ./scoring { score }
-import ./seasons { Details, Scene, scoring_scene, wheat }
+import ./seasons { Details }
 import ./testing/dates { march }
+import ./testing/scenes { Scene, closed_scene, scoring_scene, wheat }
+import ./testing/steps { claim_of, closing_call, holders, open_night, score }
 
 with scenarios, test_tabs
-
-pub fn open_night(tab: BrowserTab, day: Int) {
-  tab.click(css(`.night time[datetime="` + "{march(day)}" + `"]`))
-}
 
 fn figures(tab: BrowserTab) -> List<Text> { tab.texts(css(".figures > div")) }
 

@@ -4,17 +4,17 @@ import server/scenarios {
   start, start_command, wait,
 }
 import ../share/terms { Terms }
-import ./assigning { seen_holder }
-import ./claiming { claim_of }
-import ./closing { closed_scene, closing_call }
-import ./dealing { all_wish_alike, wishing_scene }
+import ./assigning
+import ./claiming
+import ./dealing
 import ./main { play }
-import ./reminders { reminding_call }
-import ./sales { set_sales }
-import ./seasons { Details, Scene, draft_scene, seen_season, wheat }
-import ./wishes { wish }
+import ./seasons { Details }
 import ./testing/dates { march, wait_until }
 import ./testing/mailbox { address_of, mail, subjects }
+import ./testing/scenes { Scene, all_wish_alike, closed_scene, draft_scene, wheat, wishing_scene }
+import ./testing/steps {
+  claim_of, closing_call, reminding_call, seen_holder, seen_season, set_sales, wish,
+}
 import ./testing/users { disabling_call, id_of, invited }
 
 with scenarios

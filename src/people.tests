@@ -2,20 +2,17 @@ import calls { ExportCall }
 import tasks
 import test_tabs { css }
 import server/scenarios { TestClient, anonymous, checkpoint, set_peer, start, wait }
-import ./closing { closing_call, scored_scene }
-import ./claiming { holders }
+import ./assigning
 import ./main { play }
 import ./people
 import ./reset
 import ./roles { Role }
-import ./sales { set_sales }
-import ./scoring { score }
-import ./seasons { Scene, seen_season, wheat }
-import ./privacy { another_season }
+import ./seasons
 import ./standings
-import ./assigning
 import ./testing/dates { march }
 import ./testing/mailbox { code_sent_to, mailed_code }
+import ./testing/scenes { Scene, another_season, scored_scene, wheat }
+import ./testing/steps { closing_call, holders, score, seen_season, set_sales }
 import ./testing/users { coordinator, disabling_call, id_of, invited, signed_in }
 
 test "a coordinator invites another, demotes them, and disables them" with scenarios, test_tabs {
@@ -281,7 +278,7 @@ fn account_of(cora: TestClient, id: Str) -> Person {
   cora.send(Server.people.list()).first_where(it => it.id == id) else panic("not listed")
 }
 
-pub fn correcting_call(cora: TestClient, id: Str, email: Str) -> ExportCall<Text> {
+fn correcting_call(cora: TestClient, id: Str, email: Str) -> ExportCall<Text> {
   Server.people.correct_address(id, Edit.of(account_of(cora, id).email, Text(email)))
 }
 

@@ -2,21 +2,17 @@
 // then sends an outsider something different. Unlike the proofs, these go through the whole server.
 import server/scenarios { Reply, TestClient, anonymous, checkpoint, wait }
 import server/two_worlds { Worlds }
-import ./assigning { seen_holder }
-import ./claiming { claim_of }
-import ./closing { closing_call }
-import ./dealing { wishing_scene }
 import ./main { play }
-import ./reminders { reminding_call }
-import ./sales { set_sales }
-import ./scoring { score, scoring_call }
+import ./people
 import ./season { Score }
-import ./seasons { Scene, scoring_scene, seen_season, wheat }
-import ./wishes { wish, wishing_call }
 import ./testing/dates { march, wait_until }
 import ./testing/mailbox { address_of }
+import ./testing/probes { try_a_night, try_coordinating, try_dealing }
+import ./testing/scenes { Scene, another_season, scoring_scene, wishing_scene }
+import ./testing/steps {
+  closing_call, reminding_call, score, scoring_call, set_sales, wish, wishing_call,
+}
 import ./testing/users { id_of, invited }
-import ./people
 
 with scenarios
 
@@ -30,53 +26,6 @@ fn score_secretly(edit worlds: Worlds, scene: Scene, outsiders: [TestClient]) {
   )
 
   _ = ann.send(Server.scoring.mine(id))  // The test wants to see that her own replies do differ.
-}
-
-// Returns the id of a second season, with its scoring open.
-pub fn another_season(cora: TestClient, sold: [(Str, Int)]) -> Text {
-  id = cora.send(Server.seasons.create(wheat()))
-  set_sales(cora, id, sold)
-  cora.send(Server.seasons.open_scoring(seen_season(cora, id)))
-  id
-}
-
-// The test can't make these calls up.
-pub fn try_a_night(outsider: TestClient, season_id: Str) {
-  _ = outsider.post_call(Server.nights.contributions(season_id, march(18)))
-  _ = outsider.post_call(claim_of(season_id, 18))
-  _ = outsider.post_call(Server.claiming.set_wants_cover(season_id, march(18), true))
-  _ = outsider.post_call(Server.history.list(season_id, ""))
-  _ = outsider.post_call(Server.claiming.give_back(season_id, march(18)))
-}
-
-// Nor these. A second night and a second invitation are left, for the test to try them on.
-pub fn try_coordinating(cora: TestClient, season_id: Str) {
-  bo_id = id_of(cora, "bo")
-  for day in [19, 20] {
-    cora.send(Server.assigning.assign(season_id, march(day), bo_id))
-  }
-
-  cora.send(Server.assigning.free(season_id, march(19), seen_holder(cora, season_id, 19)))
-  for name in ["di", "ed"] {
-    _ = cora.send(Server.people.invite(name, address_of(name), :dealer))
-  }
-
-  cora.send(Server.people.withdraw(id_of(cora, "di")))
-}
-
-// Nor those of a deal. They get two seasons of their own, and one's deal is left for the test.
-pub fn try_dealing(cora: TestClient, dealer: TestClient, name: Str) {
-  for is_held in [true, false] {
-    id = another_season(cora, [(name, 5)])
-    cora.send(closing_call(cora, id, march(10)))
-    cora.send(Server.dealing.put_off(id, march(11)))
-    wish(dealer, id, [19, 18])
-    if is_held {
-      cora.send(reminding_call(cora, id, name))
-      cora.send(Server.dealing.deal_now(id))
-      dealer.send(claim_of(id, 22))
-    }
-  }
 }
 
 test "while scoring is open, nobody else can tell where a dealer's points are" {

@@ -2,24 +2,17 @@ import calls { Edit, ExportCall }
 import tasks
 import test_tabs { css }
 import server/scenarios { TestClient, checkpoint, kill, set_peer, start, wait }
-import ./closing { closing_call }
-import ./dealing { all_wish_alike, wishing_scene }
-import ./main { play }
-import ./privacy { another_season }
-import ./seasons { Scene }
-import ./wishes { wish }
-import ./history
 import ./assigning
+import ./history
+import ./main { play }
+import ./people
 import ./testing/dates { march, wait_until }
 import ./testing/mailbox { mail, subjects }
+import ./testing/scenes { Scene, all_wish_alike, another_season, wishing_scene }
+import ./testing/steps { closing_call, reminding_call, wish }
 import ./testing/users { disabling_call, id_of, invited }
-import ./people
 
 with scenarios
-
-pub fn reminding_call(cora: TestClient, season_id: Str, name: Str) -> ExportCall<()> {
-  Server.reminders.remind(season_id, id_of(cora, name))
-}
 
 fn send_reminder(cora: TestClient, season_id: Str, name: Str) {
   cora.send(reminding_call(cora, season_id, name))

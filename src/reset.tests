@@ -1,9 +1,9 @@
 import test_tabs { open_tab }
 import server/scenarios { anonymous, checkpoint }
+import ./account
 import ./main { play }
 import ./testing/mailbox { mailed_code }
 import ./testing/users { invited, sign_in_by_form }
-import ./account
 
 test "a mailed link replaces a forgotten password, and works once" with scenarios, test_tabs {
   play(() => {

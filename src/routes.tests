@@ -3,17 +3,12 @@
 // the clock and restarts.
 import calls { Seen }
 import server/scenarios { Checkpoint, TestClient, checkpoint, kill, start, wait }
-import ./claiming { claim_of }
-import ./closing { closing_call }
 import ./main { play }
 import ./nights { Holder }
-import ./reminders { reminding_call }
-import ./sales { set_sales }
-import ./scoring { score }
-import ./seasons { Scene, scoring_scene }
-import ./wishes { wish }
 import ./testing/dates { march, wait_until }
 import ./testing/mailbox { mail }
+import ./testing/scenes { Scene, scoring_scene }
+import ./testing/steps { claim_of, closing_call, reminding_call, score, set_sales, wish }
 import ./testing/users { disabling_call, id_of, signed_in }
 
 type Dealer = ann | bo | cy

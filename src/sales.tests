@@ -1,29 +1,15 @@
 import test_tabs { css }
 import server/scenarios { TestClient }
-import ./closing { closing_call, scored_scene }
 import ./main { play }
 import ./nights
-import ./seasons { Scene, scoring_scene, wheat }
-import ./standings
-import ./testing/users { coordinator, id_of, invited }
 import ./people
+import ./seasons
+import ./standings
+import ./testing/scenes { Scene, scored_scene, scoring_scene, wheat }
+import ./testing/steps { closing_call, sales_edit, set_sales }
+import ./testing/users { coordinator, id_of, invited }
 
 with scenarios
-
-// Returns the edit that leaves just these dealers in the season, by name and machines sold.
-pub fn sales_edit(cora: TestClient, season_id: Str, sold: [(Str, Int)]) -> Edit<List<Line>> {
-  saved = cora.send(Server.sales.lines(season_id))
-  typed = saved.map(line => Line {
-    ..line,
-    machines: Machines.of(sold.first_where(it => it.0 == line.name)?.1 else 0),
-  })
-
-  Edit.of(saved, typed)
-}
-
-pub fn set_sales(cora: TestClient, season_id: Str, sold: [(Str, Int)]) {
-  _ = cora.send(Server.sales.save(season_id, sales_edit(cora, season_id, sold)))
-}
 
 test "a coordinator enters each dealer's sales, and sees their shares" with test_tabs {
   play(() => {

@@ -1,24 +1,14 @@
 import calls { ExportCall }
 import test_tabs { BrowserTab, css }
 import server/scenarios { TestClient, kill, start, wait }
-import ./closing { closing_call }
 import ./main { play }
-import ./seasons { Scene, draft_scene, scoring_scene, seen_season }
+import ./seasons
 import ./wishes { missed_close }
+import ./testing/scenes { Scene, draft_scene, scoring_scene }
+import ./testing/steps { closing_call, score, scoring_call, seen_season }
 import ./testing/users { invited, sign_in_by_form }
 
 with scenarios
-
-pub fn scoring_call(dealer: TestClient, season_id: Str, scores: List<Score>) -> ExportCall<Sheet> {
-  Server.scoring.hand_in(
-    season_id,
-    Edit.of(dealer.send(Server.scoring.mine(season_id)), sheet_of(Ballot { scores })),
-  )
-}
-
-pub fn score(dealer: TestClient, season_id: Str, scores: List<Score>) {
-  _ = dealer.send(scoring_call(dealer, season_id, scores))
-}
 
 fn scores_of(dealer: TestClient, season_id: Str) -> List<Int> {
   dealer.send(Server.scoring.mine(season_id)).map(score => Int(score else 0))

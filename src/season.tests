@@ -1,4 +1,4 @@
-import ./seasons { wheat }
+import ./testing/scenes { wheat }
 
 fn tonight_at(zone: Str, timestamp: Str) -> Text {
   "{night_at(time.parse(timestamp) else panic("not a time"), zone)}"

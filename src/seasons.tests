@@ -2,38 +2,12 @@ import test_tabs { css }
 import server/scenarios { TestClient, anonymous, becomes_true, checkpoint, wait }
 import ./home
 import ./main { play }
-import ./sales { set_sales }
 import ./testing/dates { march }
+import ./testing/scenes { Scene, draft_scene, scoring_scene, wheat }
+import ./testing/steps { seen_season }
 import ./testing/users { coordinator, invited }
 
 with scenarios
-
-// Five nights, from Thursday the 18th to Monday the 22nd.
-pub fn wheat() -> Details {
-  terms = Terms { first_night: march(18), last_night: march(22), zone: "UTC" }
-  Details { name: "Wheat", note: "", terms }
-}
-
-// A coordinator, three dealers, and the id of their season.
-pub data Scene { cora: TestClient, ann: TestClient, bo: TestClient, cy: TestClient, id: Text }
-
-// Ann has sold 50 machines, Bo 30 and Cy 21.
-pub fn draft_scene(details: Details = wheat()) -> Scene {
-  (cora, ann, bo, cy) = (coordinator(), invited("ann"), invited("bo"), invited("cy"))
-  id = cora.send(Server.seasons.create(details))
-  set_sales(cora, id, [("ann", 50), ("bo", 30), ("cy", 21)])
-  Scene { cora, ann, bo, cy, id }
-}
-
-pub fn scoring_scene(details: Details = wheat()) -> Scene {
-  scene = draft_scene(details)
-  scene.cora.send(Server.seasons.open_scoring(seen_season(scene.cora, scene.id)))
-  scene
-}
-
-pub fn seen_season(cora: TestClient, id: Str) -> Seen<Summary> {
-  Seen.of(cora.send(Server.seasons.one(id)).season)
-}
 
 test "a coordinator sets up a season, and is told about each mistake" with test_tabs {
   set_time_limit(2m)  // The list of zones needs Chromium.

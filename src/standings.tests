@@ -1,10 +1,8 @@
 import test_tabs { BrowserTab, css }
 import server/scenarios
-import ./claiming { claim_of }
-import ./closing { closed_scene }
 import ./main { play }
-import ./scoring { score }
-import ./seasons { Scene, scoring_scene }
+import ./testing/scenes { Scene, closed_scene, scoring_scene }
+import ./testing/steps { claim_of, score }
 
 with scenarios, test_tabs
 

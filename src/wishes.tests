@@ -3,30 +3,19 @@ import test_server { NetworkMode }
 import test_tabs { BrowserTab, css }
 import server/scenarios { TestClient, kill, start, wait }
 import ../share/terms { Terms }
-import ./closing { closed_scene, closing_call, scored_scene }
-import ./claiming { holders }
-import ./dealing { wishing_scene }
-import ./main { play }
-import ./nights { open_night }
-import ./scoring { score }
-import ./season { Score }
-import ./seasons { Details, Scene, scoring_scene, wheat }
-import ./standings
 import ./assigning
+import ./dealing
+import ./main { play }
+import ./scoring
+import ./season { Score }
+import ./seasons { Details }
+import ./standings
 import ./testing/dates { march, wait_until }
+import ./testing/scenes { Scene, closed_scene, scored_scene, scoring_scene, wheat, wishing_scene }
+import ./testing/steps { closing_call, holders, open_night, score, wish, wishing_call }
 import ./testing/users { id_of, invited, sign_in_by_form }
 
 with scenarios
-
-pub fn wishing_call(dealer: TestClient, season_id: Str, days: [Int]) -> ExportCall<List<Date>> {
-  saved = dealer.send(Server.wishes.mine(season_id))
-  Server.wishes.hand_in(season_id, Edit.of(saved, days.map(march)))
-}
-
-// Hands in a list of days in March.
-pub fn wish(dealer: TestClient, season_id: Str, days: [Int]) {
-  _ = dealer.send(wishing_call(dealer, season_id, days))
-}
 
 fn wishes_of(dealer: TestClient, season_id: Str) -> List<Int> {
   dealer.send(Server.wishes.mine(season_id)).map(night => Int(night.day))
@@ -199,7 +188,7 @@ test "a dealer who has handed in another list meanwhile is asked which to keep" 
 }
 
 // Sixty nights, from March 18. Ann puts her points on the first ten, and Bo on the last two.
-pub fn long_scene() -> Scene {
+fn long_scene() -> Scene {
   terms = Terms { ..wheat().terms, last_night: march(18).plus_days(59) else never }
   scene = scoring_scene(Details { ..wheat(), terms })
   score(scene.ann, scene.id, List.filled_by(60, i => if i < 10 { Score(10) } else { Score(0) }))
