@@ -11,10 +11,8 @@ import ./seasons { Details }
 import ./wishes
 import ./testing/dates { march }
 import ./testing/probes { try_a_night, try_coordinating, try_dealing }
-import ./testing/scenes { Scene, all_wish_alike, draft_scene, wheat, wishing_scene }
-import ./testing/steps {
-  claim_of, closing_call, reminding_call, score, seen_season, set_sales, wish,
-}
+import ./testing/scenes { Scene, all_wish_alike, another_season, draft_scene, named, wishing_scene }
+import ./testing/steps { claim_of, closing_call, reminding_call, score, seen_season, wish }
 import ./testing/users { coordinator, disabling_call, id_of, invited, signed_in }
 
 // This fails if a dealer can see or change what's another's, or use what's only for coordinators.
@@ -73,7 +71,7 @@ test "only a coordinator can tell what a dealer's email address is" with scenari
     (admin, bo) = (coordinator(), invited("bo"))
 
     // With a season to use, the calls on nights have something to answer.
-    id = open_season(admin, "bo")
+    id = another_season(admin, [("bo", 5)], named("bo"))
     score(bo, id, [100, 0, 0, 0, 0])
     admin.send(closing_call(admin, id))
     try_coordinating(admin, id)
@@ -120,13 +118,13 @@ fn set_up_users(name: Str) -> Customer {
 
   // The leaver comes first, so that they're there to try the calls below that only work once.
   (leaver, leaver_id) = (signed_in("left-{name}"), id_of(admin, "left-{name}"))
-  id = open_season(admin, name)
+  id = another_season(admin, [(name, 5)], named(name))
   _ = user.send(Server.seasons.one(id))
   score(user, id, [100, 0, 0, 0, 0])
   admin.send(closing_call(admin, id))
   user.send(claim_of(id, 20))
   _ = user.send(Server.nights.contributions(id, march(18)))
-  dealt_id = open_season(admin, name)
+  dealt_id = another_season(admin, [(name, 5)], named(name))
   admin.send(closing_call(admin, dealt_id, march(10)))
   admin.send(Server.assigning.assign(dealt_id, march(20), id_of(admin, name)))
   wish(user, dealt_id, [19, 18])
@@ -140,16 +138,4 @@ fn set_up_users(name: Str) -> Customer {
     refused: [(signed_out, "/_calls/account/me")],
     leavers: [(leaver, admin.new_call(Server.people.disable(leaver_id, 0)))],
   }
-}
-
-// Returns the id of a new season, whose only dealer has this name.
-fn open_season(admin: TestClient, name: Str) -> Text {
-  id = admin.send(Server.seasons.create(Details {
-    ..wheat(),
-    name: SeasonName.of(name) else never,
-  }))
-
-  set_sales(admin, id, [(name, 5)])
-  admin.send(Server.seasons.open_scoring(seen_season(admin, id)))
-  id
 }

@@ -10,7 +10,7 @@ import ./season { Deal, Entry, Event, Roster }
 import ./seasons { Details }
 import ./settlement { Settlement }
 import ./testing/dates { march, wait_until }
-import ./testing/scenes { Scene, closed_scene, scoring_scene, wheat }
+import ./testing/scenes { Scene, closed_scene, scoring_scene, wheat, wheat_in }
 import ./testing/steps { claim_of, closing_call, holders, left_to_cover, open_night, set_sales }
 import ./testing/users { id_of, invited }
 
@@ -234,8 +234,7 @@ test "from 6 pm a night stays with the dealer who works it, unless a coordinator
 
 test "an open night can be claimed until 6 pm in the season's own zone" {
   play(() => {
-    terms = Terms { ..wheat().terms, zone: "America/Chicago" }
-    Scene { bo, id, .. } = closed_scene(Details { ..wheat(), terms })
+    Scene { bo, id, .. } = closed_scene(wheat_in("America/Chicago"))
     (clock, holder) = each(("22:59", "bo"), ("23:00", ""))
     wait_until(20, clock)
     _ = bo.post_call(claim_of(id, 20))

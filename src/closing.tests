@@ -9,9 +9,7 @@ import ./sales { Line }
 import ./seasons { Details }
 import ./standings
 import ./testing/dates { wait_until }
-import ./testing/scenes {
-  Scene, closed_scene, draft_scene, scored_scene, scoring_scene, wheat, wheat_in,
-}
+import ./testing/scenes { Scene, closed_scene, draft_scene, scored_scene, scoring_scene, wheat, wheat_in }
 import ./testing/steps { claim_of, closing_call, score, scoring_call, seen_season, set_sales }
 import ./testing/users { disabling_call, id_of }
 

@@ -10,7 +10,7 @@ import ./seasons { Details }
 import ./testing/dates { march, wait_until }
 import ./testing/mailbox { mail, subjects }
 import ./testing/scenes {
-  Scene, all_wish_alike, closed_scene, favorites, scoring_scene, wheat, wishing_scene,
+  Scene, all_wish_alike, closed_scene, favorites, scoring_scene, wheat_in, wishing_scene,
 }
 import ./testing/steps {
   claim_of, closing_call, holders, left_to_cover, open_night, score, seen_holder, set_sales, wish,
@@ -47,7 +47,7 @@ test "a deal's noon is the season's own, whatever its clocks do that day" {
     ("America/Chicago", 14, "2027-03-14T17:00:00Z"),
     ("Pacific/Kiritimati", 5, "2027-03-04T22:00:00Z"),
   )
-  season = Season { name: "Wheat", note: "", terms: Terms { ..wheat().terms, zone } }
+  season = Season { name: "Wheat", note: "", terms: wheat_in(zone).terms }
   at = time.parse(noon) else panic("not a time")
   expect deal_on(season, march(day), at - 1ms).at == at
   expect deal_on(season, march(day), at) fails _

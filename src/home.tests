@@ -4,7 +4,7 @@ import ../share/terms { Terms }
 import ./main { play }
 import ./seasons { Details }
 import ./testing/dates { march }
-import ./testing/scenes { Scene, closed_scene, scoring_scene, wheat }
+import ./testing/scenes { Scene, closed_scene, named, scoring_scene, wheat }
 import ./testing/steps { claim_of, score }
 
 with scenarios, test_tabs
@@ -24,7 +24,7 @@ test "while scoring is open, the first screen says who has yet to score" {
     Scene { cora, ann, bo, id, .. } = scoring_scene()
     score(bo, id, [0, 0, 60, 25, 15])
     terms = Terms { ..wheat().terms, first_night: march(19) }
-    _ = cora.send(Server.seasons.create(Details { ..wheat(), name: "Corn", terms }))
+    _ = cora.send(Server.seasons.create(named("Corn", terms)))
     expect news(ann) == ["You have 100 points to spread.", "1 of 3 dealers have scored."]
     expect news(bo) == ["Your scores are in.", "1 of 3 dealers have scored."]
     expect news(cora) == ["Dealers can't see this yet.", "1 of 3 dealers have scored."]

@@ -3,7 +3,10 @@ import server/scenarios
 import ./testing/users { coordinator, invited }  // so that stet eval has them
 
 // Starts the server and runs a scene.
-pub fn play(scene: fn()) {
+pub fn play(scene: fn()) { play_beside(_ => panic("this scene has no other program"), scene) }
+
+// The scene can also start `other_program`, which is given its name and returns its exit code.
+pub fn play_beside(other_program: concurrent fn(Str) -> u8, scene: fn()) {
   settings: [Str] = [
     "ADMIN_EMAIL=admin@example.com",
     "ADMIN_PASSWORD=a-password",
@@ -12,10 +15,5 @@ pub fn play(scene: fn()) {
     "SITE_URL=https://app.example",
   ]
 
-  scenarios.run(main, settings: settings, other_programs: run_earlier_release, scene)
-}
-
-fn run_earlier_release(_name: Str) -> u8 {
-  notices.give_up_on_mail() catch _ { return 1 }
-  0
+  scenarios.run(main, settings: settings, other_programs: other_program, scene)
 }

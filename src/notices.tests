@@ -7,11 +7,13 @@ import ../share/terms { Terms }
 import ./assigning
 import ./claiming
 import ./dealing
-import ./main { play }
+import ./main { play, play_beside }
 import ./seasons { Details }
 import ./testing/dates { march, wait_until }
 import ./testing/mailbox { address_of, mail, subjects }
-import ./testing/scenes { Scene, all_wish_alike, closed_scene, draft_scene, wheat, wishing_scene }
+import ./testing/scenes {
+  Scene, all_wish_alike, another_season, closed_scene, draft_scene, named, wheat, wishing_scene,
+}
 import ./testing/steps {
   claim_of, closing_call, reminding_call, seen_holder, seen_season, set_sales, wish,
 }
@@ -248,27 +250,17 @@ test "after five days without a relay, dealers get just the mail that's still tr
   })
 }
 
-// Its nights are in the year 2100, so that what its mail says outlasts any outage below.
-fn far_season(cora: TestClient, name: Str) -> Text {
-  terms = Terms { ..wheat().terms, first_night: far_march(18), last_night: far_march(22) }
-  id = cora.send(Server.seasons.create(Details {
-    name: season.SeasonName.of(name) else never,
-    note: "",
-    terms,
-  }))
-
-  set_sales(cora, id, [("ann", 50), ("bo", 30)])
-  cora.send(Server.seasons.open_scoring(seen_season(cora, id)))
-  id
-}
-
+// The year is 2100, so that what a mail says of such a night outlasts any outage below.
 fn far_march(day: Int) -> Date { Date.of(2100, 3, day) else never }
 
 // Causes every kind of mail about a season, and returns those of Ann's that are then still true.
 fn cause_all_mail(scene: Scene) -> List<Text> {
   Scene { cora, ann, bo, .. } = scene
-  [_, barley, oats, rye, flax] =
-    ["Corn", "Barley", "Oats", "Rye", "Flax"].map(name => far_season(cora, name)) else never
+  terms = Terms { ..wheat().terms, first_night: far_march(18), last_night: far_march(22) }
+  [_, barley, oats, rye, flax] = ["Corn", "Barley", "Oats", "Rye", "Flax"].map(
+    name => another_season(cora, [("ann", 50), ("bo", 30)], named(name, terms))
+  ) else never
+
   cora.send(closing_call(cora, barley))
   for day in [18, 19] {
     cora.send(Server.assigning.assign(barley, far_march(day), id_of(cora, "ann")))
@@ -347,14 +339,19 @@ test "a mailbox that's always refused holds up nobody else's mail" {
 }
 
 // Stands in for an earlier release, by giving up on all the mail that's held up.
-pub fn give_up_on_mail() {
+fn run_earlier_release(_name: Str) -> u8 {
+  give_up_on_mail() catch _ { return 1 }
+  0
+}
+
+fn give_up_on_mail() {
   with saved_state.Store = database.open(state.store_options) {
     Notices {}.run_calls(database, :exact, _ => fail jobs.give_up(error.other("too late")))
   }
 }
 
 test "mail that an earlier release gave up on still goes, if it's true" {
-  play(() => {
+  play_beside(run_earlier_release, () => {
     scene = draft_scene()
     set_peer("smtp", :down)
     due = cause_all_mail(scene)

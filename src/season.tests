@@ -1,4 +1,4 @@
-import ./testing/scenes { wheat }
+import ./testing/scenes { wheat_in }
 
 fn tonight_at(zone: Str, timestamp: Str) -> Text {
   "{night_at(time.parse(timestamp) else panic("not a time"), zone)}"
@@ -17,7 +17,7 @@ test "a night still ends at 6 when the clocks have gone forward during it" {
 }
 
 fn next_to_begin_at(zone_name: Str, timestamp: Str) -> Text {
-  season = Season { name: "Wheat", note: "", terms: Terms { ..wheat().terms, zone: zone_name } }
+  season = Season { name: "Wheat", note: "", terms: wheat_in(zone_name).terms }
   "{season.next_to_begin(time.parse(timestamp) else panic("not a time"))}"
 }
 

@@ -2,6 +2,7 @@
 import time { Date }
 import server/scenarios { TestClient, wait }
 import ../../share/terms { Terms }
+import ../season { SeasonName }
 import ../seasons { Details }
 import ./dates { march }
 import ./steps { closing_call, score, seen_season, set_sales, wish }
@@ -15,6 +16,10 @@ pub fn wheat() -> Details {
 
 pub fn wheat_in(zone: Str) -> Details {
   Details { ..wheat(), terms: Terms { ..wheat().terms, zone } }
+}
+
+pub fn named(name: Str, terms: Terms = wheat().terms) -> Details {
+  Details { name: SeasonName.of(name) else panic("not a season's name"), note: "", terms }
 }
 
 // A coordinator, three dealers, and the id of their season.
@@ -52,7 +57,7 @@ pub fn closed_scene(details: Details = wheat(), deal_day: Date? = none) -> Scene
 
 // The figures are those of `closed_scene`, and the deal is at noon on this day in March.
 pub fn wishing_scene(day: Int = 5, zone: Str = "UTC") -> Scene {
-  scene = closed_scene(Details { ..wheat(), terms: Terms { ..wheat().terms, zone } }, march(day))
+  scene = closed_scene(wheat_in(zone), march(day))
   wait(5s)  // for the close's mail
   scene
 }
@@ -63,9 +68,9 @@ pub fn all_wish_alike(scene: Scene) {
   for dealer in [copy scene.ann, copy scene.bo, copy scene.cy] { wish(dealer, scene.id, favorites) }
 }
 
-// Returns the id of a second season, with its scoring open.
-pub fn another_season(cora: TestClient, sold: [(Str, Int)]) -> Text {
-  id = cora.send(Server.seasons.create(wheat()))
+// Returns the id of a new season of just these dealers, with its scoring open.
+pub fn another_season(cora: TestClient, sold: [(Str, Int)], details: Details = wheat()) -> Text {
+  id = cora.send(Server.seasons.create(details))
   set_sales(cora, id, sold)
   cora.send(Server.seasons.open_scoring(seen_season(cora, id)))
   id
