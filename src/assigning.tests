@@ -35,7 +35,7 @@ test "a coordinator records who really worked a night that's over" {
   play(() => {
     Scene { cora, ann, id, .. } = closed_scene()
     ann.send(claim_of(id, 18))
-    wait(24h * 25)
+    wait_until(26, "09:00")
     cora.send(Server.assigning.free(id, march(18), seen_holder(cora, id, 18)))
     cora.send(Server.assigning.assign(id, march(18), id_of(cora, "bo")))
     expect left_to_cover(ann, id) == [124, 64, 52]

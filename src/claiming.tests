@@ -79,7 +79,7 @@ test "there are no credits to see or nights to claim until scoring closes" {
 test "tonight can still be claimed, but last night can't" {
   play(() => {
     Scene { ann, id, .. } = closed_scene()
-    wait(24h * 18)  // It's now the morning of the 19th.
+    wait_until(19, "09:00")
     expect ann.send(claim_of(id, 18)) fails e and e.message == "That night is over."
     ann.send(claim_of(id, 19))
   })
@@ -91,7 +91,7 @@ test "a night can be given back 7 days before, but not 6" with test_tabs {
   play(() => {
     Scene { ann, bo, id, .. } = closed_scene()
     for day in [19, 20] { ann.send(claim_of(id, day)) }
-    wait(24h * 12)  // It's now the 13th.
+    wait_until(13, "09:00")
     expect ann.send(Server.claiming.give_back(id, march(19))) fails e
       and e.message == "That night is less than 7 days away. Ask for cover instead."
 
@@ -108,7 +108,7 @@ test "a dealer who asks for cover keeps the night until someone takes it" with t
   play(() => {
     Scene { ann, bo, cy, id, .. } = closed_scene()
     ann.send(claim_of(id, 21))
-    wait(24h * 18)
+    wait_until(19, "09:00")
     (asker, other) = (ann.open_tab("/seasons/{id}"), bo.open_tab("/seasons/{id}"))
     open_night(asker, 21)
     asker.click("Ask for cover")
@@ -147,7 +147,7 @@ test "only its holder can give a night back or offer it, and not once it's over"
     expect bo.send(Server.claiming.give_back(id, march(19))) fails e
       and e.message == "That night isn't yours."
     ann.send(offering)
-    wait(24h * 18)
+    wait_until(19, "09:00")
     expect ann.send(offering) fails e and e.message == "That night is over."
     expect bo.send(claim_of(id, 18)) fails e and e.message == "That night is over."
   })

@@ -9,7 +9,9 @@ import ./sales { Line }
 import ./seasons { Details }
 import ./standings
 import ./testing/dates { wait_until }
-import ./testing/scenes { Scene, closed_scene, draft_scene, scored_scene, scoring_scene, wheat, wheat_in }
+import ./testing/scenes {
+  Scene, closed_scene, draft_scene, scored_scene, scoring_scene, wheat, wheat_in,
+}
 import ./testing/steps { claim_of, closing_call, score, scoring_call, seen_season, set_sales }
 import ./testing/users { disabling_call, id_of }
 
@@ -61,7 +63,7 @@ test "a coordinator sees who hasn't scored, and closes without them" with test_t
 test "a coordinator who closes late is told that nights have already passed" with test_tabs {
   play(() => {
     Scene { cora, id, .. } = scoring_scene()
-    wait(24h * 18)
+    wait_until(19, "09:00")
     tab = cora.open_tab("/seasons/{id}")
     tab.click("Close scoring")
     expect tab.has_text(

@@ -3,7 +3,7 @@ import server/scenarios { TestClient, wait }
 import ../share/terms { Terms }
 import ./main { play }
 import ./seasons { Details }
-import ./testing/dates { march }
+import ./testing/dates { march, wait_until }
 import ./testing/scenes { Scene, closed_scene, named, scoring_scene, wheat }
 import ./testing/steps { claim_of, score }
 
@@ -36,16 +36,16 @@ test "during the season, the first screen has a dealer's next night, and what th
     Scene { cora, ann, cy, id, .. } = closed_scene()
     for day in [18, 21] { ann.send(claim_of(id, day)) }
     cy.send(claim_of(id, 20))
-    wait(24h * 19)
+    wait_until(20, "09:00")
     expect news(ann) == [
       "You have 49 credits left to cover. Your next night is Sun, Mar 21.",
       "3 of 5 nights are covered.",
     ]
     expect news(cy)[0] == "Your share is covered. You're on tonight."
 
-    wait(24h * 2)
+    wait_until(22, "09:00")
     expect first_screen(cora, ".badge") == ["Claiming"]
-    wait(24h)
+    wait_until(23, "09:00")
     expect first_screen(cora, ".badge") == ["Over"]
     expect news(ann) == ["You ended 49 credits short.", "3 of 5 nights were covered."]
   })

@@ -5,7 +5,7 @@ import ../share/terms { Terms }
 import ./claiming
 import ./main { play }
 import ./seasons { Details }
-import ./testing/dates { march }
+import ./testing/dates { march, wait_until }
 import ./testing/scenes { Scene, closed_scene, scoring_scene, wheat }
 import ./testing/steps { claim_of, closing_call, holders, open_night, score }
 
@@ -99,7 +99,7 @@ test "during the season, a coordinator sees who is on tonight, and what's still 
     Scene { cora, bo, cy, id, .. } = closed_scene()
     bo.send(claim_of(id, 19))
     cy.send(claim_of(id, 21))
-    wait(24h * 18)
+    wait_until(19, "09:00")
     tab = cora.open_tab("/seasons/{id}")
     expect tab.texts(css(".night small")) == ["No cover", "bo", "Open", "cy", "Open"]
     expect tab.texts(css(".gaps button")) == ["Sat, Mar 20", "Mon, Mar 22"]
@@ -130,7 +130,7 @@ test "the page lets a dealer claim tonight, but not answer a call for cover that
     Scene { ann, bo, id, .. } = closed_scene()
     bo.send(claim_of(id, 18))
     bo.send(Server.claiming.set_wants_cover(id, march(18), true))
-    wait(24h * 18)
+    wait_until(19, "09:00")
     tab = ann.open_tab("/seasons/{id}")
     expect tab.texts(css(".night small")) == ["bo", "Open", "Open", "Open", "Open"]
     expect figures(tab)[4] == "On duty tonight Nobody yet"

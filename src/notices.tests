@@ -177,7 +177,7 @@ test "a held-up call for cover outlasts a change of mind, but not its night" {
   play(() => {
     Scene { ann, id, .. } = closed_scene()
     for day in [18, 19] { ann.send(claim_of(id, day)) }
-    wait(24h * 17)  // It's now the morning of the 18th.
+    wait_until(18, "09:00")
     since = checkpoint()
     set_peer("smtp", :down)
     for day in [18, 19] {
@@ -242,7 +242,7 @@ test "after five days without a relay, dealers get just the mail that's still tr
     cora.send(Server.assigning.assign(id, march(19), id_of(cora, "ann")))
     cora.send(Server.assigning.assign(id, march(22), id_of(cora, "bo")))
     cora.send(Server.assigning.free(id, march(22), seen_holder(cora, id, 22)))
-    wait(24h * 5)
+    wait_until(6, "09:00")
     set_peer("smtp", :ok)
     wait(1h)
     expect subjects("ann", since) == ["Fri, Mar 19 is yours"]
@@ -329,7 +329,7 @@ test "a mailbox that's always refused holds up nobody else's mail" {
     scene = draft_scene()
     set_peer_behavior("smtp", Behavior { response: :status(550), path: "bo@example.com" })
     _ = cause_all_mail(scene)
-    wait(24h * 5)
+    wait_until(6, "09:00")
     since = checkpoint()
     scene.cora.send(Server.seasons.open_scoring(seen_season(scene.cora, scene.id)))
     for name in ["ann", "cy"] {

@@ -2,7 +2,7 @@ import test_tabs { css }
 import server/scenarios { TestClient, anonymous, becomes_true, checkpoint, wait }
 import ./home
 import ./main { play }
-import ./testing/dates { march }
+import ./testing/dates { march, wait_until }
 import ./testing/scenes { Scene, draft_scene, scoring_scene, wheat }
 import ./testing/steps { seen_season }
 import ./testing/users { coordinator, invited }
@@ -89,7 +89,7 @@ test "scoring doesn't open with no dealers, on terms that weren't seen, or too l
     _ = cora.send(Server.seasons.update(id, Edit.of(wheat(), sooner)))
     expect cora.send(Server.seasons.open_scoring(earlier)) fails e and e.code == "changed_elsewhere"
 
-    wait(24h)
+    wait_until(2, "09:00")
     expect cora.send(Server.seasons.open_scoring(seen_season(cora, id))) fails e
       and e.message.starts_with("The first night has already passed.")
   })
