@@ -1,13 +1,12 @@
 import server/access_test { Customer }
-import server/scenarios { TestClient, anonymous }
+import server/scenarios { anonymous }
 import server/two_worlds
 import ./assigning
 import ./dealing
 import ./main { play }
 import ./nights
 import ./people
-import ./season { SeasonName }
-import ./seasons { Details }
+import ./seasons
 import ./wishes
 import ./testing/dates { march }
 import ./testing/probes { try_a_night, try_coordinating, try_dealing }

@@ -1,13 +1,10 @@
-import calls { ExportCall }
 import tasks
 import test_tabs { css }
-import server/scenarios { TestClient, anonymous, becomes_true, wait }
-import ../share/terms { Terms }
+import server/scenarios { anonymous, becomes_true, wait }
 import ./assigning
 import ./main { play }
 import ./people
 import ./season { Deal, Entry, Event, Roster }
-import ./seasons { Details }
 import ./settlement { Settlement }
 import ./testing/dates { march, wait_until }
 import ./testing/scenes { Scene, closed_scene, scoring_scene, wheat, wheat_in }

@@ -1,4 +1,4 @@
-import test_tabs { css }
+import test_tabs
 import server/scenarios { anonymous }
 import ./main { play }
 import ./testing/scenes { Scene, closed_scene }

@@ -1,8 +1,8 @@
 import test_tabs { css }
-import server/scenarios { TestClient, wait }
+import server/scenarios { TestClient }
 import ../share/terms { Terms }
 import ./main { play }
-import ./seasons { Details }
+import ./seasons
 import ./testing/dates { march, wait_until }
 import ./testing/scenes { Scene, closed_scene, named, scoring_scene, wheat }
 import ./testing/steps { claim_of, score }

@@ -3,7 +3,9 @@ import server/scenarios
 import ./testing/users { coordinator, invited }  // so that stet eval has them
 
 // Starts the server and runs a scene.
-pub fn play(scene: fn()) { play_beside(_ => panic("this scene has no other program"), scene) }
+pub fn play(scene: fn()) {
+  play_beside(_ => panic("this scene has no other program"), scene)
+}
 
 // The scene can also start `other_program`, which is given its name and returns its exit code.
 pub fn play_beside(other_program: concurrent fn(Str) -> u8, scene: fn()) {

@@ -1,14 +1,14 @@
 import server/saved_state
 import server/scenarios {
-  Behavior, Checkpoint, PeerResponse, TestClient, checkpoint, kill, set_peer, set_peer_behavior,
-  start, start_command, wait,
+  Behavior, PeerResponse, TestClient, checkpoint, kill, set_peer, set_peer_behavior, start,
+  start_command, wait,
 }
 import ../share/terms { Terms }
 import ./assigning
 import ./claiming
 import ./dealing
 import ./main { play, play_beside }
-import ./seasons { Details }
+import ./seasons
 import ./testing/dates { march, wait_until }
 import ./testing/mailbox { address_of, mail, subjects }
 import ./testing/scenes {

@@ -1,6 +1,6 @@
 // Each test plays a scene twice, with different scores or wishes from Ann, and fails if any route
 // then sends an outsider something different. Unlike the proofs, these go through the whole server.
-import server/scenarios { Reply, TestClient, anonymous, checkpoint, wait }
+import server/scenarios { TestClient, anonymous, checkpoint, wait }
 import server/two_worlds { Worlds }
 import ./main { play }
 import ./people
@@ -9,7 +9,9 @@ import ./testing/dates { march, wait_until }
 import ./testing/mailbox { address_of }
 import ./testing/probes { try_a_night, try_coordinating, try_dealing }
 import ./testing/scenes { Scene, another_season, scoring_scene, wishing_scene }
-import ./testing/steps { closing_call, reminding_call, score, scoring_call, set_sales, wish, wishing_call }
+import ./testing/steps {
+  closing_call, reminding_call, score, scoring_call, set_sales, wish, wishing_call,
+}
 import ./testing/users { id_of, invited }
 
 with scenarios

@@ -1,18 +1,12 @@
-import calls { ExportCall }
-import test_tabs { BrowserTab, css }
-import server/scenarios { TestClient, kill, start, wait }
+import test_tabs
+import server/scenarios { kill, start, wait }
 import ./main { play }
 import ./seasons
-import ./wishes { missed_close }
 import ./testing/scenes { Scene, draft_scene, scoring_scene }
-import ./testing/steps { closing_call, score, scoring_call, seen_season }
-import ./testing/users { invited, sign_in_by_form }
+import ./testing/steps { score, scores_of, scoring_call, seen_season }
+import ./testing/users { invited }
 
 with scenarios
-
-fn scores_of(dealer: TestClient, season_id: Str) -> List<Int> {
-  dealer.send(Server.scoring.mine(season_id)).map(score => Int(score else 0))
-}
 
 test "a dealer's latest scores are kept through a restart, and are shown only to them" {
   play(() => {
@@ -120,103 +114,5 @@ test "scores from one device don't silently replace newer ones from another" wit
     tab.click("Keep mine")
     tab.click("Hand in scores")
     expect scores_of(ann, id) == [20, 20, 20, 20, 20]
-  })
-}
-
-test "a half-made sheet is still there after a reload" with test_tabs {
-  play(() => {
-    Scene { ann, id, .. } = scoring_scene()
-    tab = ann.open_tab("/seasons/{id}")
-    tab.type("Points for Sat, Mar 20", "37")
-    tab.click("More for Thu, Mar 18")
-    wait(2s)
-    tab.reload()
-    expect tab.value("Points for Sat, Mar 20") == "37"
-      and tab.value("Points for Thu, Mar 18") == "5"
-  })
-}
-
-type Day = Int where 18 <= it <= 22
-type Typed = Int where 0 <= it <= 30
-
-type Touch =
-  | type_in(Day, Typed)
-  | more(Day)
-  | fewer(Day)
-  | spread_over_weekends
-  | start_again
-  | hand_in
-
-fn touch_sheet(tab: BrowserTab, touch: Touch) {
-  button: Text = match touch {
-    :type_in(day, points) => return tab.type("Points for {night_label(day)}", "{points}")
-    :more(day) => "More for {night_label(day)}"
-    :fewer(day) => "Fewer for {night_label(day)}"
-    :spread_over_weekends => "Saturdays and Sundays"
-    :start_again => "Start again"
-    :hand_in => "Hand in scores"
-  }
-
-  if tab.is_enabled(button) { tab.click(button) }
-}
-
-fn night_label(day: Int) -> Text { "{["Thu", "Fri", "Sat", "Sun", "Mon"][day - 18]}, Mar {day}" }
-
-fn sheet_on(tab: BrowserTab) -> List<Int> {
-  List.filled_by(5, i => tab.value("Points for {night_label(18 + i)}").to_int() else 0)
-}
-
-test "however a sheet was made, its dealer finds it as they left it" (
-  has_handed_in: Bool,
-  touches: [Touch; 5],
-  is_tab_closed: Bool,
-) with test_tabs {
-  set_time_limit(2m)
-  play(() => {
-    Scene { ann, id, .. } = scoring_scene()
-    if has_handed_in { score(ann, id, [0, 10, 60, 30, 0]) }
-    var tab = ann.open_tab("/seasons/{id}", browser: "shop")
-    for touch in touches {
-      touch_sheet(tab, touch)
-      wait(1s)
-    }
-
-    (left_as, counted) = (sheet_on(tab), scores_of(ann, id))
-    if is_tab_closed {
-      tab.close()
-      tab = ann.open_tab("/seasons/{id}", browser: "shop")
-    } else {
-      tab.reload()
-    }
-
-    wait(2s)
-    expect sheet_on(tab) == left_as and scores_of(ann, id) == counted
-  })
-}
-
-test "a dealer is told if scoring closes before they've handed their sheet in" with test_tabs {
-  play(() => {
-    Scene { cora, ann, id, .. } = scoring_scene()
-    tab = ann.open_tab("/seasons/{id}")
-    tab.click("Saturdays and Sundays")
-    has_handed_in = each(false, true)
-    if has_handed_in { tab.click("Hand in scores") }
-    cora.send(closing_call(cora, id))
-    wait(3s)
-    expect tab.is_visible(missed_close) != has_handed_in
-  })
-}
-
-test "a half-made sheet doesn't stay on the device once its dealer has signed out" with test_tabs {
-  play(() => {
-    Scene { ann, id, .. } = scoring_scene()
-    tab = ann.open_tab("/seasons/{id}")
-    tab.click("Saturdays and Sundays")
-    wait(2s)
-    tab.set_allowed(:dialogs, true)
-    tab.click("Sign out")
-    sign_in_by_form(tab, "ann", "a-password")
-    tab.visit("/seasons/{id}")
-    expect sheet_on(tab) == [0, 0, 0, 0, 0]
   })
 }

@@ -1,5 +1,5 @@
 import test_tabs { css }
-import server/scenarios { TestClient, anonymous, becomes_true, checkpoint, wait }
+import server/scenarios { anonymous, becomes_true, wait }
 import ./home
 import ./main { play }
 import ./testing/dates { march, wait_until }

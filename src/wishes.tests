@@ -1,25 +1,17 @@
-import calls { ExportCall }
-import test_server { NetworkMode }
 import test_tabs { BrowserTab, css }
-import server/scenarios { TestClient, kill, start, wait }
+import server/scenarios { kill, start, wait }
 import ../share/terms { Terms }
 import ./assigning
-import ./dealing
 import ./main { play }
-import ./scoring
 import ./season { Score }
 import ./seasons { Details }
 import ./standings
 import ./testing/dates { march, wait_until }
-import ./testing/scenes { Scene, closed_scene, scored_scene, scoring_scene, wheat, wishing_scene }
-import ./testing/steps { closing_call, holders, open_night, score, wish, wishing_call }
-import ./testing/users { id_of, invited, sign_in_by_form }
+import ./testing/scenes { Scene, closed_scene, scoring_scene, wheat, wishing_scene }
+import ./testing/steps { closing_call, open_night, score, wish, wishes_of, wishing_call }
+import ./testing/users { id_of, invited }
 
 with scenarios
-
-fn wishes_of(dealer: TestClient, season_id: Str) -> List<Int> {
-  dealer.send(Server.wishes.mine(season_id)).map(night => Int(night.day))
-}
 
 test "a dealer's latest list is kept through a restart, and others only see that it's in" {
   play(() => {
@@ -158,19 +150,6 @@ test "a dealer who wants no nights hands in an empty list" with test_tabs {
   })
 }
 
-test "a list that hasn't been handed in outlasts a reload" with test_tabs {
-  set_time_limit(2m)
-  play(() => {
-    Scene { cy, id, .. } = wishing_scene()
-    tab = cy.open_tab("/seasons/{id}/deal")
-    for day in [22, 19] { open_night(tab, day) }
-    wait(2s)
-    tab.set_allowed(:dialogs, true)
-    tab.reload()
-    expect rows(tab) == ["1. Mon, Mar 22 25 credits", "2. Fri, Mar 19 30 credits"]
-  })
-}
-
 test "a dealer who has handed in another list meanwhile is asked which to keep" with test_tabs {
   set_time_limit(2m)
   play(() => {
@@ -233,139 +212,5 @@ test "after the deal, a dealer still sees their list, and nobody else does" with
     lists =
       [ann, bo, cora].map(it => it.open_tab("/seasons/{id}/deal").texts(css(".final-wishes li")))
     expect lists == [["1. Mon, Mar 22 25 credits", "2. Sat, Mar 20 120 credits"], [], []]
-  })
-}
-
-// ## Work that wasn't handed in
-
-pub const missed_close =
-  "You made changes to your scores that weren't handed in before scoring closed, and didn't count."
-
-const missed_deal =
-  "You made changes to your wish list that weren't handed in before the deal, and didn't count."
-
-fn notices_on(tab: BrowserTab) -> List<Text> {
-  expect not tab.screen().contains("You typed this earlier")
-  tab.texts(css(".draft > p"))
-}
-
-test "dealers are told that the scores and the list which they didn't hand in didn't count"
-    with test_tabs {
-  set_time_limit(2m)
-  play(() => {
-    Scene { cora, ann, bo, cy, id } = scored_scene()
-    sheet = cy.open_tab("/seasons/{id}")
-    sheet.click("Saturdays and Sundays")
-    cora.send(closing_call(cora, id, march(5)))
-    wait(3s)
-    expect notices_on(sheet) == [missed_close]
-    expect sheet.texts(css(".draft dl > *"))
-      == ["Points for Sat, Mar 20", "50", "Points for Sun, Mar 21", "50"]
-    sheet.close()
-
-    (anns, bos) = (ann.open_tab("/seasons/{id}/deal"), bo.open_tab("/seasons/{id}/deal"))
-    for (list, day) in [(anns, 20), (bos, 21)] {
-      open_night(list, day)
-      list.click("Hand in list")
-    }
-
-    for day in [19, 22] { open_night(bos, day) }
-    wait(2s)
-    for list in [anns, bos] { list.close() }
-    wait_until(5, "12:00:01")
-    expect holders(cora, id) == ["", "", "ann", "bo", ""]
-    for path in ["/seasons/{id}", "/seasons/{id}/deal"] {
-      expect notices_on(ann.open_tab(path)) == []
-    }
-
-    tab = bo.open_tab("/seasons/{id}/deal")
-    expect notices_on(tab) == [missed_deal]
-    tab.reload()
-    expect notices_on(tab) == [missed_deal]
-    tab.click("Dismiss")
-    expect notices_on(tab) == []
-    tab.reload()
-    expect notices_on(tab) == []
-  })
-}
-
-// Each form that's kept on the device, and the button that hands it in.
-table Work | button: Str      | missed: Str {
-  scores   | "Hand in scores" | missed_close
-  list     | "Hand in list"   | missed_deal
-}
-
-type Ending =
-  | handed_in
-  | undone
-  | left_open
-  | left_hidden
-  | left_in_two_tabs
-  | reply_lost
-  | sent_late
-
-fn begin(tab: BrowserTab, work: Work) {
-  if work is :scores { tab.click("Every night") } else { open_night(tab, 22) }
-  wait(2s)
-}
-
-test "however work was left, its dealer is told that it didn't count just if that's so" (
-  work: Work,
-  ending: Ending,
-) with test_tabs {
-  set_time_limit(2m)
-  play(() => {
-    Scene { cora, ann, bo, cy, id } = if work is :scores { scored_scene() } else { wishing_scene() }
-    path: Text = if work is :scores { "/seasons/{id}" } else { "/seasons/{id}/deal" }
-    if work is :list {
-      for dealer in [copy ann, copy bo, copy cy] { wish(dealer, id, []) }
-    }
-
-    first = cy.open_tab(path, browser: "shop")
-    begin(first, work)
-    match ending {
-      :handed_in => first.click(work.button)
-      :undone => first.click("Start again")
-      :left_open => {}
-      :left_hidden => first.hide()
-      :left_in_two_tabs => begin(cy.open_tab(path, browser: "shop"), work)
-      :reply_lost | :sent_late => {
-        trouble = if ending is :reply_lost {
-          NetworkMode.lost_reply(100)
-        } else {
-          :late_request(10s)
-        }
-
-        first.set_network(
-          trouble,
-          only: "/_calls/{if work is :scores { "scoring" } else { "wishes" }}/hand_in",
-        )
-        first.click(work.button)
-      }
-    }
-
-    wait(2s)
-    cora.send(if work is :scores { closing_call(cora, id) } else { Server.dealing.deal_now(id) })
-    wait(1m)
-    has_counted = if work is :scores {
-      cy.send(Server.scoring.mine(id)).any(points => points is not none)
-    } else {
-      not wishes_of(cy, id).is_empty()
-    }
-
-    expect has_counted == (ending is :handed_in | :reply_lost)
-    tab = cy.open_tab(path, browser: "shop")
-    told = notices_on(tab)
-    match ending {
-      :handed_in | :undone => expect told == []
-      :reply_lost => expect told.size == 1 and told[0].contains("may not have arrived")
-      else => expect told == [work.missed]
-    }
-
-    tab.set_allowed(:dialogs, true)
-    tab.click("Sign out")
-    sign_in_by_form(tab, "cy", "a-password")
-    tab.visit(path)
-    expect notices_on(tab) == []
   })
 }

@@ -75,6 +75,15 @@ pub fn seen_holder(cora: TestClient, season_id: Str, day: Int) -> Seen<Holder> {
   Seen.of(night?.holder else panic("that night is open"))
 }
 
+pub fn scores_of(dealer: TestClient, season_id: Str) -> List<Int> {
+  dealer.send(Server.scoring.mine(season_id)).map(score => Int(score else 0))
+}
+
+// Returns the days on their wish list.
+pub fn wishes_of(dealer: TestClient, season_id: Str) -> List<Int> {
+  dealer.send(Server.wishes.mine(season_id)).map(night => Int(night.day))
+}
+
 // Returns who has each night, with "" for one that's open.
 pub fn holders(viewer: TestClient, season_id: Str) -> List<Text> {
   viewer.send(Server.nights.list(season_id)).map(night => night.holder?.name else "")
