@@ -1,8 +1,10 @@
-import test_tabs { open_tab }
-import server/scenarios { Reply, anonymous, checkpoint }
+import test_tabs { css, open_tab }
+import server/scenarios { Reply, anonymous, becomes_true, checkpoint }
 import ./main { play }
-import ./testing/mailbox { address_of, mailed_code }
-import ./testing/users { invited, sign_in_by_form }
+import ./testing/mailbox { address_of, mail, mailed_code }
+import ./testing/scenes { Scene, closed_scene, scored_scene }
+import ./testing/users { disabling_call, id_of, invited, sign_in_by_form }
+import ./people
 
 fn post_join(name: Str, code: Text?) -> Reply {
   anonymous().post_call(Server.account.join(name, address_of(name), "a-password", code))
@@ -30,5 +32,37 @@ test "nobody joins without the code that was mailed to their address" with scena
     refusal = if anyone_may_join { "That code is wrong" } else { "You need an invitation" }
     expect post_join("bo", code).contains(refusal)
     expect anonymous().send(Server.account.sign_in("bo@example.com", "a-password")) fails _
+  })
+}
+
+test "a visitor is told to ask for an invitation, and their request to join is refused"
+    with scenarios, test_tabs {
+  play(() => {
+    Scene { cora, .. } = scored_scene()
+    (tab, since) = (open_tab("/"), checkpoint())
+    expect tab.is_visible("New here? Ask the hotline's coordinator for an invitation.")
+    expect tab.texts(css("button, a")) == ["Sign in", "Forgot your password?"]
+
+    code: Text? = each(none, "k7qm-2x9d-ht4b")
+    reply = anonymous().post_call(Server.account.join("Di", "di@example.com", "a-password", code))
+    expect reply.status() == 403 and reply.contains("You need an invitation to join.")
+    expect mail("di", since).is_empty() and cora.send(Server.people.list()).size == 4
+    expect anonymous().send(Server.account.sign_in("di@example.com", "a-password")) fails _
+  })
+}
+
+test "a dealer whose session ends signs in again, and is on the same screen"
+    with scenarios, test_tabs {
+  play(() => {
+    Scene { cora, bo, id, .. } = closed_scene()
+    tab = bo.open_tab("/seasons/{id}")
+    cora.send(disabling_call(cora, "bo"))
+    expect becomes_true(1m, () => tab.is_visible("Your session has ended."))
+
+    cora.send(Server.people.enable(id_of(cora, "bo")))
+    sign_in_by_form(tab, "bo", "a-password")
+    expect not tab.is_visible("Your session has ended.") and not tab.is_visible("Sign in")
+    expect tab.address() == "/seasons/{id}"
+    expect tab.texts(css(".figures > div"))[0] == "Left to cover 74"
   })
 }

@@ -296,6 +296,22 @@ test "a disabled dealer is marked, and named before a close that would count the
   })
 }
 
+test "the question before a close has each of its warnings, in order" with test_tabs {
+  play(() => {
+    Scene { cora, id, .. } = scored_scene()
+    for name in ["bo", "cy"] { cora.send(disabling_call(cora, name)) }
+    wait_until(18, "18:00")
+    tab = cora.open_tab("/seasons/{id}")
+    tab.click("Close scoring")
+    expect question(tab).contains(
+      "bo and cy are disabled. They'll owe their share, and any scores of theirs will count, unless you take them off the season first. "
+        + "cy hasn't scored, and will still owe their share. "
+        + "The season has begun, and nights which have begun count too, though no dealer can claim them. "
+        + "Credits and obligations are then fixed for good, and dealers can start claiming."
+    )
+  })
+}
+
 type Seat = Int where 0 <= it <= 2
 
 // Each flip disables that dealer, or enables them if they're disabled.

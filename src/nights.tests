@@ -6,8 +6,8 @@ import ./claiming
 import ./main { play }
 import ./seasons { Details }
 import ./testing/dates { march, wait_until }
-import ./testing/scenes { Scene, closed_scene, scoring_scene, wheat }
-import ./testing/steps { claim_of, closing_call, holders, open_night, score }
+import ./testing/scenes { Scene, closed_scene, exact_share_scene, scoring_scene, wheat }
+import ./testing/steps { claim_of, closing_call, holders, left_to_cover, open_night, score }
 
 with scenarios, test_tabs
 
@@ -54,6 +54,21 @@ test "a dealer is offered nights that they didn't score, and is warned before go
     tab.click("Claim this night")
     expect figures(tab)[0] == "Left to cover 0 Covered, with 13 extra"
     expect tab.count(css(".suggestions")) == 0
+  })
+}
+
+test "a dealer is told when a night would cover their share exactly, and that it has" {
+  play(() => {
+    Scene { cy, id, .. } = exact_share_scene()
+    expect left_to_cover(cy, id) == [125, 60, 65]
+    tab = cy.open_tab("/seasons/{id}")
+    open_night(tab, 21)
+    expect tab.is_visible("This would cover your share exactly.")
+    tab.click("Claim this night")
+    expect figures(tab)[0] == "Left to cover 0 Your share is covered"
+    expect cy.send(claim_of(id, 18)) fails e
+      and e.message
+        == "Your share is covered, so you can't claim that night until 6 am on Fri, Mar 12."
   })
 }
 
@@ -109,6 +124,22 @@ test "during the season, a coordinator sees who is on tonight, and what's still 
       "Open nights 2 Worth 145 credits",
       "On duty tonight bo",
     ]
+  })
+}
+
+test "during the season, a dealer's calendar shows what they had, have offered and have missed" {
+  play(() => {
+    Scene { ann, id, .. } = closed_scene()
+    for day in [18, 21] { ann.send(claim_of(id, day)) }
+    ann.send(Server.claiming.set_wants_cover(id, march(21), true))
+    wait_until(20, "09:00")
+    tab = ann.open_tab("/seasons/{id}")
+    expect tab.texts(css(".night small")) == ["You", "No cover", "Open", "You, for now", "Open"]
+    open_night(tab, 18)
+    expect tab.is_visible("You had this night.")
+    tab.click("Close")
+    open_night(tab, 19)
+    expect tab.is_visible("Nobody claimed this night, and it's over.")
   })
 }
 

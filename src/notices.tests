@@ -15,7 +15,7 @@ import ./testing/scenes {
   Scene, all_wish_alike, another_season, closed_scene, draft_scene, named, wheat, wishing_scene,
 }
 import ./testing/steps {
-  claim_of, closing_call, reminding_call, seen_holder, seen_season, set_sales, wish,
+  claim_of, closing_call, left_to_cover, reminding_call, seen_holder, seen_season, set_sales, wish,
 }
 import ./testing/users { disabling_call, id_of, invited }
 
@@ -68,6 +68,37 @@ test "a dealer is told when a coordinator gives them a night, or takes one" {
     expect subjects("ann", since) == ["Fri, Mar 19 is no longer yours"]
     cora.send(Server.assigning.free(id, march(19), seen_holder(cora, id, 19)))
     expect subjects("bo", since) == ["Fri, Mar 19 is yours", "Fri, Mar 19 is no longer yours"]
+  })
+}
+
+test "mail about a night says who is asking for cover, and why a night is gone" {
+  play(() => {
+    Scene { cora, ann, bo, id, .. } = closed_scene()
+    for day in [18, 19, 22] { ann.send(claim_of(id, day)) }
+    wait(5s)
+    since = checkpoint()
+    for day in [18, 19] {
+      ann.send(Server.claiming.set_wants_cover(id, march(day), true))
+    }
+
+    asking = "ann is asking for cover. Whoever takes the night gets its credit."
+    expect mail("cy", since)
+      == ["Can you cover Thu, Mar 18? | {asking}", "Can you cover Fri, Mar 19? | {asking}"]
+
+    bo.send(claim_of(id, 18))
+    wait(5s)
+    cora.send(Server.assigning.assign(id, march(19), id_of(cora, "cy")))
+    wait(5s)
+    cora.send(Server.assigning.free(id, march(22), seen_holder(cora, id, 22)))
+    loss = "Its credit no longer counts toward what you owe."
+    expect mail("ann", since) == [
+      "Thu, Mar 18 is no longer yours | bo has taken it over. {loss}",
+      "Fri, Mar 19 is no longer yours | The coordinator has found cover. {loss}",
+      "Mon, Mar 22 is no longer yours | The coordinator has freed it. {loss}",
+    ]
+    expect mail("cy", since)[2..]
+      == ["Fri, Mar 19 is yours | The coordinator has put this night in your name."]
+    expect left_to_cover(cora, id) == [124, 64, 22]
   })
 }
 

@@ -111,6 +111,36 @@ test "a name is taken if it only differs from another in ways that don't show" w
   })
 }
 
+test "an invisible character that Unicode doesn't call ignorable makes a name differ"
+    with scenarios {
+  play(() => {
+    (cora, _) = (coordinator(), invited("bo"))
+    expect cora.send(Server.people.invite("bo\u{200b}", "other@example.com", :dealer)) fails e
+      and e.message == "Someone else already has that name."
+    _ = cora.send(Server.people.invite("bo\u{2800}", "other@example.com", :dealer))
+  })
+}
+
+test "withdrawing an invitation ends its link, and frees its name and its address"
+    with scenarios, test_tabs {
+  set_time_limit(2m)  // The table needs Chromium.
+  play(() => {
+    (Scene { cora, id, .. }, since) = (scored_scene(), checkpoint())
+    _ = cora.send(Server.people.invite("Hansen", "office@example.com", :dealer))
+    code = code_sent_to("office@example.com", since)
+    office = cora.open_tab("/people")
+    office.click("Change Hansen")
+    office.click("Withdraw invitation")
+    expect office.count(css("tbody tr")) == 4 and not office.has_text(css("tbody"), "Hansen")
+    office.visit("/seasons/{id}/dealers")
+    expect office.texts(css(".sales-line > span")) == ["ann", "bo", "Coordinator", "cy", "Total"]
+    expect anonymous().send(accepting(code)) fails e and e.code == "bad-link"
+
+    _ = cora.send(Server.people.invite("Olsen", "office@example.com", :dealer))
+    _ = cora.send(Server.people.invite("Hansen", "hansen@example.com", :dealer))
+  })
+}
+
 // ## Inviting at an invitee's address
 
 test "an invitation at another invitee's address is refused, and says whose it is" with scenarios {

@@ -8,7 +8,7 @@ import ./main { play }
 import ./people
 import ./testing/dates { march, wait_until }
 import ./testing/mailbox { mail, subjects }
-import ./testing/scenes { Scene, all_wish_alike, another_season, wishing_scene }
+import ./testing/scenes { Scene, all_wish_alike, another_season, exact_share_scene, wishing_scene }
 import ./testing/steps { closing_call, reminding_call, wish }
 import ./testing/users { disabling_call, id_of, invited }
 
@@ -91,6 +91,30 @@ test "a dealer whose share is covered is told so, and a night that's held stays 
     list = "Your list so far: | 1. Sun, Mar 21: 65 credits | Total: 65 credits"
     expect mail("cy", since)
       == ["{subject} | {wording("Your share is covered, with 13 credits extra.", list)}"]
+  })
+}
+
+test "a share that's exactly covered is called that in a reminder, its copy and the deal's mail"
+    with test_tabs {
+  play(() => {
+    Scene { cora, bo, cy, id, .. } = exact_share_scene(march(5))
+    cora.send(Server.assigning.assign(id, march(21), id_of(cora, "cy")))
+    wish(cy, id, [18])
+    wish(bo, id, [])
+    wait(5s)
+    since = checkpoint()
+    send_reminder(cora, id, "cy")
+    list = "Your list so far: | 1. Thu, Mar 18: 10 credits | Total: 10 credits"
+    withheld = "[A list is in. Only its dealer may see it, so this copy leaves that part out.]"
+    expect mail("cy", since) == ["{subject} | {wording("Your share is exactly covered.", list)}"]
+    expect mail("admin", since)
+      == ["{copy_subject} | {wording("Your share is exactly covered.", withheld)}"]
+
+    wait_until(5, "12:00:01")
+    expect mail("cy", since)[1..] == [
+      "The nights for Wheat have been dealt | You were dealt no nights. | That left your share exactly covered. Any open night goes to whoever claims it first. The page has any changes since the deal.",
+    ]
+    expect bo.open_tab("/seasons/{id}/deal").texts(css(".final-wishes p")) == ["It was empty."]
   })
 }
 

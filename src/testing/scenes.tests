@@ -1,4 +1,4 @@
-// A season at each of its stages. Each scene goes on from the one above it.
+// A season at each of its stages. Each scene goes on from an earlier one.
 import time { Date }
 import server/scenarios { TestClient, wait }
 import ../../share/terms { Terms }
@@ -59,6 +59,14 @@ pub fn closed_scene(details: Details = wheat(), deal_day: Date? = none) -> Scene
 pub fn wishing_scene(day: Int = 5, zone: Str = "UTC") -> Scene {
   scene = closed_scene(wheat_in(zone), march(day))
   wait(5s)  // for the close's mail
+  scene
+}
+
+// Closed with other sales, Ann owes 125, Bo 60 and Cy 65, which is just what the 21st is worth.
+pub fn exact_share_scene(deal_day: Date? = none) -> Scene {
+  scene = scored_scene()
+  set_sales(scene.cora, scene.id, [("ann", 25), ("bo", 12), ("cy", 13)])
+  scene.cora.send(closing_call(scene.cora, scene.id, deal_day))
   scene
 }
 
