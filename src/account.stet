@@ -1,11 +1,8 @@
-// Joining, signing in, and a user's own account.
+// People's names, signing in, and a user's own account.
 import calls
-import error
 import unicode
 import server/backend { Password, Session, User }
-import ../share/joining { anyone_may_join }
 import ./access
-import ./account_mail
 import ./state { database, State }
 
 pub type UserName = state.UserName
@@ -34,12 +31,9 @@ export query me(user: User, db: State) -> Me {
   Me { name: name_of(db, user.id), is_coordinator: access.is_coordinator(user) }
 }
 
-// The page calls this twice: the first call mails a code, and the second brings it. Without that, a
-// stranger could take someone's address, and be given their records by staff who go by it. The
-// function that's passed last runs in the transaction that adds the user. It can refuse them or
-// save rows.
+// Accounts are by invitation, so this only tells anyone who asks to join that they need one.
 export mutation join(
-  edit session: Session,
+  edit _session: Session,
   name: UserName,
   email: Text,
   password: Password,
@@ -47,15 +41,8 @@ export mutation join(
 ) by anyone {
   safe to repeat
 
-  if not anyone_may_join { fail calls.forbidden("You need an invitation to join.") }
-  account_mail.check_can_send()
-  backend.sign_up_with_code(edit session, email, password, code, database, (draft, user) => {
-    if is_name_taken(draft.state, name, by_other_than: user.id) {
-      fail error.bad_request("Someone else already has that name.")
-    }
-
-    draft.state.names.insert(user.id, name)
-  })
+  _ = (name, email, password, code)  // A request whose fields weren't named here would get a 400.
+  fail calls.forbidden("You need an invitation to join.")
 }
 
 export mutation sign_in(edit session: Session, email: Text, password: Password) by anyone {

@@ -1,14 +1,10 @@
 import test_tabs { css, open_tab }
-import server/scenarios { Reply, anonymous, becomes_true, checkpoint }
+import server/scenarios { anonymous, becomes_true, checkpoint }
 import ./main { play }
-import ./testing/mailbox { address_of, mail, mailed_code }
+import ./people
+import ./testing/mailbox { mail }
 import ./testing/scenes { Scene, closed_scene, scored_scene }
 import ./testing/users { disabling_call, id_of, invited, sign_in_by_form }
-import ./people
-
-fn post_join(name: Str, code: Text?) -> Reply {
-  anonymous().post_call(Server.account.join(name, address_of(name), "a-password", code))
-}
 
 test "signing in takes the right password, which its owner can change" with scenarios, test_tabs {
   play(() => {
@@ -24,17 +20,6 @@ test "signing in takes the right password, which its owner can change" with scen
   })
 }
 
-test "nobody joins without the code that was mailed to their address" with scenarios {
-  play(() => {
-    since = checkpoint()
-    _ = post_join("ann", none)
-    code = if anyone_may_join { mailed_code("ann", since) } else { "" }
-    refusal = if anyone_may_join { "That code is wrong" } else { "You need an invitation" }
-    expect post_join("bo", code).contains(refusal)
-    expect anonymous().send(Server.account.sign_in("bo@example.com", "a-password")) fails _
-  })
-}
-
 test "a visitor is told to ask for an invitation, and their request to join is refused"
     with scenarios, test_tabs {
   play(() => {
@@ -43,8 +28,10 @@ test "a visitor is told to ask for an invitation, and their request to join is r
     expect tab.is_visible("New here? Ask the hotline's coordinator for an invitation.")
     expect tab.texts(css("button, a")) == ["Sign in", "Forgot your password?"]
 
-    code: Text? = each(none, "k7qm-2x9d-ht4b")
-    reply = anonymous().post_call(Server.account.join("Di", "di@example.com", "a-password", code))
+    // No page sends this, so it's written out, where a renamed parameter can't change it.
+    fields = `"name": "Di", "email": "di@example.com", "password": "a-password"`
+    code = each("", `, "code": ""`, `, "code": "k7qm-2x9d-ht4b"`)
+    reply = anonymous().post("/_calls/account/join", "\{{fields}{code}}")
     expect reply.status() == 403 and reply.contains("You need an invitation to join.")
     expect mail("di", since).is_empty() and cora.send(Server.people.list()).size == 4
     expect anonymous().send(Server.account.sign_in("di@example.com", "a-password")) fails _

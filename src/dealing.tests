@@ -8,8 +8,13 @@ import ./people
 import ./seasons
 import ./testing/dates { march, wait_until }
 import ./testing/mailbox { mail, subjects }
-import ./testing/scenes { Scene, all_wish_alike, closed_scene, favorites, scoring_scene, wheat_in, wishing_scene }
-import ./testing/steps { claim_of, closing_call, holders, left_to_cover, open_night, score, seen_holder, set_sales, wish, wishing_call }
+import ./testing/scenes {
+  Scene, all_wish_alike, closed_scene, favorites, scoring_scene, wheat_in, wishing_scene,
+}
+import ./testing/steps {
+  claim_of, closing_call, holders, left_to_cover, open_night, score, seen_holder, set_sales, wish,
+  wishing_call,
+}
 import ./testing/users { disabling_call, id_of }
 
 with scenarios

@@ -9,7 +9,9 @@ import ./testing/dates { march, wait_until }
 import ./testing/mailbox { address_of }
 import ./testing/probes { try_a_night, try_coordinating, try_dealing }
 import ./testing/scenes { Scene, another_season, scoring_scene, wishing_scene }
-import ./testing/steps { closing_call, reminding_call, score, scoring_call, set_sales, wish, wishing_call }
+import ./testing/steps {
+  closing_call, reminding_call, score, scoring_call, set_sales, wish, wishing_call,
+}
 import ./testing/users { id_of, invited }
 
 with scenarios

@@ -49,7 +49,6 @@ pub fn add(edit router: backend.Router) {
   wishes.add_routes(edit router)
   downloads.add_downloads(edit router)
   backend.add_sign_out(edit router, database)
-  router.background(() => account_mail.send_codes(database))
   router.background(() => account_mail.send_links(database))
   router.background(() => dealing.deal_when_due())
   router.background(() => notices.send_all())

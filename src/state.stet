@@ -83,7 +83,7 @@ pub State is saved_state.Stored {
     history.record_changes(before, edit after, edit tx)
   }
 
-  // This runs after every change, whichever mutation, job or sign-up made it. If a rule is broken,
+  // This runs after every change, whichever mutation or job made it. If a rule is broken,
   // nothing is saved. Each `proved require` also proves that no change in this program breaks it.
   fn rules(before: State, after: State, edit tx: saved_state.Tx) {
     State {
