@@ -92,6 +92,7 @@ const only_for_coordinators: List<Text> = [
   "/_calls/assigning/*",
   "/_calls/closing/*",
   "/_calls/dealing/*",
+  "/_calls/disabled_dealers/*",
   "/_calls/people/*",
   "/_calls/reminders/*",
   "/_calls/sales/*",
@@ -103,7 +104,7 @@ fn play_with_dealers(scene: fn()) {
   play(() => {
     for name in access_test.names {
       _ = invited(name)
-      _ = invited("left-{name}", :coordinator)
+      _ = invited("gone-{name}", :coordinator)
     }
 
     scene()
@@ -115,8 +116,8 @@ fn set_up_users(name: Str) -> Customer {
   (user, signed_out, admin) = (signed_in(name), signed_in(name), coordinator())
   expect signed_out.post("/_calls/sign_out", "").status() == 204
 
-  // The leaver comes first, so that they're there to try the calls below that only work once.
-  (leaver, leaver_id) = (signed_in("left-{name}"), id_of(admin, "left-{name}"))
+  // The one to be disabled comes first, so they're there to try the calls that only work once.
+  (gone, gone_id) = (signed_in("gone-{name}"), id_of(admin, "gone-{name}"))
   id = another_season(admin, [(name, 5)], named(name))
   _ = user.send(Server.seasons.one(id))
   score(user, id, [100, 0, 0, 0, 0])
@@ -135,6 +136,6 @@ fn set_up_users(name: Str) -> Customer {
     staff: [copy admin],
     staff_only: only_for_coordinators,
     refused: [(signed_out, "/_calls/account/me")],
-    leavers: [(leaver, admin.new_call(Server.people.disable(leaver_id, 0)))],
+    leavers: [(gone, admin.new_call(Server.people.disable(gone_id, 0)))],
   }
 }

@@ -1,13 +1,18 @@
-// People's names, signing in, and a user's own account.
+// People's names, who is disabled, signing in, and a user's own account.
 import calls
 import unicode
 import server/backend { Password, Session, User }
+import server/members { Members }
 import ./access
 import ./state { database, State }
 
 pub type UserName = state.UserName
 
 pub fn name_of(db: State, user_id: Str) -> Text { db.names.get(user_id) else "" }
+
+pub fn is_disabled(accounts: Members, user_id: Str) -> Bool {
+  accounts.get(user_id)?.disabled == true
+}
 
 // The calendar shows nothing of a dealer but their name, so no two may have the same key. Capitals,
 // the amount of space and invisible characters make no difference to it.

@@ -31,7 +31,7 @@ export mutation assign(
     fail calls.invalid("Choose one of this season's dealers.", field: "dealer_id")
   }
 
-  if tx.members.get(dealer_id)?.disabled == true and date >= season.tonight(tx.now) {
+  if account.is_disabled(tx.members, dealer_id) and date >= season.tonight(tx.now) {
     name = account.name_of(db, dealer_id)
     fail calls.invalid(
       "{name} is disabled, so can only be given a night that's over.",

@@ -70,7 +70,7 @@ test "a dealer can't assign or free a night, and nobody can assign one to an out
   })
 }
 
-// ## When a dealer leaves
+// ## When a dealer is disabled
 
 test "disabling a dealer asks first, and frees their nights that haven't begun" with test_tabs {
   set_time_limit(2m)  // The table needs Chromium.

@@ -5,17 +5,15 @@ import server/backend { Now, Staff, Tx }
 import server/members { Members }
 import server/private_rows
 import ./access
-import ./account
 import ./dealing
+import ./disabled_dealers { DisabledDealer }
 import ./notices
 import ./season { Ballot, Entry, Roster, Season }
 import ./settlement { settle }
 import ./state { database, State }
 
-pub data Leaver { key id: Text, name: Text }
-
 // What a coordinator should know before closing, though none of it holds a close up.
-pub data Cautions { disabled: List<Leaver>, has_begun: Bool }
+pub data Cautions { disabled: List<DisabledDealer>, has_begun: Bool }
 
 export query cautions(staff: Staff, now: Now, season_id: Text) -> Cautions {
   db = database.state()
@@ -23,20 +21,10 @@ export query cautions(staff: Staff, now: Now, season_id: Text) -> Cautions {
 }
 
 fn cautions_for(db: State, accounts: Members, season: Season, now: Moment) -> Cautions {
-  // It names each of the season's dealers who is disabled, and nobody else.
-  claim every leaver: Leaver {
-    result.disabled.has(leaver)
-      == (season.has_dealer(leaver.id)
-        and accounts.get(leaver.id)?.disabled == true
-        and leaver.name == account.name_of(db, leaver.id))
-  }
+  claim result.disabled == disabled_dealers.in_season(db, accounts, season)
 
-  leavers = season.roster.filter(entry => accounts.get(entry.dealer_id)?.disabled == true)
   Cautions {
-    disabled: leavers.map(it => Leaver {
-      id: it.dealer_id,
-      name: account.name_of(db, it.dealer_id),
-    }),
+    disabled: disabled_dealers.in_season(db, accounts, season),
     has_begun: season.terms.first_night < season.next_to_begin(now),
   }
 }

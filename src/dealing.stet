@@ -92,7 +92,7 @@ export mutation deal_now(staff: Staff, edit db: State, edit tx: Tx, season_id: T
   deal = coming_deal(db, season_id, tx.now)
   late = season.roster.first_where(entry => {
     not db.wish_lists.has((season_id, entry.dealer_id))
-      and tx.members.get(entry.dealer_id)?.disabled != true
+      and not account.is_disabled(tx.members, entry.dealer_id)
   })
 
   if late is some(entry) {
@@ -220,7 +220,7 @@ fn hands_of(db: State, accounts: Members, season_id: Str, season: Season) -> Lis
   :closed(settled) = season.stage else panic("a deal is only set by a close")
   List.filled_by(season.roster.size, i => {
     dealer_id = season.roster[i].dealer_id
-    is_disabled = accounts.get(dealer_id)?.disabled == true
+    is_disabled = account.is_disabled(accounts, dealer_id)
     Hand {
       obligation: settled.obligations[i],
       left: standings.left_of(db, season_id, season, i),

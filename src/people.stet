@@ -194,8 +194,8 @@ export query nights_to_free(_: Staff, now: Now, db: State, id: Text) -> Int {
   coming_nights(db, id, now).size
 }
 
-// For someone who has left. They're signed out and can't sign in, and nobody is left counting on
-// them for a night. `told` is how many nights the coordinator was told that this frees.
+// Someone who is disabled is signed out and can't sign in, and nobody is left counting on them for
+// a night. `told` is how many nights the coordinator was told that this frees.
 export mutation disable(staff: Staff, edit db: State, edit tx: Tx, id: Text, told: Int) {
   // Each of their nights that hasn't begun is freed, and every other night stays as it was.
   claim if succeeds {

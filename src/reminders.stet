@@ -59,7 +59,7 @@ export mutation remind(
     else fail calls.invalid("They aren't one of this season's dealers.")
 
   name = account.name_of(db, dealer_id)
-  if tx.members.get(dealer_id)?.disabled == true {
+  if account.is_disabled(tx.members, dealer_id) {
     fail calls.invalid("{name}'s account is disabled.")
   }
 

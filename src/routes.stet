@@ -7,6 +7,7 @@ import ./assigning
 import ./claiming
 import ./closing
 import ./dealing
+import ./disabled_dealers
 import ./downloads
 import ./history
 import ./home
@@ -36,6 +37,7 @@ pub fn add(edit router: backend.Router) {
   claiming.add_routes(edit router)
   closing.add_routes(edit router)
   dealing.add_routes(edit router)
+  disabled_dealers.add_routes(edit router)
   history.add_routes(edit router)
   home.add_routes(edit router)
   nights.add_routes(edit router)

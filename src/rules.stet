@@ -201,7 +201,7 @@ pub fn far_nights_are_owed(before: State, after: State, now: Moment) -> Bool {
   })
 }
 
-pub fn leavers_get_no_nights(before: State, after: State, accounts: Members, now: Moment) -> Bool {
+pub fn disabled_get_no_nights(before: State, after: State, accounts: Members, now: Moment) -> Bool {
   after.duties.all_changes(before.duties, ((season_id, date), _, new_duty) => {
     duty = new_duty else return true
     season = after.seasons.get(season_id) else return false

@@ -243,7 +243,7 @@ pub State is saved_state.Stored {
 
     tx.guard_rule(
       "a disabled dealer is only given nights that are over",
-      rules.leavers_get_no_nights(before, after, tx.members, tx.now),
+      rules.disabled_get_no_nights(before, after, tx.members, tx.now),
     )
 
     tx.guard_rule("the history is only added to", events.all_old_rows(before.history, _ => false))

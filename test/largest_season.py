@@ -262,11 +262,12 @@ def play(server):
 
     dealt_to = deal_a_season(server, cora, dealers, ballots, credits)
 
-    leaver, held = standings[0]["id"], winners.count(0) + dealt_to.count(0)
-    assert cora.call("people/nights_to_free", id=leaver) == held
-    cora.call("people/disable", id=leaver, told=held)
+    biggest, held = standings[0]["id"], winners.count(0) + dealt_to.count(0)
+    assert cora.call("people/nights_to_free", id=biggest) == held
+    cora.call("people/disable", id=biggest, told=held)
     cautions = cora.call("closing/cautions", season_id=season)
-    assert cautions == {"disabled": [{"id": leaver, "name": "dealer00"}], "has_begun": False}
+    assert cautions == {"disabled": [{"id": biggest, "name": "dealer00"}], "has_begun": False}
+    assert cora.call("disabled_dealers/list", season_id=season) == cautions["disabled"]
     nights = cora.call("nights/list", season_id=season)
     assert ["holder" not in night for night in nights] == [n == 0 for n in winners]
 

@@ -3,9 +3,10 @@ import calls
 import widgets/dialog
 import widgets/toasts
 import ../../src/assigning
+import ../../src/disabled_dealers
 import ../../src/nights { Holder, Night }
-import ../../src/people
 import ./board { Board }
+import ./disabled { is_disabled }
 import ./words
 
 pub view CoordinatorActions(board: Board, night: Night, on.done) {
@@ -20,11 +21,10 @@ pub view CoordinatorActions(board: Board, night: Night, on.done) {
 }
 
 view AssignForm(board: Board, night: Night, on.done) {
-  live accounts = Server.people.list()
-  live disabled = (@accounts else []).filter(person => person.is_disabled)
+  live disabled = Server.disabled_dealers.list(board.overview.season.id)
   live others = board.dealers.filter(dealer => {
     dealer.id != night.holder?.id
-      and (board.is_over(night) or not @disabled.any(person => person.id == dealer.id))
+      and (board.is_over(night) or not is_disabled(@disabled else [], dealer.id))
   })
 
   <form

@@ -4,16 +4,18 @@ import locale
 import time { Date }
 import widgets/dialog
 import ../../src/closing { Cautions }
+import ../../src/disabled_dealers
 import ../../src/season { Entry }
 import ../../src/seasons { Overview }
 import ../../src/standings { Standing }
+import ./disabled { DisabledMark }
 import ./layout { Field }
 import ./words
 
 pub view CloseScoring(overview: Overview, dealers: List<Standing>) {
   var wants_deal = false
   live waiting = dealers.filter(dealer => not dealer.has_scored).map(dealer => copy dealer.name)
-  live cautions = Server.closing.cautions(overview.season.id)
+  live disabled = Server.disabled_dealers.list(overview.season.id)
   live terms = overview.season.details.terms
   live decision =
     calls.deciding_on(dealers.map(it => Entry { dealer_id: it.id, machines: it.machines }))
@@ -33,7 +35,7 @@ pub view CloseScoring(overview: Overview, dealers: List<Standing>) {
     await Server.closing.close(overview.season.id, @decision.seen, deal_day)
   }
 
-  shown = @cautions else return
+  marked = @disabled else return
 
   <aside class="card stack">
     <p class="figure">
@@ -44,7 +46,7 @@ pub view CloseScoring(overview: Overview, dealers: List<Standing>) {
         <li>
           <div>
             "{dealer.name} "
-            <DisabledMark dealer_id={dealer.id} cautions={shown}/>
+            <DisabledMark disabled={marked} dealer_id={dealer.id}/>
             <small class="hint">"{dealer.machines.with_noun("machine", "machines")} sold"</small>
           </div>
           <ScoredStatus has_scored={dealer.has_scored}/>
@@ -79,16 +81,10 @@ pub view ScoredStatus(has_scored: Bool) {
   }
 }
 
-pub view DisabledMark(dealer_id: Text, cautions: Cautions) {
-  if cautions.disabled.any(leaver => leaver.id == dealer_id) {
-    <span class="badge danger">"Disabled"</span>
-  }
-}
-
 fn warnings(overview: Overview, waiting: [Text], cautions: Cautions, deal_day: Date?) -> Text {
   var text = ""
   if not cautions.disabled.is_empty() {
-    names = cautions.disabled.map(leaver => copy leaver.name)
+    names = cautions.disabled.map(dealer => copy dealer.name)
     text.add("{locale.list(names)} {if names.size == 1 { "is" } else { "are" }} disabled. ")
     text.add("They'll owe their share, and any scores of theirs will count, ")
     text.add("unless you take them off the season first. ")

@@ -4,10 +4,11 @@ import time { Date }
 import widgets/dialog
 import widgets/toasts
 import ../../src/dealing
-import ../../src/people
+import ../../src/disabled_dealers
 import ../../src/reminders
 import ../../src/seasons { Summary }
 import ../../src/standings { Standing }
+import ./disabled { is_disabled }
 import ./layout { Field }
 import ./words
 
@@ -28,10 +29,9 @@ pub view RemindButton(season_id: Text, dealer: Standing) {
 }
 
 view DealNow(season_id: Text, dealers: List<Standing>) {
-  live accounts = Server.people.list()
-  live disabled = (@accounts else []).filter(person => person.is_disabled)
+  live disabled = Server.disabled_dealers.list(season_id)
   live waiting = dealers.filter(dealer => {
-    not dealer.has_wish_list and not @disabled.any(person => person.id == dealer.id)
+    not dealer.has_wish_list and not is_disabled(@disabled else [], dealer.id)
   })
 
   fn deal() {

@@ -1,6 +1,6 @@
 // A season's dealers: what each has sold, and once scoring has closed, what each owes.
 import extra/data_table { column, Column }
-import ../../src/closing
+import ../../src/disabled_dealers
 import ../../src/sales
 import ../../src/seasons
 import ../../src/standings { Standing }
@@ -28,10 +28,10 @@ view DealersScreen(id: Text) at "/seasons/{id}/dealers" in SeasonLayout {
 // Only a coordinator may ask for these, so the screen can't await them.
 view SalesEditor(season_id: Text) {
   live lines = Server.sales.lines(season_id)
-  live cautions = Server.closing.cautions(season_id)
+  live disabled = Server.disabled_dealers.list(season_id)
 
-  if @lines is some(lines) and @cautions is some(cautions) {
-    <SalesForm season_id={season_id} lines={lines} cautions={cautions}/>
+  if @lines is some(lines) and @disabled is some(disabled) {
+    <SalesForm season_id={season_id} lines={lines} disabled={disabled}/>
   }
 }
 

@@ -1,12 +1,12 @@
 // Where a coordinator says who is in a season, by entering what each dealer has sold.
 import editing { Draft }
 import widgets/toasts
-import ../../src/closing { Cautions }
+import ../../src/disabled_dealers { DisabledDealer }
 import ../../src/sales { Line }
-import ./close_scoring { DisabledMark }
+import ./disabled { DisabledMark }
 import ./words
 
-pub view SalesForm(season_id: Text, lines: List<Line>, cautions: Cautions) {
+pub view SalesForm(season_id: Text, lines: List<Line>, disabled: List<DisabledDealer>) {
   var draft = Draft.of(lines)
   live total = @draft.sum(line => line.machines.value() else 0)
 
@@ -27,7 +27,7 @@ pub view SalesForm(season_id: Text, lines: List<Line>, cautions: Cautions) {
       <div class="sales-line">
         <span>
           "{line.name.text()} "
-          <DisabledMark dealer_id={line.dealer_id.text()} cautions={cautions}/>
+          <DisabledMark disabled={disabled} dealer_id={line.dealer_id.text()}/>
         </span>
         <input
           aria-label="Machines sold by {line.name.text()}"
