@@ -7,8 +7,8 @@ import ./access
 import ./account
 import ./history
 import ./nights { check_night, holder_of, Holder }
-import ./notices
 import ./season { Duty }
+import ./season_mail
 import ./state { State }
 
 export mutation assign(
@@ -44,7 +44,7 @@ export mutation assign(
       fail calls.invalid("{account.name_of(db, held.dealer_id)} already has that night.")
     }
 
-    notices.night_is_gone(
+    season_mail.night_is_gone(
       edit tx,
       held.dealer_id,
       season_id,
@@ -54,7 +54,7 @@ export mutation assign(
   }
 
   history.change_as_coordinator(edit db, edit tx, season_id, date, Duty { dealer_id })
-  notices.night_is_assigned(edit tx, dealer_id, season_id, date)
+  season_mail.night_is_assigned(edit tx, dealer_id, season_id, date)
 }
 
 export mutation free(
@@ -75,5 +75,5 @@ export mutation free(
   holder = holder_of(db, season_id, date) else fail calls.invalid("That night is already open.")
   seen.check_unchanged(holder)
   history.change_as_coordinator(edit db, edit tx, season_id, date, none)
-  notices.night_is_gone(edit tx, holder.id, season_id, date, "The coordinator has freed it.")
+  season_mail.night_is_gone(edit tx, holder.id, season_id, date, "The coordinator has freed it.")
 }

@@ -7,10 +7,11 @@ import ./access
 import ./account
 import ./history
 import ./nights { check_night, Holder }
-import ./notices
 import ./season { Duty, Season }
+import ./season_mail
 import ./standings
 import ./state { State }
+import ./words
 
 // Changes take effect one at a time, so the second of two claims finds the first one saved.
 export mutation claim_night(user: User, edit db: State, edit tx: Tx, season_id: Text, date: Date) {
@@ -56,7 +57,7 @@ export mutation claim_night(user: User, edit db: State, edit tx: Tx, season_id: 
   history.check_changes_left(db, season_id, date, user.id)
   if db.duties.get((season_id, date)) is some(offered) {
     reason = "{account.name_of(db, user.id)} has taken it over."
-    notices.night_is_gone(edit tx, offered.dealer_id, season_id, date, reason)
+    season_mail.night_is_gone(edit tx, offered.dealer_id, season_id, date, reason)
   }
 
   db.duties.put((season_id, date), Duty { dealer_id: user.id })
@@ -72,7 +73,7 @@ fn check_claim(db: State, season_id: Str, season: Season, date: Date, dealer_id:
     }
 
     if not db.duties.has((season_id, date)) {
-      due = nights.time_of(deal, season)
+      due = words.time_of(deal, season)
       fail calls.invalid("Open nights can't be claimed until they've been dealt, at {due}.")
     }
   }
@@ -80,7 +81,7 @@ fn check_claim(db: State, season_id: Str, season: Season, date: Date, dealer_id:
   held = db.duties.get((season_id, date)) else {
     if not has_notice(date, season.tonight(now)) { return }
     if standings.left_without(db.duties, season_id, season, dealer_id, date) > 0 { return }
-    day = nights.day(first_day_without_notice(date))
+    day = words.day(first_day_without_notice(date))
     fail calls.invalid("Your share is covered, so you can't claim that night until 6 am on {day}.")
   }
 
@@ -150,7 +151,7 @@ export mutation set_wants_cover(
   asker = Holder { id: user.id, name: account.name_of(db, user.id), wants_cover }
   for entry in season.roster {
     if entry.dealer_id != user.id {
-      notices.cover_is_wanted(edit tx, entry.dealer_id, season_id, date, asker)
+      season_mail.cover_is_wanted(edit tx, entry.dealer_id, season_id, date, asker)
     }
   }
 }

@@ -7,8 +7,8 @@ import server/private_rows
 import ./access
 import ./dealing
 import ./disabled_dealers { DisabledDealer }
-import ./notices
 import ./season { Ballot, Entry, Roster, Season }
+import ./season_mail
 import ./settlement { settle }
 import ./state { database, State }
 
@@ -77,8 +77,8 @@ export mutation close(
   for i, entry in season.roster {
     owed = settled.obligations[i]
     match chosen {
-      some(deal) => notices.deal_is_set(edit tx, entry.dealer_id, season_id, season, deal, owed)
-      none => notices.claiming_is_open(edit tx, entry.dealer_id, season_id, season, owed)
+      some(deal) => season_mail.deal_is_set(edit tx, entry.dealer_id, season_id, season, deal, owed)
+      none => season_mail.claiming_is_open(edit tx, entry.dealer_id, season_id, season, owed)
     }
   }
 }

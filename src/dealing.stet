@@ -9,11 +9,12 @@ import ./access
 import ./account
 import ./history
 import ./nights
-import ./notices
 import ./season { Deal, Duty, Season }
+import ./season_mail
 import ./standings
 import ./state { database, Duties, State }
 import ./turns { Hand, take_turns, Turn }
+import ./words
 
 // Refuses a day on which the season can't be dealt.
 pub fn deal_on(season: Season, day: Date, now: Moment) -> Deal {
@@ -23,7 +24,7 @@ pub fn deal_on(season: Season, day: Date, now: Moment) -> Deal {
   }
 
   if day > season.terms.first_night {
-    latest = nights.day(season.terms.first_night)
+    latest = words.day(season.terms.first_night)
     fail calls.invalid("The deal can't be later than {latest}, the first night.", field: "deal_day")
   }
 
@@ -59,13 +60,13 @@ export mutation put_off(
   :closed(settled) = season.stage else fail calls.invalid("Scoring hasn't closed yet.")
   planned = coming_deal(db, season_id, tx.now).day
   if deal_day <= planned {
-    fail calls.invalid("Choose a day after {nights.day(planned)}.", field: "deal_day")
+    fail calls.invalid("Choose a day after {words.day(planned)}.", field: "deal_day")
   }
 
   deal = deal_on(season, deal_day, tx.now)
   db.deals.put(season_id, deal)
   for i, entry in season.roster {
-    notices.deal_is_put_off(
+    season_mail.deal_is_put_off(
       edit tx,
       entry.dealer_id,
       season_id,
@@ -163,7 +164,7 @@ fn hold_deal(edit db: State, edit tx: Tx, season_id: Str, deal: Deal) {
   for i, entry in season.roster {
     dealt = turns.filter(turn => turn.hand == i)
     left = standings.left_of(db, season_id, season, i)
-    notices.deal_is_done(edit tx, entry.dealer_id, season_id, season, dealt, left)
+    season_mail.deal_is_done(edit tx, entry.dealer_id, season_id, season, dealt, left)
   }
 }
 

@@ -24,6 +24,7 @@ import ./privacy
 import ./reminders
 import ./routes
 import ./scoring
+import ./season_mail
 import ./state { database }
 import ./wishes
 
@@ -46,9 +47,23 @@ claim never uses dealing.wishes_of except [dealing.hold_deal, reminders.listed_b
 claim never uses reminders.listed_by except [reminders.remind]
 claim never uses dealing.hold_deal except [dealing.deal_at_noon, dealing.deal_now]
 
+// All mail about a season is written in one file.
+claim never uses notices.queue except [
+  season_mail.scoring_is_open,
+  season_mail.claiming_is_open,
+  season_mail.deal_is_set,
+  season_mail.deal_is_put_off,
+  season_mail.remind,
+  season_mail.copy_reminder,
+  season_mail.deal_is_done,
+  season_mail.cover_is_wanted,
+  season_mail.night_is_assigned,
+  season_mail.night_is_gone,
+]
+
 // Nothing else mails a reminder, so none gets past the limit of one an hour.
-claim never uses notices.remind except [reminders.remind]
-claim never uses notices.copy_reminder except [reminders.remind]
+claim never uses season_mail.remind except [reminders.remind]
+claim never uses season_mail.copy_reminder except [reminders.remind]
 
 // Only an invitee's address can be changed, and nothing makes someone an invitee again.
 claim never uses members.set_name except [people.set_address]

@@ -1,11 +1,10 @@
 // A closed season's nights: what each is worth, why, and who has it.
 import calls
 import time { Date }
-import zone
 import server/backend { User }
 import ./access
 import ./account
-import ./season { Deal, Season }
+import ./season { Season }
 import ./state { State }
 
 pub data Holder { id: Text, name: Text, wants_cover: Bool }
@@ -47,14 +46,6 @@ pub fn holder_of(db: State, season_id: Str, date: Date) -> Holder? {
     name: account.name_of(db, duty.dealer_id),
     wants_cover: duty.wants_cover,
   }
-}
-
-// As in "Thu, Mar 18".
-pub fn day(date: Date) -> Text { zone.format("%a, %b %-d", date.start_of_day()) }
-
-// As in "noon on Fri, Mar 5 (America/Chicago)".
-pub fn time_of(deal: Deal, season: Season) -> Text {
-  "noon on {day(deal.day)} ({season.terms.zone})"
 }
 
 // Refuses a date that isn't a night which someone could hold.

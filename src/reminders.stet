@@ -5,8 +5,9 @@ import server/backend { Staff, Tx }
 import ./access
 import ./account
 import ./dealing
-import ./notices { Listed, Reminder }
+import ./notices
 import ./season { Season }
+import ./season_mail { Listed, Reminder }
 import ./standings
 import ./state { State }
 
@@ -37,17 +38,18 @@ export mutation remind(
   claim identical(db, State { ..old db, reminders: db.reminders })
 
   // There's one mail, and one copy unless they're the same person. A refusal mails nobody.
-  claim notices.remind.calls.size == if succeeds { 1 } else { 0 }
-  claim notices.copy_reminder.calls.size == if succeeds and staff.id != dealer_id { 1 } else { 0 }
-  claim never uses notices.queue except [notices.remind, notices.copy_reminder]
+  claim season_mail.remind.calls.size == if succeeds { 1 } else { 0 }
+  claim season_mail.copy_reminder.calls.size
+    == if succeeds and staff.id != dealer_id { 1 } else { 0 }
+  claim never uses notices.queue except [season_mail.remind, season_mail.copy_reminder]
 
   // A list only goes in its own dealer's mail, and the copy is made from nothing that's secret.
-  claim before notices.remind(_, told, listed) {
+  claim before season_mail.remind(_, told, listed) {
     is_true_to(told, old db, season_id, dealer_id)
       and listed == listed_by(old db, season_id, told.season, dealer_id)
   }
 
-  claim before notices.copy_reminder(_, coordinator_id, named, told) {
+  claim before season_mail.copy_reminder(_, coordinator_id, named, told) {
     coordinator_id == staff.id
       and named == account.name_of(old db, dealer_id)
       and is_true_to(told, old db, season_id, dealer_id)
@@ -77,8 +79,8 @@ export mutation remind(
     has_list: db.wish_lists.has((season_id, dealer_id)),
   }
 
-  notices.remind(edit tx, reminder, listed_by(db, season_id, season, dealer_id))
-  if staff.id != dealer_id { notices.copy_reminder(edit tx, staff.id, name, reminder) }
+  season_mail.remind(edit tx, reminder, listed_by(db, season_id, season, dealer_id))
+  if staff.id != dealer_id { season_mail.copy_reminder(edit tx, staff.id, name, reminder) }
   db.reminders.put((season_id, dealer_id), tx.now)
 }
 

@@ -5,8 +5,8 @@ import server/backend { Staff, Tx }
 import server/members { Member }
 import ./access
 import ./account
-import ./notices
 import ./season { Entry, Machines, Roster, Season }
+import ./season_mail
 import ./state { database, State }
 
 // A dealer whose `machines` is none isn't in the season.
@@ -91,7 +91,7 @@ export mutation save(
   db.seasons.put(season_id, changed)
   for entry in roster {
     if season.stage is :scoring and not season.has_dealer(entry.dealer_id) {
-      notices.scoring_is_open(edit tx, entry.dealer_id, season_id, season)
+      season_mail.scoring_is_open(edit tx, entry.dealer_id, season_id, season)
     }
   }
 

@@ -3,10 +3,10 @@ import calls { Edit, Seen }
 import time { Date }
 import tzdata
 import server/backend { Now, Staff, Tx, User }
-import ./access
-import ./notices
 import ../share/terms { Terms }
+import ./access
 import ./season { night_at, Note, Season, SeasonName }
+import ./season_mail
 import ./state { State }
 
 // What a coordinator fills in.
@@ -118,7 +118,9 @@ export mutation open_scoring(
   }
 
   db.seasons.put(id, Season { ..saved, stage: :scoring })
-  for entry in saved.roster { notices.scoring_is_open(edit tx, entry.dealer_id, id, saved) }
+  for entry in saved.roster {
+    season_mail.scoring_is_open(edit tx, entry.dealer_id, id, saved)
+  }
 }
 
 export mutation delete(staff: Staff, now: Now, edit db: State, seen: Seen<Summary>) {
