@@ -77,7 +77,8 @@ export mutation close(
   for i, entry in season.roster {
     owed = settled.obligations[i]
     match chosen {
-      some(deal) => season_mail.deal_is_set(edit tx, entry.dealer_id, season_id, season, deal, owed)
+      some(deal) =>
+        season_mail.deal_is_ahead(edit tx, entry.dealer_id, season_id, season, deal, owed, :set)
       none => season_mail.claiming_is_open(edit tx, entry.dealer_id, season_id, season, owed)
     }
   }

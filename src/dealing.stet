@@ -66,14 +66,8 @@ export mutation put_off(
   deal = deal_on(season, deal_day, tx.now)
   db.deals.put(season_id, deal)
   for i, entry in season.roster {
-    season_mail.deal_is_put_off(
-      edit tx,
-      entry.dealer_id,
-      season_id,
-      season,
-      deal,
-      settled.obligations[i],
-    )
+    owed = settled.obligations[i]
+    season_mail.deal_is_ahead(edit tx, entry.dealer_id, season_id, season, deal, owed, :put_off)
   }
 }
 

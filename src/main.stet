@@ -51,14 +51,13 @@ claim never uses dealing.hold_deal except [dealing.deal_at_noon, dealing.deal_no
 claim never uses notices.queue except [
   season_mail.scoring_is_open,
   season_mail.claiming_is_open,
-  season_mail.deal_is_set,
-  season_mail.deal_is_put_off,
-  season_mail.remind,
-  season_mail.copy_reminder,
-  season_mail.deal_is_done,
   season_mail.cover_is_wanted,
   season_mail.night_is_assigned,
   season_mail.night_is_gone,
+  season_mail.deal_is_ahead,
+  season_mail.deal_is_done,
+  season_mail.remind,
+  season_mail.copy_reminder,
 ]
 
 // Nothing else mails a reminder, so none gets past the limit of one an hour.
