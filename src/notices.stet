@@ -11,19 +11,22 @@ import server/rules
 import ./mail_settings { Mailer }
 import ./state { database, State }
 
-// The address is looked up at each try, so a dealer who has been disabled gets no more mail. In a
-// reminder's copy, `dealer_id` is the coordinator who gets it.
+// The recipient's address is looked up at each try, so one who has been disabled gets no more mail.
 pub data Notice {
-  dealer_id: Text,
+  recipient_id: Text,
   season_id: Text,
   subject: Text,
   text: Text,
   premise: Premise? = none,
 }
 
-Notice is Json { is_saved = true }
+// The saved name stays "dealer_id", so that mail which is already queued still goes.
+Notice is Json {
+  is_saved = true
+  recipient_id as "dealer_id"
+}
 
-// What a notice takes for granted about its dealer. Tries can be days late and in any order, so
+// What a notice takes for granted about its recipient. Tries can be days late and in any order, so
 // each one tests this again. A notice with no premise stays true for good.
 pub type Premise =
   | may_score
@@ -38,9 +41,9 @@ fn Notice.is_still_true(self, db: State, now: Moment) -> Bool {
   premise = @premise else return true
   season = db.seasons.get(@season_id) else return false
   match premise {
-    :may_score => season.stage is :scoring and season.has_dealer(@dealer_id)
-    :holds(night) => db.duties.get((@season_id, night))?.dealer_id == @dealer_id
-    :has_lost(night) => db.duties.get((@season_id, night))?.dealer_id != @dealer_id
+    :may_score => season.stage is :scoring and season.has_dealer(@recipient_id)
+    :holds(night) => db.duties.get((@season_id, night))?.dealer_id == @recipient_id
+    :has_lost(night) => db.duties.get((@season_id, night))?.dealer_id != @recipient_id
 
     // It still goes if the request has been taken back, since another in that hour isn't mailed.
     :could_cover(night, asker_id) => db.duties.get((@season_id, night))?.dealer_id == asker_id
@@ -57,7 +60,7 @@ Notices is jobs.Queue {
   Value = Notice
 }
 
-pub fn queue(edit tx: Tx, notice: Notice) { Notices {}.add(edit tx, notice.dealer_id, notice) }
+pub fn queue(edit tx: Tx, notice: Notice) { Notices {}.add(edit tx, notice.recipient_id, notice) }
 
 // Sends the notices until the server stops. account_mail logs what's wrong with the settings.
 pub fn send_all() {
@@ -68,16 +71,16 @@ pub fn send_all() {
     database.change(rules.no_caller(), (_, tx) => Notices {}.retry_all_now(edit tx))
   }
 
-  // Each dealer's go one at a time, so that a slow mail isn't overtaken by the one that corrects
-  // it. Even a refused one is tried again, since a relay that's at fault can blame the mailbox.
+  // Each recipient's go one at a time, so that a slow mail isn't overtaken by its correction.
+  // Even a refused one is tried again, since a relay that's at fault can blame the mailbox.
   options = jobs.Options { max_concurrent_per_owner: 1, give_up: :not_ever }
   Notices {}.run_calls(database, :one_peer, job => send(mailer, site_url, job), options: options)
 }
 
 fn send(mailer: Mailer, site_url: Href, job: jobs.Job<Notice>) {
-  dealer = database.members().get(job.value.dealer_id) else return
-  if dealer.disabled or not job.value.is_still_true(database.state(), Clock.now()) { return }
-  address = smtp.Address.parse_international(dealer.name)
+  recipient = database.members().get(job.value.recipient_id) else return
+  if recipient.disabled or not job.value.is_still_true(database.state(), Clock.now()) { return }
+  address = smtp.Address.parse_international(recipient.name)
     else fail jobs.give_up(error.other("a dealer's address can't be mailed"))
 
   link: Href = "{site_url}/seasons/{job.value.season_id}"

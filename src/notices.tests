@@ -399,6 +399,12 @@ test "mail that an earlier release gave up on still goes, if it's true" {
   })
 }
 
+test "a notice that an earlier release queued is read, and written back as it was" {
+  saved = `{"dealer_id":"ann","season_id":"wheat","subject":"S","text":"T","premise":"may_score"}`
+  notice = json.decode<Notice>(saved)
+  expect notice.recipient_id == "ann" and json.encode(notice) == saved
+}
+
 type Rival = ann | bo
 
 type Minutes = Int where 0 <= it <= 12  // The longest wait between two tries is ten.

@@ -10,35 +10,35 @@ import ./words { credits, day, time_of }
 
 // ## Scoring and claiming
 
-pub fn scoring_is_open(edit tx: Tx, dealer_id: Str, season_id: Str, season: Season) {
+pub fn scoring_is_open(edit tx: Tx, recipient_id: Str, season_id: Str, season: Season) {
   subject = "Scoring is open for {season.name}"
   text = "Spread your {season.terms.points} points over the nights that you'd least like to work."
-  queue(edit tx, Notice { dealer_id, season_id, subject, text, premise: :may_score })
+  queue(edit tx, Notice { recipient_id, season_id, subject, text, premise: :may_score })
 }
 
-pub fn claiming_is_open(edit tx: Tx, dealer_id: Str, season_id: Str, season: Season, owed: Int) {
+pub fn claiming_is_open(edit tx: Tx, recipient_id: Str, season_id: Str, season: Season, owed: Int) {
   subject = "Claim your nights for {season.name}"
   text = "You owe {credits(owed)}. Each night goes to whoever claims it first."
-  queue(edit tx, Notice { dealer_id, season_id, subject, text })
+  queue(edit tx, Notice { recipient_id, season_id, subject, text })
 }
 
-pub fn cover_is_wanted(edit tx: Tx, dealer_id: Str, season_id: Str, date: Date, asker: Holder) {
+pub fn cover_is_wanted(edit tx: Tx, recipient_id: Str, season_id: Str, date: Date, asker: Holder) {
   subject = "Can you cover {day(date)}?"
   text = "{asker.name} is asking for cover. Whoever takes the night gets its credit."
   premise = Premise.could_cover(date, asker.id)
-  queue(edit tx, Notice { dealer_id, season_id, subject, text, premise })
+  queue(edit tx, Notice { recipient_id, season_id, subject, text, premise })
 }
 
-pub fn night_is_assigned(edit tx: Tx, dealer_id: Str, season_id: Str, date: Date) {
+pub fn night_is_assigned(edit tx: Tx, recipient_id: Str, season_id: Str, date: Date) {
   subject = "{day(date)} is yours"
   text = "The coordinator has put this night in your name."
-  queue(edit tx, Notice { dealer_id, season_id, subject, text, premise: :holds(date) })
+  queue(edit tx, Notice { recipient_id, season_id, subject, text, premise: :holds(date) })
 }
 
-pub fn night_is_gone(edit tx: Tx, dealer_id: Str, season_id: Str, date: Date, reason: Str) {
+pub fn night_is_gone(edit tx: Tx, recipient_id: Str, season_id: Str, date: Date, reason: Str) {
   subject = "{day(date)} is no longer yours"
   text = "{reason} Its credit no longer counts toward what you owe."
-  queue(edit tx, Notice { dealer_id, season_id, subject, text, premise: :has_lost(date) })
+  queue(edit tx, Notice { recipient_id, season_id, subject, text, premise: :has_lost(date) })
 }
 
 // ## The deal
@@ -49,7 +49,7 @@ pub type DealNews = set | put_off
 // held up.
 pub fn deal_is_ahead(
   edit tx: Tx,
-  dealer_id: Str,
+  recipient_id: Str,
   season_id: Str,
   season: Season,
   deal: Deal,
@@ -71,13 +71,14 @@ pub fn deal_is_ahead(
   }
 
   text = "You owe {credits(owed)}. {plan}"
-  queue(edit tx, Notice { dealer_id, season_id, subject, text, premise: :deal_is_ahead(deal.day) })
+  premise = Premise.deal_is_ahead(deal.day)
+  queue(edit tx, Notice { recipient_id, season_id, subject, text, premise })
 }
 
 // This tells of the moment of the deal, so it stays true whatever has become of the nights since.
 pub fn deal_is_done(
   edit tx: Tx,
-  dealer_id: Str,
+  recipient_id: Str,
   season_id: Str,
   season: Season,
   dealt: [turns.Turn],
@@ -94,7 +95,7 @@ pub fn deal_is_done(
 
   text = "{news}\n\n{balance(left, :past)} "
     + "Any open night goes to whoever claims it first. The page has any changes since the deal."
-  queue(edit tx, Notice { dealer_id, season_id, subject, text })
+  queue(edit tx, Notice { recipient_id, season_id, subject, text })
 }
 
 type Tense = present | past
@@ -126,10 +127,10 @@ pub data Listed { night: Date, credit: Int }
 // This tells of when the button was pressed, so only the deal's time has to still stand.
 pub fn remind(edit tx: Tx, reminder: Reminder, listed: [Listed]) {
   claim queue.calls.size == 1
-  claim before queue(_, notice) { notice.dealer_id == reminder.dealer_id }
+  claim before queue(_, notice) { notice.recipient_id == reminder.dealer_id }
 
   queue(edit tx, Notice {
-    dealer_id: reminder.dealer_id,
+    recipient_id: reminder.dealer_id,
     season_id: reminder.season_id,
     subject: "Reminder: your wish list for {reminder.season.name}",
     text: reminder.wording(list_in_words(listed)),
@@ -140,11 +141,11 @@ pub fn remind(edit tx: Tx, reminder: Reminder, listed: [Listed]) {
 // Nobody but its dealer may see a list, or even tell that it's empty, so this isn't given one.
 pub fn copy_reminder(edit tx: Tx, coordinator_id: Str, name: Str, reminder: Reminder) {
   claim queue.calls.size == 1
-  claim before queue(_, notice) { notice.dealer_id == coordinator_id }
+  claim before queue(_, notice) { notice.recipient_id == coordinator_id }
 
   withheld = "[A list is in. Only its dealer may see it, so this copy leaves that part out.]"
   queue(edit tx, Notice {
-    dealer_id: coordinator_id,
+    recipient_id: coordinator_id,
     season_id: reminder.season_id,
     subject: "Copy of reminder to {name} for {reminder.season.name}",
     text: reminder.wording(withheld),
