@@ -66,28 +66,32 @@ export mutation claim_night(user: User, edit db: State, edit tx: Tx, season_id: 
 fn check_claim(db: State, season_id: Str, season: Season, date: Date, dealer_id: Str, now: Moment) {
   check_night(season, date)
   check_has_not_begun(season, date, now)
-  if db.deals.get(season_id) is some(deal) and not deal.is_done {
+  match (db.deal_status(season_id, now), db.duties.get((season_id, date))) {
     // Even taking a night over would change what two dealers have left for the deal.
-    if now >= deal.at {
-      fail calls.invalid("The nights are being dealt. Try again in a moment.")
-    }
-
-    if not db.duties.has((season_id, date)) {
+    (:due(_), _) => fail calls.invalid("The nights are being dealt. Try again in a moment.")
+    (_, some(held)) => check_offered(db, held, dealer_id)
+    (:ahead(deal), none) => {
       due = words.time_of(deal, season)
       fail calls.invalid("Open nights can't be claimed until they've been dealt, at {due}.")
     }
+    (:no_deal | :done, none) => check_share(db, season_id, season, date, dealer_id, now)
   }
+}
 
-  held = db.duties.get((season_id, date)) else {
-    if not has_notice(date, season.tonight(now)) { return }
-    if standings.left_without(db.duties, season_id, season, dealer_id, date) > 0 { return }
-    day = words.day(first_day_without_notice(date))
-    fail calls.invalid("Your share is covered, so you can't claim that night until 6 am on {day}.")
-  }
-
+// A night that's held can only be taken over, from another dealer who wants cover.
+fn check_offered(db: State, held: Duty, dealer_id: Str) {
   if held.dealer_id == dealer_id { fail calls.invalid("That night is already yours.") }
   if not held.wants_cover {
     fail calls.invalid("{account.name_of(db, held.dealer_id)} claimed that night first.")
+  }
+}
+
+// An open night that's far off is kept for the dealers who still owe.
+fn check_share(db: State, season_id: Str, season: Season, date: Date, dealer_id: Str, now: Moment) {
+  is_far_off = has_notice(date, season.tonight(now))
+  if is_far_off and standings.left_without(db.duties, season_id, season, dealer_id, date) <= 0 {
+    day = words.day(first_day_without_notice(date))
+    fail calls.invalid("Your share is covered, so you can't claim that night until 6 am on {day}.")
   }
 }
 

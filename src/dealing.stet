@@ -97,11 +97,14 @@ export mutation deal_now(staff: Staff, edit db: State, edit tx: Tx, season_id: T
   hold_deal(edit db, edit tx, season_id, deal)
 }
 
+// Refuses a deal that isn't still ahead.
 pub fn coming_deal(db: State, season_id: Str, now: Moment) -> Deal {
-  deal = db.deals.get(season_id) else fail calls.invalid("This season has no deal.")
-  if deal.is_done { fail calls.invalid("The nights have already been dealt.") }
-  if now >= deal.at { fail calls.invalid("The nights are being dealt.") }
-  deal
+  match db.deal_status(season_id, now) {
+    :ahead(deal) => deal
+    :no_deal => fail calls.invalid("This season has no deal.")
+    :due(_) => fail calls.invalid("The nights are being dealt.")
+    :done => fail calls.invalid("The nights have already been dealt.")
+  }
 }
 
 // Holds each deal at its time, or as soon afterward as the server is up.
@@ -110,9 +113,11 @@ pub fn deal_when_due() {
 }
 
 pub fn deal_at_noon(edit db: State, edit tx: Tx, season_id: Str) {
-  deal = db.deals.get(season_id) else panic("a deal that's due is saved")
-  if deal.is_done or tx.now < deal.at { return }
-  hold_deal(edit db, edit tx, season_id, deal)
+  match db.deal_status(season_id, tx.now) {
+    :due(deal) => hold_deal(edit db, edit tx, season_id, deal)
+    :ahead(_) | :done => {}
+    :no_deal => panic("a deal that's due is saved")
+  }
 }
 
 // All of this is one change, so it's saved whole or not at all, along with its mail.

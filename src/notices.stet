@@ -48,8 +48,7 @@ fn Notice.is_still_true(self, db: State, now: Moment) -> Bool {
     // It still goes if the request has been taken back, since another in that hour isn't mailed.
     :could_cover(night, asker_id) => db.duties.get((@season_id, night))?.dealer_id == asker_id
       and night >= season.next_to_begin(now)
-    :deal_is_ahead(date) =>
-      db.deals.get(@season_id) is some(deal) and deal.day == date and deal.is_ahead(now)
+    :deal_is_ahead(date) => db.deal_status(@season_id, now) is :ahead(deal) and deal.day == date
   }
 }
 

@@ -69,8 +69,9 @@ pub fn Season.next_to_begin(self, now: Moment) -> Date {
 // When a season's nights are to be dealt. `at` is noon on `day`, in the season's zone.
 pub data Deal { day: Date, at: Moment, is_done: Bool = false }
 
-// Whether there's still time to hand in a list, or to move the deal.
-pub fn Deal.is_ahead(self, now: Moment) -> Bool { not @is_done and now < @at }
+// While a deal is `ahead`, there's still time to hand in a list or to move it. It's `due` from its
+// noon until it has run.
+pub type DealStatus = no_deal | ahead(Deal) | due(Deal) | done
 
 // The nights that one dealer would work, with their favorite first.
 pub data WishList { nights: List<Date> }

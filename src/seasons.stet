@@ -40,7 +40,7 @@ fn summary_of(db: State, id: Str, season: Season, now: Moment) -> Summary {
   phase: Phase = match season.stage {
     :draft => :setting_up
     :scoring => :scoring
-    :closed(_) if db.deals.get(id)?.is_done == false => :wishing
+    :closed(_) if db.deal_status(id, now) is :ahead(_) | :due(_) => :wishing
     :closed(_) if season.tonight(now) <= season.terms.last_night => :claiming
     :closed(_) => :over
   }

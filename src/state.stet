@@ -8,7 +8,7 @@ import server/store
 import ./history
 import ./roles { Role }
 import ./rules
-import ./season { Ballot, Deal, Duty, Event, Season, WishList }
+import ./season { Ballot, Deal, DealStatus, Duty, Event, Season, WishList }
 
 pub type UserName = Text
   where not it.is_blank() and it.char_count() <= 100, "Enter a name of up to 100 characters."
@@ -45,6 +45,13 @@ pub type State {
 }
 
 pub State is store.Tables
+
+// The rules and the claims read the row for themselves, so a slip here isn't repeated there.
+pub fn State.deal_status(self, season_id: Str, now: Moment) -> DealStatus {
+  deal = @deals.get(season_id) else return :no_deal
+  if deal.is_done { return :done }
+  if now < deal.at { :ahead(deal) } else { :due(deal) }
+}
 
 pub data DealIndexes { due: store.Due }
 

@@ -317,6 +317,15 @@ test "only a coordinator moves a deal, before its time and to a later day" {
   expect not is_allowed(with_deal(), each("", "ann"), db => db.deals.put("wheat", deal_on(6)))
 }
 
+test "a deal is ahead until its noon, and then due until it's done" {
+  deal = deal_on(5)
+  expect with_deal().deal_status("wheat", deal.at - 1ms) == :ahead(deal)
+  expect with_deal().deal_status("wheat", deal.at) == :due(deal)
+  now = each(deal.at - 1ms, deal.at)
+  expect with_deal(Deal { ..deal, is_done: true }).deal_status("wheat", now) == :done
+  expect with_wheat(closed()).deal_status("wheat", now) == :no_deal
+}
+
 fn wish(edit db: State, dealer_id: Str, days: [Int]) {
   db.wish_lists.put(("wheat", dealer_id), Private(dealer_id, WishList { nights: days.map(march) }))
 }

@@ -52,9 +52,10 @@ export mutation hand_in(
   claim identical(db, State { ..old db, wish_lists: db.wish_lists })
 
   season = access.own_season(db, user, season_id)
-  deal = db.deals.get(season_id) else fail calls.invalid("This season has no deal.")
-  if not deal.is_ahead(tx.now) {
-    fail calls.invalid("It's too late for the deal, so this list wasn't saved.")
+  match db.deal_status(season_id, tx.now) {
+    :ahead(_) => {}
+    :no_deal => fail calls.invalid("This season has no deal.")
+    :due(_) | :done => fail calls.invalid("It's too late for the deal, so this list wasn't saved.")
   }
 
   list = WishList { nights: change.over(mine(user, db, season_id)) }
