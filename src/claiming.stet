@@ -7,6 +7,7 @@ import ./access
 import ./account
 import ./history
 import ./nights { check_night, Holder }
+import ./rules
 import ./season { Duty, Season }
 import ./season_mail
 import ./standings
@@ -48,11 +49,11 @@ export mutation claim_night(user: User, edit db: State, edit tx: Tx, season_id: 
   claim if succeeds and old db.duties.row((season_id, date)) is none {
     old db.seasons.row(season_id) is some(found)
       and (time.days_between(found.tonight(tx.now), date) < 7
-        or standings.left_without(db.duties, season_id, found, user.id, date) > 0)
+        or rules.left_without(db.duties, season_id, found, user.id, date) > 0)
   }
 
   season = access.own_season(db, user, season_id)
-  proof standings.left_is_as_shown(db, user, season_id, season, date)
+  proof rules.left_is_as_shown(db, user, season_id, season, date)
   check_claim(db, season_id, season, date, user.id, tx.now)
   history.check_changes_left(db, season_id, date, user.id)
   if db.duties.get((season_id, date)) is some(offered) {
@@ -88,8 +89,9 @@ fn check_offered(db: State, held: Duty, dealer_id: Str) {
 
 // An open night that's far off is kept for the dealers who still owe.
 fn check_share(db: State, season_id: Str, season: Season, date: Date, dealer_id: Str, now: Moment) {
+  position = season.position_of(dealer_id) else panic("only a season's dealers get to claim")
   is_far_off = has_notice(date, season.tonight(now))
-  if is_far_off and standings.left_without(db.duties, season_id, season, dealer_id, date) <= 0 {
+  if is_far_off and standings.left_of(db, season_id, season, position) <= 0 {
     day = words.day(first_day_without_notice(date))
     fail calls.invalid("Your share is covered, so you can't claim that night until 6 am on {day}.")
   }

@@ -57,7 +57,7 @@ export mutation remind(
 
   season = access.season_to_manage(db, staff, season_id)
   deal = dealing.coming_deal(db, season_id, tx.now)
-  position = season.roster.find_where(entry => entry.dealer_id == dealer_id)
+  position = season.position_of(dealer_id)
     else fail calls.invalid("They aren't one of this season's dealers.")
 
   name = account.name_of(db, dealer_id)

@@ -1,5 +1,7 @@
 // The tests behind `State.rules`, which names each rule. Most take the State from before and after
 // a change, and look only at the rows that it touched.
+import time { Date }
+import server/backend { User }
 import server/members { Members }
 import server/private_rows
 import ../share/terms { has_notice }
@@ -10,7 +12,7 @@ import ./nights
 import ./season { Deal, Roster, Score, Season }
 import ./settlement
 import ./standings
-import ./state { Ballots, State }
+import ./state { Ballots, Duties, State }
 
 // ## Names
 
@@ -197,8 +199,56 @@ pub fn far_nights_are_owed(before: State, after: State, now: Moment) -> Bool {
     not has_notice(date, season.tonight(now))
       or (season.stage is :closed(_)
         and season.has_dealer(duty.dealer_id)
-        and standings.left_without(after.duties, season_id, season, duty.dealer_id, date) > 0)
+        and left_without(after.duties, season_id, season, duty.dealer_id, date) > 0)
   })
+}
+
+// What one dealer would have left to cover if they didn't hold this night. The rule works this out
+// for itself, so a slip in the standings isn't repeated here.
+pub fn left_without(
+  duties: Duties,
+  season_id: Str,
+  season: Season,
+  dealer_id: Str,
+  date: Date,
+) -> Int {
+  require season.stage is :closed(_) and season.has_dealer(dealer_id)
+
+  :closed(settled) = season.stage else never
+  position = season.roster.find_where(entry => entry.dealer_id == dealer_id) else never
+  settled.obligations[position] - other_credits(duties, season_id, season, dealer_id, date).sum()
+}
+
+// The credit that each night but this one brings the dealer, which is 0 unless they hold it.
+fn other_credits(
+  duties: Duties,
+  season_id: Str,
+  season: Season,
+  dealer_id: Str,
+  date: Date,
+) -> List<Int> {
+  :closed(settled) = season.stage else return []
+  dates = season.terms.nights()
+  List.filled_by(dates.size, i => {
+    is_held = dates[i] != date and duties.get((season_id, dates[i]))?.dealer_id == dealer_id
+    if is_held { settled.credits[i] } else { 0 }
+  })
+}
+
+// For an open night, the rule goes by the very figure that the dealer is shown.
+pub proof fn left_is_as_shown(db: State, user: User, season_id: Str, season: Season, date: Date) {
+  require season.has_dealer(user.id)
+  claim if season.stage is :closed(_) and db.duties.row((season_id, date)) is none {
+    standings.still_owes(db, user, season_id, season)
+      == (left_without(db.duties, season_id, season, user.id, date) > 0)
+  }
+
+  if db.duties.row((season_id, date)) is not none { return }
+  listed = nights.nights_of(db, season_id, season)
+  prove other_credits(db.duties, season_id, season, user.id, date)
+    == listed.map(night => standings.credit_for(night, user.id))
+  prove other_credits(db.duties, season_id, season, user.id, date).sum()
+    == listed.sum(night => standings.credit_for(night, user.id))
 }
 
 pub fn disabled_get_no_nights(before: State, after: State, accounts: Members, now: Moment) -> Bool {

@@ -57,6 +57,11 @@ pub fn Season.has_dealer(self, dealer_id: Str) -> Bool {
   @roster.any(entry => entry.dealer_id == dealer_id)
 }
 
+// A dealer's position in the roster, which is also that of their obligation.
+pub fn Season.position_of(self, dealer_id: Str) -> Size? {
+  @roster.find_where(entry => entry.dealer_id == dealer_id)
+}
+
 pub fn Season.tonight(self, now: Moment) -> Date { night_at(now, @terms.zone) }
 
 // Returns the earliest night that hasn't begun. In the daytime that's tonight.

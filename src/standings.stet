@@ -1,12 +1,11 @@
 // Where each of a season's dealers stands.
 import fields
-import time { Date }
 import server/backend { User }
 import ./access
 import ./account
 import ./nights { Night }
 import ./season { Entry, Machines, Season }
-import ./state { Duties, State }
+import ./state { State }
 
 // The figures from `obligation` on are 0 until scoring has closed. `left` is negative for a dealer
 // who has claimed more than they owe.
@@ -69,34 +68,114 @@ pub fn standings_of(db: State, user: User, season_id: Str, season: Season) -> Li
     result.sum(dealer => dealer.left) == listed.sum(open_credit)
   }
 
-  all_nights = nights.nights_of(db, season_id, season)
-  standings = List.filled_by(season.roster.size, i => {
-    entry = season.roster[i]
-    held = all_nights.filter(night => night.holder?.id == entry.dealer_id)
-    claimed = held.sum(night => night.credit)
-    obligation = if season.stage is :closed(settled) { settled.obligations[i] } else { 0 }
+  holdings = holdings_in(db, season_id, season)
+  standings = List.filled_by(season.roster.size, position => {
+    Entry { dealer_id, machines } = season.roster[position]
+    Balance { obligation, night_count, claimed, left } = balance_of(season, holdings, position)
     Standing {
-      id: entry.dealer_id,
-      name: account.name_of(db, entry.dealer_id),
-      is_me: entry.dealer_id == user.id,
-      machines: entry.machines,
-      has_scored: db.ballots.has((season_id, entry.dealer_id)),
-      has_wish_list: db.wish_lists.has((season_id, entry.dealer_id)),
+      id: dealer_id,
+      name: account.name_of(db, dealer_id),
+      is_me: dealer_id == user.id,
+      machines,
+      has_scored: db.ballots.has((season_id, dealer_id)),
+      has_wish_list: db.wish_lists.has((season_id, dealer_id)),
       obligation,
-      night_count: held.size,
+      night_count,
       claimed,
-      left: obligation - claimed,
+      left,
     }
   })
 
-  // What's claimed is the held nights' credit, and what's owed is that of all the nights.
-  prove if are_held_within(listed, season.roster) {
-    standings.sum(dealer => dealer.claimed)
-      == listed.sum(night => night.credit - open_credit(night))
-  } by {
-    each_night_counts_once(listed, standings)
+  proof what_is_left_adds_up(season, listed, standings)
+  standings
+}
+
+// What the dealer at this position in the roster has left to cover.
+pub fn left_of(db: State, season_id: Str, season: Season, position: Size) -> Int {
+  claim if position < season.roster.size {
+    every user: User {
+      result == standings_of(db, user, season_id, season)[position].left
+    }
   }
 
+  balance_of(season, holdings_in(db, season_id, season), position).left
+}
+
+data Balance { obligation: Int, night_count: Int, claimed: Int, left: Int }
+
+// The standings, the limit on claims, the deal and the mail all get their figures from this.
+fn balance_of(season: Season, holdings: [Holding], position: Size) -> Balance {
+  held = holdings.filter(night => night.dealer_id == season.roster[position].dealer_id)
+  claimed = held.sum(night => night.credit)
+  obligation = if season.stage is :closed(settled) { settled.obligations[position] } else { 0 }
+  Balance { obligation, night_count: held.size, claimed, left: obligation - claimed }
+}
+
+data Holding { dealer_id: Text?, credit: Int }
+
+// The calendar, without the names that a claim would otherwise have to wait for.
+fn holdings_in(db: State, season_id: Str, season: Season) -> List<Holding> {
+  claim result == nights.nights_of(db, season_id, season).map(night => {
+    Holding { dealer_id: night.holder?.id, credit: night.credit }
+  })
+
+  :closed(settled) = season.stage else return []
+  dates = season.terms.nights()
+  List.filled_by(dates.size, i => Holding {
+    dealer_id: db.duties.get((season_id, dates[i]))?.dealer_id,
+    credit: settled.credits[i],
+  })
+}
+
+// ## For the claims
+
+// Whether the standings show the user as having anything left to cover.
+pub spec fn still_owes(db: State, user: User, season_id: Str, season: Season) -> Bool {
+  any dealer in standings_of(db, user, season_id, season) { dealer.is_me and dealer.left > 0 }
+}
+
+pub spec fn credit_for(night: Night, dealer_id: Str) -> Int {
+  if night.holder?.id == dealer_id { night.credit } else { 0 }
+}
+
+spec fn open_credit(night: Night) -> Int {
+  if night.holder is none { night.credit } else { 0 }
+}
+
+spec fn are_held_within(listed: [Night], roster: [Entry]) -> Bool {
+  every night in listed {
+    if night.holder is some(holder) {
+      any entry in roster { entry.dealer_id == holder.id }
+    }
+  }
+}
+
+// ## The proof
+
+// What's claimed is the held nights' credit, and what's owed is that of all the nights.
+proof fn what_is_left_adds_up(season: Season, listed: [Night], standings: [Standing]) {
+  require match season.stage {
+    :closed(settled) => listed.map(night => night.credit) == settled.credits
+    else => listed.is_empty()
+  }
+
+  require standings.size == season.roster.size and every i, dealer in standings {
+    dealer.id == season.roster[i].dealer_id
+      and dealer.obligation
+        == if season.stage is :closed(settled) { settled.obligations[i] } else { 0 }
+  }
+
+  require every dealer in standings {
+    dealer.claimed == listed.sum(night => credit_for(night, dealer.id))
+      and dealer.left == dealer.obligation - dealer.claimed
+  }
+
+  claim if are_held_within(listed, season.roster) {
+    standings.sum(dealer => dealer.left) == listed.sum(open_credit)
+  }
+
+  if not are_held_within(listed, season.roster) { return }
+  each_night_counts_once(listed, standings)
   prove if season.stage is :closed(settled) {
     standings.map(dealer => dealer.obligation) == settled.obligations
   }
@@ -112,73 +191,6 @@ pub fn standings_of(db: State, user: User, season_id: Str, season: Season) -> Li
   prove standings.sum(dealer => dealer.obligation) == listed.sum(night => night.credit)
   prove standings.sum(dealer => dealer.left)
     == standings.sum(dealer => dealer.obligation) - standings.sum(dealer => dealer.claimed)
-  standings
-}
-
-// What the dealer at this position in the roster has left to cover.
-pub fn left_of(db: State, season_id: Str, season: Season, position: Size) -> Int {
-  claim if position < season.roster.size {
-    every user: User {
-      result == standings_of(db, user, season_id, season)[position].left
-    }
-  }
-
-  :closed(settled) = season.stage else return 0
-  dealer_id = season.roster[position].dealer_id
-  held = nights.nights_of(db, season_id, season).filter(night => night.holder?.id == dealer_id)
-  settled.obligations[position] - held.sum(night => night.credit)
-}
-
-// What one dealer would have left to cover if they didn't hold this night.
-pub fn left_without(
-  duties: Duties,
-  season_id: Str,
-  season: Season,
-  dealer_id: Str,
-  date: Date,
-) -> Int {
-  require season.stage is :closed(_) and season.has_dealer(dealer_id)
-
-  :closed(settled) = season.stage else never
-  position = season.roster.find_where(entry => entry.dealer_id == dealer_id) else never
-  settled.obligations[position] - other_credits(duties, season_id, season, dealer_id, date).sum()
-}
-
-// The credit that each night but this one brings the dealer, which is 0 unless they hold it.
-fn other_credits(
-  duties: Duties,
-  season_id: Str,
-  season: Season,
-  dealer_id: Str,
-  date: Date,
-) -> List<Int> {
-  :closed(settled) = season.stage else return []
-  dates = season.terms.nights()
-  List.filled_by(dates.size, i => {
-    is_held = dates[i] != date and duties.get((season_id, dates[i]))?.dealer_id == dealer_id
-    if is_held { settled.credits[i] } else { 0 }
-  })
-}
-
-// Whether the standings show the user as having anything left to cover.
-pub spec fn still_owes(db: State, user: User, season_id: Str, season: Season) -> Bool {
-  any dealer in standings_of(db, user, season_id, season) { dealer.is_me and dealer.left > 0 }
-}
-
-spec fn credit_for(night: Night, dealer_id: Str) -> Int {
-  if night.holder?.id == dealer_id { night.credit } else { 0 }
-}
-
-spec fn open_credit(night: Night) -> Int {
-  if night.holder is none { night.credit } else { 0 }
-}
-
-spec fn are_held_within(listed: [Night], roster: [Entry]) -> Bool {
-  every night in listed {
-    if night.holder is some(holder) {
-      any entry in roster { entry.dealer_id == holder.id }
-    }
-  }
 }
 
 // A held night has just one holder, so adding up by dealer gives the same as adding up by night.
@@ -204,20 +216,4 @@ proof fn each_night_counts_once(listed: [Night], standings: [Standing]) {
     dealer => dealer.claimed,
     night => night.credit - open_credit(night),
   )
-}
-
-// For an open night, the limit on claims goes by the very figure that the dealer is shown.
-pub proof fn left_is_as_shown(db: State, user: User, season_id: Str, season: Season, date: Date) {
-  require season.has_dealer(user.id)
-  claim if season.stage is :closed(_) and db.duties.row((season_id, date)) is none {
-    still_owes(db, user, season_id, season)
-      == (left_without(db.duties, season_id, season, user.id, date) > 0)
-  }
-
-  if db.duties.row((season_id, date)) is not none { return }
-  listed = nights.nights_of(db, season_id, season)
-  prove other_credits(db.duties, season_id, season, user.id, date)
-    == listed.map(night => credit_for(night, user.id))
-  prove other_credits(db.duties, season_id, season, user.id, date).sum()
-    == listed.sum(night => credit_for(night, user.id))
 }
