@@ -1,5 +1,6 @@
-// The tests behind `State.rules`, which names each rule. Most take the State from before and after
-// a change, and look only at the rows that it touched.
+// The tests behind `State.rules`, which names each rule, in the same order and under the same
+// headings. Most take the State from before and after a change, and look only at the rows that it
+// touched.
 import time { Date }
 import server/backend { User }
 import server/members { Members }
@@ -170,16 +171,6 @@ pub fn duties_are_own(before: State, after: State, user_id: Str) -> Bool {
   })
 }
 
-pub fn duties_are_in_season(before: State, after: State) -> Bool {
-  after.duties.all_changes(before.duties, ((season_id, date), _, new_duty) => {
-    duty = new_duty else return true
-    after.seasons.get(season_id) is some(season)
-      and season.stage is :closed(_)
-      and season.terms.has_night(date)
-      and season.has_dealer(duty.dealer_id)
-  })
-}
-
 pub fn duties_change_in_time(before: State, after: State, now: Moment) -> Bool {
   after.duties.all_changes(before.duties, ((season_id, date), _, new_duty) => {
     season = after.seasons.get(season_id) else return false
@@ -336,6 +327,14 @@ pub fn deals_lead_toward_zero(before: State, after: State) -> Bool {
   })
 }
 
+pub fn claims_wait_for_deal(before: State, after: State) -> Bool {
+  after.duties.all_changes(before.duties, ((season_id, _), old_duty, _) => {
+    old_duty is not none or after.deals.get(season_id)?.is_done != false
+  })
+}
+
+// ## Wish lists
+
 pub fn wish_lists_are_own(before: State, after: State, user_id: Str, now: Moment) -> Bool {
   after.wish_lists.all_changes(before.wish_lists, ((season_id, dealer_id), _, new_list) => {
     dealer_id == user_id
@@ -356,11 +355,7 @@ pub fn wish_lists_fit(before: State, after: State) -> Bool {
   })
 }
 
-pub fn claims_wait_for_deal(before: State, after: State) -> Bool {
-  after.duties.all_changes(before.duties, ((season_id, _), old_duty, _) => {
-    old_duty is not none or after.deals.get(season_id)?.is_done != false
-  })
-}
+// ## Reminders
 
 // A reminder's time is never removed, since that would let another through within the hour.
 pub fn reminders_are_spaced(
@@ -383,5 +378,17 @@ pub fn history_is_bounded(before: State, after: State) -> Bool {
     event = new_event else return true
     after.history.count_by(it => it.by_author, (season_id, event.night, event.user_id))
       <= max_changes
+  })
+}
+
+// ## For `State.invariants`
+
+pub fn duties_are_in_season(before: State, after: State) -> Bool {
+  after.duties.all_changes(before.duties, ((season_id, date), _, new_duty) => {
+    duty = new_duty else return true
+    after.seasons.get(season_id) is some(season)
+      and season.stage is :closed(_)
+      and season.terms.has_night(date)
+      and season.has_dealer(duty.dealer_id)
   })
 }

@@ -22,7 +22,8 @@ pub type State {
   pub names: store.Table<Text, UserName> = store.Table(),
   pub seasons: store.Table<Text, Season> = store.Table(),  // by id
 
-  // By season and dealer. Anyone can tell that a ballot is there, but only access.stet can open it.
+  // By season and dealer. Anyone can tell that a ballot is there, but only the functions that
+  // main.stet lists can open it.
   pub ballots: store.Table<(Text, Text), Private<Ballot>> = store.Table(),
 
   // By season. One that was closed without a deal has no row.
@@ -90,8 +91,8 @@ pub State is saved_state.Stored {
     history.record_changes(before, edit after, edit tx)
   }
 
-  // This runs after every change, whichever mutation or job made it. If a rule is broken,
-  // nothing is saved. Each `proved require` also proves that no change in this program breaks it.
+  // This runs after every change, whichever mutation or job made it. If a rule is broken, nothing
+  // is saved. Each `proved require` also proves that no change in this program breaks it.
   fn rules(before: State, after: State, edit tx: saved_state.Tx) {
     State {
       names,
@@ -107,9 +108,13 @@ pub State is saved_state.Stored {
 
     is_coordinator = tx.role >= Role.coordinator.rank()
 
+    // ## Names
+
     only_own_name = names.all_changes(before.names, (member_id, _, _) => member_id == tx.user_id)
     tx.guard_rule("only a coordinator can set someone else's name", only_own_name or is_coordinator)
     tx.guard_rule("nobody is given a name like another's", rules.names_are_distinct(before, after))
+
+    // ## Seasons
 
     kept_coordinator = tx.keeps_rule(
       "only a coordinator can create or change a season",
@@ -147,6 +152,8 @@ pub State is saved_state.Stored {
     )
     proved require kept_rounding
 
+    // ## Ballots
+
     kept_own_ballot = tx.keeps_rule(
       "only a dealer sets their scores, and only while scoring is open",
       rules.ballots_are_own(before, after, tx.user_id),
@@ -164,6 +171,8 @@ pub State is saved_state.Stored {
       rules.ballots_are_complete(before, after),
     )
     proved require kept_points
+
+    // ## Nights
 
     kept_first = tx.keeps_rule(
       "a night stays with its first claimer unless they want cover",
@@ -195,6 +204,13 @@ pub State is saved_state.Stored {
     )
     proved require kept_within_share
 
+    tx.guard_rule(
+      "a disabled dealer is only given nights that are over",
+      rules.disabled_get_no_nights(before, after, tx.members, tx.now),
+    )
+
+    // ## Deals
+
     kept_deal_time = tx.keeps_rule(
       "a deal is set at the close, for a noon that's to come and isn't after the first night",
       rules.deals_are_set_in_time(before, after, tx.now),
@@ -224,6 +240,14 @@ pub State is saved_state.Stored {
       rules.deals_lead_toward_zero(before, after),
     )
 
+    kept_waiting = tx.keeps_rule(
+      "no dealer can claim an open night until the deal is done",
+      rules.claims_wait_for_deal(before, after) or is_coordinator,
+    )
+    proved require kept_waiting
+
+    // ## Wish lists
+
     kept_own_wishes = tx.keeps_rule(
       "only a dealer sets their wish list, and only before the deal's time",
       rules.wish_lists_are_own(before, after, tx.user_id, tx.now),
@@ -236,11 +260,7 @@ pub State is saved_state.Stored {
     )
     proved require kept_wishes_in_season
 
-    kept_waiting = tx.keeps_rule(
-      "no dealer can claim an open night until the deal is done",
-      rules.claims_wait_for_deal(before, after) or is_coordinator,
-    )
-    proved require kept_waiting
+    // ## Reminders
 
     kept_reminders = tx.keeps_rule(
       "only a coordinator reminds a dealer, and not twice within an hour for one season",
@@ -248,10 +268,7 @@ pub State is saved_state.Stored {
     )
     proved require kept_reminders
 
-    tx.guard_rule(
-      "a disabled dealer is only given nights that are over",
-      rules.disabled_get_no_nights(before, after, tx.members, tx.now),
-    )
+    // ## History
 
     tx.guard_rule("the history is only added to", events.all_old_rows(before.history, _ => false))
     tx.guard_rule(

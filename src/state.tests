@@ -47,6 +47,8 @@ fn may_become(stage: Stage, season: Season) -> Bool {
   is_allowed(with_wheat(stage), "cora", db => db.seasons.put("wheat", season))
 }
 
+// ## Names
+
 test "only a coordinator can set someone else's name" {
   expect is_allowed(State {}, each("ann", "cora"), db => db.names.put("ann", "Ann"))
   expect not is_allowed(State {}, "bo", db => db.names.put("ann", "Ann"))
@@ -60,6 +62,8 @@ test "nobody is given a name like another's" {
   expect is_allowed(before, "cora", db => db.names.put("ann", alike))
   expect is_allowed(before, "cora", db => db.names.put("bo", "Ann's Tractors II"))
 }
+
+// ## Seasons
 
 test "only a coordinator can create or change a season" {
   expect is_allowed(State {}, "cora", db => db.seasons.put("wheat", wheat()))
@@ -92,36 +96,6 @@ test "credits, obligations and sales never change once scoring has closed" {
 
 fn hand_in(edit db: State, dealer_id: Str, scores: List<Score>) {
   db.ballots.put(("wheat", dealer_id), Private(dealer_id, Ballot { scores }))
-}
-
-test "only a dealer sets their scores, and only while scoring is open" {
-  var open = with_wheat(:scoring)
-  expect is_allowed(open, "ann", db => hand_in(edit db, "ann", [60, 40]))
-  expect not is_allowed(open, each("bo", "cora"), db => hand_in(edit db, "ann", [60, 40]))
-  expect not is_allowed(open, "di", db => hand_in(edit db, "di", [60, 40]))
-  expect not is_allowed(with_wheat(each(:draft, closed())), "ann", db => hand_in(edit db, "ann", [
-    60, 40,
-  ]))
-
-  hand_in(edit open, "ann", [60, 40])
-  expect not is_allowed(open, "cora", db => db.ballots.remove(("wheat", "ann")))
-}
-
-test "a deleted season's scores go with it" {
-  var open = with_wheat(:scoring)
-  hand_in(edit open, "ann", [60, 40])
-  expect not is_allowed(open, "cora", db => db.seasons.remove("wheat"))
-  expect is_allowed(open, "cora", db => {
-    db.seasons.remove("wheat")
-    db.ballots.remove(("wheat", "ann"))
-  })
-}
-
-test "a dealer spends exactly the season's points" {
-  wrong: List<List<Score>> = [[60, 39], [60, 41], [100], [60, 40, 0]]
-  for scores in wrong {
-    expect not is_allowed(with_wheat(:scoring), "ann", db => hand_in(edit db, "ann", scores))
-  }
 }
 
 // Returns whether the rules let scoring close with these figures, after Ann alone has scored.
@@ -166,6 +140,40 @@ test "a leftover credit goes to whoever was rounded down the most, or the earlie
   expect not may_close([70, 50], [22, 98], sold: (3, 13))
 }
 
+// ## Ballots
+
+test "only a dealer sets their scores, and only while scoring is open" {
+  var open = with_wheat(:scoring)
+  expect is_allowed(open, "ann", db => hand_in(edit db, "ann", [60, 40]))
+  expect not is_allowed(open, each("bo", "cora"), db => hand_in(edit db, "ann", [60, 40]))
+  expect not is_allowed(open, "di", db => hand_in(edit db, "di", [60, 40]))
+  expect not is_allowed(with_wheat(each(:draft, closed())), "ann", db => hand_in(edit db, "ann", [
+    60, 40,
+  ]))
+
+  hand_in(edit open, "ann", [60, 40])
+  expect not is_allowed(open, "cora", db => db.ballots.remove(("wheat", "ann")))
+}
+
+test "a deleted season's scores go with it" {
+  var open = with_wheat(:scoring)
+  hand_in(edit open, "ann", [60, 40])
+  expect not is_allowed(open, "cora", db => db.seasons.remove("wheat"))
+  expect is_allowed(open, "cora", db => {
+    db.seasons.remove("wheat")
+    db.ballots.remove(("wheat", "ann"))
+  })
+}
+
+test "a dealer spends exactly the season's points" {
+  wrong: List<List<Score>> = [[60, 39], [60, 41], [100], [60, 40, 0]]
+  for scores in wrong {
+    expect not is_allowed(with_wheat(:scoring), "ann", db => hand_in(edit db, "ann", scores))
+  }
+}
+
+// ## Nights
+
 fn give(edit db: State, day: Int, dealer_id: Str) {
   db.duties.put(("wheat", march(day)), Duty { dealer_id })
 }
@@ -207,12 +215,6 @@ test "a dealer only claims or frees their own nights" {
   expect not is_allowed(with_anns_night(), "bo", db => offer(edit db, 20, "ann"))
   expect not is_allowed(with_anns_night(), "ann", db => give(edit db, 21, "bo"))
   expect not is_allowed(with_anns_night(), "bo", db => db.duties.remove(("wheat", march(20))))
-}
-
-test "only a closed season's dealers hold its nights" {
-  expect not is_allowed(with_wheat(:scoring), "ann", db => give(edit db, 20, "ann"))
-  expect not is_allowed(with_wheat(closed()), "ann", db => give(edit db, each(19, 22), "ann"))
-  expect not is_allowed(with_wheat(closed()), "di", db => give(edit db, 20, "di"))
 }
 
 test "a dealer can't change a night that has begun, or drop one that's near" {
@@ -283,6 +285,8 @@ test "a disabled dealer is only given nights that are over" {
   expect (tx.broken_rule is none) == (not is_disabled or hour == 6)
 }
 
+// ## Deals
+
 fn deal_on(day: Int) -> Deal {
   Deal { day: march(day), at: march(day).start_of_day() + 12h }
 }
@@ -328,25 +332,6 @@ test "a deal is ahead until its noon, and then due until it's done" {
 
 fn wish(edit db: State, dealer_id: Str, days: [Int]) {
   db.wish_lists.put(("wheat", dealer_id), Private(dealer_id, WishList { nights: days.map(march) }))
-}
-
-test "only a dealer sets their wish list, and only before the deal's time" {
-  var before = with_deal()
-  expect is_allowed(before, "ann", day: 5, hour: 11, db => wish(edit db, "ann", [21, 20]))
-  expect not is_allowed(before, "ann", day: 5, db => wish(edit db, "ann", [20]))
-  expect not is_allowed(before, each("bo", "cora"), db => wish(edit db, "ann", [20]))
-  expect not is_allowed(before, "di", db => wish(edit db, "di", [20]))
-  for too_late in [with_wheat(closed()), with_deal(Deal { ..deal_on(5), is_done: true })] {
-    expect not is_allowed(too_late, "ann", db => wish(edit db, "ann", [20]))
-  }
-
-  wish(edit before, "ann", [20])
-  expect not is_allowed(before, "cora", db => db.wish_lists.remove(("wheat", "ann")))
-}
-
-test "a wish list has only its season's nights, and none twice" {
-  expect is_allowed(with_deal(), "ann", db => wish(edit db, "ann", []))
-  expect not is_allowed(with_deal(), "ann", db => wish(edit db, "ann", [20, each(19, 20, 22)]))
 }
 
 fn finish_deal(edit db: State) { db.deals.put("wheat", Deal { ..deal_on(5), is_done: true }) }
@@ -404,6 +389,29 @@ test "no dealer can claim an open night until the deal is done" {
   expect is_allowed(done, "ann", db => give(edit db, 20, "ann"))
 }
 
+// ## Wish lists
+
+test "only a dealer sets their wish list, and only before the deal's time" {
+  var before = with_deal()
+  expect is_allowed(before, "ann", day: 5, hour: 11, db => wish(edit db, "ann", [21, 20]))
+  expect not is_allowed(before, "ann", day: 5, db => wish(edit db, "ann", [20]))
+  expect not is_allowed(before, each("bo", "cora"), db => wish(edit db, "ann", [20]))
+  expect not is_allowed(before, "di", db => wish(edit db, "di", [20]))
+  for too_late in [with_wheat(closed()), with_deal(Deal { ..deal_on(5), is_done: true })] {
+    expect not is_allowed(too_late, "ann", db => wish(edit db, "ann", [20]))
+  }
+
+  wish(edit before, "ann", [20])
+  expect not is_allowed(before, "cora", db => db.wish_lists.remove(("wheat", "ann")))
+}
+
+test "a wish list has only its season's nights, and none twice" {
+  expect is_allowed(with_deal(), "ann", db => wish(edit db, "ann", []))
+  expect not is_allowed(with_deal(), "ann", db => wish(edit db, "ann", [20, each(19, 20, 22)]))
+}
+
+// ## Reminders
+
 fn remind(edit db: State, at: Moment) { db.reminders.put(("wheat", "ann"), at) }
 
 test "only a coordinator reminds a dealer, and not twice within an hour for one season" {
@@ -418,6 +426,8 @@ test "only a coordinator reminds a dealer, and not twice within an hour for one 
   expect is_allowed(before, "cora", db => remind(edit db, noon)) == is_due
   expect not is_allowed(before, "cora", db => db.reminders.remove(("wheat", "ann")))
 }
+
+// ## History
 
 test "the history is only added to" {
   var before = with_anns_night()
@@ -444,4 +454,12 @@ fn may_be_listed(user_id: Str, times: Int) -> Bool {
 test "a dealer only changes a night so many times" {
   expect may_be_listed("ann", 100) and not may_be_listed("ann", 101)
   expect may_be_listed("cora", 101)
+}
+
+// ## For `State.invariants`
+
+test "only a closed season's dealers hold its nights" {
+  expect not is_allowed(with_wheat(:scoring), "ann", db => give(edit db, 20, "ann"))
+  expect not is_allowed(with_wheat(closed()), "ann", db => give(edit db, each(19, 22), "ann"))
+  expect not is_allowed(with_wheat(closed()), "di", db => give(edit db, 20, "di"))
 }
