@@ -186,7 +186,7 @@ test "of the requests that an earlier release saved, only the first counts as ma
       user_id: "ann",
       night: march(18),
       was: none,
-      now: Duty { ..held, wants_cover },
+      became: Duty { ..held, wants_cover },
     }
 
     db.history.put(("wheat", "{i}"), event)

@@ -19,12 +19,12 @@ pub fn change_as_coordinator(
   edit tx: saved_state.Tx,
   season_id: Str,
   night: Date,
-  now: Duty?,
+  became: Duty?,
 ) {
   was = db.duties.get((season_id, night))
-  event = Event { at: tx.now, user_id: tx.user_id, night, was, now, as_coordinator: true }
+  event = Event { at: tx.now, user_id: tx.user_id, night, was, became, as_coordinator: true }
   db.history.put((season_id, tx.new_id()), event)
-  match now {
+  match became {
     some(duty) => db.duties.put((season_id, night), duty)
     none => db.duties.remove((season_id, night))
   }
@@ -34,7 +34,7 @@ pub fn change_as_coordinator(
 // coordinator set the deal off, so it counts toward nobody's changes.
 pub fn deal_night(edit db: State, edit tx: saved_state.Tx, season_id: Str, night: Date, to: Str) {
   duty = Duty { dealer_id: to }
-  event = Event { at: tx.now, user_id: "", night, was: none, now: duty, is_dealt: true }
+  event = Event { at: tx.now, user_id: "", night, was: none, became: duty, is_dealt: true }
   db.history.put((season_id, tx.new_id()), event)
   db.duties.put((season_id, night), duty)
 }
@@ -48,9 +48,9 @@ pub fn record_changes(before: State, edit after: State, edit tx: saved_state.Tx)
   })
 
   var events = List<(Text, Event)>()
-  _ = after.duties.all_changes(before.duties, ((season_id, night), was, now) => {
+  _ = after.duties.all_changes(before.duties, ((season_id, night), was, became) => {
     if listed.has((season_id, night)) { return true }
-    events.push((season_id, Event { at: tx.now, user_id: tx.user_id, night, was, now }))
+    events.push((season_id, Event { at: tx.now, user_id: tx.user_id, night, was, became }))
     true
   })
 
@@ -59,7 +59,8 @@ pub fn record_changes(before: State, edit after: State, edit tx: saved_state.Tx)
 
 pub fn first_asked_for_cover(db: State, season_id: Str, night: Date, dealer_id: Str) -> Moment? {
   own_changes = db.history.all_with_key(it => it.by_author, (season_id, night, dealer_id))
-  own_changes.values().first_where(event => event.now == Duty { dealer_id, wants_cover: true })?.at
+  asking = Duty { dealer_id, wants_cover: true }
+  own_changes.values().first_where(event => event.became == asking)?.at
 }
 
 pub spec fn has_changes_left(db: State, season_id: Str, night: Date, dealer_id: Str) -> Bool {
@@ -105,16 +106,16 @@ export query list(user: User, db: State, season_id: Text, cursor: Text) -> Page 
 
 fn describe(db: State, event: Event) -> (Text, Text) {
   // Older events have no `as_coordinator`, but only a coordinator could act for someone else.
-  match (event.was, event.now) {
-    (_, some(now)) if event.is_dealt => ("", " was dealt to {name_on(db, now)}")
-    (_, some(now)) if event.as_coordinator or now.dealer_id != event.user_id =>
-      ("assigned", " to {name_on(db, now)}")
+  match (event.was, event.became) {
+    (_, some(duty)) if event.is_dealt => ("", " was dealt to {name_on(db, duty)}")
+    (_, some(duty)) if event.as_coordinator or duty.dealer_id != event.user_id =>
+      ("assigned", " to {name_on(db, duty)}")
     (none, _) => ("claimed", "")
     (some(was), none) if was.dealer_id == event.user_id and not event.as_coordinator =>
       ("gave back", "")
     (some(was), none) => ("freed", ", which {name_on(db, was)} had")
     (some(was), _) if was.dealer_id != event.user_id => ("took over", " from {name_on(db, was)}")
-    (_, some(now)) => if now.wants_cover {
+    (_, some(duty)) => if duty.wants_cover {
       ("asked for cover on", "")
     } else {
       ("kept", " after all")

@@ -63,8 +63,8 @@ test "lines that an earlier release saved read as they did" {
   for name in ["ann", "bo"] { db.names.put(name, name) }
   (anns, bos) = (Duty { dealer_id: "ann" }, Duty { dealer_id: "bo" })
   changes: List<(Duty?, Duty?)> = [(none, anns), (anns, none), (none, bos), (bos, none)]
-  lines = changes.map(((was, now)) => {
-    describe(db, Event { at: Moment.epoch(), user_id: "ann", night: march(18), was, now })
+  lines = changes.map(((was, became)) => {
+    describe(db, Event { at: Moment.epoch(), user_id: "ann", night: march(18), was, became })
   })
 
   expect lines.map(((opening, ending)) => opening + ending)

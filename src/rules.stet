@@ -30,8 +30,8 @@ pub fn names_are_distinct(before: State, after: State) -> Bool {
 pub fn terms_are_kept(before: State, after: State) -> Bool {
   after.seasons.all_changes(before.seasons, (_, old_season, new_season) => {
     was = old_season else return true
-    now = new_season else return true
-    was.stage is :draft or (now.stage is not :draft and now.terms == was.terms)
+    season = new_season else return true
+    was.stage is :draft or (season.stage is not :draft and season.terms == was.terms)
   })
 }
 
@@ -39,7 +39,7 @@ pub fn settlements_are_kept(before: State, after: State) -> Bool {
   after.seasons.all_changes(before.seasons, (_, old_season, new_season) => {
     was = old_season else return true
     if was.stage is not :closed(_) { return true }
-    new_season is some(now) and now.stage == was.stage and now.roster == was.roster
+    new_season is some(season) and season.stage == was.stage and season.roster == was.roster
   })
 }
 
@@ -149,8 +149,8 @@ pub fn ballots_are_complete(before: State, after: State) -> Bool {
 pub fn first_claims_are_kept(before: State, after: State) -> Bool {
   after.duties.all_changes(before.duties, (_, old_duty, new_duty) => {
     was = old_duty else return true
-    now = new_duty else return true
-    now.dealer_id == was.dealer_id or was.wants_cover
+    duty = new_duty else return true
+    duty.dealer_id == was.dealer_id or was.wants_cover
   })
 }
 
@@ -158,9 +158,9 @@ pub fn first_claims_are_kept(before: State, after: State) -> Bool {
 // then take it.
 pub fn cover_requests_are_own(before: State, after: State, user_id: Str) -> Bool {
   after.duties.all_changes(before.duties, (_, old_duty, new_duty) => {
-    now = new_duty else return true
-    had_asked = old_duty is some(was) and was.dealer_id == now.dealer_id and was.wants_cover
-    now.wants_cover == had_asked or now.dealer_id == user_id
+    duty = new_duty else return true
+    had_asked = old_duty is some(was) and was.dealer_id == duty.dealer_id and was.wants_cover
+    duty.wants_cover == had_asked or duty.dealer_id == user_id
   })
 }
 

@@ -2,6 +2,7 @@
 import time { Date, TimeOfDay }
 import tzdata
 import zone { LocalTime, Zone }
+import server/store
 import ../share/terms { Terms }
 import ./settlement { Settlement }
 
@@ -103,10 +104,13 @@ pub data Event {
   user_id: Text,
   night: Date,
   was: Duty?,
-  now: Duty?,
+  became: Duty?,
   as_coordinator: Bool = false,
   is_dealt: Bool = false,
 }
+
+// The saved name stays "now", so that earlier releases' history still opens.
+pub Event is store.Row { became as "now" }
 
 // A night begins at the first of these hours on its date, and is over at the second the next
 // morning.

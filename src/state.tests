@@ -436,7 +436,7 @@ test "the history is only added to" {
     user_id: "ann",
     night: march(20),
     was: none,
-    now: Duty { dealer_id: "ann" },
+    became: Duty { dealer_id: "ann" },
   }
 
   before.history.put(("wheat", "1"), event)
@@ -445,7 +445,7 @@ test "the history is only added to" {
 
 // Returns whether the rules let `user_id` be listed this many times for one night.
 fn may_be_listed(user_id: Str, times: Int) -> Bool {
-  event = Event { at: Moment.epoch(), user_id, night: march(20), was: none, now: none }
+  event = Event { at: Moment.epoch(), user_id, night: march(20), was: none, became: none }
   is_allowed(with_wheat(closed()), user_id, db => {
     for i in 0..times { db.history.put(("wheat", "{i}"), event) }
   })
