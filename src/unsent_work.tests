@@ -8,7 +8,8 @@ import ./main { play }
 import ./testing/dates { march, wait_until }
 import ./testing/scenes { Scene, scored_scene, scoring_scene, wishing_scene }
 import ./testing/steps { closing_call, holders, open_night, score, scores_of, wish, wishes_of }
-import ./testing/users { sign_in_by_form }
+import ./testing/users { id_of, sign_in_by_form }
+import ./people
 
 with scenarios
 
@@ -109,6 +110,24 @@ test "a half-made sheet doesn't stay on the device once its dealer has signed ou
     sign_in_by_form(tab, "ann", "a-password")
     tab.visit("/seasons/{id}")
     expect sheet_on(tab) == [0, 0, 0, 0, 0]
+  })
+}
+
+test "scores that may not have arrived are mentioned once on any other screen" with test_tabs {
+  set_time_limit(2m)  // The table of people needs Chromium.
+  play(() => {
+    Scene { cora, cy, id, .. } = scoring_scene()
+    cora.send(Server.people.set_role(id_of(cora, "cy"), :coordinator))
+    tab = cy.open_tab("/seasons/{id}")
+    tab.click("Every night")
+    tab.set_network(:lost_request(100), only: "/_calls/scoring/hand_in")
+    tab.click("Hand in scores")
+    wait(1m)
+    tab.set_allowed(:dialogs, true)
+    tab.click(each("Seasons", "People", "Account", "Dealers", "Settings"))
+    wait(3s)
+    expect tab.texts(css("main > *")).filter(text => text.contains("sent earlier"))
+      == ["Something that you sent earlier may not have been saved. See it"]
   })
 }
 
