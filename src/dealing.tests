@@ -520,6 +520,17 @@ test "a dealer is told how the deal works and whose list is in, but can't move i
   })
 }
 
+test "the tab that's open is the one that's marked" with test_tabs {
+  play(() => {
+    Scene { cora, id, .. } = wishing_scene()
+    tab = cora.open_tab("/seasons/{id}")
+    for label in ["Deal", "Activity", "Settings", "Nights"] {
+      tab.click(label)
+      expect tab.texts(css(".season-tabs [aria-current]")) == [label]
+    }
+  })
+}
+
 test "a season without a deal has no tab for one" with test_tabs {
   play(() => {
     Scene { ann, id, .. } = closed_scene()

@@ -1,8 +1,8 @@
 // A user's own account.
 import ../../src/account
-import ./layout { Field, Shell }
+import ./layout { Field, PlainLayout }
 
-view AccountScreen() at "/account" in Shell {
+view AccountScreen() at "/account" in PlainLayout {
   var is_changed = false
 
   <title>"Your account"</title>

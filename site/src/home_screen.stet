@@ -2,10 +2,10 @@
 import icons { Icon }
 import ../../src/account
 import ../../src/home { Card }
-import ./layout { Shell }
+import ./layout { PlainLayout }
 import ./words
 
-view HomeScreen() at "/" in Shell {
+view HomeScreen() at "/" in PlainLayout {
   live me = await Server.account.me()
   live cards = await Server.home.cards()
 

@@ -1,12 +1,12 @@
 // The frames that go around the screens.
 import avatar { Avatar }
-import drafts
 import icons { Icon }
 import router
 import widgets/dialog
 import widgets/toasts
 import ../../src/account
 import ./sign_in { SignInAgain }
+import ./unsent_work { UnsentWork }
 
 // Goes around every screen.
 pub view Layout(children: view()) {
@@ -54,12 +54,14 @@ pub view Shell(children: view()) in Layout {
         <button class="ghost small" on.click={Server.sign_out("/")}>"Sign out"</button>
       </div>
     </header>
-    <main class="flow">
-      // A season's screens have their own notice.
-      if router.segments().first() != "seasons" { <drafts.UnsavedDrafts/> }
-      children()
-    </main>
+    <main class="flow">children()</main>
   </div>
+}
+
+// Goes around those screens, apart from a season's, which are in `SeasonLayout`.
+pub view PlainLayout(children: view()) in Shell {
+  <UnsentWork/>
+  children()
 }
 
 // Goes around the screens that need no account.

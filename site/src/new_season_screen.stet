@@ -2,10 +2,10 @@ import editing { Draft }
 import locale
 import router
 import ../../src/seasons { Details }
-import ./layout { Shell }
+import ./layout { PlainLayout }
 import ./season_fields { SeasonFields }
 
-view NewSeasonScreen() at "/new-season" in Shell {
+view NewSeasonScreen() at "/new-season" in PlainLayout {
   live zones = await Server.seasons.time_zones()
   var draft =
     Draft<Details>.blank().preset((edit new) => new.terms.zone.set(locale.zone_name() else "UTC"))

@@ -6,11 +6,11 @@ import widgets/dialog
 import widgets/menus { Menu, MenuItem }
 import ../../src/people { Person }
 import ../../src/roles { Role }
-import ./layout { Shell }
+import ./layout { PlainLayout }
 import ./people_forms { AddressDialog, InviteForm, RenameDialog, role_label, role_powers }
 import ./words
 
-view PeopleScreen() at "/people" in Shell {
+view PeopleScreen() at "/people" in PlainLayout {
   live everyone = await Server.people.list()
   live columns = [
     column("name", "Name", cell_class: "wrap"),

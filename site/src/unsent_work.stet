@@ -1,9 +1,11 @@
-// Tells a dealer of scores or a wish list that they were still working on when time ran out.
+// The notice of work that hasn't been saved, such as scores or a wish list that a dealer was still
+// working on when time ran out.
 import drafts
 import router
-import ../../src/seasons { Summary }
+import ../../src/seasons { Phase }
+import ./season_tabs { SeasonTab }
 
-type Deadline = close | deal
+pub type Deadline = close | deal
 
 table Deadline.missed(self) -> Str {
   :close => "You made changes to your scores that weren't handed in before scoring closed, and didn't count."
@@ -15,11 +17,11 @@ table Deadline.in_doubt(self) -> Str {
   :deal  => "The wish list that you last sent may not have arrived before the deal. If you had a list in the deal, it's shown below."
 }
 
-// The deadline that has passed for the form on this tab of the season.
-fn passed_deadline(season: Summary, tab: Str) -> Deadline? {
-  if not season.phase.is_closed { return none }
-  if tab == "" { return :close }
-  if tab == "deal" and season.phase is not :wishing { :deal } else { none }
+// The deadline that has passed for the form on this tab of a season.
+pub table passed_deadline(phase: Phase, tab: SeasonTab) -> Deadline? {
+  :wishing or :claiming or :over | :nights => :close
+  :claiming or :over             | :deal   => :deal
+  _                              | _       => none
 }
 
 // It was sent and no answer has come, so it may have counted.
@@ -27,12 +29,12 @@ fn is_in_doubt(draft: drafts.Summary) -> Bool {
   draft.status is :sending | :sending_elsewhere | :checking | :may_be_saved
 }
 
-// On a season's screens, this takes the place of `drafts.UnsavedDrafts`.
-pub view UnsentWork(season: Summary, tab: Str) {
+// `PlainLayout` and `SeasonLayout` each draw this once, above their screen.
+pub view UnsentWork(passed: Deadline? = none) {
   live path = "/{router.segments().join("/")}"
   live left = drafts.all.filter(draft => draft.path == @path and not draft.has_form)
 
-  if passed_deadline(season, tab) is some(deadline) and not @left.is_empty() {
+  if passed is some(deadline) and not @left.is_empty() {
     <div class="draft stack" role="status">
       if not @left.all(is_in_doubt) { <p>{deadline.missed()}</p> }
       if @left.any(is_in_doubt) { <p>{deadline.in_doubt()}</p> }
