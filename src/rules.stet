@@ -234,6 +234,13 @@ pub proof fn left_is_as_shown(db: State, user: User, season_id: Str, season: Sea
       == (left_without(db.duties, season_id, season, user.id, date) > 0)
   }
 
+  claim if season.stage is :closed(_)
+      and db.duties.row((season_id, date)) is none
+      and season.position_of(user.id) is some(position)
+      and standings.left_of(db, season_id, season, position) returns left {
+    left == left_without(db.duties, season_id, season, user.id, date)
+  }
+
   if db.duties.row((season_id, date)) is not none { return }
   listed = nights.nights_of(db, season_id, season)
   prove other_credits(db.duties, season_id, season, user.id, date)

@@ -60,6 +60,12 @@ pub fn Season.has_dealer(self, dealer_id: Str) -> Bool {
 
 // A dealer's position in the roster, which is also that of their obligation.
 pub fn Season.position_of(self, dealer_id: Str) -> Size? {
+  claim every position in 0..@roster.size {
+    (result == position) == (@roster[position].dealer_id == dealer_id)
+  }
+
+  claim (result is none) == not @has_dealer(dealer_id)
+
   @roster.find_where(entry => entry.dealer_id == dealer_id)
 }
 

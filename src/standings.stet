@@ -98,6 +98,12 @@ pub fn left_of(db: State, season_id: Str, season: Season, position: Size) -> Int
     }
   }
 
+  claim if season.stage is :closed(settled) {
+    result
+      == settled.obligations[position] - nights.nights_of(db, season_id, season)
+        .sum(night => credit_for(night, season.roster[position].dealer_id))
+  }
+
   balance_of(season, holdings_in(db, season_id, season), position).left
 }
 
@@ -105,7 +111,8 @@ data Balance { obligation: Int, night_count: Int, claimed: Int, left: Int }
 
 // The standings, the limit on claims, the deal and the mail all get their figures from this.
 fn balance_of(season: Season, holdings: [Holding], position: Size) -> Balance {
-  held = holdings.filter(night => night.dealer_id == season.roster[position].dealer_id)
+  dealer_id = season.roster[position].dealer_id
+  held = holdings.filter(night => night.dealer_id == dealer_id)
   claimed = held.sum(night => night.credit)
   obligation = if season.stage is :closed(settled) { settled.obligations[position] } else { 0 }
   Balance { obligation, night_count: held.size, claimed, left: obligation - claimed }
