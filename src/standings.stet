@@ -120,7 +120,7 @@ fn balance_of(season: Season, holdings: [Holding], position: Size) -> Balance {
 
 data Holding { dealer_id: Text?, credit: Int }
 
-// The calendar, without the names that a claim would otherwise have to wait for.
+// This has the calendar's nights, but saves looking up each holder's name.
 fn holdings_in(db: State, season_id: Str, season: Season) -> List<Holding> {
   claim result == nights.nights_of(db, season_id, season).map(night => {
     Holding { dealer_id: night.holder?.id, credit: night.credit }
