@@ -5,11 +5,11 @@ import test_tabs { BrowserTab, css }
 import server/scenarios { wait }
 import ./dealing
 import ./main { play }
+import ./people
 import ./testing/dates { march, wait_until }
 import ./testing/scenes { Scene, scored_scene, scoring_scene, wishing_scene }
 import ./testing/steps { closing_call, holders, open_night, score, scores_of, wish, wishes_of }
 import ./testing/users { id_of, sign_in_by_form }
-import ./people
 
 with scenarios
 
