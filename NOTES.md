@@ -82,6 +82,7 @@ None.
 - A new request for cover mails the other dealers, unless less than an hour has passed since that dealer's last mailed request for that night. Repeating a request that already stands mails nobody.
 
 **Accounts**
+- A visitor can only sign in or reset a password, and is told that they need an invitation to join. A coordinator invites, renames, disables and enables people, and sets their roles.
 - No account is given a name that another one has. Names are compared without capitals, extra spaces or the characters that Unicode calls ignorable, such as U+200B. Other invisible characters, such as U+2800, still make a name differ.
 - Inviting an unaccepted address under another name is refused, saying whose it is, and mails nobody. Under the same name it only sends a new link, whichever role is picked, and the page says that their role is unchanged. That's refused while they're disabled.
 - An invitation can be withdrawn unless its dealer is in a season. That ends its link, and frees its name and its address.
